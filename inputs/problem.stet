@@ -1,0 +1,25 @@
+// Why a call was refused. A number is a position, from 0, in the list that the caller gave.
+pub type Problem =
+  | no_pieces
+  | bad_outline(piece: Size)
+  | bad_fabric(piece: Size)
+  | bad_placement(piece: Size)
+  | bad_seam(seam: Size)
+  | bad_hem(edge: Size)
+  | bad_pin(pin: Size)
+
+pub Problem is Shown {
+  fn text(self) -> Text {
+    match self {
+      :no_pieces => "the pattern has no pieces"
+      :bad_outline(piece) =>
+        "piece {piece} needs three or more corners, from 1 mm apart to 50 m from its origin"
+      :bad_fabric(piece) => "the fabric of piece {piece} has a property that's out of range"
+      :bad_placement(piece) =>
+        "piece {piece} needs a place within 50 m, two different directions and a curl within range"
+      :bad_seam(seam) => "seam {seam} doesn't join two different edges"
+      :bad_hem(edge) => "part {edge} of the hem isn't an edge of a piece"
+      :bad_pin(pin) => "pin {pin} names no piece, or has a place that isn't within 50 m"
+    }
+  }
+}

@@ -1,0 +1,30 @@
+// Fabrics and patterns for the tests.
+
+import vectors { vec2, vec3 }
+import ./pattern { Corner, Edge, Fabric, Piece, Placement, Seam }
+
+pub const wool = Fabric { weight: 0.45, bending_length: 0.03, give: 0.02, friction: 0.5 }
+
+pub const upright = Placement {
+  at: vec3(0.0, 1.0, 0.0),
+  across: vec3(1.0, 0.0, 0.0),
+  up: vec3(0.0, 1.0, 0.0),
+}
+
+// Its origin is the middle of its top edge. Its corners run counterclockwise from the top left, so
+// the bottom edge is from 1 to 2.
+pub fn panel(top: F64, bottom: F64, length: F64, fabric: Fabric = wool) -> Piece {
+  corners = [
+    vec2(-top / 2.0, 0.0),
+    vec2(-bottom / 2.0, -length),
+    vec2(bottom / 2.0, -length),
+    vec2(top / 2.0, 0.0),
+  ]
+
+  Piece { outline: corners.map(at => Corner { at }), fabric, placement: upright }
+}
+
+// Sews one panel's right edge to another's left edge.
+pub fn side_seam(left: Int, right: Int) -> Seam {
+  Seam { a: Edge { piece: left, from: 3, to: 2 }, b: Edge { piece: right, from: 0, to: 1 } }
+}
