@@ -2,11 +2,13 @@
 pub type Problem =
   | no_pieces
   | bad_outline(piece: Size)
+  | crossed_outline(piece: Size)
   | bad_fabric(piece: Size)
   | bad_placement(piece: Size)
   | bad_seam(seam: Size)
   | bad_hem(edge: Size)
   | bad_pin(pin: Size)
+  | pin_off_piece(pin: Size)
 
 pub Problem is Shown {
   fn text(self) -> Text {
@@ -14,12 +16,14 @@ pub Problem is Shown {
       :no_pieces => "the pattern has no pieces"
       :bad_outline(piece) =>
         "piece {piece} needs three or more corners, from 1 mm apart to 50 m from its origin"
+      :crossed_outline(piece) => "the outline of piece {piece} crosses or touches itself"
       :bad_fabric(piece) => "the fabric of piece {piece} has a property that's out of range"
       :bad_placement(piece) =>
         "piece {piece} needs a place within 50 m, two different directions and a curl within range"
       :bad_seam(seam) => "seam {seam} doesn't join two different edges"
       :bad_hem(edge) => "part {edge} of the hem isn't an edge of a piece"
       :bad_pin(pin) => "pin {pin} names no piece, or has a place that isn't within 50 m"
+      :pin_off_piece(pin) => "pin {pin} misses its piece"
     }
   }
 }

@@ -1,0 +1,59 @@
+// The edges of a piece, each of which is a straight line or part of a circle.
+
+import ../inputs/pattern { Piece }
+import ../inputs/units { Flat }
+
+pub type Arc {
+  from: Flat,
+  to: Flat,
+
+  // Half of the angle that it turns through. It's positive if the arc bows to the right.
+  half_angle: F64,
+}
+
+// Edge i runs from corner i to the next one.
+pub fn edges_of(piece: Piece) -> List<Arc> {
+  corners = piece.outline
+  List.filled_by(corners.size, i => {
+    Arc.new(corners[i].at, corners[(i + 1) % corners.size].at, corners[i].bow)
+  })
+}
+
+pub fn Arc.new(from: Flat, to: Flat, bow: F64) -> Arc {
+  half_angle = 2.0 * (2.0 * bow / (to - from).length()).atan()
+  Arc { from, to, half_angle: if half_angle.abs() < 1e-7 { 0.0 } else { half_angle } }
+}
+
+// How far it turns, in radians.
+pub fn Arc.angle(self) -> F64 { 2.0 * @half_angle.abs() }
+
+pub fn Arc.length(self) -> F64 {
+  chord = (@to - @from).length()
+  if @half_angle == 0.0 { chord } else { chord * @half_angle / @half_angle.sin() }
+}
+
+// Returns the spot that's a fraction of the way along.
+pub fn Arc.at(self, fraction: F64) -> Flat {
+  chord = @to - @from
+  if @half_angle == 0.0 { return @from + chord * fraction }
+
+  // The chord to that spot is the whole chord, shortened and turned to the right.
+  turn = (1.0 - fraction) * @half_angle
+  scale = (fraction * @half_angle).sin() / @half_angle.sin()
+  @from + (chord * turn.cos() - chord.perpendicular() * turn.sin()) * scale
+}
+
+// Returns how far along the arc its nearest spot is, as a fraction.
+pub fn Arc.nearest(self, spot: Flat) -> F64 {
+  chord = @to - @from
+  offset = (spot - @from.mix(@to, 0.5)) / chord.length_squared()
+  along = offset.dot(chord)
+  if @half_angle == 0.0 { return (0.5 + along).clamp(0.0, 1.0) }
+
+  // This is the spot's bearing from the circle's center, where the arc's middle is at 0.
+  sine = 2.0 * @half_angle.sin()
+  bearing = (along * sine).atan2(offset.cross(chord) * sine + @half_angle.cos())
+  (0.5 + bearing / (2.0 * @half_angle)).clamp(0.0, 1.0)
+}
+
+pub fn Arc.distance_to(self, spot: Flat) -> F64 { (@at(@nearest(spot)) - spot).length() }
