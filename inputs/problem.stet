@@ -1,11 +1,14 @@
 // Why a call was refused. A number is a position, from 0, in the list that the caller gave.
 pub type Problem =
   | no_pieces
+  | bad_spacing
+  | too_much_cloth
   | bad_outline(piece: Size)
   | crossed_outline(piece: Size)
   | bad_fabric(piece: Size)
   | bad_placement(piece: Size)
   | bad_seam(seam: Size)
+  | twisted_seam(seam: Size)
   | bad_hem(edge: Size)
   | bad_pin(pin: Size)
   | pin_off_piece(pin: Size)
@@ -14,6 +17,8 @@ pub Problem is Shown {
   fn text(self) -> Text {
     match self {
       :no_pieces => "the pattern has no pieces"
+      :bad_spacing => "the spacing has to be from 5 mm to 10 cm"
+      :too_much_cloth => "the pieces are too large for this spacing (are they in meters?)"
       :bad_outline(piece) =>
         "piece {piece} needs three or more corners, from 1 mm apart to 50 m from its origin"
       :crossed_outline(piece) => "the outline of piece {piece} crosses or touches itself"
@@ -21,6 +26,7 @@ pub Problem is Shown {
       :bad_placement(piece) =>
         "piece {piece} needs a place within 50 m, two different directions and a curl within range"
       :bad_seam(seam) => "seam {seam} doesn't join two different edges"
+      :twisted_seam(seam) => "seam {seam} would sew an edge to itself, back to front"
       :bad_hem(edge) => "part {edge} of the hem isn't an edge of a piece"
       :bad_pin(pin) => "pin {pin} names no piece, or has a place that isn't within 50 m"
       :pin_off_piece(pin) => "pin {pin} misses its piece"

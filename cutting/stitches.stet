@@ -1,0 +1,99 @@
+// Decides where each edge is divided. Edges that are sewn together are divided at the same
+// fractions of their lengths, so that their points can be joined in pairs.
+
+import graph { UnionFind }
+import ../inputs/pattern { Edge, Pattern }
+import ../inputs/problem { Problem }
+import ../inputs/units { finest_detail }
+import ./arc { Arc, edges_of }
+
+// The most that a curve may turn between two points, in radians.
+const max_turn = 0.35
+
+// Edges that are sewn together, and so end up as one line in the garment.
+type Line {
+  length: F64 = 0.0,       // Its longest edge's.
+  angle: F64 = 0.0,        // Its most curved edge's.
+  pinned: List<F64> = [],  // The fractions where a pin is on or beside one of its edges.
+}
+
+// Returns, for each edge of each piece, the fractions of its length where it has a point. They
+// rise from 0, and leave out the 1 where the next edge begins.
+pub fn divide_edges(pattern: Pattern, spacing: F64) -> List<List<List<F64>>> fails Problem {
+  edges = pattern.pieces.map(edges_of)
+  var firsts = List<Size>(), count = 0
+  for arcs in edges {
+    firsts.push(count)
+    count += arcs.size
+  }
+
+  // Edge e, taken forward, is 2e, and taken backward it's 2e + 1.
+  var sewn = UnionFind()
+  for index, seam in pattern.seams {
+    a = 2 * firsts[seam.a.piece] + directed(seam.a, edges[seam.a.piece].size)
+    b = 2 * firsts[seam.b.piece] + directed(seam.b, edges[seam.b.piece].size)
+    _ = sewn.union(a, b)
+    _ = sewn.union(a ^ 1, b ^ 1)
+    if sewn.find(a) == sewn.find(a ^ 1) { fail :twisted_seam(index) }
+  }
+
+  // A line is numbered by its first edge, and runs the way that edge does.
+  leaders = sewn.labels(2 * count)
+  var lines = List.filled(count, Line {})
+  for piece, arcs in edges {
+    pins = pattern.pins.filter(pin => pin.piece == piece)
+    for i, arc in arcs {
+      leader = leaders[2 * (firsts[piece] + i)]
+      edit line = lines[leader / 2]
+      line.length = max(line.length, arc.length())
+      line.angle = max(line.angle, arc.angle())
+      for pin in pins {
+        if arc.distance_to(pin.at) > spacing / 2.0 { continue }
+        fraction = arc.nearest(pin.at)
+        line.pinned.push(if leader % 2 == 0 { fraction } else { 1.0 - fraction })
+      }
+    }
+  }
+
+  List.filled_by(edges.size, piece => {
+    List.filled_by(edges[piece].size, i => {
+      leader = leaders[2 * (firsts[piece] + i)]
+      var fractions = lines[leader / 2].divide(spacing)
+      if leader % 2 == 1 {
+        fractions = fractions.reversed().map(fraction => 1.0 - fraction)
+      }
+
+      _ = fractions.pop()
+      fractions
+    })
+  })
+}
+
+// Returns twice the edge's number in its piece, plus 1 if it runs against the outline.
+pub fn directed(edge: Edge, corner_count: Size) -> Size {
+  if edge.to == (edge.from + 1) % corner_count { 2 * edge.from } else { 2 * edge.to + 1 }
+}
+
+// Returns fractions from 0 to 1, both included.
+fn Line.divide(self, spacing: F64) -> List<F64> {
+  nearest = finest_detail / @length
+  var stops: List<F64> = [0.0]
+  for fraction in @pinned.sorted_by(fraction => fraction) {
+    if stops[stops.size - 1] + nearest < fraction < 1.0 - nearest { stops.push(fraction) }
+  }
+
+  stops.push(1.0)
+
+  var fractions = List<F64>()
+  for i in 1..stops.size {
+    span = stops[i] - stops[i - 1]
+    wanted = max((span * @length / spacing).round(), (span * @angle / max_turn).ceil())
+
+    // A straight side between two pins would cut into the body that they're on.
+    fewest = if @pinned.size > 1 and span * @length > 10.0 * finest_detail { 2 } else { 1 }
+    parts = max(wanted.to_int() else panic("the pattern's lengths were checked"), fewest)
+    for part in 0..parts { fractions.push(stops[i - 1] + span * F64(part) / F64(parts)) }
+  }
+
+  fractions + [1.0]
+}
