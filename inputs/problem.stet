@@ -12,6 +12,9 @@ pub type Problem =
   | bad_hem(edge: Size)
   | bad_pin(pin: Size)
   | pin_off_piece(pin: Size)
+  | bad_capsule(capsule: Size)
+  | wrong_pose_count
+  | bad_pose(capsule: Size)
 
 pub Problem is Shown {
   fn text(self) -> Text {
@@ -30,6 +33,10 @@ pub Problem is Shown {
       :bad_hem(edge) => "part {edge} of the hem isn't an edge of a piece"
       :bad_pin(pin) => "pin {pin} names no piece, or has a place that isn't within 50 m"
       :pin_off_piece(pin) => "pin {pin} misses its piece"
+      :bad_capsule(capsule) =>
+        "capsule {capsule} needs ends within 50 m and a radius of 1 mm to 50 m"
+      :wrong_pose_count => "there has to be one pose for each capsule"
+      :bad_pose(capsule) => "pose {capsule} needs a quaternion of length 1 and a shift within 50 m"
     }
   }
 }
