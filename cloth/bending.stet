@@ -9,12 +9,16 @@ pub type Hinge { nodes: [u32; 4], weights: [F64; 4] }
 // One of a hinge's triangles, as it was cut. Its shared side is from `from` to `to`.
 pub data Wing { from: Flat, to: Flat, tip: Flat, tip_node: Size, rigidity: F64 }
 
+// Rigidity is measured on a narrow strip. A strip of hinges also curls across its width, which
+// leaves it 8/9 as rigid as a wide sheet.
+const strip_factor = 9.0 / 8.0
+
 // The two wings may be from different pieces, and their shared sides may differ in length.
 pub fn Hinge.new(from_node: Size, to_node: Size, a: Wing, b: Wing) -> Hinge {
   (along_a, height_a) = a.tip_place()
   (along_b, height_b) = b.tip_place()
   length = min((a.to - a.from).length(), (b.to - b.from).length())
-  scale = (min(a.rigidity, b.rigidity) * 2.0 * length / (height_a + height_b)).sqrt()
+  scale = (strip_factor * min(a.rigidity, b.rigidity) * 2.0 * length / (height_a + height_b)).sqrt()
   (tip_a, tip_b) = (scale / height_a, scale / height_b)
   to = -(tip_a * along_a + tip_b * along_b)
 

@@ -79,6 +79,10 @@ pub fn Mesh.nodes_of(self, triangle: Triangle) -> Triangle {
   [@vertices[triangle[0]].node, @vertices[triangle[1]].node, @vertices[triangle[2]].node]
 }
 
+pub fn Mesh.spots_of(self, triangle: Triangle) -> [Flat; 3] {
+  [@vertices[triangle[0]].spot, @vertices[triangle[1]].spot, @vertices[triangle[2]].spot]
+}
+
 pub fn Mesh.piece_of(self, triangle: Triangle) -> Size { @vertices[triangle[0]].piece }
 
 // Returns an edge's vertices, from its `from` to its `to`. For each piece, `corners` has the vertex

@@ -4,6 +4,7 @@ import vectors { vec2, vec3 }
 import ./pattern { Corner, Edge, Fabric, Piece, Placement, Seam }
 
 pub const wool = Fabric { weight: 0.45, bending_length: 0.03, give: 0.02, friction: 0.5 }
+pub const silk = Fabric { weight: 0.05, bending_length: 0.01, give: 0.02, friction: 0.3 }
 
 pub const upright = Placement {
   at: vec3(0.0, 1.0, 0.0),

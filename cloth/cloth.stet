@@ -1,0 +1,52 @@
+// Where the cloth is and how it's moving. It's moved on in ticks that are shorter than a tug takes
+// to cross a triangle, so nothing has to be solved, and it rests only where its forces balance.
+
+import ../inputs/units { Point }
+import ./weave { Weave, look_ahead }
+
+pub type Cloth {
+  pub readonly positions: List<Point>,
+  velocities: List<Point>,
+
+  // These two are only kept to save making them in each tick.
+  ahead: List<Point>,
+  forces: List<Point>,
+}
+
+// What the cloth is moving through.
+pub data Air {
+  gravity: F64 = 1.0,       // As a part of the real thing.
+  extra_drag: F64 = 0.0,    // Per second.
+  speed_limit: F64 = 30.0,  // In meters per second. It keeps cloth from jumping through a limb.
+}
+
+pub fn Cloth.new(positions: [Point]) -> Cloth {
+  zeros = List.filled(positions.size, Point.zero())
+  Cloth { positions, velocities: zeros, ahead: zeros, forces: zeros }
+}
+
+// Moves the cloth on by at most the weave's tick, as if nothing held it or were in its way.
+pub fn Cloth.drift(edit self, weave: Weave, air: Air, seconds: F64) {
+  for i, node in weave.nodes {
+    @ahead[i] = @positions[i] + @velocities[i] * (look_ahead * seconds)
+    @forces[i] = Point { x: 0.0, y: -node.weight * air.gravity, z: 0.0 }
+  }
+
+  weave.add_forces(@ahead, edit @forces)
+
+  for i, node in weave.nodes {
+    kept = 1.0 - (node.drag + air.extra_drag) * seconds
+    var velocity = @velocities[i] * kept + @forces[i] * (node.mobility * seconds)
+    if velocity.length_squared() > air.speed_limit * air.speed_limit {
+      velocity *= air.speed_limit / velocity.length()
+    }
+
+    @velocities[i] = velocity
+    @positions[i] += velocity * seconds
+  }
+}
+
+pub fn Cloth.put(edit self, node: Size, position: Point, velocity: Point) {
+  @positions[node] = position
+  @velocities[node] = velocity
+}

@@ -1,0 +1,142 @@
+// All that's fixed about a garment's cloth: its mass, and how it resists stretching and bending.
+
+import ../cutting/mesh { Mesh }
+import ../inputs/pattern { Fabric }
+import ../inputs/units { Point }
+import ./bending { Hinge, Wing }
+import ./stretching { Patch }
+
+pub const gravity = 9.81
+
+// The tension, in newtons per meter, at which a fabric has used up its give.
+const firm_pull = 100.0
+
+// The speed of a tug through the heaviest cloth, in meters per second. Stiffer cloth would need
+// shorter ticks, and this is stiff enough that a meter of it stretches 1 mm under its own weight.
+const tug_speed = 70.0
+
+// Cloth resists a push as if it were this many meters of its own weight, plus what its stiffness
+// adds. With much less it would shrink where it should fold, and with much more it would lock.
+const least_push = 1.0
+const push_per_bending_length = 150.0
+
+// A node is stable while its stiffness, over its inertia, times a tick squared, is less than this.
+const stable_limit = 2.6
+
+// Forces are taken this much of a tick ahead, which damps vibrations within the cloth.
+pub const look_ahead = 0.25
+
+pub data Node {
+  // 1 over its inertia. A node among thin triangles gets more inertia than its mass, so that it
+  // doesn't shorten everyone's tick. That doesn't add to its weight or change where it settles.
+  mobility: F64,
+
+  weight: F64,  // In newtons.
+  drag: F64,    // The part of its speed that the air takes, per second.
+  friction: F64,
+}
+
+pub type Weave {
+  pub readonly nodes: List<Node>,
+  pub readonly patches: List<Patch>,  // One for each of the mesh's triangles.
+  hinges: List<Hinge>,
+
+  // The longest time, in seconds, that the cloth can be moved on by at once.
+  pub readonly tick: F64,
+}
+
+// `fabrics` has one for each piece.
+pub fn Weave.new(mesh: Mesh, fabrics: [Fabric]) -> Weave {
+  pull = pull_at_give(fabrics)
+  var fastest_tug = tug_speed
+  for fabric in fabrics {
+    fastest_tug = max(fastest_tug, (pull / fabric.give / fabric.weight).sqrt())
+  }
+
+  tick = 0.47 * mesh.spacing / fastest_tug
+
+  var patches = List<Patch>(), shares = List.filled(mesh.node_count, Share {})
+  for triangle in mesh.triangles {
+    fabric = fabrics[mesh.piece_of(triangle)]
+    (nodes, spots) = (mesh.nodes_of(triangle), mesh.spots_of(triangle))
+    push = fabric.weight * gravity * (least_push + push_per_bending_length * fabric.bending_length)
+    patches.push(Patch(nodes, spots, pull / fabric.give, push))
+
+    area = (spots[1] - spots[0]).cross(spots[2] - spots[0]) / 6.0
+    for node in nodes { shares[node].add(area, fabric) }
+  }
+
+  hinges = hinges_of(mesh, fabrics)
+  var stiffness = List.filled(mesh.node_count, 0.0)
+  for patch in patches { patch.add_stiffness(edit stiffness) }
+  for hinge in hinges { hinge.add_stiffness(edit stiffness) }
+
+  nodes = List.filled_by(mesh.node_count, node => {
+    shares[node].to_node(least_inertia: stiffness[node] * tick * tick / stable_limit)
+  })
+
+  Weave { nodes, patches, hinges, tick }
+}
+
+// Adds the cloth's own forces on each node.
+pub fn Weave.add_forces(self, positions: [Point], edit forces: [Point]) {
+  for patch in @patches { patch.add_forces(positions, edit forces) }
+  for hinge in @hinges { hinge.add_forces(positions, edit forces) }
+}
+
+// Returns the tension at which each fabric reaches its give. If the garment has to be softened for
+// the sake of speed, all of it is softened alike, so its fabrics still share out a stretch rightly.
+fn pull_at_give(fabrics: [Fabric]) -> F64 {
+  var heaviest = 0.0, least_give = F64.infinity()
+  for fabric in fabrics {
+    (heaviest, least_give) = (max(heaviest, fabric.weight), min(least_give, fabric.give))
+  }
+
+  min(firm_pull, tug_speed * tug_speed * heaviest * least_give)
+}
+
+// The cloth around a node, which on a seam may be of several fabrics.
+type Share { area: F64 = 0.0, mass: F64 = 0.0, friction_area: F64 = 0.0 }
+
+fn Share.add(edit self, area: F64, fabric: Fabric) {
+  @area += area
+  @mass += area * fabric.weight
+  @friction_area += area * fabric.friction
+}
+
+fn Share.to_node(self, least_inertia: F64) -> Node {
+  Node {
+    mobility: 1.0 / max(@mass, least_inertia),
+    weight: @mass * gravity,
+    drag: 2.5 + 0.2 * @area / @mass,  // The air slows light cloth more.
+    friction: @friction_area / @area,
+  }
+}
+
+// Hinges are found by nodes and not by vertices, so that cloth also resists folding at a seam.
+fn hinges_of(mesh: Mesh, fabrics: [Fabric]) -> List<Hinge> {
+  var hinges = List<Hinge>(), first_wings = Map<(Size, Size), Wing>()
+  for triangle in mesh.triangles {
+    fabric = fabrics[mesh.piece_of(triangle)]
+    rigidity = fabric.weight * gravity * fabric.bending_length.powi(3)
+    (nodes, spots) = (mesh.nodes_of(triangle), mesh.spots_of(triangle))
+    for tip in 0..3 {
+      (i, j) = ((tip + 1) % 3, (tip + 2) % 3)
+      (from, to) = if nodes[i] < nodes[j] { (i, j) } else { (j, i) }
+      wing = Wing {
+        from: spots[from],
+        to: spots[to],
+        tip: spots[tip],
+        tip_node: nodes[tip],
+        rigidity,
+      }
+
+      match first_wings.get((nodes[from], nodes[to])) {
+        some(first) => hinges.push(Hinge(nodes[from], nodes[to], first, wing))
+        none => first_wings[(nodes[from], nodes[to])] = wing
+      }
+    }
+  }
+
+  hinges
+}
