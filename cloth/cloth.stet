@@ -50,3 +50,37 @@ pub fn Cloth.put(edit self, node: Size, position: Point, velocity: Point) {
   @positions[node] = position
   @velocities[node] = velocity
 }
+
+// Lifts a node that's `depth` into something whose surface has the velocity `surface`. Its friction
+// is Coulomb's, so it holds a node exactly still until the node is pulled hard enough to slide.
+pub inline fn Cloth.push_out(
+  edit self,
+  node: Size,
+  outward: Point,
+  depth: F64,
+  surface: Point,
+  friction: F64,
+  seconds: F64,
+) {
+  relative = @velocities[node] - surface
+  sinking = -relative.dot(outward)
+  sliding = relative + outward * sinking
+
+  // Only the speed that took it in is stopped. Depth from any other cause mustn't fling it out.
+  stopped = max(0.0, min(sinking, depth / seconds))
+  grip = friction * stopped
+  braked = if sliding.length_squared() <= grip * grip {
+    sliding
+  } else {
+    sliding * (grip / sliding.length())
+  }
+
+  @velocities[node] += outward * stopped - braked
+  @positions[node] += outward * depth - braked * seconds
+}
+
+pub fn Cloth.top_speed(self) -> F64 {
+  var top = 0.0
+  for velocity in @velocities { top = max(top, velocity.length_squared()) }
+  top.sqrt()
+}

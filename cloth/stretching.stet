@@ -10,7 +10,7 @@ import ../inputs/units { Flat, Point }
 // The flat triangle is laid with its first side along u, so that its corners are at (0, 0),
 // (1 / per_base, 0) and (lean, 1 / per_height).
 pub type Patch {
-  nodes: [u32; 3],
+  pub readonly nodes: [u32; 3],
   per_base: F64,
   lean: F64,
   per_height: F64,

@@ -1,0 +1,137 @@
+// Keeps cloth out of the mannequin and above the floor.
+//
+// Only nodes are pushed, but each is kept far enough out that the triangles between them clear the
+// body too. If a triangle fits in a circle of radius s, and its corners are sqrt(r^2 + s^2) or more
+// from a capsule's axis, then all of it is at least r from the axis. So s is a node's *standoff*.
+// It grows as the cloth stretches, and even a thin capsule can't slip between the nodes.
+
+import ../body/capsule { Capsule }
+import ../inputs/units { Point }
+import ./cloth { Cloth }
+import ./weave { Weave }
+
+// Half of the cloth's thickness.
+const skin = 0.0003
+
+// A triangle that a capsule had pierced would push itself ever wider without this limit.
+const max_standoff = 0.12
+
+// In a crease, a push out of one capsule can be a push into another.
+const max_passes = 8
+
+// A capsule as it is in one tick. `velocity` is that of its `from`, and `spin` is in radians per
+// second.
+pub data Solid { capsule: Capsule, velocity: Point = Point.zero(), spin: Point = Point.zero() }
+
+// The nodes that may touch the body soon.
+pub type Contacts { nodes: List<NearNode>, solids: List<u32> }
+
+// It's near the solids in `Contacts.solids[first..end]`.
+type NearNode { node: u32, first: u32, end: u32, squared_standoff: F64 }
+
+// `margin` is how far a node and a solid may close in before this is called again.
+pub fn Contacts.find(
+  positions: [Point],
+  weave: Weave,
+  is_pinned: [Bool],
+  solids: [Solid],
+  margin: F64,
+) -> Contacts {
+  var found = Contacts { nodes: [], solids: [] }
+  for node, squared_standoff in squared_standoffs(positions, weave, is_pinned) {
+    if is_pinned[node] { continue }
+
+    first = u32(found.solids.size)
+    extra = skin + squared_standoff.sqrt() + margin
+    for index, solid in solids {
+      reach = solid.capsule.radius + extra
+      if solid.capsule.offset_to(positions[node]).length_squared() < reach * reach {
+        found.solids.push(u32(index))
+      }
+    }
+
+    end = u32(found.solids.size)
+    if end > first {
+      found.nodes.push(NearNode { node: u32(node), first, end, squared_standoff })
+    }
+  }
+
+  found
+}
+
+// Undoes whatever the last tick, which lasted `seconds`, moved into the body or the floor.
+pub fn Contacts.resolve(self, edit cloth: Cloth, weave: Weave, solids: [Solid], seconds: F64) {
+  for near in @nodes {
+    friction = weave.nodes[near.node].friction
+    var last_touched = -1
+    for _ in 0..max_passes {
+      var has_moved = false
+      for index in @solids[near.first..near.end] {
+        if index == last_touched { continue }
+
+        solid = solids[index]
+        position = cloth.positions[near.node]
+        offset = solid.capsule.offset_to(position)
+        radius = solid.capsule.radius + skin
+        squared_reach = radius * radius + near.squared_standoff
+        if offset.length_squared() >= squared_reach { continue }
+
+        distance = offset.length()
+        outward = if distance > 1e-9 { offset / distance } else { any_way_out(solid.capsule) }
+        surface = solid.velocity + solid.spin.cross(position - solid.capsule.from)
+        cloth.push_out(
+          near.node,
+          outward,
+          squared_reach.sqrt() - distance,
+          surface,
+          friction,
+          seconds,
+        )
+        (has_moved, last_touched) = (true, Int(index))
+      }
+
+      if not has_moved { break }
+    }
+  }
+
+  for index, node in weave.nodes {
+    depth = skin - cloth.positions[index].y
+    if depth > 0.0 {
+      cloth.push_out(index, up, depth, Point.zero(), node.friction, seconds)
+    }
+  }
+}
+
+const up = Point { x: 0.0, y: 1.0, z: 0.0 }
+
+fn any_way_out(capsule: Capsule) -> Point {
+  (capsule.to - capsule.from).unit_perpendicular() else up
+}
+
+fn squared_standoffs(positions: [Point], weave: Weave, is_pinned: [Bool]) -> List<F64> {
+  var standoffs = List.filled(positions.size, 0.0)
+  for patch in weave.patches {
+    (a, b, c) = (patch.nodes[0], patch.nodes[1], patch.nodes[2])
+    ab = (positions[b] - positions[a]).length_squared()
+    bc = (positions[c] - positions[b]).length_squared()
+    ca = (positions[a] - positions[c]).length_squared()
+
+    // A pin may be right on the body, and a side then has to leave it at a tangent.
+    var needed = squared_enclosing_radius(ab, bc, ca)
+    if is_pinned[a] { needed = max(needed, max(ab, ca)) }
+    if is_pinned[b] { needed = max(needed, max(ab, bc)) }
+    if is_pinned[c] { needed = max(needed, max(bc, ca)) }
+
+    needed = min(needed, max_standoff * max_standoff)
+    for node in patch.nodes { standoffs[node] = max(standoffs[node], needed) }
+  }
+
+  standoffs
+}
+
+// Takes the squares of a triangle's sides.
+fn squared_enclosing_radius(a: F64, b: F64, c: F64) -> F64 {
+  longest = max(a, max(b, c))
+  is_acute = 2.0 * longest < a + b + c
+  if is_acute { a * b * c / (4.0 * a * b - (a + b - c) * (a + b - c)) } else { longest / 4.0 }
+}
