@@ -23,6 +23,10 @@ const max_passes = 8
 // second.
 pub data Solid { capsule: Capsule, velocity: Point = Point.zero(), spin: Point = Point.zero() }
 
+pub inline fn Solid.velocity_at(self, point: Point) -> Point {
+  @velocity + @spin.cross(point - @capsule.from)
+}
+
 // The nodes that may touch the body soon.
 pub type Contacts { nodes: List<NearNode>, solids: List<u32> }
 
@@ -78,7 +82,7 @@ pub fn Contacts.resolve(self, edit cloth: Cloth, weave: Weave, solids: [Solid], 
 
         distance = offset.length()
         outward = if distance > 1e-9 { offset / distance } else { any_way_out(solid.capsule) }
-        surface = solid.velocity + solid.spin.cross(position - solid.capsule.from)
+        surface = solid.velocity_at(position)
         cloth.push_out(
           near.node,
           outward,

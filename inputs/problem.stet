@@ -12,6 +12,8 @@ pub type Problem =
   | bad_hem(edge: Size)
   | bad_pin(pin: Size)
   | pin_off_piece(pin: Size)
+  | pins_disagree(pin: Size)
+  | buried_pin(pin: Size)
   | bad_capsule(capsule: Size)
   | wrong_pose_count
   | bad_pose(capsule: Size)
@@ -31,8 +33,10 @@ pub Problem is Shown {
       :bad_seam(seam) => "seam {seam} doesn't join two different edges"
       :twisted_seam(seam) => "seam {seam} would sew an edge to itself, back to front"
       :bad_hem(edge) => "part {edge} of the hem isn't an edge of a piece"
-      :bad_pin(pin) => "pin {pin} names no piece, or has a place that isn't within 50 m"
+      :bad_pin(pin) => "pin {pin} names no piece or capsule, or has a place that isn't within 50 m"
       :pin_off_piece(pin) => "pin {pin} misses its piece"
+      :pins_disagree(pin) => "pin {pin} and an earlier one hold the same spot in different places"
+      :buried_pin(pin) => "pin {pin} would be inside the body or under the floor"
       :bad_capsule(capsule) =>
         "capsule {capsule} needs ends within 50 m and a radius of 1 mm to 50 m"
       :wrong_pose_count => "there has to be one pose for each capsule"

@@ -1,0 +1,60 @@
+// The mannequin as it was first given, and the pins that are stuck in it.
+
+import ../inputs/pattern { Pin }
+import ../inputs/problem { Problem }
+import ../inputs/units { Point, finest_detail }
+import ./capsule { Capsule }
+import ./motion { Pose, posed }
+
+// Where one of the pattern's pins holds a node, before its capsule is posed.
+pub data Anchor { pin: Size, capsule: Size, place: Point }
+
+pub type Mannequin {
+  pub readonly capsules: List<Capsule>,
+  pub readonly anchors: Map<Size, Anchor>,  // By node.
+}
+
+// `nodes` has the node under each pin.
+pub fn Mannequin.new(capsules: [Capsule], pins: [Pin], nodes: [Size]) -> Mannequin fails Problem {
+  if capsules.find_where(capsule => not capsule.is_in_range()) is some(index) {
+    fail :bad_capsule(index)
+  }
+
+  var anchors = Map<Size, Anchor>()
+  for index, pin in pins {
+    if not 0 <= pin.capsule < capsules.size { fail :bad_pin(index) }
+
+    // It's natural to pin both sides of a seam, which is one node.
+    held = anchors.get_or_insert(nodes[index], Anchor {
+      pin: index,
+      capsule: pin.capsule,
+      place: pin.to,
+    })
+
+    if held.capsule != pin.capsule or (held.place - pin.to).length() > finest_detail {
+      fail :pins_disagree(index)
+    }
+  }
+
+  Mannequin { capsules, anchors }
+}
+
+pub fn Anchor.posed(self, poses: [Pose]) -> Point { poses[@capsule].transform_point(@place) }
+
+pub fn Mannequin.posed(self, poses: [Pose]) -> List<Capsule> {
+  List.filled_by(@capsules.size, i => posed(@capsules[i], poses[i]))
+}
+
+// A pin that's meant to be right on the surface may be rounded to this far under it.
+const rounding = 1e-5
+
+// Refuses poses in which a pin couldn't hold unless its cloth were in the body or the floor.
+pub fn Mannequin.check_pins(self, poses: [Pose]) fails Problem {
+  body = @posed(poses)
+  for _, anchor in @anchors {
+    place = anchor.posed(poses)
+    if place.y < -rounding or body.any(capsule => capsule.clearance(place) < -rounding) {
+      fail :buried_pin(anchor.pin)
+    }
+  }
+}

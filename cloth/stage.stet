@@ -1,0 +1,54 @@
+// Moves the cloth and the mannequin on together.
+
+import ../body/mannequin { Mannequin }
+import ../body/motion { Motion, Pose, posed }
+import ../inputs/units { Point }
+import ./cloth { Air, Cloth }
+import ./contact { Contacts, Solid }
+import ./weave { Weave }
+
+// The parts that never change.
+pub data Stage { weave: Weave, mannequin: Mannequin }
+
+// In meters per second. A limb that moved much faster would burst through the cloth.
+export const max_body_speed: F64 = 5.0
+
+const ticks_between_searches = 16
+
+// Moves the mannequin steadily between two poses, and the cloth with it. That takes `seconds`,
+// unless it would be faster than `max_body_speed` or shorter than a tick.
+pub fn Stage.advance(self, edit cloth: Cloth, from: [Pose], to: [Pose], seconds: F64, air: Air) {
+  capsules = @mannequin.capsules
+  motions = List.filled_by(capsules.size, i => Motion(from[i], to[i]))
+  var travel = 0.0
+  for i, motion in motions { travel = max(travel, motion.travel(capsules[i])) }
+
+  duration = max(max(seconds, @weave.tick), travel / max_body_speed)
+  ticks = (duration / @weave.tick).ceil().to_int() else panic("the time and the poses were checked")
+  tick = duration / F64(ticks)
+
+  is_pinned = List.filled_by(cloth.positions.size, node => @mannequin.anchors.has(node))
+  var poses = copy from, solids = @mannequin.posed(from).map(capsule => Solid { capsule })
+  for first in 0..ticks by ticks_between_searches {
+    // This allows for the cloth to speed up. If it does so more, it's pushed out a little late.
+    closing_speed = cloth.top_speed() + travel / duration + 1.0
+    margin = closing_speed * tick * F64(ticks_between_searches)
+    contacts = Contacts.find(cloth.positions, @weave, is_pinned, solids, margin)
+
+    for done in first..min(first + ticks_between_searches, ticks) {
+      for i, motion in motions {
+        poses[i] = motion.at(F64(done + 1) / F64(ticks))
+        capsule = posed(capsules[i], poses[i])
+        velocity = (capsule.from - solids[i].capsule.from) / tick
+        solids[i] = Solid { capsule, velocity, spin: motion.spin / duration }
+      }
+
+      cloth.drift(@weave, air, tick)
+      contacts.resolve(edit cloth, @weave, solids, tick)
+      for node, anchor in @mannequin.anchors {
+        place = anchor.posed(poses)
+        cloth.put(node, place, solids[anchor.capsule].velocity_at(place))
+      }
+    }
+  }
+}
