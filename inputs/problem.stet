@@ -17,6 +17,7 @@ pub type Problem =
   | bad_capsule(capsule: Size)
   | wrong_pose_count
   | bad_pose(capsule: Size)
+  | bad_time
 
 pub Problem is Shown {
   fn text(self) -> Text {
@@ -41,6 +42,7 @@ pub Problem is Shown {
         "capsule {capsule} needs ends within 50 m and a radius of 1 mm to 50 m"
       :wrong_pose_count => "there has to be one pose for each capsule"
       :bad_pose(capsule) => "pose {capsule} needs a quaternion of length 1 and a shift within 50 m"
+      :bad_time => "the time has to be from 0 to 3,600 seconds"
     }
   }
 }

@@ -1,0 +1,66 @@
+// Puts a garment on. It starts out sewn and pinned, with the cloth beside each seam and pin
+// stretched across whatever gap the placements left, and is then let shrink slowly onto the body.
+// So even a garment that's far too small closes around the outside.
+
+import ../body/motion { Pose }
+import ../cutting/mesh { Mesh }
+import ../inputs/pattern { Piece }
+import ../inputs/units { Flat, Point }
+import ./cloth { Air, Cloth }
+import ./stage { Stage }
+
+// Without weight, a piece stays on its own side of the body until it's been drawn in.
+const dressing_air = Air { gravity: 0.0, extra_drag: 40.0, speed_limit: 1.5 }
+
+// It takes this long, in seconds, and more for each meter that a node starts from its piece.
+const least_time = 0.2
+const time_per_meter = 2.0
+
+pub fn dress(stage: Stage, mesh: Mesh, pieces: [Piece], poses: [Pose]) -> Cloth {
+  placed = mesh.vertices.map(vertex => pieces[vertex.piece].placement.place(vertex.spot))
+  var positions = sew(mesh, pieces, placed)
+  for node, anchor in stage.mannequin.anchors { positions[node] = anchor.posed(poses) }
+
+  var widest_gap = 0.0
+  for i, vertex in mesh.vertices {
+    widest_gap = max(widest_gap, (positions[vertex.node] - placed[i]).length())
+  }
+
+  var cloth = Cloth(positions)
+  stage.advance(edit cloth, poses, poses, least_time + time_per_meter * widest_gap, dressing_air)
+  Cloth(cloth.positions)
+}
+
+// Returns a position for each node. A seam's nodes go where its edges would meet if they went on
+// around a curve, because the straight way from a front piece to a back one is through the body.
+fn sew(mesh: Mesh, pieces: [Piece], placed: [Point]) -> List<Point> {
+  var sharers = List.filled(mesh.node_count, List<Size>())
+  for i, vertex in mesh.vertices { sharers[vertex.node].push(i) }
+
+  // A side that's inside a piece is met once in each direction, so only the seams' sides remain.
+  var outwards = List.filled(mesh.vertices.size, Flat.zero())
+  for triangle in mesh.triangles {
+    for k in 0..3 {
+      (from, to) = (triangle[k], triangle[(k + 1) % 3])
+      (a, b) = (mesh.vertices[from], mesh.vertices[to])
+      if sharers[a.node].size == 1 or sharers[b.node].size == 1 { continue }
+
+      outwards[from] += (a.spot - b.spot).perpendicular()
+      outwards[to] += (a.spot - b.spot).perpendicular()
+    }
+  }
+
+  sharers.map(vertices => {
+    share = 1.0 / F64(vertices.size)
+    var middle = Point.zero(), heading = Point.zero()
+    for i in vertices {
+      vertex = mesh.vertices[i]
+      beyond = vertex.spot + outwards[i].normalize_or_zero() * 1e-4
+      middle += placed[i] * share
+      heading += (pieces[vertex.piece].placement.place(beyond) - placed[i]).normalize_or_zero()
+        * share
+    }
+
+    middle + heading * vertices.sum(i => (placed[i] - middle).length() * share)
+  })
+}

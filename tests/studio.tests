@@ -1,0 +1,112 @@
+// A mannequin, and skirts for it, for the tests of whole garments.
+
+import math { pi }
+import vectors { vec2, vec3 }
+import extra/space { Quat }
+import ../body/capsule { Capsule }
+import ../body/motion { Pose }
+import ../drape { Garment }
+import ../inputs/pattern { Corner, Edge, Fabric, Pattern, Piece, Pin, Placement, Seam }
+import ../inputs/samples { wool }
+
+// Coarser than the usual spacing, to keep these tests quick. The C++ tests use the usual one.
+pub const spacing = 0.05
+
+pub const torso = 0
+pub const hips = 1
+pub const left_leg = 2
+pub const waist_height = 1.05
+pub const waist_radius = 0.11
+pub const hip_height = 0.87
+
+// It faces +z, and measures 0.69 around the waist and 0.99 around the hips.
+pub const figure = [
+  Capsule { from: vec3(0.0, 0.95, 0.0), to: vec3(0.0, 1.3, 0.0), radius: waist_radius },
+  Capsule { from: vec3(-0.05, hip_height, 0.0), to: vec3(0.05, hip_height, 0.0), radius: 0.125 },
+  Capsule { from: vec3(0.08, 0.85, 0.0), to: vec3(0.08, 0.1, 0.0), radius: 0.06 },
+  Capsule { from: vec3(-0.08, 0.85, 0.0), to: vec3(-0.08, 0.1, 0.0), radius: 0.06 },
+]
+
+// The measurements are all the way around.
+pub data Skirt {
+  waist: F64 = 0.76,
+  hip: F64 = 1.15,
+  hem: F64 = 1.5,
+  length: F64 = 0.55,
+  fabric: Fabric = wool,
+  pins_per_piece: Int = 4,
+}
+
+// Has a front and a back, which start flat and upright, and is pinned to the waist.
+pub fn Skirt.pattern(self) -> Pattern {
+  var pattern = Pattern { pieces: [] }
+  rows = [(@waist, 0.0), (@hip, hip_height - waist_height), (@hem, -@length)]
+  left = rows.map(((around, y)) => Corner { at: vec2(-around / 4.0, y) })
+  right = rows.reversed().map(((around, y)) => Corner { at: vec2(around / 4.0, y) })
+
+  for piece, facing in [1.0, -1.0] {
+    placement = Placement {
+      at: vec3(0.0, waist_height, 0.16 * facing),
+      across: vec3(facing, 0.0, 0.0),
+      up: vec3(0.0, 1.0, 0.0),
+    }
+
+    pattern.pieces.push(Piece { outline: left + right, fabric: @fabric, placement })
+    pattern.hem.push(Edge { piece, from: 2, to: 3 })
+    for row in 0..2 {
+      a = Edge { piece, from: 5 - row, to: 4 - row }
+      pattern.seams.push(Seam { a, b: Edge { piece: 1 - piece, from: row, to: row + 1 } })
+    }
+
+    for i in 0..@pins_per_piece {
+      across = F64(i) / F64(@pins_per_piece) - 0.5
+      around = vec3((across * pi).sin(), 0.0, (across * pi).cos()) * (waist_radius * facing)
+      to = around + vec3(0.0, waist_height, 0.0)
+      pattern.pins.push(Pin { piece, at: vec2(across * @waist / 2.0, 0.0), capsule: torso, to })
+    }
+  }
+
+  pattern
+}
+
+pub fn Skirt.worn(self) -> Garment { Garment(@pattern(), figure, spacing) }
+
+// The whole figure is turned about the vertical, with its left leg swung forward.
+pub fn pose(turn_degrees: F64 = 0.0, lift_degrees: F64 = 0.0) -> List<Pose> {
+  turn = Quat.from_rotation_vector(vec3(0.0, turn_degrees.to_radians(), 0.0))
+  lift = Quat.from_rotation_vector(vec3(-lift_degrees.to_radians(), 0.0, 0.0))
+  joint = figure[left_leg].from
+
+  var poses = List.filled(figure.size, Pose { turn, at: vec3(0.0, 0.0, 0.0) })
+  poses[left_leg] = poses[hips].times(Pose { turn: lift, at: joint - lift.rotate(joint) })
+  poses
+}
+
+// Tries points all over the cloth's triangles against the body and the floor. It shares no geometry
+// with the library.
+pub fn is_outside(garment: Garment) -> Bool {
+  (shape, body) = (garment.shape(), garment.body())
+  var least = F64.infinity()
+  for triangle in shape.triangles {
+    corners = triangle.map(i => shape.points[i].at)
+    for i in 0..=6 {
+      for j in 0..=6 - i {
+        point = (corners[0] * F64(i) + corners[1] * F64(j) + corners[2] * F64(6 - i - j)) / 6.0
+        least = min(least, point.y)
+        for capsule in body {
+          axis = capsule.to - capsule.from
+          along = ((point - capsule.from).dot(axis) / axis.length_squared()).clamp(0.0, 1.0)
+          least = min(least, (capsule.from + axis * along - point).length() - capsule.radius)
+        }
+      }
+    }
+  }
+
+  least > -1e-12  // The pins are right on the body, give or take their rounding.
+}
+
+// Whether the cloth goes around the outside of both legs, at the knee.
+pub fn is_around_both_legs(garment: Garment) -> Bool {
+  low = garment.shape().points.filter(point => point.at.y < 0.7)
+  low.any(point => point.at.x > 0.135) and low.any(point => point.at.x < -0.135)
+}
