@@ -7,12 +7,13 @@ import ./body/motion { Pose, checked_poses }
 import ./cloth/cloth { Air, Cloth }
 import ./cloth/dressing { dress }
 import ./cloth/stage { Stage }
+import ./cloth/stillness { Stillness, watch_interval }
 import ./cloth/weave { Weave }
 import ./cutting/mesh { Mesh }
 import ./cutting/triangulation { Triangle }
 import ./inputs/pattern { Pattern }
 import ./inputs/problem { Problem }
-import ./inputs/units { Flat, Point }
+import ./inputs/units { Flat, Point, finest_detail }
 
 // A side for the triangles that shows a skirt's folds, and runs at about the speed of real cloth.
 export const usual_spacing: F64 = 0.025
@@ -21,7 +22,23 @@ export const usual_spacing: F64 = 0.025
 export const max_seconds: F64 = 3600.0
 
 // A garment on its mannequin.
-pub type Garment { mesh: Mesh, stage: Stage, poses: List<Pose>, cloth: Cloth }
+pub type Garment {
+  mesh: Mesh,
+  stage: Stage,
+  poses: List<Pose>,
+  cloth: Cloth,
+  stillness: Stillness = Stillness(),
+}
+
+pub type State =
+  // It's still on the move.
+  | moving
+
+  // It's at rest and outside the body, and won't stir until the mannequin does.
+  | settled
+
+  // It's at rest, but some of it is caught in the body, as when a piece was placed through a leg.
+  | snagged
 
 // Where a spot of a flat piece is in the room.
 pub data ClothPoint { piece: Size, spot: Flat, at: Point }
@@ -51,8 +68,25 @@ export fn Garment.step(edit self, poses: [Pose], seconds: F64) fails Problem {
   next = checked_poses(poses, @poses.size)
   @stage.mannequin.check_pins(next)
 
-  @stage.advance(edit @cloth, @poses, next, seconds, Air {})
-  @poses = next
+  if next == @poses {
+    @wait(seconds)
+  } else {
+    @stage.advance(edit @cloth, @poses, next, seconds, Air {})
+    @poses = next
+    @stillness = Stillness()
+  }
+}
+
+// Holds the pose until the cloth comes to rest, or for `seconds` if it doesn't.
+export fn Garment.settle(edit self, seconds: F64) -> State fails Problem {
+  if not 0.0 <= seconds <= max_seconds { fail :bad_time }
+
+  @wait(seconds)
+  @state()
+}
+
+export fn Garment.state(self) -> State {
+  if not @stillness.is_still() { :moving } else if @is_outside_body() { :settled } else { :snagged }
 }
 
 export fn Garment.shape(self) -> Shape {
@@ -65,3 +99,26 @@ export fn Garment.shape(self) -> Shape {
 
 // Returns the capsules as they're posed now.
 export fn Garment.body(self) -> List<Capsule> { @stage.mannequin.posed(@poses) }
+
+// Cloth that's at rest is left alone, so it lies exactly still and costs nothing.
+fn Garment.wait(edit self, seconds: F64) {
+  var left = seconds
+  while left > 0.0 and not @stillness.is_still() {
+    interval = min(left, watch_interval)
+    @stage.advance(edit @cloth, @poses, @poses, interval, Air {})
+    @stillness.watch(@cloth.positions, interval)
+    left -= interval
+  }
+}
+
+// Two pins that are close together on the body take the straight side between them slightly into
+// it, so that much is allowed.
+fn Garment.is_outside_body(self) -> Bool {
+  body = @body()
+  @mesh.triangles.all(triangle => {
+    corners = @mesh.nodes_of(triangle).map(node => @cloth.positions[node])
+    body.all(
+      capsule => capsule.triangle_clearance(corners[0], corners[1], corners[2]) >= -finest_detail
+    )
+  })
+}

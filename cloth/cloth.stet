@@ -7,6 +7,7 @@ import ./weave { Weave, look_ahead }
 pub type Cloth {
   pub readonly positions: List<Point>,
   velocities: List<Point>,
+  pub squared_standoffs: List<F64>,  // See contact.stet.
 
   // These two are only kept to save making them in each tick.
   ahead: List<Point>,
@@ -22,7 +23,8 @@ pub data Air {
 
 pub fn Cloth.new(positions: [Point]) -> Cloth {
   zeros = List.filled(positions.size, Point.zero())
-  Cloth { positions, velocities: zeros, ahead: zeros, forces: zeros }
+  squared_standoffs = List.filled(positions.size, 0.0)
+  Cloth { positions, velocities: zeros, squared_standoffs, ahead: zeros, forces: zeros }
 }
 
 // Moves the cloth on by at most the weave's tick, as if nothing held it or were in its way.

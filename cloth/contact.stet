@@ -35,21 +35,27 @@ type NearNode { node: u32, first: u32, end: u32, squared_standoff: F64 }
 
 // `margin` is how far a node and a solid may close in before this is called again.
 pub fn Contacts.find(
-  positions: [Point],
+  edit cloth: Cloth,
   weave: Weave,
   is_pinned: [Bool],
   solids: [Solid],
   margin: F64,
 ) -> Contacts {
+  for node, needed in squared_standoffs(cloth.positions, weave, is_pinned) {
+    // A standoff that followed every change would keep nudging the cloth, which then never rests.
+    edit kept = cloth.squared_standoffs[node]
+    if not needed <= kept <= 1.15 * needed { kept = 1.05 * needed }
+  }
+
   var found = Contacts { nodes: [], solids: [] }
-  for node, squared_standoff in squared_standoffs(positions, weave, is_pinned) {
+  for node, squared_standoff in cloth.squared_standoffs {
     if is_pinned[node] { continue }
 
     first = u32(found.solids.size)
     extra = skin + squared_standoff.sqrt() + margin
     for index, solid in solids {
       reach = solid.capsule.radius + extra
-      if solid.capsule.offset_to(positions[node]).length_squared() < reach * reach {
+      if solid.capsule.offset_to(cloth.positions[node]).length_squared() < reach * reach {
         found.solids.push(u32(index))
       }
     }

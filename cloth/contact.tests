@@ -19,7 +19,7 @@ fn drop(from: Point, solids: [Solid], friction: F64 = 0.5) -> (Cloth, Weave) {
   is_pinned = List.filled(mesh.node_count, false)
   for _ in 0..6000 {
     cloth.drift(weave, Air {}, weave.tick)
-    contacts = Contacts.find(cloth.positions, weave, is_pinned, solids, 0.0)
+    contacts = Contacts.find(edit cloth, weave, is_pinned, solids, 0.0)
     contacts.resolve(edit cloth, weave, solids, weave.tick)
   }
 

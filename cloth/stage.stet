@@ -33,7 +33,7 @@ pub fn Stage.advance(self, edit cloth: Cloth, from: [Pose], to: [Pose], seconds:
     // This allows for the cloth to speed up. If it does so more, it's pushed out a little late.
     closing_speed = cloth.top_speed() + travel / duration + 1.0
     margin = closing_speed * tick * F64(ticks_between_searches)
-    contacts = Contacts.find(cloth.positions, @weave, is_pinned, solids, margin)
+    contacts = Contacts.find(edit cloth, @weave, is_pinned, solids, margin)
 
     for done in first..min(first + ticks_between_searches, ticks) {
       for i, motion in motions {

@@ -1,0 +1,38 @@
+import vectors { vec3 }
+import ../body/capsule { Capsule }
+import ../drape { Garment }
+import ../inputs/samples { silk, wool }
+import ./studio { Skirt, figure, is_outside, pose, spacing }
+
+test "a skirt settles outside the body, and then lies still until the mannequin moves" {
+  size = each(0.7, 1.0, 1.6)
+  var garment = Skirt { hip: 1.15 * size, hem: 1.5 * size, fabric: each(wool, silk) }.worn()
+  expect garment.settle(0.2) == :moving
+  expect garment.settle(60.0) == :settled and is_outside(garment)
+
+  settled = garment.shape()
+  garment.step(pose(), 3600.0)
+  expect garment.shape() == settled
+
+  garment.step(pose(90.0, 25.0), 0.5)
+  expect garment.state() == :moving
+  expect garment.settle(60.0) == :settled and is_outside(garment)
+}
+
+test "settled cloth is really at rest, and not just left alone" {
+  size = each(0.7, 1.0, 1.6)
+  var garment = Skirt { hip: 1.15 * size, hem: 1.5 * size, fabric: each(wool, silk) }.worn()
+  expect garment.settle(60.0) == :settled
+  settled = garment.shape().points
+
+  // A turn that's too small to matter keeps the cloth running for five more seconds.
+  garment.step(pose(1e-9), 5.0)
+  for i, point in garment.shape().points { expect (point.at - settled[i].at).length() < 0.001 }
+}
+
+test "cloth that can't get out of the body isn't called settled" {
+  // This goes through the front of the skirt, and is too long for the cloth to slip off.
+  spike = Capsule { from: vec3(0.0, 0.7, -9.0), to: vec3(0.0, 0.7, 9.0), radius: 0.01 }
+  var garment = Garment(Skirt {}.pattern(), figure + [spike], spacing)
+  expect garment.settle(60.0) == :snagged
+}
