@@ -100,6 +100,9 @@ export fn Garment.shape(self) -> Shape {
 // Returns the capsules as they're posed now.
 export fn Garment.body(self) -> List<Capsule> { @stage.mannequin.posed(@poses) }
 
+// Says what's wrong, in words for the designer.
+export fn explain(problem: Problem) -> Text { "{problem}" }
+
 // Cloth that's at rest is left alone, so it lies exactly still and costs nothing.
 fn Garment.wait(edit self, seconds: F64) {
   var left = seconds

@@ -1,0 +1,129 @@
+// The library's C interface in C++'s terms: values that free themselves, and exceptions.
+// drape.h, which the library's build writes, documents each type and function.
+#pragma once
+
+#include <stdexcept>
+#include <string>
+#include <vector>
+
+// Otherwise its types are hidden, and GCC warns about each struct that holds one.
+#define STET_HIDES_NOTHING
+#include "drape.h"
+
+namespace drape {
+
+using Point = drape_Vec3F64;
+using Flat = drape_Vec2F64;
+using Pose = drape_PoseF64;
+using Capsule = drape_Capsule;
+using Fabric = drape_Fabric;
+using Corner = drape_Corner;
+using Placement = drape_Placement;
+using Edge = drape_Edge;
+using Seam = drape_Seam;
+using Pin = drape_Pin;
+using ClothPoint = drape_ClothPoint;
+using Triangle = drape_IntArray3;
+
+enum class State {
+  moving = drape_State_moving,
+  settled = drape_State_settled,
+  snagged = drape_State_snagged,
+};
+
+struct Piece {
+  std::vector<Corner> outline;
+  Fabric fabric;
+  Placement placement;
+};
+
+struct Pattern {
+  std::vector<Piece> pieces;
+  std::vector<Seam> seams;
+  std::vector<Pin> pins;
+  std::vector<Edge> hem;
+};
+
+struct Shape {
+  std::vector<ClothPoint> points;
+  std::vector<Triangle> triangles;
+};
+
+// Thrown when the library refuses a call, which leaves the garment as it was.
+struct Refused : std::runtime_error {
+  drape_Problem problem;
+
+  explicit Refused(drape_Problem why) : std::runtime_error(explain(why)), problem(why) {}
+
+ private:
+  static std::string explain(drape_Problem why) {
+    drape_Text text = drape_explain(&why);
+    std::string message(text.data, text.size);
+    drape_drop_Text(&text);
+    return message;
+  }
+};
+
+class Garment {
+ public:
+  Garment(const Pattern &pattern, const std::vector<Capsule> &body,
+          double spacing = drape_usual_spacing) {
+    std::vector<drape_Piece> pieces;
+    for (const Piece &piece : pattern.pieces) {
+      pieces.push_back({lend<drape_CornerList>(piece.outline), piece.fabric, piece.placement});
+    }
+
+    drape_Pattern lent = {lend<drape_PieceList>(pieces), lend<drape_SeamList>(pattern.seams),
+                          lend<drape_PinList>(pattern.pins), lend<drape_EdgeList>(pattern.hem)};
+    auto made = drape_Garment_new(&lent, {body.data(), body.size()}, spacing);
+    if (made.kind == drape_GarmentOrProblem_failed) throw Refused(made.failed);
+    handle = made.ok;
+  }
+
+  Garment(const Garment &) = delete;
+  Garment &operator=(const Garment &) = delete;
+  ~Garment() { drape_drop_Garment(&handle); }
+
+  void step(const std::vector<Pose> &poses, double seconds) {
+    auto result = drape_Garment_step(&handle, {poses.data(), poses.size()}, seconds);
+    if (result.kind == drape_NothingOrProblem_failed) throw Refused(result.failed);
+  }
+
+  State settle(double seconds = 60) {
+    auto result = drape_Garment_settle(&handle, seconds);
+    if (result.kind == drape_StateOrProblem_failed) throw Refused(result.failed);
+    return State(result.ok);
+  }
+
+  State state() const { return State(drape_Garment_state(&handle)); }
+
+  Shape shape() const {
+    drape_Shape made = drape_Garment_shape(&handle);
+    Shape shape = {copy<ClothPoint>(made.points), copy<Triangle>(made.triangles)};
+    drape_drop_Shape(&made);
+    return shape;
+  }
+
+  std::vector<Capsule> body() const {
+    drape_CapsuleList made = drape_Garment_body(&handle);
+    auto body = copy<Capsule>(made);
+    drape_drop_CapsuleList(&made);
+    return body;
+  }
+
+ private:
+  drape_Garment handle;
+
+  // With a capacity of 0, the library only reads the list.
+  template <class List, class Item>
+  static List lend(const std::vector<Item> &items) {
+    return {const_cast<Item *>(items.data()), items.size(), 0};
+  }
+
+  template <class Item, class List>
+  static std::vector<Item> copy(const List &list) {
+    return {list.data, list.data + list.size};
+  }
+};
+
+}  // namespace drape

@@ -1,0 +1,80 @@
+// Tries each sample skirt on the mannequin, and saves a picture of it standing, in the middle of a
+// turn, and with a leg lifted.
+#include <cstdio>
+#include <filesystem>
+
+#include "picture.hpp"
+
+using namespace wardrobe;
+
+namespace {
+
+constexpr double frame = 1.0 / 60;
+
+struct Sample {
+  std::string name;
+  Pattern pattern;
+  Picture::Color color;
+};
+
+// Goes from 0 to 1, starting and stopping gently.
+double ease(double t) { return t * t * (3 - 2 * t); }
+
+void show(Picture &picture, int panel, const char *title, const Garment &garment, Picture::Color color) {
+  const char *states[] = {"moving", "settled", "caught in the body"};
+  std::printf("  %s (%s)\n", title, states[int(garment.state())]);
+
+  Shape shape = garment.shape();
+  std::vector<Picture::Color> tints(shape.triangles.size(), color);
+  picture.draw_body(panel, garment.body());
+  picture.draw_cloth(panel, shape, tints);
+}
+
+void try_on(const Sample &sample, const std::filesystem::path &folder) {
+  std::string path = (folder / (sample.name + ".png")).string();
+  std::printf("%s\n", path.c_str());
+
+  Picture picture(3);
+  Garment garment(sample.pattern, mannequin);
+  garment.settle();
+  show(picture, 0, "standing", garment, sample.color);
+
+  for (int i = 1; i <= 90; i++) {
+    garment.step(pose(2 * pi * ease(i / 90.0), 0), frame);
+    if (i == 55) show(picture, 1, "turning", garment, sample.color);
+  }
+
+  for (int i = 1; i <= 60; i++) garment.step(pose(0, pi / 3 * ease(i / 60.0)), frame);
+  garment.settle();
+  show(picture, 2, "leg lifted", garment, sample.color);
+  picture.save(path);
+}
+
+}  // namespace
+
+int main(int argc, char **argv) try {
+  const Sample samples[] = {
+      {"flared-wool", flared_skirt(wool), {0.30, 0.50, 0.42}},
+      {"flared-silk", flared_skirt(silk), {0.55, 0.60, 0.90}},
+      {"gathered-silk", gathered_skirt(silk), {0.90, 0.78, 0.40}},
+      {"straight-wool", straight_skirt(wool, 0.73, 1.06, 1.06), {0.45, 0.50, 0.60}},
+      {"too-small-wool", straight_skirt(wool, 0.73, 0.90, 1.00), {0.45, 0.50, 0.60}},
+  };
+
+  std::vector<Sample> chosen;
+  for (const Sample &sample : samples) {
+    if (argc == 2 || (argc == 3 && sample.name == argv[2])) chosen.push_back(sample);
+  }
+
+  if (chosen.empty()) {
+    std::fprintf(stderr, "usage: viewer FOLDER [SKIRT], where the skirts are:\n");
+    for (const Sample &sample : samples) std::fprintf(stderr, "  %s\n", sample.name.c_str());
+    return 2;
+  }
+
+  std::filesystem::create_directories(argv[1]);
+  for (const Sample &sample : chosen) try_on(sample, argv[1]);
+} catch (const std::exception &error) {
+  std::fprintf(stderr, "viewer: %s\n", error.what());
+  return 1;
+}

@@ -1,0 +1,11 @@
+#!/bin/sh
+# Builds the library for C++, and runs the viewer. It runs in the package's folder.
+set -e
+
+stet build --lib c drape.stet -o dist/c
+c++ -std=c++17 -O2 -Wall -Wextra -iquote dist/c hosts/cpp/viewer.cpp dist/c/libdrape.a -pthread -o dist/viewer
+
+rm -rf dist/tried
+dist/viewer dist/tried too-small-wool > dist/report.txt
+grep -q 'standing (settled)' dist/report.txt
+grep -q PNG dist/tried/too-small-wool.png
