@@ -10,10 +10,10 @@ import ./cloth/stage { Stage }
 import ./cloth/stillness { Stillness, watch_interval }
 import ./cloth/weave { Weave }
 import ./cutting/mesh { Mesh }
-import ./cutting/triangulation { Triangle }
+import ./fitting/shape { Hem, Shape, hem_of, shape_of }
 import ./inputs/pattern { Pattern }
 import ./inputs/problem { Problem }
-import ./inputs/units { Flat, Point, finest_detail }
+import ./inputs/units { finest_detail }
 
 // A side for the triangles that shows a skirt's folds, and runs at about the speed of real cloth.
 export const usual_spacing: F64 = 0.025
@@ -39,13 +39,6 @@ pub type State =
 
   // It's at rest, but some of it is caught in the body, as when a piece was placed through a leg.
   | snagged
-
-// Where a spot of a flat piece is in the room.
-pub data ClothPoint { piece: Size, spot: Flat, at: Point }
-
-// The triangles hold positions in `points`, and are counterclockwise from the cloth's right side.
-// Each piece has its own points, so a seam has two at each place. Only `at` ever changes.
-pub data Shape { points: List<ClothPoint>, triangles: List<Triangle> }
 
 // Cuts a pattern into triangles whose sides are about `spacing`, sews it, and puts it on a
 // mannequin. It hasn't fallen yet. Every capsule starts in the pose that leaves it where it is.
@@ -89,13 +82,10 @@ export fn Garment.state(self) -> State {
   if not @stillness.is_still() { :moving } else if @is_outside_body() { :settled } else { :snagged }
 }
 
-export fn Garment.shape(self) -> Shape {
-  points = @mesh.vertices.map(vertex => {
-    ClothPoint { piece: vertex.piece, spot: vertex.spot, at: @cloth.positions[vertex.node] }
-  })
+export fn Garment.shape(self) -> Shape { shape_of(@mesh, @cloth.positions) }
 
-  Shape { points, triangles: @mesh.triangles }
-}
+// Returns none if the pattern names no edges as its hem.
+export fn Garment.hem(self) -> Hem? { hem_of(@mesh, @cloth.positions) }
 
 // Returns the capsules as they're posed now.
 export fn Garment.body(self) -> List<Capsule> { @stage.mannequin.posed(@poses) }

@@ -22,8 +22,8 @@ pub data Mesh {
   vertices: List<Vertex>,
   triangles: List<Triangle>,  // Of vertices.
   node_count: Size,
-  pin_nodes: List<Size>,    // One for each of the pattern's pins.
-  hem: List<(Size, Size)>,  // The nodes at the ends of each short length of hem.
+  pin_nodes: List<Size>,  // One for each of the pattern's pins.
+  hem: List<Size>,        // Of vertices.
 }
 
 // `spacing` is roughly the length of a triangle's side.
@@ -65,12 +65,7 @@ pub fn Mesh.new(pattern: Pattern, spacing: F64) -> Mesh fails Problem {
     if leader == vertex { node_count += 1 }
   }
 
-  var hem = List<(Size, Size)>()
-  for edge in pattern.hem {
-    nodes = vertices_along(edge, corners).map(vertex => vertices[vertex].node)
-    for i in 1..nodes.size { hem.push((nodes[i - 1], nodes[i])) }
-  }
-
+  hem = pattern.hem.flat_map(edge => vertices_along(edge, corners))
   pin_nodes = pattern.pins.map(pin => node_under(pin, vertices))
   Mesh { spacing, vertices, triangles, node_count, pin_nodes, hem }
 }

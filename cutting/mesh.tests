@@ -33,10 +33,7 @@ test "two seams make a tube that's only open at its ends" {
 
   mesh = Mesh(pattern, 0.05)
   expect mesh.raw_sides() == 24 and mesh.node_count == mesh.vertices.size - 22
-  expect mesh.hem.size == 12
-  for (a, b) in mesh.hem {
-    expect (mesh.spots_at(a) + mesh.spots_at(b)).all(spot => spot.y == -0.5)
-  }
+  expect mesh.hem.size == 14 and mesh.hem.all(vertex => mesh.vertices[vertex].spot.y == -0.5)
 }
 
 test "a longer edge is gathered evenly, even around a pin" {

@@ -2,6 +2,7 @@
 // drape.h, which the library's build writes, documents each type and function.
 #pragma once
 
+#include <optional>
 #include <stdexcept>
 #include <string>
 #include <vector>
@@ -47,6 +48,11 @@ struct Pattern {
 struct Shape {
   std::vector<ClothPoint> points;
   std::vector<Triangle> triangles;
+};
+
+struct Hem {
+  double lowest, highest;
+  std::vector<ClothPoint> points;
 };
 
 // Thrown when the library refuses a call, which leaves the garment as it was.
@@ -102,6 +108,14 @@ class Garment {
     Shape shape = {copy<ClothPoint>(made.points), copy<Triangle>(made.triangles)};
     drape_drop_Shape(&made);
     return shape;
+  }
+
+  std::optional<Hem> hem() const {
+    drape_HemOrNone made = drape_Garment_hem(&handle);
+    if (!made.is_some) return std::nullopt;
+    Hem hem = {made.value.lowest, made.value.highest, copy<ClothPoint>(made.value.points)};
+    drape_drop_Hem(&made.value);
+    return hem;
   }
 
   std::vector<Capsule> body() const {

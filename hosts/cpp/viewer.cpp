@@ -22,7 +22,9 @@ double ease(double t) { return t * t * (3 - 2 * t); }
 
 void show(Picture &picture, int panel, const char *title, const Garment &garment, Picture::Color color) {
   const char *states[] = {"moving", "settled", "caught in the body"};
-  std::printf("  %s (%s)\n", title, states[int(garment.state())]);
+  Hem hem = garment.hem().value();
+  std::printf("  %s (%s): hem %.1f to %.1f cm above the floor\n", title, states[int(garment.state())],
+              100 * hem.lowest, 100 * hem.highest);
 
   Shape shape = garment.shape();
   std::vector<Picture::Color> tints(shape.triangles.size(), color);

@@ -1,0 +1,38 @@
+// The draped cloth and its hem, as the viewer gets them.
+
+import ../cutting/mesh { Mesh, Vertex }
+import ../cutting/triangulation { Triangle }
+import ../inputs/units { Flat, Point }
+
+// Where a spot of a flat piece is in the room.
+pub data ClothPoint { piece: Size, spot: Flat, at: Point }
+
+// The triangles hold positions in `points`, and are counterclockwise from the cloth's right side.
+// Each piece has its own points, so a seam has two at each place. Only `at` ever changes.
+pub data Shape { points: List<ClothPoint>, triangles: List<Triangle> }
+
+// The heights are above the floor. `points` runs along each of the hem's edges in turn.
+pub data Hem { lowest: F64, highest: F64, points: List<ClothPoint> }
+
+pub fn shape_of(mesh: Mesh, positions: [Point]) -> Shape {
+  Shape {
+    points: mesh.vertices.map(vertex => locate(vertex, positions)),
+    triangles: mesh.triangles,
+  }
+}
+
+pub fn hem_of(mesh: Mesh, positions: [Point]) -> Hem? {
+  points = mesh.hem.map(vertex => locate(mesh.vertices[vertex], positions))
+  first = try points.first()
+
+  var lowest = first.at.y, highest = first.at.y
+  for point in points {
+    (lowest, highest) = (min(lowest, point.at.y), max(highest, point.at.y))
+  }
+
+  Hem { lowest, highest, points }
+}
+
+fn locate(vertex: Vertex, positions: [Point]) -> ClothPoint {
+  ClothPoint { piece: vertex.piece, spot: vertex.spot, at: positions[vertex.node] }
+}
