@@ -11,6 +11,7 @@ import ./cloth/stillness { Stillness, watch_interval }
 import ./cloth/weave { Weave }
 import ./cutting/mesh { Mesh }
 import ./fitting/shape { Hem, Shape, hem_of, shape_of }
+import ./fitting/tightness { TightPlace, forced_stretches, tight_places }
 import ./inputs/pattern { Pattern }
 import ./inputs/problem { Problem }
 import ./inputs/units { finest_detail }
@@ -24,6 +25,7 @@ export const max_seconds: F64 = 3600.0
 // A garment on its mannequin.
 pub type Garment {
   mesh: Mesh,
+  gives: List<F64>,  // One for each of the mesh's triangles.
   stage: Stage,
   poses: List<Pose>,
   cloth: Cloth,
@@ -49,9 +51,11 @@ export fn Garment.new(pattern: Pattern, capsules: [Capsule], spacing: F64) -> Ga
   poses = List.filled(capsules.size, Pose.identity())
   mannequin.check_pins(poses)
 
-  stage = Stage { weave: Weave(mesh, pattern.pieces.map(piece => piece.fabric)), mannequin }
+  fabrics = pattern.pieces.map(piece => piece.fabric)
+  stage = Stage { weave: Weave(mesh, fabrics), mannequin }
   cloth = dress(stage, mesh, pattern.pieces, poses)
-  Garment { mesh, stage, poses, cloth }
+  gives = mesh.triangles.map(triangle => fabrics[mesh.piece_of(triangle)].give)
+  Garment { mesh, gives, stage, poses, cloth }
 }
 
 // Moves the mannequin to `poses`, which has one for each capsule, while `seconds` pass. A move
@@ -86,6 +90,13 @@ export fn Garment.shape(self) -> Shape { shape_of(@mesh, @cloth.positions) }
 
 // Returns none if the pattern names no edges as its hem.
 export fn Garment.hem(self) -> Hem? { hem_of(@mesh, @cloth.positions) }
+
+// Returns the places where the body or the pins stretch the cloth further than it gives, worst
+// first. It can take as long as a step of a few tenths of a second.
+export fn Garment.tight_places(self) -> List<TightPlace> {
+  stretches = forced_stretches(@stage, @cloth, @poses, @gives)
+  tight_places(@mesh, @gives, stretches, @cloth.positions, @body())
+}
 
 // Returns the capsules as they're posed now.
 export fn Garment.body(self) -> List<Capsule> { @stage.mannequin.posed(@poses) }

@@ -2,6 +2,7 @@
 // to cross a triangle, so nothing has to be solved, and it rests only where its forces balance.
 
 import ../inputs/units { Point }
+import ./grip { Grip }
 import ./weave { Weave, look_ahead }
 
 pub type Cloth {
@@ -53,33 +54,26 @@ pub fn Cloth.put(edit self, node: Size, position: Point, velocity: Point) {
   @velocities[node] = velocity
 }
 
-// Lifts a node that's `depth` into something whose surface has the velocity `surface`. Its friction
-// is Coulomb's, so it holds a node exactly still until the node is pulled hard enough to slide.
-pub inline fn Cloth.push_out(
-  edit self,
-  node: Size,
-  outward: Point,
-  depth: F64,
-  surface: Point,
-  friction: F64,
-  seconds: F64,
-) {
-  relative = @velocities[node] - surface
-  sinking = -relative.dot(outward)
-  sliding = relative + outward * sinking
+// Where a node has gone into something. `velocity` and `radius` are those of its surface.
+pub data Touch { outward: Point, depth: F64, velocity: Point, radius: F64 }
+
+// Lifts a node out. Friction holds it exactly still, until it's pulled hard enough to slide.
+pub inline fn Cloth.push_out(edit self, node: Size, touch: Touch, grip: Grip, seconds: F64) {
+  relative = @velocities[node] - touch.velocity
+  sinking = -relative.dot(touch.outward)
+  sliding = relative + touch.outward * sinking
 
   // Only the speed that took it in is stopped. Depth from any other cause mustn't fling it out.
-  stopped = max(0.0, min(sinking, depth / seconds))
-  grip = friction * stopped
-  braked = if sliding.length_squared() <= grip * grip {
-    sliding
-  } else {
-    sliding * (grip / sliding.length())
-  }
+  stopped = max(0.0, min(sinking, touch.depth / seconds))
+  speed = sliding.length()
+  braking = grip.braking(speed, stopped, touch.radius, seconds)
+  braked = if braking < speed { sliding * (braking / speed) } else { sliding }
 
-  @velocities[node] += outward * stopped - braked
-  @positions[node] += outward * depth - braked * seconds
+  @velocities[node] += touch.outward * stopped - braked
+  @positions[node] += touch.outward * touch.depth - braked * seconds
 }
+
+pub fn Cloth.stop(edit self) { @velocities.fill(Point.zero()) }
 
 pub fn Cloth.top_speed(self) -> F64 {
   var top = 0.0

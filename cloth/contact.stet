@@ -7,7 +7,7 @@
 
 import ../body/capsule { Capsule }
 import ../inputs/units { Point }
-import ./cloth { Cloth }
+import ./cloth { Cloth, Touch }
 import ./weave { Weave }
 
 // Half of the cloth's thickness.
@@ -27,6 +27,17 @@ pub inline fn Solid.velocity_at(self, point: Point) -> Point {
   @velocity + @spin.cross(point - @capsule.from)
 }
 
+// What the standoffs are chosen for.
+pub type Standoff =
+  // No part of a triangle is in the body.
+  | clear
+
+  // The same, except beside a pin. Cloth that's being drawn to a pin from afar would be held up.
+  | clear_but_at_pins
+
+  // A ring of triangles is as long as the way around the body. Their middles then dip into it.
+  | true_length
+
 // The nodes that may touch the body soon.
 pub type Contacts { nodes: List<NearNode>, solids: List<u32> }
 
@@ -40,8 +51,9 @@ pub fn Contacts.find(
   is_pinned: [Bool],
   solids: [Solid],
   margin: F64,
+  standoff: Standoff = :clear,
 ) -> Contacts {
-  for node, needed in squared_standoffs(cloth.positions, weave, is_pinned) {
+  for node, needed in squared_standoffs(cloth.positions, weave, is_pinned, standoff) {
     // A standoff that followed every change would keep nudging the cloth, which then never rests.
     edit kept = cloth.squared_standoffs[node]
     if not needed <= kept <= 1.15 * needed { kept = 1.05 * needed }
@@ -72,7 +84,6 @@ pub fn Contacts.find(
 // Undoes whatever the last tick, which lasted `seconds`, moved into the body or the floor.
 pub fn Contacts.resolve(self, edit cloth: Cloth, weave: Weave, solids: [Solid], seconds: F64) {
   for near in @nodes {
-    friction = weave.nodes[near.node].friction
     var last_touched = -1
     for _ in 0..max_passes {
       var has_moved = false
@@ -88,15 +99,9 @@ pub fn Contacts.resolve(self, edit cloth: Cloth, weave: Weave, solids: [Solid], 
 
         distance = offset.length()
         outward = if distance > 1e-9 { offset / distance } else { any_way_out(solid.capsule) }
-        surface = solid.velocity_at(position)
-        cloth.push_out(
-          near.node,
-          outward,
-          squared_reach.sqrt() - distance,
-          surface,
-          friction,
-          seconds,
-        )
+        depth = squared_reach.sqrt() - distance
+        touch = Touch { outward, depth, velocity: solid.velocity_at(position), radius }
+        cloth.push_out(near.node, touch, weave.nodes[near.node].grip, seconds)
         (has_moved, last_touched) = (true, Int(index))
       }
 
@@ -107,7 +112,8 @@ pub fn Contacts.resolve(self, edit cloth: Cloth, weave: Weave, solids: [Solid], 
   for index, node in weave.nodes {
     depth = skin - cloth.positions[index].y
     if depth > 0.0 {
-      cloth.push_out(index, up, depth, Point.zero(), node.friction, seconds)
+      touch = Touch { outward: up, depth, velocity: Point.zero(), radius: 0.0 }
+      cloth.push_out(index, touch, node.grip, seconds)
     }
   }
 }
@@ -118,7 +124,12 @@ fn any_way_out(capsule: Capsule) -> Point {
   (capsule.to - capsule.from).unit_perpendicular() else up
 }
 
-fn squared_standoffs(positions: [Point], weave: Weave, is_pinned: [Bool]) -> List<F64> {
+fn squared_standoffs(
+  positions: [Point],
+  weave: Weave,
+  is_pinned: [Bool],
+  standoff: Standoff,
+) -> List<F64> {
   var standoffs = List.filled(positions.size, 0.0)
   for patch in weave.patches {
     (a, b, c) = (patch.nodes[0], patch.nodes[1], patch.nodes[2])
@@ -126,11 +137,17 @@ fn squared_standoffs(positions: [Point], weave: Weave, is_pinned: [Bool]) -> Lis
     bc = (positions[c] - positions[b]).length_squared()
     ca = (positions[a] - positions[c]).length_squared()
 
-    // A pin may be right on the body, and a side then has to leave it at a tangent.
     var needed = squared_enclosing_radius(ab, bc, ca)
-    if is_pinned[a] { needed = max(needed, max(ab, ca)) }
-    if is_pinned[b] { needed = max(needed, max(ab, bc)) }
-    if is_pinned[c] { needed = max(needed, max(bc, ca)) }
+    match standoff {
+      :true_length => needed /= 4.0
+      :clear_but_at_pins => {}
+      :clear => {
+        // A pin may be right on the body, and a side then has to leave it at a tangent.
+        if is_pinned[a] { needed = max(needed, max(ab, ca)) }
+        if is_pinned[b] { needed = max(needed, max(ab, bc)) }
+        if is_pinned[c] { needed = max(needed, max(bc, ca)) }
+      }
+    }
 
     needed = min(needed, max_standoff * max_standoff)
     for node in patch.nodes { standoffs[node] = max(standoffs[node], needed) }

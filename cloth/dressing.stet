@@ -12,8 +12,7 @@ import ./stage { Stage }
 // Without weight, a piece stays on its own side of the body until it's been drawn in.
 const dressing_air = Air { gravity: 0.0, extra_drag: 40.0, speed_limit: 1.5 }
 
-// It takes this long, in seconds, and more for each meter that a node starts from its piece.
-const least_time = 0.2
+// The seconds that it's given for each meter that a node starts from its piece.
 const time_per_meter = 2.0
 
 pub fn dress(stage: Stage, mesh: Mesh, pieces: [Piece], poses: [Pose]) -> Cloth {
@@ -27,8 +26,11 @@ pub fn dress(stage: Stage, mesh: Mesh, pieces: [Piece], poses: [Pose]) -> Cloth 
   }
 
   var cloth = Cloth(positions)
-  stage.advance(edit cloth, poses, poses, least_time + time_per_meter * widest_gap, dressing_air)
-  Cloth(cloth.positions)
+  drawing_in = Stage { ..stage, standoff: :clear_but_at_pins }
+  drawing_in.advance(edit cloth, poses, poses, time_per_meter * widest_gap + 0.1, dressing_air)
+  stage.advance(edit cloth, poses, poses, 0.1, dressing_air)
+  cloth.stop()
+  cloth
 }
 
 // Returns a position for each node. A seam's nodes go where its edges would meet if they went on

@@ -4,11 +4,11 @@ import ../body/mannequin { Mannequin }
 import ../body/motion { Motion, Pose, posed }
 import ../inputs/units { Point }
 import ./cloth { Air, Cloth }
-import ./contact { Contacts, Solid }
+import ./contact { Contacts, Solid, Standoff }
 import ./weave { Weave }
 
 // The parts that never change.
-pub data Stage { weave: Weave, mannequin: Mannequin }
+pub data Stage { weave: Weave, mannequin: Mannequin, standoff: Standoff = :clear }
 
 // In meters per second. A limb that moved much faster would burst through the cloth.
 export const max_body_speed: F64 = 5.0
@@ -33,7 +33,7 @@ pub fn Stage.advance(self, edit cloth: Cloth, from: [Pose], to: [Pose], seconds:
     // This allows for the cloth to speed up. If it does so more, it's pushed out a little late.
     closing_speed = cloth.top_speed() + travel / duration + 1.0
     margin = closing_speed * tick * F64(ticks_between_searches)
-    contacts = Contacts.find(edit cloth, @weave, is_pinned, solids, margin)
+    contacts = Contacts.find(edit cloth, @weave, is_pinned, solids, margin, @standoff)
 
     for done in first..min(first + ticks_between_searches, ticks) {
       for i, motion in motions {

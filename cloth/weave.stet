@@ -4,12 +4,15 @@ import ../cutting/mesh { Mesh }
 import ../inputs/pattern { Fabric }
 import ../inputs/units { Point }
 import ./bending { Hinge, Wing }
+import ./grip { Grip }
 import ./stretching { Patch }
 
 pub const gravity = 9.81
 
-// The tension, in newtons per meter, at which a fabric has used up its give.
+// The tension, in newtons per meter, at which a fabric has used up its give. A very heavy fabric
+// takes the weight of this many meters of it.
 const firm_pull = 100.0
+const firm_length = 20.0
 
 // The speed of a tug through the heaviest cloth, in meters per second. Stiffer cloth would need
 // shorter ticks, and this is stiff enough that a meter of it stretches 1 mm under its own weight.
@@ -19,6 +22,9 @@ const tug_speed = 70.0
 // adds. With much less it would shrink where it should fold, and with much more it would lock.
 const least_push = 1.0
 const push_per_bending_length = 150.0
+
+// Cloth digs into the body once it has used this much of its give.
+const taut = 0.75
 
 // A node is stable while its stiffness, over its inertia, times a tick squared, is less than this.
 const stable_limit = 2.6
@@ -33,7 +39,7 @@ pub data Node {
 
   weight: F64,  // In newtons.
   drag: F64,    // The part of its speed that the air takes, per second.
-  friction: F64,
+  grip: Grip,
 }
 
 pub type Weave {
@@ -72,10 +78,16 @@ pub fn Weave.new(mesh: Mesh, fabrics: [Fabric]) -> Weave {
   for hinge in hinges { hinge.add_stiffness(edit stiffness) }
 
   nodes = List.filled_by(mesh.node_count, node => {
-    shares[node].to_node(least_inertia: stiffness[node] * tick * tick / stable_limit)
+    shares[node].to_node(pull, least_inertia: stiffness[node] * tick * tick / stable_limit)
   })
 
   Weave { nodes, patches, hinges, tick }
+}
+
+// Returns the same cloth, with another grip, and no resistance to anything but a pull.
+pub fn Weave.limp(self, grip: Grip) -> Weave {
+  nodes = @nodes.map(node => Node { ..node, grip })
+  Weave { nodes, patches: @patches.map(patch => patch.limp()), hinges: [], tick: @tick }
 }
 
 // Adds the cloth's own forces on each node.
@@ -92,7 +104,10 @@ fn pull_at_give(fabrics: [Fabric]) -> F64 {
     (heaviest, least_give) = (max(heaviest, fabric.weight), min(least_give, fabric.give))
   }
 
-  min(firm_pull, tug_speed * tug_speed * heaviest * least_give)
+  min(
+    max(firm_pull, heaviest * gravity * firm_length),
+    tug_speed * tug_speed * heaviest * least_give,
+  )
 }
 
 // The cloth around a node, which on a seam may be of several fabrics.
@@ -104,12 +119,13 @@ fn Share.add(edit self, area: F64, fabric: Fabric) {
   @friction_area += area * fabric.friction
 }
 
-fn Share.to_node(self, least_inertia: F64) -> Node {
+fn Share.to_node(self, pull: F64, least_inertia: F64) -> Node {
+  mobility = 1.0 / max(@mass, least_inertia)
   Node {
-    mobility: 1.0 / max(@mass, least_inertia),
+    mobility,
     weight: @mass * gravity,
     drag: 2.5 + 0.2 * @area / @mass,  // The air slows light cloth more.
-    friction: @friction_area / @area,
+    grip: Grip { friction: @friction_area / @area, digs_in_at: taut * pull * @area * mobility },
   }
 }
 

@@ -8,4 +8,5 @@ c++ -std=c++17 -O2 -Wall -Wextra -iquote dist/c hosts/cpp/viewer.cpp dist/c/libd
 rm -rf dist/tried
 dist/viewer dist/tried too-small-wool > dist/report.txt
 grep -q 'standing (settled): hem 5[0-4]' dist/report.txt
+grep -q 'piece 0 is tight .* near the hips' dist/report.txt
 grep -q PNG dist/tried/too-small-wool.png

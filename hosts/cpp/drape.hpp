@@ -55,6 +55,16 @@ struct Hem {
   std::vector<ClothPoint> points;
 };
 
+struct TightPlace {
+  int64_t piece;
+  double stretch;
+  Flat spot;
+  Point at;
+  std::optional<int64_t> capsule;
+  double lowest, highest;
+  std::vector<int64_t> triangles;
+};
+
 // Thrown when the library refuses a call, which leaves the garment as it was.
 struct Refused : std::runtime_error {
   drape_Problem problem;
@@ -116,6 +126,19 @@ class Garment {
     Hem hem = {made.value.lowest, made.value.highest, copy<ClothPoint>(made.value.points)};
     drape_drop_Hem(&made.value);
     return hem;
+  }
+
+  std::vector<TightPlace> tight_places() const {
+    drape_TightPlaceList made = drape_Garment_tight_places(&handle);
+    std::vector<TightPlace> places;
+    for (const auto &place : copy<drape_TightPlace>(made)) {
+      auto capsule = place.capsule.is_some ? std::optional(place.capsule.value) : std::nullopt;
+      places.push_back({place.piece, place.stretch, place.spot, place.at, capsule, place.lowest,
+                        place.highest, copy<int64_t>(place.triangles)});
+    }
+
+    drape_drop_TightPlaceList(&made);
+    return places;
   }
 
   std::vector<Capsule> body() const {

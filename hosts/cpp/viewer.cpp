@@ -1,5 +1,5 @@
 // Tries each sample skirt on the mannequin, and saves a picture of it standing, in the middle of a
-// turn, and with a leg lifted.
+// turn, and with a leg lifted. Cloth that's too tight is red.
 #include <cstdio>
 #include <filesystem>
 
@@ -28,6 +28,13 @@ void show(Picture &picture, int panel, const char *title, const Garment &garment
 
   Shape shape = garment.shape();
   std::vector<Picture::Color> tints(shape.triangles.size(), color);
+  for (const TightPlace &place : garment.tight_places()) {
+    std::printf("    piece %d is tight from %.0f to %.0f cm up, by as much as %.0f%% near the %s\n",
+                int(place.piece), 100 * place.lowest, 100 * place.highest, 100 * place.stretch,
+                part_names[place.capsule.value()]);
+    for (auto triangle : place.triangles) tints[triangle] = {0.95, 0.15, 0.10};
+  }
+
   picture.draw_body(panel, garment.body());
   picture.draw_cloth(panel, shape, tints);
 }

@@ -1,0 +1,127 @@
+// Finds the places where a garment is too tight.
+//
+// Stretch is measured against the flat pattern. Seams can't open and cloth can't sink into the
+// body, so whatever the pattern lacks has to show up as stretch.
+
+import graph { UnionFind }
+import ../body/capsule { Capsule }
+import ../body/motion { Pose }
+import ../cloth/cloth { Air, Cloth }
+import ../cloth/grip { Grip }
+import ../cloth/stage { Stage }
+import ../cutting/mesh { Mesh }
+import ../inputs/units { Flat, Point }
+
+// A connected part of one piece that's stretched further than its fabric gives.
+pub data TightPlace {
+  piece: Size,
+
+  // The most that it's stretched, as a fraction of the length that was cut.
+  stretch: F64,
+
+  // Where that is, on the flat piece and in the room, and the capsule that's nearest, if the
+  // mannequin has any.
+  spot: Flat,
+  at: Point,
+  capsule: Size?,
+
+  // How far it reaches, as heights above the floor.
+  lowest: F64,
+  highest: F64,
+
+  // All of it, as positions in the shape's `triangles`.
+  triangles: List<Size>,
+}
+
+// Cloth also stretches under its own weight, when it's swung, and where gathers push on it. None of
+// that is a fault of the cut. So the fit is judged on a limp, weightless copy, which is given a
+// moment to let such stretch go.
+const easing_air = Air { gravity: 0.0, extra_drag: 10.0, speed_limit: 1.0 }
+const easing_time = 0.15
+
+// In a moment it can slide about a centimeter over the body. That frees what its weight had wedged
+// there, but doesn't let a skirt that's too small escape by riding up.
+const easing_grip = Grip { friction: 0.0, max_slip: 0.07 }
+
+// Returns each triangle's stretch, leaving out what neither the body nor the pins force on it. The
+// easing stops once nothing is tight, so a stretch that's within the give may be overstated.
+pub fn forced_stretches(stage: Stage, cloth: Cloth, poses: [Pose], gives: [F64]) -> List<F64> {
+  weave = stage.weave.limp(easing_grip)
+  trial = Stage { weave, mannequin: stage.mannequin, standoff: :true_length }
+  var eased = Cloth(cloth.positions), before = F64.infinity()
+  loop {
+    stretches = trial.weave.patches.map(patch => patch.stretch(eased.positions))
+    var worst = 0.0
+    for index, stretch in stretches { worst = max(worst, stretch / gives[index]) }
+
+    // A great weight takes a few moments, but loses most of its stretch in each. A bad cut doesn't.
+    if not 1.0 < worst < before / 2.0 { return stretches }
+
+    trial.advance(edit eased, poses, poses, easing_time, easing_air)
+    before = worst
+  }
+}
+
+// `gives` and `stretches` have one for each triangle. The worst comes first.
+pub fn tight_places(
+  mesh: Mesh,
+  gives: [F64],
+  stretches: [F64],
+  positions: [Point],
+  body: [Capsule],
+) -> List<TightPlace> {
+  var places = tight_groups(mesh, gives, stretches)
+    .map(triangles => { describe(triangles, mesh, stretches, positions, body) })
+
+  places.sort_by(place => -place.stretch)
+  places
+}
+
+// Returns the triangles that are tight, in groups that touch.
+fn tight_groups(mesh: Mesh, gives: [F64], stretches: [F64]) -> List<List<Size>> {
+  var tight = List<Size>(), touching = UnionFind()
+  for index, triangle in mesh.triangles {
+    if stretches[index] > gives[index] {
+      tight.push(index)
+      _ = touching.union(triangle[0], triangle[1])
+      _ = touching.union(triangle[0], triangle[2])
+    }
+  }
+
+  var groups = Map<Size, List<Size>>()
+  for index in tight {
+    groups.get_or_insert(touching.find(mesh.triangles[index][0]), []).push(index)
+  }
+
+  groups.values()
+}
+
+fn describe(
+  triangles: [Size],
+  mesh: Mesh,
+  stretches: [F64],
+  positions: [Point],
+  body: [Capsule],
+) -> TightPlace {
+  worst = triangles.max_by(index => stretches[index]) else panic("no group is empty")
+  (spots, nodes) = (mesh.spots_of(mesh.triangles[worst]), mesh.nodes_of(mesh.triangles[worst]))
+  at = (positions[nodes[0]] + positions[nodes[1]] + positions[nodes[2]]) / 3.0
+
+  var lowest = F64.infinity(), highest = -F64.infinity()
+  for index in triangles {
+    for node in mesh.nodes_of(mesh.triangles[index]) {
+      (lowest, highest) = (min(lowest, positions[node].y), max(highest, positions[node].y))
+    }
+  }
+
+  TightPlace {
+    piece: mesh.piece_of(mesh.triangles[worst]),
+    stretch: stretches[worst],
+    spot: (spots[0] + spots[1] + spots[2]) / 3.0,
+    at,
+    capsule: body.find_min_by(capsule => capsule.clearance(at)),
+    lowest,
+    highest,
+    triangles,
+  }
+}
