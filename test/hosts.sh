@@ -1,9 +1,14 @@
 #!/bin/sh
-# Builds the library for C++, and runs the viewer. It runs in the package's folder.
+# Builds the library for C++, and runs the C++ tests and the viewer. It runs in the package's folder.
 set -e
 
 stet build --lib c drape.stet -o dist/c
-c++ -std=c++17 -O2 -Wall -Wextra -iquote dist/c hosts/cpp/viewer.cpp dist/c/libdrape.a -pthread -o dist/viewer
+for program in tests viewer; do
+  c++ -std=c++17 -O2 -Wall -Wextra -iquote dist/c hosts/cpp/$program.cpp dist/c/libdrape.a \
+    -pthread -o dist/$program
+done
+
+dist/tests
 
 rm -rf dist/tried
 dist/viewer dist/tried too-small-wool > dist/report.txt

@@ -1,0 +1,166 @@
+// Checks the sample skirts from C++, at the usual spacing. The tests run side by side.
+#include <algorithm>
+#include <cstdio>
+#include <functional>
+#include <future>
+
+#include "wardrobe.hpp"
+
+using namespace wardrobe;
+
+#define CHECK(condition) \
+  if (!(condition)) throw std::runtime_error("line " + std::to_string(__LINE__) + ": " #condition)
+
+namespace {
+
+// Tries points all over each triangle. The pins are right on the body, give or take their rounding.
+bool is_outside(const Garment &garment) {
+  Shape shape = garment.shape();
+  for (const Capsule &capsule : garment.body()) {
+    Point axis = capsule.to - capsule.from;
+    for (const auto &[t] : shape.triangles) {
+      Point a = shape.points[t[0]].at, b = shape.points[t[1]].at, c = shape.points[t[2]].at;
+      for (int i = 0; i <= 6; i++) {
+        for (int j = 0; i + j <= 6; j++) {
+          Point offset = a + (b - a) * (i / 6.0) + (c - a) * (j / 6.0) - capsule.from;
+          double along = std::clamp(dot(offset, axis) / dot(axis, axis), 0.0, 1.0);
+          if (!(length(offset - axis * along) > capsule.radius - 1e-12)) return false;
+        }
+      }
+    }
+  }
+
+  return true;
+}
+
+bool pins_hold(const Garment &garment, const Pattern &pattern, double turn) {
+  auto points = garment.shape().points;
+  return std::all_of(pattern.pins.begin(), pattern.pins.end(), [&](const Pin &pin) {
+    return std::any_of(points.begin(), points.end(), [&](const ClothPoint &point) {
+      return point.piece == pin.piece && std::hypot(point.spot.x - pin.at.x, point.spot.y - pin.at.y) < 1e-6 &&
+             length(point.at - turned(pin.to, turn)) < 1e-12;
+    });
+  });
+}
+
+double furthest_move(const Shape &from, const Shape &to) {
+  double furthest = 0;
+  for (size_t i = 0; i < from.points.size(); i++) {
+    furthest = std::max(furthest, length(to.points[i].at - from.points[i].at));
+  }
+
+  return furthest;
+}
+
+void roomy_skirt_keeps_every_rule(const Pattern &pattern) {
+  Garment garment(pattern, mannequin);
+  for (int frame = 1; frame <= 60; frame++) {
+    garment.step(pose(frame * pi / 60, frame * 0.01), 1.0 / 60);
+    if (frame % 15 != 0) continue;
+    CHECK(pins_hold(garment, pattern, frame * pi / 60) && is_outside(garment));
+    CHECK(garment.tight_places().empty());
+  }
+
+  CHECK(garment.settle() == State::settled);
+  CHECK(pins_hold(garment, pattern, pi) && is_outside(garment) && garment.tight_places().empty());
+
+  Shape settled = garment.shape();
+  garment.step(pose(60 * pi / 60, 60 * 0.01), 600);
+  CHECK(furthest_move(settled, garment.shape()) == 0);
+
+  // A turn that's too small to matter wakes the cloth, which should then find nowhere to go.
+  garment.step(pose(pi + 1e-9, 0.6), 1);
+  CHECK(furthest_move(settled, garment.shape()) < 0.001);
+}
+
+void wool_hangs_in_fewer_and_deeper_folds_than_silk() {
+  // A fold that stands out lifts its part of the hem, by up to `rise`.
+  auto hang = [](Fabric fabric, double rise) {
+    Garment garment(flared_skirt(fabric, 0.75, 0.5), mannequin);
+    CHECK(garment.settle() == State::settled);
+
+    Hem hem = garment.hem().value();
+    CHECK(waist_height - 0.5 < hem.lowest && hem.highest < waist_height - 0.5 + rise);
+
+    std::vector<double> radii;
+    for (const ClothPoint &point : hem.points) radii.push_back(std::hypot(point.at.x, point.at.z));
+    radii.erase(std::unique(radii.begin(), radii.end()), radii.end());
+
+    int folds = 0;
+    for (size_t i = 2; i < radii.size(); i++) folds += radii[i - 2] < radii[i - 1] && radii[i - 1] > radii[i];
+    return std::pair(*std::max_element(radii.begin(), radii.end()), folds);
+  };
+
+  auto [wool_reach, wool_folds] = hang(wool, 0.07);
+  auto [silk_reach, silk_folds] = hang(silk, 0.03);
+  CHECK(wool_reach > silk_reach + 0.02 && 3 * wool_folds < 2 * silk_folds);
+}
+
+// Friction keeps the stretch from spreading evenly, so its peak is up to `peak` times its mean.
+void small_skirt_is_tight_at_the_hips(Fabric fabric, double at_hips, double peak = 1.3) {
+  Garment garment(straight_skirt(fabric, 0.73, at_hips, at_hips), mannequin);
+  CHECK(garment.settle() == State::settled && is_outside(garment));
+
+  auto places = garment.tight_places();
+  CHECK(places.size() >= 2 && places[0].capsule == hips);
+  CHECK(places[0].lowest < hip_height && hip_height < places[0].highest);
+
+  double lack = 0.985 / at_hips - 1;
+  CHECK(0.8 * lack < places[0].stretch && places[0].stretch < peak * lack + 0.005);
+}
+
+std::string refusal(const std::function<void()> &call) {
+  try {
+    call();
+  } catch (const Refused &refused) {
+    return refused.what();
+  }
+
+  return "nothing was refused";
+}
+
+void mistakes_are_explained() {
+  Pattern skirt = straight_skirt(wool, 0.73, 1.06, 1.06), wrong = skirt;
+  wrong.seams[3].b.piece = -1;
+  CHECK(refusal([&] { Garment(wrong, mannequin); }) == "seam 3 doesn't join two different edges");
+  CHECK(refusal([&] { Garment({}, {}); }) == "the pattern has no pieces");
+
+  Garment garment(skirt, mannequin);
+  Shape before = garment.shape();
+  CHECK(refusal([&] { garment.step({}, 0.1); }) == "there has to be one pose for each capsule");
+  CHECK(refusal([&] { garment.step(pose(NAN, 0), 0.1); }).find("pose 0") == 0);
+  CHECK(refusal([&] { garment.settle(-1); }).find("the time") == 0);
+  CHECK(furthest_move(before, garment.shape()) == 0);
+}
+
+}  // namespace
+
+int main() {
+  const std::pair<const char *, std::function<void()>> tests[] = {
+      {"flared wool", [] { roomy_skirt_keeps_every_rule(flared_skirt(wool)); }},
+      {"flared silk", [] { roomy_skirt_keeps_every_rule(flared_skirt(silk)); }},
+      {"gathered silk", [] { roomy_skirt_keeps_every_rule(gathered_skirt(silk)); }},
+      {"wool and silk", wool_hangs_in_fewer_and_deeper_folds_than_silk},
+      {"3% too small", [] { small_skirt_is_tight_at_the_hips(wool, 0.955); }},
+      {"a fifth too small", [] { small_skirt_is_tight_at_the_hips(silk, 0.8); }},
+      {"half the size", [] { small_skirt_is_tight_at_the_hips(wool, 0.5, 1.7); }},
+      {"a small knit", [] { small_skirt_is_tight_at_the_hips(jersey, 0.65); }},
+      {"mistakes", mistakes_are_explained},
+  };
+
+  std::vector<std::future<void>> runs;
+  for (const auto &test : tests) runs.push_back(std::async(std::launch::async, test.second));
+
+  int failures = 0;
+  for (size_t i = 0; i < runs.size(); i++) {
+    try {
+      runs[i].get();
+      std::printf("passed: %s\n", tests[i].first);
+    } catch (const std::exception &error) {
+      std::printf("FAILED: %s, %s\n", tests[i].first, error.what());
+      failures++;
+    }
+  }
+
+  return failures == 0 ? 0 : 1;
+}
