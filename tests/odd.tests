@@ -1,0 +1,122 @@
+// Garments that aren't skirts, and patterns that nobody would mean.
+
+import math { pi }
+import vectors { vec2, vec3 }
+import extra/space { Quat }
+import ../body/capsule { Capsule }
+import ../body/motion { Pose }
+import ../drape { Garment }
+import ../inputs/pattern { Corner, Edge, Fabric, Pattern, Piece, Pin, Placement, Seam }
+import ../inputs/samples { panel, side_seam, silk, upright, wool }
+import ./studio { figure, is_outside, spacing, torso }
+
+test "a sleeve on a level arm is only tight if it's narrower than the arm" {
+  arm = Capsule { from: vec3(0.0, 1.3, 0.0), to: vec3(0.5, 1.3, 0.0), radius: 0.045 }
+  ease = each(0.9, 1.05, 1.5)
+  around = 2.0 * pi * arm.radius * ease
+  placement = Placement {
+    at: vec3(0.1, 1.36, 0.0),
+    across: vec3(0.0, 0.0, -1.0),
+    up: vec3(-1.0, 0.0, 0.0),
+    curl: 1.0 / 0.06,
+  }
+
+  pieces = [Piece { ..panel(around, around, 0.3), placement }]
+  var garment = Garment(Pattern { pieces, seams: [side_seam(0, 0)] }, [arm], 0.025)
+  expect garment.settle(60.0) == :settled and is_outside(garment)
+  expect garment.tight_places().is_empty() == (ease > 1.0)
+}
+
+test "a wool flounce on a silk panel draws no warning, and hangs at its length" {
+  held = Placement { ..upright, at: vec3(0.0, 1.0, 0.3) }
+  pattern = Pattern {
+    pieces: [
+      Piece { ..panel(0.3, 0.3, 0.2, silk), placement: held },
+      Piece {
+        ..panel(0.6, 0.6, 0.4, wool),
+        placement: Placement { ..held, at: vec3(0.0, 0.7, 0.3) },
+      },
+    ],
+    seams: [Seam { a: Edge { piece: 0, from: 1, to: 2 }, b: Edge { piece: 1, from: 0, to: 3 } }],
+    pins: [-0.14, 0.0, 0.14].map(x => {
+      Pin { piece: 0, at: vec2(x, -0.01), capsule: torso, to: vec3(x, 0.99, 0.3) }
+    }),
+    hem: [Edge { piece: 1, from: 1, to: 2 }],
+  }
+
+  var garment = Garment(pattern, figure, spacing)
+  expect garment.settle(60.0) == :settled and garment.tight_places().is_empty()
+  expect garment.hem() is some(hem) and hem.lowest.is_near(0.4, 0.03)
+}
+
+// These are in steps of 2 cm, so that corners, pins and capsules often coincide.
+type Small = Int where -6 <= it <= 6
+type Few = Int where 0 <= it <= 3
+data Scrap { corners: [(Small, Small, Small); 4], weight: Few, stiffness: Few, curl: Small }
+type Stitches = List<(Bool, Few, Bool, Few, Bool)> where it.size <= 3
+type Pricks = List<(Bool, Small, Small, Small)> where it.size <= 3
+
+fn cm(steps: Small) -> F64 { 0.02 * F64(steps) }
+
+fn Scrap.piece(self) -> Piece {
+  square = [vec2(-0.12, 0.12), vec2(-0.12, -0.12), vec2(0.12, -0.12), vec2(0.12, 0.12)]
+  outline = List.filled_by(4, i => {
+    (x, y, bow) = @corners[i]
+    Corner { at: square[i] + vec2(cm(x), cm(y)), bow: cm(bow) / 4.0 }
+  })
+
+  weight = [0.005, 0.05, 0.5, 5.0][@weight]
+  fabric = Fabric {
+    weight,
+    bending_length: [0.0, 0.01, 0.05, 0.2][@stiffness],
+    give: 0.01,
+    friction: 2.0,
+  }
+
+  Piece { outline, fabric, placement: Placement { ..upright, curl: F64(@curl * @curl * @curl) } }
+}
+
+test "any pattern is either refused or stays in one finite piece" (
+  a: Scrap,
+  b: Scrap,
+  stitches: Stitches,
+  pricks: Pricks,
+  ball: Small,
+  turn: Small,
+) {
+  seams = stitches.map(((first, i, second, j, is_backward)) => {
+    (from, to) = if is_backward { ((j + 1) % 4, j) } else { (j, (j + 1) % 4) }
+    Seam {
+      a: Edge { piece: Int(first), from: i, to: (i + 1) % 4 },
+      b: Edge { piece: Int(second), from, to },
+    }
+  })
+
+  pins = pricks.map(((piece, x, y, z)) => {
+    Pin {
+      piece: Int(piece),
+      at: vec2(cm(x), cm(y)),
+      capsule: 0,
+      to: vec3(cm(x), 1.0 + cm(y), cm(z)),
+    }
+  })
+
+  center = vec3(0.0, 1.0, cm(ball))
+  body = [Capsule { from: center, to: center, radius: 0.03 }]
+  var garment = Garment(
+    Pattern { pieces: [a.piece(), b.piece()], seams, pins },
+    body,
+    0.1,
+  ) catch _ {
+    return
+  }
+
+  spun = Pose {
+    turn: Quat.from_rotation_vector(vec3(0.0, F64(turn), 0.0)),
+    at: vec3(0.0, 0.0, 0.0),
+  }
+
+  garment.step([spun], 0.2)
+  expect garment.shape().points.all(point => (point.at - center).length() < 1.5)
+  expect garment.tight_places().all(place => place.stretch.is_finite())
+}
