@@ -31,6 +31,8 @@ pub type Garment {
   cloth: Cloth,
   stillness: Stillness = Stillness(),
 }
+  // Pins hold.
+  claim @stage.mannequin.holds(@cloth.positions, @poses)
 
 pub type State =
   // It's still on the move.
@@ -61,6 +63,16 @@ export fn Garment.new(pattern: Pattern, capsules: [Capsule], spacing: F64) -> Ga
 // Moves the mannequin to `poses`, which has one for each capsule, while `seconds` pass. A move
 // that would be faster than `max_body_speed` is given longer. Each capsule turns the shorter way.
 export fn Garment.step(edit self, poses: [Pose], seconds: F64) fails Problem {
+  claim if fails { identical(self, old self) }
+  claim identical(@stage, old @stage)
+  claim if succeeds {
+    asked = checked_poses(poses, (old @poses).size)
+    identical(asked, @poses) or asked == @poses
+  }
+
+  // Cloth that's at rest lies still for as long as the pose is held.
+  claim if (old @stillness).is_still() and @poses == old @poses { identical(self, old self) }
+
   if not 0.0 <= seconds <= max_seconds { fail :bad_time }
   next = checked_poses(poses, @poses.size)
   @stage.mannequin.check_pins(next)
@@ -76,6 +88,10 @@ export fn Garment.step(edit self, poses: [Pose], seconds: F64) fails Problem {
 
 // Holds the pose until the cloth comes to rest, or for `seconds` if it doesn't.
 export fn Garment.settle(edit self, seconds: F64) -> State fails Problem {
+  claim fails == not 0.0 <= seconds <= max_seconds
+  claim if fails or (old @stillness).is_still() { identical(self, old self) }
+  claim identical(@stage, old @stage) and identical(@poses, old @poses)
+
   if not 0.0 <= seconds <= max_seconds { fail :bad_time }
 
   @wait(seconds)
@@ -83,6 +99,8 @@ export fn Garment.settle(edit self, seconds: F64) -> State fails Problem {
 }
 
 export fn Garment.state(self) -> State {
+  claim (result != :moving) == @stillness.is_still()
+
   if not @stillness.is_still() { :moving } else if @is_outside_body() { :settled } else { :snagged }
 }
 
@@ -106,6 +124,9 @@ export fn explain(problem: Problem) -> Text { "{problem}" }
 
 // Cloth that's at rest is left alone, so it lies exactly still and costs nothing.
 fn Garment.wait(edit self, seconds: F64) {
+  claim if (old @stillness).is_still() { identical(self, old self) }
+  claim identical(@stage, old @stage) and identical(@poses, old @poses)
+
   var left = seconds
   while left > 0.0 and not @stillness.is_still() {
     interval = min(left, watch_interval)

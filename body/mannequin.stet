@@ -16,6 +16,15 @@ pub type Mannequin {
 
 // `nodes` has the node under each pin.
 pub fn Mannequin.new(capsules: [Capsule], pins: [Pin], nodes: [Size]) -> Mannequin fails Problem {
+  // No pin is dropped, or moved to another capsule or by more than a millimeter.
+  claim if succeeds {
+    every index, pin in pins {
+      result.anchors.get(nodes[index]) is some(anchor)
+        and anchor.capsule == pin.capsule
+        and not (anchor.place - pin.to).length() > 0.001
+    }
+  }
+
   if capsules.find_where(capsule => not capsule.is_in_range()) is some(index) {
     fail :bad_capsule(index)
   }
@@ -40,6 +49,15 @@ pub fn Mannequin.new(capsules: [Capsule], pins: [Pin], nodes: [Size]) -> Mannequ
 }
 
 pub fn Anchor.posed(self, poses: [Pose]) -> Point { poses[@capsule].transform_point(@place) }
+
+// Whether every pinned node is exactly where its capsule's pose takes the pin.
+pub spec fn Mannequin.holds(self, positions: [Point], poses: [Pose]) -> Bool {
+  every node, anchor in @anchors {
+    node < positions.size
+      and anchor.capsule < poses.size
+      and identical(positions[node], poses[anchor.capsule].transform_point(anchor.place))
+  }
+}
 
 pub fn Mannequin.posed(self, poses: [Pose]) -> List<Capsule> {
   List.filled_by(@capsules.size, i => posed(@capsules[i], poses[i]))

@@ -16,6 +16,8 @@ const dressing_air = Air { gravity: 0.0, extra_drag: 40.0, speed_limit: 1.5 }
 const time_per_meter = 2.0
 
 pub fn dress(stage: Stage, mesh: Mesh, pieces: [Piece], poses: [Pose]) -> Cloth {
+  claim stage.mannequin.holds(result.positions, poses)
+
   placed = mesh.vertices.map(vertex => pieces[vertex.piece].placement.place(vertex.spot))
   var positions = sew(mesh, pieces, placed)
   for node, anchor in stage.mannequin.anchors { positions[node] = anchor.posed(poses) }

@@ -18,6 +18,8 @@ const ticks_between_searches = 16
 // Moves the mannequin steadily between two poses, and the cloth with it. That takes `seconds`,
 // unless it would be faster than `max_body_speed` or shorter than a tick.
 pub fn Stage.advance(self, edit cloth: Cloth, from: [Pose], to: [Pose], seconds: F64, air: Air) {
+  claim @mannequin.holds(cloth.positions, to)
+
   capsules = @mannequin.capsules
   motions = List.filled_by(capsules.size, i => Motion(from[i], to[i]))
   var travel = 0.0
@@ -45,10 +47,19 @@ pub fn Stage.advance(self, edit cloth: Cloth, from: [Pose], to: [Pose], seconds:
 
       cloth.drift(@weave, air, tick)
       contacts.resolve(edit cloth, @weave, solids, tick)
-      for node, anchor in @mannequin.anchors {
-        place = anchor.posed(poses)
-        cloth.put(node, place, solids[anchor.capsule].velocity_at(place))
-      }
+      @hold_pins(edit cloth, poses, solids)
     }
+  }
+
+  // This way the pins don't depend on how the last tick's fraction was rounded.
+  @hold_pins(edit cloth, to, solids)
+}
+
+fn Stage.hold_pins(self, edit cloth: Cloth, poses: [Pose], solids: [Solid]) {
+  claim @mannequin.holds(cloth.positions, poses)
+
+  for node, anchor in @mannequin.anchors {
+    place = anchor.posed(poses)
+    cloth.put(node, place, solids[anchor.capsule].velocity_at(place))
   }
 }

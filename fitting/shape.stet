@@ -22,6 +22,20 @@ pub fn shape_of(mesh: Mesh, positions: [Point]) -> Shape {
 }
 
 pub fn hem_of(mesh: Mesh, positions: [Point]) -> Hem? {
+  claim (result is none) == mesh.hem.is_empty()
+  claim if result is some(hem) { hem.points.size == mesh.hem.size }
+  claim if result is some(hem) {
+    every i, vertex in mesh.hem {
+      if shape_of(mesh, positions) returns shape { identical(hem.points[i], shape.points[vertex]) }
+    }
+  }
+
+  claim if result is some(hem) and hem.points.all(point => point.at.y.is_finite()) {
+    hem.points.all(point => hem.lowest <= point.at.y <= hem.highest)
+      and hem.points.any(point => point.at.y == hem.lowest)
+      and hem.points.any(point => point.at.y == hem.highest)
+  }
+
   points = mesh.hem.map(vertex => locate(mesh.vertices[vertex], positions))
   first = try points.first()
 

@@ -70,8 +70,15 @@ pub fn tight_places(
   positions: [Point],
   body: [Capsule],
 ) -> List<TightPlace> {
+  require gives.size == mesh.triangles.size, stretches.size == mesh.triangles.size
+
+  // No triangle that's stretched past its give goes unreported, and no other is reported.
+  claim every index in 0..mesh.triangles.size {
+    (stretches[index] > gives[index]) == result.any(place => place.triangles.has(index))
+  }
+
   var places = tight_groups(mesh, gives, stretches)
-    .map(triangles => { describe(triangles, mesh, stretches, positions, body) })
+    .map(triangles => describe(triangles, mesh, stretches, positions, body))
 
   places.sort_by(place => -place.stretch)
   places
@@ -79,21 +86,25 @@ pub fn tight_places(
 
 // Returns the triangles that are tight, in groups that touch.
 fn tight_groups(mesh: Mesh, gives: [F64], stretches: [F64]) -> List<List<Size>> {
-  var tight = List<Size>(), touching = UnionFind()
-  for index, triangle in mesh.triangles {
-    if stretches[index] > gives[index] {
-      tight.push(index)
-      _ = touching.union(triangle[0], triangle[1])
-      _ = touching.union(triangle[0], triangle[2])
-    }
+  require gives.size == mesh.triangles.size, stretches.size == mesh.triangles.size
+
+  claim every index in 0..mesh.triangles.size {
+    (stretches[index] > gives[index]) == result.any(group => group.has(index))
   }
 
-  var groups = Map<Size, List<Size>>()
+  tight = List
+    .filled_by(mesh.triangles.size, index => Size(index))
+    .filter(index => stretches[index] > gives[index])
+
+  var touching = UnionFind()
   for index in tight {
-    groups.get_or_insert(touching.find(mesh.triangles[index][0]), []).push(index)
+    triangle = mesh.triangles[index]
+    _ = touching.union(triangle[0], triangle[1])
+    _ = touching.union(triangle[0], triangle[2])
   }
 
-  groups.values()
+  labels = touching.labels(mesh.vertices.size)
+  tight.group_by(index => labels[mesh.triangles[index][0]]).values()
 }
 
 fn describe(
@@ -103,6 +114,8 @@ fn describe(
   positions: [Point],
   body: [Capsule],
 ) -> TightPlace {
+  claim result.triangles == triangles
+
   worst = triangles.max_by(index => stretches[index]) else panic("no group is empty")
   (spots, nodes) = (mesh.spots_of(mesh.triangles[worst]), mesh.nodes_of(mesh.triangles[worst]))
   at = (positions[nodes[0]] + positions[nodes[1]] + positions[nodes[2]]) / 3.0
