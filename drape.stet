@@ -48,6 +48,14 @@ pub type State =
 // mannequin. It hasn't fallen yet. Every capsule starts in the pose that leaves it where it is.
 export fn Garment.new(pattern: Pattern, capsules: [Capsule], spacing: F64) -> Garment
     fails Problem {
+  claim if succeeds {
+    every index, pin in pattern.pins {
+      result.stage.mannequin.anchors.get(result.mesh.pin_nodes[index]) is some(anchor)
+        and anchor.capsule == pin.capsule
+        and not (anchor.place - pin.to).length() > 0.001
+    }
+  }
+
   mesh = Mesh(pattern, spacing)
   mannequin = Mannequin(capsules, pattern.pins, mesh.pin_nodes)
   poses = List.filled(capsules.size, Pose.identity())

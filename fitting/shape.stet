@@ -15,6 +15,8 @@ pub data Shape { points: List<ClothPoint>, triangles: List<Triangle> }
 pub data Hem { lowest: F64, highest: F64, points: List<ClothPoint> }
 
 pub fn shape_of(mesh: Mesh, positions: [Point]) -> Shape {
+  claim every i, vertex in mesh.vertices { identical(result.points[i].at, positions[vertex.node]) }
+
   Shape {
     points: mesh.vertices.map(vertex => locate(vertex, positions)),
     triangles: mesh.triangles,

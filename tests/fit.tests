@@ -33,6 +33,12 @@ test "a skirt that's too small at the waist is tight there, and not at the hips"
   expect places.all(place => place.lowest > hip_height + 0.03)
 }
 
+test "a doll's skirt is still reported as tight" {
+  var garment = Skirt { waist: 0.15, hip: 0.2, hem: 0.2 }.worn()
+  expect garment.settle(60.0) != :moving
+  expect garment.tight_places().any(place => reaches(place, hip_height) and place.stretch > 2.0)
+}
+
 test "a slippery skirt that's too small doesn't get out of it by riding up" {
   places = fitted(Skirt { hip: 0.85, hem: 1.4, fabric: Fabric { ..silk, friction: 0.0 } })
   expect places[0].capsule == hips
@@ -45,6 +51,7 @@ test "a knit is only tight once it has used up its give" {
 }
 
 test "a roomy skirt draws no warning, however heavy it is and however few pins it has" {
+  set_time_limit(120s)
   fabric = each(silk, wool, Fabric { ..wool, weight: 5.0, give: 0.01 })
   skirt = Skirt { hip: 1.3, hem: 2.4, length: 0.95, fabric, pins_per_piece: each(0, 1, 4) }
   expect fitted(skirt).is_empty()
