@@ -1,4 +1,5 @@
-// Checks the sample skirts from C++, at the usual spacing. The tests run side by side.
+// Checks the sample skirts from C++, at the usual spacing. The tests run side by side. To save time
+// they try only some of the ways to hold a skirt's pieces, unless they're given --every-hold.
 #include <algorithm>
 #include <cstdio>
 #include <functional>
@@ -109,6 +110,92 @@ void small_skirt_is_tight_at_the_hips(Fabric fabric, double at_hips, double peak
   CHECK(0.8 * lack < places[0].stretch && places[0].stretch < peak * lack + 0.005);
 }
 
+// How far a straight skirt's front and back are held above where they belong.
+struct Hold {
+  double front, back;
+};
+
+constexpr Hold rough_holds[] = {{-0.02, -0.02}, {-0.05, -0.05}, {-0.1, -0.1}, {0.03, 0.03},
+                                {0.05, 0.05},   {0.1, 0.1},     {0.05, -0.05}};
+
+// What the designer is told about a settled skirt.
+struct Fit {
+  std::vector<TightPlace> places;
+  Hem hem;
+
+  // Left and right count as the same part. It's -1 if nothing is tight.
+  int64_t worst_part() const {
+    int64_t part = places.empty() ? -1 : places[0].capsule.value();
+    if (part == right_thigh) return left_thigh;
+    if (part == right_shin) return left_shin;
+    return part;
+  }
+
+  double worst_stretch() const { return places.empty() ? 0 : places[0].stretch; }
+  bool has_hem_within(double low, double high) const { return low <= hem.lowest && hem.highest <= high; }
+
+  bool is_only_tight_within(double low, double high) const {
+    return std::all_of(places.begin(), places.end(),
+                       [&](const TightPlace &place) { return low <= place.lowest && place.highest <= high; });
+  }
+};
+
+Fit fit_of(Pattern skirt, Hold hold = {0, 0}) {
+  skirt.pieces[0].placement.at.y += hold.front;
+  skirt.pieces[1].placement.at.y += hold.back;
+
+  Garment garment(skirt, mannequin);
+  CHECK(garment.settle() == State::settled && is_outside(garment) && pins_hold(garment, skirt, 0));
+  return {garment.tight_places(), garment.hem().value()};
+}
+
+// A straight skirt's measurements, and what has to be true of it however it's held.
+struct Cut {
+  const char *name;
+  double waist, hips, hem;
+  void (*check)(const Fit &);
+};
+
+const Cut cuts[] = {
+    {"small at the hips", 0.73, 0.90, 1.00,
+     [](const Fit &fit) {
+       CHECK(fit.worst_part() == hips && 0.07 <= fit.worst_stretch() && fit.worst_stretch() <= 0.12);
+       CHECK(fit.is_only_tight_within(0, 1.0) && fit.has_hem_within(0.50, 0.54));
+     }},
+    {"small and flared", 0.73, 0.85, 1.60,
+     [](const Fit &fit) { CHECK(fit.worst_part() == hips && fit.worst_stretch() >= 0.05); }},
+    {"small at the waist", 0.62, 1.10, 1.20,
+     [](const Fit &fit) { CHECK(fit.worst_part() == waist && fit.is_only_tight_within(0.95, INFINITY)); }},
+    {"barely small", 0.73, 0.955, 0.955,
+     [](const Fit &fit) {
+       CHECK(0.02 <= fit.worst_stretch() && fit.worst_stretch() <= 0.06);
+       for (const TightPlace &place : fit.places) CHECK(place.capsule == hips);
+     }},
+    {"roomy", 0.73, 1.06, 1.06,
+     [](const Fit &fit) { CHECK(fit.places.empty() && fit.has_hem_within(0.51, 0.53)); }},
+};
+
+void holds_make_no_difference(const Cut &cut, Fabric fabric, const std::vector<Hold> &holds) {
+  Pattern skirt = straight_skirt(fabric, cut.waist, cut.hips, cut.hem);
+  Fit exact = fit_of(skirt);
+  cut.check(exact);
+
+  for (Hold hold : holds) {
+    Fit rough = fit_of(skirt, hold);
+    cut.check(rough);
+    CHECK(rough.worst_part() == exact.worst_part());
+    CHECK(std::abs(rough.worst_stretch() - exact.worst_stretch()) <= std::max(0.02, exact.worst_stretch() / 4));
+    CHECK(std::abs(rough.hem.lowest - exact.hem.lowest) <= 0.015);
+    CHECK(std::abs(rough.hem.highest - exact.hem.highest) <= 0.015);
+  }
+}
+
+void small_skirt_without_pins_is_tight_at_the_hips(Fabric fabric) {
+  Pattern skirt = straight_skirt(fabric, 0.73, 0.90, 1.00);
+  skirt.pins.clear();
+  CHECK(fit_of(skirt).worst_part() == hips);
+}
+
 std::string refusal(const std::function<void()> &call) {
   try {
     call();
@@ -135,8 +222,8 @@ void mistakes_are_explained() {
 
 }  // namespace
 
-int main() {
-  const std::pair<const char *, std::function<void()>> tests[] = {
+int main(int argc, char **argv) {
+  std::vector<std::pair<std::string, std::function<void()>>> tests = {
       {"flared wool", [] { roomy_skirt_keeps_every_rule(flared_skirt(wool)); }},
       {"flared silk", [] { roomy_skirt_keeps_every_rule(flared_skirt(silk)); }},
       {"gathered silk", [] { roomy_skirt_keeps_every_rule(gathered_skirt(silk)); }},
@@ -145,8 +232,20 @@ int main() {
       {"a fifth too small", [] { small_skirt_is_tight_at_the_hips(silk, 0.8); }},
       {"half the size", [] { small_skirt_is_tight_at_the_hips(wool, 0.5, 1.7); }},
       {"a small knit", [] { small_skirt_is_tight_at_the_hips(jersey, 0.65); }},
+      {"wool without pins", [] { small_skirt_without_pins_is_tight_at_the_hips(wool); }},
+      {"silk without pins", [] { small_skirt_without_pins_is_tight_at_the_hips(silk); }},
       {"mistakes", mistakes_are_explained},
   };
+
+  bool tries_every_hold = argc == 2 && std::string(argv[1]) == "--every-hold";
+  size_t turn = 0;
+  for (auto [name, fabric] : {std::pair("wool, ", wool), std::pair("silk, ", silk)}) {
+    for (const Cut &cut : cuts) {
+      std::vector<Hold> holds(std::begin(rough_holds), std::end(rough_holds));
+      if (!tries_every_hold) holds = {holds[turn++ % holds.size()]};
+      tests.emplace_back(std::string(name) + cut.name, std::bind(holds_make_no_difference, cut, fabric, holds));
+    }
+  }
 
   std::vector<std::future<void>> runs;
   for (const auto &test : tests) runs.push_back(std::async(std::launch::async, test.second));
@@ -155,9 +254,9 @@ int main() {
   for (size_t i = 0; i < runs.size(); i++) {
     try {
       runs[i].get();
-      std::printf("passed: %s\n", tests[i].first);
+      std::printf("passed: %s\n", tests[i].first.c_str());
     } catch (const std::exception &error) {
-      std::printf("FAILED: %s, %s\n", tests[i].first, error.what());
+      std::printf("FAILED: %s, %s\n", tests[i].first.c_str(), error.what());
       failures++;
     }
   }

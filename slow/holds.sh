@@ -1,0 +1,9 @@
+#!/bin/sh
+# Runs the C++ tests with every way of holding the pieces, which takes a minute or two. Run it in the
+# package's folder.
+set -e
+
+stet build --lib c drape.stet -o dist/c
+c++ -std=c++17 -O2 -Wall -Wextra -iquote dist/c hosts/cpp/tests.cpp dist/c/libdrape.a \
+  -pthread -o dist/tests
+dist/tests --every-hold
