@@ -4,9 +4,10 @@
 
 import ../body/motion { Pose }
 import ../cutting/mesh { Mesh }
-import ../inputs/pattern { Piece }
+import ../inputs/pattern { Piece, Placement }
 import ../inputs/units { Flat, Point }
 import ./cloth { Air, Cloth }
+import ./leveling { leveled }
 import ./stage { Stage }
 
 // Without weight, a piece stays on its own side of the body until it's been drawn in.
@@ -18,8 +19,9 @@ const time_per_meter = 2.0
 pub fn dress(stage: Stage, mesh: Mesh, pieces: [Piece], poses: [Pose]) -> Cloth {
   claim stage.mannequin.holds(result.positions, poses)
 
-  placed = mesh.vertices.map(vertex => pieces[vertex.piece].placement.place(vertex.spot))
-  var positions = sew(mesh, pieces, placed)
+  placements = leveled(pieces.map(piece => piece.placement), mesh, stage.mannequin)
+  placed = mesh.vertices.map(vertex => placements[vertex.piece].place(vertex.spot))
+  var positions = sew(mesh, placements, placed)
   for node, anchor in stage.mannequin.anchors { positions[node] = anchor.posed(poses) }
 
   var widest_gap = 0.0
@@ -37,7 +39,7 @@ pub fn dress(stage: Stage, mesh: Mesh, pieces: [Piece], poses: [Pose]) -> Cloth 
 
 // Returns a position for each node. A seam's nodes go where its edges would meet if they went on
 // around a curve, because the straight way from a front piece to a back one is through the body.
-fn sew(mesh: Mesh, pieces: [Piece], placed: [Point]) -> List<Point> {
+fn sew(mesh: Mesh, placements: [Placement], placed: [Point]) -> List<Point> {
   var sharers = List.filled(mesh.node_count, List<Size>())
   for i, vertex in mesh.vertices { sharers[vertex.node].push(i) }
 
@@ -61,8 +63,7 @@ fn sew(mesh: Mesh, pieces: [Piece], placed: [Point]) -> List<Point> {
       vertex = mesh.vertices[i]
       beyond = vertex.spot + outwards[i].normalize_or_zero() * 1e-4
       middle += placed[i] * share
-      heading += (pieces[vertex.piece].placement.place(beyond) - placed[i]).normalize_or_zero()
-        * share
+      heading += (placements[vertex.piece].place(beyond) - placed[i]).normalize_or_zero() * share
     }
 
     middle + heading * vertices.sum(i => (placed[i] - middle).length() * share)

@@ -27,7 +27,8 @@ pub data Corner {
 }
 
 // Roughly where a piece is held before it's sewn and pinned. It should be on its own side of the
-// body, and needn't touch the body or the other pieces.
+// body, and needn't touch the body or the other pieces. If it's pinned, or sewn to a piece that is,
+// the pins decide its height. Otherwise it's worn at the height where it's held.
 pub data Placement {
   // Where the piece's origin goes.
   at: Point,

@@ -1,10 +1,12 @@
 // How high the pieces were held makes no difference to a garment that's pinned.
 
-import vectors { vec3 }
+import math { pi }
+import vectors { vec2, vec3 }
+import ../body/capsule { Capsule }
 import ../drape { Garment }
-import ../inputs/pattern { Pattern, Piece }
-import ../inputs/samples { silk, wool }
-import ./studio { Skirt, figure, is_outside, left_leg, spacing }
+import ../inputs/pattern { Edge, Pattern, Piece, Pin, Placement, Seam }
+import ../inputs/samples { panel, side_seam, silk, upright, wool }
+import ./studio { Skirt, figure, hips, is_outside, left_leg, spacing, torso, waist_height }
 
 // What the designer is told. Both legs count as one part.
 data Verdict { part: Size?, stretch: F64, lowest: F64, highest: F64 }
@@ -42,7 +44,8 @@ type Lift = Int where -10 <= it <= 10
 
 type PinCount = Int where 1 <= it <= 4
 
-test "a pinned skirt gets the same verdict however its pieces are held" (
+// From the same start it can only settle alike, so this needn't wait for that.
+test "a pinned skirt goes on in the very same shape however high its pieces are held" (
   waist: Waist,
   hip: Hips,
   hem: Hem,
@@ -51,13 +54,107 @@ test "a pinned skirt gets the same verdict however its pieces are held" (
   is_back_pinned: Bool,
   lifts: [Lift; 2],
 ) {
-  set_time_limit(120s)
   fabric = if is_wool { wool } else { silk }
   skirt = Skirt { waist: cm(waist), hip: cm(hip), hem: cm(hem), fabric, pins_per_piece }
 
   var pattern = skirt.pattern()
   if not is_back_pinned { pattern.pins.retain(pin => pin.piece == 0) }
-  expect_alike(verdict(raised(pattern, lifts.map(cm))), verdict(pattern))
+  rough = raised(pattern, lifts.map(cm))
+
+  expect Garment(rough, figure, spacing).shape() == Garment(pattern, figure, spacing).shape()
 }
 
 fn cm(length: Int) -> F64 { 0.01 * F64(length) }
+
+// A tube that's rolled around the figure, with its top edge at `top`.
+fn tube(around: F64, length: F64, top: F64) -> Piece {
+  placement = Placement { ..upright, at: vec3(0.0, top, 0.19), curl: 1.0 / 0.19 }
+  Piece { ..panel(around, around, length), placement }
+}
+
+test "tiers that hang from a pinned waistband are worn where the seams put them" {
+  pattern = Pattern {
+    pieces: [tube(0.75, 0.05, waist_height), tube(0.9, 0.08, 1.0), tube(0.9, 0.3, 0.92)],
+    seams: [side_seam(0, 0), side_seam(1, 1), side_seam(2, 2), hung_from(0), hung_from(1)],
+    pins: [
+      Pin { piece: 0, at: vec2(0.0, 0.0), capsule: torso, to: vec3(0.0, waist_height, 0.11) },
+      Pin { piece: 0, at: vec2(0.375, 0.0), capsule: torso, to: vec3(0.0, waist_height, -0.11) },
+    ],
+    hem: [Edge { piece: 2, from: 1, to: 2 }],
+  }
+
+  exact = verdict(pattern)
+  expect exact.part == hips
+  expect_alike(verdict(raised(pattern, each([0.0, 0.1, 0.1], [0.1, -0.1, 0.1]))), exact)
+}
+
+fn hung_from(piece: Int) -> Seam {
+  Seam { a: Edge { piece, from: 1, to: 2 }, b: Edge { piece: piece + 1, from: 0, to: 3 } }
+}
+
+test "a skirt that's drawn sideways on the table is brought to its pins too" {
+  var pattern = Skirt { hip: 0.85, hem: 1.1 }.pattern()
+  for edit pin in pattern.pins { pin.at = pin.at.perpendicular() }
+  for edit piece in pattern.pieces {
+    for edit corner in piece.outline { corner.at = corner.at.perpendicular() }
+    held = piece.placement
+    piece.placement = Placement { ..held, across: -held.up, up: held.across }
+  }
+
+  exact = verdict(pattern)
+  expect exact.part == hips
+  expect_alike(verdict(raised(pattern, [0.1, -0.1])), exact)
+}
+
+test "a pin that hitches up the hem doesn't raise the whole skirt" {
+  var pattern = Skirt { hip: 0.88, hem: 1.6 }.pattern()
+  plain = verdict(pattern)
+  pattern.pins.push(Pin { piece: 0, at: vec2(0.0, -0.55), capsule: hips, to: vec3(0.0, 0.75, 0.2) })
+
+  hitched = verdict(pattern)
+  expect hitched.part == hips and hitched.lowest.is_near(plain.lowest, 0.015)
+}
+
+test "a skirt without pins is worn where it's held" {
+  pattern = Skirt { hip: 0.9, hem: 0.9, pins_per_piece: 0 }.pattern()
+  expect (verdict(raised(pattern, [0.05, 0.05])).lowest - verdict(pattern).lowest).is_near(
+    0.05,
+    0.015,
+  )
+}
+
+const arm = Capsule { from: vec3(0.0, 1.3, 0.0), to: vec3(0.5, 1.3, 0.0), radius: 0.045 }
+const on_arm = Pin { piece: 0, at: vec2(0.0, 0.0), capsule: 0, to: vec3(0.1, 1.345, 0.0) }
+
+const over_arm = Placement {
+  at: vec3(0.1, 1.36, 0.0),
+  across: vec3(0.0, 0.0, -1.0),
+  up: vec3(-1.0, 0.0, 0.0),
+}
+
+// Whether a sleeve that's narrower than the arm has closed around it.
+fn goes_on_arm(sleeve: Pattern) -> Bool {
+  var garment = Garment(sleeve, [arm], 0.025)
+  garment.settle(60.0) == :settled and is_outside(garment) and not garment.tight_places().is_empty()
+}
+
+test "a rolled sleeve is brought to its pin, even from beside the arm" {
+  around = 0.9 * 2.0 * pi * arm.radius
+  pieces = [
+    Piece { ..panel(around, around, 0.3), placement: Placement { ..over_arm, curl: 1.0 / 0.06 } },
+  ]
+  sleeve = Pattern { pieces, seams: [side_seam(0, 0)], pins: [on_arm] }
+  expect goes_on_arm(raised(sleeve, [each(-0.1, 0.0, 0.1)]))
+}
+
+test "the lower half of a sleeve isn't raised through the arm to meet the upper half" {
+  half = panel(0.9 * pi * arm.radius, 0.9 * pi * arm.radius, 0.3)
+  under_arm = Placement { ..over_arm, at: vec3(0.1, 1.24, 0.0), across: -over_arm.across }
+  sleeve = Pattern {
+    pieces: [Piece { ..half, placement: over_arm }, Piece { ..half, placement: under_arm }],
+    seams: [side_seam(0, 1), side_seam(1, 0)],
+    pins: [on_arm],
+  }
+
+  expect goes_on_arm(raised(sleeve, [each(0.0, 0.1), each(0.0, -0.1)]))
+}

@@ -154,6 +154,8 @@ struct Cut {
   const char *name;
   double waist, hips, hem;
   void (*check)(const Fit &);
+
+  Pattern in(Fabric fabric) const { return straight_skirt(fabric, waist, hips, hem); }
 };
 
 const Cut cuts[] = {
@@ -175,12 +177,12 @@ const Cut cuts[] = {
      [](const Fit &fit) { CHECK(fit.places.empty() && fit.has_hem_within(0.51, 0.53)); }},
 };
 
-void holds_make_no_difference(const Cut &cut, Fabric fabric, const std::vector<Hold> &holds) {
-  Pattern skirt = straight_skirt(fabric, cut.waist, cut.hips, cut.hem);
+void holds_make_no_difference(const Cut &cut, Fabric fabric) {
+  Pattern skirt = cut.in(fabric);
   Fit exact = fit_of(skirt);
   cut.check(exact);
 
-  for (Hold hold : holds) {
+  for (Hold hold : rough_holds) {
     Fit rough = fit_of(skirt, hold);
     cut.check(rough);
     CHECK(rough.worst_part() == exact.worst_part());
@@ -241,9 +243,11 @@ int main(int argc, char **argv) {
   size_t turn = 0;
   for (auto [name, fabric] : {std::pair("wool, ", wool), std::pair("silk, ", silk)}) {
     for (const Cut &cut : cuts) {
-      std::vector<Hold> holds(std::begin(rough_holds), std::end(rough_holds));
-      if (!tries_every_hold) holds = {holds[turn++ % holds.size()]};
-      tests.emplace_back(std::string(name) + cut.name, std::bind(holds_make_no_difference, cut, fabric, holds));
+      Hold hold = rough_holds[turn++ % std::size(rough_holds)];
+      tests.emplace_back(std::string(name) + cut.name, [=, fabric = fabric] {
+        if (tries_every_hold) return holds_make_no_difference(cut, fabric);
+        cut.check(fit_of(cut.in(fabric), hold));
+      });
     }
   }
 
