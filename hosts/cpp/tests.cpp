@@ -166,6 +166,12 @@ const Cut cuts[] = {
      }},
     {"small and flared", 0.73, 0.85, 1.60,
      [](const Fit &fit) { CHECK(fit.worst_part() == hips && fit.worst_stretch() >= 0.05); }},
+    {"small at the knees", 0.73, 1.06, 0.70,
+     [](const Fit &fit) {
+       CHECK((fit.worst_part() == left_thigh || fit.worst_part() == left_shin) && fit.places[0].at.y < 0.62);
+       CHECK(fit.is_only_tight_within(0, 0.70));
+       CHECK(fit.has_hem_within(0.50, 0.54));
+     }},
     {"small at the waist", 0.62, 1.10, 1.20,
      [](const Fit &fit) { CHECK(fit.worst_part() == waist && fit.is_only_tight_within(0.95, INFINITY)); }},
     {"barely small", 0.73, 0.955, 0.955,
