@@ -63,8 +63,8 @@ export fn Garment.new(pattern: Pattern, capsules: [Capsule], spacing: F64) -> Ga
 
   fabrics = pattern.pieces.map(piece => piece.fabric)
   stage = Stage { weave: Weave(mesh, fabrics), mannequin }
-  cloth = dress(stage, mesh, pattern.pieces, poses)
   gives = mesh.triangles.map(triangle => fabrics[mesh.piece_of(triangle)].give)
+  cloth = dress(stage, mesh, pattern.pieces, gives, poses)
   Garment { mesh, gives, stage, poses, cloth }
 }
 

@@ -73,6 +73,20 @@ pub inline fn Cloth.push_out(edit self, node: Size, touch: Touch, grip: Grip, se
   @positions[node] += touch.outward * touch.depth - braked * seconds
 }
 
+// Does the same as if the surface were upright, and moved up and down with the node. So the node's
+// height is left to the cloth around it.
+pub fn Cloth.push_out_level(edit self, node: Size, touch: Touch, grip: Grip, seconds: F64) {
+  level = Point { ..touch.outward, y: 0.0 }
+  upright = Touch {
+    ..touch,
+    outward: level / level.length(),
+    depth: touch.depth / level.length(),
+    velocity: Point { ..touch.velocity, y: @velocities[node].y },
+  }
+
+  @push_out(node, upright, grip, seconds)
+}
+
 pub fn Cloth.stop(edit self) { @velocities.fill(Point.zero()) }
 
 pub fn Cloth.top_speed(self) -> F64 {

@@ -8,6 +8,7 @@
 import ../body/capsule { Capsule }
 import ../inputs/units { Point }
 import ./cloth { Cloth, Touch }
+import ./gliding { Gliding }
 import ./weave { Weave }
 
 // Half of the cloth's thickness.
@@ -82,7 +83,14 @@ pub fn Contacts.find(
 }
 
 // Undoes whatever the last tick, which lasted `seconds`, moved into the body or the floor.
-pub fn Contacts.resolve(self, edit cloth: Cloth, weave: Weave, solids: [Solid], seconds: F64) {
+pub fn Contacts.resolve(
+  self,
+  edit cloth: Cloth,
+  weave: Weave,
+  solids: [Solid],
+  seconds: F64,
+  gliding: Gliding = :nowhere,
+) {
   for near in @nodes {
     var last_touched = -1
     for _ in 0..max_passes {
@@ -101,7 +109,13 @@ pub fn Contacts.resolve(self, edit cloth: Cloth, weave: Weave, solids: [Solid], 
         outward = if distance > 1e-9 { offset / distance } else { any_way_out(solid.capsule) }
         depth = squared_reach.sqrt() - distance
         touch = Touch { outward, depth, velocity: solid.velocity_at(position), radius }
-        cloth.push_out(near.node, touch, weave.nodes[near.node].grip, seconds)
+        grip = weave.nodes[near.node].grip
+        if gliding.is_allowed(outward.y) {
+          cloth.push_out_level(near.node, touch, grip, seconds)
+        } else {
+          cloth.push_out(near.node, touch, grip, seconds)
+        }
+
         (has_moved, last_touched) = (true, Int(index))
       }
 

@@ -8,6 +8,7 @@ import ../inputs/pattern { Piece, Placement }
 import ../inputs/units { Flat, Point }
 import ./cloth { Air, Cloth }
 import ./leveling { leveled }
+import ./smoothing { is_close_fitting, smooth_down }
 import ./stage { Stage }
 
 // Without weight, a piece stays on its own side of the body until it's been drawn in.
@@ -16,7 +17,8 @@ const dressing_air = Air { gravity: 0.0, extra_drag: 40.0, speed_limit: 1.5 }
 // The seconds that it's given for each meter that a node starts from its piece.
 const time_per_meter = 2.0
 
-pub fn dress(stage: Stage, mesh: Mesh, pieces: [Piece], poses: [Pose]) -> Cloth {
+// `gives` has one for each triangle.
+pub fn dress(stage: Stage, mesh: Mesh, pieces: [Piece], gives: [F64], poses: [Pose]) -> Cloth {
   claim stage.mannequin.holds(result.positions, poses)
 
   placements = leveled(pieces.map(piece => piece.placement), mesh, stage.mannequin)
@@ -32,7 +34,12 @@ pub fn dress(stage: Stage, mesh: Mesh, pieces: [Piece], poses: [Pose]) -> Cloth 
   var cloth = Cloth(positions)
   drawing_in = Stage { ..stage, standoff: :clear_but_at_pins }
   drawing_in.advance(edit cloth, poses, poses, time_per_meter * widest_gap + 0.1, dressing_air)
-  stage.advance(edit cloth, poses, poses, 0.1, dressing_air)
+  if is_close_fitting(stage, cloth, gives) {
+    smooth_down(edit cloth, stage, mesh, poses)
+  } else {
+    stage.advance(edit cloth, poses, poses, 0.1, dressing_air)
+  }
+
   cloth.stop()
   cloth
 }

@@ -5,10 +5,16 @@ import ../body/motion { Motion, Pose, posed }
 import ../inputs/units { Point }
 import ./cloth { Air, Cloth }
 import ./contact { Contacts, Solid, Standoff }
+import ./gliding { Gliding }
 import ./weave { Weave }
 
 // The parts that never change.
-pub data Stage { weave: Weave, mannequin: Mannequin, standoff: Standoff = :clear }
+pub data Stage {
+  weave: Weave,
+  mannequin: Mannequin,
+  standoff: Standoff = :clear,
+  gliding: Gliding = :nowhere,
+}
 
 // In meters per second. A limb that moved much faster would burst through the cloth.
 export const max_body_speed: F64 = 5.0
@@ -46,7 +52,7 @@ pub fn Stage.advance(self, edit cloth: Cloth, from: [Pose], to: [Pose], seconds:
       }
 
       cloth.drift(@weave, air, tick)
-      contacts.resolve(edit cloth, @weave, solids, tick)
+      contacts.resolve(edit cloth, @weave, solids, tick, @gliding)
       @hold_pins(edit cloth, poses, solids)
     }
   }

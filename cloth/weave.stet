@@ -90,6 +90,23 @@ pub fn Weave.limp(self, grip: Grip) -> Weave {
   Weave { nodes, patches: @patches.map(patch => patch.limp()), hinges: [], tick: @tick }
 }
 
+// Returns the same cloth, in which only some of the nodes have weight.
+pub fn Weave.weighted(self, has_weight: [Bool]) -> Weave {
+  var weave = self
+  for i, has in has_weight {
+    if not has { weave.nodes[i].weight = 0.0 }
+  }
+
+  weave
+}
+
+// Returns the greatest stretch of any triangle, as a part of its give. `gives` has one for each.
+pub fn Weave.most_give_used(self, positions: [Point], gives: [F64]) -> F64 {
+  var most = 0.0
+  for index, patch in @patches { most = max(most, patch.stretch(positions) / gives[index]) }
+  most
+}
+
 // Adds the cloth's own forces on each node.
 pub fn Weave.add_forces(self, positions: [Point], edit forces: [Point]) {
   for patch in @patches { patch.add_forces(positions, edit forces) }

@@ -7,6 +7,7 @@ import graph { UnionFind }
 import ../body/capsule { Capsule }
 import ../body/motion { Pose }
 import ../cloth/cloth { Air, Cloth }
+import ../cloth/gliding { Gliding }
 import ../cloth/grip { Grip }
 import ../cloth/stage { Stage }
 import ../cutting/mesh { Mesh }
@@ -43,23 +44,40 @@ const easing_time = 0.15
 // there, but doesn't let a skirt that's too small escape by riding up.
 const easing_grip = Grip { friction: 0.0, max_slip: 0.07 }
 
+// While it glides it doesn't slip in any other way. A speed limit would all but stop very taut
+// cloth, so it's slowed by drag instead.
+const gliding_grip = Grip { friction: 0.0, max_slip: 0.0 }
+const gliding_air = Air { gravity: 0.0, extra_drag: 100.0 }
+
 // Returns each triangle's stretch, leaving out what neither the body nor the pins force on it. The
 // easing stops once nothing is tight, so a stretch that's within the give may be overstated.
 pub fn forced_stretches(stage: Stage, cloth: Cloth, poses: [Pose], gives: [F64]) -> List<F64> {
   weave = stage.weave.limp(easing_grip)
-  trial = Stage { weave, mannequin: stage.mannequin, standoff: :true_length }
+  var trial = Stage { weave, mannequin: stage.mannequin, standoff: :true_length }
   var eased = Cloth(cloth.positions), before = F64.infinity()
-  loop {
-    stretches = trial.weave.patches.map(patch => patch.stretch(eased.positions))
-    var worst = 0.0
-    for index, stretch in stretches { worst = max(worst, stretch / gives[index]) }
+  var worst = trial.weave.most_give_used(eased.positions, gives)
 
-    // A great weight takes a few moments, but loses most of its stretch in each. A bad cut doesn't.
-    if not 1.0 < worst < before / 2.0 { return stretches }
-
+  // A great weight takes a few moments, but loses most of its stretch in each. A bad cut doesn't.
+  while 1.0 < worst < before / 2.0 {
     trial.advance(edit eased, poses, poses, easing_time, easing_air)
-    before = worst
+    (before, worst) = (worst, trial.weave.most_give_used(eased.positions, gives))
   }
+
+  // A part that's too small may be pulling on one that has room, as when it has slipped under the
+  // knees. Gliding lets that go. But while a limb is lifted, such a pull is one to report.
+  if worst > 1.0 and poses.all(is_upright) {
+    trial.weave = trial.weave.limp(gliding_grip)
+    trial.gliding = Gliding.on(stage.mannequin)
+    eased.stop()
+    trial.advance(edit eased, poses, poses, easing_time, gliding_air)
+  }
+
+  trial.weave.patches.map(patch => patch.stretch(eased.positions))
+}
+
+// Whether the pose tilts its capsule by less than a degree or so, whichever way it turns it.
+fn is_upright(pose: Pose) -> Bool {
+  pose.turn.rotate(Point { x: 0.0, y: 1.0, z: 0.0 }).y > 0.9998
 }
 
 // `gives` and `stretches` have one for each triangle. The worst comes first.

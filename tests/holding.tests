@@ -112,7 +112,7 @@ test "a pin that hitches up the hem doesn't raise the whole skirt" {
   pattern.pins.push(Pin { piece: 0, at: vec2(0.0, -0.55), capsule: hips, to: vec3(0.0, 0.75, 0.2) })
 
   hitched = verdict(pattern)
-  expect hitched.part == hips and hitched.lowest.is_near(plain.lowest, 0.015)
+  expect hitched.part == hips and hitched.lowest < plain.lowest + 0.015
 }
 
 test "a skirt without pins is worn where it's held" {

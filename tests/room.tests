@@ -1,10 +1,11 @@
 // A part that's too small doesn't get a part that has room reported as tight.
 
-import vectors { vec3 }
+import vectors { vec2, vec3 }
 import ../body/capsule { Capsule }
-import ../drape { Garment }
-import ../inputs/samples { silk, wool }
-import ./studio { Skirt, figure, is_outside, spacing }
+import ../drape { Garment, usual_spacing }
+import ../inputs/pattern { Pattern, Piece, Pin, Placement }
+import ../inputs/samples { panel, side_seam, silk, upright, wool }
+import ./studio { Skirt, figure, is_outside, pose, spacing, torso }
 
 // The figure's legs measure 0.70 around both. These knees stand out from them, and measure 0.76.
 const knees = [0.08, -0.08].map(x => {
@@ -42,4 +43,44 @@ test "a skirt that's only too small at the hem is only tight on the legs" (
 
   places = garment.tight_places()
   expect not places.is_empty() and places.all(place => place.highest < 0.78)
+}
+
+test "a narrow hem pulls at the waist while a leg is lifted, and not once it's down and turned" {
+  var garment = Skirt { hip: 1.12, hem: 0.62 }.worn()
+  garment.step(pose(0.0, 40.0), 1.0)
+  expect garment.settle(60.0) == :settled
+  expect garment.tight_places().any(place => place.highest > 1.0)
+
+  garment.step(pose(90.0), 1.0)
+  expect garment.settle(60.0) == :settled
+  places = garment.tight_places()
+  expect not places.is_empty() and places.all(place => place.highest < 0.78)
+}
+
+test "cloth that's too short for its pins is still tight along its length" {
+  var pattern = Skirt {}.pattern()
+  pattern.pins.push(Pin {
+    piece: 0,
+    at: vec2(0.0, -0.55),
+    capsule: torso,
+    to: vec3(0.0, 0.45, 0.13),
+  })
+
+  var garment = Garment(pattern, figure, spacing)
+  expect garment.settle(60.0) == :settled
+  expect garment.tight_places().any(place => place.lowest < 0.5)
+}
+
+test "a tight bodice that's pinned at its lower edge isn't pulled down" {
+  placement = Placement { ..upright, at: vec3(0.0, 1.25, 0.13), curl: 1.0 / 0.13 }
+  pattern = Pattern {
+    pieces: [Piece { ..panel(0.64, 0.64, 0.2, silk), placement }],
+    seams: [side_seam(0, 0)],
+    pins: [Pin { piece: 0, at: vec2(0.0, -0.2), capsule: torso, to: vec3(0.0, 1.05, 0.11) }],
+  }
+
+  var garment = Garment(pattern, figure, usual_spacing)
+  expect garment.settle(60.0) == :settled
+  top_edge = garment.shape().points.filter(point => point.spot.y == 0.0)
+  expect top_edge.all(point => point.at.y.is_near(1.25, 0.005))
 }

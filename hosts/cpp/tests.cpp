@@ -204,6 +204,16 @@ void small_skirt_without_pins_is_tight_at_the_hips(Fabric fabric) {
   CHECK(fit_of(skirt).worst_part() == hips);
 }
 
+// The skirt's hips are 15 cm below its waist, where the mannequin measures 96.2 cm.
+void flared_skirt_is_tight_if_it_lacks_3_points_beyond_its_give(Fabric fabric, double at_hem) {
+  double at_hips = 0.962 / (1 + fabric.give + 0.03);
+  CHECK(fit_of(straight_skirt(fabric, 0.73, at_hips, at_hem), {0.1, 0.1}).worst_part() == hips);
+}
+
+void straight_skirt_is_tight_if_it_only_just_lacks_its_give() {
+  CHECK(fit_of(straight_skirt(silk, 0.73, 0.967, 0.967)).worst_part() == hips);
+}
+
 std::string refusal(const std::function<void()> &call) {
   try {
     call();
@@ -242,6 +252,9 @@ int main(int argc, char **argv) {
       {"a small knit", [] { small_skirt_is_tight_at_the_hips(jersey, 0.65); }},
       {"wool without pins", [] { small_skirt_without_pins_is_tight_at_the_hips(wool); }},
       {"silk without pins", [] { small_skirt_without_pins_is_tight_at_the_hips(silk); }},
+      {"flared wool's limit", [] { flared_skirt_is_tight_if_it_lacks_3_points_beyond_its_give(wool, 1.3); }},
+      {"flared silk's limit", [] { flared_skirt_is_tight_if_it_lacks_3_points_beyond_its_give(silk, 2.0); }},
+      {"a straight skirt's limit", straight_skirt_is_tight_if_it_only_just_lacks_its_give},
       {"mistakes", mistakes_are_explained},
   };
 

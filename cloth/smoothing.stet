@@ -1,0 +1,54 @@
+// Smooths a close-fitting garment down from its pins. As it's drawn in, its tightest part grips the
+// body first, and may keep some of the length that the rest needs to go over a curve. It may also
+// have ridden up.
+
+import graph { UnionFind }
+import ../body/mannequin { Mannequin }
+import ../body/motion { Pose }
+import ../cutting/mesh { Mesh }
+import ../inputs/units { Point }
+import ./cloth { Air, Cloth }
+import ./gliding { Gliding }
+import ./stage { Stage }
+
+// The pull takes up a few centimeters of slack, and uses little of the cloth's give. The drag keeps
+// stretched cloth from springing back too far.
+const smoothing_air = Air { gravity: 3.0, extra_drag: 200.0 }
+const smoothing_time = 0.25
+
+// A garment is close-fitting if some of it has used this much of its give. That's less than it
+// takes to grip, because cloth that rides up loses most of its stretch.
+const snug = 0.25
+
+// `gives` has one for each triangle.
+pub fn is_close_fitting(stage: Stage, cloth: Cloth, gives: [F64]) -> Bool {
+  stage.weave.most_give_used(cloth.positions, gives) > snug
+}
+
+pub fn smooth_down(edit cloth: Cloth, stage: Stage, mesh: Mesh, poses: [Pose]) {
+  claim stage.mannequin.holds(cloth.positions, poses)
+
+  weave = stage.weave.weighted(hanging_nodes(mesh, stage.mannequin, cloth.positions))
+  smoothing = Stage { weave, mannequin: stage.mannequin, gliding: Gliding.on(stage.mannequin) }
+  cloth.stop()
+  smoothing.advance(edit cloth, poses, poses, smoothing_time, smoothing_air)
+}
+
+// Returns whether each node is lower than some pin in the cloth that it's sewn to. Nothing would
+// stop any other cloth, such as a bodice that's pinned at the waist, from being pulled down.
+fn hanging_nodes(mesh: Mesh, mannequin: Mannequin, positions: [Point]) -> List<Bool> {
+  var sewn = UnionFind()
+  for triangle in mesh.triangles {
+    nodes = mesh.nodes_of(triangle)
+    _ = sewn.union(nodes[0], nodes[1])
+    _ = sewn.union(nodes[0], nodes[2])
+  }
+
+  labels = sewn.labels(mesh.node_count)
+  var highest_pins = List.filled(mesh.node_count, -F64.infinity())
+  for node, _ in mannequin.anchors {
+    highest_pins[labels[node]] = max(highest_pins[labels[node]], positions[node].y)
+  }
+
+  List.filled_by(mesh.node_count, node => positions[node].y < highest_pins[labels[node]])
+}
