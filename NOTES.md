@@ -1,23 +1,25 @@
 # Notes
 
 ## Open questions about the spec
-- The spec doesn't say how a flat piece finds its side of the body. Here the viewer gives each piece a rough placement, as a dresser would hold it up, and the seams and pins pull it the rest of the way.
-- It doesn't say how tight is too tight. Here each fabric has a `give`, and cloth is tight where the body or the pins stretch it further than that. Stretch that's only from the cloth's weight or its swinging doesn't count.
-- A flared skirt that lacks only a percent or two more than its give may ride up a little and draw no warning. Should that be reported? Worse cuts are held in place, and are.
-- "Pins hold" and "stays outside the body" can't both be kept for a pin that's inside the body. Such a pin is refused, and so is a pose that would bury one.
+- A flared skirt may go unreported if it lacks less than 3 points beyond its give, but lacks against what? Here it's the body at the height where that part of the pattern hangs. The sample skirt's hips are 15 cm below its waist, where the mannequin measures 96.2 cm and not its fullest 98.5. So 73/92/160 is reported, and 73/93/160, which lacks 3.4% by that measure, isn't.
 
 ## Rules that must always hold
 1. Once my garment has settled, it lies still until I move the mannequin.
 2. Settled cloth is outside the body.
 3. A pin holds the spot of cloth that I chose at the place that I chose, and goes where that part of the mannequin goes.
-4. If I cut a garment too small, by more than its fabric gives, I'm told that it's tight, and where.
+4. If I cut a garment too small, by more than its fabric gives, I'm told that it's tight, and where. Only a flared skirt that lacks less than 3 points more than that may go unreported.
 5. A roomy garment draws no warning, however heavy it is and however few pins it hangs from.
 6. The hem's height is the height of the cloth that I'm shown.
 7. A pattern or a pose that makes no sense is refused with a reason, and my garment stays as it was.
+8. If my garment is pinned, holding its pieces up to 10 cm high or low changes nothing that I'd act on: not whether it's tight, nor the part of the body that's worst. That place's stretch stays within 2 points or a quarter of itself, whichever is more, and the hem within 1.5 cm.
+9. While the mannequin stands as it was given, a part that's too small doesn't get a separate part reported as tight, if that part has room both around and in length.
 
 ## Other rules
 - Cloth is at rest once none of it has moved 0.1 mm in half a second. Any change of pose wakes it.
 - Cloth that has used three quarters of its give grips the body, whatever its friction, so a tight skirt stays where it was put on.
+- If a piece's pins disagree about its height, it starts at their median, or the lower of the middle two. It stays where it's held if getting there would take it through a limb.
+- A close-fitting garment is smoothed down from its pins as it's put on. Cloth that's above all of its pins isn't pulled.
+- A pin inside the body is refused, and so is a pose that would bury one.
 - Cloth lies on the floor, and a pin under the floor is refused.
 - Cloth floats about a millimeter off the body, and more beside a pin or at a coarse spacing. That gap doesn't count toward tightness.
 - A move that would take a capsule faster than 5 m/s is given longer than was asked.

@@ -1,6 +1,7 @@
 // Puts a garment on. It starts out sewn and pinned, with the cloth beside each seam and pin
 // stretched across whatever gap the placements left, and is then let shrink slowly onto the body.
-// So even a garment that's far too small closes around the outside.
+// So even a garment that's far too small closes around the outside. Its pieces are leveled with its
+// pins before that, and if it's close-fitting it's smoothed down afterward.
 
 import ../body/motion { Pose }
 import ../cutting/mesh { Mesh }
