@@ -5,6 +5,7 @@ import ./pattern { Corner, Edge, Fabric, Piece, Placement, Seam }
 
 pub const wool = Fabric { weight: 0.45, bending_length: 0.03, give: 0.02, friction: 0.5 }
 pub const silk = Fabric { weight: 0.05, bending_length: 0.01, give: 0.02, friction: 0.3 }
+pub const jersey = Fabric { weight: 0.2, bending_length: 0.012, give: 0.3, friction: 0.6 }
 
 pub const upright = Placement {
   at: vec3(0.0, 1.0, 0.0),

@@ -1,4 +1,4 @@
-// A mannequin, and skirts for it, for the tests of whole garments.
+// A mannequin, and skirts and sleeves for it, for the tests of whole garments.
 
 import math { pi }
 import vectors { vec2, vec3 }
@@ -7,7 +7,8 @@ import ../body/capsule { Capsule }
 import ../body/motion { Pose }
 import ../drape { Garment }
 import ../inputs/pattern { Corner, Edge, Fabric, Pattern, Piece, Pin, Placement, Seam }
-import ../inputs/samples { wool }
+import ../inputs/samples { panel, side_seam, wool }
+import ../inputs/units { Point }
 
 // Coarser than the usual spacing, to keep these tests quick. The C++ tests use the usual one.
 pub const spacing = 0.05
@@ -70,6 +71,65 @@ pub fn Skirt.pattern(self) -> Pattern {
 }
 
 pub fn Skirt.worn(self) -> Garment { Garment(@pattern(), figure, spacing) }
+
+pub const shoulder = vec3(0.3, 1.38, 0.0)
+pub const arm_radius = 0.045
+
+// These are in degrees. It slopes below level, and is swung about the vertical from +x.
+pub data Arm { slope: F64, heading: F64 = 0.0 }
+
+// Returns the place that's `along` it from the shoulder, and `out` from its axis. `turns` is the
+// part of the way around it from the top.
+pub fn Arm.at(self, along: F64, out: F64 = 0.0, turns: F64 = 0.0) -> Point {
+  tilt = Quat.from_rotation_vector(vec3(0.0, 0.0, -@slope.to_radians()))
+  swing = Quat.from_rotation_vector(vec3(0.0, @heading.to_radians(), 0.0))
+  level = vec3(along, out * (2.0 * pi * turns).cos(), -out * (2.0 * pi * turns).sin())
+  shoulder + swing.rotate(tilt.rotate(level))
+}
+
+pub fn Arm.capsule(self) -> Capsule { Capsule { from: shoulder, to: @at(0.55), radius: arm_radius } }
+
+const sleeve_start = 0.05
+const sleeve_length = 0.4
+
+// A rectangle that's rolled 1.5 cm off something of this radius, and is seamed underneath. Its pins
+// are evenly spaced along its top edge.
+pub data Sleeve {
+  arm: Arm,
+  around: F64,
+  fabric: Fabric = wool,
+  pins: Int = 4,
+  radius: F64 = arm_radius,
+}
+
+// It becomes the last piece, and is pinned to `capsule`.
+pub fn Sleeve.added_to(self, take pattern: Pattern, capsule: Int) -> Pattern {
+  (piece, held) = (pattern.pieces.size, @radius + 0.015)
+  placement = Placement {
+    at: @arm.at(sleeve_start, held),
+    across: @arm.at(0.0, 1.0, 0.25) - shoulder,
+    up: shoulder - @arm.at(1.0),
+    curl: 1.0 / held,
+  }
+
+  pattern.pieces.push(Piece { ..panel(@around, @around, sleeve_length, @fabric), placement })
+  pattern.seams.push(side_seam(piece, piece))
+  for i in 0..@pins {
+    turns = F64(i - @pins / 2) / F64(@pins)
+    to = @arm.at(sleeve_start, @radius, turns)
+    pattern.pins.push(Pin { piece, at: vec2(turns * @around, 0.0), capsule, to })
+  }
+
+  pattern
+}
+
+// Whether all of its cuff is this far along the arm from where its top edge was placed.
+pub fn Sleeve.has_cuff_within(self, garment: Garment, low: F64, high: F64) -> Bool {
+  cuff = garment.shape().points.filter(point => point.spot.y.is_near(-sleeve_length, 1e-6))
+  not cuff.is_empty() and cuff.all(point => {
+    low <= (point.at - shoulder).dot(@arm.at(1.0) - shoulder) - sleeve_start <= high
+  })
+}
 
 // The whole figure is turned about the vertical, with its left leg swung forward.
 pub fn pose(turn_degrees: F64 = 0.0, lift_degrees: F64 = 0.0) -> List<Pose> {

@@ -1,5 +1,6 @@
 // Checks the sample skirts from C++, at the usual spacing. The tests run side by side. To save time
-// they try only some of the ways to hold a skirt's pieces, unless they're given --every-hold.
+// they try only some of the ways to hold a skirt's pieces, and one slope for an arm, unless they're
+// given --every-hold.
 #include <algorithm>
 #include <cstdio>
 #include <functional>
@@ -214,6 +215,42 @@ void straight_skirt_is_tight_if_it_only_just_lacks_its_give() {
   CHECK(fit_of(straight_skirt(silk, 0.73, 0.967, 0.967)).worst_part() == hips);
 }
 
+// Wears a wool skirt and, in the same pattern, a wool sleeve that has room. The arm is `slope`
+// degrees below level.
+void sleeve_and_skirt_leave_each_other_alone(double slope, bool is_skirt_small) {
+  double sine = std::sin(slope * pi / 180), cosine = std::cos(slope * pi / 180);
+  Point shoulder = {0.3, 1.38, 0}, along = {cosine, -sine, 0}, over = {sine, cosine, 0}, across = {0, 0, -1};
+  Point start = shoulder + along * 0.05;
+
+  std::vector<Capsule> body = mannequin;
+  int64_t arm = body.size(), sleeve = 2;
+  body.push_back({shoulder, shoulder + along * 0.55, 0.045});
+
+  Pattern pattern = is_skirt_small ? straight_skirt(wool, 0.73, 0.90, 1.00) : straight_skirt(wool, 0.73, 1.06, 1.06);
+  pattern.pieces.push_back({{{{-0.15, 0}, 0}, {{-0.15, -0.4}, 0}, {{0.15, -0.4}, 0}, {{0.15, 0}, 0}},
+                            wool,
+                            {start + over * 0.06, across, along * -1, 1 / 0.06}});
+  pattern.seams.push_back({{sleeve, 3, 2}, {sleeve, 0, 1}});
+  for (double turns : {-0.5, -0.25, 0.0, 0.25}) {
+    Point out = over * std::cos(2 * pi * turns) + across * std::sin(2 * pi * turns);
+    pattern.pins.push_back({sleeve, {0.3 * turns, 0}, arm, start + out * 0.045});
+  }
+
+  Garment garment(pattern, body);
+  CHECK(garment.settle() == State::settled && is_outside(garment));
+  for (const ClothPoint &point : garment.shape().points) {
+    if (point.piece == sleeve && point.spot.y < -0.399) CHECK(std::abs(dot(point.at - start, along) - 0.4) <= 0.015);
+  }
+
+  Fit fit = {garment.tight_places(), garment.hem().value()};
+  for (const TightPlace &place : fit.places) CHECK(place.piece != sleeve);
+  if (is_skirt_small) {
+    CHECK(fit.worst_part() == hips && 0.07 <= fit.worst_stretch() && fit.worst_stretch() <= 0.12);
+  } else {
+    CHECK(fit.places.empty() && fit.has_hem_within(0.51, 0.53));
+  }
+}
+
 std::string refusal(const std::function<void()> &call) {
   try {
     call();
@@ -268,6 +305,13 @@ int main(int argc, char **argv) {
         cut.check(fit_of(cut.in(fabric), hold));
       });
     }
+  }
+
+  for (int slope : {-30, 0, 10, 20, 30, 45, 60, 75, 90}) {
+    if (slope != 20 && !tries_every_hold) continue;
+    std::string sleeve = "a sleeve at " + std::to_string(slope) + " degrees";
+    tests.emplace_back(sleeve + ", with a roomy skirt", [=] { sleeve_and_skirt_leave_each_other_alone(slope, false); });
+    tests.emplace_back(sleeve + ", with a small skirt", [=] { sleeve_and_skirt_leave_each_other_alone(slope, true); });
   }
 
   std::vector<std::future<void>> runs;
