@@ -1,10 +1,11 @@
 // The slope at which a limb is given makes no difference to the cloth around it.
 
+import math { pi }
 import ../body/capsule { Capsule }
 import ../drape { Garment, usual_spacing }
 import ../inputs/pattern { Pattern }
 import ../inputs/samples { jersey, silk, wool }
-import ./studio { Arm, Sleeve, is_outside }
+import ./studio { Arm, Sleeve, arm_radius, is_outside, shoulder }
 
 const arms = [-30.0, 0.0, 10.0, 20.0, 30.0, 45.0, 60.0, 75.0, 90.0].map(slope => Arm { slope })
 
@@ -47,4 +48,73 @@ test "a close-fitting sleeve without pins stays where it's placed" {
   arm = each(arms)
   expect tightness(Sleeve { arm, around: 0.26, fabric: jersey, pins: 0 }) == 0.0
   expect 0.04 <= tightness(Sleeve { arm, around: 0.27, pins: 0 }) <= 0.08
+}
+
+// These are in degrees.
+type Slope = Int where -90 <= it <= 90
+type Heading = Int where -180 <= it <= 180
+
+// In millimeters. The arm measures 283.
+type Around = Int where 240 <= it <= 300
+
+type PinCount = Int where 0 <= it <= 4
+type FabricIndex = Int where 0 <= it <= 2
+
+const fabrics = [wool, silk, jersey]
+
+test "a sleeve is tight by about what it lacks, or not at all, whichever way the arm points" (
+  slope: Slope,
+  heading: Heading,
+  millimeters: Around,
+  fabric_index: FabricIndex,
+  pins: PinCount,
+) {
+  arm = Arm { slope: F64(slope), heading: F64(heading) }
+  (around, fabric) = (0.001 * F64(millimeters), fabrics[fabric_index])
+  sleeve = Sleeve { arm, around, fabric, pins }
+  garment = settled(sleeve, [arm.capsule()])
+
+  (lack, stretch) = (2.0 * pi * arm_radius / around - 1.0, worst_stretch(garment))
+  if lack > fabric.give { expect stretch > 0.0 }
+  if lack <= 0.0 or lack < fabric.give - 0.04 { expect stretch == 0.0 }
+  if stretch > 0.0 { expect lack <= stretch <= 1.15 * lack + 0.02 }
+
+  // Nothing keeps a loose sleeve without pins from sliding.
+  if pins > 0 or lack > 0.02 { expect sleeve.has_cuff_within(garment, 0.385, 0.415) }
+}
+
+type Limb = with_elbow | with_bulge | tapered | pair
+
+// A pair lie side by side, and are as wide together as the plain arm.
+fn Limb.capsules(self, arm: Arm) -> List<Capsule> {
+  match self {
+    :with_elbow => [arm.capsule(), Capsule { from: arm.at(0.25), to: arm.at(0.25), radius: 0.05 }]
+    :with_bulge => [
+      arm.capsule(),
+      Capsule { from: arm.at(0.18, 0.01, 0.5), to: arm.at(0.3, 0.01, 0.5), radius: arm_radius },
+    ]
+    :tapered => [
+      Capsule { from: shoulder, to: arm.at(0.27), radius: arm_radius },
+      Capsule { from: arm.at(0.27), to: arm.at(0.55), radius: 0.038 },
+    ]
+    :pair => [0.25, 0.75].map(turns => {
+      Capsule { from: arm.at(0.0, 0.015, turns), to: arm.at(0.55, 0.015, turns), radius: 0.03 }
+    })
+  }
+}
+
+test "cloth around a limb of several capsules is as tight at any slope as when it hangs" (
+  limb: Limb,
+  slope: Slope,
+  heading: Heading,
+  millimeters: Around,
+  fabric_index: FabricIndex,
+  pins: PinCount,
+) {
+  stretches = [Arm { slope: 90.0 }, Arm { slope: F64(slope), heading: F64(heading) }].map(arm => {
+    sleeve = Sleeve { arm, around: 0.001 * F64(millimeters), fabric: fabrics[fabric_index], pins }
+    max(worst_stretch(settled(sleeve, limb.capsules(arm))), sleeve.fabric.give)
+  })
+
+  expect stretches[1].is_near(stretches[0], max(0.02, stretches[0] / 4.0))
 }

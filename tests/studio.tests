@@ -155,7 +155,8 @@ pub fn is_outside(garment: Garment) -> Bool {
         least = min(least, point.y)
         for capsule in body {
           axis = capsule.to - capsule.from
-          along = ((point - capsule.from).dot(axis) / axis.length_squared()).clamp(0.0, 1.0)
+          reach = (point - capsule.from).dot(axis)
+          along = if reach > 0.0 { min(reach / axis.length_squared(), 1.0) } else { 0.0 }
           least = min(least, (capsule.from + axis * along - point).length() - capsule.radius)
         }
       }
