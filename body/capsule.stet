@@ -15,6 +15,18 @@ pub inline fn Capsule.offset_to(self, point: Point) -> Point { offset_from_line(
 // Returns how far the point is outside the capsule, which is negative if it's inside.
 pub fn Capsule.clearance(self, point: Point) -> F64 { @offset_to(point).length() - @radius }
 
+// Returns a unit vector along its axis, or zero for a ball.
+pub fn Capsule.direction(self) -> Point { (@to - @from).normalize_or_zero() }
+
+// Returns a point's angle around the axis, from -pi to pi, or none if it's beyond either end.
+pub fn Capsule.bearing(self, point: Point) -> F64? {
+  (line, offset) = (@to - @from, point - @from)
+  if not 0.0 < offset.dot(line) < line.length_squared() { return none }
+
+  across = try line.unit_perpendicular()
+  offset.dot(@direction().cross(across)).atan2(offset.dot(across))
+}
+
 // Returns the least clearance of any point of a triangle.
 pub fn Capsule.triangle_clearance(self, a: Point, b: Point, c: Point) -> F64 {
   var nearest = F64.infinity()

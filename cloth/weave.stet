@@ -100,6 +100,19 @@ pub fn Weave.weighted(self, has_weight: [Bool]) -> Weave {
   weave
 }
 
+// Returns the nodes at the ends of each side of each triangle, in both orders.
+pub fn Weave.sides(self) -> List<(Size, Size)> {
+  var sides = List<(Size, Size)>()
+  for patch in @patches {
+    for k in 0..3 {
+      (a, b) = (patch.nodes[k], patch.nodes[(k + 1) % 3])
+      sides.extend([(a, b), (b, a)])
+    }
+  }
+
+  sides
+}
+
 // Returns the greatest stretch of any triangle, as a part of its give. `gives` has one for each.
 pub fn Weave.most_give_used(self, positions: [Point], gives: [F64]) -> F64 {
   var most = 0.0
