@@ -73,18 +73,25 @@ pub inline fn Cloth.push_out(edit self, node: Size, touch: Touch, grip: Grip, se
   @positions[node] += touch.outward * touch.depth - braked * seconds
 }
 
-// Does the same as if the surface were upright, and moved up and down with the node. So the node's
-// height is left to the cloth around it.
-pub fn Cloth.push_out_level(edit self, node: Size, touch: Touch, grip: Grip, seconds: F64) {
-  level = Point { ..touch.outward, y: 0.0 }
-  upright = Touch {
+// Does the same as if the surface ran along the unit vector `way`, and moved along it with the
+// node. So how far the node goes that way is left to the cloth around it.
+pub fn Cloth.push_out_across(
+  edit self,
+  way: Point,
+  node: Size,
+  touch: Touch,
+  grip: Grip,
+  seconds: F64,
+) {
+  across = touch.outward - way * touch.outward.dot(way)
+  straight = Touch {
     ..touch,
-    outward: level / level.length(),
-    depth: touch.depth / level.length(),
-    velocity: Point { ..touch.velocity, y: @velocities[node].y },
+    outward: across / across.length(),
+    depth: touch.depth / across.length(),
+    velocity: touch.velocity + way * (@velocities[node] - touch.velocity).dot(way),
   }
 
-  @push_out(node, upright, grip, seconds)
+  @push_out(node, straight, grip, seconds)
 }
 
 pub fn Cloth.stop(edit self) { @velocities.fill(Point.zero()) }

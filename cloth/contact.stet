@@ -6,9 +6,9 @@
 // It grows as the cloth stretches, and even a thin capsule can't slip between the nodes.
 
 import ../body/capsule { Capsule }
-import ../inputs/units { Point }
+import ../inputs/units { Point, up }
 import ./cloth { Cloth, Touch }
-import ./gliding { Gliding }
+import ./gliding { Gliding, nowhere }
 import ./weave { Weave }
 
 // Half of the cloth's thickness.
@@ -89,7 +89,7 @@ pub fn Contacts.resolve(
   weave: Weave,
   solids: [Solid],
   seconds: F64,
-  gliding: Gliding = :nowhere,
+  gliding: Gliding = nowhere,
 ) {
   for near in @nodes {
     var last_touched = -1
@@ -110,8 +110,8 @@ pub fn Contacts.resolve(
         depth = squared_reach.sqrt() - distance
         touch = Touch { outward, depth, velocity: solid.velocity_at(position), radius }
         grip = weave.nodes[near.node].grip
-        if gliding.is_allowed(outward.y) {
-          cloth.push_out_level(near.node, touch, grip, seconds)
+        if gliding.way(near.node, outward) is some(way) {
+          cloth.push_out_across(way, near.node, touch, grip, seconds)
         } else {
           cloth.push_out(near.node, touch, grip, seconds)
         }
@@ -131,8 +131,6 @@ pub fn Contacts.resolve(
     }
   }
 }
-
-const up = Point { x: 0.0, y: 1.0, z: 0.0 }
 
 fn any_way_out(capsule: Capsule) -> Point {
   (capsule.to - capsule.from).unit_perpendicular() else up

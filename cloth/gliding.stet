@@ -1,29 +1,33 @@
-// Where cloth may glide. There the body neither pushes it up or down nor holds it, so it moves
-// until nothing pulls along its length, and no further, however tight it is around. Merely taking
+// Where cloth may glide. There the body neither pushes it along its length nor holds it, so it
+// moves until nothing pulls that way, and no further, however tight it is around. Merely taking
 // away friction would let a tight skirt ride up until it fitted.
 
 import ../body/mannequin { Mannequin }
+import ../inputs/units { Point }
 
-pub type Gliding =
-  // As in life.
-  | nowhere
+// It has an entry for each node, or none at all.
+pub type Gliding { glides: List<Glide?> }
 
-  // Everywhere but on a surface that's nearly level, such as the top of a shoulder.
-  | on_all_sides
+// A surface holds the node up if its normal has `supporting_rise` or more of `way` in it.
+type Glide { way: Point, supporting_rise: F64 }
 
-  // The same, but not on a slope that faces upward, such as the top of the hips.
-  | except_on_supports
+// Cloth never glides on a surface that it would meet nearly head on, such as the top of a shoulder.
+const head_on = 0.95
 
-// Returns where cloth can glide without sliding out of place. Without pins, slopes hold it up.
-pub fn Gliding.on(mannequin: Mannequin) -> Gliding {
-  if mannequin.anchors.is_empty() { :except_on_supports } else { :on_all_sides }
+// Without pins, it's also held up by a slope such as the top of the hips.
+const slope = 0.2
+
+// As in life.
+pub const nowhere = Gliding { glides: [] }
+
+// Lets each node that has a lengthwise way glide along it, where it won't slide out of place.
+pub fn Gliding.new(ways: [Point?], mannequin: Mannequin) -> Gliding {
+  supporting_rise = if mannequin.anchors.is_empty() { slope } else { head_on }
+  Gliding { glides: ways.map(found => found.map(way => Glide { way, supporting_rise })) }
 }
 
-// `rise` is the upward part of the surface's normal.
-pub inline fn Gliding.is_allowed(self, rise: F64) -> Bool {
-  match self {
-    :nowhere => false
-    :on_all_sides => -0.95 < rise < 0.95
-    :except_on_supports => -0.95 < rise < 0.2
-  }
+// Returns the way that a node glides on a surface that faces `outward`, if it does.
+pub inline fn Gliding.way(self, node: Size, outward: Point) -> Point? {
+  glide = try try @glides.get(node)
+  if -head_on < outward.dot(glide.way) < glide.supporting_rise { glide.way } else { none }
 }

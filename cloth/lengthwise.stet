@@ -5,19 +5,23 @@
 import graph { UnionFind }
 import math { pi }
 import ../body/capsule { Capsule }
-import ../inputs/units { Point }
+import ../inputs/units { Point, up }
 import ./weave { Weave }
 
-const up = Point { x: 0.0, y: 1.0, z: 0.0 }
-
-// Returns a unit vector for each node, which doesn't point downward.
-//
 // Cloth that closes around one capsule is a *tube*, and runs along it. The rest is in *regions*,
 // such as a skirt over two legs or a sleeve over an elbow. A region runs midway between the limbs
 // that it covers or leads to, or upward if there are none. If they're too far apart, as on a seated
 // figure, it has no way.
-pub fn lengthwise_ways(weave: Weave, positions: [Point], body: [Capsule]) -> List<Point?> {
-  if body.is_empty() { return List.filled(positions.size, some(up)) }
+pub data Lengthwise {
+  // These are by node. A way is a unit vector, and doesn't point downward.
+  ways: List<Point?>,
+  in_tube: List<Bool>,
+}
+
+pub fn Lengthwise.find(weave: Weave, positions: [Point], body: [Capsule]) -> Lengthwise {
+  if body.is_empty() {
+    return Lengthwise { ways: positions.map(_ => some(up)), in_tube: positions.map(_ => false) }
+  }
 
   nearest: List<Size> = positions.map(position => {
     body.find_min_by(capsule => capsule.clearance(position)) else panic("the body isn't empty")
@@ -43,7 +47,7 @@ pub fn lengthwise_ways(weave: Weave, positions: [Point], body: [Capsule]) -> Lis
   }
 
   ways = limbs.map(indexes => midway(indexes.map(index => body[index].direction())))
-  regions.map(region => ways[region])
+  Lengthwise { ways: regions.map(region => ways[region]), in_tube }
 }
 
 // Whether two ways are within about 35 degrees of running along the same line.

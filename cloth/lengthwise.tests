@@ -13,7 +13,7 @@ fn ways_of_tube(along: Point, body: [Capsule]) -> List<Point?> {
 
   var positions = List.filled(mesh.node_count, Point.zero())
   for vertex in mesh.vertices { positions[vertex.node] = held.place(vertex.spot) }
-  lengthwise_ways(Weave(mesh, [wool]), positions, body)
+  Lengthwise.find(Weave(mesh, [wool]), positions, body).ways
 }
 
 fn all_run(ways: [Point?], expected: Point) -> Bool {

@@ -1,14 +1,15 @@
 // Smooths a close-fitting garment down from its pins. As it's drawn in, its tightest part grips the
 // body first, and may keep some of the length that the rest needs to go over a curve. It may also
-// have ridden up.
+// have ridden up, or have started a little way along a sloping limb.
 
 import graph { UnionFind }
 import ../body/mannequin { Mannequin }
 import ../body/motion { Pose }
 import ../cutting/mesh { Mesh }
-import ../inputs/units { Point }
+import ../inputs/units { Point, up }
 import ./cloth { Air, Cloth }
 import ./gliding { Gliding }
+import ./lengthwise { Lengthwise, are_roughly_parallel }
 import ./stage { Stage }
 
 // The pull takes up a few centimeters of slack, and uses little of the cloth's give. The drag keeps
@@ -28,8 +29,23 @@ pub fn is_close_fitting(stage: Stage, cloth: Cloth, gives: [F64]) -> Bool {
 pub fn smooth_down(edit cloth: Cloth, stage: Stage, mesh: Mesh, poses: [Pose]) {
   claim stage.mannequin.holds(cloth.positions, poses)
 
-  weave = stage.weave.weighted(hanging_nodes(mesh, stage.mannequin, cloth.positions))
-  smoothing = Stage { weave, mannequin: stage.mannequin, gliding: Gliding.on(stage.mannequin) }
+  lengthwise = Lengthwise.find(stage.weave, cloth.positions, stage.mannequin.posed(poses))
+
+  // Down is only away from the pins for cloth that runs that way.
+  hanging = hanging_nodes(mesh, stage.mannequin, cloth.positions)
+  pulled = List.filled_by(mesh.node_count, node => {
+    hanging[node] and lengthwise.ways[node] is some(way) and are_roughly_parallel(way, up)
+  })
+
+  // A tight sleeve has to keep its length as it glides. It would shrink if it were soft against a
+  // push, and be taken up in a ridge if it had to stand off beside the pins.
+  smoothing = Stage {
+    weave: stage.weave.weighted(pulled).firmed(lengthwise.in_tube, cloth.positions),
+    mannequin: stage.mannequin,
+    standoff: :clear_but_at_pins,
+    gliding: Gliding(lengthwise.ways, stage.mannequin),
+  }
+
   cloth.stop()
   smoothing.advance(edit cloth, poses, poses, smoothing_time, smoothing_air)
 }

@@ -5,7 +5,7 @@ import ../body/motion { Motion, Pose, posed }
 import ../inputs/units { Point }
 import ./cloth { Air, Cloth }
 import ./contact { Contacts, Solid, Standoff }
-import ./gliding { Gliding }
+import ./gliding { Gliding, nowhere }
 import ./weave { Weave }
 
 // The parts that never change.
@@ -13,7 +13,7 @@ pub data Stage {
   weave: Weave,
   mannequin: Mannequin,
   standoff: Standoff = :clear,
-  gliding: Gliding = :nowhere,
+  gliding: Gliding = nowhere,
 }
 
 // In meters per second. A limb that moved much faster would burst through the cloth.

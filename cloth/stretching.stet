@@ -37,6 +37,9 @@ pub fn Patch.new(nodes: Triangle, spots: [Flat; 3], against_pull: F64, against_p
 // Returns the same triangle, with no resistance to a push.
 pub fn Patch.limp(self) -> Patch { Patch { ..self, against_push: 0.0 } }
 
+// Returns the same triangle, which resists a push as it does a pull.
+pub fn Patch.firm(self) -> Patch { Patch { ..self, against_push: @against_pull } }
+
 // Returns how much longer the triangle is than it was cut, as a fraction, in the direction where
 // that's most. It's negative if the triangle is slack in every direction.
 pub fn Patch.stretch(self, positions: [Point]) -> F64 {

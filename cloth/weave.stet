@@ -26,6 +26,9 @@ const push_per_bending_length = 150.0
 // Cloth digs into the body once it has used this much of its give.
 const taut = 0.75
 
+// Slack cloth still has about this much stretch in one direction.
+const barely_stretched = 0.005
+
 // A node is stable while its stiffness, over its inertia, times a tick squared, is less than this.
 const stable_limit = 2.6
 
@@ -95,6 +98,18 @@ pub fn Weave.weighted(self, has_weight: [Bool]) -> Weave {
   var weave = self
   for i, has in has_weight {
     if not has { weave.nodes[i].weight = 0.0 }
+  }
+
+  weave
+}
+
+// Returns the same cloth, made firm in each triangle that's stretched and has only chosen nodes.
+pub fn Weave.firmed(self, is_chosen: [Bool], positions: [Point]) -> Weave {
+  var weave = self
+  for index, patch in @patches {
+    if patch.nodes.all(node => is_chosen[node]) and patch.stretch(positions) > barely_stretched {
+      weave.patches[index] = patch.firm()
+    }
   }
 
   weave

@@ -9,9 +9,10 @@ import ../body/motion { Pose }
 import ../cloth/cloth { Air, Cloth }
 import ../cloth/gliding { Gliding }
 import ../cloth/grip { Grip }
+import ../cloth/lengthwise { Lengthwise }
 import ../cloth/stage { Stage }
 import ../cutting/mesh { Mesh }
-import ../inputs/units { Flat, Point }
+import ../inputs/units { Flat, Point, up }
 
 // A connected part of one piece that's stretched further than its fabric gives.
 pub data TightPlace {
@@ -67,7 +68,8 @@ pub fn forced_stretches(stage: Stage, cloth: Cloth, poses: [Pose], gives: [F64])
   // knees. Gliding lets that go. But while a limb is lifted, such a pull is one to report.
   if worst > 1.0 and poses.all(is_upright) {
     trial.weave = trial.weave.limp(gliding_grip)
-    trial.gliding = Gliding.on(stage.mannequin)
+    lengthwise = Lengthwise.find(weave, eased.positions, stage.mannequin.posed(poses))
+    trial.gliding = Gliding(lengthwise.ways, stage.mannequin)
     eased.stop()
     trial.advance(edit eased, poses, poses, easing_time, gliding_air)
   }
@@ -76,9 +78,7 @@ pub fn forced_stretches(stage: Stage, cloth: Cloth, poses: [Pose], gives: [F64])
 }
 
 // Whether the pose tilts its capsule by less than a degree or so, whichever way it turns it.
-fn is_upright(pose: Pose) -> Bool {
-  pose.turn.rotate(Point { x: 0.0, y: 1.0, z: 0.0 }).y > 0.9998
-}
+fn is_upright(pose: Pose) -> Bool { pose.turn.rotate(up).y > 0.9998 }
 
 // `gives` and `stretches` have one for each triangle. The worst comes first.
 pub fn tight_places(

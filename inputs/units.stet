@@ -5,6 +5,8 @@ import vectors { Vec2, Vec3 }
 // A place or a direction in the room.
 pub type Point = Vec3<F64>
 
+pub const up = Point { x: 0.0, y: 1.0, z: 0.0 }
+
 // A place or a direction on a flat pattern piece.
 pub type Flat = Vec2<F64>
 

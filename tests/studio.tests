@@ -87,7 +87,9 @@ pub fn Arm.at(self, along: F64, out: F64 = 0.0, turns: F64 = 0.0) -> Point {
   shoulder + swing.rotate(tilt.rotate(level))
 }
 
-pub fn Arm.capsule(self) -> Capsule { Capsule { from: shoulder, to: @at(0.55), radius: arm_radius } }
+pub fn Arm.capsule(self) -> Capsule {
+  Capsule { from: shoulder, to: @at(0.55), radius: arm_radius }
+}
 
 const sleeve_start = 0.05
 const sleeve_length = 0.4
