@@ -59,7 +59,7 @@ type Slope = Int where -90 <= it <= 90
 type Heading = Int where -180 <= it <= 180
 
 // In millimeters. The arm measures 283.
-type Around = Int where 240 <= it <= 300
+type Around = Int where 200 <= it <= 300
 
 type PinCount = Int where 0 <= it <= 4
 type FabricIndex = Int where 0 <= it <= 2
