@@ -109,11 +109,10 @@ pub fn Contacts.resolve(
         outward = if distance > 1e-9 { offset / distance } else { any_way_out(solid.capsule) }
         depth = squared_reach.sqrt() - distance
         touch = Touch { outward, depth, velocity: solid.velocity_at(position), radius }
-        grip = weave.nodes[near.node].grip
         if gliding.way(near.node, outward) is some(way) {
-          cloth.push_out_across(way, near.node, touch, grip, seconds)
+          cloth.push_out_across(way, near.node, touch, gliding.grip, seconds)
         } else {
-          cloth.push_out(near.node, touch, grip, seconds)
+          cloth.push_out(near.node, touch, weave.nodes[near.node].grip, seconds)
         }
 
         (has_moved, last_touched) = (true, Int(index))

@@ -4,9 +4,15 @@
 
 import ../body/mannequin { Mannequin }
 import ../inputs/units { Point }
+import ./grip { Grip }
 
-// It has an entry for each node, or none at all.
-pub type Gliding { glides: List<Glide?> }
+pub type Gliding {
+  // It has an entry for each node, or none at all.
+  glides: List<Glide?>,
+
+  // How gliding cloth resists sliding around the body.
+  pub readonly grip: Grip,
+}
 
 // A surface holds the node up if its normal has `supporting_rise` or more of `way` in it.
 type Glide { way: Point, supporting_rise: F64 }
@@ -18,12 +24,12 @@ const head_on = 0.95
 const slope = 0.2
 
 // As in life.
-pub const nowhere = Gliding { glides: [] }
+pub const nowhere = Gliding { glides: [], grip: Grip { friction: 0.0 } }
 
 // Lets each node that has a lengthwise way glide along it, where it won't slide out of place.
-pub fn Gliding.new(ways: [Point?], mannequin: Mannequin) -> Gliding {
+pub fn Gliding.new(ways: [Point?], mannequin: Mannequin, grip: Grip) -> Gliding {
   supporting_rise = if mannequin.anchors.is_empty() { slope } else { head_on }
-  Gliding { glides: ways.map(found => found.map(way => Glide { way, supporting_rise })) }
+  Gliding { glides: ways.map(found => found.map(way => Glide { way, supporting_rise })), grip }
 }
 
 // Returns the way that a node glides on a surface that faces `outward`, if it does.

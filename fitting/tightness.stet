@@ -69,7 +69,7 @@ pub fn forced_stretches(stage: Stage, cloth: Cloth, poses: [Pose], gives: [F64])
   if worst > 1.0 and poses.all(is_upright) {
     trial.weave = trial.weave.limp(gliding_grip)
     lengthwise = Lengthwise.find(weave, eased.positions, stage.mannequin.posed(poses))
-    trial.gliding = Gliding(lengthwise.ways, stage.mannequin)
+    trial.gliding = Gliding(lengthwise.ways, stage.mannequin, gliding_grip)
     eased.stop()
     trial.advance(edit eased, poses, poses, easing_time, gliding_air)
   }

@@ -83,8 +83,10 @@ test "a sleeve is tight by about what it lacks, or not at all, whichever way the
   if lack <= 0.0 or lack < fabric.give - 0.04 { expect stretch == 0.0 }
   if stretch > 0.0 { expect lack <= stretch <= 1.15 * lack + 0.02 }
 
-  // Nothing keeps a loose sleeve without pins from sliding.
-  if pins > 0 or lack > 0.02 { expect sleeve.has_cuff_within(garment, 0.385, 0.415) }
+  // A loose sleeve slides down the arm, unless it hangs from pins.
+  if lack > 0.02 or (pins > 0 and slope >= 0) {
+    expect sleeve.has_cuff_within(garment, 0.385, 0.415)
+  }
 }
 
 type Limb = with_elbow | with_bulge | tapered | pair
@@ -107,11 +109,14 @@ fn Limb.capsules(self, arm: Arm) -> List<Capsule> {
   }
 }
 
+// The elbow measures 314. README.md gives the limit for a sleeve that lacks more than half.
+type AroundLimb = Int where 215 <= it <= 300
+
 test "cloth around a limb of several capsules is as tight at any slope as when it hangs" (
   limb: Limb,
   slope: Slope,
   heading: Heading,
-  millimeters: Around,
+  millimeters: AroundLimb,
   fabric_index: FabricIndex,
   pins: PinCount,
 ) {
