@@ -1,0 +1,39 @@
+// Parts of a pattern that aren't sewn to each other are each judged as if they were alone.
+
+import ../drape { Garment }
+import ../inputs/pattern { Pattern }
+import ./studio { Arm, Skirt, Sleeve, figure, spacing }
+
+// What the designer is told about the skirt.
+data Verdict { stretch: F64, tight_up_to: F64, hem: F64 }
+
+const arm = Arm { slope: 20.0 }
+
+fn verdict(pattern: Pattern, sleeve: Sleeve) -> Verdict {
+  var garment = Garment(pattern, figure + [sleeve.arm.capsule()], spacing)
+  expect garment.settle(60.0) != :moving
+
+  places = garment.tight_places().filter(place => place.piece < 2)
+  Verdict {
+    stretch: places.first()?.stretch else 0.0,
+    tight_up_to: places.max_by(place => place.highest)?.highest else 0.0,
+    hem: garment.hem()?.lowest else panic("the skirt has a hem"),
+  }
+}
+
+fn expect_no_difference(skirt: Skirt, sleeve: Sleeve) {
+  alone = verdict(skirt.pattern(), sleeve)
+  together = verdict(sleeve.added_to(skirt.pattern(), figure.size), sleeve)
+  expect together.stretch.is_near(alone.stretch, 0.005)
+  expect together.tight_up_to.is_near(alone.tight_up_to, 1.5 * spacing)
+  expect together.hem.is_near(alone.hem, 0.005)
+}
+
+test "a sleeve's pins don't let an unpinned skirt be pulled down over the hips" {
+  skirt = Skirt { waist: 0.73, hip: 1.12, hem: 0.62, pins_per_piece: 0 }
+  expect_no_difference(skirt, Sleeve { arm, around: 0.36 })
+}
+
+test "a tight sleeve doesn't make a flared skirt seem less tight" {
+  expect_no_difference(Skirt { hip: 0.94, hem: 2.0 }, Sleeve { arm, around: 0.27 })
+}
