@@ -37,3 +37,28 @@ test "a sleeve's pins don't let an unpinned skirt be pulled down over the hips" 
 test "a tight sleeve doesn't make a flared skirt seem less tight" {
   expect_no_difference(Skirt { hip: 0.94, hem: 2.0 }, Sleeve { arm, around: 0.27 })
 }
+
+// These are in centimeters. They run from too small to roomy.
+type Hips = Int where 85 <= it <= 115
+type Hem = Int where 60 <= it <= 200
+type Around = Int where 22 <= it <= 36
+
+type Slope = Int where -30 <= it <= 45
+
+test "a sleeve makes no difference to a skirt, whichever of them is tight or pinned" (
+  hip: Hips,
+  hem: Hem,
+  is_skirt_pinned: Bool,
+  around: Around,
+  slope: Slope,
+  is_sleeve_pinned: Bool,
+) {
+  expect_no_difference(
+    Skirt { hip: 0.01 * F64(hip), hem: 0.01 * F64(hem), pins_per_piece: 4 * Int(is_skirt_pinned) },
+    Sleeve {
+      arm: Arm { slope: F64(slope) },
+      around: 0.01 * F64(around),
+      pins: 4 * Int(is_sleeve_pinned),
+    },
+  )
+}
