@@ -1,7 +1,7 @@
 // Puts a garment on. It starts out sewn and pinned, with the cloth beside each seam and pin
 // stretched across whatever gap the placements left, and is then let shrink slowly onto the body.
 // So even a garment that's far too small closes around the outside. Its pieces are leveled with its
-// pins before that, and if it's close-fitting it's smoothed down afterward.
+// pins before that, and any close-fitting part is smoothed down afterward.
 
 import ../body/motion { Pose }
 import ../cutting/mesh { Mesh }
@@ -9,7 +9,7 @@ import ../inputs/pattern { Piece, Placement }
 import ../inputs/units { Flat, Point }
 import ./cloth { Air, Cloth }
 import ./leveling { leveled }
-import ./smoothing { is_close_fitting, smooth_down }
+import ./smoothing { close_fitting_nodes, smooth_down }
 import ./stage { Stage }
 
 // Without weight, a piece stays on its own side of the body until it's been drawn in.
@@ -35,8 +35,9 @@ pub fn dress(stage: Stage, mesh: Mesh, pieces: [Piece], gives: [F64], poses: [Po
   var cloth = Cloth(positions)
   drawing_in = Stage { ..stage, standoff: :clear_but_at_pins }
   drawing_in.advance(edit cloth, poses, poses, time_per_meter * widest_gap + 0.1, dressing_air)
-  if is_close_fitting(stage, cloth, gives) {
-    smooth_down(edit cloth, stage, mesh, poses)
+  is_close_fitting = close_fitting_nodes(stage, cloth, gives)
+  if is_close_fitting.has(true) {
+    smooth_down(edit cloth, stage, is_close_fitting, poses)
   } else {
     stage.advance(edit cloth, poses, poses, 0.1, dressing_air)
   }

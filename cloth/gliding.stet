@@ -5,6 +5,7 @@
 import ../body/mannequin { Mannequin }
 import ../inputs/units { Point }
 import ./grip { Grip }
+import ./weave { Weave }
 
 pub type Gliding {
   // It has an entry for each node, or none at all.
@@ -20,16 +21,21 @@ type Glide { way: Point, supporting_rise: F64 }
 // Cloth never glides on a surface that it would meet nearly head on, such as the top of a shoulder.
 const head_on = 0.95
 
-// Without pins, it's also held up by a slope such as the top of the hips.
+// A part without pins is also held up by a slope such as the top of the hips.
 const slope = 0.2
 
 // As in life.
 pub const nowhere = Gliding { glides: [], grip: Grip { friction: 0.0 } }
 
 // Lets each node that has a lengthwise way glide along it, where it won't slide out of place.
-pub fn Gliding.new(ways: [Point?], mannequin: Mannequin, grip: Grip) -> Gliding {
-  supporting_rise = if mannequin.anchors.is_empty() { slope } else { head_on }
-  Gliding { glides: ways.map(found => found.map(way => Glide { way, supporting_rise })), grip }
+pub fn Gliding.new(ways: [Point?], weave: Weave, mannequin: Mannequin, grip: Grip) -> Gliding {
+  pinned_parts = Set.of(mannequin.anchors.keys().map(node => weave.parts[node]))
+  glides = List.filled_by(ways.size, node => {
+    supporting_rise = if pinned_parts.has(weave.parts[node]) { head_on } else { slope }
+    ways[node].map(way => Glide { way, supporting_rise })
+  })
+
+  Gliding { glides, grip }
 }
 
 // Returns the way that a node glides on a surface that faces `outward`, if it does.

@@ -2,10 +2,7 @@
 // body first, and may keep some of the length that the rest needs to go over a curve. It may also
 // have ridden up, or have started a little way along a sloping limb.
 
-import graph { UnionFind }
-import ../body/mannequin { Mannequin }
 import ../body/motion { Pose }
-import ../cutting/mesh { Mesh }
 import ../inputs/units { Point, up }
 import ./cloth { Air, Cloth }
 import ./gliding { Gliding }
@@ -22,24 +19,28 @@ const smoothing_time = 0.25
 // Without the limit on its speed, very taut cloth would shake.
 const spreading_grip = Grip { friction: 0.0, max_slip: 0.3 }
 
-// A garment is close-fitting if some of it has used this much of its give. That's less than it
+// A part is close-fitting if some of it has used this much of its give. That's less than it
 // takes to grip, because cloth that rides up loses most of its stretch.
 const snug = 0.25
 
-// `gives` has one for each triangle.
-pub fn is_close_fitting(stage: Stage, cloth: Cloth, gives: [F64]) -> Bool {
-  stage.weave.most_give_used(cloth.positions, gives) > snug
+// Returns whether each node's part is close-fitting. `gives` has one for each triangle.
+pub fn close_fitting_nodes(stage: Stage, cloth: Cloth, gives: [F64]) -> List<Bool> {
+  stage.weave.most_give_used(cloth.positions, gives).map(used => used > snug)
 }
 
-pub fn smooth_down(edit cloth: Cloth, stage: Stage, mesh: Mesh, poses: [Pose]) {
+// The nodes that aren't close-fitting are neither pulled nor let glide.
+pub fn smooth_down(edit cloth: Cloth, stage: Stage, is_close_fitting: [Bool], poses: [Pose]) {
   claim stage.mannequin.holds(cloth.positions, poses)
 
   lengthwise = Lengthwise.find(stage.weave, cloth.positions, stage.mannequin.posed(poses))
+  ways = List.filled_by(is_close_fitting.size, node => {
+    if is_close_fitting[node] { lengthwise.ways[node] } else { none }
+  })
 
   // Down is only away from the pins for cloth that runs that way.
-  hanging = hanging_nodes(mesh, stage.mannequin, cloth.positions)
-  pulled = List.filled_by(mesh.node_count, node => {
-    hanging[node] and lengthwise.ways[node] is some(way) and are_roughly_parallel(way, up)
+  hanging = hanging_nodes(stage, cloth.positions)
+  pulled = List.filled_by(ways.size, node => {
+    hanging[node] and ways[node] is some(way) and are_roughly_parallel(way, up)
   })
 
   // A tight sleeve has to keep its length as it glides. It would shrink if it were soft against a
@@ -48,28 +49,21 @@ pub fn smooth_down(edit cloth: Cloth, stage: Stage, mesh: Mesh, poses: [Pose]) {
     weave: stage.weave.weighted(pulled).firmed(lengthwise.in_tube, cloth.positions),
     mannequin: stage.mannequin,
     standoff: :clear_but_at_pins,
-    gliding: Gliding(lengthwise.ways, stage.mannequin, spreading_grip),
+    gliding: Gliding(ways, stage.weave, stage.mannequin, spreading_grip),
   }
 
   cloth.stop()
   smoothing.advance(edit cloth, poses, poses, smoothing_time, smoothing_air)
 }
 
-// Returns whether each node is lower than some pin in the cloth that it's sewn to. Nothing would
-// stop any other cloth, such as a bodice that's pinned at the waist, from being pulled down.
-fn hanging_nodes(mesh: Mesh, mannequin: Mannequin, positions: [Point]) -> List<Bool> {
-  var sewn = UnionFind()
-  for triangle in mesh.triangles {
-    nodes = mesh.nodes_of(triangle)
-    _ = sewn.union(nodes[0], nodes[1])
-    _ = sewn.union(nodes[0], nodes[2])
+// Returns whether each node is lower than some pin in its part. Nothing would stop any other cloth,
+// such as a bodice that's pinned at the waist, from being pulled down.
+fn hanging_nodes(stage: Stage, positions: [Point]) -> List<Bool> {
+  parts = stage.weave.parts
+  var highest_pins = List.filled(parts.size, -F64.infinity())
+  for node, _ in stage.mannequin.anchors {
+    highest_pins[parts[node]] = max(highest_pins[parts[node]], positions[node].y)
   }
 
-  labels = sewn.labels(mesh.node_count)
-  var highest_pins = List.filled(mesh.node_count, -F64.infinity())
-  for node, _ in mannequin.anchors {
-    highest_pins[labels[node]] = max(highest_pins[labels[node]], positions[node].y)
-  }
-
-  List.filled_by(mesh.node_count, node => positions[node].y < highest_pins[labels[node]])
+  List.filled_by(parts.size, node => positions[node].y < highest_pins[parts[node]])
 }

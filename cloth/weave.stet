@@ -1,5 +1,6 @@
 // All that's fixed about a garment's cloth: its mass, and how it resists stretching and bending.
 
+import graph { UnionFind }
 import ../cutting/mesh { Mesh }
 import ../inputs/pattern { Fabric }
 import ../inputs/units { Point }
@@ -50,6 +51,9 @@ pub type Weave {
   pub readonly patches: List<Patch>,  // One for each of the mesh's triangles.
   hinges: List<Hinge>,
 
+  // A *part* is all the cloth that's sewn together. This has the first node of each node's part.
+  pub readonly parts: List<Size>,
+
   // The longest time, in seconds, that the cloth can be moved on by at once.
   pub readonly tick: F64,
 }
@@ -84,13 +88,14 @@ pub fn Weave.new(mesh: Mesh, fabrics: [Fabric]) -> Weave {
     shares[node].to_node(pull, least_inertia: stiffness[node] * tick * tick / stable_limit)
   })
 
-  Weave { nodes, patches, hinges, tick }
+  Weave { nodes, patches, hinges, parts: parts_of(mesh), tick }
 }
 
 // Returns the same cloth, with another grip, and no resistance to anything but a pull.
 pub fn Weave.limp(self, grip: Grip) -> Weave {
   nodes = @nodes.map(node => Node { ..node, grip })
-  Weave { nodes, patches: @patches.map(patch => patch.limp()), hinges: [], tick: @tick }
+  patches = @patches.map(patch => patch.limp())
+  Weave { nodes, patches, hinges: [], parts: @parts, tick: @tick }
 }
 
 // Returns the same cloth, in which only some of the nodes have weight.
@@ -128,11 +133,16 @@ pub fn Weave.sides(self) -> List<(Size, Size)> {
   sides
 }
 
-// Returns the greatest stretch of any triangle, as a part of its give. `gives` has one for each.
-pub fn Weave.most_give_used(self, positions: [Point], gives: [F64]) -> F64 {
-  var most = 0.0
-  for index, patch in @patches { most = max(most, patch.stretch(positions) / gives[index]) }
-  most
+// Returns, for each node, the greatest stretch in its part, as a fraction of the give. `gives` has
+// one for each triangle.
+pub fn Weave.most_give_used(self, positions: [Point], gives: [F64]) -> List<F64> {
+  var most = List.filled(@parts.size, 0.0)
+  for index, patch in @patches {
+    part = @parts[patch.nodes[0]]
+    most[part] = max(most[part], patch.stretch(positions) / gives[index])
+  }
+
+  @parts.map(part => most[part])
 }
 
 // Adds the cloth's own forces on each node.
@@ -172,6 +182,17 @@ fn Share.to_node(self, pull: F64, least_inertia: F64) -> Node {
     drag: 2.5 + 0.2 * @area / @mass,  // The air slows light cloth more.
     grip: Grip { friction: @friction_area / @area, digs_in_at: taut * pull * @area * mobility },
   }
+}
+
+fn parts_of(mesh: Mesh) -> List<Size> {
+  var sewn = UnionFind()
+  for triangle in mesh.triangles {
+    nodes = mesh.nodes_of(triangle)
+    _ = sewn.union(nodes[0], nodes[1])
+    _ = sewn.union(nodes[0], nodes[2])
+  }
+
+  sewn.labels(mesh.node_count)
 }
 
 // Hinges are found by nodes and not by vertices, so that cloth also resists folding at a seam.

@@ -55,26 +55,40 @@ const gliding_air = Air { gravity: 0.0, extra_drag: 100.0 }
 pub fn forced_stretches(stage: Stage, cloth: Cloth, poses: [Pose], gives: [F64]) -> List<F64> {
   weave = stage.weave.limp(easing_grip)
   var trial = Stage { weave, mannequin: stage.mannequin, standoff: :true_length }
-  var eased = Cloth(cloth.positions), before = F64.infinity()
-  var worst = trial.weave.most_give_used(eased.positions, gives)
+  var eased = Cloth(cloth.positions), before = List.filled(cloth.positions.size, F64.infinity())
+  var worst = weave.most_give_used(eased.positions, gives)
 
   // A great weight takes a few moments, but loses most of its stretch in each. A bad cut doesn't.
-  while 1.0 < worst < before / 2.0 {
-    trial.advance(edit eased, poses, poses, easing_time, easing_air)
-    (before, worst) = (worst, trial.weave.most_give_used(eased.positions, gives))
+  loop {
+    needs_more = List.filled_by(worst.size, node => 1.0 < worst[node] < before[node] / 2.0)
+    if not needs_more.has(true) { break }
+
+    ease(edit eased, needs_more, trial, poses, easing_air)
+    (before, worst) = (worst, weave.most_give_used(eased.positions, gives))
   }
 
-  // A part that's too small may be pulling on one that has room, as when it has slipped under the
+  // Cloth that's too small may be pulling on some that has room, as when it has slipped under the
   // knees. Gliding lets that go. But while a limb is lifted, such a pull is one to report.
-  if worst > 1.0 and poses.all(is_upright) {
+  is_tight = worst.map(used => used > 1.0)
+  if is_tight.has(true) and poses.all(is_upright) {
     trial.weave = trial.weave.limp(gliding_grip)
     lengthwise = Lengthwise.find(weave, eased.positions, stage.mannequin.posed(poses))
-    trial.gliding = Gliding(lengthwise.ways, stage.mannequin, gliding_grip)
+    trial.gliding = Gliding(lengthwise.ways, weave, stage.mannequin, gliding_grip)
     eased.stop()
-    trial.advance(edit eased, poses, poses, easing_time, gliding_air)
+    ease(edit eased, is_tight, trial, poses, gliding_air)
   }
 
   trial.weave.patches.map(patch => patch.stretch(eased.positions))
+}
+
+// Gives a moment to just the nodes that need it. Any other part is put back, since it would ride up
+// a little further with each moment that it had.
+fn ease(edit cloth: Cloth, needs_it: [Bool], trial: Stage, poses: [Pose], air: Air) {
+  start = copy cloth.positions
+  trial.advance(edit cloth, poses, poses, easing_time, air)
+  for node, position in start {
+    if not needs_it[node] { cloth.put(node, position, Point.zero()) }
+  }
 }
 
 // Whether the pose tilts its capsule by less than a degree or so, whichever way it turns it.
