@@ -44,6 +44,10 @@ test "a sleeve that lacks 41% is tight by about that" {
   expect 0.39 <= tightness(Sleeve { arm: each(arms), around: 0.2 }) <= 0.47
 }
 
+test "a woven sleeve that lacks half of its give draws no warning" {
+  expect tightness(Sleeve { arm: each(arms), around: 0.28, fabric: each(wool, silk) }) == 0.0
+}
+
 test "a knit sleeve that's within its give draws no warning" {
   expect tightness(Sleeve { arm: each(arms), around: each(0.26, 0.24), fabric: jersey }) == 0.0
 }
