@@ -3,7 +3,7 @@
 import math { pi }
 import ../body/capsule { Capsule }
 import ../drape { Garment, usual_spacing }
-import ../inputs/pattern { Pattern }
+import ../inputs/pattern { Fabric, Pattern }
 import ../inputs/samples { jersey, silk, wool }
 import ./studio { Arm, Sleeve, arm_radius, is_outside, shoulder }
 
@@ -84,13 +84,31 @@ test "a sleeve is tight by about what it lacks, or not at all, whichever way the
 
   (lack, stretch) = (2.0 * pi * arm_radius / around - 1.0, worst_stretch(garment))
   if lack > fabric.give { expect stretch > 0.0 }
-  if lack <= 0.0 or lack < fabric.give - 0.04 { expect stretch == 0.0 }
+  if lack < 0.95 * fabric.give - 0.008 { expect stretch == 0.0 }
   if stretch > 0.0 { expect lack <= stretch <= 1.15 * lack + 0.02 }
 
   // A loose sleeve slides down the arm, unless it hangs from pins.
   if lack > 0.02 or (pins > 0 and slope >= 0) {
     expect sleeve.has_cuff_within(garment, 0.385, 0.415)
   }
+}
+
+type RadiusInMillimeters = Int where 45 <= it <= 70
+type GiveInPercent = Int where 1 <= it <= 20
+
+test "a sleeve or a trouser leg draws a warning once it lacks its give, and hardly before" (
+  slope: Slope,
+  millimeters: RadiusInMillimeters,
+  percent: GiveInPercent,
+  is_within_give: Bool,
+) {
+  (arm, radius, give) = (Arm { slope: F64(slope) }, 0.001 * F64(millimeters), 0.01 * F64(percent))
+  lack = if is_within_give { 0.95 * give - 0.008 } else { give + 0.001 }
+  around = 2.0 * pi * radius / (1.0 + lack)
+  sleeve = Sleeve { arm, around, fabric: Fabric { ..wool, give }, radius }
+
+  garment = settled(sleeve, [Capsule { ..arm.capsule(), radius }])
+  expect garment.tight_places().is_empty() == is_within_give
 }
 
 type Limb = with_elbow | with_bulge | tapered | pair
