@@ -36,11 +36,12 @@ pub type Standoff =
   // The same, except beside a pin. Cloth that's being drawn to a pin from afar would be held up.
   | clear_but_at_pins
 
-  // A ring of triangles is as long as the way around the body. Their middles then dip into it.
+  // A ring of triangles is as long as the way around the body. Their middles then dip into it, and
+  // the cloth has no thickness.
   | true_length
 
-// The nodes that may touch the body soon.
-pub type Contacts { nodes: List<NearNode>, solids: List<u32> }
+// The nodes that may touch the body soon. `gap` is how far the cloth floats off it.
+pub type Contacts { nodes: List<NearNode>, solids: List<u32>, gap: F64 }
 
 // It's near the solids in `Contacts.solids[first..end]`.
 type NearNode { node: u32, first: u32, end: u32, squared_standoff: F64 }
@@ -60,12 +61,13 @@ pub fn Contacts.find(
     if not needed <= kept <= 1.15 * needed { kept = 1.05 * needed }
   }
 
-  var found = Contacts { nodes: [], solids: [] }
+  gap = if standoff is :true_length { 0.0 } else { skin }
+  var found = Contacts { nodes: [], solids: [], gap }
   for node, squared_standoff in cloth.squared_standoffs {
     if is_pinned[node] { continue }
 
     first = u32(found.solids.size)
-    extra = skin + squared_standoff.sqrt() + margin
+    extra = gap + squared_standoff.sqrt() + margin
     for index, solid in solids {
       reach = solid.capsule.radius + extra
       if solid.capsule.offset_to(cloth.positions[node]).length_squared() < reach * reach {
@@ -101,7 +103,7 @@ pub fn Contacts.resolve(
         solid = solids[index]
         position = cloth.positions[near.node]
         offset = solid.capsule.offset_to(position)
-        radius = solid.capsule.radius + skin
+        radius = solid.capsule.radius + @gap
         squared_reach = radius * radius + near.squared_standoff
         if offset.length_squared() >= squared_reach { continue }
 

@@ -95,7 +95,7 @@ pub fn Weave.new(mesh: Mesh, fabrics: [Fabric]) -> Weave {
 pub fn Weave.limp(self, grip: Grip) -> Weave {
   nodes = @nodes.map(node => Node { ..node, grip })
   patches = @patches.map(patch => patch.limp())
-  Weave { nodes, patches, hinges: [], parts: @parts, tick: @tick }
+  Weave { nodes, patches, hinges: [], parts: copy @parts, tick: @tick }
 }
 
 // Returns the same cloth, in which only some of the nodes have weight.
