@@ -1,7 +1,7 @@
 # Notes
 
 ## Open questions about the spec
-- A flared skirt may go unreported if it lacks less than 3 points beyond its give, but lacks against what? Here it's the body at the height where that part of the pattern hangs. The sample skirt's hips are 15 cm below its waist, where the mannequin measures 96.2 cm and not its fullest 98.5. So 73/92/160 is reported, and 73/93/160, which lacks 3.4% by that measure, isn't.
+- How close to its give may a garment come and still draw no warning? The figure is a peak, which on an arm is about 0.7 points above what the sleeve lacks, and more for a knit. Taking that off could hide a garment that's just too small, against rule 4. So wool that gives 2% may be reported once it lacks 1.1%, and jersey that gives 30% once it lacks 27.7%.
 
 ## Rules that must always hold
 1. Once my garment has settled, it lies still until I move the mannequin.
@@ -13,12 +13,14 @@
 7. A pattern or a pose that makes no sense is refused with a reason, and my garment stays as it was.
 8. If my garment is pinned, holding its pieces up to 10 cm high or low changes nothing that I'd act on: not whether it's tight, nor the part of the body that's worst. That place's stretch stays within 2 points or a quarter of itself, whichever is more, and the hem within 1.5 cm.
 9. While the mannequin stands as it was given, a part that's too small doesn't get a separate part reported as tight, if that part has room both around and in length.
+10. A garment that has room, or is within its fabric's give, settles outside the body and draws no warning, at whatever slope the limbs were given. The open question has the margin.
+11. A sleeve that's too small is reported by about what it lacks, at any slope.
 
 ## Other rules
 - Cloth is at rest once none of it has moved 0.1 mm in half a second. Any change of pose wakes it.
 - Cloth that has used three quarters of its give grips the body, whatever its friction, so a tight skirt stays where it was put on.
 - If a piece's pins disagree about its height, it starts at their median, or the lower of the middle two. It stays where it's held if getting there would take it through a limb.
-- A close-fitting garment is smoothed down from its pins as it's put on. Cloth that's above all of its pins isn't pulled.
+- A close-fitting part is smoothed along its length as it's put on, and is pulled down from its pins where it's within about 35 degrees of upright. Cloth that's above all of its pins isn't pulled, and a roomy part that's sewn to nothing close-fitting is left alone.
 - A pin inside the body is refused, and so is a pose that would bury one.
 - Cloth lies on the floor, and a pin under the floor is refused.
 - Cloth floats about a millimeter off the body, and more beside a pin or at a coarse spacing. That gap doesn't count toward tightness.

@@ -41,9 +41,11 @@ int main() {
 - **A placement may be 10 cm high or low** if its piece is pinned, or is joined by seams to a piece that is, because the pins decide its height. It still has to be on its own side of the body, so a flat piece that's held over a level arm can't start under it. Nothing corrects it sideways. **A garment with no pins is worn where it's placed,** so hold that at the height where it belongs.
 - **A pose** is a rigid move for each capsule, from where it was first given. Pins move with their capsule.
 - **Tight** means that the body or the pins stretch the cloth further than its fabric's `give`. Stretch from the cloth's own weight or swing is left out. The figure is the place's peak, which beside a pin can be twice what the pattern lacks.
-- **A part that has room** isn't reported because another part is too small, so long as no capsule is tilted from how it was given. That covers a pull up or down the body, and not one along a limb that was given held out. Pulling from a lifted leg, or between pins that are too far apart, is reported.
+- **A part that has room** isn't reported because another part is too small, so long as no capsule is tilted from how it was given. That covers a pull along the body or a limb, but not one across cloth that joins limbs which are far from parallel, such as a long skirt on a seated figure, or the chest of a shirt whose arms are held out. Pulling from a lifted leg, or between pins that are too far apart, is reported.
+- **A limb may be given at any slope.** A close-fitting sleeve or trouser leg settles at its cut length, and if it's too small it's tight by about what it lacks. The figure runs a little high, so one that's within a point or two of its give may be reported. Once it lacks more than half, the figure can be far too high. A loose sleeve slides down its arm, as it would in life.
+- **Parts that aren't sewn together,** such as a sleeve and a skirt in one pattern, are each put on and judged by their own fit and pins.
 - **A flared skirt** that lacks less than 3 percentage points beyond its give may ride up and draw no warning. With a give of 2%, that's one that lacks less than 5%, measured against the body at the height where that part of the pattern hangs.
-- **Spacing,** the constructor's last argument, is the side of a triangle, and is usually 2.5 cm. A knee-length flared skirt then has 2,600 points, and takes about 18 ms a frame at 60 frames a second, on one core. Half the spacing takes eight times as long. Mixing heavy and light fabrics is slower too. A coarse spacing makes tight cloth come out short: a hem that grips the knees is about 1 cm too high at 5 cm, and 6 cm at 10.
+- **Spacing,** the constructor's last argument, is the side of a triangle, and is usually 2.5 cm. A knee-length flared skirt then has 2,600 points, and takes about 18 ms a frame at 60 frames a second, on one core. Half the spacing takes eight times as long. Mixing heavy and light fabrics is slower too. A coarse spacing makes tight cloth come out short: a hem that grips the knees is about 1 cm too high at 5 cm, and 4 cm at 10.
 
 Cloth passes through itself, and a fabric has no grain. Use a garment from one thread at a time. hosts/cpp/wardrobe.hpp has more patterns, and a mannequin with poses.
 
@@ -57,7 +59,7 @@ Cloth passes through itself, and a fabric has no grain. Use a garment from one t
 
 **Checked on every call:** the state is only `settled` if no part of any triangle is more than 1 mm inside a capsule. Otherwise cloth at rest is `snagged`.
 
-**Only tested:** all of the physics. That includes that cloth stays wholly outside the body, that skirts from 3% too small to half their size are tight in the right place, that roomy ones draw no warning, that the height at which pinned pieces are held makes no difference, that a narrow hem draws no warning further up, the limit for flared skirts, and that a strip droops as its bending length says. Cutting, sewing and the refusal of bad input are only tested too. The fabrics are made up, and nothing has been compared with real cloth.
+**Only tested:** all of the physics. That includes that cloth stays wholly outside the body, that skirts from 3% too small to half their size are tight in the right place, that roomy ones draw no warning, that the height at which pinned pieces are held makes no difference, that a narrow hem draws no warning further up, the limit for flared skirts, that sleeves from roomy to 41% too small get the same verdict and length at any slope, that a sleeve makes no difference to a skirt, and that a strip droops as its bending length says. Cutting, sewing and the refusal of bad input are only tested too. The fabrics are made up, and nothing has been compared with real cloth.
 
 | Folder | What it has |
 |-|-|
@@ -69,4 +71,4 @@ Cloth passes through itself, and a fabric has no grain. Use a garment from one t
 | fitting/ | The shape, the hem and the tight places |
 | tests/ | Tests of whole garments |
 | hosts/cpp/ | The C++ wrapper, the viewer and its tests, which test/hosts.sh builds and runs |
-| slow/ | holds.sh, which runs the C++ tests with every way of holding the pieces. The gate leaves it out |
+| slow/ | holds.sh, which runs the C++ tests with every way of holding the pieces and every slope of the arm. The gate leaves it out |

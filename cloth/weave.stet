@@ -27,7 +27,7 @@ const push_per_bending_length = 150.0
 // Cloth digs into the body once it has used this much of its give.
 const taut = 0.75
 
-// Slack cloth still has about this much stretch in one direction.
+// Cloth that's stretched by less than this isn't made firm, since it may need to fold.
 const barely_stretched = 0.005
 
 // A node is stable while its stiffness, over its inertia, times a tick squared, is less than this.
