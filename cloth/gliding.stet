@@ -15,24 +15,40 @@ pub type Gliding {
   pub readonly grip: Grip,
 }
 
-// A surface holds the node up if its normal has `supporting_rise` or more of `way` in it.
-type Glide { way: Point, supporting_rise: F64 }
+// The node glides on a surface whose normal has between `least_rise` and `most_rise` of `way` in
+// it.
+type Glide { way: Point, least_rise: F64, most_rise: F64 }
+
+// Which slopes hold a part that has no pins.
+pub type Slopes =
+  // Those that face up, such as the top of the hips. It can still be drawn up from under the knees.
+  | upper
+
+  // Those at either end of a bulge, so that it doesn't matter which end of a limb is higher.
+  | both
 
 // Cloth never glides on a surface that it would meet nearly head on, such as the top of a shoulder.
 const head_on = 0.95
 
-// A part without pins is also held up by a slope such as the top of the hips.
+// A surface with this much rise is a slope.
 const slope = 0.2
 
 // As in life.
 pub const nowhere = Gliding { glides: [], grip: Grip { friction: 0.0 } }
 
 // Lets each node that has a lengthwise way glide along it, where it won't slide out of place.
-pub fn Gliding.new(ways: [Point?], weave: Weave, mannequin: Mannequin, grip: Grip) -> Gliding {
+pub fn Gliding.new(
+  ways: [Point?],
+  weave: Weave,
+  mannequin: Mannequin,
+  grip: Grip,
+  slopes: Slopes,
+) -> Gliding {
   pinned_parts = Set.of(mannequin.anchors.keys().map(node => weave.parts[node]))
   glides = List.filled_by(ways.size, node => {
-    supporting_rise = if pinned_parts.has(weave.parts[node]) { head_on } else { slope }
-    ways[node].map(way => Glide { way, supporting_rise })
+    most_rise = if pinned_parts.has(weave.parts[node]) { head_on } else { slope }
+    least_rise = if slopes is :both { -most_rise } else { -head_on }
+    ways[node].map(way => Glide { way, least_rise, most_rise })
   })
 
   Gliding { glides, grip }
@@ -41,5 +57,5 @@ pub fn Gliding.new(ways: [Point?], weave: Weave, mannequin: Mannequin, grip: Gri
 // Returns the way that a node glides on a surface that faces `outward`, if it does.
 pub inline fn Gliding.way(self, node: Size, outward: Point) -> Point? {
   glide = try try @glides.get(node)
-  if -head_on < outward.dot(glide.way) < glide.supporting_rise { glide.way } else { none }
+  if glide.least_rise < outward.dot(glide.way) < glide.most_rise { glide.way } else { none }
 }

@@ -49,7 +49,7 @@ pub fn smooth_down(edit cloth: Cloth, stage: Stage, is_close_fitting: [Bool], po
     weave: stage.weave.weighted(pulled).firmed(lengthwise.in_tube, cloth.positions),
     mannequin: stage.mannequin,
     standoff: :clear_but_at_pins,
-    gliding: Gliding(ways, stage.weave, stage.mannequin, spreading_grip),
+    gliding: Gliding(ways, stage.weave, stage.mannequin, spreading_grip, :upper),
   }
 
   cloth.stop()

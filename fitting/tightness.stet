@@ -73,7 +73,7 @@ pub fn forced_stretches(stage: Stage, cloth: Cloth, poses: [Pose], gives: [F64])
   if is_tight.has(true) and poses.all(is_upright) {
     trial.weave = trial.weave.limp(gliding_grip)
     lengthwise = Lengthwise.find(weave, eased.positions, stage.mannequin.posed(poses))
-    trial.gliding = Gliding(lengthwise.ways, weave, stage.mannequin, gliding_grip)
+    trial.gliding = Gliding(lengthwise.ways, weave, stage.mannequin, gliding_grip, :both)
     eased.stop()
     ease(edit eased, is_tight, trial, poses, gliding_air)
   }

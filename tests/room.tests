@@ -84,3 +84,12 @@ test "a tight bodice that's pinned at its lower edge isn't pulled down" {
   top_edge = garment.shape().points.filter(point => point.spot.y == 0.0)
   expect top_edge.all(point => point.at.y.is_near(1.25, 0.005))
 }
+
+test "a narrow hem that starts under the knees doesn't pull on a skirt without pins" {
+  skirt = Skirt { waist: 0.73, hip: 1.12, hem: 0.58, length: 0.53, fabric: silk, pins_per_piece: 0 }
+  var garment = Garment(skirt.pattern(), figure + knees, spacing)
+  expect garment.settle(60.0) == :settled
+
+  places = garment.tight_places()
+  expect not places.is_empty() and places.all(place => place.highest < 0.78)
+}

@@ -149,3 +149,12 @@ test "cloth around a limb of several capsules is as tight at any slope as when i
 
   expect stretches[1].is_near(stretches[0], max(0.02, stretches[0] / 4.0))
 }
+
+test "a sleeve without pins is as tight over a bulge whichever end of the arm is higher" {
+  stretches = [90.0, each(0.0, -90.0)].map(slope => {
+    arm = Arm { slope }
+    worst_stretch(settled(Sleeve { arm, around: 0.282, pins: 0 }, Limb.with_bulge.capsules(arm)))
+  })
+
+  expect stretches[0] > 0.07 and stretches[1].is_near(stretches[0], 0.005)
+}
