@@ -64,7 +64,7 @@ export fn Garment.new(pattern: Pattern, capsules: [Capsule], spacing: F64) -> Ga
   fabrics = pattern.pieces.map(piece => piece.fabric)
   stage = Stage { weave: Weave(mesh, fabrics), mannequin }
   gives = mesh.triangles.map(triangle => fabrics[mesh.piece_of(triangle)].give)
-  cloth = dress(stage, mesh, pattern.pieces, gives, poses)
+  cloth = dress(stage, mesh, pattern, gives, poses)
   Garment { mesh, gives, stage, poses, cloth }
 }
 

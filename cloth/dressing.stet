@@ -1,16 +1,18 @@
 // Puts a garment on. It starts out sewn and pinned, with the cloth beside each seam and pin
 // stretched across whatever gap the placements left, and is then let shrink slowly onto the body.
-// So even a garment that's far too small closes around the outside. Its pieces are leveled with its
-// pins before that, and any close-fitting part is smoothed down afterward.
+// So even a garment that's far too small closes around the outside. Before that, its pieces are
+// unrolled if they overlap, and leveled with its pins. Any close-fitting part is smoothed down
+// last.
 
 import ../body/motion { Pose }
 import ../cutting/mesh { Mesh }
-import ../inputs/pattern { Piece, Placement }
+import ../inputs/pattern { Pattern, Placement }
 import ../inputs/units { Flat, Point }
 import ./cloth { Air, Cloth }
 import ./leveling { leveled }
 import ./smoothing { close_fitting_nodes, smooth_down }
 import ./stage { Stage }
+import ./unrolling { unrolled }
 
 // Without weight, a piece stays on its own side of the body until it's been drawn in.
 const dressing_air = Air { gravity: 0.0, extra_drag: 40.0, speed_limit: 1.5 }
@@ -19,10 +21,10 @@ const dressing_air = Air { gravity: 0.0, extra_drag: 40.0, speed_limit: 1.5 }
 const time_per_meter = 2.0
 
 // `gives` has one for each triangle.
-pub fn dress(stage: Stage, mesh: Mesh, pieces: [Piece], gives: [F64], poses: [Pose]) -> Cloth {
+pub fn dress(stage: Stage, mesh: Mesh, pattern: Pattern, gives: [F64], poses: [Pose]) -> Cloth {
   claim stage.mannequin.holds(result.positions, poses)
 
-  placements = leveled(pieces.map(piece => piece.placement), mesh, stage.mannequin)
+  placements = leveled(unrolled(pattern), mesh, stage.mannequin)
   placed = mesh.vertices.map(vertex => placements[vertex.piece].place(vertex.spot))
   var positions = sew(mesh, placements, placed)
   for node, anchor in stage.mannequin.anchors { positions[node] = anchor.posed(poses) }

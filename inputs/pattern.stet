@@ -38,7 +38,7 @@ pub data Placement {
   up: Point,
 
   // 0 leaves it flat, and 1 / r rolls it around `up`, right side out, as if on a tube of radius r.
-  // It can be from -1000 to 1000.
+  // It can be from -1000 to 1000, and is loosened if it would roll a seam's edges past each other.
   curl: F64 = 0.0,
 }
 
@@ -117,10 +117,16 @@ fn Placement.is_in_range(self) -> Bool {
   is_in_room(@at) and sine >= 0.01 and @curl.abs() <= 1000.0
 }
 
+// These are unit vectors: the way that it's rolled around, and the way that its origin faces.
+pub fn Placement.axis(self) -> Point { @up.normalize_or_zero() }
+
+pub fn Placement.facing(self) -> Point {
+  @across.normalize_or_zero().cross(@axis()).normalize_or_zero()
+}
+
 // Returns where a spot of the piece is held.
 pub fn Placement.place(self, flat: Flat) -> Point {
-  up = @up.normalize_or_zero()
-  facing = @across.normalize_or_zero().cross(up).normalize_or_zero()
+  (up, facing) = (@axis(), @facing())
   across = up.cross(facing)
 
   angle = flat.x * @curl

@@ -36,9 +36,10 @@ pub data Skirt {
   length: F64 = 0.55,
   fabric: Fabric = wool,
   pins_per_piece: Int = 4,
+  curl: F64 = 0.0,
 }
 
-// Has a front and a back, which start flat and upright, and is pinned to the waist.
+// Has a front and a back, which start upright, and is pinned to the waist.
 pub fn Skirt.pattern(self) -> Pattern {
   var pattern = Pattern { pieces: [] }
   rows = [(@waist, 0.0), (@hip, hip_height - waist_height), (@hem, -@length)]
@@ -50,6 +51,7 @@ pub fn Skirt.pattern(self) -> Pattern {
       at: vec3(0.0, waist_height, 0.16 * facing),
       across: vec3(facing, 0.0, 0.0),
       up: vec3(0.0, 1.0, 0.0),
+      curl: @curl,
     }
 
     pattern.pieces.push(Piece { outline: left + right, fabric: @fabric, placement })

@@ -215,6 +215,13 @@ void straight_skirt_is_tight_if_it_only_just_lacks_its_give() {
   CHECK(fit_of(straight_skirt(silk, 0.73, 0.967, 0.967)).worst_part() == hips);
 }
 
+// The curl holds the hem's corners past the sides of the body.
+void wide_hem_draws_no_warning(double at_hem, double curl) {
+  Pattern skirt = straight_skirt(wool, 0.72, 1.20, at_hem);
+  for (Piece &piece : skirt.pieces) piece.placement.curl = curl;
+  CHECK(fit_of(skirt).places.empty());
+}
+
 // Wears a wool skirt and, in the same pattern, a wool sleeve that has room. The arm is `slope`
 // degrees below level.
 void sleeve_and_skirt_leave_each_other_alone(double slope, bool is_skirt_small) {
@@ -312,6 +319,11 @@ int main(int argc, char **argv) {
     std::string sleeve = "a sleeve at " + std::to_string(slope) + " degrees";
     tests.emplace_back(sleeve + ", with a roomy skirt", [=] { sleeve_and_skirt_leave_each_other_alone(slope, false); });
     tests.emplace_back(sleeve + ", with a small skirt", [=] { sleeve_and_skirt_leave_each_other_alone(slope, true); });
+  }
+
+  if (tries_every_hold) {
+    tests.emplace_back("a 240 cm hem at curl 4", [] { wide_hem_draws_no_warning(2.4, 4); });
+    tests.emplace_back("a 200 cm hem at curl 5", [] { wide_hem_draws_no_warning(2.0, 5); });
   }
 
   std::vector<std::future<void>> runs;
