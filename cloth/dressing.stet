@@ -6,10 +6,10 @@
 
 import ../body/motion { Pose }
 import ../cutting/mesh { Mesh }
-import ../inputs/pattern { Pattern, Placement }
-import ../inputs/units { Flat, Point }
+import ../inputs/pattern { Pattern }
 import ./cloth { Air, Cloth }
 import ./leveling { leveled }
+import ./sewing { sew }
 import ./smoothing { close_fitting_nodes, smooth_down }
 import ./stage { Stage }
 import ./unrolling { unrolled }
@@ -26,7 +26,7 @@ pub fn dress(stage: Stage, mesh: Mesh, pattern: Pattern, gives: [F64], poses: [P
 
   placements = leveled(unrolled(pattern), mesh, stage.mannequin)
   placed = mesh.vertices.map(vertex => placements[vertex.piece].place(vertex.spot))
-  var positions = sew(mesh, placements, placed)
+  var positions = sew(mesh, placements, placed, stage.mannequin.posed(poses))
   for node, anchor in stage.mannequin.anchors { positions[node] = anchor.posed(poses) }
 
   var widest_gap = 0.0
@@ -46,37 +46,4 @@ pub fn dress(stage: Stage, mesh: Mesh, pattern: Pattern, gives: [F64], poses: [P
 
   cloth.stop()
   cloth
-}
-
-// Returns a position for each node. A seam's nodes go where its edges would meet if they went on
-// around a curve, because the straight way from a front piece to a back one is through the body.
-fn sew(mesh: Mesh, placements: [Placement], placed: [Point]) -> List<Point> {
-  var sharers = List.filled(mesh.node_count, List<Size>())
-  for i, vertex in mesh.vertices { sharers[vertex.node].push(i) }
-
-  // A side that's inside a piece is met once in each direction, so only the seams' sides remain.
-  var outwards = List.filled(mesh.vertices.size, Flat.zero())
-  for triangle in mesh.triangles {
-    for k in 0..3 {
-      (from, to) = (triangle[k], triangle[(k + 1) % 3])
-      (a, b) = (mesh.vertices[from], mesh.vertices[to])
-      if sharers[a.node].size == 1 or sharers[b.node].size == 1 { continue }
-
-      outwards[from] += (a.spot - b.spot).perpendicular()
-      outwards[to] += (a.spot - b.spot).perpendicular()
-    }
-  }
-
-  sharers.map(vertices => {
-    share = 1.0 / F64(vertices.size)
-    var middle = Point.zero(), heading = Point.zero()
-    for i in vertices {
-      vertex = mesh.vertices[i]
-      beyond = vertex.spot + outwards[i].normalize_or_zero() * 1e-4
-      middle += placed[i] * share
-      heading += (placements[vertex.piece].place(beyond) - placed[i]).normalize_or_zero() * share
-    }
-
-    middle + heading * vertices.sum(i => (placed[i] - middle).length() * share)
-  })
 }

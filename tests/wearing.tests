@@ -1,4 +1,5 @@
 import vectors { vec3 }
+import ../body/capsule { Capsule }
 import ../drape { Garment }
 import ../inputs/samples { silk, wool }
 import ./studio { Skirt, figure, is_around_both_legs, is_outside, pose, spacing }
@@ -45,4 +46,14 @@ test "a pin inside the body is refused" {
   var pattern = Skirt {}.pattern()
   pattern.pins[2].to.z = 0.1
   expect Garment(pattern, figure, spacing) fails :buried_pin(2)
+}
+
+test "a skirt goes on inside arms that hang beside it" {
+  arms = [0.36, -0.36].map(x => {
+    Capsule { from: vec3(x / 2.0, 1.38, 0.0), to: vec3(x * 1.15, 0.72, 0.0), radius: 0.04 }
+  })
+
+  var garment = Garment(Skirt { fabric: each(wool, silk) }.pattern(), figure + arms, spacing)
+  expect garment.settle(60.0) == :settled and is_outside(garment) and is_around_both_legs(garment)
+  expect garment.tight_places().is_empty()
 }

@@ -1,0 +1,140 @@
+// A whole pair of trousers, whose four pieces meet at the crotch. These use the usual spacing,
+// since README.md says that a coarser one can catch cloth between the legs.
+
+import math { pi }
+import vectors { vec2, vec3 }
+import ../body/capsule { Capsule }
+import ../drape { Garment, usual_spacing }
+import ../inputs/pattern { Corner, Edge, Fabric, Pattern, Piece, Pin, Placement, Seam }
+import ../inputs/samples { silk, upright, wool }
+import ./studio { figure, hips, is_outside, left_leg, pose, torso, waist_height, waist_radius }
+
+const length = 0.85
+const leg_x = 0.08
+
+// The figure needs 0.99 at the hips, 0.38 around a leg, and a rise of about 0.37.
+data Trousers {
+  hip: F64 = 1.12,
+  ankle: F64 = 0.46,
+  rise: F64 = 0.42,
+  fabric: Fabric = wool,
+  curl: F64 = 0.0,
+
+  // How far each leg is from upright, as its sideways run for each meter of drop.
+  splay: F64 = 0.0,
+}
+
+// The pieces are the left front, the right front, the left back and the right back. Each has its
+// origin at the waist, over its leg.
+fn Trousers.pattern(self) -> Pattern {
+  (waist, thigh) = (0.76, @hip / 2.0 + 0.06)
+  outseam = @hip / 4.0 - leg_x - 0.01 + 0.13 * @splay
+  crease = outseam - thigh / 4.0 + (length - @rise) * @splay
+
+  // These run down the center, down the inseam, along the hem and up the side.
+  corners = [
+    (-leg_x, 0.0),
+    (-leg_x, -0.2),
+    (outseam - thigh / 2.0, -@rise),
+    (crease - @ankle / 4.0, -length),
+    (crease + @ankle / 4.0, -length),
+    (outseam, -@rise),
+    (@hip / 4.0 - leg_x, -0.18),
+    (waist / 4.0 - leg_x, 0.0),
+  ]
+
+  var pattern = Pattern { pieces: [] }
+  for piece, (side, facing) in [(1.0, 1.0), (-1.0, 1.0), (1.0, -1.0), (-1.0, -1.0)] {
+    outline = corners.map(((x, y)) => Corner { at: vec2(x * side * facing, y) })
+    at = vec3(leg_x * side, waist_height, 0.14 * facing)
+    placement = Placement { ..upright, at, across: vec3(facing, 0.0, 0.0), curl: @curl }
+    pattern.pieces.push(Piece { outline, fabric: @fabric, placement })
+    pattern.hem.push(Edge { piece, from: 3, to: 4 })
+
+    for part in [0.0, 0.5, 1.0] {
+      way = vec3(side * (part * pi / 2.0).sin(), 0.0, facing * (part * pi / 2.0).cos())
+      to = vec3(0.0, waist_height, 0.0) + way * waist_radius
+      spot = outline[0].at.mix(outline[7].at, part)
+      pattern.pins.push(Pin { piece, at: spot, capsule: torso, to })
+    }
+  }
+
+  for from in [0, 1] { pattern.seams += [seam(0, 1, from), seam(2, 3, from)] }
+  for from in [2, 4, 5, 6] { pattern.seams += [seam(0, 2, from), seam(1, 3, from)] }
+  pattern
+}
+
+fn seam(a: Int, b: Int, from: Int) -> Seam {
+  Seam { a: Edge { piece: a, from, to: from + 1 }, b: Edge { piece: b, from, to: from + 1 } }
+}
+
+fn Trousers.settled(self) -> Garment {
+  legs = figure[left_leg..].map(leg => {
+    Capsule { ..leg, to: leg.to + vec3(0.75 * @splay * leg.to.x.sign(), 0.0, 0.0) }
+  })
+
+  var garment = Garment(@pattern(), figure[..left_leg] + legs, usual_spacing)
+  expect garment.settle(60.0) == :settled and is_outside(garment)
+  garment
+}
+
+// Whether the hem of a front and a back passes on both sides of their own leg, and not the other.
+fn has_a_leg_each(garment: Garment) -> Bool {
+  hem = garment.hem() else panic("the trousers have a hem")
+  [0, 1].all(side => {
+    across = hem.points.filter(point => point.piece % 2 == side).map(point => point.at.x)
+    (own, other) = (garment.body()[left_leg + side], garment.body()[left_leg + 1 - side])
+    is_around = [own, other].map(leg => {
+      across.any(x => x < leg.to.x - 0.01) and across.any(x => x > leg.to.x + 0.01)
+    })
+
+    is_around[0] and not is_around[1]
+  })
+}
+
+test "trousers that have room go on a leg at a time, hang at their length and draw no warning" {
+  set_time_limit(120s)
+  (fabric, curl, splay) =
+    each((wool, 0.0, 0.0), (silk, 0.0, 0.14), (silk, 4.0, 0.0), (wool, 10.0, 0.14))
+  garment = Trousers { fabric, curl, splay }.settled()
+  expect has_a_leg_each(garment) and garment.tight_places().is_empty()
+  expect garment.hem() is some(hem) and 0.2 <= hem.lowest and hem.highest <= 0.26
+}
+
+test "trousers that are too small at the hips are tight there, and not down the legs" {
+  set_time_limit(120s)
+  (fabric, curl) = each((wool, 0.0), (silk, 8.0))
+
+  // They lack 12%.
+  places = Trousers { hip: 0.88, fabric, curl }.settled().tight_places()
+  expect places[0].capsule == hips and 0.09 < places[0].stretch < 0.18
+  expect places.all(place => place.lowest > 0.6)
+}
+
+test "trousers that are too narrow at the ankles are tight on both, and nowhere else" {
+  set_time_limit(120s)
+  (fabric, curl) = each((wool, 0.0), (silk, 8.0))
+
+  // They lack 11%.
+  garment = Trousers { ankle: 0.34, fabric, curl }.settled()
+  places = garment.tight_places()
+  expect has_a_leg_each(garment) and 0.09 < places[0].stretch < 0.16
+  expect [left_leg, left_leg + 1].all(leg => places.any(place => place.capsule == leg))
+  expect places.all(place => place.highest < 0.4)
+}
+
+test "trousers that are too short in the rise are tight at the crotch" {
+  set_time_limit(120s)
+  places = Trousers { rise: 0.34, fabric: each(wool, silk) }.settled().tight_places()
+  expect places[0].capsule == hips and places[0].at.y < 0.82 and places[0].at.x.abs() < 0.06
+}
+
+test "a trouser leg goes up with its leg, and the other stays down" {
+  set_time_limit(120s)
+  var garment = Trousers { fabric: each(wool, silk) }.settled()
+  garment.step(pose(0.0, 40.0), 1.0)
+  expect garment.settle(60.0) == :settled and is_outside(garment)
+
+  hem = garment.hem() else panic("the trousers have a hem")
+  expect hem.points.all(point => (point.at.z > 0.2) == (point.piece % 2 == 0))
+}
