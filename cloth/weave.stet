@@ -108,6 +108,16 @@ pub fn Weave.weighted(self, has_weight: [Bool]) -> Weave {
   weave
 }
 
+// Returns the same cloth, with another grip for the chosen nodes.
+pub fn Weave.gripping(self, is_chosen: [Bool], grip: Grip) -> Weave {
+  var weave = self
+  for i, chosen in is_chosen {
+    if chosen { weave.nodes[i].grip = grip }
+  }
+
+  weave
+}
+
 // Returns the same cloth, made firm in each triangle that's stretched and has only chosen nodes.
 pub fn Weave.firmed(self, is_chosen: [Bool], positions: [Point]) -> Weave {
   var weave = self

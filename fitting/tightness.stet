@@ -41,13 +41,15 @@ pub data TightPlace {
 const easing_air = Air { gravity: 0.0, extra_drag: 10.0, speed_limit: 1.0 }
 const easing_time = 0.15
 
-// In a moment it can slide about a centimeter over the body. That frees what its weight had wedged
-// there, but doesn't let a skirt that's too small escape by riding up.
+// In its first moment it can slide about a centimeter over the body. That frees what its weight had
+// wedged there, but doesn't let a skirt that's too small escape by riding up.
 const easing_grip = Grip { friction: 0.0, max_slip: 0.07 }
 
-// While it glides it doesn't slip in any other way. A speed limit would all but stop very taut
-// cloth, so it's slowed by drag instead.
-const gliding_grip = Grip { friction: 0.0, max_slip: 0.0 }
+// After that, cloth that can glide doesn't slip. Each further centimeter could halve the stretch of
+// a flared skirt, and so earn it another moment, until it fitted.
+const no_slip = Grip { friction: 0.0, max_slip: 0.0 }
+
+// A speed limit would all but stop very taut cloth from gliding, so it's slowed by drag instead.
 const gliding_air = Air { gravity: 0.0, extra_drag: 100.0 }
 
 // Returns each triangle's stretch, leaving out what neither the body nor the pins force on it. The
@@ -65,15 +67,19 @@ pub fn forced_stretches(stage: Stage, cloth: Cloth, poses: [Pose], gives: [F64])
 
     ease(edit eased, needs_more, trial, poses, easing_air)
     (before, worst) = (worst, weave.most_give_used(eased.positions, gives))
+    if poses.all(is_upright) {
+      ways = Lengthwise.find(weave, eased.positions, stage.mannequin.posed(poses)).ways
+      trial.weave = weave.gripping(ways.map(way => way is not none), no_slip)
+    }
   }
 
   // Cloth that's too small may be pulling on some that has room, as when it has slipped under the
   // knees. Gliding lets that go. But while a limb is lifted, such a pull is one to report.
   is_tight = worst.map(used => used > 1.0)
   if is_tight.has(true) and poses.all(is_upright) {
-    trial.weave = trial.weave.limp(gliding_grip)
+    trial.weave = weave.limp(no_slip)
     lengthwise = Lengthwise.find(weave, eased.positions, stage.mannequin.posed(poses))
-    trial.gliding = Gliding(lengthwise.ways, weave, stage.mannequin, gliding_grip, :both)
+    trial.gliding = Gliding(lengthwise.ways, weave, stage.mannequin, no_slip, :both)
     eased.stop()
     ease(edit eased, is_tight, trial, poses, gliding_air)
   }
@@ -81,8 +87,8 @@ pub fn forced_stretches(stage: Stage, cloth: Cloth, poses: [Pose], gives: [F64])
   trial.weave.patches.map(patch => patch.stretch(eased.positions))
 }
 
-// Gives a moment to just the nodes that need it. Any other part is put back, since it would ride up
-// a little further with each moment that it had.
+// Gives a moment to just the nodes that need it. Any other part is put back, so that it's judged
+// as it would be alone.
 fn ease(edit cloth: Cloth, needs_it: [Bool], trial: Stage, poses: [Pose], air: Air) {
   start = copy cloth.positions
   trial.advance(edit cloth, poses, poses, easing_time, air)

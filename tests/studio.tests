@@ -37,6 +37,10 @@ pub data Skirt {
   fabric: Fabric = wool,
   pins_per_piece: Int = 4,
   curl: F64 = 0.0,
+
+  // How far from the body's axis its pins are, and its pieces are held.
+  pinned_radius: F64 = waist_radius,
+  held_out: F64 = 0.16,
 }
 
 // Has a front and a back, which start upright, and is pinned to the waist.
@@ -48,7 +52,7 @@ pub fn Skirt.pattern(self) -> Pattern {
 
   for piece, facing in [1.0, -1.0] {
     placement = Placement {
-      at: vec3(0.0, waist_height, 0.16 * facing),
+      at: vec3(0.0, waist_height, @held_out * facing),
       across: vec3(facing, 0.0, 0.0),
       up: vec3(0.0, 1.0, 0.0),
       curl: @curl,
@@ -63,7 +67,7 @@ pub fn Skirt.pattern(self) -> Pattern {
 
     for i in 0..@pins_per_piece {
       across = F64(i) / F64(@pins_per_piece) - 0.5
-      around = vec3((across * pi).sin(), 0.0, (across * pi).cos()) * (waist_radius * facing)
+      around = vec3((across * pi).sin(), 0.0, (across * pi).cos()) * (@pinned_radius * facing)
       to = around + vec3(0.0, waist_height, 0.0)
       pattern.pins.push(Pin { piece, at: vec2(across * @waist / 2.0, 0.0), capsule: torso, to })
     }

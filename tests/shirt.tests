@@ -1,0 +1,157 @@
+// A shirt with its sleeves sewn on, so that one part goes around the body and both arms.
+
+import vectors { vec2, vec3 }
+import ../body/capsule { Capsule }
+import ../drape { Garment, usual_spacing }
+import ../inputs/pattern { Corner, Edge, Fabric, Pattern, Piece, Pin, Placement, Seam }
+import ../inputs/samples { silk, upright, wool }
+import ../inputs/units { Point }
+import ./studio { arm_radius, figure, is_outside, torso }
+
+const chest = 1
+const shoulders = 2
+const first_arm = 4
+const first_sleeve = 2
+const sides = [1.0, -1.0]
+const sleeve_length = 0.45
+
+// The body needs 0.87 at the chest and 0.28 around an arm. The arms are `slope` degrees below
+// level.
+data Shirt {
+  slope: F64,
+  chest: F64 = 1.0,
+  cuff: F64 = 0.33,
+  fabric: Fabric = wool,
+  curl: F64 = 0.0,
+  is_pinned: Bool = true,
+}
+
+fn joint(side: F64) -> Point { vec3(0.17 * side, 1.38, 0.0) }
+
+// Returns a unit vector that's `slope` degrees below level.
+fn heading(side: F64, slope: F64) -> Point {
+  vec3(side * slope.to_radians().cos(), -slope.to_radians().sin(), 0.0)
+}
+
+fn Shirt.body(self) -> List<Capsule> {
+  var body: List<Capsule> = [
+    figure[torso],
+    Capsule { from: vec3(-0.03, 1.27, 0.0), to: vec3(0.03, 1.27, 0.0), radius: 0.12 },
+    Capsule { from: joint(-1.0), to: joint(1.0), radius: 0.05 },
+    Capsule { from: vec3(0.0, 1.35, 0.0), to: vec3(0.0, 1.55, 0.0), radius: 0.045 },
+  ]
+
+  for side in sides {
+    to = joint(side) + heading(side, @slope) * 0.55
+    body.push(Capsule { from: joint(side), to, radius: arm_radius })
+  }
+
+  body
+}
+
+// The pieces are the front, the back and two sleeves. If it's pinned, that's beside the neck.
+fn Shirt.pattern(self) -> Pattern {
+  var pattern = Pattern { pieces: [] }
+
+  // Corners 0 to 3 are the neck, the shoulder, the armpit and the hem. Corner i mirrors 7 - i.
+  left = [(-0.08, 0.0), (-0.2, 0.0), (-@chest / 4.0, -0.2), (-@chest / 4.0, -0.5)]
+  panel = outline_of(left + left.reversed().map(((x, y)) => (-x, y)) + [(0.0, -0.07)])
+  for piece, facing in sides {
+    at = vec3(0.0, 1.45, 0.15 * facing)
+    placement = Placement { ..upright, at, across: vec3(facing, 0.0, 0.0), curl: @curl }
+    pattern.pieces.push(Piece { outline: panel, fabric: @fabric, placement })
+    pattern.hem.push(Edge { piece, from: 3, to: 4 })
+    pattern.seams += [
+      seam((piece, 7, 6), (1 - piece, 0, 1)),
+      seam((piece, 5, 4), (1 - piece, 2, 3)),
+    ]
+    if @is_pinned {
+      to = vec3(0.08 * facing, 1.43, 0.0)
+      pattern.pins.push(Pin { piece, at: vec2(0.08, 0.0), capsule: shoulders, to })
+    }
+  }
+
+  // A lower arm needs a higher cap.
+  cap = 0.02 + @slope / 600.0
+  (low, half) = (-sleeve_length, @cuff / 2.0)
+  sleeve = outline_of([(0.0, 0.0), (-0.22, -cap), (-half, low), (half, low), (0.22, -cap)])
+  for i, side in sides {
+    (along, over) = (heading(side, @slope), heading(side, @slope - 90.0))
+    at = joint(side) + along * 0.05 + over * 0.06
+    placement = Placement { at, across: vec3(0.0, 0.0, -side), up: -along, curl: 1.0 / 0.075 }
+    pattern.pieces.push(Piece { outline: sleeve, fabric: @fabric, placement })
+
+    piece = first_sleeve + i
+    pattern.seams += [
+      seam((piece, 1, 2), (piece, 4, 3)),
+      seam((piece, 0, 1), (i, 6, 5)),
+      seam((piece, 0, 4), (1 - i, 1, 2)),
+    ]
+  }
+
+  pattern
+}
+
+fn outline_of(corners: [(F64, F64)]) -> List<Corner> {
+  corners.map(((x, y)) => Corner { at: vec2(x, y) })
+}
+
+fn seam(a: (Int, Int, Int), b: (Int, Int, Int)) -> Seam {
+  Seam { a: Edge { piece: a.0, from: a.1, to: a.2 }, b: Edge { piece: b.0, from: b.1, to: b.2 } }
+}
+
+fn Shirt.settled(self) -> Garment {
+  var garment = Garment(@pattern(), @body(), usual_spacing)
+  expect garment.settle(60.0) == :settled and is_outside(garment)
+  garment
+}
+
+// Whether each cuff is on its own arm, and the sleeve's length from the top of its cap, less the
+// little that its folds take up.
+fn Shirt.has_sleeves_down(self, garment: Garment) -> Bool {
+  [0, 1].all(i => {
+    sleeve = garment.shape().points.filter(point => point.piece == first_sleeve + i)
+    top = sleeve.min_by(point => point.spot.length()) else panic("it has a sleeve")
+    cuff = sleeve.filter(point => point.spot.y.is_near(-sleeve_length, 1e-6))
+    not cuff.is_empty() and cuff.all(point => {
+      reach = (point.at - top.at).dot(heading(sides[i], @slope))
+      @body()[first_arm + i].clearance(point.at) < 0.04 and 0.42 <= reach <= 0.46
+    })
+  })
+}
+
+test "a shirt that has room hangs from the shoulders and draws no warning, at any slope of the arms" {
+  set_time_limit(120s)
+  shirt = each(
+    Shirt { slope: 0.0 },
+    Shirt { slope: 20.0, fabric: silk, is_pinned: false },
+    Shirt { slope: 45.0, is_pinned: false },
+    Shirt { slope: 45.0, fabric: silk },
+    Shirt { slope: 65.0, curl: 4.0 },
+  )
+
+  garment = shirt.settled()
+  expect shirt.has_sleeves_down(garment) and garment.tight_places().is_empty()
+  expect garment.hem() is some(hem) and 0.95 <= hem.lowest and hem.highest <= 1.02
+}
+
+test "a shirt with narrow cuffs is tight on both arms, and nowhere else" {
+  set_time_limit(120s)
+
+  // They lack 13%, and the peak at a tapered edge is up to half as much again.
+  shirt = Shirt { slope: each(0.0, 20.0, 45.0), cuff: 0.25 }
+  garment = shirt.settled()
+  places = garment.tight_places()
+  expect shirt.has_sleeves_down(garment) and 0.12 < places[0].stretch < 0.2
+  expect [first_arm, first_arm + 1].all(arm => places.any(place => place.capsule == arm))
+  expect places.all(place => place.piece >= first_sleeve and place.spot.y < -0.3)
+}
+
+test "a shirt that's too small at the chest is tight there, and not in its sleeves" {
+  set_time_limit(120s)
+
+  // It lacks 12%.
+  places = Shirt { slope: each(0.0, 45.0), chest: 0.78 }.settled().tight_places()
+  expect places[0].capsule == chest and 0.1 < places[0].stretch < 0.18
+  expect places.all(place => place.piece < first_sleeve)
+}
