@@ -11,7 +11,7 @@ import ./cloth/stillness { Stillness, watch_interval }
 import ./cloth/weave { Weave }
 import ./cutting/mesh { Mesh }
 import ./fitting/shape { Hem, Shape, hem_of, shape_of }
-import ./fitting/tightness { TightPlace, forced_stretches, tight_places }
+import ./fitting/tightness { TightPlace, are_ranked, eased_positions, tight_places }
 import ./inputs/pattern { Pattern }
 import ./inputs/problem { Problem }
 import ./inputs/units { finest_detail }
@@ -31,6 +31,11 @@ pub type Garment {
   cloth: Cloth,
   stillness: Stillness = Stillness(),
 }
+  claim @poses.size == @stage.mannequin.capsules.size
+
+  // Cloth only counts as at rest while it's where it was seen to stay.
+  claim if @stillness.is_still() { @stillness.has_stayed(@cloth.positions) }
+
   // Pins hold.
   claim @stage.mannequin.holds(@cloth.positions, @poses)
 
@@ -56,6 +61,28 @@ export fn Garment.new(pattern: Pattern, capsules: [Capsule], spacing: F64) -> Ga
     }
   }
 
+  // Each triangle is judged against its own shape on the flat pattern, and its own fabric's give.
+  claim if succeeds {
+    every index, triangle in result.mesh.triangles {
+      result.stage.weave.patches[index].is_cut_as(
+        result.mesh.nodes_of(triangle),
+        result.mesh.spots_of(triangle),
+      )
+    }
+  }
+
+  claim if succeeds {
+    result.gives.size == result.mesh.triangles.size
+      and every index, triangle in result.mesh.triangles {
+        identical(
+          result.gives[index],
+          pattern.pieces[result.mesh.vertices[triangle[0]].piece].fabric.give,
+        )
+      }
+  }
+
+  claim if succeeds { identical(result.stage.mannequin.capsules, capsules) }
+
   mesh = Mesh(pattern, spacing)
   mannequin = Mannequin(capsules, pattern.pins, mesh.pin_nodes)
   poses = List.filled(capsules.size, Pose.identity())
@@ -72,11 +99,25 @@ export fn Garment.new(pattern: Pattern, capsules: [Capsule], spacing: F64) -> Ga
 // that would be faster than `max_body_speed` is given longer. Each capsule turns the shorter way.
 export fn Garment.step(edit self, poses: [Pose], seconds: F64) fails Problem {
   claim if fails { identical(self, old self) }
-  claim identical(@stage, old @stage)
+  claim identical(@stage, old @stage) and identical(@mesh, old @mesh)
+  claim identical(@gives, old @gives)
   claim if succeeds {
     asked = checked_poses(poses, (old @poses).size)
     identical(asked, @poses) or asked == @poses
   }
+
+  // It's only refused for a bad time, a bad pose or a buried pin.
+  claim succeeds
+    == (0.0 <= seconds <= max_seconds
+      and checked_poses(poses, (old @poses).size) returns asked
+      and (old @stage).mannequin.check_pins(asked) returns _)
+
+  // Any change of pose wakes the cloth, so it's never called settled on a body that has moved on.
+  claim if succeeds and checked_poses(poses, (old @poses).size) != old @poses {
+    @state() == :moving
+  }
+
+  claim identical(@body(), (old self).body()) or @state() == :moving
 
   // Cloth that's at rest lies still for as long as the pose is held.
   claim if (old @stillness).is_still() and @poses == old @poses { identical(self, old self) }
@@ -99,6 +140,8 @@ export fn Garment.settle(edit self, seconds: F64) -> State fails Problem {
   claim fails == not 0.0 <= seconds <= max_seconds
   claim if fails or (old @stillness).is_still() { identical(self, old self) }
   claim identical(@stage, old @stage) and identical(@poses, old @poses)
+  claim identical(@mesh, old @mesh) and identical(@gives, old @gives)
+  claim if succeeds { result == @state() }
 
   if not 0.0 <= seconds <= max_seconds { fail :bad_time }
 
@@ -109,23 +152,83 @@ export fn Garment.settle(edit self, seconds: F64) -> State fails Problem {
 export fn Garment.state(self) -> State {
   claim (result != :moving) == @stillness.is_still()
 
+  // Settled cloth, as it's shown, is outside the body, and only cloth that isn't is called snagged.
+  claim if result != :moving and @shape() returns shape and @body() returns body {
+    (result == :settled) == shape.is_clear_of(body)
+  }
+
   if not @stillness.is_still() { :moving } else if @is_outside_body() { :settled } else { :snagged }
 }
 
-export fn Garment.shape(self) -> Shape { shape_of(@mesh, @cloth.positions) }
+export fn Garment.shape(self) -> Shape {
+  claim identical(result.triangles, @mesh.triangles) and result.points.size == @mesh.vertices.size
+  claim every i, vertex in @mesh.vertices {
+    result.points[i].piece == vertex.piece
+      and identical(result.points[i].spot, vertex.spot)
+      and identical(result.points[i].at, @cloth.positions[vertex.node])
+  }
+
+  // Pins hold in what's shown.
+  claim every i, vertex in @mesh.vertices {
+    if @stage.mannequin.anchors.get(vertex.node) is some(anchor) {
+      identical(result.points[i].at, @poses[anchor.capsule].transform_point(anchor.place))
+    }
+  }
+
+  shape_of(@mesh, @cloth.positions)
+}
 
 // Returns none if the pattern names no edges as its hem.
-export fn Garment.hem(self) -> Hem? { hem_of(@mesh, @cloth.positions) }
+export fn Garment.hem(self) -> Hem? {
+  claim (result is none) == @mesh.hem.is_empty()
+
+  // The hem is the cloth that's shown.
+  claim if result is some(hem) and @shape() returns shape {
+    hem.points.size == @mesh.hem.size
+      and every i, vertex in @mesh.hem { identical(hem.points[i], shape.points[vertex]) }
+  }
+
+  claim if result is some(hem) and hem.points.all(point => point.at.y.is_finite()) {
+    hem.points.all(point => hem.lowest <= point.at.y <= hem.highest)
+      and hem.points.any(point => point.at.y == hem.lowest)
+      and hem.points.any(point => point.at.y == hem.highest)
+  }
+
+  hem_of(@mesh, @cloth.positions)
+}
 
 // Returns the places where the body or the pins stretch the cloth further than it gives, worst
 // first. It can take as long as a step of a few tenths of a second.
 export fn Garment.tight_places(self) -> List<TightPlace> {
-  stretches = forced_stretches(@stage, @cloth, @poses, @gives)
+  // The stretch is measured on a copy of the cloth in which the pins still hold. Each triangle
+  // that's past its give there is reported, and no other.
+  claim if eased_positions(@stage, @cloth, @poses, @gives) returns eased
+      and @stage.weave.stretches(eased) returns measured {
+    @stage.mannequin.holds(eased, @poses)
+      and are_ranked(result, @mesh, measured)
+      and every index, stretch in measured {
+        (stretch > @gives[index]) == result.any(place => place.triangles.has(index))
+      }
+  }
+
+  // The fit check adds no stretch of its own to a garment that's shown within its give.
+  claim if @stage.weave.is_within(@gives, @cloth.positions) { result.is_empty() }
+
+  stretches = @stage.weave.stretches(eased_positions(@stage, @cloth, @poses, @gives))
   tight_places(@mesh, @gives, stretches, @cloth.positions, @body())
 }
 
 // Returns the capsules as they're posed now.
-export fn Garment.body(self) -> List<Capsule> { @stage.mannequin.posed(@poses) }
+export fn Garment.body(self) -> List<Capsule> {
+  claim result.size == @poses.size
+  claim every i, capsule in @stage.mannequin.capsules {
+    identical(result[i].radius, capsule.radius)
+      and identical(result[i].from, @poses[i].transform_point(capsule.from))
+      and identical(result[i].to, @poses[i].transform_point(capsule.to))
+  }
+
+  @stage.mannequin.posed(@poses)
+}
 
 // Says what's wrong, in words for the designer.
 export fn explain(problem: Problem) -> Text { "{problem}" }

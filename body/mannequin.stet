@@ -68,6 +68,13 @@ const rounding = 1e-5
 
 // Refuses poses in which a pin couldn't hold unless its cloth were in the body or the floor.
 pub fn Mannequin.check_pins(self, poses: [Pose]) fails Problem {
+  claim if @posed(poses) returns body {
+    fails == any _, anchor in @anchors {
+      place = anchor.posed(poses)
+      place.y < -0.00001 or any capsule in body { capsule.clearance(place) < -0.00001 }
+    }
+  }
+
   body = @posed(poses)
   for _, anchor in @anchors {
     place = anchor.posed(poses)

@@ -34,6 +34,15 @@ pub fn Patch.new(nodes: Triangle, spots: [Flat; 3], against_pull: F64, against_p
   }
 }
 
+// Whether it has the nodes and the flat shape of this triangle, however stiff it is.
+pub spec fn Patch.is_cut_as(self, nodes: Triangle, spots: [Flat; 3]) -> Bool {
+  (base, side) = (spots[1] - spots[0], spots[2] - spots[0])
+  (every k in 0..3 { @nodes[k] == nodes[k] })
+    and identical(@per_base, 1.0 / base.length())
+    and identical(@lean, side.dot(base) / base.length())
+    and identical(@per_height, base.length() / (2.0 * (base.cross(side) / 2.0)))
+}
+
 // Returns the same triangle, with no resistance to a push.
 pub fn Patch.limp(self) -> Patch { Patch { ..self, against_push: 0.0 } }
 

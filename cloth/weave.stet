@@ -60,6 +60,12 @@ pub type Weave {
 
 // `fabrics` has one for each piece.
 pub fn Weave.new(mesh: Mesh, fabrics: [Fabric]) -> Weave {
+  // Stretch is measured between each triangle's own nodes, against its shape on the flat pattern.
+  claim result.patches.size == mesh.triangles.size
+  claim every index, triangle in mesh.triangles {
+    result.patches[index].is_cut_as(mesh.nodes_of(triangle), mesh.spots_of(triangle))
+  }
+
   pull = pull_at_give(fabrics)
   var fastest_tug = tug_speed
   for fabric in fabrics {
@@ -143,9 +149,28 @@ pub fn Weave.sides(self) -> List<(Size, Size)> {
   sides
 }
 
+// Returns how much each triangle is stretched.
+pub fn Weave.stretches(self, positions: [Point]) -> List<F64> {
+  @patches.map(patch => patch.stretch(positions))
+}
+
+// Whether no triangle has used more than its give.
+pub spec fn Weave.is_within(self, gives: [F64], positions: [Point]) -> Bool {
+  every index, patch in @patches {
+    // These say the same of any real give, but the prover can't get from one to the other.
+    gives.get(index) is some(give)
+      and patch.stretch(positions) <= give
+      and patch.stretch(positions) / give <= 1.0
+  }
+}
+
 // Returns, for each node, the greatest stretch in its part, as a fraction of the give. `gives` has
 // one for each triangle.
 pub fn Weave.most_give_used(self, positions: [Point], gives: [F64]) -> List<F64> {
+  claim if @is_within(gives, positions) {
+    every used in result { used <= 1.0 }
+  }
+
   var most = List.filled(@parts.size, 0.0)
   for index, patch in @patches {
     part = @parts[patch.nodes[0]]

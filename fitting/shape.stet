@@ -1,5 +1,6 @@
 // The draped cloth and its hem, as the viewer gets them.
 
+import ../body/capsule { Capsule }
 import ../cutting/mesh { Mesh, Vertex }
 import ../cutting/triangulation { Triangle }
 import ../inputs/units { Flat, Point }
@@ -13,6 +14,16 @@ pub data Shape { points: List<ClothPoint>, triangles: List<Triangle> }
 
 // The heights are above the floor. `points` runs along each of the hem's edges in turn.
 pub data Hem { lowest: F64, highest: F64, points: List<ClothPoint> }
+
+// Whether no part of any triangle is more than a millimeter inside a capsule.
+pub spec fn Shape.is_clear_of(self, body: [Capsule]) -> Bool {
+  every triangle in @triangles {
+    @points.get(triangle[0]) is some(a)
+      and @points.get(triangle[1]) is some(b)
+      and @points.get(triangle[2]) is some(c)
+      and every capsule in body { capsule.triangle_clearance(a.at, b.at, c.at) >= -0.001 }
+  }
+}
 
 pub fn shape_of(mesh: Mesh, positions: [Point]) -> Shape {
   claim every i, vertex in mesh.vertices { identical(result.points[i].at, positions[vertex.node]) }

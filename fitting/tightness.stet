@@ -52,16 +52,24 @@ const no_slip = Grip { friction: 0.0, max_slip: 0.0 }
 // A speed limit would all but stop very taut cloth from gliding, so it's slowed by drag instead.
 const gliding_air = Air { gravity: 0.0, extra_drag: 100.0 }
 
-// Returns each triangle's stretch, leaving out what neither the body nor the pins force on it. The
-// easing stops once nothing is tight, so a stretch that's within the give may be overstated.
-pub fn forced_stretches(stage: Stage, cloth: Cloth, poses: [Pose], gives: [F64]) -> List<F64> {
+// Returns where the cloth would be without the stretch that neither the body nor the pins force on
+// it. The easing stops once nothing is tight, so some stretch that's within the give may be left.
+pub fn eased_positions(stage: Stage, cloth: Cloth, poses: [Pose], gives: [F64]) -> List<Point> {
+  claim if stage.mannequin.holds(cloth.positions, poses) { stage.mannequin.holds(result, poses) }
+  claim if stage.weave.is_within(gives, cloth.positions) { identical(result, cloth.positions) }
+
   weave = stage.weave.limp(easing_grip)
+  prove if stage.weave.is_within(gives, cloth.positions) { weave.is_within(gives, cloth.positions) }
   var trial = Stage { weave, mannequin: stage.mannequin, standoff: :true_length }
   var eased = Cloth(cloth.positions), before = List.filled(cloth.positions.size, F64.infinity())
   var worst = weave.most_give_used(eased.positions, gives)
 
   // A great weight takes a few moments, but loses most of its stretch in each. A bad cut doesn't.
   loop {
+    invariant if stage.weave.is_within(gives, cloth.positions) {
+      identical(eased.positions, cloth.positions) and every used in worst { used <= 1.0 }
+    }
+
     needs_more = List.filled_by(worst.size, node => 1.0 < worst[node] < before[node] / 2.0)
     if not needs_more.has(true) { break }
 
@@ -84,12 +92,16 @@ pub fn forced_stretches(stage: Stage, cloth: Cloth, poses: [Pose], gives: [F64])
     ease(edit eased, is_tight, trial, poses, gliding_air)
   }
 
-  trial.weave.patches.map(patch => patch.stretch(eased.positions))
+  eased.positions
 }
 
 // Gives a moment to just the nodes that need it. Any other part is put back, so that it's judged
 // as it would be alone.
 fn ease(edit cloth: Cloth, needs_it: [Bool], trial: Stage, poses: [Pose], air: Air) {
+  claim if trial.mannequin.holds(old cloth.positions, poses) {
+    trial.mannequin.holds(cloth.positions, poses)
+  }
+
   start = copy cloth.positions
   trial.advance(edit cloth, poses, poses, easing_time, air)
   for node, position in start {
@@ -99,6 +111,21 @@ fn ease(edit cloth: Cloth, needs_it: [Bool], trial: Stage, poses: [Pose], air: A
 
 // Whether the pose tilts its capsule by less than a degree or so, whichever way it turns it.
 fn is_upright(pose: Pose) -> Bool { pose.turn.rotate(up).y > 0.9998 }
+
+// Whether each place has the stretch and the piece of its worst triangle, and the worst is first.
+pub spec fn are_ranked(places: [TightPlace], mesh: Mesh, stretches: [F64]) -> Bool {
+  (every i in 1..places.size { places[i - 1].stretch >= places[i].stretch })
+    and every place in places {
+      (every index in place.triangles {
+        stretches.get(index) is some(stretch) and stretch <= place.stretch
+      })
+        and any index in place.triangles {
+          stretches.get(index) == place.stretch
+            and mesh.triangles.get(index) is some(triangle)
+            and mesh.vertices.get(triangle[0])?.piece == place.piece
+        }
+    }
+}
 
 // `gives` and `stretches` have one for each triangle. The worst comes first.
 pub fn tight_places(
@@ -114,6 +141,9 @@ pub fn tight_places(
   claim every index in 0..mesh.triangles.size {
     (stretches[index] > gives[index]) == result.any(place => place.triangles.has(index))
   }
+
+  claim are_ranked(result, mesh, stretches)
+  claim if every index, stretch in stretches { stretch <= gives[index] } { result.is_empty() }
 
   var places = tight_groups(mesh, gives, stretches)
     .map(triangles => describe(triangles, mesh, stretches, positions, body))
@@ -153,6 +183,9 @@ fn describe(
   body: [Capsule],
 ) -> TightPlace {
   claim result.triangles == triangles
+  claim if triangles.all(index => not stretches[index].is_nan()) {
+    every index in triangles { stretches[index] <= result.stretch }
+  }
 
   worst = triangles.max_by(index => stretches[index]) else panic("no group is empty")
   (spots, nodes) = (mesh.spots_of(mesh.triangles[worst]), mesh.nodes_of(mesh.triangles[worst]))
