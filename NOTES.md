@@ -2,6 +2,7 @@
 
 ## Open questions about the spec
 - How close to its give may a garment come and still draw no warning? The figure is a peak, which on an arm is about 0.7 points above what the sleeve lacks, and more for a knit. Taking that off could hide a garment that's just too small, against rule 4. So wool that gives 2% may be reported once it lacks 1.1%, and jersey that gives 30% once it lacks 27.7%.
+- Should a shaped waist be judged by its peak too? Only a narrow band of it is tight, and the stretch beside the side seams is up to twice what it lacks. So it may be reported once it lacks half of its give, as a knit that gives 30% may be at 15%. That's a wide margin for rule 10. A mean around the body would close it, but would hide a local pull.
 
 ## Rules that must always hold
 1. Once my garment has settled, it lies still until I move the mannequin.
@@ -13,7 +14,7 @@
 7. A pattern or a pose that makes no sense is refused with a reason, and my garment stays as it was.
 8. If my garment is pinned, holding its pieces up to 10 cm high or low changes nothing that I'd act on: not whether it's tight, nor the part of the body that's worst. That place's stretch stays within 2 points or a quarter of itself, whichever is more, and the hem within 1.5 cm.
 9. While the mannequin stands as it was given, a part that's too small doesn't get a separate part reported as tight, if that part has room both around and in length.
-10. A garment that has room, or is within its fabric's give, settles outside the body and draws no warning, at whatever slope the limbs were given. The open question has the margin.
+10. A garment that has room, or is within its fabric's give, settles outside the body and draws no warning, at whatever slope the limbs were given. The open questions have the margin.
 11. A sleeve that's too small is reported by about what it lacks, at any slope.
 
 ## Other rules

@@ -39,27 +39,42 @@ int main() {
 ```
 - **Pieces** have straight or curved edges and a fabric each. A placement holds a piece roughly on its own side of the body, and the seams and pins pull it in from there. A seam between edges of different lengths is gathered.
 - **A placement may be 10 cm high or low** if its piece is pinned, or is joined by seams to a piece that is, because the pins decide its height. It still has to be on its own side of the body, so a flat piece that's held over a level arm can't start under it. Nothing corrects it sideways. **A garment with no pins is worn where it's placed,** so hold that at the height where it belongs.
+- **A curl that's too tight is loosened,** so a wide hem or a full sleeve can be rolled as you would a narrow one. It's loosened until the edges of each seam face the same way. That may not be enough for a ring of pieces that all start out facing the same way.
+- **A seam closes around the limbs that its pieces are held across,** and stops short of the next. So hold a trouser leg short of the middle of the other leg, and a shirt's side short of the middle of the arm. Flat pieces do for ordinary trousers, and for arms down to 45 degrees. Wider legs or lower arms need a curl, such as 8 for a leg and 4 for a shirt.
+- **If the state is `snagged`, don't trust the tight places.** Unless the garment is far too small, it usually means that a piece was held through the body, or across a limb that isn't its own.
 - **A pose** is a rigid move for each capsule, from where it was first given. Pins move with their capsule.
-- **Tight** means that the body or the pins stretch the cloth further than its fabric's `give`. Stretch from the cloth's own weight or swing is left out. The figure is the place's peak, which beside a pin can be twice what the pattern lacks.
+- **Tight** means that the body or the pins stretch the cloth further than its fabric's `give`. Stretch from the cloth's own weight or swing is left out. The figure is the place's peak, which beside a pin, at a shaped waist or where a flare begins can be twice what the pattern lacks, or more. So a shaped waist may be reported once it lacks half of its give.
 - **A part that has room** isn't reported because another part is too small, so long as no capsule is tilted from how it was given. That covers a pull along the body or a limb, but not one across cloth that joins limbs which are far from parallel, such as a long skirt on a seated figure, or the chest of a shirt whose arms are held out. Pulling from a lifted leg, or between pins that are too far apart, is reported.
 - **A limb may be given at any slope.** A close-fitting sleeve or trouser leg settles at its cut length, and if it's too small it's tight by about what it lacks. The figure runs a little high, so one that's within a point or two of its give may be reported. Once it lacks more than half, the figure can be far too high. A loose sleeve slides down its arm, as it would in life.
 - **Parts that aren't sewn together,** such as a sleeve and a skirt in one pattern, are each put on and judged by their own fit and pins.
 - **A flared skirt** that lacks less than 3 percentage points beyond its give may ride up and draw no warning. With a give of 2%, that's one that lacks less than 5%, measured against the body at the height where that part of the pattern hangs.
-- **Spacing,** the constructor's last argument, is the side of a triangle, and is usually 2.5 cm. A knee-length flared skirt then has 2,600 points, and takes about 18 ms a frame at 60 frames a second, on one core. Half the spacing takes eight times as long. Mixing heavy and light fabrics is slower too. A coarse spacing makes tight cloth come out short: a hem that grips the knees is about 1 cm too high at 5 cm, and 4 cm at 10.
+- **Spacing,** the constructor's last argument, is the side of a triangle, and is usually 2.5 cm. A knee-length flared skirt then has 2,600 points, and takes about 18 ms a frame at 60 frames a second, on one core. Half the spacing takes eight times as long. Mixing heavy and light fabrics is slower too. A coarse spacing makes tight cloth come out short: a hem that grips the knees is about 1 cm too high at 5 cm, and 4 cm at 10. Trousers need the usual spacing or a finer one, or their hems can be caught up between the legs. Very wide ones can be caught between close thighs even then.
 
 Cloth passes through itself, and a fabric has no grain. Use a garment from one thread at a time. hosts/cpp/wardrobe.hpp has more patterns, and a mannequin with poses.
 
 ## How sure it is
-**Proved:**
-- After every call, each pinned point of the mesh is exactly where its capsule's pose takes the pin. No pin is dropped, though two on one spot may be merged if they agree to a millimeter. That the right point of the mesh was picked is only tested.
-- Once the cloth is at rest, nothing about the garment changes for as long as the pose is held. That it comes to rest, and only counts as resting when it really is, is only tested.
-- A step that's refused changes nothing.
-- The hem's points are points of the shape that's returned, and if they're finite, its two heights are those of the lowest and the highest. That they're on the edges that were named is only tested.
-- The tight places hold every triangle whose measured stretch is more than its give, and no other. Measuring that stretch is only tested.
+**Proved,** of the calls that the viewer makes, whenever they return:
+- Each pinned point of the shape is exactly where its capsule's pose takes the pin. No pin is dropped, though two on one spot may be merged if they agree to a millimeter. That the right point of the mesh was picked is only tested.
+- Once the cloth is at rest, nothing about the garment changes for as long as the pose is held. Any change of pose makes the state `moving`, so the body never moves under cloth that's still called settled.
+- Cloth that's at rest is within 0.1 mm of where it was when its quiet began. That the quiet lasted half a second of real simulation, and that cloth comes to rest at all, are only tested.
+- Cloth at rest is `settled` exactly when no triangle of the shape is more than 1 mm inside a capsule of the posed body, and is otherwise `snagged`. That holds because it's **checked on every call.** Measuring a triangle's distance from a capsule is only tested, and so is that garments don't snag.
+- A step is refused exactly when its time is out of range, its poses fail their check, or a pin would be buried, and it then changes nothing. The check of the poses is only tested.
+- The hem's points are points of the shape, and if they're finite, its two heights are those of the lowest and the highest. That they're on the edges that were named is only tested.
+- The tight places hold every triangle that's stretched past its own fabric's give, and no other. Each has the stretch and the piece of its worst triangle, and the worst place is first. The stretch is taken against the flat pattern, on an eased copy of the cloth in which the pins still hold. If no triangle of the shape is past its give, there's no warning. **That the easing lets go of the right stretch, and no more, is only tested.** So are the formula for one triangle's stretch, and a place's position, heights and capsule.
 
-**Checked on every call:** the state is only `settled` if no part of any triangle is more than 1 mm inside a capsule. Otherwise cloth at rest is `snagged`.
+**Only tested:** all of the physics, and with it whether a verdict is right. So are cutting, sewing and the refusal of a bad pattern. The fabrics are made up, and nothing has been compared with real cloth.
 
-**Only tested:** all of the physics. That includes that cloth stays wholly outside the body, that skirts from 3% too small to half their size are tight in the right place, that roomy ones draw no warning, that the height at which pinned pieces are held makes no difference, that a narrow hem draws no warning further up, the limit for flared skirts, that sleeves from roomy to 41% too small get the same verdict and length at any slope, that a sleeve makes no difference to a skirt, and that a strip droops as its bending length says. Cutting, sewing and the refusal of bad input are only tested too. The fabrics are made up, and nothing has been compared with real cloth.
+| Rule in NOTES.md | What the tests try |
+|-|-|
+| 1 to 3, and 6 | Skirts that settle, turn and kick stay wholly outside the body, keep their pins and have the hem that's shown. A strip droops as its bending length says |
+| 4, too small | Skirts from 3% too small to half their size, and the limit for flared ones. Darts, trousers and a shirt that are too small in one place each. Drawn skirts on drawn bodies, with waists from 57 to 101 cm, against a tape measure |
+| 5 and 10, roomy | The same garments with room. Very heavy skirts, hems up to 3 m at any curl from 0 to 9, and full sleeves |
+| 7, refusals | Each number out of range, and drawn patterns that nobody would mean |
+| 8, holding | Pinned skirts and sleeves that are held up to 10 cm high or low. Trousers and shirts aren't tried that way |
+| 9, other parts | A narrow hem, ankle or cuff draws no warning further up, and a sleeve makes no difference to a skirt |
+| 11, slopes | Sleeves from roomy to 41% too small, at any slope |
+
+Trousers and the shirt are each tried on one body, and the shirt only while it stands still. The drawn skirts use a spacing of 5 cm.
 
 | Folder | What it has |
 |-|-|
@@ -71,4 +86,4 @@ Cloth passes through itself, and a fabric has no grain. Use a garment from one t
 | fitting/ | The shape, the hem and the tight places |
 | tests/ | Tests of whole garments |
 | hosts/cpp/ | The C++ wrapper, the viewer and its tests, which test/hosts.sh builds and runs |
-| slow/ | holds.sh, which runs the C++ tests with every way of holding the pieces and every slope of the arm. The gate leaves it out |
+| slow/ | holds.sh, which runs the C++ tests with every way of holding the pieces, every slope of the arm and two wide hems. The gate leaves it out |

@@ -1,6 +1,6 @@
 // Checks the sample skirts from C++, at the usual spacing. The tests run side by side. To save time
-// they try only some of the ways to hold a skirt's pieces, and one slope for an arm, unless they're
-// given --every-hold.
+// they try only some of the ways to hold a skirt's pieces, one slope for an arm and no wide hem,
+// unless they're given --every-hold.
 #include <algorithm>
 #include <cstdio>
 #include <functional>
