@@ -9,17 +9,18 @@ import ../inputs/pattern { Placement }
 import ../inputs/units { Flat, Point, finest_detail }
 
 // `held` has a placement for each piece. A piece stays as it's held if no seams lead from it to a
-// pin, or if the body is in its way.
+// pin, and stops short if the body is in its way.
 pub fn leveled(held: [Placement], mesh: Mesh, mannequin: Mannequin) -> List<Placement> {
   heights = pinned_heights(held, mesh, mannequin)
   var placements = copy held
   for piece, triangles in mesh.triangles.group_by(triangle => mesh.piece_of(triangle)) {
     height = heights.get(piece) else continue
-    is_blocked = triangles.any(triangle => {
-      would_cross(mesh.spots_of(triangle), held[piece], height, mannequin.capsules)
-    })
+    start = held[piece].at.y
+    stops = triangles.flat_map(triangle => mannequin.capsules.filter_map(capsule => {
+      stop_before(capsule, mesh.spots_of(triangle), held[piece], height)
+    }))
 
-    if not is_blocked { placements[piece].at.y = height }
+    placements[piece].at.y = stops.min_by(stop => (stop - start).abs()) else height
   }
 
   placements
@@ -59,27 +60,34 @@ fn rise(placement: Placement, spot: Flat) -> F64 {
   Placement { ..placement, at: Point.zero() }.place(spot).y
 }
 
-// Whether taking a piece to `height` would carry one of its triangles into the middle of a capsule.
-// It might then end up on the wrong side, as the lower half of a sleeve would on a level arm.
-fn would_cross(spots: [Flat; 3], held: Placement, height: F64, capsules: [Capsule]) -> Bool {
-  (a, b, c) = (held.place(spots[0]), held.place(spots[1]), held.place(spots[2]))
+// If taking a piece to `height` would carry one of its triangles into the middle of a capsule,
+// returns the height at which they touch. Further on it might end up on the wrong side, as the
+// lower half of a sleeve would on a level arm.
+fn stop_before(capsule: Capsule, spots: [Flat; 3], held: Placement, height: F64) -> F64? {
+  corners = [held.place(spots[0]), held.place(spots[1]), held.place(spots[2])]
   way = vec3(0.0, if height > held.at.y { 1.0 } else { -1.0 }, 0.0)
   distance = (height - held.at.y).abs()
 
   // Cloth that moves edge first stays on its side. A rolled piece belongs around the body, so it
   // may also pass through with its outside first.
-  facing = (b - a).cross(c - a).normalize_or_zero().dot(way)
-  if facing.abs() < 0.5 or facing * held.curl > 0.0 { return false }
+  facing = (corners[1] - corners[0]).cross(corners[2] - corners[0]).normalize_or_zero().dot(way)
+  if facing.abs() < 0.5 or facing * held.curl > 0.0 { return none }
 
-  for capsule in capsules {
-    middle = Capsule { ..capsule, radius: capsule.radius / 2.0 }
-    var moved = 0.0, gap = middle.triangle_clearance(a, b, c)
-    while gap > 0.0 and moved + gap < distance {
-      moved += max(gap, finest_detail)
-      gap = middle.triangle_clearance(a + way * moved, b + way * moved, c + way * moved)
-      if gap <= 0.0 { return true }
-    }
+  middle = Capsule { ..capsule, radius: capsule.radius / 2.0 }
+  to_middle = try distance_to_touch(middle, corners, way, distance)
+  if to_middle == 0.0 { return none }  // It's held in there, and has no side to stay on.
+
+  held.at.y + way.y * try distance_to_touch(capsule, corners, way, distance)
+}
+
+// Returns how far a triangle goes along `way` until it touches a capsule, if that's within `limit`.
+fn distance_to_touch(capsule: Capsule, corners: [Point; 3], way: Point, limit: F64) -> F64? {
+  var moved = 0.0
+  loop {
+    shift = way * moved
+    gap = capsule.triangle_clearance(corners[0] + shift, corners[1] + shift, corners[2] + shift)
+    if gap <= 0.0 { return moved }
+    if not moved + gap < limit { return none }
+    moved += max(gap, finest_detail)
   }
-
-  false
 }

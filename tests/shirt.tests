@@ -3,6 +3,7 @@
 import vectors { vec2, vec3 }
 import ../body/capsule { Capsule }
 import ../drape { Garment, usual_spacing }
+import ../fitting/tightness { TightPlace }
 import ../inputs/pattern { Corner, Edge, Fabric, Pattern, Piece, Pin, Placement, Seam }
 import ../inputs/samples { silk, upright, wool }
 import ../inputs/units { Point }
@@ -154,4 +155,45 @@ test "a shirt that's too small at the chest is tight there, and not in its sleev
   places = Shirt { slope: each(0.0, 45.0), chest: 0.78 }.settled().tight_places()
   expect places[0].capsule == chest and 0.1 < places[0].stretch < 0.18
   expect places.all(place => place.piece < first_sleeve)
+}
+
+test "a pinned shirt goes on in the very same shape however high its pieces are held" {
+  set_time_limit(120s)
+  shirt = each(Shirt { slope: 20.0 }, Shirt { slope: 45.0 }, Shirt { slope: 65.0, curl: 4.0 })
+  lifts = each([0.1, -0.1, 0.1, -0.1], [-0.05, 0.05, -0.05, 0.05])
+  (exact, body) = (shirt.pattern(), shirt.body())
+
+  var rough = copy exact
+  for piece, lift in lifts { rough.pieces[piece].placement.at.y += lift }
+  expect Garment(rough, body, usual_spacing).shape() == Garment(exact, body, usual_spacing).shape()
+}
+
+// The armholes would take the tops of the sleeves into the arms, so where they start depends on
+// where they're held. The verdict mustn't.
+test "sleeves go on level arms, and are judged alike, when they're held high or low" {
+  set_time_limit(120s)
+  shirt = Shirt { slope: 0.0, cuff: each(0.33, 0.25) }
+  var rough = shirt.pattern()
+  rough.pieces[first_sleeve].placement.at.y += 0.1
+  rough.pieces[first_sleeve + 1].placement.at.y -= 0.1
+
+  var garment = Garment(rough, shirt.body(), usual_spacing)
+  expect garment.settle(60.0) == :settled and is_outside(garment)
+  expect shirt.has_sleeves_down(garment)
+
+  exact = shirt.settled()
+  expect garment.hem() is some(hem)
+    and exact.hem() is some(wanted)
+    and hem.lowest.is_near(wanted.lowest, 0.015)
+    and hem.highest.is_near(wanted.highest, 0.015)
+
+  (places, exact_places) = (garment.tight_places(), exact.tight_places())
+  for piece in 0..rough.pieces.size {
+    expect worst_stretch(places, piece).is_near(worst_stretch(exact_places, piece), 0.02)
+  }
+}
+
+// Returns 0 for a piece that isn't tight.
+fn worst_stretch(places: [TightPlace], piece: Int) -> F64 {
+  places.first_where(place => place.piece == piece)?.stretch else 0.0
 }

@@ -138,3 +138,14 @@ test "a trouser leg goes up with its leg, and the other stays down" {
   hem = garment.hem() else panic("the trousers have a hem")
   expect hem.points.all(point => (point.at.z > 0.2) == (point.piece % 2 == 0))
 }
+
+test "trousers go on in the very same shape however high their pieces are held" {
+  set_time_limit(120s)
+  exact = Trousers { hip: 0.88, curl: each(0.0, 8.0) }.pattern()
+  lifts = each([0.1, 0.1, -0.1, -0.1], [-0.1, 0.1, 0.1, -0.1])
+
+  var rough = copy exact
+  for piece, lift in lifts { rough.pieces[piece].placement.at.y += lift }
+  expect Garment(rough, figure, usual_spacing).shape()
+    == Garment(exact, figure, usual_spacing).shape()
+}
