@@ -8,7 +8,7 @@
 import ../body/capsule { Capsule }
 import ../inputs/units { Point, up }
 import ./cloth { Cloth, Touch }
-import ./gliding { Gliding, nowhere }
+import ./gliding { Gliding, gliding_grip, nowhere }
 import ./weave { Weave }
 
 // Half of the cloth's thickness.
@@ -112,7 +112,7 @@ pub fn Contacts.resolve(
         depth = squared_reach.sqrt() - distance
         touch = Touch { outward, depth, velocity: solid.velocity_at(position), radius }
         if gliding.way(near.node, outward) is some(way) {
-          cloth.push_out_across(way, near.node, touch, gliding.grip, seconds)
+          cloth.push_out_across(way, near.node, touch, gliding_grip, seconds)
         } else {
           cloth.push_out(near.node, touch, weave.nodes[near.node].grip, seconds)
         }

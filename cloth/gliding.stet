@@ -10,10 +10,12 @@ import ./weave { Weave }
 pub type Gliding {
   // It has an entry for each node, or none at all.
   glides: List<Glide?>,
-
-  // How gliding cloth resists sliding around the body.
-  pub readonly grip: Grip,
 }
+
+// Gliding cloth may also slide around the body. Otherwise stretch would stay beside a seam, or in
+// one triangle that has glided onto a wider part, while there's slack next to it. Without the limit
+// on its speed, very taut cloth would shake.
+pub const gliding_grip = Grip { friction: 0.0, max_slip: 0.3 }
 
 // The node glides on a surface whose normal has between `least_rise` and `most_rise` of `way` in
 // it.
@@ -34,16 +36,10 @@ const head_on = 0.95
 const slope = 0.2
 
 // As in life.
-pub const nowhere = Gliding { glides: [], grip: Grip { friction: 0.0 } }
+pub const nowhere = Gliding { glides: [] }
 
 // Lets each node that has a lengthwise way glide along it, where it won't slide out of place.
-pub fn Gliding.new(
-  ways: [Point?],
-  weave: Weave,
-  mannequin: Mannequin,
-  grip: Grip,
-  slopes: Slopes,
-) -> Gliding {
+pub fn Gliding.new(ways: [Point?], weave: Weave, mannequin: Mannequin, slopes: Slopes) -> Gliding {
   pinned_parts = Set.of(mannequin.anchors.keys().map(node => weave.parts[node]))
   glides = List.filled_by(ways.size, node => {
     most_rise = if pinned_parts.has(weave.parts[node]) { head_on } else { slope }
@@ -51,7 +47,7 @@ pub fn Gliding.new(
     ways[node].map(way => Glide { way, least_rise, most_rise })
   })
 
-  Gliding { glides, grip }
+  Gliding { glides }
 }
 
 // Returns the way that a node glides on a surface that faces `outward`, if it does.

@@ -6,7 +6,6 @@ import ../body/motion { Pose }
 import ../inputs/units { Point, up }
 import ./cloth { Air, Cloth }
 import ./gliding { Gliding }
-import ./grip { Grip }
 import ./lengthwise { Lengthwise, are_roughly_parallel }
 import ./stage { Stage }
 
@@ -14,10 +13,6 @@ import ./stage { Stage }
 // stretched cloth from springing back too far.
 const smoothing_air = Air { gravity: 3.0, extra_drag: 200.0 }
 const smoothing_time = 0.25
-
-// The stretch starts out beside the seams, and only spreads if the cloth can slide around the body.
-// Without the limit on its speed, very taut cloth would shake.
-const spreading_grip = Grip { friction: 0.0, max_slip: 0.3 }
 
 // A part is close-fitting if some of it has used this much of its give. That's less than it
 // takes to grip, because cloth that rides up loses most of its stretch.
@@ -49,7 +44,7 @@ pub fn smooth_down(edit cloth: Cloth, stage: Stage, is_close_fitting: [Bool], po
     weave: stage.weave.weighted(pulled).firmed(lengthwise.in_tube, cloth.positions),
     mannequin: stage.mannequin,
     standoff: :clear_but_at_pins,
-    gliding: Gliding(ways, stage.weave, stage.mannequin, spreading_grip, :upper),
+    gliding: Gliding(ways, stage.weave, stage.mannequin, :upper),
   }
 
   cloth.stop()

@@ -87,7 +87,7 @@ pub fn eased_positions(stage: Stage, cloth: Cloth, poses: [Pose], gives: [F64]) 
   if is_tight.has(true) and poses.all(is_upright) {
     trial.weave = weave.limp(no_slip)
     lengthwise = Lengthwise.find(weave, eased.positions, stage.mannequin.posed(poses))
-    trial.gliding = Gliding(lengthwise.ways, weave, stage.mannequin, no_slip, :both)
+    trial.gliding = Gliding(lengthwise.ways, weave, stage.mannequin, :both)
     eased.stop()
     ease(edit eased, is_tight, trial, poses, gliding_air)
   }

@@ -158,3 +158,11 @@ test "a sleeve without pins is as tight over a bulge whichever end of the arm is
 
   expect stretches[0] > 0.07 and stretches[1].is_near(stretches[0], 0.005)
 }
+
+// The figure varies with the slope if the stretch has only partly spread around the arm.
+test "a very tight sleeve over a bulge is tight by about what it lacks, at any slope" {
+  // It lacks 27%.
+  arm = Arm { slope: each(90.0, 0.0, -90.0) }
+  garment = settled(Sleeve { arm, around: 0.239, pins: 2 }, Limb.with_bulge.capsules(arm))
+  expect 0.27 < worst_stretch(garment) < 0.32
+}

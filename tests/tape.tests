@@ -167,3 +167,9 @@ test "a very flared skirt on narrow hips doesn't ride up until it fits, as it's 
   cut = Cut { waist: 98, hip, hem: 199, length: 61, give: 2, is_wool: false, curl: 0 }
   expect_tape_to_agree(build, cut)
 }
+
+test "a skirt that's too small at the waist isn't reported below the hips, where it has room" {
+  build = Build { waist: 11, hips_beyond: 2, spread: 0, drop: 18, legs_within: 3 }
+  cut = Cut { waist: 89, hip: 103, hem: 100, length: 48, give: 2, is_wool: true, curl: 0 }
+  expect_tape_to_agree(build, cut)
+}
