@@ -1,7 +1,9 @@
 // A shirt with its sleeves sewn on, so that one part goes around the body and both arms.
 
 import vectors { vec2, vec3 }
+import extra/space { Quat }
 import ../body/capsule { Capsule }
+import ../body/motion { Pose }
 import ../drape { Garment, usual_spacing }
 import ../fitting/tightness { TightPlace }
 import ../inputs/pattern { Corner, Edge, Fabric, Pattern, Piece, Pin, Placement, Seam }
@@ -196,4 +198,21 @@ test "sleeves go on level arms, and are judged alike, when they're held high or 
 // Returns 0 for a piece that isn't tight.
 fn worst_stretch(places: [TightPlace], piece: Int) -> F64 {
   places.first_where(place => place.piece == piece)?.stretch else 0.0
+}
+
+test "a shirt turns with the body, keeps its sleeves on and draws no warning" {
+  set_time_limit(120s)
+  shirt = each(Shirt { slope: 45.0 }, Shirt { slope: 20.0, fabric: silk, is_pinned: false })
+  var garment = shirt.settled()
+  turn = Quat.from_rotation_vector(vec3(0.0, F64(90).to_radians(), 0.0))
+  garment.step(shirt.body().map(_ => Pose { turn, at: Point.zero() }), 1.0)
+  expect garment.settle(60.0) == :settled and is_outside(garment)
+  expect garment.tight_places().is_empty()
+
+  arms = copy garment.body()[first_arm..]
+  for point in garment.shape().points {
+    if point.piece >= first_sleeve and point.spot.y < -0.4 {
+      expect arms[point.piece - first_sleeve].clearance(point.at) < 0.05
+    }
+  }
 }
