@@ -11,6 +11,15 @@ pub type Pose = space.Pose<F64>
 
 // Returns the poses with their rounding taken out, since a viewer may keep them as 32-bit floats.
 pub fn checked_poses(poses: [Pose], capsule_count: Size) -> List<Pose> fails Problem {
+  // Each capsule gets the pose that was asked for it.
+  claim if succeeds {
+    poses.size == capsule_count and result.size == capsule_count and every i, pose in poses {
+      identical(result[i].at, pose.at)
+        and pose.turn.normalize() is some(turn)
+        and identical(result[i].turn, turn)
+    }
+  }
+
   if poses.size != capsule_count { fail :wrong_pose_count }
 
   var checked = List<Pose>()

@@ -151,6 +151,9 @@ pub fn Weave.sides(self) -> List<(Size, Size)> {
 
 // Returns how much each triangle is stretched.
 pub fn Weave.stretches(self, positions: [Point]) -> List<F64> {
+  claim result.size == @patches.size
+  claim every index, patch in @patches { identical(result[index], patch.stretch(positions)) }
+
   @patches.map(patch => patch.stretch(positions))
 }
 
