@@ -48,7 +48,7 @@ int main() {
 - **A limb may be given at any slope.** A close-fitting sleeve or trouser leg settles at its cut length, and if it's too small it's tight by about what it lacks. The figure runs a little high, so one that's within a point or two of its give may be reported. Once it lacks more than half, the figure can be far too high. A loose sleeve slides down its arm, as it would in life.
 - **Parts that aren't sewn together,** such as a sleeve and a skirt in one pattern, are each put on and judged by their own fit and pins.
 - **A flared skirt** that lacks less than 3 percentage points beyond its give may ride up and draw no warning. With a give of 2%, that's one that lacks less than 5%, measured against the body at the height where that part of the pattern hangs.
-- **Spacing,** the constructor's last argument, is the side of a triangle, and is usually 2.5 cm. A knee-length flared skirt then has 2,600 points, and takes about 18 ms a frame at 60 frames a second, on one core. Half the spacing takes eight times as long. Mixing heavy and light fabrics is slower too. A coarse spacing makes tight cloth come out short: a hem that grips the knees is about 1 cm too high at 5 cm, and 4 cm at 10. Trousers need the usual spacing or a finer one, or their hems can be caught up between the legs. Very wide ones can be caught between close thighs even then.
+- **Spacing,** the constructor's last argument, is the side of a triangle, and is usually 2.5 cm. A knee-length flared skirt then has 2,600 points, and takes about 18 ms a frame at 60 frames a second, on one core. Half the spacing takes eight times as long. Mixing heavy and light fabrics is slower too. A coarse spacing makes tight cloth come out short: a hem that grips the knees is about 1 cm too high at 5 cm, and 4 cm at 10. It can also miss a tight band that's narrower than a triangle, so judge a close fit at the usual spacing. Trousers need the usual spacing or a finer one, or their hems can be caught up between the legs. Very wide ones can be caught between close thighs even then.
 
 Cloth passes through itself, and a fabric has no grain. Use a garment from one thread at a time. hosts/cpp/wardrobe.hpp has more patterns, and a mannequin with poses.
 
@@ -58,7 +58,7 @@ Cloth passes through itself, and a fabric has no grain. Use a garment from one t
 - Once the cloth is at rest, nothing about the garment changes for as long as the pose is held. Any change of pose makes the state `moving`, so the body never moves under cloth that's still called settled.
 - Cloth that's at rest is within 0.1 mm of where it was when its quiet began. That the quiet lasted half a second of real simulation, and that cloth comes to rest at all, are only tested.
 - Cloth at rest is `settled` exactly when no triangle of the shape is more than 1 mm inside a capsule of the posed body, and is otherwise `snagged`. That holds because it's **checked on every call.** Measuring a triangle's distance from a capsule is only tested, and so is that garments don't snag.
-- A step is refused exactly when its time is out of range, its poses fail their check, or a pin would be buried, and it then changes nothing. The check of the poses is only tested.
+- A step is refused exactly when its time is out of range, its poses fail their check, or a pin would be buried, and it then changes nothing. A step that's accepted gives each capsule the pose that was asked for it. Which poses fail the check is only tested.
 - The hem's points are points of the shape, and if they're finite, its two heights are those of the lowest and the highest. That they're on the edges that were named is only tested.
 - The tight places hold every triangle that's stretched past its own fabric's give, and no other. Each has the stretch and the piece of its worst triangle, and the worst place is first. The stretch is taken against the flat pattern, on an eased copy of the cloth in which the pins still hold. If no triangle of the shape is past its give, there's no warning. **That the easing lets go of the right stretch, and no more, is only tested.** So are the formula for one triangle's stretch, and a place's position, heights and capsule.
 
@@ -70,11 +70,11 @@ Cloth passes through itself, and a fabric has no grain. Use a garment from one t
 | 4, too small | Skirts from 3% too small to half their size, and the limit for flared ones. Darts, trousers and a shirt that are too small in one place each. Drawn skirts on drawn bodies, with waists from 57 to 101 cm, against a tape measure |
 | 5 and 10, roomy | The same garments with room. Very heavy skirts, hems up to 3 m at any curl from 0 to 9, and full sleeves |
 | 7, refusals | Each number out of range, and drawn patterns that nobody would mean |
-| 8, holding | Pinned skirts and sleeves that are held up to 10 cm high or low. Trousers and shirts aren't tried that way |
+| 8, holding | Pinned skirts, sleeves, trousers and shirts that are held up to 10 cm high or low |
 | 9, other parts | A narrow hem, ankle or cuff draws no warning further up, and a sleeve makes no difference to a skirt |
 | 11, slopes | Sleeves from roomy to 41% too small, at any slope |
 
-Trousers and the shirt are each tried on one body, and the shirt only while it stands still. The drawn skirts use a spacing of 5 cm.
+Trousers and the shirt are each tried on one body, and the shirt turns but never lifts an arm. The drawn skirts use a spacing of 5 cm.
 
 | Folder | What it has |
 |-|-|
