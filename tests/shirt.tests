@@ -216,3 +216,20 @@ test "a shirt turns with the body, keeps its sleeves on and draws no warning" {
     }
   }
 }
+
+test "a shirt stays on when the body is turned to show its back, in one step" {
+  set_time_limit(120s)
+  shirt = Shirt { slope: 20.0 }
+  var garment = Garment(shirt.pattern(), shirt.body(), usual_spacing)
+
+  // One arm swings back as it turns, and so goes more than halfway around.
+  turn = Quat.from_rotation_vector(vec3(0.0, F64(175).to_radians(), 0.0))
+  swing = Quat.from_rotation_vector(vec3(0.0, F64(20).to_radians(), 0.0))
+  var poses = shirt.body().map(_ => Pose { turn, at: Point.zero() })
+  poses[first_arm] =
+    poses[torso].times(Pose { turn: swing, at: joint(1.0) - swing.rotate(joint(1.0)) })
+
+  garment.step(poses, 1.5)
+  expect garment.settle(60.0) == :settled and is_outside(garment)
+  expect garment.tight_places().is_empty()
+}
