@@ -52,6 +52,11 @@ pub type Motion {
   pub readonly spin: Point,
 }
 
+// Returns a motion for each capsule.
+pub fn motions_between(from: [Pose], to: [Pose]) -> List<Motion> {
+  List.filled_by(from.size, i => Motion(from[i], to[i]))
+}
+
 pub fn Motion.new(from: Pose, to: Pose) -> Motion {
   Motion { from, to, spin: to.turn.times(from.turn.inverse()).to_rotation_vector() }
 }

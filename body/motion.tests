@@ -18,6 +18,52 @@ test "a leg swings steadily about its hip, even in one long move" (start: i8, sw
   expect motion.travel(thigh).is_near(0.47 * angle.abs(), 1e-9)
 }
 
+// These are in degrees.
+type Turn = Int where -180 <= it <= 180
+type Swing = Int where -60 <= it <= 60
+
+fn turned(axis: Point, degrees: Int) -> Pose {
+  Pose { turn: Quat.from_rotation_vector(axis * F64(degrees).to_radians()), at: Point.zero() }
+}
+
+test "a limb goes around with the body, however far that turns in one move" (
+  heading: Turn,
+  turn: Turn,
+  bend: Swing,
+  swing: Swing,
+  lean: Swing,
+  limb: u8,
+) {
+  upright = vec3(0.0, 1.0, 0.0)
+  axis = turned(vec3(0.0, 0.0, 1.0), lean).turn.rotate(upright)
+  (start, end) = (turned(upright, heading), turned(upright, heading + turn))
+  bent = turned(vec3(1.0, 0.0, 0.0), bend)
+
+  // The other two capsules are the trunk.
+  (index, trunk) = (Int(limb) % 3, (Int(limb) + 1) % 3)
+  var from = List.filled(3, start), to = List.filled(3, end)
+  (from[index], to[index]) = (start.times(bent), end.times(turned(axis, swing)).times(bent))
+
+  motions = motions_between(from, to)
+  for fraction in [0.25, 0.5, 0.75, 1.0 - 1e-12] {
+    carried = motions[trunk].at(fraction).times(bent).turn
+    strayed = motions[index].at(fraction).turn.times(carried.inverse()).to_rotation_vector()
+    expect strayed.length() <= 1.5 * F64(swing.abs()).to_radians() + 1e-6
+  }
+
+  // The trunk takes the shorter way, and each capsule arrives without a jump.
+  expect motions[trunk].spin.length().is_near(F64(turn.abs()).to_radians(), 1e-6)
+  for i, motion in motions {
+    expect (posed(thigh, motion.at(1.0 - 1e-12)).to - posed(thigh, to[i]).to).length() < 1e-6
+  }
+}
+
+test "limbs that swing far in opposite ways each take the shorter one, if the body stays" {
+  (out, still) = (turned(vec3(0.0, 0.0, 1.0), 170), Pose.identity())
+  motions = motions_between(List.filled(4, still), [out, out.inverse(), still, still])
+  expect motions.all(motion => motion.spin.length() < 3.0)
+}
+
 test "a pose has to be a rotation and a shift" {
   rounded = Pose { turn: Quat { parts: [0.0, 0.0, 0.0, 1.0001] }, at: hip }
   expect checked_poses([rounded], 1) == [Pose { turn: Quat.identity(), at: hip }]

@@ -1,7 +1,7 @@
 // Moves the cloth and the mannequin on together.
 
 import ../body/mannequin { Mannequin }
-import ../body/motion { Motion, Pose, posed }
+import ../body/motion { Pose, motions_between, posed }
 import ../inputs/units { Point }
 import ./cloth { Air, Cloth }
 import ./contact { Contacts, Solid, Standoff }
@@ -27,7 +27,7 @@ pub fn Stage.advance(self, edit cloth: Cloth, from: [Pose], to: [Pose], seconds:
   claim @mannequin.holds(cloth.positions, to)
 
   capsules = @mannequin.capsules
-  motions = List.filled_by(capsules.size, i => Motion(from[i], to[i]))
+  motions = motions_between(from, to)
   var travel = 0.0
   for i, motion in motions { travel = max(travel, motion.travel(capsules[i])) }
 
