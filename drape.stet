@@ -96,7 +96,8 @@ export fn Garment.new(pattern: Pattern, capsules: [Capsule], spacing: F64) -> Ga
 }
 
 // Moves the mannequin to `poses`, which has one for each capsule, while `seconds` pass. A move
-// that would be faster than `max_body_speed` is given longer. Each capsule turns the shorter way.
+// that would be faster than `max_body_speed` is given longer. The body turns the shorter way, and
+// its limbs go around with it.
 export fn Garment.step(edit self, poses: [Pose], seconds: F64) fails Problem {
   claim if fails { identical(self, old self) }
   claim identical(@stage, old @stage) and identical(@mesh, old @mesh)

@@ -1,5 +1,6 @@
 // How the mannequin's capsules get from one pose to the next.
 
+import math { tau }
 import extra/space { Quat }
 import ../inputs/problem { Problem }
 import ../inputs/units { Point, is_in_room }
@@ -52,13 +53,29 @@ pub type Motion {
   pub readonly spin: Point,
 }
 
-// Returns a motion for each capsule.
+// Returns a motion for each capsule. The body turns the shorter way, and its limbs go around with
+// it, even if that takes one of them more than halfway.
 pub fn motions_between(from: [Pose], to: [Pose]) -> List<Motion> {
-  List.filled_by(from.size, i => Motion(from[i], to[i]))
+  turns = List.filled_by(from.size, i => to[i].turn.times(from[i].turn.inverse()))
+
+  // The body's turn is the one that's most like the others.
+  body = turns.max_by(turn => turns.sum(other => likeness(turn, other))) else return []
+  halfway = body.to_rotation_vector() / 2.0
+  List.filled_by(from.size, i => Motion {
+    from: from[i],
+    to: to[i],
+    spin: spin_near(halfway, turns[i]),
+  })
 }
 
-pub fn Motion.new(from: Pose, to: Pose) -> Motion {
-  Motion { from, to, spin: to.turn.times(from.turn.inverse()).to_rotation_vector() }
+// This is 1 for the same turn, and 0 for two that are half a turn apart.
+fn likeness(a: Quat<F64>, b: Quat<F64>) -> F64 { a.times(b.inverse()).parts[3].abs() }
+
+// Returns whichever of the two ways to make a turn is nearer to `spin`.
+fn spin_near(spin: Point, turn: Quat<F64>) -> Point {
+  short = turn.to_rotation_vector()
+  long = short - short.normalize_or_zero() * tau
+  if (long - spin).length() < (short - spin).length() { long } else { short }
 }
 
 // Returns the pose that's a fraction of the way through.

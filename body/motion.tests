@@ -10,7 +10,7 @@ fn lifted(angle: F64) -> Pose {
 
 test "a leg swings steadily about its hip, even in one long move" (start: i8, swing: i8, part: u8) {
   (from, angle, fraction) = (F64(start) / 41.0, F64(swing) / 41.0, F64(part) / 255.0)
-  motion = Motion(lifted(from), lifted(from + angle))
+  motion = motions_between([lifted(from)], [lifted(from + angle)])[0]
 
   leg = posed(thigh, motion.at(fraction))
   expect (leg.from - hip).length() < 1e-9
