@@ -115,6 +115,40 @@ test "a pin that hitches up the hem doesn't raise the whole skirt" {
   expect hitched.part == hips and hitched.lowest < plain.lowest + 0.015
 }
 
+test "pins that hitch up the hem don't hide tight hips, even if they outnumber those at the waist" {
+  var pattern = Skirt { hip: 0.88, hem: 1.8, pins_per_piece: 1 }.pattern()
+  for x in [-0.3, -0.15, 0.15, 0.3] {
+    to = vec3(x / 2.0, 0.78, 0.15)
+    pattern.pins.push(Pin { piece: 0, at: vec2(x, -0.55), capsule: hips, to })
+  }
+
+  expect verdict(pattern).part == hips
+}
+
+// A waistband, and a length of cloth that hangs from it. Only the waistband is pinned.
+fn banded_skirt(around: F64) -> Pattern {
+  Pattern {
+    pieces: [tube(0.75, 0.05, waist_height), tube(around, 0.6, 1.0)],
+    seams: [side_seam(0, 0), side_seam(1, 1), hung_from(0)],
+    pins: [
+      Pin { piece: 0, at: vec2(0.0, 0.0), capsule: torso, to: vec3(0.0, waist_height, 0.11) },
+      Pin { piece: 0, at: vec2(0.375, 0.0), capsule: torso, to: vec3(0.0, waist_height, -0.11) },
+    ],
+    hem: [Edge { piece: 1, from: 1, to: 2 }],
+  }
+}
+
+const arms_out = Capsule { from: vec3(-0.7, 1.3, 0.0), to: vec3(0.7, 1.3, 0.0), radius: 0.045 }
+
+test "a tier whose only pin hitches up its hem isn't put on over the arms" {
+  var pattern = banded_skirt(1.2)
+  pattern.pins.push(Pin { piece: 1, at: vec2(0.0, -0.6), capsule: hips, to: vec3(0.0, 0.9, 0.15) })
+
+  var garment = Garment(pattern, figure + [arms_out], spacing)
+  expect garment.settle(60.0) == :settled and garment.tight_places().is_empty()
+  expect garment.hem() is some(hem) and hem.lowest < 0.5
+}
+
 test "a skirt without pins is worn where it's held" {
   pattern = Skirt { hip: 0.9, hem: 0.9, pins_per_piece: 0 }.pattern()
   expect (verdict(raised(pattern, [0.05, 0.05])).lowest - verdict(pattern).lowest).is_near(
