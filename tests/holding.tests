@@ -6,7 +6,9 @@ import ../body/capsule { Capsule }
 import ../drape { Garment }
 import ../inputs/pattern { Edge, Pattern, Piece, Pin, Placement, Seam }
 import ../inputs/samples { panel, side_seam, silk, upright, wool }
-import ./studio { Skirt, figure, hips, is_outside, left_leg, spacing, torso, waist_height }
+import ./studio {
+  Skirt, figure, hip_height, hips, is_outside, left_leg, spacing, torso, waist_height,
+}
 
 // What the designer is told. Both legs count as one part.
 data Verdict { part: Size?, stretch: F64, lowest: F64, highest: F64 }
@@ -147,6 +149,49 @@ test "a tier whose only pin hitches up its hem isn't put on over the arms" {
   var garment = Garment(pattern, figure + [arms_out], spacing)
   expect garment.settle(60.0) == :settled and garment.tight_places().is_empty()
   expect garment.hem() is some(hem) and hem.lowest < 0.5
+}
+
+// In centimeters. The hem stays below the hips.
+type HitchHeight = Int where 58 <= it <= 80
+
+test "however a skirt's hem is hitched up, it's worn no higher, and tight hips are still reported" (
+  is_banded: Bool,
+  is_small: Bool,
+  pins_per_piece: PinCount,
+  hitches: PinCount,
+  height: HitchHeight,
+) {
+  hip = if is_small { 0.88 } else { 1.15 }
+  var pattern = if is_banded { banded_skirt(hip) } else { Skirt { hip, pins_per_piece }.pattern() }
+  var plain = Garment(pattern, figure + [arms_out], spacing)
+  expect plain.settle(60.0) == :settled
+
+  hem = pattern.hem[0]
+  for i in 0..hitches {
+    x = 0.08 * F64(i) - 0.12
+    at = vec2(x, pattern.pieces[hem.piece].outline[hem.from].at.y)
+    pattern.pins.push(Pin {
+      piece: hem.piece,
+      at,
+      capsule: hips,
+      to: vec3(x / 2.0, cm(height), 0.12),
+    })
+  }
+
+  var garment = Garment(pattern, figure + [arms_out], spacing)
+  expect garment.settle(60.0) == :settled
+  expect top_of(garment) < top_of(plain) + 0.02
+
+  places = garment.tight_places()
+  if is_small {
+    expect places.any(place => place.lowest < hip_height < place.highest and place.stretch > 0.08)
+  } else {
+    expect places.is_empty()
+  }
+}
+
+fn top_of(garment: Garment) -> F64 {
+  garment.shape().points.map(point => point.at.y).max() else panic("it has points")
 }
 
 test "a skirt without pins is worn where it's held" {
