@@ -23,7 +23,8 @@
 - Cloth that has used three quarters of its give grips the body, whatever its friction, so a tight skirt stays where it was put on.
 - Pieces that are rolled past the edges that they're sewn to have their curl loosened until those edges face the same way. A piece that closes on itself is only loosened to one turn.
 - A seam closes around each limb whose middle its pieces are held across, and stops short of the next one. So an inseam closes between the legs, and a side seam under the arm.
-- If a piece's pins disagree about its height, it starts at their median, or the lower of the middle two. If getting there would take it through a limb, it stops where it touches that limb.
+- A garment hangs from the pins along its top, which are those within 5 cm of the topmost. A lower pin that's more than 5 cm out of line with them, such as one that hitches up the hem, has no say in the height that it's put on at. If there's just one pin at the top, which may be holding a corner down, the median of all its pins takes that one's place.
+- If a piece's other pins disagree about its height, it starts at their median, or the lower of the middle two. If getting there would take it through a limb, it stops where it touches that limb.
 - A close-fitting part is smoothed along its length as it's put on, and is pulled down from its pins where it's within about 35 degrees of upright. Cloth that's above all of its pins isn't pulled, and a roomy part that's sewn to nothing close-fitting is left alone.
 - A pin inside the body is refused, and so is a pose that would bury one.
 - Cloth lies on the floor, and a pin under the floor is refused.

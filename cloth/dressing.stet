@@ -24,7 +24,7 @@ const time_per_meter = 2.0
 pub fn dress(stage: Stage, mesh: Mesh, pattern: Pattern, gives: [F64], poses: [Pose]) -> Cloth {
   claim stage.mannequin.holds(result.positions, poses)
 
-  placements = leveled(unrolled(pattern), mesh, stage.mannequin)
+  placements = leveled(unrolled(pattern), mesh, stage.mannequin, stage.weave.parts)
   placed = mesh.vertices.map(vertex => placements[vertex.piece].place(vertex.spot))
   var positions = sew(mesh, placements, placed, stage.mannequin.posed(poses))
   for node, anchor in stage.mannequin.anchors { positions[node] = anchor.posed(poses) }

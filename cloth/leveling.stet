@@ -9,9 +9,21 @@ import ../inputs/pattern { Placement }
 import ../inputs/units { Flat, Point, finest_detail }
 
 // `held` has a placement for each piece. A piece stays as it's held if no seams lead from it to a
-// pin, and stops short if the body is in its way.
-pub fn leveled(held: [Placement], mesh: Mesh, mannequin: Mannequin) -> List<Placement> {
-  heights = pinned_heights(held, mesh, mannequin)
+// pin, and stops short if the body is in its way. `parts` is by node, as in a Weave.
+pub fn leveled(
+  held: [Placement],
+  mesh: Mesh,
+  mannequin: Mannequin,
+  parts: [Size],
+) -> List<Placement> {
+  var pinned = Map<Size, F64>()
+  for _, nodes in mannequin.anchors.keys().group_by(node => parts[node]) {
+    for node in hanging_pins(nodes, held, mesh, mannequin) {
+      pinned[node] = mannequin.anchors[node].place.y
+    }
+  }
+
+  heights = Heights.spread_from(pinned, held, mesh).of_pieces
   var placements = copy held
   for piece, triangles in mesh.triangles.group_by(triangle => mesh.piece_of(triangle)) {
     height = heights.get(piece) else continue
@@ -26,12 +38,32 @@ pub fn leveled(held: [Placement], mesh: Mesh, mannequin: Mannequin) -> List<Plac
   placements
 }
 
-// Returns a height for the origin of each piece that has pins, then for each that's sewn to one of
-// those, and so on. The heights that they're held at play no part.
-fn pinned_heights(held: [Placement], mesh: Mesh, mannequin: Mannequin) -> Map<Size, F64> {
-  var of_pieces = Map<Size, F64>(), of_nodes = Map<Size, F64>()
-  for node, anchor in mannequin.anchors { of_nodes[node] = anchor.place.y }
+// Pins that are within this many meters of each other's height count as level.
+const leeway = 0.05
 
+// Takes the pinned nodes of one part, and returns those that it hangs from. They're the pins along
+// its top, and any others that agree with them. So a pin that hitches up the hem is left out.
+fn hanging_pins(nodes: [Size], held: [Placement], mesh: Mesh, mannequin: Mannequin) -> List<Size> {
+  // This is how the part would hang from just one of them.
+  hung = Heights.spread_from(Map.of_pairs([(nodes[0], 0.0)]), held, mesh).of_nodes
+  lifts = Map.of(nodes, node => (node, mannequin.anchors[node].place.y - hung[node]))
+
+  top = nodes.map(node => hung[node]).max() else panic("the part has a pin")
+  along_top = nodes.filter(node => hung[node] > top - leeway)
+
+  // A lone pin at the top may be holding a corner down, so it has no more say than the others.
+  is_lone = along_top.size == 1
+  lift = lower_median((if is_lone { nodes } else { along_top }).map(node => lifts[node]))
+  nodes.filter(node => lifts[node].is_near(lift, leeway) or (along_top.has(node) and not is_lone))
+}
+
+// A piece's height is that of its origin.
+type Heights { of_pieces: Map<Size, F64>, of_nodes: Map<Size, F64> }
+
+// Finds a height for each piece that has one of these nodes, then for each that's sewn to one of
+// those, and so on. The heights that they're held at play no part.
+fn Heights.spread_from(take known: Map<Size, F64>, held: [Placement], mesh: Mesh) -> Heights {
+  var of_pieces = Map<Size, F64>(), of_nodes = known
   loop {
     var wanted = Map<Size, List<F64>>()
     for vertex in mesh.vertices {
@@ -40,12 +72,9 @@ fn pinned_heights(held: [Placement], mesh: Mesh, mannequin: Mannequin) -> Map<Si
       }
     }
 
-    if wanted.is_empty() { return of_pieces }
+    if wanted.is_empty() { return Heights { of_pieces, of_nodes } }
 
-    // A pin that hitches up the hem would pull an average up with it, so this is the lower median.
-    for piece, heights in wanted {
-      of_pieces[piece] = heights.sorted_by(height => height)[(heights.size - 1) / 2]
-    }
+    for piece, heights in wanted { of_pieces[piece] = lower_median(heights) }
 
     for vertex in mesh.vertices {
       if not of_nodes.has(vertex.node) and of_pieces.get(vertex.piece) is some(height) {
@@ -53,6 +82,11 @@ fn pinned_heights(held: [Placement], mesh: Mesh, mannequin: Mannequin) -> Map<Si
       }
     }
   }
+}
+
+// Unlike a mean, this isn't pulled up by one stray pin.
+fn lower_median(heights: [F64]) -> F64 {
+  heights.sorted_by(height => height)[(heights.size - 1) / 2]
 }
 
 // Returns how far a spot of a piece is held above the piece's origin.

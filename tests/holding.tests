@@ -194,6 +194,17 @@ fn top_of(garment: Garment) -> F64 {
   garment.shape().points.map(point => point.at.y).max() else panic("it has points")
 }
 
+test "a pin that holds one spot of a bodice's top edge down doesn't lower the whole bodice" {
+  pins = [
+    Pin { piece: 0, at: vec2(0.0, -0.2), capsule: torso, to: vec3(0.0, waist_height, 0.11) },
+    Pin { piece: 0, at: vec2(0.32, -0.2), capsule: torso, to: vec3(0.0, waist_height, -0.11) },
+    Pin { piece: 0, at: vec2(0.0, 0.0), capsule: torso, to: vec3(0.0, 1.15, 0.12) },
+  ]
+
+  pattern = Pattern { pieces: [tube(0.64, 0.2, 1.25)], seams: [side_seam(0, 0)], pins }
+  expect top_of(Garment(pattern, figure, spacing)) > 1.18
+}
+
 test "a skirt without pins is worn where it's held" {
   pattern = Skirt { hip: 0.9, hem: 0.9, pins_per_piece: 0 }.pattern()
   expect (verdict(raised(pattern, [0.05, 0.05])).lowest - verdict(pattern).lowest).is_near(
