@@ -1,8 +1,11 @@
 // A part that's too small doesn't get a part that has room reported as tight.
 
 import vectors { vec2, vec3 }
+import extra/space { Quat }
 import ../body/capsule { Capsule }
+import ../body/motion { Pose }
 import ../drape { Garment, usual_spacing }
+import ../fitting/tightness { TightPlace }
 import ../inputs/pattern { Pattern, Piece, Pin, Placement }
 import ../inputs/samples { panel, side_seam, silk, upright, wool }
 import ./studio { Skirt, figure, is_outside, pose, spacing, torso }
@@ -91,5 +94,32 @@ test "a narrow hem that starts under the knees doesn't pull on a skirt without p
   expect garment.settle(60.0) == :settled
 
   places = garment.tight_places()
+  expect not places.is_empty() and places.all(place => place.highest < 0.78)
+}
+
+const head = Capsule { from: vec3(0.0, 1.55, 0.0), to: vec3(0.0, 1.59, 0.0), radius: 0.085 }
+
+// Settles a skirt, and then tilts only the head. Returns the tight places before and after that.
+fn around_a_nod(
+  skirt: Skirt,
+  degrees: F64,
+  side: F64 = spacing,
+) -> (List<TightPlace>, List<TightPlace>) {
+  body = figure + knees + [head]
+  var garment = Garment(skirt.pattern(), body, side)
+  expect garment.settle(60.0) == :settled
+  before = garment.tight_places()
+
+  var poses = List.filled(body.size, Pose.identity())
+  turn = Quat.from_rotation_vector(vec3(degrees.to_radians(), 0.0, 0.0))
+  poses[body.size - 1] = Pose { turn, at: head.from - turn.rotate(head.from) }
+  garment.step(poses, 0.1)
+  expect garment.settle(60.0) == :settled
+  (before, garment.tight_places())
+}
+
+test "a nod of the head doesn't get a roomy waist reported" {
+  (_, places) =
+    around_a_nod(Skirt { waist: 0.73, hip: 1.12, hem: 0.6, length: 0.6 }, 10.0, usual_spacing)
   expect not places.is_empty() and places.all(place => place.highest < 0.78)
 }
