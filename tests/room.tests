@@ -123,3 +123,27 @@ test "a nod of the head doesn't get a roomy waist reported" {
     around_a_nod(Skirt { waist: 0.73, hip: 1.12, hem: 0.6, length: 0.6 }, 10.0, usual_spacing)
   expect not places.is_empty() and places.all(place => place.highest < 0.78)
 }
+
+type Nod = Int where -60 <= it <= 60
+type AnyHips = Int where 85 <= it <= 125
+type AnyHem = Int where 58 <= it <= 130
+
+test "a skirt is judged alike however a part of the body that it doesn't touch is tilted" (
+  hip: AnyHips,
+  hem: AnyHem,
+  length: Length,
+  nod: Nod,
+) {
+  skirt = Skirt { hip: 0.01 * F64(hip), hem: 0.01 * F64(hem), length: 0.01 * F64(length) }
+  (before, after) = around_a_nod(skirt, F64(nod))
+
+  // Cloth that's woken may creep a little, so a place that's only just tight can come or go.
+  for (these, those) in [(before, after), (after, before)] {
+    for place in these.filter(place => place.stretch > skirt.fabric.give + 0.005) {
+      expect those.any(other => {
+        other.stretch.is_near(place.stretch, 0.005)
+          and other.highest.is_near(place.highest, 1.5 * spacing)
+      })
+    }
+  }
+}
