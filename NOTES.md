@@ -14,7 +14,7 @@
 6. The hem's height is the height of the cloth that I'm shown.
 7. A pattern or a pose that makes no sense is refused with a reason, and my garment stays as it was.
 8. If my garment is pinned, holding its pieces up to 10 cm high or low changes nothing that I'd act on: not whether it's tight, nor the part of the body that's worst. That place's stretch stays within 2 points or a quarter of itself, whichever is more, and the hem within 1.5 cm.
-9. While the mannequin stands as it was given, a part that's too small doesn't get a separate part reported as tight, if that part has room both around and in length.
+9. While the limbs that my garment touches stand as they were given, a part that's too small doesn't get a separate part reported as tight, if that part has room both around and in length.
 10. A garment that has room, or is within its fabric's give, settles outside the body and draws no warning, at whatever slope the limbs were given. The open questions have the margin.
 11. A sleeve that's too small is reported by about what it lacks, at any slope.
 

@@ -12,7 +12,7 @@ import ../cloth/grip { Grip }
 import ../cloth/lengthwise { Lengthwise }
 import ../cloth/stage { Stage }
 import ../cutting/mesh { Mesh }
-import ../inputs/units { Flat, Point, up }
+import ../inputs/units { Flat, Point, finest_detail, up }
 
 // A connected part of one piece that's stretched further than its fabric gives.
 pub data TightPlace {
@@ -63,6 +63,7 @@ pub fn eased_positions(stage: Stage, cloth: Cloth, poses: [Pose], gives: [F64]) 
   var trial = Stage { weave, mannequin: stage.mannequin, standoff: :true_length }
   var eased = Cloth(cloth.positions), before = List.filled(cloth.positions.size, F64.infinity())
   var worst = weave.most_give_used(eased.positions, gives)
+  is_standing = standing_nodes(stage, cloth, poses)
 
   // A great weight takes a few moments, but loses most of its stretch in each. A bad cut doesn't.
   loop {
@@ -75,21 +76,20 @@ pub fn eased_positions(stage: Stage, cloth: Cloth, poses: [Pose], gives: [F64]) 
 
     ease(edit eased, needs_more, trial, poses, easing_air)
     (before, worst) = (worst, weave.most_give_used(eased.positions, gives))
-    if poses.all(is_upright) {
-      ways = Lengthwise.find(weave, eased.positions, stage.mannequin.posed(poses)).ways
-      trial.weave = weave.gripping(ways.map(way => way is not none), no_slip)
-    }
+    ways = Lengthwise.find(weave, eased.positions, stage.mannequin.posed(poses)).ways
+    can_glide = List.filled_by(ways.size, node => is_standing[node] and ways[node] is not none)
+    trial.weave = weave.gripping(can_glide, no_slip)
   }
 
   // Cloth that's too small may be pulling on some that has room, as when it has slipped under the
-  // knees. Gliding lets that go. But while a limb is lifted, such a pull is one to report.
-  is_tight = worst.map(used => used > 1.0)
-  if is_tight.has(true) and poses.all(is_upright) {
+  // knees. Gliding lets that go. But on a limb that's lifted, such a pull is one to report.
+  needs_glide = List.filled_by(worst.size, node => worst[node] > 1.0 and is_standing[node])
+  if needs_glide.has(true) {
     trial.weave = weave.limp(no_slip)
     lengthwise = Lengthwise.find(weave, eased.positions, stage.mannequin.posed(poses))
     trial.gliding = Gliding(lengthwise.ways, weave, stage.mannequin, :both)
     eased.stop()
-    ease(edit eased, is_tight, trial, poses, gliding_air)
+    ease(edit eased, needs_glide, trial, poses, gliding_air)
   }
 
   eased.positions
@@ -107,6 +107,24 @@ fn ease(edit cloth: Cloth, needs_it: [Bool], trial: Stage, poses: [Pose], air: A
   for node, position in start {
     if not needs_it[node] { cloth.put(node, position, Point.zero()) }
   }
+}
+
+// Returns whether each node's part is clear of every capsule that's tilted, and isn't pinned to one.
+fn standing_nodes(stage: Stage, cloth: Cloth, poses: [Pose]) -> List<Bool> {
+  parts = stage.weave.parts
+  var is_standing = List.filled(parts.size, true)
+  for index, capsule in stage.mannequin.posed(poses) {
+    if is_upright(poses[index]) { continue }
+
+    for node, position in cloth.positions {
+      touches = capsule.clearance(position) < cloth.squared_standoffs[node].sqrt() + finest_detail
+      if touches or stage.mannequin.anchors.get(node)?.capsule == index {
+        is_standing[parts[node]] = false
+      }
+    }
+  }
+
+  parts.map(part => is_standing[part])
 }
 
 // Whether the pose tilts its capsule by less than a degree or so, whichever way it turns it.
