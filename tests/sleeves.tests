@@ -166,3 +166,15 @@ test "a very tight sleeve over a bulge is tight by about what it lacks, at any s
   garment = settled(Sleeve { arm, around: 0.239, pins: 2 }, Limb.with_bulge.capsules(arm))
   expect 0.27 < worst_stretch(garment) < 0.32
 }
+
+// A wool sleeve on a thin arm, with a ball for an elbow that's `along` it.
+fn tightness_at_elbow(arm: Arm, along: F64, radius: F64, lack: F64) -> F64 {
+  elbow = Capsule { from: arm.at(along), to: arm.at(along), radius }
+  sleeve = Sleeve { arm, around: 2.0 * pi * radius / (1.0 + lack), radius: radius - 0.007 }
+  worst_stretch(settled(sleeve, [Capsule { ..arm.capsule(), radius: sleeve.radius }, elbow]))
+}
+
+test "a sleeve that lacks 3.5% at the elbow is tight, even between two rows of its triangles" {
+  along = each(0.25, 0.255, 0.26, 0.265)
+  expect 0.03 < tightness_at_elbow(Arm { slope: 90.0 }, along, 0.042, 0.035) < 0.06
+}

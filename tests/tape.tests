@@ -173,3 +173,9 @@ test "a skirt that's too small at the waist isn't reported below the hips, where
   cut = Cut { waist: 89, hip: 103, hem: 100, length: 48, give: 2, is_wool: true, curl: 0 }
   expect_tape_to_agree(build, cut)
 }
+
+test "a straight skirt is tight at ball-shaped hips, where it only lacks cloth over 4 cm" {
+  build = Build { waist: 9, hips_beyond: 1, spread: 0, drop: 18, legs_within: 1 }
+  cut = Cut { waist: 96, hip: 96, hem: 100, length: 45, give: 3, is_wool: false, curl: 0 }
+  expect_tape_to_agree(build, cut)
+}
