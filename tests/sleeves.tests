@@ -178,3 +178,16 @@ test "a sleeve that lacks 3.5% at the elbow is tight, even between two rows of i
   along = each(0.25, 0.255, 0.26, 0.265)
   expect 0.03 < tightness_at_elbow(Arm { slope: 90.0 }, along, 0.042, 0.035) < 0.06
 }
+
+type ElbowPlace = Int where 200 <= it <= 250  // In millimeters.
+
+test "wherever an elbow is, a sleeve that lacks its give there is tight, and one that fits isn't" (
+  slope: Slope,
+  place: ElbowPlace,
+  millimeters: RadiusInMillimeters,
+  is_too_small: Bool,
+) {
+  (arm, radius) = (Arm { slope: F64(slope) }, 0.001 * F64(millimeters))
+  lack = if is_too_small { wool.give + 0.003 } else { 0.0 }
+  expect (tightness_at_elbow(arm, 0.001 * F64(place), radius, lack) > 0.0) == is_too_small
+}
