@@ -1,9 +1,9 @@
 # Notes
 
 ## Open questions about the spec
-- How close to its give may a garment come and still draw no warning? The figure is a peak, which on an arm is about 0.7 points above what the sleeve lacks, and more for a knit. Taking that off could hide a garment that's just too small, against rule 4. So wool that gives 2% may be reported once it lacks 1.1%, and jersey that gives 30% once it lacks 27.7%.
+- How close to its give may a garment come and still draw no warning? The figure is a peak, which on an arm is about 0.7 points above what the sleeve lacks, up to 2 at a small elbow, and more for a knit. Taking that off could hide a garment that's just too small, against rule 4. So wool that gives 2% may be reported once it lacks 1.1%, and jersey that gives 30% once it lacks 27.7%.
 - Should a shaped waist be judged by its peak too? Only a narrow band of it is tight, and the stretch beside the side seams is up to twice what it lacks. So it may be reported once it lacks half of its give, as a knit that gives 30% may be at 15%. That's a wide margin for rule 10. A mean around the body would close it, but would hide a local pull.
-- Must rule 4 hold for a band that's narrower than the spacing? Today it may not. At 5 cm, a straight skirt that gives 3% isn't reported at ball-shaped hips, where it lacks up to 4.2% over about 4 cm. At the usual spacing it is. To see it, give `expect_tape_to_agree` in tests/tape.tests `Build { waist: 9, hips_beyond: 1, spread: 0, drop: 18, legs_within: 1 }` and `Cut { waist: 96, hip: 96, hem: 100, length: 45, give: 3, is_wool: false, curl: 0 }`.
+- Must rule 4 hold at the coarsest spacings? At 10 cm, a straight skirt that gives 2% may go unreported on round hips until it lacks about 4%. At 5 cm and finer it's reported from about its give. The alternative is to refuse a spacing of more than 5 cm.
 
 ## Rules that must always hold
 1. Once my garment has settled, it lies still until I move the mannequin.

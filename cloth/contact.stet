@@ -37,8 +37,8 @@ pub type Standoff =
   | clear_but_at_pins
 
   // A ring of triangles is as long as the way around the body. Their middles then dip into it, and
-  // the cloth has no thickness.
-  | true_length
+  // the cloth has no thickness. `ways` has each node's lengthwise way, which such rings go around.
+  | true_length(ways: List<Point?>)
 
 // The nodes that may touch the body soon. `gap` is how far the cloth floats off it.
 pub type Contacts { nodes: List<NearNode>, solids: List<u32>, gap: F64 }
@@ -55,13 +55,13 @@ pub fn Contacts.find(
   margin: F64,
   standoff: Standoff = :clear,
 ) -> Contacts {
-  for node, needed in squared_standoffs(cloth.positions, weave, is_pinned, standoff) {
+  for node, needed in squared_standoffs(cloth.positions, weave, is_pinned, solids, standoff) {
     // A standoff that followed every change would keep nudging the cloth, which then never rests.
     edit kept = cloth.squared_standoffs[node]
     if not needed <= kept <= 1.15 * needed { kept = 1.05 * needed }
   }
 
-  gap = if standoff is :true_length { 0.0 } else { skin }
+  gap = if standoff is :true_length(_) { 0.0 } else { skin }
   var found = Contacts { nodes: [], solids: [], gap }
   for node, squared_standoff in cloth.squared_standoffs {
     if is_pinned[node] { continue }
@@ -141,6 +141,7 @@ fn squared_standoffs(
   positions: [Point],
   weave: Weave,
   is_pinned: [Bool],
+  solids: [Solid],
   standoff: Standoff,
 ) -> List<F64> {
   var standoffs = List.filled(positions.size, 0.0)
@@ -152,7 +153,7 @@ fn squared_standoffs(
 
     var needed = squared_enclosing_radius(ab, bc, ca)
     match standoff {
-      :true_length => needed /= 4.0
+      :true_length(_) => needed /= 4.0
       :clear_but_at_pins => {}
       :clear => {
         // A pin may be right on the body, and a side then has to leave it at a tangent.
@@ -166,7 +167,36 @@ fn squared_standoffs(
     for node in patch.nodes { standoffs[node] = max(standoffs[node], needed) }
   }
 
+  if standoff is :true_length(ways) {
+    for node, extra in over_crests(positions, weave, solids, ways) { standoffs[node] += extra }
+  }
+
   standoffs
+}
+
+// The widest part of a bulge, such as an elbow, may lie between two rings of nodes, where it would
+// go unmeasured. A ring that's t from the crest of a ball has a squared radius that's t^2 too
+// small. This returns what to add to each node's squared standoff, so that the nearer ring has the
+// crest's full length.
+fn over_crests(positions: [Point], weave: Weave, solids: [Solid], ways: [Point?]) -> List<F64> {
+  beyond_crest = List.filled_by(positions.size, node => {
+    nearest = try solids.find_min_by(solid => solid.capsule.clearance(positions[node]))
+    some((nearest, solids[nearest].capsule.offset_to(positions[node]).dot(try ways[node])))
+  })
+
+  var extras = List.filled(positions.size, 0.0)
+  for patch in weave.patches {
+    for k in 0..3 {
+      (a, b) = (patch.nodes[k], patch.nodes[(k + 1) % 3])
+      (solid_a, t_a) = beyond_crest[a] else continue
+      (solid_b, t_b) = beyond_crest[b] else continue
+      if solid_a == solid_b and t_a * t_b < 0.0 {
+        for node in [a, b] { extras[node] = max(extras[node], min(t_a * t_a, t_b * t_b)) }
+      }
+    }
+  }
+
+  extras
 }
 
 // Takes the squares of a triangle's sides.

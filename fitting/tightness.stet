@@ -7,6 +7,7 @@ import graph { UnionFind }
 import ../body/capsule { Capsule }
 import ../body/motion { Pose }
 import ../cloth/cloth { Air, Cloth }
+import ../cloth/contact { Standoff }
 import ../cloth/gliding { Gliding }
 import ../cloth/grip { Grip }
 import ../cloth/lengthwise { Lengthwise }
@@ -60,7 +61,9 @@ pub fn eased_positions(stage: Stage, cloth: Cloth, poses: [Pose], gives: [F64]) 
 
   weave = stage.weave.limp(easing_grip)
   prove if stage.weave.is_within(gives, cloth.positions) { weave.is_within(gives, cloth.positions) }
-  var trial = Stage { weave, mannequin: stage.mannequin, standoff: :true_length }
+  body = stage.mannequin.posed(poses)
+  standoff = Standoff.true_length(Lengthwise.find(weave, cloth.positions, body).ways)
+  var trial = Stage { weave, mannequin: stage.mannequin, standoff }
   var eased = Cloth(cloth.positions), before = List.filled(cloth.positions.size, F64.infinity())
   var worst = weave.most_give_used(eased.positions, gives)
   is_standing = standing_nodes(stage, cloth, poses)
@@ -76,7 +79,7 @@ pub fn eased_positions(stage: Stage, cloth: Cloth, poses: [Pose], gives: [F64]) 
 
     ease(edit eased, needs_more, trial, poses, easing_air)
     (before, worst) = (worst, weave.most_give_used(eased.positions, gives))
-    ways = Lengthwise.find(weave, eased.positions, stage.mannequin.posed(poses)).ways
+    ways = Lengthwise.find(weave, eased.positions, body).ways
     can_glide = List.filled_by(ways.size, node => is_standing[node] and ways[node] is not none)
     trial.weave = weave.gripping(can_glide, no_slip)
   }
@@ -86,7 +89,7 @@ pub fn eased_positions(stage: Stage, cloth: Cloth, poses: [Pose], gives: [F64]) 
   needs_glide = List.filled_by(worst.size, node => worst[node] > 1.0 and is_standing[node])
   if needs_glide.has(true) {
     trial.weave = weave.limp(no_slip)
-    lengthwise = Lengthwise.find(weave, eased.positions, stage.mannequin.posed(poses))
+    lengthwise = Lengthwise.find(weave, eased.positions, body)
     trial.gliding = Gliding(lengthwise.ways, weave, stage.mannequin, :both)
     eased.stop()
     ease(edit eased, needs_glide, trial, poses, gliding_air)
@@ -109,7 +112,8 @@ fn ease(edit cloth: Cloth, needs_it: [Bool], trial: Stage, poses: [Pose], air: A
   }
 }
 
-// Returns whether each node's part is clear of every capsule that's tilted, and isn't pinned to one.
+// Returns whether each node's part is clear of every capsule that's tilted, and isn't pinned to
+// one.
 fn standing_nodes(stage: Stage, cloth: Cloth, poses: [Pose]) -> List<Bool> {
   parts = stage.weave.parts
   var is_standing = List.filled(parts.size, true)
