@@ -1,5 +1,4 @@
-// A whole pair of trousers, whose four pieces meet at the crotch. These use the usual spacing,
-// since README.md says that a coarser one can catch cloth between the legs.
+// A whole pair of trousers, whose four pieces meet at the crotch.
 
 import math { pi }
 import vectors { vec2, vec3 }
@@ -148,4 +147,32 @@ test "trousers go on in the very same shape however high their pieces are held" 
   for piece, lift in lifts { rough.pieces[piece].placement.at.y += lift }
   expect Garment(rough, figure, usual_spacing).shape()
     == Garment(exact, figure, usual_spacing).shape()
+}
+
+// Returns the figure with thicker legs, which are `gap` apart.
+fn with_legs_apart(gap: F64) -> List<Capsule> {
+  figure[..left_leg] + figure[left_leg..].map(leg => Capsule { ..leg, radius: leg_x - gap / 2.0 })
+}
+
+// Returns the most that any side of a triangle is stretched in the shape that's shown.
+fn shown_stretch(garment: Garment) -> F64 {
+  shape = garment.shape()
+  var most = 0.0
+  for triangle in shape.triangles {
+    for k in 0..3 {
+      (a, b) = (shape.points[triangle[k]], shape.points[triangle[(k + 1) % 3]])
+      most = max(most, (a.at - b.at).length() / (a.spot - b.spot).length() - 1.0)
+    }
+  }
+
+  most
+}
+
+test "an inseam closes between legs that are close together" {
+  set_time_limit(120s)
+  pattern = Trousers { ankle: 0.54 }.pattern()
+  var garment = Garment(pattern, with_legs_apart(each(0.02, 0.005)), usual_spacing)
+  expect garment.settle(60.0) == :settled and is_outside(garment)
+  expect shown_stretch(garment) < 0.05 and garment.tight_places().is_empty()
+  expect garment.hem() is some(hem) and 0.2 <= hem.lowest and hem.highest <= 0.26
 }
