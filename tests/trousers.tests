@@ -6,7 +6,9 @@ import ../body/capsule { Capsule }
 import ../drape { Garment, usual_spacing }
 import ../inputs/pattern { Corner, Edge, Fabric, Pattern, Piece, Pin, Placement, Seam }
 import ../inputs/samples { silk, upright, wool }
-import ./studio { figure, hips, is_outside, left_leg, pose, torso, waist_height, waist_radius }
+import ./studio {
+  figure, hips, is_outside, left_leg, pose, spacing, torso, waist_height, waist_radius,
+}
 
 const length = 0.85
 const leg_x = 0.08
@@ -175,4 +177,26 @@ test "an inseam closes between legs that are close together" {
   expect garment.settle(60.0) == :settled and is_outside(garment)
   expect shown_stretch(garment) < 0.05 and garment.tight_places().is_empty()
   expect garment.hem() is some(hem) and 0.2 <= hem.lowest and hem.highest <= 0.26
+}
+
+type Gap = Int where 20 <= it <= 60    // In millimeters.
+type Ankle = Int where 52 <= it <= 62  // In centimeters.
+type Curl = Int where 0 <= it <= 10
+
+// Cloth is caught from the start, so this needn't wait for the folds to settle.
+test "trousers that have room are shown at the size that they were cut, however close the legs are" (
+  gap: Gap,
+  ankle: Ankle,
+  curl: Curl,
+  is_wool: Bool,
+) {
+  fabric = if is_wool { wool } else { silk }
+  trousers = Trousers { ankle: 0.01 * F64(ankle), fabric, curl: F64(curl) }
+  var garment = Garment(trousers.pattern(), with_legs_apart(0.001 * F64(gap)), spacing)
+  garment.step(pose(), 0.5)
+  expect is_outside(garment) and has_a_leg_each(garment) and garment.tight_places().is_empty()
+
+  // At this spacing, floating off the body beside a pin takes up to a tenth.
+  expect shown_stretch(garment) < 0.15
+  expect garment.hem() is some(hem) and 0.2 <= hem.lowest and hem.highest <= 0.27
 }
