@@ -15,6 +15,11 @@ pub inline fn Capsule.offset_to(self, point: Point) -> Point { offset_from_line(
 // Returns how far the point is outside the capsule, which is negative if it's inside.
 pub fn Capsule.clearance(self, point: Point) -> F64 { @offset_to(point).length() - @radius }
 
+// Returns how far apart two capsules are, which is negative if they overlap.
+pub fn Capsule.gap_to(self, other: Capsule) -> F64 {
+  distance_between_lines(@from, @to, other.from, other.to) - @radius - other.radius
+}
+
 // Returns a unit vector along its axis, or zero for a ball.
 pub fn Capsule.direction(self) -> Point { (@to - @from).normalize_or_zero() }
 

@@ -31,3 +31,11 @@ test "a triangle's clearance is that of its nearest point" (ends: [Place; 2], co
   coarseness = max((b - a).length(), (c - a).length()) / 60.0
   expect sampled - coarseness - 1e-9 <= capsule.triangle_clearance(a, b, c) <= sampled + 1e-9
 }
+
+test "the gap between two capsules is between their surfaces" {
+  leg = Capsule { from: vec3(0.0, 0.0, 0.0), to: vec3(0.0, 1.0, 0.0), radius: 0.25 }
+  (x, gap) = each((1.0, 0.5), (0.25, -0.25))
+  beside = Capsule { ..leg, from: vec3(x, 0.5, 0.0), to: vec3(x, 2.0, 0.0) }
+  across = Capsule { ..leg, from: vec3(x, 0.5, -1.0), to: vec3(x, 0.5, 1.0) }
+  expect leg.gap_to(beside) == gap and leg.gap_to(across) == gap
+}

@@ -33,8 +33,9 @@ pub type Standoff =
   // No part of a triangle is in the body.
   | clear
 
-  // The same, except beside a pin. Cloth that's being drawn to a pin from afar would be held up.
-  | clear_but_at_pins
+  // The same, except beside a pin or between two limbs. Cloth that's being drawn in from afar is
+  // stretched, and its wide standoff would keep it from getting there.
+  | dressing
 
   // A ring of triangles is as long as the way around the body. Their middles then dip into it, and
   // the cloth has no thickness. `ways` has each node's lengthwise way, which such rings go around.
@@ -63,11 +64,11 @@ pub fn Contacts.find(
 
   gap = if standoff is :true_length(_) { 0.0 } else { skin }
   var found = Contacts { nodes: [], solids: [], gap }
-  for node, squared_standoff in cloth.squared_standoffs {
+  for node, full in cloth.squared_standoffs {
     if is_pinned[node] { continue }
 
     first = u32(found.solids.size)
-    extra = gap + squared_standoff.sqrt() + margin
+    extra = gap + full.sqrt() + margin
     for index, solid in solids {
       reach = solid.capsule.radius + extra
       if solid.capsule.offset_to(cloth.positions[node]).length_squared() < reach * reach {
@@ -77,6 +78,12 @@ pub fn Contacts.find(
 
     end = u32(found.solids.size)
     if end > first {
+      squared_standoff = if standoff is :dressing {
+        min(full, most_to_pass(solids, found.solids[first..end]))
+      } else {
+        full
+      }
+
       found.nodes.push(NearNode { node: u32(node), first, end, squared_standoff })
     }
   }
@@ -133,6 +140,21 @@ pub fn Contacts.resolve(
   }
 }
 
+// Returns a squared standoff with which a node can pass between any two of the solids that are
+// `near` it, unless they touch. A standoff s keeps it less than s^2 / 2r off a capsule.
+fn most_to_pass(solids: [Solid], near: [u32]) -> F64 {
+  var most = F64.infinity()
+  for i, first in near {
+    for second in near[i + 1..] {
+      (a, b) = (solids[first].capsule, solids[second].capsule)
+      room = a.gap_to(b) - 2.0 * skin
+      if room > 0.0 { most = min(most, min(a.radius, b.radius) * room / 2.0) }
+    }
+  }
+
+  most
+}
+
 fn any_way_out(capsule: Capsule) -> Point {
   (capsule.to - capsule.from).unit_perpendicular() else up
 }
@@ -154,7 +176,7 @@ fn squared_standoffs(
     var needed = squared_enclosing_radius(ab, bc, ca)
     match standoff {
       :true_length(_) => needed /= 4.0
-      :clear_but_at_pins => {}
+      :dressing => {}
       :clear => {
         // A pin may be right on the body, and a side then has to leave it at a tangent.
         if is_pinned[a] { needed = max(needed, max(ab, ca)) }

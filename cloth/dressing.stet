@@ -35,7 +35,7 @@ pub fn dress(stage: Stage, mesh: Mesh, pattern: Pattern, gives: [F64], poses: [P
   }
 
   var cloth = Cloth(positions)
-  drawing_in = Stage { ..stage, standoff: :clear_but_at_pins }
+  drawing_in = Stage { ..stage, standoff: :dressing }
   drawing_in.advance(edit cloth, poses, poses, time_per_meter * widest_gap + 0.1, dressing_air)
   is_close_fitting = close_fitting_nodes(stage, cloth, gives)
   if is_close_fitting.has(true) {

@@ -43,7 +43,7 @@ pub fn smooth_down(edit cloth: Cloth, stage: Stage, is_close_fitting: [Bool], po
   smoothing = Stage {
     weave: stage.weave.weighted(pulled).firmed(lengthwise.in_tube, cloth.positions),
     mannequin: stage.mannequin,
-    standoff: :clear_but_at_pins,
+    standoff: :dressing,
     gliding: Gliding(ways, stage.weave, stage.mannequin, :upper),
   }
 
