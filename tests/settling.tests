@@ -1,6 +1,7 @@
 import vectors { vec3 }
 import ../body/capsule { Capsule }
-import ../drape { Garment }
+import ../drape { Garment, usual_spacing }
+import ../inputs/pattern { Corner, Piece }
 import ../inputs/samples { silk, wool }
 import ./studio { Skirt, figure, is_outside, pose, spacing }
 
@@ -35,4 +36,24 @@ test "cloth that can't get out of the body isn't called settled" {
   spike = Capsule { from: vec3(0.0, 0.7, -9.0), to: vec3(0.0, 0.7, 9.0), radius: 0.01 }
   var garment = Garment(Skirt {}.pattern(), figure + [spike], spacing)
   expect garment.settle(60.0) == :snagged
+}
+
+// Divides a piece's last edge, which is its top, as if it had been traced from paper.
+fn traced(take piece: Piece, edges: Int) -> Piece {
+  (from, to) = (piece.outline[piece.outline.size - 1].at, piece.outline[0].at)
+  for i in 1..edges {
+    piece.outline.push(Corner { at: from.mix(to, F64(i) / F64(edges)) })
+  }
+
+  piece
+}
+
+test "a skirt whose waist has a corner every 2 mm comes to rest" {
+  set_time_limit(120s)
+  var pattern = Skirt { waist: 0.73, hip: 1.06, hem: 1.06, curl: 4.0, fabric: silk }.pattern()
+  pattern.pieces = pattern.pieces.map(piece => traced(piece, 182))
+
+  var garment = Garment(pattern, figure, usual_spacing)
+  expect garment.settle(60.0) == :settled and is_outside(garment)
+  expect garment.tight_places().is_empty()
 }
