@@ -87,4 +87,4 @@ Trousers and the shirt are each tried on one body, and the shirt turns but never
 | fitting/ | The shape, the hem and the tight places |
 | tests/ | Tests of whole garments |
 | hosts/cpp/ | The C++ wrapper, the viewer and its tests, which test/hosts.sh builds and runs |
-| slow/ | holds.sh, which runs the C++ tests with every way of holding the pieces, every slope of the arm and two wide hems. The gate leaves it out |
+| slow/ | holds.sh, which runs the C++ tests with every way of holding the pieces, every slope of the arm, two wide hems and finely traced waists. The gate leaves it out |

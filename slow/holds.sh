@@ -1,6 +1,6 @@
 #!/bin/sh
-# Runs the C++ tests with every way of holding the pieces, every slope of the arm and two wide
-# hems, which takes two or three minutes. Run it in the package's folder.
+# Runs the C++ tests with every way of holding the pieces, every slope of the arm, two wide hems
+# and waists that are divided ever more finely. That takes a few minutes. Run it in the package's folder.
 set -e
 
 stet build --lib c drape.stet -o dist/c

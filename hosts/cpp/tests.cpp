@@ -1,6 +1,6 @@
 // Checks the sample skirts from C++, at the usual spacing. The tests run side by side. To save time
-// they try only some of the ways to hold a skirt's pieces, one slope for an arm and no wide hem,
-// unless they're given --every-hold.
+// they try only some of the ways to hold a skirt's pieces, one slope for an arm, and no wide hem
+// or traced waist, unless they're given --every-hold.
 #include <algorithm>
 #include <cstdio>
 #include <functional>
@@ -222,6 +222,19 @@ void wide_hem_draws_no_warning(double at_hem, double curl) {
   CHECK(fit_of(skirt).places.empty());
 }
 
+// Each piece's waist has this many edges, as if it had been traced from paper.
+void traced_skirt_comes_to_rest(int edges) {
+  Pattern skirt = straight_skirt(silk, 0.73, 1.06, 1.06);
+  for (Piece &piece : skirt.pieces) {
+    double right = piece.outline.back().at.x;
+    for (int i = 1; i < edges; i++) piece.outline.push_back({{right - 2 * right * i / edges, 0}, 0});
+  }
+
+  Garment garment(skirt, mannequin);
+  CHECK(garment.settle() == State::settled);
+  CHECK(is_outside(garment) && garment.tight_places().empty());
+}
+
 // Wears a wool skirt and, in the same pattern, a wool sleeve that has room. The arm is `slope`
 // degrees below level.
 void sleeve_and_skirt_leave_each_other_alone(double slope, bool is_skirt_small) {
@@ -324,6 +337,9 @@ int main(int argc, char **argv) {
   if (tries_every_hold) {
     tests.emplace_back("a 240 cm hem at curl 4", [] { wide_hem_draws_no_warning(2.4, 4); });
     tests.emplace_back("a 200 cm hem at curl 5", [] { wide_hem_draws_no_warning(2.0, 5); });
+    for (int edges = 30; edges <= 360; edges += 19) {
+      tests.emplace_back("a waist of " + std::to_string(edges) + " edges", [=] { traced_skirt_comes_to_rest(edges); });
+    }
   }
 
   std::vector<std::future<void>> runs;
