@@ -9,6 +9,7 @@ pub type Cloth {
   pub readonly positions: List<Point>,
   velocities: List<Point>,
   pub squared_standoffs: List<F64>,  // See contact.stet.
+  pub held_for: F64 = 0.0,  // The seconds since the body last moved, or the cloth was stopped.
 
   // These two are only kept to save making them in each tick.
   ahead: List<Point>,
@@ -94,7 +95,10 @@ pub fn Cloth.push_out_across(
   @push_out(node, straight, grip, seconds)
 }
 
-pub fn Cloth.stop(edit self) { @velocities.fill(Point.zero()) }
+pub fn Cloth.stop(edit self) {
+  @velocities.fill(Point.zero())
+  @held_for = 0.0
+}
 
 pub fn Cloth.top_speed(self) -> F64 {
   var top = 0.0

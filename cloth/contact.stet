@@ -17,6 +17,10 @@ const skin = 0.0003
 // A triangle that a capsule had pierced would push itself ever wider without this limit.
 const max_standoff = 0.12
 
+// Once a pose has been held for this many seconds, standoffs only grow. Thin triangles change so
+// much as they move that their standoffs could otherwise rise and fall, and shake them, forever.
+const shrinking_time = 5.0
+
 // In a crease, a push out of one capsule can be a push into another.
 const max_passes = 8
 
@@ -56,10 +60,11 @@ pub fn Contacts.find(
   margin: F64,
   standoff: Standoff = :clear,
 ) -> Contacts {
+  may_shrink = standoff is not :clear or cloth.held_for < shrinking_time
   for node, needed in squared_standoffs(cloth.positions, weave, is_pinned, solids, standoff) {
     // A standoff that followed every change would keep nudging the cloth, which then never rests.
     edit kept = cloth.squared_standoffs[node]
-    if not needed <= kept <= 1.15 * needed { kept = 1.05 * needed }
+    if kept < needed or (may_shrink and kept > 1.15 * needed) { kept = 1.05 * needed }
   }
 
   gap = if standoff is :true_length(_) { 0.0 } else { skin }

@@ -35,6 +35,8 @@ pub fn Stage.advance(self, edit cloth: Cloth, from: [Pose], to: [Pose], seconds:
   ticks = (duration / @weave.tick).ceil().to_int() else panic("the time and the poses were checked")
   tick = duration / F64(ticks)
 
+  cloth.held_for = if from == to { cloth.held_for + duration } else { 0.0 }
+
   is_pinned = List.filled_by(cloth.positions.size, node => @mannequin.anchors.has(node))
   var poses = copy from, solids = @mannequin.posed(from).map(capsule => Solid { capsule })
   for first in 0..ticks by ticks_between_searches {
