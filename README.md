@@ -38,10 +38,10 @@ int main() {
 }
 ```
 - **Pieces** have straight or curved edges and a fabric each. A placement holds a piece roughly on its own side of the body, and the seams and pins pull it in from there. A seam between edges of different lengths is gathered.
-- **A placement may be 10 cm high or low** if its piece is pinned, or is joined by seams to a piece that is, because the pins decide its height. It still has to be on its own side of the body, so a flat piece that's held over a level arm can't start under it. Nothing corrects it sideways. **A garment with no pins is worn where it's placed,** so hold that at the height where it belongs.
+- **A placement may be 10 cm high or low** if its piece is pinned, or is joined by seams to a piece that is, because the pins along the garment's top decide its height. Pins that hitch up the hem don't count. It still has to be on its own side of the body, so a flat piece that's held over a level arm can't start under it. Nothing corrects it sideways. **A garment with no pins is worn where it's placed,** so hold that at the height where it belongs.
 - **A curl that's too tight is loosened,** so a wide hem or a full sleeve can be rolled as you would a narrow one. It's loosened until the edges of each seam face the same way. That may not be enough for a ring of pieces that all start out facing the same way.
 - **A seam closes around the limbs that its pieces are held across,** and stops short of the next. So hold a trouser leg short of the middle of the other leg, and a shirt's side short of the middle of the arm. Flat pieces do for ordinary trousers, and for arms down to 45 degrees. Wider legs or lower arms need a curl, such as 8 for a leg and 4 for a shirt.
-- **If the state is `snagged`, don't trust the tight places.** Unless the garment is far too small, it usually means that a piece was held through the body, or across a limb that isn't its own.
+- **If the state is `snagged`, don't trust the tight places.** Unless the garment is far too small, it usually means that a piece was held through the body, or across a limb that isn't its own, or that a pose pressed a limb into the body. A full skirt is held across arms that hang beside it, so give the arms held out, and lower them with a pose.
 - **A pose** is a rigid move for each capsule, from where it was first given. Pins move with their capsule. In one step the body turns the shorter way, and its limbs go around with it. Half a turn may go either way.
 - **Tight** means that the body or the pins stretch the cloth further than its fabric's `give`. Stretch from the cloth's own weight or swing is left out. The figure is the place's peak, which beside a pin, at a shaped waist or where a flare begins can be twice what the pattern lacks, or more. So a shaped waist may be reported once it lacks half of its give.
 - **A part that has room** isn't reported because another part is too small, so long as no capsule that the garment touches or is pinned to is tilted from how it was given. That covers a pull along the body or a limb, but not one across cloth that joins limbs which are far from parallel, such as a long skirt on a seated figure, or the chest of a shirt whose arms are held out. Pulling from a lifted leg, or between pins that are too far apart, is reported.
@@ -58,8 +58,8 @@ Cloth passes through itself, and a fabric has no grain. Use a garment from one t
 - Each pinned point of the shape is exactly where its capsule's pose takes the pin. No pin is dropped, though two on one spot may be merged if they agree to a millimeter. That the right point of the mesh was picked is only tested.
 - Once the cloth is at rest, nothing about the garment changes for as long as the pose is held. Any change of pose makes the state `moving`, so the body never moves under cloth that's still called settled.
 - Cloth that's at rest is within 0.1 mm of where it was when its quiet began. That the quiet lasted half a second of real simulation, and that cloth comes to rest at all, are only tested.
-- Cloth at rest is `settled` exactly when no triangle of the shape is more than 1 mm inside a capsule of the posed body, and is otherwise `snagged`. That holds because it's **checked on every call.** Measuring a triangle's distance from a capsule is only tested, and so is that garments don't snag.
-- A step is refused exactly when its time is out of range, its poses fail their check, or a pin would be buried, and it then changes nothing. A step that's accepted gives each capsule the pose that was asked for it. Which poses fail the check is only tested.
+- Cloth at rest is `settled` exactly when no triangle of the shape is more than 1 mm inside a capsule of the posed body, and is otherwise `snagged`. That holds because it's **checked on every call.** Measuring a triangle's distance from a capsule is only tested. So is that garments don't snag, that they stay above the floor, and that a settled one is shown at the size that it was cut.
+- A step is refused exactly when its time is out of range, its poses fail their check, or a pin would be buried, and it then changes nothing. A step that's accepted gives each capsule the pose that was asked for it. Which poses fail the check, and the way that the body takes to them, are only tested.
 - The hem's points are points of the shape, and if they're finite, its two heights are those of the lowest and the highest. That they're on the edges that were named is only tested.
 - The tight places hold every triangle that's stretched past its own fabric's give, and no other. Each has the stretch and the piece of its worst triangle, and the worst place is first. The stretch is taken against the flat pattern, on an eased copy of the cloth in which the pins still hold. If no triangle of the shape is past its give, there's no warning. **That the easing lets go of the right stretch, and no more, is only tested.** So are the formula for one triangle's stretch, and a place's position, heights and capsule.
 
@@ -67,15 +67,15 @@ Cloth passes through itself, and a fabric has no grain. Use a garment from one t
 
 | Rule in NOTES.md | What the tests try |
 |-|-|
-| 1 to 3, and 6 | Skirts that settle, turn and kick stay wholly outside the body, keep their pins and have the hem that's shown. A strip droops as its bending length says |
-| 4, too small | Skirts from 3% too small to half their size, and the limit for flared ones. Darts, trousers and a shirt that are too small in one place each. Drawn skirts on drawn bodies, with waists from 57 to 101 cm, against a tape measure |
-| 5 and 10, roomy | The same garments with room. Very heavy skirts, hems up to 3 m at any curl from 0 to 9, and full sleeves |
+| 1 to 3, and 6 | Skirts that settle, turn and kick stay wholly outside the body, keep their pins and have the hem that's shown. A strip droops as its bending length says. Finely traced outlines come to rest, and limbs go around with the body in a half turn |
+| 4, too small | Skirts from 3% too small to half their size, and the limit for flared ones. Darts, trousers and a shirt that are too small in one place each. Drawn skirts on drawn bodies, with waists from 57 to 101 cm, against a tape measure. Elbows anywhere along a sleeve, and hems that are hitched up |
+| 5 and 10, roomy | The same garments with room. Very heavy skirts, hems up to 3 m at any curl from 0 to 9, full sleeves, and trousers on legs from 5 mm to 6 cm apart |
 | 7, refusals | Each number out of range, and drawn patterns that nobody would mean |
 | 8, holding | Pinned skirts, sleeves, trousers and shirts that are held up to 10 cm high or low |
-| 9, other parts | A narrow hem, ankle or cuff draws no warning further up, and a sleeve makes no difference to a skirt |
+| 9, other parts | A narrow hem, ankle or cuff draws no warning further up, and neither a sleeve nor a nod of the head makes a difference to a skirt |
 | 11, slopes | Sleeves from roomy to 41% too small, at any slope |
 
-Trousers and the shirt are each tried on one body, and the shirt turns but never lifts an arm. The drawn skirts use a spacing of 5 cm.
+The shirt is tried on one body. It turns and swings an arm, but never lifts one. The drawn skirts use a spacing of 5 cm.
 
 | Folder | What it has |
 |-|-|
