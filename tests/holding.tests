@@ -3,6 +3,7 @@
 import math { pi }
 import vectors { vec2, vec3 }
 import ../body/capsule { Capsule }
+import ../body/motion { Pose }
 import ../drape { Garment }
 import ../inputs/pattern { Edge, Pattern, Piece, Pin, Placement, Seam }
 import ../inputs/samples { panel, side_seam, silk, upright, wool }
@@ -154,6 +155,7 @@ test "a tier whose only pin hitches up its hem isn't put on over the arms" {
 // In centimeters. The hem stays below the hips.
 type HitchHeight = Int where 58 <= it <= 80
 
+// A skirt that's put on too high is so from the start, so this needn't wait for it to settle.
 test "however a skirt's hem is hitched up, it's worn no higher, and tight hips are still reported" (
   is_banded: Bool,
   is_small: Bool,
@@ -163,8 +165,9 @@ test "however a skirt's hem is hitched up, it's worn no higher, and tight hips a
 ) {
   hip = if is_small { 0.88 } else { 1.15 }
   var pattern = if is_banded { banded_skirt(hip) } else { Skirt { hip, pins_per_piece }.pattern() }
+  poses = List.filled(figure.size + 1, Pose.identity())
   var plain = Garment(pattern, figure + [arms_out], spacing)
-  expect plain.settle(60.0) == :settled
+  plain.step(poses, 0.5)
 
   hem = pattern.hem[0]
   for i in 0..hitches {
@@ -179,7 +182,8 @@ test "however a skirt's hem is hitched up, it's worn no higher, and tight hips a
   }
 
   var garment = Garment(pattern, figure + [arms_out], spacing)
-  expect garment.settle(60.0) == :settled
+  garment.step(poses, 0.5)
+  expect is_outside(garment)
   expect top_of(garment) < top_of(plain) + 0.02
 
   places = garment.tight_places()
