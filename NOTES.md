@@ -3,7 +3,7 @@
 ## Open questions about the spec
 - How close to its give may a garment come and still draw no warning? The figure is a peak, which on an arm is about 0.7 points above what the sleeve lacks, up to 2 at a small elbow, and more for a knit. Taking that off could hide a garment that's just too small, against rule 4. So wool that gives 2% may be reported once it lacks 1.1%, and jersey that gives 30% once it lacks 27.7%.
 - Should a shaped waist be judged by its peak too? Only a narrow band of it is tight, and the stretch beside the side seams is up to twice what it lacks. So it may be reported once it lacks half of its give, as a knit that gives 30% may be at 15%. That's a wide margin for rule 10. A mean around the body would close it, but would hide a local pull.
-- Must rule 4 hold at the coarsest spacings? At 10 cm, a straight skirt that gives 2% may go unreported on round hips until it lacks about 4%. At 5 cm and finer it's reported from about its give. The alternative is to refuse a spacing of more than 5 cm.
+- Must rule 4 hold at a coarse spacing? Today it may miss a part that lacks about 2 points more than its give. At 10 cm that happens on round hips. At 5 cm it happens where a straight skirt narrows from the hips to the waist, and rides up as a flared one does: one that lacks 11.2% there and gives 9% is only reported at its waist. At the usual spacing both places are reported. The alternative is to refuse a coarse spacing. To see it, give `expect_tape_to_agree` in tests/tape.tests `Build { waist: 13, hips_beyond: 4, spread: 4, drop: 18, legs_within: 1 }` and `Cut { waist: 90, hip: 93, hem: 100, length: 45, give: 9, is_wool: false, curl: 0 }`.
 - Is rule 4's allowance for a flared skirt acceptable? The spec has none. The viewer's straight skirt, cut 93 cm at the hips and 150 at the hem, lacks 3.4% and gives 2%, and rides up with no warning. Reporting it would mean judging cloth where it was drawn to be, and not where it hangs.
 - Should a garment go on a mannequin whose arms hang beside it? The viewer's gathered and flared skirts are held across such arms, and snag. They settle if the arms are given held out, and are then lowered by a pose. The alternative is for the library to move limbs out of the way itself.
 - Should trousers go on legs that touch, or nearly do? On legs that touch they snag. On legs 1 mm apart, or 1 cm at a spacing of 5 cm, the inseam is shown caught on the thighs, in triangles many times their size, and that's still called settled. The alternatives are to call it snagged, or to let cloth sink into the body there, against rule 2.
