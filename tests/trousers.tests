@@ -200,3 +200,42 @@ test "trousers that have room are shown at the size that they were cut, however 
   expect shown_stretch(garment) < 0.15
   expect garment.hem() is some(hem) and 0.2 <= hem.lowest and hem.highest <= 0.27
 }
+
+// The viewer's mannequin, up to its waist. Thighs of radius 0.08 just meet at the knee.
+fn with_thighs(radius: F64) -> List<Capsule> {
+  var body: List<Capsule> = [Capsule { ..figure[torso], to: vec3(0.0, 1.2, 0.0) }, figure[hips]]
+  for side in [1.0, -1.0] {
+    x = leg_x * side
+    body.push(Capsule { from: vec3(0.085 * side, 0.84, 0.0), to: vec3(x, 0.52, 0.0), radius })
+    body.push(Capsule { from: vec3(x, 0.5, 0.0), to: vec3(x, 0.05, 0.0), radius: 0.05 })
+  }
+
+  body
+}
+
+const roomy = Trousers { hip: 1.2, ankle: 0.54, fabric: Fabric { ..wool, bending_length: 0.035 } }
+
+fn is_worn_properly(garment: Garment) -> Bool {
+  garment.state() == :settled
+    and is_outside(garment)
+    and shown_stretch(garment) <= 0.15
+    and garment.tight_places().is_empty()
+    and garment.hem() is some(hem)
+    and 0.2 <= hem.lowest
+    and hem.highest <= 0.27
+}
+
+test "trousers on thighs that meet, or nearly do, are worn properly or are snagged" {
+  set_time_limit(120s)
+  (radius, side) =
+    each((0.08, usual_spacing), (0.0795, usual_spacing), (0.079, usual_spacing), (0.0775, spacing))
+
+  var garment = Garment(roomy.pattern(), with_thighs(radius), side)
+  expect garment.settle(60.0) == :snagged or is_worn_properly(garment)
+}
+
+test "trousers on thighs that are 5 mm apart are worn properly" {
+  set_time_limit(120s)
+  var garment = Garment(roomy.pattern(), with_thighs(0.0775), usual_spacing)
+  expect garment.settle(60.0) == :settled and is_worn_properly(garment)
+}
