@@ -1,9 +1,10 @@
 import vectors { vec3 }
 import ../body/capsule { Capsule }
+import ../body/motion { Pose }
 import ../drape { Garment, usual_spacing }
 import ../inputs/pattern { Corner, Piece }
 import ../inputs/samples { silk, wool }
-import ./studio { Skirt, figure, is_outside, pose, spacing }
+import ./studio { Skirt, figure, is_outside, pose, shown_stretch, spacing }
 
 test "a skirt settles outside the body, and then lies still until the mannequin moves" {
   size = each(0.7, 1.0, 1.6)
@@ -33,9 +34,34 @@ test "settled cloth is really at rest, and not just left alone" {
 
 test "cloth that can't get out of the body isn't called settled" {
   // This goes through the front of the skirt, and is too long for the cloth to slip off.
-  spike = Capsule { from: vec3(0.0, 0.7, -9.0), to: vec3(0.0, 0.7, 9.0), radius: 0.01 }
+  // The thinner one is as thin as a capsule can be, so no cloth is more than a millimeter inside
+  // it.
+  radius = each(0.01, 0.001)
+  spike = Capsule { from: vec3(0.0, 0.7, -9.0), to: vec3(0.0, 0.7, 9.0), radius }
   var garment = Garment(Skirt {}.pattern(), figure + [spike], spacing)
   expect garment.settle(60.0) == :snagged
+}
+
+// In millimeters. A limb is pressed into the hips if it's negative.
+type Gap = Int where -10 <= it <= 20
+
+type Hem = Int where 110 <= it <= 200  // In centimeters.
+
+test "a skirt that has room is snagged if a limb traps it, and is otherwise at its cut size" (
+  gap: Gap,
+  hem: Hem,
+  is_wool: Bool,
+) {
+  // The hips reach to 0.175, and this starts 30 cm further out.
+  x = 0.175 + 0.001 * F64(gap) + 0.04 + 0.3
+  limb = Capsule { from: vec3(x, 1.3, 0.0), to: vec3(x, 0.6, 0.0), radius: 0.04 }
+  skirt = Skirt { hem: 0.01 * F64(hem), fabric: if is_wool { wool } else { silk }, curl: 4.0 }
+
+  var garment = Garment(skirt.pattern(), figure + [limb], spacing)
+  garment.step(pose() + [Pose { ..Pose.identity(), at: vec3(-0.3, 0.0, 0.0) }], 1.0)
+  if garment.settle(10.0) == :settled {
+    expect gap > 0 and is_outside(garment) and shown_stretch(garment) <= 0.15
+  }
 }
 
 // Divides a piece's last edge, which is its top, as if it had been traced from paper.

@@ -179,3 +179,17 @@ pub fn is_around_both_legs(garment: Garment) -> Bool {
   low = garment.shape().points.filter(point => point.at.y < 0.7)
   low.any(point => point.at.x > 0.135) and low.any(point => point.at.x < -0.135)
 }
+
+// Returns the most that any side of a triangle is stretched in the shape that's shown.
+pub fn shown_stretch(garment: Garment) -> F64 {
+  shape = garment.shape()
+  var most = 0.0
+  for triangle in shape.triangles {
+    for k in 0..3 {
+      (a, b) = (shape.points[triangle[k]], shape.points[triangle[(k + 1) % 3]])
+      most = max(most, (a.at - b.at).length() / (a.spot - b.spot).length() - 1.0)
+    }
+  }
+
+  most
+}

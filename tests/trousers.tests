@@ -7,7 +7,8 @@ import ../drape { Garment, usual_spacing }
 import ../inputs/pattern { Corner, Edge, Fabric, Pattern, Piece, Pin, Placement, Seam }
 import ../inputs/samples { silk, upright, wool }
 import ./studio {
-  figure, hips, is_outside, left_leg, pose, spacing, torso, waist_height, waist_radius,
+  figure, hips, is_outside, left_leg, pose, shown_stretch, spacing, torso, waist_height,
+  waist_radius,
 }
 
 const length = 0.85
@@ -156,20 +157,6 @@ fn with_legs_apart(gap: F64) -> List<Capsule> {
   figure[..left_leg] + figure[left_leg..].map(leg => Capsule { ..leg, radius: leg_x - gap / 2.0 })
 }
 
-// Returns the most that any side of a triangle is stretched in the shape that's shown.
-fn shown_stretch(garment: Garment) -> F64 {
-  shape = garment.shape()
-  var most = 0.0
-  for triangle in shape.triangles {
-    for k in 0..3 {
-      (a, b) = (shape.points[triangle[k]], shape.points[triangle[(k + 1) % 3]])
-      most = max(most, (a.at - b.at).length() / (a.spot - b.spot).length() - 1.0)
-    }
-  }
-
-  most
-}
-
 test "an inseam closes between legs that are close together" {
   set_time_limit(120s)
   pattern = Trousers { ankle: 0.54 }.pattern()
@@ -238,4 +225,26 @@ test "trousers on thighs that are 5 mm apart are worn properly" {
   set_time_limit(120s)
   var garment = Garment(roomy.pattern(), with_thighs(0.0775), usual_spacing)
   expect garment.settle(60.0) == :settled and is_worn_properly(garment)
+}
+
+type NarrowGap = Int where -2 <= it <= 20  // In millimeters.
+
+test "trousers that have room are only called settled at the size that they were cut, on any legs" (
+  gap: NarrowGap,
+  ankle: Ankle,
+  is_wool: Bool,
+) {
+  trousers = Trousers { ankle: 0.01 * F64(ankle), fabric: if is_wool { wool } else { silk } }
+  var garment = Garment(trousers.pattern(), with_legs_apart(0.001 * F64(gap)), spacing)
+  if garment.settle(10.0) == :settled {
+    expect is_outside(garment) and has_a_leg_each(garment) and shown_stretch(garment) <= 0.15
+  }
+}
+
+test "trousers that are only too small, or only heavy, aren't snagged on legs that are close" {
+  set_time_limit(120s)
+  heavy_knit = Fabric { ..wool, weight: 5.0, give: 1.0 }
+  trousers = each(Trousers { ..roomy, ankle: 0.44 }, Trousers { ..roomy, fabric: heavy_knit })
+  var garment = Garment(trousers.pattern(), with_legs_apart(0.005), usual_spacing)
+  expect garment.settle(60.0) == :settled and shown_stretch(garment) > 0.15
 }
