@@ -6,7 +6,6 @@
 - Must rule 4 hold at a coarse spacing? Today it may miss a part that lacks about 2 points more than its give. At 10 cm that happens on round hips. At 5 cm it happens where a straight skirt narrows from the hips to the waist, and rides up as a flared one does: one that lacks 11.2% there and gives 9% is only reported at its waist. At the usual spacing both places are reported. The alternative is to refuse a coarse spacing. To see it, give `expect_tape_to_agree` in tests/tape.tests `Build { waist: 13, hips_beyond: 4, spread: 4, drop: 18, legs_within: 1 }` and `Cut { waist: 90, hip: 93, hem: 100, length: 45, give: 9, is_wool: false, curl: 0 }`.
 - Is rule 4's allowance for a flared skirt acceptable? The spec has none. The viewer's straight skirt, cut 93 cm at the hips and 150 at the hem, lacks 3.4% and gives 2%, and rides up with no warning. Reporting it would mean judging cloth where it was drawn to be, and not where it hangs.
 - Should a garment go on a mannequin whose arms hang beside it? The viewer's gathered and flared skirts are held across such arms, and snag. They settle if the arms are given held out, and are then lowered by a pose. The alternative is for the library to move limbs out of the way itself.
-- Should trousers go on legs that touch, or nearly do? On legs that touch they snag. On legs 1 mm apart, or 1 cm at a spacing of 5 cm, the inseam is shown caught on the thighs, in triangles many times their size, and that's still called settled. The alternatives are to call it snagged, or to let cloth sink into the body there, against rule 2.
 - Should a pose that presses one limb into another be refused? An arm that's lowered a centimeter into the hips snags a roomy skirt, which is then reported as very tight. A mannequin's joints overlap by design, so it isn't refused today.
 - Must rule 9 hold when the whole body leans? Today any tilt of a capsule that the garment touches counts as a lifted limb. So at a lean of 3 degrees, a skirt that's only too narrow under the knees is also reported at its waist, by 5%.
 
@@ -22,6 +21,7 @@
 9. While the limbs that my garment touches stand as they were given, a part that's too small doesn't get a separate part reported as tight, if that part has room both around and in length.
 10. A garment that has room, or is within its fabric's give, settles outside the body and draws no warning, at whatever slope the limbs were given. The open questions have the margin.
 11. A sleeve that's too small is reported by about what it lacks, at any slope.
+12. If my garment is caught on the body, I'm told so. It's never called settled.
 
 ## Other rules
 - Cloth is at rest once none of it has moved 0.1 mm in half a second. Any change of pose wakes it.
@@ -31,6 +31,7 @@
 - A garment hangs from the pins along its top, which are those within 5 cm of the topmost. A lower pin that's more than 5 cm out of line with them, such as one that hitches up the hem, has no say in the height that it's put on at. If there's just one pin at the top, which may be holding a corner down, the median of all its pins takes that one's place.
 - If a piece's other pins disagree about its height, it starts at their median, or the lower of the middle two. If getting there would take it through a limb, it stops where it touches that limb.
 - A close-fitting part is smoothed along its length as it's put on, and is pulled down from its pins where it's within about 35 degrees of upright. Cloth that's above all of its pins isn't pulled, and a roomy part that's sewn to nothing close-fitting is left alone.
+- Cloth is caught, and so `snagged`, where it lies in a gap that's too narrow for its triangles, or has a capsule through it, and a side there is shown more than 15% longer than it was cut. That also has to be more than three times the stretch that the fit check finds there, so cloth that's only too small isn't caught.
 - A pin inside the body is refused, and so is a pose that would bury one.
 - Cloth lies on the floor, and a pin under the floor is refused.
 - Cloth floats about a millimeter off the body, and more beside a pin or at a coarse spacing. That gap doesn't count toward tightness.

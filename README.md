@@ -41,7 +41,7 @@ int main() {
 - **A placement may be 10 cm high or low** if its piece is pinned, or is joined by seams to a piece that is, because the pins along the garment's top decide its height. Pins that hitch up the hem don't count. It still has to be on its own side of the body, so a flat piece that's held over a level arm can't start under it. Nothing corrects it sideways. **A garment with no pins is worn where it's placed,** so hold that at the height where it belongs.
 - **A curl that's too tight is loosened,** so a wide hem or a full sleeve can be rolled as you would a narrow one. It's loosened until the edges of each seam face the same way. That may not be enough for a ring of pieces that all start out facing the same way.
 - **A seam closes around the limbs that its pieces are held across,** and stops short of the next. So hold a trouser leg short of the middle of the other leg, and a shirt's side short of the middle of the arm. Flat pieces do for ordinary trousers, and for arms down to 45 degrees. Wider legs or lower arms need a curl, such as 8 for a leg and 4 for a shirt.
-- **If the state is `snagged`, don't trust the tight places.** Unless the garment is far too small, it usually means that a piece was held through the body, or across a limb that isn't its own, or that a pose pressed a limb into the body. A full skirt is held across arms that hang beside it, so give the arms held out, and lower them with a pose.
+- **If the state is `snagged`, don't trust the hem or the tight places.** The cloth is caught in the body or on it. Unless the garment is far too small, it usually means that a piece was held through the body, or across a limb that isn't its own, or that cloth is trapped between two limbs that touch or nearly do. A full skirt is held across arms that hang beside it, so give the arms held out, and lower them with a pose.
 - **A pose** is a rigid move for each capsule, from where it was first given. Pins move with their capsule. In one step the body turns the shorter way, and its limbs go around with it. Half a turn may go either way.
 - **Tight** means that the body or the pins stretch the cloth further than its fabric's `give`. Stretch from the cloth's own weight or swing is left out. The figure is the place's peak, which beside a pin, at a shaped waist or where a flare begins can be twice what the pattern lacks, or more. So a shaped waist may be reported once it lacks half of its give.
 - **A part that has room** isn't reported because another part is too small, so long as no capsule that the garment touches or is pinned to is tilted from how it was given. That covers a pull along the body or a limb, but not one across cloth that joins limbs which are far from parallel, such as a long skirt on a seated figure, or the chest of a shirt whose arms are held out. Pulling from a lifted leg, or between pins that are too far apart, is reported.
@@ -49,7 +49,7 @@ int main() {
 - **Parts that aren't sewn together,** such as a sleeve and a skirt in one pattern, are each put on and judged by their own fit and pins.
 - **A flared skirt** that lacks less than 3 percentage points beyond its give may ride up and draw no warning. With a give of 2%, that's one that lacks less than 5%, measured against the body at the height where that part of the pattern hangs.
 - **Spacing,** the constructor's last argument, is the side of a triangle, and is usually 2.5 cm. A knee-length flared skirt then has 2,600 points, and takes about 18 ms a frame at 60 frames a second, on one core. Half the spacing takes eight times as long. Mixing heavy and light fabrics is slower too. A coarse spacing makes tight cloth come out short: a hem that grips the knees is about 1 cm too high at 5 cm, and 4 cm at 10. It can also miss a part that lacks about 2 points more than its give, so judge a close fit at the usual spacing.
-- **Trousers need a gap between the legs,** of 5 mm at the usual spacing and 2 cm at a spacing of 5 cm. With less, the inseam is shown caught on the thighs, **with no warning.** On legs that touch, they snag.
+- **Trousers need a gap between the legs,** of 5 mm at the usual spacing and 2 cm at a spacing of 5 cm. With less, they either go on properly or are `snagged`. Legs that are cut too narrow need a wider gap.
 
 Cloth passes through itself, and a fabric has no grain. Use a garment from one thread at a time. hosts/cpp/wardrobe.hpp has more patterns, and a mannequin with poses.
 
@@ -58,7 +58,7 @@ Cloth passes through itself, and a fabric has no grain. Use a garment from one t
 - Each pinned point of the shape is exactly where its capsule's pose takes the pin. No pin is dropped, though two on one spot may be merged if they agree to a millimeter. That the right point of the mesh was picked is only tested.
 - Once the cloth is at rest, nothing about the garment changes for as long as the pose is held. Any change of pose makes the state `moving`, so the body never moves under cloth that's still called settled.
 - Cloth that's at rest is within 0.1 mm of where it was when its quiet began. That the quiet lasted half a second of real simulation, and that cloth comes to rest at all, are only tested.
-- Cloth at rest is `settled` exactly when no triangle of the shape is more than 1 mm inside a capsule of the posed body, and is otherwise `snagged`. That holds because it's **checked on every call.** Measuring a triangle's distance from a capsule is only tested. So is that garments don't snag, that they stay above the floor, and that a settled one is shown at the size that it was cut.
+- Cloth at rest is `settled` exactly when no triangle of the shape is more than 1 mm inside a capsule of the posed body, and the check for caught cloth finds none in that shape and pose. It's otherwise `snagged`. That holds because it's **checked whenever the cloth is at rest.** Measuring a triangle's distance from a capsule is only tested. **So is that the check finds all caught cloth, and no other.** So is that garments don't snag, that they stay above the floor, and that a settled one is shown at the size that it was cut.
 - A step is refused exactly when its time is out of range, its poses fail their check, or a pin would be buried, and it then changes nothing. A step that's accepted gives each capsule the pose that was asked for it. Which poses fail the check, and the way that the body takes to them, are only tested.
 - The hem's points are points of the shape, and if they're finite, its two heights are those of the lowest and the highest. That they're on the edges that were named is only tested.
 - The tight places hold every triangle that's stretched past its own fabric's give, and no other. Each has the stretch and the piece of its worst triangle, and the worst place is first. The stretch is taken against the flat pattern, on an eased copy of the cloth in which the pins still hold. If no triangle of the shape is past its give, there's no warning. **That the easing lets go of the right stretch, and no more, is only tested.** So are the formula for one triangle's stretch, and a place's position, heights and capsule.
@@ -74,6 +74,7 @@ Cloth passes through itself, and a fabric has no grain. Use a garment from one t
 | 8, holding | Pinned skirts, sleeves, trousers and shirts that are held up to 10 cm high or low |
 | 9, other parts | A narrow hem, ankle or cuff draws no warning further up, and neither a sleeve nor a nod of the head makes a difference to a skirt |
 | 11, slopes | Sleeves from roomy to 41% too small, at any slope |
+| 12, caught | Trousers on legs that overlap, touch or are up to 2 cm apart, a skirt between the hips and a limb, and a skirt with a needle through it. Trousers that are only too small or only heavy stay settled |
 
 The shirt is tried on one body. It turns and swings an arm, but never lifts one. The drawn skirts use a spacing of 5 cm.
 
@@ -84,7 +85,7 @@ The shirt is tried on one body. It turns and swings an arm, but never lifts one.
 | cutting/ | From a pattern to a sewn mesh of triangles |
 | body/ | Capsules, poses and pins |
 | cloth/ | The simulation |
-| fitting/ | The shape, the hem and the tight places |
+| fitting/ | The shape, the hem, the tight places and whether cloth is caught |
 | tests/ | Tests of whole garments |
 | hosts/cpp/ | The C++ wrapper, the viewer and its tests, which test/hosts.sh builds and runs |
 | slow/ | holds.sh, which runs the C++ tests with every way of holding the pieces, every slope of the arm, two wide hems and finely traced waists. The gate leaves it out |

@@ -10,6 +10,7 @@ import ./cloth/stage { Stage }
 import ./cloth/stillness { Stillness, watch_interval }
 import ./cloth/weave { Weave }
 import ./cutting/mesh { Mesh }
+import ./fitting/catching { is_caught }
 import ./fitting/shape { Hem, Shape, hem_of, shape_of }
 import ./fitting/tightness { TightPlace, are_ranked, eased_positions, tight_places }
 import ./inputs/pattern { Pattern }
@@ -30,11 +31,15 @@ pub type Garment {
   poses: List<Pose>,
   cloth: Cloth,
   stillness: Stillness = Stillness(),
+  // It's found once, as the cloth comes to rest, since that can be slow.
+  rests_caught: Bool = false,
 }
   claim @poses.size == @stage.mannequin.capsules.size
 
   // Cloth only counts as at rest while it's where it was seen to stay.
   claim if @stillness.is_still() { @stillness.has_stayed(@cloth.positions) }
+
+  claim if @stillness.is_still() { @rests_caught == is_caught(@mesh, @stage, @cloth, @poses) }
 
   // Pins hold.
   claim @stage.mannequin.holds(@cloth.positions, @poses)
@@ -46,7 +51,8 @@ pub type State =
   // It's at rest and outside the body, and won't stir until the mannequin does.
   | settled
 
-  // It's at rest, but some of it is caught in the body, as when a piece was placed through a leg.
+  // It's at rest, but some of it is caught in the body, as when a piece was placed through a leg,
+  // or on it, as when an inseam can't get between the thighs.
   | snagged
 
 // Cuts a pattern into triangles whose sides are about `spacing`, sews it, and puts it on a
@@ -153,12 +159,14 @@ export fn Garment.settle(edit self, seconds: F64) -> State fails Problem {
 export fn Garment.state(self) -> State {
   claim (result != :moving) == @stillness.is_still()
 
-  // Settled cloth, as it's shown, is outside the body, and only cloth that isn't is called snagged.
+  // Settled cloth, as it's shown, is outside the body and isn't caught on it. Any other is snagged.
   claim if result != :moving and @shape() returns shape and @body() returns body {
-    (result == :settled) == shape.is_clear_of(body)
+    (result == :settled)
+      == (shape.is_clear_of(body) and not is_caught(@mesh, @stage, @cloth, @poses))
   }
 
-  if not @stillness.is_still() { :moving } else if @is_outside_body() { :settled } else { :snagged }
+  if not @stillness.is_still() { return :moving }
+  if @is_outside_body() and not @rests_caught { :settled } else { :snagged }
 }
 
 export fn Garment.shape(self) -> Shape {
@@ -244,6 +252,7 @@ fn Garment.wait(edit self, seconds: F64) {
     interval = min(left, watch_interval)
     @stage.advance(edit @cloth, @poses, @poses, interval, Air {})
     @stillness.watch(@cloth.positions, interval)
+    @rests_caught = @stillness.is_still() and is_caught(@mesh, @stage, @cloth, @poses)
     left -= interval
   }
 }

@@ -145,6 +145,11 @@ pub fn Contacts.resolve(
   }
 }
 
+// Whether a node with this squared standoff could rest at `position`, as far as one capsule goes.
+pub fn has_room(position: Point, squared_standoff: F64, capsule: Capsule) -> Bool {
+  capsule.offset_to(position).length_squared() >= (capsule.radius + skin).powi(2) + squared_standoff
+}
+
 // Returns a squared standoff with which a node can pass between any two of the solids that are
 // `near` it, unless they touch. A standoff s keeps it less than s^2 / 2r off a capsule.
 fn most_to_pass(solids: [Solid], near: [u32]) -> F64 {

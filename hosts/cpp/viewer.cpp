@@ -21,7 +21,7 @@ struct Sample {
 double ease(double t) { return t * t * (3 - 2 * t); }
 
 void show(Picture &picture, int panel, const char *title, const Garment &garment, Picture::Color color) {
-  const char *states[] = {"moving", "settled", "caught in the body"};
+  const char *states[] = {"moving", "settled", "caught on the body"};
   Hem hem = garment.hem().value();
   std::printf("  %s (%s): hem %.1f to %.1f cm above the floor\n", title, states[int(garment.state())],
               100 * hem.lowest, 100 * hem.highest);
