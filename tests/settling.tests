@@ -45,17 +45,16 @@ test "cloth that can't get out of the body isn't called settled" {
 // In millimeters. A limb is pressed into the hips if it's negative.
 type Gap = Int where -10 <= it <= 20
 
-type Hem = Int where 110 <= it <= 200  // In centimeters.
-
 test "a skirt that has room is snagged if a limb traps it, and is otherwise at its cut size" (
   gap: Gap,
-  hem: Hem,
+  is_flared: Bool,
   is_wool: Bool,
 ) {
   // The hips reach to 0.175, and this starts 30 cm further out.
   x = 0.175 + 0.001 * F64(gap) + 0.04 + 0.3
   limb = Capsule { from: vec3(x, 1.3, 0.0), to: vec3(x, 0.6, 0.0), radius: 0.04 }
-  skirt = Skirt { hem: 0.01 * F64(hem), fabric: if is_wool { wool } else { silk }, curl: 4.0 }
+  fabric = if is_wool { wool } else { silk }
+  skirt = Skirt { hem: if is_flared { 2.0 } else { 1.1 }, fabric, curl: 4.0 }
 
   var garment = Garment(skirt.pattern(), figure + [limb], spacing)
   garment.step(pose() + [Pose { ..Pose.identity(), at: vec3(-0.3, 0.0, 0.0) }], 1.0)

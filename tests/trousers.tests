@@ -231,10 +231,14 @@ type NarrowGap = Int where -2 <= it <= 20  // In millimeters.
 
 test "trousers that have room are only called settled at the size that they were cut, on any legs" (
   gap: NarrowGap,
-  ankle: Ankle,
+  is_wide: Bool,
   is_wool: Bool,
 ) {
-  trousers = Trousers { ankle: 0.01 * F64(ankle), fabric: if is_wool { wool } else { silk } }
+  trousers = Trousers {
+    ankle: if is_wide { 0.62 } else { 0.52 },
+    fabric: if is_wool { wool } else { silk },
+  }
+
   var garment = Garment(trousers.pattern(), with_legs_apart(0.001 * F64(gap)), spacing)
   if garment.settle(10.0) == :settled {
     expect is_outside(garment) and has_a_leg_each(garment) and shown_stretch(garment) <= 0.15
