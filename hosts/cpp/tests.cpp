@@ -141,13 +141,16 @@ struct Fit {
   }
 };
 
+Fit fit_on(const std::vector<Capsule> &body, const Pattern &pattern) {
+  Garment garment(pattern, body);
+  CHECK(garment.settle() == State::settled && is_outside(garment) && pins_hold(garment, pattern, 0));
+  return {garment.tight_places(), garment.hem().value()};
+}
+
 Fit fit_of(Pattern skirt, Hold hold = {0, 0}) {
   skirt.pieces[0].placement.at.y += hold.front;
   skirt.pieces[1].placement.at.y += hold.back;
-
-  Garment garment(skirt, mannequin);
-  CHECK(garment.settle() == State::settled && is_outside(garment) && pins_hold(garment, skirt, 0));
-  return {garment.tight_places(), garment.hem().value()};
+  return fit_on(mannequin, skirt);
 }
 
 // A straight skirt's measurements, and what has to be true of it however it's held.
@@ -271,6 +274,52 @@ void sleeve_and_skirt_leave_each_other_alone(double slope, bool is_skirt_small) 
   }
 }
 
+constexpr size_t first_arm = head + 1;
+
+// The mannequin with arms that hang beside it, whose hands are this far from its middle.
+std::vector<Capsule> with_arms(double hands) {
+  std::vector<Capsule> body = mannequin;
+  for (double side : {1, -1}) body.push_back({{0.18 * side, 1.38, 0}, {hands * side, 0.72, 0}, 0.04});
+  return body;
+}
+
+void full_skirt_goes_on_under_the_arms(const Pattern &skirt, double hands, double low, double high) {
+  Fit fit = fit_on(with_arms(hands), skirt);
+  CHECK(fit.places.empty() && fit.has_hem_within(low, high));
+}
+
+void small_skirt_is_tight_at_the_hips_and_not_the_arms() {
+  Pattern skirt = straight_skirt(wool, 0.73, 0.85, 1.70);
+  for (Piece &piece : skirt.pieces) piece.placement.curl = 0;
+
+  Fit fit = fit_on(with_arms(0.26), skirt);
+  CHECK(fit.worst_part() == hips && 0.15 <= fit.worst_stretch() && fit.worst_stretch() <= 0.23);
+  for (const TightPlace &place : fit.places) CHECK(place.capsule.value() < int64_t(first_arm));
+}
+
+void cape_goes_over_the_arms() {
+  // It's the flared skirt as a full circle, at half the size, which makes its opening 36 cm.
+  Pattern cape = flared_skirt(wool, 1, 2 * 0.62);
+  auto to_neck = [](Point on_waist) { return Point{0, 1.45, 0} + Point{on_waist.x, 0, on_waist.z} * (0.05 / waist_radius); };
+  for (Piece &piece : cape.pieces) {
+    for (Corner &corner : piece.outline) corner = {{corner.at.x / 2, corner.at.y / 2}, corner.bow / 2};
+    piece.placement.at = to_neck(piece.placement.at);
+  }
+
+  for (Pin &pin : cape.pins) pin = {pin.piece, {pin.at.x / 2, pin.at.y / 2}, neck, to_neck(pin.to)};
+
+  std::vector<Capsule> body = with_arms(0.33);
+  body.push_back({body[first_arm].from, body[first_arm + 1].from, 0.04});
+  Fit fit = fit_on(body, cape);
+  CHECK(fit.places.empty() && fit.has_hem_within(0.83, 1.00));
+
+  // The arms are 0.24 out at the highest that the hem may be.
+  for (double side : {1, -1}) {
+    CHECK(std::any_of(fit.hem.points.begin(), fit.hem.points.end(),
+                      [&](const ClothPoint &point) { return point.at.x * side > 0.3 && std::abs(point.at.z) < 0.04; }));
+  }
+}
+
 std::string refusal(const std::function<void()> &call) {
   try {
     call();
@@ -312,6 +361,14 @@ int main(int argc, char **argv) {
       {"flared wool's limit", [] { flared_skirt_is_tight_if_it_lacks_3_points_beyond_its_give(wool, 1.3); }},
       {"flared silk's limit", [] { flared_skirt_is_tight_if_it_lacks_3_points_beyond_its_give(silk, 2.0); }},
       {"a straight skirt's limit", straight_skirt_is_tight_if_it_only_just_lacks_its_give},
+      {"flared wool, with arms", [] { full_skirt_goes_on_under_the_arms(flared_skirt(wool), 0.33, 0.42, 0.49); }},
+      {"flared silk, with arms", [] { full_skirt_goes_on_under_the_arms(flared_skirt(silk), 0.33, 0.42, 0.49); }},
+      {"flared wool, with close arms", [] { full_skirt_goes_on_under_the_arms(flared_skirt(wool), 0.26, 0.42, 0.49); }},
+      {"flared wool, with wide arms", [] { full_skirt_goes_on_under_the_arms(flared_skirt(wool), 0.45, 0.42, 0.49); }},
+      {"gathered wool, with arms", [] { full_skirt_goes_on_under_the_arms(gathered_skirt(wool), 0.33, 0.31, 0.38); }},
+      {"gathered silk, with arms", [] { full_skirt_goes_on_under_the_arms(gathered_skirt(silk), 0.33, 0.31, 0.38); }},
+      {"a small skirt, with arms", small_skirt_is_tight_at_the_hips_and_not_the_arms},
+      {"a cape", cape_goes_over_the_arms},
       {"mistakes", mistakes_are_explained},
   };
 
