@@ -5,7 +5,6 @@
 - Should a shaped waist be judged by its peak too? Only a narrow band of it is tight, and the stretch beside the side seams is up to twice what it lacks. So it may be reported once it lacks half of its give, as a knit that gives 30% may be at 15%. That's a wide margin for rule 10. A mean around the body would close it, but would hide a local pull.
 - Must rule 4 hold at a coarse spacing? Today it may miss a part that lacks about 2 points more than its give. At 10 cm that happens on round hips. At 5 cm it happens where a straight skirt narrows from the hips to the waist, and rides up as a flared one does: one that lacks 11.2% there and gives 9% is only reported at its waist. At the usual spacing both places are reported. The alternative is to refuse a coarse spacing. To see it, give `expect_tape_to_agree` in tests/tape.tests `Build { waist: 13, hips_beyond: 4, spread: 4, drop: 18, legs_within: 1 }` and `Cut { waist: 90, hip: 93, hem: 100, length: 45, give: 9, is_wool: false, curl: 0 }`.
 - Is rule 4's allowance for a flared skirt acceptable? The spec has none. The viewer's straight skirt, cut 93 cm at the hips and 150 at the hem, lacks 3.4% and gives 2%, and rides up with no warning. Reporting it would mean judging cloth where it was drawn to be, and not where it hangs.
-- Should a garment go on a mannequin whose arms hang beside it? The viewer's gathered and flared skirts are held across such arms, and snag. They settle if the arms are given held out, and are then lowered by a pose. The alternative is for the library to move limbs out of the way itself.
 - Should a pose that presses one limb into another be refused? An arm that's lowered a centimeter into the hips snags a roomy skirt, which is then reported as very tight. A mannequin's joints overlap by design, so it isn't refused today.
 - Must rule 9 hold when the whole body leans? Today any tilt of a capsule that the garment touches counts as a lifted limb. So at a lean of 3 degrees, a skirt that's only too narrow under the knees is also reported at its waist, by 5%.
 
@@ -22,12 +21,14 @@
 10. A garment that has room, or is within its fabric's give, settles outside the body and draws no warning, at whatever slope the limbs were given. The open questions have the margin.
 11. A sleeve that's too small is reported by about what it lacks, at any slope.
 12. If my garment is caught on the body, I'm told so. It's never called settled.
+13. A skirt that has room goes on and draws no warning, with the mannequin's arms at its sides.
 
 ## Other rules
 - Cloth is at rest once none of it has moved 0.1 mm in half a second. Any change of pose wakes it.
 - Cloth that has used three quarters of its give grips the body, whatever its friction, so a tight skirt stays where it was put on.
 - Pieces that are rolled past the edges that they're sewn to have their curl loosened until those edges face the same way. A piece that closes on itself is only loosened to one turn.
 - A seam closes around each limb whose middle its pieces are held across, and stops short of the next one. So an inseam closes between the legs, and a side seam under the arm.
+- A limb that comes down past the top of a garment, and doesn't touch the part that the garment is worn on from there down, stays outside the garment. If the cloth is held across it, it's held out while the garment is put on, and is then lowered. So a skirt goes under the arms, and a cape, whose top is higher than they are, goes over them. Parts that aren't sewn together are each taken by themselves.
 - A garment hangs from the pins along its top, which are those within 5 cm of the topmost. A lower pin that's more than 5 cm out of line with them, such as one that hitches up the hem, has no say in the height that it's put on at. If there's just one pin at the top, which may be holding a corner down, the median of all its pins takes that one's place.
 - If a piece's other pins disagree about its height, it starts at their median, or the lower of the middle two. If getting there would take it through a limb, it stops where it touches that limb.
 - A close-fitting part is smoothed along its length as it's put on, and is pulled down from its pins where it's within about 35 degrees of upright. Cloth that's above all of its pins isn't pulled, and a roomy part that's sewn to nothing close-fitting is left alone.

@@ -56,7 +56,8 @@ pub type State =
   | snagged
 
 // Cuts a pattern into triangles whose sides are about `spacing`, sews it, and puts it on a
-// mannequin. It hasn't fallen yet. Every capsule starts in the pose that leaves it where it is.
+// mannequin. It hasn't come to rest yet. Every capsule starts in the pose that leaves it where it
+// is.
 export fn Garment.new(pattern: Pattern, capsules: [Capsule], spacing: F64) -> Garment
     fails Problem {
   claim if succeeds {

@@ -9,12 +9,13 @@ import ../inputs/pattern { Placement }
 import ../inputs/units { Flat, Point, finest_detail }
 
 // `held` has a placement for each piece. A piece stays as it's held if no seams lead from it to a
-// pin, and stops short if the body is in its way. `parts` is by node, as in a Weave.
+// pin, and stops short if one of the `obstacles` is in its way. `parts` is by node, as in a Weave.
 pub fn leveled(
   held: [Placement],
   mesh: Mesh,
   mannequin: Mannequin,
   parts: [Size],
+  obstacles: [Capsule],
 ) -> List<Placement> {
   var pinned = Map<Size, F64>()
   for _, nodes in mannequin.anchors.keys().group_by(node => parts[node]) {
@@ -28,7 +29,7 @@ pub fn leveled(
   for piece, triangles in mesh.triangles.group_by(triangle => mesh.piece_of(triangle)) {
     height = heights.get(piece) else continue
     start = held[piece].at.y
-    stops = triangles.flat_map(triangle => mannequin.capsules.filter_map(capsule => {
+    stops = triangles.flat_map(triangle => obstacles.filter_map(capsule => {
       stop_before(capsule, mesh.spots_of(triangle), held[piece], height)
     }))
 

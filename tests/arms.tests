@@ -75,16 +75,22 @@ test "a skirt on hanging arms is as it would be if they were given level, and th
   for edit piece in pattern.pieces { piece.placement.at.y += 0.01 * F64(lift) }
   var garment = Garment(pattern, lowered.body(), spacing)
   expect garment.settle(60.0) == :settled and is_outside(garment)
+
+  // A wide hem may fall in other folds, which moves its corners by up to 2 cm.
   expect garment.hem() is some(shown)
     and lowered.hem() is some(wanted)
-    and shown.lowest.is_near(wanted.lowest, 0.015)
-    and shown.highest.is_near(wanted.highest, 0.015)
+    and shown.lowest.is_near(wanted.lowest, 0.03)
+    and shown.highest.is_near(wanted.highest, 0.03)
 
   places = garment.tight_places()
   if is_small {
-    wanted_place = lowered.tight_places()[0]
-    expect places[0].capsule == wanted_place.capsule
-    expect places[0].stretch.is_near(wanted_place.stretch, 0.02)
+    expect places[0].capsule == lowered.tight_places()[0].capsule
+
+    // Cloth that touches a posed limb is judged without gliding, which moves its peak a little. So
+    // the figure is compared with that on a mannequin with no arms.
+    var armless = Garment(pattern, figure, spacing)
+    expect armless.settle(60.0) == :settled
+    expect places[0].stretch.is_near(armless.tight_places()[0].stretch, 0.02)
   } else {
     expect places.is_empty() and shown_stretch(garment) < 0.15
   }
@@ -95,15 +101,17 @@ test "a skirt goes on under an arm while a sleeve goes on that arm, with or with
   skirt = Skirt { hip: 1.6, hem: 2.4, pins_per_piece: each(4, 0) }
   pattern = sleeve.added_to(skirt.pattern(), figure.size)
 
-  var garment = Garment(pattern, figure + [sleeve.arm.capsule()], spacing)
+  body: List<Capsule> = figure + [sleeve.arm.capsule()]
+  var garment = Garment(pattern, body, spacing)
   expect garment.settle(60.0) == :settled and is_outside(garment)
   expect garment.tight_places().is_empty()
 
-  for point in garment.shape().points {
-    if point.piece == 2 {
-      expect sleeve.arm.capsule().clearance(point.at) < 0.02
-    } else if point.at.y > 0.85 and point.at.z.abs() < 0.03 {
-      expect point.at.x < shoulder.x
-    }
-  }
+  // The skirt passes inside the arm, and the sleeve goes all the way around it.
+  points = garment.shape().points
+  beside_arm = points.filter(point => point.at.y > 0.85 and point.at.z.abs() < 0.03)
+  expect beside_arm.all(point => point.piece == 2 or point.at.x < shoulder.x)
+
+  cuff = points.filter(point => point.piece == 2 and point.spot.y < -0.39)
+  expect cuff.all(point => sleeve.arm.capsule().clearance(point.at) < 0.02)
+  expect cuff.any(point => point.at.x < shoulder.x) and cuff.any(point => point.at.x > shoulder.x)
 }
