@@ -320,6 +320,44 @@ void cape_goes_over_the_arms() {
   }
 }
 
+// Turns posed capsules about the origin. `axis` is level, and is +x for a lean forward.
+std::vector<Pose> leaned(std::vector<Pose> poses, Point axis, double degrees) {
+  Point lean = axis * std::sin(degrees * pi / 360);
+  double real = std::cos(degrees * pi / 360);
+  for (Pose &pose : poses) {
+    const double *parts = pose.turn.parts.data;
+    Point turn = {parts[0], parts[1], parts[2]}, both = turn * real + lean * parts[3] + cross(lean, turn);
+    pose = {{{{both.x, both.y, both.z, real * parts[3] - dot(lean, turn)}}},
+            pose.at + cross(lean, cross(lean, pose.at) + pose.at * real) * 2};
+  }
+
+  return poses;
+}
+
+Fit fit_in(Garment &garment, const std::vector<Pose> &poses) {
+  garment.step(poses, 1);
+  CHECK(garment.settle() == State::settled);
+  return {garment.tight_places(), garment.hem().value()};
+}
+
+void lean_leaves_a_roomy_waist_unreported(Point axis, double degrees) {
+  Garment garment(straight_skirt(wool, 0.73, 1.06, 0.60), mannequin);
+  CHECK(garment.settle() == State::settled);
+
+  Fit fit = fit_in(garment, leaned(pose(0, 0), axis, degrees));
+  CHECK(fit.worst_part() == left_thigh && 0.34 <= fit.worst_stretch() && fit.worst_stretch() <= 0.44);
+  for (const TightPlace &place : fit.places) CHECK(place.capsule != waist);
+}
+
+void lifted_leg_still_pulls_in_a_lean() {
+  Garment garment(straight_skirt(wool, 0.73, 1.06, 0.95), mannequin);
+  CHECK(garment.settle() == State::settled);
+  for (double degrees : {0, 10}) {
+    Fit fit = fit_in(garment, leaned(pose(0, 1.2), {1, 0, 0}, degrees));
+    CHECK(fit.worst_part() == left_thigh && fit.worst_stretch() > 0.25);
+  }
+}
+
 std::string refusal(const std::function<void()> &call) {
   try {
     call();
@@ -369,6 +407,11 @@ int main(int argc, char **argv) {
       {"gathered silk, with arms", [] { full_skirt_goes_on_under_the_arms(gathered_skirt(silk), 0.33, 0.31, 0.38); }},
       {"a small skirt, with arms", small_skirt_is_tight_at_the_hips_and_not_the_arms},
       {"a cape", cape_goes_over_the_arms},
+      {"a slight lean forward", [] { lean_leaves_a_roomy_waist_unreported({1, 0, 0}, 3); }},
+      {"a lean forward", [] { lean_leaves_a_roomy_waist_unreported({1, 0, 0}, 10); }},
+      {"a slight lean sideways", [] { lean_leaves_a_roomy_waist_unreported({0, 0, 1}, 3); }},
+      {"a lean sideways", [] { lean_leaves_a_roomy_waist_unreported({0, 0, 1}, 10); }},
+      {"a lean with a leg lifted", lifted_leg_still_pulls_in_a_lean},
       {"mistakes", mistakes_are_explained},
   };
 
