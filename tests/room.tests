@@ -8,7 +8,7 @@ import ../drape { Garment, usual_spacing }
 import ../fitting/tightness { TightPlace }
 import ../inputs/pattern { Pattern, Piece, Pin, Placement }
 import ../inputs/samples { panel, side_seam, silk, upright, wool }
-import ./studio { Skirt, figure, is_outside, pose, spacing, torso }
+import ./studio { Skirt, figure, hips, is_outside, pose, spacing, torso }
 
 // The figure's legs measure 0.70 around both. These knees stand out from them, and measure 0.76.
 const knees = [0.08, -0.08].map(x => {
@@ -146,4 +146,45 @@ test "a skirt is judged alike however a part of the body that it doesn't touch i
       })
     }
   }
+}
+
+// These are in degrees.
+type Lean = Int where 1 <= it <= 10
+type Bearing = Int where 0 <= it <= 359
+
+// Like the figure, but none of its capsules is long enough to show which way is up.
+const dress_form = [
+  Capsule { ..figure[torso], to: vec3(0.0, 1.1, 0.0) },
+  figure[hips],
+  Capsule { from: vec3(-0.06, 0.7, 0.0), to: vec3(0.06, 0.7, 0.0), radius: 0.085 },
+  Capsule { from: vec3(-0.07, 0.56, 0.0), to: vec3(0.07, 0.56, 0.0), radius: 0.08 },
+]
+
+test "a skirt that's only too small at the hem is only tight there, however the whole body leans" (
+  hem: NarrowHem,
+  length: Length,
+  is_wool: Bool,
+  has_legs: Bool,
+  lean: Lean,
+  toward: Bearing,
+  facing: Bearing,
+) {
+  fabric = if is_wool { wool } else { silk }
+  skirt = Skirt { hip: 1.12, hem: 0.01 * F64(hem), length: 0.01 * F64(length), fabric }
+  body: List<Capsule> = if has_legs { figure + knees } else { dress_form }
+  var garment = Garment(skirt.pattern(), body, spacing)
+  expect garment.settle(60.0) == :settled
+  before = garment.tight_places()
+
+  axis = vec3(F64(toward).to_radians().cos(), 0.0, F64(toward).to_radians().sin())
+  tilt = Quat.from_rotation_vector(axis * F64(lean).to_radians())
+  leaning = Pose { ..Pose.identity(), turn: tilt }.times(pose(F64(facing))[torso])
+  garment.step(body.map(_ => leaning), 1.0)
+  expect garment.settle(60.0) == :settled
+
+  // The hips are 0.18 down the pattern.
+  after = garment.tight_places()
+  expect after.all(place => place.spot.y < -0.25)
+  worst = [before, after].map(places => places.first()?.stretch else fabric.give)
+  expect worst[1].is_near(worst[0], 0.05)
 }
