@@ -6,7 +6,6 @@
 - Must rule 4 hold at a coarse spacing? Today it may miss a part that lacks about 2 points more than its give. At 10 cm that happens on round hips. At 5 cm it happens where a straight skirt narrows from the hips to the waist, and rides up as a flared one does: one that lacks 11.2% there and gives 9% is only reported at its waist. At the usual spacing both places are reported. The alternative is to refuse a coarse spacing. To see it, give `expect_tape_to_agree` in tests/tape.tests `Build { waist: 13, hips_beyond: 4, spread: 4, drop: 18, legs_within: 1 }` and `Cut { waist: 90, hip: 93, hem: 100, length: 45, give: 9, is_wool: false, curl: 0 }`.
 - Is rule 4's allowance for a flared skirt acceptable? The spec has none. The viewer's straight skirt, cut 93 cm at the hips and 150 at the hem, lacks 3.4% and gives 2%, and rides up with no warning. Reporting it would mean judging cloth where it was drawn to be, and not where it hangs.
 - Should a pose that presses one limb into another be refused? An arm that's lowered a centimeter into the hips snags a roomy skirt, which is then reported as very tight. A mannequin's joints overlap by design, so it isn't refused today.
-- Must rule 9 hold when the whole body leans? Today any tilt of a capsule that the garment touches counts as a lifted limb. So at a lean of 3 degrees, a skirt that's only too narrow under the knees is also reported at its waist, by 5%.
 
 ## Rules that must always hold
 1. Once my garment has settled, it lies still until I move the mannequin.
@@ -17,7 +16,7 @@
 6. The hem's height is the height of the cloth that I'm shown.
 7. A pattern or a pose that makes no sense is refused with a reason, and my garment stays as it was.
 8. If my garment is pinned, holding its pieces up to 10 cm high or low changes nothing that I'd act on: not whether it's tight, nor the part of the body that's worst. That place's stretch stays within 2 points or a quarter of itself, whichever is more, and the hem within 1.5 cm.
-9. While the limbs that my garment touches stand as they were given, a part that's too small doesn't get a separate part reported as tight, if that part has room both around and in length.
+9. While the limbs that my garment touches stand as they were given, even if the whole body turns, or leans by up to 10 degrees in any direction, a part that's too small doesn't get a separate part reported as tight, if that part has room both around and in length. A pull from a leg that's lifted is still reported.
 10. A garment that has room, or is within its fabric's give, settles outside the body and draws no warning, at whatever slope the limbs were given. The open questions have the margin.
 11. A sleeve that's too small is reported by about what it lacks, at any slope.
 12. If my garment is caught on the body, I'm told so. It's never called settled.

@@ -45,7 +45,7 @@ int main() {
 - **Arms may hang beside a skirt,** however full it is. A limb that comes down past a garment's top stays outside it, so a skirt or trousers go under the arms, and a cape goes over them. If the cloth is held across such a limb, the constructor takes a second or two longer, and the cloth has mostly fallen when it returns. **The limit** is that the arm has to begin above all of the cloth that's sewn together, and from there down its capsules have to touch each other and not the body. So a full dress that reaches the shoulders, or a skirt under a hand that rests on the hip, may be `snagged`. For the dress, give the arms held out, and lower them with a pose.
 - **A pose** is a rigid move for each capsule, from where it was first given. Pins move with their capsule. In one step the body turns the shorter way, and its limbs go around with it. Half a turn may go either way.
 - **Tight** means that the body or the pins stretch the cloth further than its fabric's `give`. Stretch from the cloth's own weight or swing is left out. The figure is the place's peak, which beside a pin, at a shaped waist or where a flare begins can be twice what the pattern lacks, or more. So a shaped waist may be reported once it lacks half of its give.
-- **A part that has room** isn't reported because another part is too small, so long as no capsule that the garment touches or is pinned to is tilted from how it was given. That covers a pull along the body or a limb, but not one across cloth that joins limbs which are far from parallel, such as a long skirt on a seated figure, or the chest of a shirt whose arms are held out. Pulling from a lifted leg, or between pins that are too far apart, is reported.
+- **A part that has room** isn't reported because another part is too small, so long as no capsule that the garment touches or is pinned to is tilted against the others. The whole body may lean. That covers a pull along the body or a limb, but not one across cloth that joins limbs which are far from parallel, such as a long skirt on a seated figure, or the chest of a shirt whose arms are held out. Pulling from a lifted leg, or between pins that are too far apart, is reported.
 - **A limb may be given at any slope.** A close-fitting sleeve or trouser leg settles at its cut length, and if it's too small it's tight by about what it lacks. The figure runs a little high, so one that's within a point or two of its give may be reported. Once it lacks more than half, the figure can be far too high. A loose sleeve slides down its arm, as it would in life.
 - **Parts that aren't sewn together,** such as a sleeve and a skirt in one pattern, are each put on and judged by their own fit and pins.
 - **A flared skirt** that lacks less than 3 percentage points beyond its give may ride up and draw no warning. With a give of 2%, that's one that lacks less than 5%, measured against the body at the height where that part of the pattern hangs.
@@ -73,7 +73,7 @@ Cloth passes through itself, and a fabric has no grain. Use a garment from one t
 | 5 and 10, roomy | The same garments with room. Very heavy skirts, hems up to 3 m at any curl from 0 to 9, full sleeves, and trousers on legs from 5 mm to 6 cm apart |
 | 7, refusals | Each number out of range, and drawn patterns that nobody would mean |
 | 8, holding | Pinned skirts, sleeves, trousers and shirts that are held up to 10 cm high or low |
-| 9, other parts | A narrow hem, ankle or cuff draws no warning further up, and neither a sleeve nor a nod of the head makes a difference to a skirt |
+| 9, other parts | A narrow hem, ankle or cuff draws no warning further up, and neither a sleeve nor a nod of the head makes a difference to a skirt. A narrow hem is judged alike in a lean of up to 10 degrees, in any direction |
 | 11, slopes | Sleeves from roomy to 41% too small, at any slope |
 | 12, caught | Trousers on legs that overlap, touch or are up to 2 cm apart, a skirt between the hips and a limb, and a skirt with a needle through it. Trousers that are only too small or only heavy stay settled |
 | 13, arms | The viewer's skirts and a cape on hanging arms. Drawn skirts on straight and bent arms, against the same arms lowered by a pose. A skirt and a sleeve together |

@@ -18,7 +18,13 @@ pub data Lengthwise {
   in_tube: List<Bool>,
 }
 
-pub fn Lengthwise.find(weave: Weave, positions: [Point], body: [Capsule]) -> Lengthwise {
+// `upwards` may say, by node, which way is up for a body that leans.
+pub fn Lengthwise.find(
+  weave: Weave,
+  positions: [Point],
+  body: [Capsule],
+  upwards: [Point?] = [],
+) -> Lengthwise {
   if body.is_empty() {
     return Lengthwise { ways: positions.map(_ => some(up)), in_tube: positions.map(_ => false) }
   }
@@ -46,7 +52,11 @@ pub fn Lengthwise.find(weave: Weave, positions: [Point], body: [Capsule]) -> Len
     }
   }
 
-  ways = limbs.map(indexes => midway(indexes.map(index => body[index].direction())))
+  ways = List.filled_by(limbs.size, region => {
+    upward = if upwards.get(region) is some(some(given)) { given } else { up }
+    midway(limbs[region].map(index => body[index].direction()), upward)
+  })
+
   Lengthwise { ways: regions.map(region => ways[region]), in_tube }
 }
 
@@ -84,12 +94,12 @@ fn tube_nodes(
 }
 
 // It doesn't matter which end of its line each direction points to.
-fn midway(directions: [Point]) -> Point? {
+fn midway(directions: [Point], upward: Point) -> Point? {
   var sum = Point.zero()
   for direction in directions {
     sum += if direction.dot(sum) < 0.0 { -direction } else { direction }
   }
 
-  mean = (if sum.y < 0.0 { -sum } else { sum }).normalize() else up
+  mean = (if sum.y < 0.0 { -sum } else { sum }).normalize() else upward
   if directions.all(direction => are_roughly_parallel(direction, mean)) { mean } else { none }
 }

@@ -62,11 +62,12 @@ pub fn eased_positions(stage: Stage, cloth: Cloth, poses: [Pose], gives: [F64]) 
   weave = stage.weave.limp(easing_grip)
   prove if stage.weave.is_within(gives, cloth.positions) { weave.is_within(gives, cloth.positions) }
   body = stage.mannequin.posed(poses)
-  standoff = Standoff.true_length(Lengthwise.find(weave, cloth.positions, body).ways)
+  upwards = standing_upwards(stage, cloth, poses)
+  is_standing = upwards.map(upward => upward is not none)
+  standoff = Standoff.true_length(Lengthwise.find(weave, cloth.positions, body, upwards).ways)
   var trial = Stage { weave, mannequin: stage.mannequin, standoff }
   var eased = Cloth(cloth.positions), before = List.filled(cloth.positions.size, F64.infinity())
   var worst = weave.most_give_used(eased.positions, gives)
-  is_standing = standing_nodes(stage, cloth, poses)
 
   // A great weight takes a few moments, but loses most of its stretch in each. A bad cut doesn't.
   loop {
@@ -79,7 +80,7 @@ pub fn eased_positions(stage: Stage, cloth: Cloth, poses: [Pose], gives: [F64]) 
 
     ease(edit eased, needs_more, trial, poses, easing_air)
     (before, worst) = (worst, weave.most_give_used(eased.positions, gives))
-    ways = Lengthwise.find(weave, eased.positions, body).ways
+    ways = Lengthwise.find(weave, eased.positions, body, upwards).ways
     can_glide = List.filled_by(ways.size, node => is_standing[node] and ways[node] is not none)
     trial.weave = weave.gripping(can_glide, no_slip)
   }
@@ -89,7 +90,7 @@ pub fn eased_positions(stage: Stage, cloth: Cloth, poses: [Pose], gives: [F64]) 
   needs_glide = List.filled_by(worst.size, node => worst[node] > 1.0 and is_standing[node])
   if needs_glide.has(true) {
     trial.weave = weave.limp(no_slip)
-    lengthwise = Lengthwise.find(weave, eased.positions, body)
+    lengthwise = Lengthwise.find(weave, eased.positions, body, upwards)
     trial.gliding = Gliding(lengthwise.ways, weave, stage.mannequin, :both)
     eased.stop()
     ease(edit eased, needs_glide, trial, poses, gliding_air)
@@ -112,27 +113,30 @@ fn ease(edit cloth: Cloth, needs_it: [Bool], trial: Stage, poses: [Pose], air: A
   }
 }
 
-// Returns whether each node's part is clear of every capsule that's tilted, and isn't pinned to
-// one.
-fn standing_nodes(stage: Stage, cloth: Cloth, poses: [Pose]) -> List<Bool> {
+// A part is *standing* if the capsules that it touches or is pinned to all lean alike, however
+// each is turned about its own upward. Returns that upward for each node, or none if its part
+// isn't standing.
+fn standing_upwards(stage: Stage, cloth: Cloth, poses: [Pose]) -> List<Point?> {
   parts = stage.weave.parts
-  var is_standing = List.filled(parts.size, true)
+  var upwards = List.filled(parts.size, List<Point>())
   for index, capsule in stage.mannequin.posed(poses) {
-    if is_upright(poses[index]) { continue }
-
+    upward = poses[index].turn.rotate(up)
     for node, position in cloth.positions {
       touches = capsule.clearance(position) < cloth.squared_standoffs[node].sqrt() + finest_detail
       if touches or stage.mannequin.anchors.get(node)?.capsule == index {
-        is_standing[parts[node]] = false
+        upwards[parts[node]].push_unique(upward)
       }
     }
   }
 
-  parts.map(part => is_standing[part])
+  parts.map(part => shared_way(upwards[part]))
 }
 
-// Whether the pose tilts its capsule by less than a degree or so, whichever way it turns it.
-fn is_upright(pose: Pose) -> Bool { pose.turn.rotate(up).y > 0.9998 }
+// Returns the first of some unit vectors, if the rest are within a degree or so of it.
+fn shared_way(ways: [Point]) -> Point? {
+  first = ways.first() else up
+  if ways.all(way => way.dot(first) > 0.9998) { first } else { none }
+}
 
 // Whether each place has the stretch and the piece of its worst triangle, and the worst is first.
 pub spec fn are_ranked(places: [TightPlace], mesh: Mesh, stretches: [F64]) -> Bool {
