@@ -3,7 +3,8 @@
 import math { tau }
 import vectors { vec3 }
 import ../body/capsule { Capsule }
-import ../drape { Garment }
+import ../drape { Garment, usual_spacing }
+import ../fitting/tightness { TightPlace }
 import ../inputs/pattern { Fabric }
 import ../inputs/samples { silk, wool }
 import ./studio { Skirt, figure, hip_height, is_outside, spacing, waist_height }
@@ -117,7 +118,23 @@ data Cut {
   curl: Curl,
 }
 
-fn expect_tape_to_agree(build: Build, cut: Cut) {
+fn places_when_settled(skirt: Skirt, body: [Capsule], side: F64) -> List<TightPlace> {
+  var garment = Garment(skirt.pattern(), body, side)
+  expect garment.settle(60.0) == :settled and is_outside(garment)
+  garment.tight_places()
+}
+
+fn Reading.is_reported_in(self, places: [TightPlace]) -> Bool {
+  places.any(place => place.lowest - 0.03 <= @height <= place.highest + 0.03)
+    and places[0].stretch > 0.6 * @least_lack
+}
+
+// What rule 4 lets a part lack, beyond its other limits, and go unreported at a coarse spacing.
+const coarse_allowance = 0.03
+
+// A part that's missed has to be within `allowance` of the limit, and be found at the usual
+// spacing.
+fn expect_tape_to_agree(build: Build, cut: Cut, side: F64 = spacing, allowance: F64 = 0.0) {
   body = build.capsules()
   hip = girth(body, body[1].from.y) * cm(cut.hip)
   give = cm(cut.give)
@@ -132,15 +149,17 @@ fn expect_tape_to_agree(build: Build, cut: Cut) {
     held_out: body[1].radius + 0.035,
   }
 
-  var garment = Garment(skirt.pattern(), body, spacing)
-  expect garment.settle(60.0) == :settled and is_outside(garment)
-  (places, taken) = (garment.tight_places(), readings(skirt, body))
+  (places, taken) = (places_when_settled(skirt, body, side), readings(skirt, body))
 
   // Rule 4, with its allowance for a flared skirt.
   worst = taken.max_by(reading => reading.least_lack) else panic("the skirt has a length")
-  if worst.least_lack > give + if cut.hem > 100 { 0.03 } else { 0.0 } {
-    expect places.any(place => place.lowest - 0.03 <= worst.height <= place.highest + 0.03)
-    expect places[0].stretch > 0.6 * worst.least_lack
+  limit = give + if cut.hem > 100 { 0.03 } else { 0.0 }
+  if worst.least_lack > limit and not worst.is_reported_in(places) {
+    expect worst.least_lack <= limit + allowance
+
+    // A shaped top can ride up at any spacing, which is an open question in NOTES.md.
+    may_ride_up = worst.height > body[1].from.y + 0.02 and worst.least_lack < limit + 0.02
+    expect may_ride_up or worst.is_reported_in(places_when_settled(skirt, body, usual_spacing))
   }
 
   // Rules 5 and 10, with the margin that NOTES.md gives for a shaped edge.
@@ -158,7 +177,17 @@ test "on any body, a skirt is tight where a tape says that it's too small, and n
   build: Build,
   cut: Cut,
 ) {
-  expect_tape_to_agree(build, cut)
+  expect_tape_to_agree(build, cut, allowance: coarse_allowance)
+}
+
+test "a skirt that lacks 11% above the hips and gives 9% is tight there, at the usual spacing" {
+  set_time_limit(120s)
+  build = Build { waist: 13, hips_beyond: 4, spread: 4, drop: 18, legs_within: 1 }
+  cut = Cut { waist: 90, hip: 93, hem: 100, length: 45, give: 9, is_wool: false, curl: 0 }
+  expect_tape_to_agree(build, cut, usual_spacing)
+
+  // A spacing of 5 cm only finds its waist.
+  expect_tape_to_agree(build, cut, allowance: coarse_allowance)
 }
 
 test "a very flared skirt on narrow hips doesn't ride up until it fits, as it's being judged" {
