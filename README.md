@@ -90,4 +90,4 @@ The shirt is tried on one body. It turns and swings an arm, but never lifts one.
 | fitting/ | The shape, the hem, the tight places and whether cloth is caught |
 | tests/ | Tests of whole garments |
 | hosts/cpp/ | The C++ wrapper, the viewer and its tests, which test/hosts.sh builds and runs |
-| slow/ | holds.sh, which runs the C++ tests with every way of holding the pieces, every slope of the arm, two wide hems and finely traced waists. The gate leaves it out |
+| slow/ | holds.sh, which runs the C++ tests with every way of holding the pieces, every slope of the arm, every lean, every full skirt under hanging arms, two wide hems and finely traced waists. The gate leaves it out |

@@ -1,6 +1,6 @@
 // Checks the sample skirts from C++, at the usual spacing. The tests run side by side. To save time
-// they try only some of the ways to hold a skirt's pieces, one slope for an arm, and no wide hem
-// or traced waist, unless they're given --every-hold.
+// they try only some of the ways to hold a skirt's pieces, one slope for an arm, one lean, one full
+// skirt under hanging arms, and no wide hem or traced waist, unless they're given --every-hold.
 #include <algorithm>
 #include <cstdio>
 #include <functional>
@@ -400,17 +400,9 @@ int main(int argc, char **argv) {
       {"flared silk's limit", [] { flared_skirt_is_tight_if_it_lacks_3_points_beyond_its_give(silk, 2.0); }},
       {"a straight skirt's limit", straight_skirt_is_tight_if_it_only_just_lacks_its_give},
       {"flared wool, with arms", [] { full_skirt_goes_on_under_the_arms(flared_skirt(wool), 0.33, 0.42, 0.49); }},
-      {"flared silk, with arms", [] { full_skirt_goes_on_under_the_arms(flared_skirt(silk), 0.33, 0.42, 0.49); }},
-      {"flared wool, with close arms", [] { full_skirt_goes_on_under_the_arms(flared_skirt(wool), 0.26, 0.42, 0.49); }},
-      {"flared wool, with wide arms", [] { full_skirt_goes_on_under_the_arms(flared_skirt(wool), 0.45, 0.42, 0.49); }},
-      {"gathered wool, with arms", [] { full_skirt_goes_on_under_the_arms(gathered_skirt(wool), 0.33, 0.31, 0.38); }},
-      {"gathered silk, with arms", [] { full_skirt_goes_on_under_the_arms(gathered_skirt(silk), 0.33, 0.31, 0.38); }},
       {"a small skirt, with arms", small_skirt_is_tight_at_the_hips_and_not_the_arms},
       {"a cape", cape_goes_over_the_arms},
       {"a slight lean forward", [] { lean_leaves_a_roomy_waist_unreported({1, 0, 0}, 3); }},
-      {"a lean forward", [] { lean_leaves_a_roomy_waist_unreported({1, 0, 0}, 10); }},
-      {"a slight lean sideways", [] { lean_leaves_a_roomy_waist_unreported({0, 0, 1}, 3); }},
-      {"a lean sideways", [] { lean_leaves_a_roomy_waist_unreported({0, 0, 1}, 10); }},
       {"a lean with a leg lifted", lifted_leg_still_pulls_in_a_lean},
       {"mistakes", mistakes_are_explained},
   };
@@ -435,6 +427,19 @@ int main(int argc, char **argv) {
   }
 
   if (tries_every_hold) {
+    tests.emplace_back("flared silk, with arms",
+                       [] { full_skirt_goes_on_under_the_arms(flared_skirt(silk), 0.33, 0.42, 0.49); });
+    tests.emplace_back("flared wool, with close arms",
+                       [] { full_skirt_goes_on_under_the_arms(flared_skirt(wool), 0.26, 0.42, 0.49); });
+    tests.emplace_back("flared wool, with wide arms",
+                       [] { full_skirt_goes_on_under_the_arms(flared_skirt(wool), 0.45, 0.42, 0.49); });
+    tests.emplace_back("gathered wool, with arms",
+                       [] { full_skirt_goes_on_under_the_arms(gathered_skirt(wool), 0.33, 0.31, 0.38); });
+    tests.emplace_back("gathered silk, with arms",
+                       [] { full_skirt_goes_on_under_the_arms(gathered_skirt(silk), 0.33, 0.31, 0.38); });
+    tests.emplace_back("a lean forward", [] { lean_leaves_a_roomy_waist_unreported({1, 0, 0}, 10); });
+    tests.emplace_back("a slight lean sideways", [] { lean_leaves_a_roomy_waist_unreported({0, 0, 1}, 3); });
+    tests.emplace_back("a lean sideways", [] { lean_leaves_a_roomy_waist_unreported({0, 0, 1}, 10); });
     tests.emplace_back("a 240 cm hem at curl 4", [] { wide_hem_draws_no_warning(2.4, 4); });
     tests.emplace_back("a 200 cm hem at curl 5", [] { wide_hem_draws_no_warning(2.0, 5); });
     for (int edges = 30; edges <= 360; edges += 19) {
