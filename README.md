@@ -41,8 +41,8 @@ int main() {
 - **A placement may be 10 cm high or low** if its piece is pinned, or is joined by seams to a piece that is, because the pins along the garment's top decide its height. Pins that hitch up the hem don't count. It still has to be on its own side of the body, so a flat piece that's held over a level arm can't start under it. Nothing corrects it sideways. **A garment with no pins is worn where it's placed,** so hold that at the height where it belongs.
 - **A curl that's too tight is loosened,** so a wide hem or a full sleeve can be rolled as you would a narrow one. It's loosened until the edges of each seam face the same way. That may not be enough for a ring of pieces that all start out facing the same way.
 - **A seam closes around the limbs that its pieces are held across,** and stops short of the next. So hold a trouser leg short of the middle of the other leg, and a shirt's side short of the middle of the arm. Flat pieces do for ordinary trousers, and for arms down to 45 degrees. Wider legs or lower arms need a curl, such as 8 for a leg and 4 for a shirt.
-- **If the state is `snagged`, don't trust the hem or the tight places.** The cloth is caught in the body or on it. Unless the garment is far too small, it usually means that a piece was held through the body, or across a limb that isn't its own, or that cloth is trapped between two limbs that touch or nearly do.
-- **Arms may hang beside a skirt,** however full it is. A limb that comes down past a garment's top stays outside it, so a skirt or trousers go under the arms, and a cape goes over them. If the cloth is held across such a limb, the constructor takes a second or two longer, and the cloth has mostly fallen when it returns. **The limit** is that the arm has to begin above all of the cloth that's sewn together, and from there down its capsules have to touch each other and not the body. So a full dress that reaches the shoulders, or a skirt under a hand that rests on the hip, may be `snagged`. For the dress, give the arms held out, and lower them with a pose.
+- **If the state is `snagged`, don't trust the hem or the tight places.** The cloth is caught in the body or on it. Unless the garment is far too small, it usually means that a piece was held through the body, or across a limb that isn't its own, or that cloth is trapped between two limbs that touch or nearly do. Cloth that only lies over a limb, as it could in life, isn't caught.
+- **Arms may hang beside a skirt,** however full it is. A limb that comes down past a garment's top stays outside it, so a skirt or trousers go under the arms, and a cape goes over them. If the cloth is held across such a limb, the constructor takes longer, by about 60 frames for each part that is, and the cloth has mostly fallen when it returns. **The limit** is that the arm has to begin above all of the cloth that's sewn together, and from there down its capsules have to touch each other and not the body. So a full dress that reaches the shoulders, or a skirt under a hand that rests on the hip, may be `snagged`. For the dress, give the arms held out, and lower them with a pose.
 - **A pose** is a rigid move for each capsule, from where it was first given. Pins move with their capsule. In one step the body turns the shorter way, and its limbs go around with it. Half a turn may go either way.
 - **Tight** means that the body or the pins stretch the cloth further than its fabric's `give`. Stretch from the cloth's own weight or swing is left out. The figure is the place's peak, which beside a pin, at a shaped waist or where a flare begins can be twice what the pattern lacks, or more. So a shaped waist may be reported once it lacks half of its give.
 - **A part that has room** isn't reported because another part is too small, so long as no capsule that the garment touches or is pinned to is tilted against the others. The whole body may lean. That covers a pull along the body or a limb, but not one across cloth that joins limbs which are far from parallel, such as a long skirt on a seated figure, or the chest of a shirt whose arms are held out. Pulling from a lifted leg, or between pins that are too far apart, is reported.
@@ -50,7 +50,7 @@ int main() {
 - **Parts that aren't sewn together,** such as a sleeve and a skirt in one pattern, are each put on and judged by their own fit and pins.
 - **A flared skirt** that lacks less than 3 percentage points beyond its give may ride up and draw no warning. With a give of 2%, that's one that lacks less than 5%, measured against the body at the height where that part of the pattern hangs. A straight skirt that narrows steeply from its hips to its waist can ride up there too, and hide up to 2 points.
 - **Spacing,** the constructor's last argument, is the side of a triangle, and is usually 2.5 cm. A knee-length flared skirt then has 2,600 points, and takes about 18 ms a frame at 60 frames a second, on one core. Half the spacing takes eight times as long. Mixing heavy and light fabrics is slower too. A coarse spacing makes tight cloth come out short: a hem that grips the knees is about 1 cm too high at 5 cm, and 4 cm at 10. It can also miss a part that lacks up to 3 points more than its give, so judge a close fit at the usual spacing.
-- **Trousers need a gap between the legs,** of 5 mm at the usual spacing and 2 cm at a spacing of 5 cm. With less, they either go on properly or are `snagged`. Legs that are cut too narrow need a wider gap.
+- **Trousers need a gap between the legs,** of 5 mm at the usual spacing and 2 cm at a spacing of 5 cm. With less, they either go on properly or are `snagged`. Legs that are cut with no room to spare need a wider gap.
 
 Cloth passes through itself, and a fabric has no grain. Use a garment from one thread at a time. hosts/cpp/wardrobe.hpp has more patterns, and a mannequin with poses.
 
