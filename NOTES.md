@@ -1,13 +1,14 @@
 # Notes
 
 ## Open questions about the spec
-- Should a straight skirt's shaped top have a flared skirt's margin in rule 4? Where it narrows steeply from the hips to the waist, it rides up as a flared one does, at the usual spacing and finer too. On a waist of 82 cm and hips of 123, a silk one that lacks 9.6% above the hips and gives 8.6% draws no warning. Those that were tried were all reported once they lacked 2 points more than their give. Rule 4 doesn't allow for that today. Reporting it would mean judging cloth where it was drawn to be, and not where it hangs. To see it, take `may_ride_up` out of tests/tape.tests, and give `expect_tape_to_agree` the `coarse_allowance`, `Build { waist: 13, hips_beyond: 4, spread: 4, drop: 18, legs_within: 1 }` and `Cut { waist: 97, hip: 100, hem: 100, length: 45, give: 3, is_wool: false, curl: 0 }`.
+- Does the cut enter a piece with no hem that only hangs below the height, such as a sash or a lining? Today it doesn't, unless cloth that's below the height joins it to the hem. It comes back as it was, and hangs below the new hem.
+- What should leveling do with a hem edge that's in a seam? Today the seam goes with the old hem if both of its edges do. If its other edge would stay, as a ruffle's does when the skirt above it is lengthened, the call is refused.
 
 ## Rules that must always hold
 1. Once my garment has settled, it lies still until I move the mannequin.
 2. Settled cloth is outside the body.
 3. A pin holds the spot of cloth that I chose at the place that I chose, and goes where that part of the mannequin goes.
-4. If I cut a garment too small, by more than its fabric gives, I'm told that it's tight, and where. At the usual spacing or finer, only a flared skirt that lacks less than 3 points more than that may go unreported, since it rides up. A coarser spacing isn't refused, and there any part may lack up to 3 points more again and go unreported.
+4. If I cut a garment too small, by more than its fabric gives, I'm told that it's tight, and where. At the usual spacing or finer, only two things may go unreported, since they ride up: a flared skirt that lacks less than 3 points more than that, and a straight skirt's shaped top that lacks up to 2 points more. A coarser spacing isn't refused, and there any part may lack up to 3 points more again and go unreported.
 5. A roomy garment draws no warning, however heavy it is and however few pins it hangs from.
 6. The hem's height is the height of the cloth that I'm shown.
 7. A pattern or a pose that makes no sense is refused with a reason, and my garment stays as it was.
@@ -17,6 +18,8 @@
 11. A sleeve that's too small is reported by about what it lacks, at any slope, until it lacks half.
 12. If my garment is caught on the body, I'm told so. It's never called settled. A pose that presses one limb into another isn't refused, and cloth that's trapped between them is `snagged`.
 13. A skirt that has room goes on and draws no warning, with the mannequin's arms at its sides.
+14. When I put a recut pattern on the mannequin that it was leveled on, at the same spacing, it settles with exactly the hem heights and tight places that I was told. No point of its hem is more than 2.5 cm from the height that I asked for.
+15. Leveling only changes the hem end of a piece. Every pin is where it was, and seams that matched still match.
 
 ## Other rules
 - Cloth is at rest once none of it has moved 0.1 mm in half a second. Any change of pose wakes it.
@@ -35,3 +38,7 @@
 - A pin within 1 mm of an edge, a corner or another pin is taken to be on it. Two pins on one spot are refused unless they name the same capsule and place.
 - A garment that's about a fifth of the size that it needs, or a skirt that's three tenths, can't be kept wholly outside the body. It's `snagged`, and is still reported as tight.
 - Lengths go up to 50 m, a call covers at most an hour, and a pattern has at most about 200,000 points. The spacing is from 5 mm to 10 cm.
+- Leveling takes a garment not to come to rest if it's still moving after 60 seconds.
+- A straight edge is lengthened by moving its corner. A curved one keeps its curve, and a new straight edge carries on from it, as one does from each edge that it's sewn to. Those get a new seam, after the pattern's own. An edge that's sewn to one that isn't lengthened also gets a new edge, which is left unsewn.
+- A slit or a dart that's wholly below the cut goes, and the hem then runs across where it was.
+- If a cut would take off a pin and also spoil a piece, the reason names the pin. A piece that would be taken off is named before one that would be entered.

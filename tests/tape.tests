@@ -157,7 +157,7 @@ fn expect_tape_to_agree(build: Build, cut: Cut, side: F64 = spacing, allowance: 
   if worst.least_lack > limit and not worst.is_reported_in(places) {
     expect worst.least_lack <= limit + allowance
 
-    // A shaped top can ride up at any spacing, which is an open question in NOTES.md.
+    // Rule 4 lets a shaped top ride up at any spacing.
     may_ride_up = worst.height > body[1].from.y + 0.02 and worst.least_lack < limit + 0.02
     expect may_ride_up or worst.is_reported_in(places_when_settled(skirt, body, usual_spacing))
   }
