@@ -1,7 +1,7 @@
 // The edges of a piece, each of which is a straight line or part of a circle.
 
 import ../inputs/pattern { Piece }
-import ../inputs/units { Flat }
+import ../inputs/units { Flat, turned }
 
 pub type Arc {
   from: Flat,
@@ -41,6 +41,11 @@ pub fn Arc.at(self, fraction: F64) -> Flat {
   turn = (1.0 - fraction) * @half_angle
   scale = (fraction * @half_angle).sin() / @half_angle.sin()
   @from + (chord * turn.cos() - chord.perpendicular() * turn.sin()) * scale
+}
+
+// Returns the unit vector that it runs along, a fraction of the way along.
+pub fn Arc.heading(self, fraction: F64) -> Flat {
+  turned((@to - @from).normalize_or_zero(), (2.0 * fraction - 1.0) * @half_angle)
 }
 
 // Returns how far along the arc its nearest spot is, as a fraction.

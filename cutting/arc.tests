@@ -15,3 +15,10 @@ test "no spot on an arc is nearer than the nearest" (x: i8, y: i8, bow: i8) {
     expect arc.distance_to(spot) <= (arc.at(F64(i) / 50.0) - spot).length() + 1e-9
   }
 }
+
+test "an arc heads toward its next spot" (bow: i8, along: u8) {
+  arc = Arc.new(vec2(-10.0, 5.0), vec2(30.0, 20.0), F64(bow))
+  fraction = F64(along) / 255.0
+  onward = (arc.at(fraction + 1e-6) - arc.at(fraction)).normalize_or_zero()
+  expect (arc.heading(fraction) - onward).length() < 1e-4
+}

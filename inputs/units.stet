@@ -10,6 +10,10 @@ pub const up = Point { x: 0.0, y: 1.0, z: 0.0 }
 // A place or a direction on a flat pattern piece.
 pub type Flat = Vec2<F64>
 
+// Angles on a piece are in radians, counterclockwise.
+pub fn turned(way: Flat, angle: F64) -> Flat { way.rotate(Flat { x: angle.cos(), y: angle.sin() }) }
+pub fn turn_between(from: Flat, to: Flat) -> F64 { from.cross(to).atan2(from.dot(to)) }
+
 // No coordinate or length may be larger. This also catches a pattern that's in millimeters.
 export const max_length: F64 = 50.0
 
