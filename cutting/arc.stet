@@ -24,6 +24,8 @@ pub fn Arc.new(from: Flat, to: Flat, bow: F64) -> Arc {
   Arc { from, to, half_angle: if half_angle.abs() < 1e-7 { 0.0 } else { half_angle } }
 }
 
+pub fn Arc.reversed(self) -> Arc { Arc { from: @to, to: @from, half_angle: -@half_angle } }
+
 // How far it turns, in radians.
 pub fn Arc.angle(self) -> F64 { 2.0 * @half_angle.abs() }
 

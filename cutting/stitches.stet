@@ -20,30 +20,12 @@ type Line {
 // Returns, for each edge of each piece, the fractions of its length where it has a point. They
 // rise from 0, and leave out the 1 where the next edge begins.
 pub fn divide_edges(pattern: Pattern, spacing: F64) -> List<List<List<F64>>> fails Problem {
-  edges = pattern.pieces.map(edges_of)
-  var firsts = List<Size>(), count = 0
-  for arcs in edges {
-    firsts.push(count)
-    count += arcs.size
-  }
-
-  // Edge e, taken forward, is 2e, and taken backward it's 2e + 1.
-  var sewn = UnionFind()
-  for index, seam in pattern.seams {
-    a = 2 * firsts[seam.a.piece] + directed(seam.a, edges[seam.a.piece].size)
-    b = 2 * firsts[seam.b.piece] + directed(seam.b, edges[seam.b.piece].size)
-    _ = sewn.union(a, b)
-    _ = sewn.union(a ^ 1, b ^ 1)
-    if sewn.find(a) == sewn.find(a ^ 1) { fail :twisted_seam(index) }
-  }
-
-  // A line is numbered by its first edge, and runs the way that edge does.
-  leaders = sewn.labels(2 * count)
-  var lines = List.filled(count, Line {})
+  (edges, leaders) = (pattern.pieces.map(edges_of), sewn_lines(pattern))
+  var lines = List.filled(edges.sum(arcs => arcs.size), Line {})
   for piece, arcs in edges {
     pins = pattern.pins.filter(pin => pin.piece == piece)
     for i, arc in arcs {
-      leader = leaders[2 * (firsts[piece] + i)]
+      leader = leaders[piece][2 * i]
       edit line = lines[leader / 2]
       line.length = max(line.length, arc.length())
       line.angle = max(line.angle, arc.angle())
@@ -57,7 +39,7 @@ pub fn divide_edges(pattern: Pattern, spacing: F64) -> List<List<List<F64>>> fai
 
   List.filled_by(edges.size, piece => {
     List.filled_by(edges[piece].size, i => {
-      leader = leaders[2 * (firsts[piece] + i)]
+      leader = leaders[piece][2 * i]
       var fractions = lines[leader / 2].divide(spacing)
       if leader % 2 == 1 {
         fractions = fractions.reversed().map(fraction => 1.0 - fraction)
@@ -67,6 +49,26 @@ pub fn divide_edges(pattern: Pattern, spacing: F64) -> List<List<List<F64>>> fai
       fractions
     })
   })
+}
+
+// Returns a number for each edge of each piece, taken each way, in the order that `directed` gives.
+// Those that are sewn together and run the same way share one. It's twice the position of the first
+// of them among all of the pattern's edges, plus 1 if they run against that one's outline.
+pub fn sewn_lines(pattern: Pattern) -> List<List<Size>> fails Problem {
+  var firsts: List<Size> = [0]
+  for i, piece in pattern.pieces { firsts.push(firsts[i] + 2 * piece.outline.size) }
+
+  var sewn = UnionFind()
+  for index, seam in pattern.seams {
+    a = firsts[seam.a.piece] + directed(seam.a, pattern.pieces[seam.a.piece].outline.size)
+    b = firsts[seam.b.piece] + directed(seam.b, pattern.pieces[seam.b.piece].outline.size)
+    _ = sewn.union(a, b)
+    _ = sewn.union(a ^ 1, b ^ 1)
+    if sewn.find(a) == sewn.find(a ^ 1) { fail :twisted_seam(index) }
+  }
+
+  leaders = sewn.labels(firsts[pattern.pieces.size])
+  List.filled_by(pattern.pieces.size, piece => copy leaders[firsts[piece]..firsts[piece + 1]])
 }
 
 // Returns twice the edge's number in its piece, plus 1 if it runs against the outline.

@@ -1,0 +1,103 @@
+// The edges that run up from each end of a hem, and where the new hem meets them.
+
+import ../cutting/arc { Arc, edges_of }
+import ../cutting/stitches { directed }
+import ../inputs/pattern { Edge, Pattern }
+import ../inputs/units { Flat, finest_detail }
+
+// An edge, taken away from the hem. `line` is its number from `sewn_lines`.
+pub data Step { edge: Edge, arc: Arc, line: Size }
+
+pub type Side {
+  // These go on around the outline, until it comes back to a hem.
+  pub readonly steps: List<Step>,
+
+  // The new hem is this far along one of them. On the first, the fraction is negative if the side
+  // is lengthened.
+  pub readonly step: Size = 0,
+  pub readonly fraction: F64 = 0.0,
+}
+
+// A hem that would leave less of an edge than this, or add less, meets the corner instead.
+pub const shortest_edge = 2.0 * finest_detail
+
+// `first` runs up from a corner of the hem. `lines` is from `sewn_lines`.
+pub fn Side.new(pattern: Pattern, lines: [List<Size>], first: Edge) -> Side {
+  arcs = edges_of(pattern.pieces[first.piece])
+  var steps = List<Step>(), edge = first
+  while not pattern.is_hem(edge) {
+    number = directed(edge, arcs.size)
+    arc = if number % 2 == 0 { arcs[number / 2] } else { arcs[number / 2].reversed() }
+    steps.push(Step { edge, arc, line: lines[edge.piece][number] })
+    edge = Edge { ..edge, from: edge.to, to: (2 * edge.to - edge.from).floor_mod(arcs.size) }
+  }
+
+  Side { steps }
+}
+
+pub fn Side.spot(self) -> Flat {
+  arc = @steps[@step].arc
+  if @fraction > 0.0 { return arc.at(@fraction) }
+  arc.at(0.0) + arc.heading(0.0) * (@fraction * arc.length())
+}
+
+// Returns the unit vector that it runs along there, away from the hem.
+pub fn Side.upward(self) -> Flat { @steps[@step].arc.heading(max(@fraction, 0.0)) }
+
+// Returns how far up it the new hem is from the old one, in meters.
+pub fn Side.rise(self) -> F64 { @rise_to(@step, @fraction) }
+
+pub fn Side.length(self) -> F64 { @rise_to(@steps.size - 1, 1.0) }
+
+pub fn Side.rise_to(self, step: Size, fraction: F64) -> F64 {
+  @steps[..step].sum(below => below.arc.length()) + fraction * @steps[step].arc.length()
+}
+
+// The new hem stops at the side's far end.
+pub fn Side.raise(edit self, distance: F64) {
+  var step = 0, left = @rise() + distance
+  while step + 1 < @steps.size and left >= @steps[step].arc.length() {
+    left -= @steps[step].arc.length()
+    step += 1
+  }
+
+  @move_to(step, min(left / @steps[step].arc.length(), 1.0))
+}
+
+fn Side.move_to(edit self, step: Size, fraction: F64) {
+  is_at_next = fraction == 1.0 and step + 1 < @steps.size
+  (@step, @fraction) = if is_at_next { (step + 1, 0.0) } else { (step, fraction) }
+}
+
+// Moves the new hem to the same fraction of edges that are sewn together, midway between the
+// places where their sides had it. So seams that matched still do, and gathers keep their ratio.
+pub fn match_seams(edit sides: [Side]) {
+  for i in 0..sides.size {
+    shifts = sewn_to(sides[i], sides).map(((other, step)) => {
+      ratio = sides[i].steps[sides[i].step].arc.length() / sides[other].steps[step].arc.length()
+      (sides[other].rise() - sides[other].rise_to(step, sides[i].fraction)) * ratio
+    })
+
+    sides[i].raise(shifts.sum() / F64(shifts.size))
+
+    partners = sewn_to(sides[i], sides)
+    shortest = partners.map(((other, step)) => sides[other].steps[step].arc.length()).min()
+      else panic("a side is its own partner")
+    corner = if sides[i].fraction < 0.5 { 0.0 } else { 1.0 }
+    is_at_corner = (sides[i].fraction - corner).abs() * shortest < shortest_edge
+    fraction = if is_at_corner { corner } else { sides[i].fraction }
+    for (other, step) in partners { sides[other].move_to(step, fraction) }
+  }
+}
+
+// Returns each side that's sewn to this one where the new hem meets it, itself included, with its
+// step there. If this one is lengthened, those are the sides that come down to the same corner.
+fn sewn_to(side: Side, sides: [Side]) -> List<(Size, Size)> {
+  var partners = List<(Size, Size)>()
+  for index, other in sides {
+    step = other.steps.find_where(step => step.line == side.steps[side.step].line) else continue
+    if step == 0 or side.fraction >= 0.0 { partners.push((index, step)) }
+  }
+
+  partners
+}
