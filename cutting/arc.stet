@@ -45,6 +45,18 @@ pub fn Arc.at(self, fraction: F64) -> Flat {
   @from + (chord * turn.cos() - chord.perpendicular() * turn.sin()) * scale
 }
 
+// Does the same, but carries straight on past either end.
+pub fn Arc.extended_to(self, fraction: F64) -> Flat {
+  if fraction <= 0.0 { return @from + @heading(0.0) * (fraction * @length()) }
+  if fraction >= 1.0 { return @to + @heading(1.0) * ((fraction - 1.0) * @length()) }
+  @at(fraction)
+}
+
+// Returns the bow of the part between two fractions.
+pub fn Arc.bow_between(self, from: F64, to: F64) -> F64 {
+  (@at(to) - @at(from)).length() / 2.0 * ((to - from) * @half_angle / 2.0).tan()
+}
+
 // Returns the unit vector that it runs along, a fraction of the way along.
 pub fn Arc.heading(self, fraction: F64) -> Flat {
   turned((@to - @from).normalize_or_zero(), (2.0 * fraction - 1.0) * @half_angle)

@@ -35,11 +35,11 @@ pub fn Side.new(pattern: Pattern, lines: [List<Size>], first: Edge) -> Side {
   Side { steps }
 }
 
-pub fn Side.spot(self) -> Flat {
-  arc = @steps[@step].arc
-  if @fraction > 0.0 { return arc.at(@fraction) }
-  arc.at(0.0) + arc.heading(0.0) * (@fraction * arc.length())
-}
+// Returns the edge that runs up from the old hem, and the one that the new hem meets.
+pub fn Side.first_edge(self) -> Edge { @steps[0].edge }
+pub fn Side.cut_edge(self) -> Edge { @steps[@step].edge }
+
+pub fn Side.spot(self) -> Flat { @steps[@step].arc.extended_to(@fraction) }
 
 // Returns the unit vector that it runs along there, away from the hem.
 pub fn Side.upward(self) -> Flat { @steps[@step].arc.heading(max(@fraction, 0.0)) }

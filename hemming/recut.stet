@@ -1,0 +1,185 @@
+// Cuts a pattern along its new hemlines.
+
+import ../cutting/arc { Arc, edges_of }
+import ../cutting/stitches { directed, sewn_lines }
+import ../inputs/pattern { Corner, Edge, Pattern, Piece, Seam }
+import ../inputs/problem { Problem }
+import ../inputs/units { finest_detail }
+import ./hemline { Hemline }
+
+// `hems` has the edges that each hemline became, in order.
+pub data Recut { pattern: Pattern, hems: List<List<Edge>> }
+
+// What's kept of an edge, as fractions of its length. It goes past 0 or 1 where it's lengthened.
+type Span { from: F64 = 0.0, to: F64 = 1.0 }
+
+// An edge that's gone.
+const nothing = Span { from: 0.0, to: 0.0 }
+
+// What an edge becomes, as positions in the new outline: an edge that's added before it, what's
+// kept of it, and an edge that's added after it.
+type Parts = [Size?; 3]
+
+// `parts` is by old edge, and `hems` by hemline.
+type Outline {
+  corners: List<Corner> = [],
+  parts: List<Parts> = [],
+  hems: Map<Size, List<Size>> = Map(),
+}
+
+// The hemlines' sides have to have had their seams matched.
+pub fn recut(pattern: Pattern, hemlines: [Hemline]) -> Recut fails Problem {
+  spans = kept_spans(pattern, hemlines)
+  check_seams(pattern, spans)
+
+  lines = sewn_lines(pattern)
+  fixed = fixed_lines(pattern, lines, spans)
+  outlines = List.filled_by(pattern.pieces.size, piece => {
+    is_fixed = List.filled_by(spans[piece].size, i => fixed.has(lines[piece][2 * i]))
+    outline_of(pattern, piece, spans[piece], is_fixed, hemlines)
+  })
+
+  pieces = List.filled_by(pattern.pieces.size, piece => {
+    if not pattern.hem.any(edge => edge.piece == piece) { return pattern.pieces[piece] }
+    Piece { ..pattern.pieces[piece], outline: outlines[piece].corners }
+  })
+
+  hems = List.filled_by(hemlines.size, index => {
+    piece = hemlines[index].piece()
+    outlines[piece].hems[index].map(from => outlines[piece].edge(piece, from))
+  })
+
+  seams = resewn(pattern.seams, outlines)
+  Recut {
+    pattern: Pattern { pieces, seams, pins: pattern.pins, hem: hems.flat_map(hem => hem) },
+    hems,
+  }
+}
+
+// Returns a span for each edge of each piece.
+fn kept_spans(pattern: Pattern, hemlines: [Hemline]) -> List<List<Span>> {
+  var spans = pattern.pieces.map(piece => List.filled(piece.outline.size, Span {}))
+  for hemline in hemlines {
+    edit kept = spans[hemline.piece()]
+    (before, after) = (hemline.start.cut_edge().to, hemline.end.cut_edge().from)
+    kept[before].to = 1.0 - hemline.start.fraction
+    kept[after].from = hemline.end.fraction
+    for i in 1..=(after - before - 1).floor_mod(kept.size) {
+      kept[(before + i) % kept.size] = nothing
+    }
+  }
+
+  spans
+}
+
+// Returns an edge's span as it's seen from its `from`.
+fn span_along(edge: Edge, spans: [List<Span>]) -> Span {
+  number = directed(edge, spans[edge.piece].size)
+  span = spans[edge.piece][number / 2]
+  if number % 2 == 0 or span == nothing { return span }
+  Span { from: 1.0 - span.to, to: 1.0 - span.from }
+}
+
+fn Span.is_like(self, other: Span) -> Bool {
+  @from.is_near(other.from, 1e-9) and @to.is_near(other.to, 1e-9)
+}
+
+fn Span.unlengthened(self) -> Span { Span { from: max(@from, 0.0), to: min(@to, 1.0) } }
+
+// Refuses a cut that takes something from just one edge of a seam.
+fn check_seams(pattern: Pattern, spans: [List<Span>]) fails Problem {
+  for seam in pattern.seams {
+    (a, b) = (span_along(seam.a, spans).unlengthened(), span_along(seam.b, spans).unlengthened())
+    if not a.is_like(b) {
+      fail :cut_enters_piece(
+        if a.to - a.from > b.to - b.from { seam.a.piece } else { seam.b.piece }
+      )
+    }
+  }
+}
+
+// Returns the lines whose edges can't be lengthened by moving a corner, since one of them is curved
+// or they don't all gain alike. A new edge is added to those.
+fn fixed_lines(pattern: Pattern, lines: [List<Size>], spans: [List<Span>]) -> Set<Size> {
+  var fixed = Set<Size>()
+  for index, piece in pattern.pieces {
+    for i, arc in edges_of(piece) {
+      if arc.angle() > 0.0 { fixed.extend(lines[index][2 * i..2 * i + 2]) }
+    }
+  }
+
+  for seam in pattern.seams {
+    line = lines[seam.a.piece][directed(seam.a, spans[seam.a.piece].size)]
+    is_even = span_along(seam.a, spans).is_like(span_along(seam.b, spans))
+    if not is_even { fixed.extend([line, line ^ 1]) }
+  }
+
+  fixed
+}
+
+// `spans` and `is_fixed` have one for each of the piece's edges.
+fn outline_of(
+  pattern: Pattern,
+  piece: Size,
+  spans: [Span],
+  is_fixed: [Bool],
+  hemlines: [Hemline],
+) -> Outline fails Problem {
+  var outline = Outline {}
+  for i, arc in edges_of(pattern.pieces[piece]) {
+    outline.add_edge(pattern.pieces[piece].outline[i], arc, spans[i], is_fixed[i])
+    index = hemlines.find_where(line => line.piece() == piece and line.start.cut_edge().to == i)
+      else continue
+
+    (from, to) = (hemlines[index].start.spot(), hemlines[index].end.spot())
+    if (to - from).length() < finest_detail { fail :lengthened_edges_cross(piece) }
+
+    // A kinked line can't be cut. Hanging the garment shows whether a straight one will do.
+    corners = hemlines[index].curve.between(from, to).corners() else [Corner { at: from }]
+    outline.hems[index] = corners.map(corner => outline.add(corner))
+  }
+
+  outline
+}
+
+// `corner` is the one that the edge begins at.
+fn Outline.add_edge(edit self, corner: Corner, arc: Arc, span: Span, is_fixed: Bool) {
+  var parts: Parts = [none; 3]
+  if span != nothing {
+    own = if is_fixed { span.unlengthened() } else { span }
+    bow = if own == Span {} { corner.bow } else { arc.bow_between(own.from, own.to) }
+    if span.from < own.from { parts[0] = @add(Corner { at: arc.extended_to(span.from) }) }
+    parts[1] = @add(Corner { at: arc.extended_to(own.from), bow })
+    if span.to > own.to { parts[2] = @add(Corner { at: arc.extended_to(1.0) }) }
+  }
+
+  @parts.push(parts)
+}
+
+// Returns the corner's position.
+fn Outline.add(edit self, corner: Corner) -> Size {
+  @corners.push(corner)
+  @corners.size - 1
+}
+
+fn Outline.edge(self, piece: Int, from: Size) -> Edge {
+  Edge { piece, from, to: (from + 1) % @corners.size }
+}
+
+// Returns one of the three parts of an old edge, counting from its `from` and running its way.
+fn Outline.part_of(self, old_edge: Edge, part: Size) -> Edge? {
+  number = directed(old_edge, @parts.size)
+  if number % 2 == 0 { return @edge(old_edge.piece, try @parts[number / 2][part]) }
+
+  edge = @edge(old_edge.piece, try @parts[number / 2][2 - part])
+  Edge { ..edge, from: edge.to, to: edge.from }
+}
+
+// Returns what's left of the seams, and then new ones for the edges that were added to them.
+fn resewn(seams: [Seam], outlines: [Outline]) -> List<Seam> {
+  [1, 0, 2].flat_map(part => seams.filter_map(seam => {
+    a = try outlines[seam.a.piece].part_of(seam.a, part)
+    b = try outlines[seam.b.piece].part_of(seam.b, part)
+    Seam { a, b }
+  }))
+}
