@@ -18,6 +18,8 @@ pub type Problem =
   | wrong_pose_count
   | bad_pose(capsule: Size)
   | bad_time
+  | cut_takes_pin(pin: Size)
+  | cut_takes_piece(piece: Size)
   | cut_enters_piece(piece: Size)
   | lengthened_edges_cross(piece: Size)
 
@@ -45,6 +47,8 @@ pub Problem is Shown {
       :wrong_pose_count => "there has to be one pose for each capsule"
       :bad_pose(capsule) => "pose {capsule} needs a quaternion of length 1 and a shift within 50 m"
       :bad_time => "the time has to be from 0 to 3,600 seconds"
+      :cut_takes_pin(pin) => "the cut would take off pin {pin}"
+      :cut_takes_piece(piece) => "the cut would take off all of piece {piece}"
       :cut_enters_piece(piece) => "the cut would enter piece {piece}, where it has no hem"
       :lengthened_edges_cross(piece) => "lengthening piece {piece} would make its edges cross"
     }
