@@ -24,6 +24,10 @@ pub data Mesh {
   node_count: Size,
   pin_nodes: List<Size>,  // One for each of the pattern's pins.
   hem: List<Size>,        // Of vertices.
+
+  // For each piece, the vertex at each corner, and then the position that's just past its outline.
+  // An outline's vertices are in order, with no others among them.
+  corners: List<List<Size>>,
 }
 
 // `spacing` is roughly the length of a triangle's side.
@@ -67,7 +71,7 @@ pub fn Mesh.new(pattern: Pattern, spacing: F64) -> Mesh fails Problem {
 
   hem = pattern.hem.flat_map(edge => vertices_along(edge, corners))
   pin_nodes = pattern.pins.map(pin => node_under(pin, vertices))
-  Mesh { spacing, vertices, triangles, node_count, pin_nodes, hem }
+  Mesh { spacing, vertices, triangles, node_count, pin_nodes, hem, corners }
 }
 
 pub fn Mesh.nodes_of(self, triangle: Triangle) -> Triangle {
@@ -80,9 +84,8 @@ pub fn Mesh.spots_of(self, triangle: Triangle) -> [Flat; 3] {
 
 pub fn Mesh.piece_of(self, triangle: Triangle) -> Size { @vertices[triangle[0]].piece }
 
-// Returns an edge's vertices, from its `from` to its `to`. For each piece, `corners` has the vertex
-// at each corner, and then the position that's just past its outline.
-fn vertices_along(edge: Edge, corners: [List<Size>]) -> List<Size> {
+// Returns an edge's vertices, from its `from` to its `to`. `corners` is as in a Mesh.
+pub fn vertices_along(edge: Edge, corners: [List<Size>]) -> List<Size> {
   starts = corners[edge.piece]
   count = starts.size - 1
   number = directed(edge, count) / 2

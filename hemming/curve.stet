@@ -63,7 +63,7 @@ fn parts_in(length: F64, part: F64) -> Int {
 fn Curve.length(self) -> F64 { distances_along(@spots)[@spots.size - 1] }
 
 // Returns roughly how far it turns from end to end, in radians.
-fn Curve.turn(self) -> F64 {
+pub fn Curve.turn(self) -> F64 {
   chords = List.filled_by(8, i => @at(F64(i + 1) / 8.0) - @at(F64(i) / 8.0))
   List.filled_by(7, i => turn_between(chords[i], chords[i + 1])).sum()
 }

@@ -171,8 +171,7 @@ fn Outline.part_of(self, old_edge: Edge, part: Size) -> Edge? {
   number = directed(old_edge, @parts.size)
   if number % 2 == 0 { return @edge(old_edge.piece, try @parts[number / 2][part]) }
 
-  edge = @edge(old_edge.piece, try @parts[number / 2][2 - part])
-  Edge { ..edge, from: edge.to, to: edge.from }
+  @edge(old_edge.piece, try @parts[number / 2][2 - part]).reversed()
 }
 
 // Returns what's left of the seams, and then new ones for the edges that were added to them.

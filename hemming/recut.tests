@@ -1,6 +1,5 @@
 import vectors { vec2 }
 import ../inputs/samples { panel, side_seam }
-import ./curve { Curve }
 import ./side { Side, match_seams }
 
 // Two panels that widen from 0.2 to 0.4 over a length of 0.5, with a seam between them.
@@ -24,7 +23,7 @@ fn raised(pattern: Pattern, rise: F64) -> Pattern {
   match_seams(edit sides)
   hemlines = List.filled_by(pattern.hem.size, i => {
     (start, end) = (sides[2 * i], sides[2 * i + 1])
-    Hemline { start, end, curve: Curve.through([start.spot(), end.spot()]) }
+    Hemline(start, end, [start.spot(), end.spot()], is_counterclockwise: true)
   })
 
   recut(pattern, hemlines).pattern

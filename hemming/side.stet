@@ -64,6 +64,14 @@ pub fn Side.raise(edit self, distance: F64) {
   @move_to(step, min(left / @steps[step].arc.length(), 1.0))
 }
 
+// Moves the new hem to where the side crosses a line through `spot`. `inward` is a unit vector
+// that's square to that line. If they don't cross nearby, it stays where it is.
+pub fn Side.meet(edit self, spot: Flat, inward: Flat) {
+  (start, gap) = (@rise(), (spot - @spot()).dot(inward).abs())
+  for _ in 0..12 { @raise((spot - @spot()).dot(inward).clamp(-gap, gap)) }
+  if (spot - @spot()).dot(inward).abs() > gap / 2.0 { @raise(start - @rise()) }
+}
+
 fn Side.move_to(edit self, step: Size, fraction: F64) {
   is_at_next = fraction == 1.0 and step + 1 < @steps.size
   (@step, @fraction) = if is_at_next { (step + 1, 0.0) } else { (step, fraction) }

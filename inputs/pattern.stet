@@ -86,9 +86,9 @@ pub fn Pattern.check(self) fails Problem {
   if @hem.find_where(edge => not @has(edge)) is some(index) { fail :bad_hem(index) }
 }
 
-pub fn Pattern.is_hem(self, edge: Edge) -> Bool {
-  @hem.has(edge) or @hem.has(Edge { ..edge, from: edge.to, to: edge.from })
-}
+pub fn Edge.reversed(self) -> Edge { Edge { piece: @piece, from: @to, to: @from } }
+
+pub fn Pattern.is_hem(self, edge: Edge) -> Bool { @hem.has(edge) or @hem.has(edge.reversed()) }
 
 fn Pattern.has(self, edge: Edge) -> Bool {
   piece = @pieces.get(edge.piece) else return false

@@ -20,6 +20,7 @@ pub type Problem =
   | bad_time
   | cut_takes_pin(pin: Size)
   | cut_takes_piece(piece: Size)
+  | cut_divides_piece(piece: Size)
   | cut_enters_piece(piece: Size)
   | lengthened_edges_cross(piece: Size)
 
@@ -49,6 +50,7 @@ pub Problem is Shown {
       :bad_time => "the time has to be from 0 to 3,600 seconds"
       :cut_takes_pin(pin) => "the cut would take off pin {pin}"
       :cut_takes_piece(piece) => "the cut would take off all of piece {piece}"
+      :cut_divides_piece(piece) => "the cut would divide piece {piece}"
       :cut_enters_piece(piece) => "the cut would enter piece {piece}, where it has no hem"
       :lengthened_edges_cross(piece) => "lengthening piece {piece} would make its edges cross"
     }

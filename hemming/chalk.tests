@@ -1,0 +1,75 @@
+import vectors { vec2, vec3 }
+import ../inputs/pattern { Corner, Piece, Pin }
+import ../inputs/samples { panel, side_seam, upright, wool }
+
+// One piece with these corners, whose hem is the edges that begin at the corners in `hem`.
+fn piece_of(corners: [(F64, F64)], hem: [Int]) -> Pattern {
+  outline = corners.map(((x, y)) => Corner { at: vec2(x, y) })
+  Pattern {
+    pieces: [Piece { outline, fabric: wool, placement: upright }],
+    hem: hem.map(from => Edge { piece: 0, from, to: (from + 1) % corners.size }),
+  }
+}
+
+// Chalks pieces that hang flat, with their origins 1 m up.
+fn chalked(pattern: Pattern, height: F64) -> List<Hemline> {
+  mesh = Mesh(pattern, 0.05)
+  var positions = List.filled(mesh.node_count, Point.zero())
+  for vertex in mesh.vertices { positions[vertex.node] = upright.place(vertex.spot) }
+  chalk(pattern, mesh, positions, height)
+}
+
+fn Hemline.runs(self, from: F64, to: F64, height: F64) -> Bool {
+  (@start.spot() - vec2(from, height - 1.0)).length() < 1e-4
+    and (@end.spot() - vec2(to, height - 1.0)).length() < 1e-4
+    and [0.0, 0.3, 0.5, 1.0].all(along => @curve.at(along).y.is_near(height - 1.0, 1e-4))
+}
+
+test "a slanted hem is cut where it's low and lengthened where it's high" {
+  (height, way) = (each(0.2, 0.4, 0.5, 0.7), each(1.0, -1.0))
+  corners = [(-0.2 * way, 0.0), (-0.2 * way, -0.4), (0.2 * way, -0.7), (0.2 * way, 0.0)]
+  [line] = chalked(piece_of(corners, [1]), height) else panic("there's one hem")
+  expect line.runs(-0.2 * way, 0.2 * way, height)
+}
+
+test "a hem with points is chalked across them" {
+  corners = [(0.0, 0.0), (0.0, -0.6), (0.2, -0.4), (0.4, -0.6), (0.6, -0.4), (0.6, 0.0)]
+  [line] = chalked(piece_of(corners, [1, 2, 3]), 0.5) else panic("there's one hem")
+  expect line.runs(0.0, 0.6, 0.5)
+}
+
+test "a slit parts the hem, unless it's wholly below the chalk" {
+  corners = [
+    (0.0, 0.0),
+    (0.0, -0.6),
+    (0.2, -0.6),
+    (0.3, -0.4),
+    (0.4, -0.6),
+    (0.6, -0.6),
+    (0.6, 0.0),
+  ]
+  [left, right] = chalked(piece_of(corners, [1, 4]), 0.5) else panic("the slit is left")
+  expect left.runs(0.0, 0.25, 0.5) and right.runs(0.35, 0.6, 0.5)
+
+  [whole] = chalked(piece_of(corners, [1, 4]), 0.7) else panic("the slit is gone")
+  expect whole.runs(0.0, 0.6, 0.7)
+}
+
+test "chalk that crosses a dart from the top divides its piece" {
+  corners = [(0.0, 0.0), (0.0, -0.6), (0.6, -0.6), (0.6, 0.0), (0.4, 0.0), (0.3, -0.3), (0.2, 0.0)]
+  pins = [0.0, 0.6].map(x => Pin { piece: 0, at: vec2(x, 0.0), capsule: 0, to: vec3(x, 1.0, 0.0) })
+  darted = Pattern { ..piece_of(corners, [1]), pins }
+  expect chalked(darted, 0.69) succeeds
+  expect chalked(darted, 0.71) fails :cut_divides_piece(0)
+}
+
+test "chalk can't enter a piece that has no hem" {
+  pattern = Pattern {
+    pieces: [panel(0.4, 0.4, 0.6), panel(0.4, 0.4, 0.6)],
+    seams: [side_seam(0, 1)],
+    hem: [Edge { piece: 0, from: 1, to: 2 }],
+  }
+
+  expect chalked(pattern, 0.3).size == 1
+  expect chalked(pattern, 0.5) fails :cut_enters_piece(1)
+}
