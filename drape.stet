@@ -1,6 +1,8 @@
 // Hangs a costume's pattern pieces on a mannequin, and says where the hem falls and where the
 // garment pulls. Lengths are in meters, y is up, and the floor is at y = 0.
 
+part trials
+
 import ./body/capsule { Capsule }
 import ./body/mannequin { Mannequin }
 import ./body/motion { Pose, checked_poses }
@@ -15,7 +17,7 @@ import ./fitting/shape { Hem, Shape, hem_of, shape_of }
 import ./fitting/tightness { TightPlace, are_ranked, eased_positions, tight_places }
 import ./inputs/pattern { Pattern }
 import ./inputs/problem { Problem }
-import ./inputs/units { finest_detail }
+import ./inputs/units { finest_detail, max_length }
 
 // A side for the triangles that shows a skirt's folds, and runs at about the speed of real cloth.
 export const usual_spacing: F64 = 0.025
@@ -238,6 +240,27 @@ export fn Garment.body(self) -> List<Capsule> {
   }
 
   @stage.mannequin.posed(@poses)
+}
+
+// A pattern whose hem is level. The rest is what it shows once it's been put on and has settled.
+pub data Leveled { pattern: Pattern, lowest: F64, highest: F64, tight_places: List<TightPlace> }
+
+// Recuts a pattern so that its hem hangs at `height` on the mannequin as it's given. That's to
+// within 1 cm, or 2.5 cm where folds are deep. It hangs the garment up to seven times.
+export fn level_hem(pattern: Pattern, capsules: [Capsule], spacing: F64, height: F64) -> Leveled
+    fails Problem {
+  garment = Garment(pattern, capsules, spacing)
+  if pattern.hem.is_empty() { fail :no_hem }
+  if not 0.01 <= height <= max_length { fail :bad_height }
+
+  given = Trial(pattern, garment, is_recut: false)
+  best = if given.is_level_at(height) { given } else { given.best_recut(capsules, spacing, height) }
+  Leveled {
+    pattern: best.pattern,
+    lowest: best.hem.lowest,
+    highest: best.hem.highest,
+    tight_places: best.garment.tight_places(),
+  }
 }
 
 // Says what's wrong, in words for the designer.

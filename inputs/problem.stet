@@ -18,11 +18,16 @@ pub type Problem =
   | wrong_pose_count
   | bad_pose(capsule: Size)
   | bad_time
+  | no_hem
+  | bad_height
   | cut_takes_pin(pin: Size)
   | cut_takes_piece(piece: Size)
   | cut_divides_piece(piece: Size)
   | cut_enters_piece(piece: Size)
   | lengthened_edges_cross(piece: Size)
+  | snags(is_recut: Bool)
+  | never_rests(is_recut: Bool)
+  | stays_uneven
 
 pub Problem is Shown {
   fn text(self) -> Text {
@@ -48,11 +53,18 @@ pub Problem is Shown {
       :wrong_pose_count => "there has to be one pose for each capsule"
       :bad_pose(capsule) => "pose {capsule} needs a quaternion of length 1 and a shift within 50 m"
       :bad_time => "the time has to be from 0 to 3,600 seconds"
+      :no_hem => "the pattern names no hem"
+      :bad_height => "the height has to be from 1 cm to 50 m"
       :cut_takes_pin(pin) => "the cut would take off pin {pin}"
       :cut_takes_piece(piece) => "the cut would take off all of piece {piece}"
       :cut_divides_piece(piece) => "the cut would divide piece {piece}"
       :cut_enters_piece(piece) => "the cut would enter piece {piece}, where it has no hem"
       :lengthened_edges_cross(piece) => "lengthening piece {piece} would make its edges cross"
+      :snags(is_recut) => "the garment is snagged {version(is_recut)}"
+      :never_rests(is_recut) => "the garment doesn't come to rest {version(is_recut)}"
+      :stays_uneven => "the hem can't be brought within 2.5 cm of the height"
     }
   }
 }
+
+fn version(is_recut: Bool) -> Str { if is_recut { "as it's recut" } else { "as it's given" } }

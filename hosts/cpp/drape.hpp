@@ -80,18 +80,62 @@ struct Refused : std::runtime_error {
   }
 };
 
+namespace detail {
+
+// With a capacity of 0, the library only reads the list.
+template <class List, class Item>
+List lend(const std::vector<Item> &items) {
+  return {const_cast<Item *>(items.data()), items.size(), 0};
+}
+
+template <class Item, class List>
+std::vector<Item> copy(const List &list) {
+  return {list.data, list.data + list.size};
+}
+
+// Passes `call` the pattern as the library takes it.
+template <class Call>
+auto with_lent(const Pattern &pattern, Call call) {
+  std::vector<drape_Piece> pieces;
+  for (const Piece &piece : pattern.pieces) {
+    pieces.push_back({lend<drape_CornerList>(piece.outline), piece.fabric, piece.placement});
+  }
+
+  drape_Pattern lent = {lend<drape_PieceList>(pieces), lend<drape_SeamList>(pattern.seams),
+                        lend<drape_PinList>(pattern.pins), lend<drape_EdgeList>(pattern.hem)};
+  return call(&lent);
+}
+
+inline Pattern copy_pattern(const drape_Pattern &made) {
+  Pattern pattern = {{}, copy<Seam>(made.seams), copy<Pin>(made.pins), copy<Edge>(made.hem)};
+  for (const auto &piece : copy<drape_Piece>(made.pieces)) {
+    pattern.pieces.push_back({copy<Corner>(piece.outline), piece.fabric, piece.placement});
+  }
+
+  return pattern;
+}
+
+inline std::vector<TightPlace> copy_places(const drape_TightPlaceList &made) {
+  std::vector<TightPlace> places;
+  for (const auto &place : copy<drape_TightPlace>(made)) {
+    auto capsule = place.capsule.is_some ? std::optional(place.capsule.value) : std::nullopt;
+    places.push_back({place.piece, place.stretch, place.spot, place.at, capsule, place.lowest,
+                      place.highest, copy<int64_t>(place.triangles)});
+  }
+
+  return places;
+}
+
+}  // namespace detail
+
 class Garment {
  public:
   Garment(const Pattern &pattern, const std::vector<Capsule> &body,
           double spacing = drape_usual_spacing) {
-    std::vector<drape_Piece> pieces;
-    for (const Piece &piece : pattern.pieces) {
-      pieces.push_back({lend<drape_CornerList>(piece.outline), piece.fabric, piece.placement});
-    }
+    auto made = detail::with_lent(pattern, [&](const drape_Pattern *lent) {
+      return drape_Garment_new(lent, {body.data(), body.size()}, spacing);
+    });
 
-    drape_Pattern lent = {lend<drape_PieceList>(pieces), lend<drape_SeamList>(pattern.seams),
-                          lend<drape_PinList>(pattern.pins), lend<drape_EdgeList>(pattern.hem)};
-    auto made = drape_Garment_new(&lent, {body.data(), body.size()}, spacing);
     if (made.kind == drape_GarmentOrProblem_failed) throw Refused(made.failed);
     handle = made.ok;
   }
@@ -115,7 +159,7 @@ class Garment {
 
   Shape shape() const {
     drape_Shape made = drape_Garment_shape(&handle);
-    Shape shape = {copy<ClothPoint>(made.points), copy<Triangle>(made.triangles)};
+    Shape shape = {detail::copy<ClothPoint>(made.points), detail::copy<Triangle>(made.triangles)};
     drape_drop_Shape(&made);
     return shape;
   }
@@ -123,44 +167,45 @@ class Garment {
   std::optional<Hem> hem() const {
     drape_HemOrNone made = drape_Garment_hem(&handle);
     if (!made.is_some) return std::nullopt;
-    Hem hem = {made.value.lowest, made.value.highest, copy<ClothPoint>(made.value.points)};
+    Hem hem = {made.value.lowest, made.value.highest, detail::copy<ClothPoint>(made.value.points)};
     drape_drop_Hem(&made.value);
     return hem;
   }
 
   std::vector<TightPlace> tight_places() const {
     drape_TightPlaceList made = drape_Garment_tight_places(&handle);
-    std::vector<TightPlace> places;
-    for (const auto &place : copy<drape_TightPlace>(made)) {
-      auto capsule = place.capsule.is_some ? std::optional(place.capsule.value) : std::nullopt;
-      places.push_back({place.piece, place.stretch, place.spot, place.at, capsule, place.lowest,
-                        place.highest, copy<int64_t>(place.triangles)});
-    }
-
+    auto places = detail::copy_places(made);
     drape_drop_TightPlaceList(&made);
     return places;
   }
 
   std::vector<Capsule> body() const {
     drape_CapsuleList made = drape_Garment_body(&handle);
-    auto body = copy<Capsule>(made);
+    auto body = detail::copy<Capsule>(made);
     drape_drop_CapsuleList(&made);
     return body;
   }
 
  private:
   drape_Garment handle;
-
-  // With a capacity of 0, the library only reads the list.
-  template <class List, class Item>
-  static List lend(const std::vector<Item> &items) {
-    return {const_cast<Item *>(items.data()), items.size(), 0};
-  }
-
-  template <class Item, class List>
-  static std::vector<Item> copy(const List &list) {
-    return {list.data, list.data + list.size};
-  }
 };
+
+struct Leveled {
+  Pattern pattern;
+  double lowest, highest;
+  std::vector<TightPlace> tight_places;
+};
+
+inline Leveled level_hem(const Pattern &pattern, const std::vector<Capsule> &body, double spacing, double height) {
+  auto made = detail::with_lent(pattern, [&](const drape_Pattern *lent) {
+    return drape_level_hem(lent, {body.data(), body.size()}, spacing, height);
+  });
+
+  if (made.kind == drape_LeveledOrProblem_failed) throw Refused(made.failed);
+  Leveled leveled = {detail::copy_pattern(made.ok.pattern), made.ok.lowest, made.ok.highest,
+                     detail::copy_places(made.ok.tight_places)};
+  drape_drop_Leveled(&made.ok);
+  return leveled;
+}
 
 }  // namespace drape

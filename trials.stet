@@ -1,0 +1,97 @@
+// Levels a hem by trial. The first cut follows a chalk line. Cloth hangs differently once it's cut,
+// so each cut is hung to see how it came out, and the next is corrected by that.
+
+part of drape
+
+import ./cutting/mesh { vertices_along }
+import ./fitting/shape { ClothPoint }
+import ./hemming/chalk { chalk }
+import ./hemming/hemline { Hemline, matched }
+import ./hemming/recut { recut }
+import ./inputs/pattern { Edge }
+
+// In meters. A hem that's this near its height is level, and one that's further than this won't do.
+const level_enough = 0.01
+const most_uneven = 0.025
+
+// The seconds that a garment is given to come to rest.
+const resting_time = 60.0
+
+// The share of each cut's error that the next makes up. They shrink because the folds fall
+// differently each time, and so are best averaged.
+const corrections = [1.0, 0.7, 0.5, 0.4, 0.3, 0.0]
+
+// A pattern that has a hem, and has been put on and has settled.
+type Trial { pattern: Pattern, garment: Garment, hem: Hem }
+
+fn Trial.new(pattern: Pattern, take garment: Garment, is_recut: Bool) -> Trial fails Problem {
+  match garment.settle(resting_time) {
+    :moving => fail :never_rests(is_recut)
+    :snagged => fail :snags(is_recut)
+    :settled => Trial { pattern, hem: garment.hem() else panic("the pattern has a hem"), garment }
+  }
+}
+
+// Returns how far the hem's worst point is from the height.
+fn Trial.error(self, height: F64) -> F64 { max(height - @hem.lowest, @hem.highest - height) }
+
+fn Trial.is_level_at(self, height: F64) -> Bool { @error(height) <= level_enough }
+
+// Every cut is made in this trial's pattern, so a corner that one takes off is there for the next.
+fn Trial.best_recut(self, capsules: [Capsule], spacing: F64, height: F64) -> Trial fails Problem {
+  var lines = chalk(@pattern, @garment.mesh, @garment.cloth.positions, height)
+  var best: Trial? = none
+  for share in corrections {
+    // A cut that fails is no reason to refuse an earlier one that will do.
+    trial = @try_cut(edit lines, capsules, spacing, height, share) catch problem {
+      return best else fail problem
+    }
+
+    if trial.is_level_at(height) { return trial }
+    if trial.error(height) <= (best?.error(height) else most_uneven) { best = trial }
+  }
+
+  best else fail :stays_uneven
+}
+
+// Cuts along the lines and hangs the result. It then moves them by `share` of how far it's out.
+fn Trial.try_cut(
+  self,
+  edit lines: List<Hemline>,
+  capsules: [Capsule],
+  spacing: F64,
+  height: F64,
+  share: F64,
+) -> Trial fails Problem {
+  lines = matched(lines)
+  made = recut(@pattern, lines)
+  garment = Garment(made.pattern, capsules, spacing) catch problem {
+    fail blamed_on_cut(problem, lines)
+  }
+
+  trial = Trial(made.pattern, garment, is_recut: true)
+  for i, edges in made.hems {
+    lines[i] = lines[i].corrected(trial.points_along(edges), height, share)
+  }
+
+  trial
+}
+
+// The pattern was sound before it was cut along these lines, so this says what they did to it.
+fn blamed_on_cut(problem: Problem, lines: [Hemline]) -> Problem {
+  match problem {
+    :pin_off_piece(pin) => :cut_takes_pin(pin)
+    :crossed_outline(piece) if lines.any(line => line.piece() == piece and line.is_lengthened()) =>
+      :lengthened_edges_cross(piece)
+    :crossed_outline(piece) => :cut_divides_piece(piece)
+    else => problem
+  }
+}
+
+// Each edge has to begin where the one before it ends.
+fn Trial.points_along(self, edges: [Edge]) -> List<ClothPoint> {
+  var vertices = edges.flat_map(edge => vertices_along(edge, @garment.mesh.corners))
+  vertices.dedup()
+  points = @garment.shape().points
+  vertices.map(vertex => points[vertex])
+}
