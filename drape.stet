@@ -246,7 +246,7 @@ export fn Garment.body(self) -> List<Capsule> {
 pub data Leveled { pattern: Pattern, lowest: F64, highest: F64, tight_places: List<TightPlace> }
 
 // Recuts a pattern so that its hem hangs at `height` on the mannequin as it's given. That's to
-// within 1 cm, or 2.5 cm where folds are deep. It hangs the garment up to seven times.
+// within 1 cm, or 2.5 cm where folds are deep. It hangs the garment up to eight times.
 export fn level_hem(pattern: Pattern, capsules: [Capsule], spacing: F64, height: F64) -> Leveled
     fails Problem {
   garment = Garment(pattern, capsules, spacing)

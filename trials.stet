@@ -19,7 +19,10 @@ const resting_time = 60.0
 
 // The share of each cut's error that the next makes up. They shrink because the folds fall
 // differently each time, and so are best averaged.
-const corrections = [1.0, 0.7, 0.5, 0.4, 0.3, 0.0]
+const corrections = [1.0, 0.7, 0.5, 0.4, 0.3, 0.3, 0.0]
+
+// The cuts after this many are only tried if none so far will do.
+const usual_cuts = 5
 
 // A pattern that has a hem, and has been put on and has settled.
 type Trial { pattern: Pattern, garment: Garment, hem: Hem }
@@ -41,7 +44,9 @@ fn Trial.is_level_at(self, height: F64) -> Bool { @error(height) <= level_enough
 fn Trial.best_recut(self, capsules: [Capsule], spacing: F64, height: F64) -> Trial fails Problem {
   var lines = chalk(@pattern, @garment.mesh, @garment.cloth.positions, height)
   var best: Trial? = none
-  for share in corrections {
+  for count, share in corrections {
+    if count >= usual_cuts and best is not none { break }
+
     // A cut that fails is no reason to refuse an earlier one that will do.
     trial = @try_cut(edit lines, capsules, spacing, height, share) catch problem {
       return best else fail problem
@@ -70,8 +75,12 @@ fn Trial.try_cut(
   }
 
   trial = Trial(made.pattern, garment, is_recut: true)
+
+  // A smooth line follows the hem's mean, but it's the highest and lowest points that count.
+  mean = trial.hem.points.sum(point => point.at.y) / F64(trial.hem.points.size)
+  aim = height + mean - (trial.hem.lowest + trial.hem.highest) / 2.0
   for i, edges in made.hems {
-    lines[i] = lines[i].corrected(trial.points_along(edges), height, share)
+    lines[i] = lines[i].corrected(trial.points_along(edges), aim, share)
   }
 
   trial
