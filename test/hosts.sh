@@ -3,12 +3,13 @@
 set -e
 
 stet build --lib c drape.stet -o dist/c
-for program in tests viewer; do
+for program in tests hem_tests viewer; do
   c++ -std=c++17 -O2 -Wall -Wextra -iquote dist/c hosts/cpp/$program.cpp dist/c/libdrape.a \
     -pthread -o dist/$program
 done
 
 dist/tests
+dist/hem_tests
 
 rm -rf dist/tried
 dist/viewer dist/tried too-small-wool > dist/report.txt

@@ -1,33 +1,105 @@
 // Leveling a hem. The viewer's skirts are tried from C++, in hosts/cpp/hem_tests.cpp.
 
 import vectors { vec2, vec3 }
+import ../body/capsule { Capsule }
+import ../cutting/arc { Arc }
 import ../drape { Garment, Leveled, level_hem }
-import ../inputs/pattern { Pattern, Pin }
+import ../inputs/pattern { Edge, Pattern, Piece, Pin }
 import ./studio { Skirt, figure, hips, spacing }
 
-// Levels a pattern, and expects rule 14 to hold.
-pub fn leveled(pattern: Pattern, height: F64, within: F64 = 0.01) -> Pattern {
-  told = level_hem(pattern, figure, spacing, height)
-  var garment = Garment(told.pattern, figure, spacing)
+// Levels a pattern, and expects rules 14 and 15 to hold.
+pub fn leveled(
+  pattern: Pattern,
+  height: F64,
+  within: F64 = 0.01,
+  body: [Capsule] = figure,
+) -> Leveled {
+  told = level_hem(pattern, body, spacing, height)
+  var garment = Garment(told.pattern, body, spacing)
   expect garment.settle(60.0) == :settled and garment.tight_places() == told.tight_places
 
   hem = garment.hem() else panic("the new hem is named")
   expect hem.lowest == told.lowest and hem.highest == told.highest
   expect hem.points.all(point => point.at.y.is_near(height, within))
-  told.pattern
+  if told.pattern != pattern { expect_only_a_new_hem(pattern, told.pattern) }
+  told
+}
+
+fn Pattern.arc(self, edge: Edge) -> Arc {
+  outline = @pieces[edge.piece].outline
+  is_forward = edge.to == (edge.from + 1) % outline.size
+  bow = if is_forward { outline[edge.from].bow } else { -outline[edge.to].bow }
+  Arc.new(outline[edge.from].at, outline[edge.to].at, bow)
+}
+
+fn Pattern.edges(self, piece: Int) -> List<Edge> {
+  count = @pieces[piece].outline.size
+  List.filled_by(count, from => Edge { piece, from, to: (from + 1) % count })
+}
+
+// Whether all of an edge is on an old one, or on the straight line from either of its ends, and
+// runs the same way.
+fn follows(made: Arc, given: Arc) -> Bool {
+  [0.0, 0.3, 0.5, 1.0].all(fraction => {
+    (spot, way) = (made.at(fraction), made.heading(fraction))
+    is_on = given.distance_to(spot) < 1e-6 and way.dot(given.heading(given.nearest(spot))) > 0.999
+    is_on or [(0.0, -1.0), (1.0, 1.0)].any(((end, sign)) => {
+      (offset, heading) = (spot - given.at(end), given.heading(end))
+      offset.cross(heading).abs() < 1e-6
+        and offset.dot(heading) * sign > -1e-6
+        and way.dot(heading) > 0.999
+    })
+  })
+}
+
+fn expect_only_a_new_hem(given: Pattern, made: Pattern) {
+  expect made.pins == given.pins and made.pieces.size == given.pieces.size
+  for index, piece in given.pieces {
+    expect Piece { ..made.pieces[index], outline: piece.outline } == piece
+    if not given.hem.any(edge => edge.piece == index) { expect made.pieces[index] == piece }
+
+    sides = given.edges(index).filter(edge => not given.is_hem(edge))
+    for edge in made.edges(index).filter(edge => not made.is_hem(edge)) {
+      expect sides.any(side => follows(made.arc(edge), given.arc(side)))
+    }
+  }
+
+  for seam in made.seams {
+    (a, b) = (made.arc(seam.a), made.arc(seam.b))
+    expect given.seams.any(before => {
+      (old_a, old_b) = (given.arc(before.a), given.arc(before.b))
+      ratio = if old_a.length().is_near(old_b.length(), 0.001) {
+        1.0
+      } else {
+        old_a.length() / old_b.length()
+      }
+
+      (seam.a.piece, seam.b.piece) == (before.a.piece, before.b.piece)
+        and follows(a, old_a)
+        and follows(b, old_b)
+        and a.length().is_near(b.length() * ratio, 0.001)
+    })
+  }
+
+  for edge in made.hem {
+    next = made.hem.first_where(other => other.piece == edge.piece and other.from == edge.to)
+      else continue
+    expect made.arc(edge).heading(1.0).dot(made.arc(next).heading(0.0))
+      > F64(15.0).to_radians().cos()
+  }
 }
 
 const straight = Skirt { hip: 1.06, hem: 1.06, length: 0.4 }
 
 test "a skirt is shortened, lengthened or both, and is then left as it is" {
   set_time_limit(120s)
-  height = each(0.8, 0.55, 0.66)
+  height = each(0.78, 0.53, 0.64)
   var slanted = straight.pattern()
   slanted.pieces[0].outline[2].at.y -= 0.08
   slanted.pieces[1].outline[3].at.y -= 0.08
 
-  made = leveled(slanted, height - 0.02)
-  expect made != slanted and level_hem(made, figure, spacing, height - 0.02).pattern == made
+  made = leveled(slanted, height).pattern
+  expect made != slanted and level_hem(made, figure, spacing, height).pattern == made
 }
 
 test "what can't be made can't be leveled" {

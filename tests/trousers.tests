@@ -3,9 +3,10 @@
 import math { pi }
 import vectors { vec2, vec3 }
 import ../body/capsule { Capsule }
-import ../drape { Garment, usual_spacing }
+import ../drape { Garment, usual_spacing, level_hem }
 import ../inputs/pattern { Corner, Edge, Fabric, Pattern, Piece, Pin, Placement, Seam }
 import ../inputs/samples { silk, upright, wool }
+import ./level { leveled }
 import ./studio {
   figure, hips, is_outside, left_leg, pose, shown_stretch, spacing, torso, waist_height,
   waist_radius,
@@ -251,4 +252,16 @@ test "trousers that are only too small, or only heavy, aren't snagged on legs th
   trousers = each(Trousers { ..roomy, ankle: 0.44 }, Trousers { ..roomy, fabric: heavy_knit })
   var garment = Garment(trousers.pattern(), with_legs_apart(0.005), usual_spacing)
   expect garment.settle(60.0) == :settled and shown_stretch(garment) > 0.15
+}
+
+test "trousers are lengthened on both legs, unless they snag" {
+  set_time_limit(120s)
+  told = leveled(roomy.pattern(), 0.1, body: with_thighs(0.07))
+  expect told.tight_places.is_empty() and told.pattern.seams.size == 12
+  expect level_hem(roomy.pattern(), with_thighs(0.08), spacing, 0.1) fails :snags(false)
+}
+
+test "trousers that are cut above the crotch lose their inseams" {
+  set_time_limit(120s)
+  expect leveled(roomy.pattern(), 0.7, body: with_thighs(0.07)).pattern.seams.size == 8
 }

@@ -2,16 +2,10 @@
 // they try only some of the ways to hold a skirt's pieces, one slope for an arm, one lean, one full
 // skirt under hanging arms, and no wide hem or traced waist, unless they're given --every-hold.
 #include <algorithm>
-#include <cstdio>
-#include <functional>
-#include <future>
 
-#include "wardrobe.hpp"
+#include "checks.hpp"
 
 using namespace wardrobe;
-
-#define CHECK(condition) \
-  if (!(condition)) throw std::runtime_error("line " + std::to_string(__LINE__) + ": " #condition)
 
 namespace {
 
@@ -276,13 +270,6 @@ void sleeve_and_skirt_leave_each_other_alone(double slope, bool is_skirt_small) 
 
 constexpr size_t first_arm = head + 1;
 
-// The mannequin with arms that hang beside it, whose hands are this far from its middle.
-std::vector<Capsule> with_arms(double hands) {
-  std::vector<Capsule> body = mannequin;
-  for (double side : {1, -1}) body.push_back({{0.18 * side, 1.38, 0}, {hands * side, 0.72, 0}, 0.04});
-  return body;
-}
-
 void full_skirt_goes_on_under_the_arms(const Pattern &skirt, double hands, double low, double high) {
   Fit fit = fit_on(with_arms(hands), skirt);
   CHECK(fit.places.empty() && fit.has_hem_within(low, high));
@@ -358,16 +345,6 @@ void lifted_leg_still_pulls_in_a_lean() {
   }
 }
 
-std::string refusal(const std::function<void()> &call) {
-  try {
-    call();
-  } catch (const Refused &refused) {
-    return refused.what();
-  }
-
-  return "nothing was refused";
-}
-
 void mistakes_are_explained() {
   Pattern skirt = straight_skirt(wool, 0.73, 1.06, 1.06), wrong = skirt;
   wrong.seams[3].b.piece = -1;
@@ -385,7 +362,7 @@ void mistakes_are_explained() {
 }  // namespace
 
 int main(int argc, char **argv) {
-  std::vector<std::pair<std::string, std::function<void()>>> tests = {
+  Tests tests = {
       {"flared wool", [] { roomy_skirt_keeps_every_rule(flared_skirt(wool)); }},
       {"flared silk", [] { roomy_skirt_keeps_every_rule(flared_skirt(silk)); }},
       {"gathered silk", [] { roomy_skirt_keeps_every_rule(gathered_skirt(silk)); }},
@@ -447,19 +424,5 @@ int main(int argc, char **argv) {
     }
   }
 
-  std::vector<std::future<void>> runs;
-  for (const auto &test : tests) runs.push_back(std::async(std::launch::async, test.second));
-
-  int failures = 0;
-  for (size_t i = 0; i < runs.size(); i++) {
-    try {
-      runs[i].get();
-      std::printf("passed: %s\n", tests[i].first.c_str());
-    } catch (const std::exception &error) {
-      std::printf("FAILED: %s, %s\n", tests[i].first.c_str(), error.what());
-      failures++;
-    }
-  }
-
-  return failures == 0 ? 0 : 1;
+  return run(tests);
 }

@@ -1,0 +1,199 @@
+// Levels the hems of the sample skirts from C++, at a spacing of 5 cm.
+#include <algorithm>
+#include <cstring>
+
+#include "checks.hpp"
+
+using namespace wardrobe;
+
+namespace {
+
+constexpr double spacing = 0.05;
+
+// None of these types has padding.
+template <class Item>
+bool is_same(const Item &a, const Item &b) {
+  return std::memcmp(&a, &b, sizeof a) == 0;
+}
+
+template <class Item>
+bool is_same(const std::vector<Item> &a, const std::vector<Item> &b) {
+  return std::equal(a.begin(), a.end(), b.begin(), b.end(), [](auto &x, auto &y) { return is_same(x, y); });
+}
+
+bool is_same(const Pattern &a, const Pattern &b) {
+  auto is_same_piece = [](const Piece &x, const Piece &y) {
+    return is_same(x.outline, y.outline) && is_same(x.fabric, y.fabric) && is_same(x.placement, y.placement);
+  };
+
+  return std::equal(a.pieces.begin(), a.pieces.end(), b.pieces.begin(), b.pieces.end(), is_same_piece) &&
+         is_same(a.seams, b.seams) && is_same(a.pins, b.pins) && is_same(a.hem, b.hem);
+}
+
+Point spot_of(const Pattern &pattern, int64_t piece, int64_t corner) {
+  Flat at = pattern.pieces[piece].outline[corner].at;
+  return {at.x, at.y, 0};
+}
+
+Point chord_of(const Pattern &pattern, Edge edge) {
+  return spot_of(pattern, edge.piece, edge.to) - spot_of(pattern, edge.piece, edge.from);
+}
+
+bool has_corner(const Piece &piece, Corner corner) {
+  return std::any_of(piece.outline.begin(), piece.outline.end(), [&](Corner own) { return is_same(own.at, corner.at); });
+}
+
+// Returns the corners along a piece's hem.
+std::vector<Point> hem_of(const Pattern &pattern, int64_t piece) {
+  std::vector<Point> spots;
+  for (Edge edge : pattern.hem) {
+    if (edge.piece != piece) continue;
+    if (spots.empty()) spots.push_back(spot_of(pattern, piece, edge.from));
+    spots.push_back(spot_of(pattern, piece, edge.to));
+  }
+
+  return spots;
+}
+
+// Counts the seams whose edges differ by more than a millimeter. These skirts' are all straight.
+int count_gathers(const Pattern &pattern) {
+  return std::count_if(pattern.seams.begin(), pattern.seams.end(), [&](const Seam &seam) {
+    return std::abs(length(chord_of(pattern, seam.a)) - length(chord_of(pattern, seam.b))) > 0.001;
+  });
+}
+
+// Levels a skirt, and checks rules 14 and 15.
+Leveled checked(const Pattern &given, double height, double within = 0.01, const std::vector<Capsule> &body = mannequin) {
+  Leveled told = level_hem(given, body, spacing, height);
+  const Pattern &made = told.pattern;
+  Garment garment(made, body, spacing);
+  CHECK(garment.settle() == State::settled);
+  CHECK(garment.hem()->lowest == told.lowest && garment.hem()->highest == told.highest);
+  CHECK(height - within <= told.lowest && told.highest <= height + within);
+
+  auto places = garment.tight_places();
+  CHECK(places.size() == told.tight_places.size());
+  for (size_t i = 0; i < places.size(); i++) {
+    CHECK(places[i].stretch == told.tight_places[i].stretch && places[i].triangles == told.tight_places[i].triangles);
+  }
+
+  CHECK(is_same(made.pins, given.pins) && made.pieces.size() == given.pieces.size());
+  CHECK(count_gathers(made) == count_gathers(given));
+  for (size_t i = 1; i < made.hem.size(); i++) {
+    if (made.hem[i].piece != made.hem[i - 1].piece) continue;
+    Point before = chord_of(made, made.hem[i - 1]), after = chord_of(made, made.hem[i]);
+    CHECK(dot(before, after) > length(before) * length(after) * std::cos(15 * pi / 180));
+  }
+
+  return told;
+}
+
+std::string refusal_for(const Pattern &pattern, double height, double side = spacing) {
+  return refusal([&] { level_hem(pattern, mannequin, side, height); });
+}
+
+void a_line_skirt_is_trimmed(Fabric fabric) {
+  Pattern given = straight_skirt(fabric, 0.73, 1.20, 2.00);
+  Leveled told = checked(given, 0.55);
+  CHECK(told.tight_places.empty());
+  for (int piece : {0, 1}) {
+    double least = 1, most = 0;
+    for (Point spot : hem_of(told.pattern, piece)) {
+      least = std::min(least, spot.y + 0.55);
+      most = std::max(most, spot.y + 0.55);
+    }
+
+    CHECK(0.01 <= least && least + 0.02 < most && most <= 0.10);
+    for (int corner : {0, 1, 4, 5}) CHECK(has_corner(told.pattern.pieces[piece], given.pieces[piece].outline[corner]));
+  }
+
+  CHECK(is_same(level_hem(told.pattern, mannequin, spacing, 0.55).pattern, told.pattern));
+}
+
+void straight_skirt_is_lengthened() {
+  Pattern made = checked(straight_skirt(wool, 0.73, 1.06, 1.06), 0.30).pattern;
+  for (int piece : {0, 1}) {
+    auto hem = hem_of(made, piece);
+    for (Point spot : hem) CHECK(0.21 <= -0.55 - spot.y && -0.55 - spot.y <= 0.24);
+    CHECK(std::abs(hem.back().x - hem.front().x - 0.53) < 1e-9);
+  }
+}
+
+void straight_skirt_is_cut_above_the_hips() {
+  Pattern given = straight_skirt(wool, 0.73, 1.06, 1.06), made = checked(given, 0.96).pattern;
+  CHECK(made.seams.size() == 2);
+  for (int piece : {0, 1}) {
+    for (int corner : {1, 4}) CHECK(!has_corner(made.pieces[piece], given.pieces[piece].outline[corner]));
+  }
+}
+
+void straight_cut_gores_are_rounded() {
+  Pattern given = flared_skirt(wool);
+  for (Piece &piece : given.pieces) piece.outline[1].bow = 0;
+
+  Pattern made = checked(given, 0.55, 0.025).pattern;
+  for (int i = 0; i < 4; i++) {
+    CHECK(length(chord_of(made, made.seams[i].a)) < length(chord_of(given, given.seams[i].a)));
+    auto hem = hem_of(made, i);
+    CHECK(hem[hem.size() / 2].y < spot_of(given, i, 1).y);
+  }
+}
+
+void gathered_skirt_keeps_its_band() {
+  Pattern given = gathered_skirt(wool), made = checked(given, 0.45).pattern;
+  CHECK(is_same(made.pieces[0].outline, given.pieces[0].outline) && is_same(made.seams[2].a, given.seams[2].a));
+  CHECK(length(chord_of(made, made.seams[2].b)) == 1.8);
+  CHECK(refusal_for(given, 1.03) == "the cut would take off all of piece 1");
+}
+
+void tapered_skirt_becomes_tight() {
+  Pattern given = straight_skirt(wool, 0.73, 1.06, 0.80);
+  Garment garment(given, mannequin, spacing);
+  CHECK(garment.settle() == State::settled && garment.tight_places().empty());
+
+  TightPlace worst = checked(given, 0.15).tight_places.at(0);
+  CHECK((worst.capsule == left_shin || worst.capsule == right_shin) && 0.12 <= worst.stretch && worst.stretch <= 0.25);
+}
+
+void small_skirt_stays_tight() {
+  TightPlace worst = checked(straight_skirt(wool, 0.73, 0.90, 1.10), 0.60).tight_places.at(0);
+  CHECK(worst.capsule == hips && 0.05 <= worst.stretch && worst.stretch <= 0.11);
+}
+
+void low_pin_is_kept() {
+  Pattern given = straight_skirt(wool, 0.73, 1.06, 1.06);
+  given.pins.push_back({0, {0, -0.19}, hips, {0, 0.87, 0.127}});
+  CHECK(checked(given, 0.60).pattern.pins.size() == 9);
+  CHECK(refusal_for(given, 0.96) == "the cut would take off pin 8");
+}
+
+void mistakes_are_explained() {
+  Pattern skirt = straight_skirt(wool, 0.73, 1.06, 1.06);
+  for (double height : {0.0, 51.0, double(NAN)}) {
+    CHECK(refusal_for(skirt, height) == "the height has to be from 1 cm to 50 m");
+  }
+
+  CHECK(refusal_for(skirt, 0.60, 0.11) == refusal([&] { Garment(skirt, mannequin, 0.11); }));
+  skirt.hem.clear();
+  CHECK(refusal_for(skirt, 0.60) == "the pattern names no hem");
+}
+
+}  // namespace
+
+int main() {
+  return run({
+      {"an A-line in wool", [] { a_line_skirt_is_trimmed(wool); }},
+      {"an A-line in silk", [] { a_line_skirt_is_trimmed(silk); }},
+      {"lengthened", straight_skirt_is_lengthened},
+      {"cut above the hips", straight_skirt_is_cut_above_the_hips},
+      {"gores that were cut straight", straight_cut_gores_are_rounded},
+      {"flared", [] { checked(flared_skirt(wool), 0.50, 0.025); }},
+      {"flared, with arms", [] { checked(flared_skirt(wool), 0.50, 0.025, with_arms(0.33)); }},
+      {"on the floor", [] { checked(flared_skirt(wool, 0.5, 1.3), 0.05, 0.025); }},
+      {"gathered", gathered_skirt_keeps_its_band},
+      {"tapered", tapered_skirt_becomes_tight},
+      {"too small", small_skirt_stays_tight},
+      {"a low pin", low_pin_is_kept},
+      {"mistakes in leveling", mistakes_are_explained},
+  });
+}
