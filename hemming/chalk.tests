@@ -1,6 +1,8 @@
 import vectors { vec2, vec3 }
+import ../fitting/shape { ClothPoint }
 import ../inputs/pattern { Corner, Piece, Pin }
 import ../inputs/samples { panel, side_seam, upright, wool }
+import ./hemline { matched }
 
 // One piece with these corners, whose hem is the edges that begin at the corners in `hem`.
 fn piece_of(corners: [(F64, F64)], hem: [Int]) -> Pattern {
@@ -38,21 +40,39 @@ test "a hem with points is chalked across them" {
   expect line.runs(0.0, 0.6, 0.5)
 }
 
+// Its slit reaches up to 0.6 m.
+fn slit_piece() -> Pattern {
+  hem = [(0.0, -0.6), (0.2, -0.6), (0.3, -0.4), (0.4, -0.6), (0.6, -0.6)]
+  piece_of([(0.0, 0.0)] + hem + [(0.6, 0.0)], [1, 4])
+}
+
 test "a slit parts the hem, unless it's wholly below the chalk" {
-  corners = [
-    (0.0, 0.0),
-    (0.0, -0.6),
-    (0.2, -0.6),
-    (0.3, -0.4),
-    (0.4, -0.6),
-    (0.6, -0.6),
-    (0.6, 0.0),
-  ]
-  [left, right] = chalked(piece_of(corners, [1, 4]), 0.5) else panic("the slit is left")
+  [left, right] = chalked(slit_piece(), 0.5) else panic("the slit is left")
   expect left.runs(0.0, 0.25, 0.5) and right.runs(0.35, 0.6, 0.5)
 
-  [whole] = chalked(piece_of(corners, [1, 4]), 0.7) else panic("the slit is gone")
+  [whole] = chalked(slit_piece(), 0.7) else panic("the slit is gone")
   expect whole.runs(0.0, 0.6, 0.7)
+}
+
+// Corrects the lines as if they hung flat, at the height where they're drawn.
+fn corrected_to(lines: [Hemline], height: F64) -> List<Hemline> {
+  matched(lines.map(line => {
+    spots = [0.0, 0.5, 1.0].map(along => line.curve.at(along))
+    line.corrected(
+      spots.map(spot => ClothPoint { piece: 0, spot, at: upright.place(spot) }),
+      height,
+      1.0,
+    )
+  }))
+}
+
+test "hemlines that are raised past a slit become one, and past the top take the piece" {
+  lines = chalked(slit_piece(), 0.59)
+  expect corrected_to(lines, 0.595).size == 2
+
+  [whole] = corrected_to(lines, 0.61) else panic("the slit is gone")
+  expect whole.runs(0.0, 0.6, 0.61)
+  expect corrected_to([whole], 1.1) fails :cut_takes_piece(0)
 }
 
 test "chalk that crosses a dart from the top divides its piece" {

@@ -100,6 +100,8 @@ pub fn Curve.heading(self, fraction: F64) -> Flat {
   (@at(fraction + 1e-6) - @at(fraction - 1e-6)).normalize_or_zero()
 }
 
+pub fn Curve.joined_to(self, next: Curve) -> Curve { Curve.through(@spots + next.spots) }
+
 // Moves its ends, and spreads each move over its whole length.
 pub fn Curve.between(self, from: Flat, to: Flat) -> Curve {
   (first, last) = (from - @at(0.0), to - @at(1.0))

@@ -1,6 +1,7 @@
 // A new hem, drawn across a flat piece.
 
 import ../fitting/shape { ClothPoint }
+import ../inputs/problem { Problem }
 import ../inputs/units { Flat }
 import ./curve { Curve }
 import ./side { Side, match_seams }
@@ -43,9 +44,22 @@ fn Hemline.inward(self, way: Flat) -> Flat {
   if @is_counterclockwise { left } else { -left }
 }
 
-// Makes the hemlines meet at the seams.
-pub fn matched(lines: [Hemline]) -> List<Hemline> {
+// Makes the hemlines meet at the seams, and joins any two that have risen past the slit between
+// them.
+pub fn matched(lines: [Hemline]) -> List<Hemline> fails Problem {
   var sides = lines.flat_map(line => [line.start, line.end])
   match_seams(edit sides)
-  List.filled_by(lines.size, i => Hemline { ..lines[i], start: sides[2 * i], end: sides[2 * i + 1] })
+  var met = List.filled_by(lines.size, i => {
+    Hemline { ..lines[i], start: sides[2 * i], end: sides[2 * i + 1] }
+  })
+
+  loop {
+    first = met.find_where(line => met.any(next => line.end.has_met(next.start))) else return met
+    second = met.find_where(next => met[first].end.has_met(next.start)) else panic("it was found")
+    if first == second { fail :cut_takes_piece(met[first].piece()) }
+
+    met[first].curve = met[first].curve.joined_to(met[second].curve)
+    met[first].end = met[second].end
+    _ = met.remove(second)
+  }
 }

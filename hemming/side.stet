@@ -19,7 +19,7 @@ pub type Side {
 }
 
 // A hem that would leave less of an edge than this, or add less, meets the corner instead.
-pub const shortest_edge = 2.0 * finest_detail
+const shortest_edge = 2.0 * finest_detail
 
 // `first` runs up from a corner of the hem. `lines` is from `sewn_lines`.
 pub fn Side.new(pattern: Pattern, lines: [List<Size>], first: Edge) -> Side {
@@ -47,7 +47,12 @@ pub fn Side.upward(self) -> Flat { @steps[@step].arc.heading(max(@fraction, 0.0)
 // Returns how far up it the new hem is from the old one, in meters.
 pub fn Side.rise(self) -> F64 { @rise_to(@step, @fraction) }
 
-pub fn Side.length(self) -> F64 { @rise_to(@steps.size - 1, 1.0) }
+// Whether the other side comes along the same edges from their far end, and leaves nothing between.
+pub fn Side.has_met(self, other: Side) -> Bool {
+  last = @steps.size - 1
+  @steps[last].edge == other.first_edge().reversed()
+    and @rise() + other.rise() > @rise_to(last, 1.0) - shortest_edge
+}
 
 pub fn Side.rise_to(self, step: Size, fraction: F64) -> F64 {
   @steps[..step].sum(below => below.arc.length()) + fraction * @steps[step].arc.length()
@@ -65,11 +70,12 @@ pub fn Side.raise(edit self, distance: F64) {
 }
 
 // Moves the new hem to where the side crosses a line through `spot`. `inward` is a unit vector
-// that's square to that line. If they don't cross nearby, it stays where it is.
+// that's square to that line. A side that stays below it is passed over, but one that never comes
+// down to it is left as it was.
 pub fn Side.meet(edit self, spot: Flat, inward: Flat) {
   (start, gap) = (@rise(), (spot - @spot()).dot(inward).abs())
   for _ in 0..12 { @raise((spot - @spot()).dot(inward).clamp(-gap, gap)) }
-  if (spot - @spot()).dot(inward).abs() > gap / 2.0 { @raise(start - @rise()) }
+  if (@spot() - spot).dot(inward) > gap / 2.0 { @raise(start - @rise()) }
 }
 
 fn Side.move_to(edit self, step: Size, fraction: F64) {
