@@ -99,7 +99,7 @@ fn check_seams(pattern: Pattern, spans: [List<Span>]) fails Problem {
 }
 
 // Returns the lines whose edges can't be lengthened by moving a corner, since one of them is curved
-// or they don't all gain alike. A new edge is added to those.
+// or they aren't all lengthened. A new edge is added to those.
 fn fixed_lines(pattern: Pattern, lines: [List<Size>], spans: [List<Span>]) -> Set<Size> {
   var fixed = Set<Size>()
   for index, piece in pattern.pieces {
@@ -110,7 +110,8 @@ fn fixed_lines(pattern: Pattern, lines: [List<Size>], spans: [List<Span>]) -> Se
 
   for seam in pattern.seams {
     line = lines[seam.a.piece][directed(seam.a, spans[seam.a.piece].size)]
-    is_even = span_along(seam.a, spans).is_like(span_along(seam.b, spans))
+    (a, b) = (span_along(seam.a, spans), span_along(seam.b, spans))
+    is_even = (a.from < 0.0, a.to > 1.0) == (b.from < 0.0, b.to > 1.0)
     if not is_even { fixed.extend([line, line ^ 1]) }
   }
 

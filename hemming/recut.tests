@@ -52,6 +52,14 @@ test "a straight side is shortened or lengthened by moving its corner" {
   expect made.hem.all(edge => made.arc(edge).at(0.5).y.is_near(0.5 * share - 0.5, 1e-9))
 }
 
+test "edges that match to a millimeter still do, however much they're lengthened" {
+  var given = pair()
+  given.pieces[1].outline[1].at.y += 0.0009
+  made = raised(given, -2.0)
+  [seam] = made.seams else panic("no seam is added")
+  expect made.arc(seam.a).length().is_near(made.arc(seam.b).length(), 0.001)
+}
+
 test "a curved side that's shortened keeps its curve" {
   var given = pair()
   given.pieces[0].outline[2].bow = each(0.05, -0.03)

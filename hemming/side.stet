@@ -100,7 +100,13 @@ pub fn match_seams(edit sides: [Side]) {
     corner = if sides[i].fraction < 0.5 { 0.0 } else { 1.0 }
     is_at_corner = (sides[i].fraction - corner).abs() * shortest < shortest_edge
     fraction = if is_at_corner { corner } else { sides[i].fraction }
-    for (other, step) in partners { sides[other].move_to(step, fraction) }
+    length = sides[i].steps[sides[i].step].arc.length()
+    for (other, step) in partners {
+      // Edges that all but match gain the same length, or what they differ by would grow with them.
+      own = sides[other].steps[step].arc.length()
+      gains_alike = fraction < 0.0 and own.is_near(length, finest_detail)
+      sides[other].move_to(step, if gains_alike { fraction * length / own } else { fraction })
+    }
   }
 }
 
