@@ -8,6 +8,7 @@ import ./fitting/shape { ClothPoint }
 import ./hemming/chalk { chalk }
 import ./hemming/hemline { Hemline, matched }
 import ./hemming/recut { recut }
+import ./hemming/steps { with_steps_in_hem }
 import ./inputs/pattern { Edge }
 
 // In meters. A hem that's this near its height is level, and one that's further than this won't do.
@@ -42,7 +43,7 @@ fn Trial.is_level_at(self, height: F64) -> Bool { @error(height) <= level_enough
 
 // Every cut is made in this trial's pattern, so a corner that one takes off is there for the next.
 fn Trial.best_recut(self, capsules: [Capsule], spacing: F64, height: F64) -> Trial fails Problem {
-  var lines = chalk(@pattern, @garment.mesh, @garment.cloth.positions, height)
+  var lines = chalk(with_steps_in_hem(@pattern), @garment.mesh, @garment.cloth.positions, height)
   var best: Trial? = none
   for count, share in corrections {
     if count >= usual_cuts and best is not none { break }

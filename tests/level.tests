@@ -4,7 +4,7 @@ import vectors { vec2, vec3 }
 import ../body/capsule { Capsule }
 import ../cutting/arc { Arc }
 import ../drape { Garment, Leveled, level_hem }
-import ../inputs/pattern { Edge, Pattern, Piece, Pin }
+import ../inputs/pattern { Corner, Edge, Pattern, Piece, Pin }
 import ./studio { Skirt, figure, hips, spacing }
 
 // Levels a pattern, and expects rules 14 and 15 to hold.
@@ -100,6 +100,34 @@ test "a skirt is shortened, lengthened or both, and is then left as it is" {
 
   made = leveled(slanted, height).pattern
   expect made != slanted and level_hem(made, figure, spacing, height).pattern == made
+}
+
+// Returns the straight skirt with these corners along its front's hem. Of the edges that they make,
+// those in `named` are hem, counting from 0.
+fn with_front_hem(corners: [(F64, F64)], named: [Int]) -> Pattern {
+  var pattern = straight.pattern()
+  for i, (x, y) in corners {
+    pattern.pieces[0].outline.insert(3 + i, Corner { at: vec2(x, y) })
+  }
+
+  for edit seam in pattern.seams[..2] {
+    seam.a = Edge { piece: 0, from: seam.a.from + corners.size, to: seam.a.to + corners.size }
+  }
+
+  pattern.hem = named.map(i => Edge { piece: 0, from: 2 + i, to: 3 + i }) + [pattern.hem[1]]
+  pattern
+}
+
+test "a hem that steps up and down is leveled across its steps" {
+  stepped = with_front_hem([(-0.1, -0.4), (-0.1, -0.3), (0.1, -0.3), (0.1, -0.4)], [0, 2, 4])
+  made = leveled(stepped, each(0.6, 0.7, 0.8)).pattern
+  expect made.edges(0).count(edge => not made.is_hem(edge)) == 5
+}
+
+test "a slit is lengthened, shortened or cut away" {
+  (height, sides) = each((0.6, 7), (0.72, 7), (0.8, 5))
+  made = leveled(with_front_hem([(-0.01, -0.4), (0.0, -0.3), (0.01, -0.4)], [0, 3]), height).pattern
+  expect made.edges(0).count(edge => not made.is_hem(edge)) == sides
 }
 
 test "what can't be made can't be leveled" {
