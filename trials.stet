@@ -91,7 +91,7 @@ fn Trial.try_cut(
 fn blamed_on_cut(problem: Problem, lines: [Hemline]) -> Problem {
   match problem {
     :pin_off_piece(pin) => :cut_takes_pin(pin)
-    :crossed_outline(piece) if lines.any(line => line.piece() == piece and line.is_lengthened()) =>
+    :crossed_outline(piece) if lines.any(line => line.piece == piece and line.is_lengthened()) =>
       :lengthened_edges_cross(piece)
     :crossed_outline(piece) => :cut_divides_piece(piece)
     else => problem

@@ -8,7 +8,7 @@ import ../inputs/pattern { Edge, Pattern }
 import ../inputs/problem { Problem }
 import ../inputs/units { Flat, Point, turn_between, turned }
 import ./curve { Curve, distances_along }
-import ./hemline { Hemline }
+import ./hemline { Ends, Hemline }
 import ./offcut { Offcut }
 import ./side { Side }
 
@@ -27,8 +27,10 @@ pub fn chalk(pattern: Pattern, mesh: Mesh, positions: [Point], height: F64) -> L
   var hemlines = List<Hemline>()
   for piece in 0..pattern.pieces.size {
     border = Border { pattern, mesh, positions, offcut, apexes, piece }
-    for vertex in mesh.corners[piece][0]..mesh.corners[piece][mesh.corners[piece].size - 1] {
-      if border.begins_hemline(vertex) { hemlines.push(border.hemline_from(vertex, lines)) }
+    starts = border.vertices().filter(vertex => border.begins_hemline(vertex))
+    for vertex in starts { hemlines.push(border.hemline_from(vertex, lines)) }
+    if starts.is_empty() and pattern.hem.any(edge => edge.piece == piece) {
+      hemlines.push(border.hemline_around())
     }
   }
 
@@ -49,6 +51,11 @@ type Border {
 
 // A spot of the piece, and how far it hangs above the chalk line.
 type Mark { spot: Flat, lack: F64 }
+
+fn Border.vertices(self) -> List<Size> {
+  corners = @mesh.corners[@piece]
+  List.filled_by(corners[corners.size - 1] - corners[0], i => Size(corners[0] + i))
+}
 
 fn Border.after(self, vertex: Size, steps: Int = 1) -> Size {
   corners = @mesh.corners[@piece]
@@ -78,12 +85,12 @@ fn Border.begins_hemline(self, vertex: Size) -> Bool {
 }
 
 // Follows the hem where it's too high, and the chalk where it isn't, until the outline is kept
-// again. `lines` is from `sewn_lines`.
-fn Border.hemline_from(self, first: Size, lines: [List<Size>]) -> Hemline fails Problem {
+// again or it's back at `first`. Returns the marks, and the edge at each vertex that it passed.
+fn Border.walk_from(self, first: Size) -> (List<Mark>, List<Edge>) fails Problem {
   var marks = List<Mark>(), vertex = first, passed = List<Edge>()
   loop {
     if @is_hem_at(vertex) or not passed.is_empty() { marks.push(@mark_at(vertex)) }
-    if not @is_hem_at(vertex) and not passed.is_empty() { break }
+    if not passed.is_empty() and (vertex == first or not @is_hem_at(vertex)) { break }
 
     from = vertex
     loop {
@@ -92,10 +99,40 @@ fn Border.hemline_from(self, first: Size, lines: [List<Size>]) -> Hemline fails 
       if not @is_cut(vertex) { break }
     }
 
-    if vertex != @after(from) { marks.extend(@chalk_between(from, vertex)) }
+    if vertex != @after(from) {
+      // Chalk that doesn't come out where the outline is next kept has divided the piece.
+      (chalked, last) = @follow_chalk(from, @after(from))
+      if last != (vertex, @after(vertex, -1)) { fail :cut_divides_piece(@piece) }
+      marks.extend(chalked)
+    }
+
     if not @is_hem_at(@after(vertex, -1)) { break }
   }
 
+  (marks, passed)
+}
+
+// It's for a piece that keeps none of its outline, but for any hem that's too high.
+fn Border.hemline_around(self) -> Hemline fails Problem {
+  marks = if @vertices().first_where(vertex => not @is_cut(vertex)) is some(first) {
+    @walk_from(first).0
+  } else {
+    (kept, cut) = @apexes.keys().first_where(((from, to)) => {
+      @mesh.vertices[from].piece == @piece and not @is_cut(from) and @is_cut(to)
+    }) else panic("some of the piece is left")
+
+    @follow_chalk(kept, cut).0
+  }
+
+  var middle = Flat.zero()
+  for mark in marks { middle += mark.spot / F64(marks.size) }
+  outward = (marks[0].spot - middle).normalize_or_zero()
+  Hemline(@piece, @is_counterclockwise(), none, lengthened(marks, outward, outward))
+}
+
+// `lines` is from `sewn_lines`.
+fn Border.hemline_from(self, first: Size, lines: [List<Size>]) -> Hemline fails Problem {
+  (marks, passed) = @walk_from(first)
   hem = passed.filter(edge => @pattern.is_hem(edge))
   if hem.is_empty() { fail :cut_enters_piece(@piece) }
 
@@ -106,7 +143,8 @@ fn Border.hemline_from(self, first: Size, lines: [List<Size>]) -> Hemline fails 
   var end = Side(@pattern, lines, Edge { piece: @piece, from: right, to: (right + 1) % count })
   raise_to(edit start, marks[0], passed[0])
   raise_to(edit end, marks[marks.size - 1], passed[passed.size - 1])
-  Hemline(start, end, lengthened(marks, -start.upward(), -end.upward()), @is_counterclockwise())
+  spots = lengthened(marks, -start.upward(), -end.upward())
+  Hemline(@piece, @is_counterclockwise(), Ends { start, end }, spots)
 }
 
 fn Border.mark_at(self, vertex: Size) -> Mark {
@@ -114,10 +152,10 @@ fn Border.mark_at(self, vertex: Size) -> Mark {
   Mark { spot: at.spot, lack: @positions[at.node].y - @offcut.height }
 }
 
-// Follows the chalk across the piece, from triangle to triangle. The vertices of the outline that
-// are between `from` and `to` are cut off. So if it comes out anywhere else, it divides the piece.
-fn Border.chalk_between(self, from: Size, to: Size) -> List<Mark> fails Problem {
-  var marks = List<Mark>(), kept = from, cut = @after(from)
+// Follows the chalk from triangle to triangle, from between a vertex that's kept and one that's
+// cut. Also returns the two that it's between when it leaves the piece, or comes back around.
+fn Border.follow_chalk(self, first_kept: Size, first_cut: Size) -> (List<Mark>, (Size, Size)) {
+  var marks = List<Mark>(), kept = first_kept, cut = first_cut
   loop {
     (above, below) = (@mesh.vertices[kept], @mesh.vertices[cut])
     (high, low) = (@offcut.heights[above.node], @offcut.heights[below.node])
@@ -126,12 +164,12 @@ fn Border.chalk_between(self, from: Size, to: Size) -> List<Mark> fails Problem 
       lack: 0.0,
     })
 
+    if marks.size > 1 and (kept, cut) == (first_kept, first_cut) { break }
     apex = @apexes.get(if @is_counterclockwise() { (kept, cut) } else { (cut, kept) }) else break
     if @is_cut(apex) { cut = apex } else { kept = apex }
   }
 
-  if kept != to or cut != @after(to, -1) { fail :cut_divides_piece(@piece) }
-  marks
+  (marks, (kept, cut))
 }
 
 // The mark is on `edge`, which is either one of the side's or the hem's.

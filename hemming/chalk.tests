@@ -22,8 +22,9 @@ fn chalked(pattern: Pattern, height: F64) -> List<Hemline> {
 }
 
 fn Hemline.runs(self, from: F64, to: F64, height: F64) -> Bool {
-  (@start.spot() - vec2(from, height - 1.0)).length() < 1e-4
-    and (@end.spot() - vec2(to, height - 1.0)).length() < 1e-4
+  @ends is some(ends)
+    and (ends.start.spot() - vec2(from, height - 1.0)).length() < 1e-4
+    and (ends.end.spot() - vec2(to, height - 1.0)).length() < 1e-4
     and [0.0, 0.3, 0.5, 1.0].all(along => @curve.at(along).y.is_near(height - 1.0, 1e-4))
 }
 

@@ -31,6 +31,14 @@ pub fn Curve.through(marks: [Flat]) -> Curve {
   Curve { spots: List.filled_by(rough.spots.size, i => rough.average_at(i, min(width, 1.0))) }
 }
 
+// Does the same for marks that come back around to the first. It's the middle one of three laps.
+pub fn Curve.around(marks: [Flat]) -> Curve {
+  laps = Curve.through(marks + marks + marks)
+  parts = laps.spots.size.ceil_div(3)
+  spots = List.filled_by(parts, i => laps.at(F64(parts + i) / F64(3 * parts)))
+  Curve { spots: spots + [spots[0]] }
+}
+
 // Follows the marks exactly.
 fn Curve.along(marks: [Flat]) -> Curve {
   distances = distances_along(marks)

@@ -6,26 +6,30 @@ import ../inputs/units { Flat }
 import ./curve { Curve }
 import ./side { Side, match_seams }
 
-// It runs the way that the outline does. So `start` goes up against the outline, and `end` with it.
-// All of the outline between the places where it meets those two is cut away.
-pub data Hemline { start: Side, end: Side, curve: Curve, is_counterclockwise: Bool }
+// It runs the way that the outline does. One that has no ends goes all around its piece, as a
+// veil's does, and takes the place of the whole outline.
+pub data Hemline { piece: Size, is_counterclockwise: Bool, ends: Ends?, curve: Curve }
 
-// Draws it smoothly through the marks. The sides should be near the first and the last.
-pub fn Hemline.new(
-  take start: Side,
-  take end: Side,
-  marks: [Flat],
-  is_counterclockwise: Bool,
-) -> Hemline {
-  var line = Hemline { start, end, curve: Curve.through(marks), is_counterclockwise }
-  line.start.meet(line.curve.at(0.0), line.inward(line.curve.heading(0.0)))
-  line.end.meet(line.curve.at(1.0), line.inward(line.curve.heading(1.0)))
+// `start` goes up against the outline, and `end` with it. All of the outline between the places
+// where the hemline meets those two is cut away.
+pub data Ends { start: Side, end: Side }
+
+// Draws it smoothly through the marks. Any ends should be near the first and the last.
+pub fn Hemline.new(piece: Size, is_counterclockwise: Bool, ends: Ends?, marks: [Flat]) -> Hemline {
+  curve = if ends is none { Curve.around(marks) } else { Curve.through(marks) }
+  var line = Hemline { piece, is_counterclockwise, ends, curve }
+  (first, last) = (line.inward(curve.heading(0.0)), line.inward(curve.heading(1.0)))
+  if edit line.ends is some(own) {
+    own.start.meet(curve.at(0.0), first)
+    own.end.meet(curve.at(1.0), last)
+  }
+
   line
 }
 
-pub fn Hemline.piece(self) -> Int { @start.first_edge().piece }
-
-pub fn Hemline.is_lengthened(self) -> Bool { @start.rise() < 0.0 or @end.rise() < 0.0 }
+pub fn Hemline.is_lengthened(self) -> Bool {
+  @ends is some(ends) and (ends.start.rise() < 0.0 or ends.end.rise() < 0.0)
+}
 
 // Draws it again, once it's been cut and hung. `points` runs along it, and each is moved by `share`
 // of its distance from the height.
@@ -35,7 +39,7 @@ pub fn Hemline.corrected(self, points: [ClothPoint], height: F64, share: F64) ->
     points[i].spot + @inward(way) * ((height - points[i].at.y) * share)
   })
 
-  Hemline(@start, @end, marks, @is_counterclockwise)
+  Hemline(@piece, @is_counterclockwise, @ends, marks)
 }
 
 // Returns the unit vector that points into the piece, where the hem runs along `way`.
@@ -46,20 +50,36 @@ fn Hemline.inward(self, way: Flat) -> Flat {
 
 // Makes the hemlines meet at the seams, and joins any two that have risen past the slit between
 // them.
-pub fn matched(lines: [Hemline]) -> List<Hemline> fails Problem {
-  var sides = lines.flat_map(line => [line.start, line.end])
+pub fn matched(take lines: List<Hemline>) -> List<Hemline> fails Problem {
+  var sides = lines.filter_map(line => line.ends).flat_map(ends => [ends.start, ends.end])
   match_seams(edit sides)
-  var met = List.filled_by(lines.size, i => {
-    Hemline { ..lines[i], start: sides[2 * i], end: sides[2 * i + 1] }
-  })
-
-  loop {
-    first = met.find_where(line => met.any(next => line.end.has_met(next.start))) else return met
-    second = met.find_where(next => met[first].end.has_met(next.start)) else panic("it was found")
-    if first == second { fail :cut_takes_piece(met[first].piece()) }
-
-    met[first].curve = met[first].curve.joined_to(met[second].curve)
-    met[first].end = met[second].end
-    _ = met.remove(second)
+  for edit line in lines {
+    if line.ends is not none {
+      line.ends = Ends { start: sides.remove(0), end: sides.remove(0) }
+    }
   }
+
+  while find_met(lines) is some((first, second, ends)) {
+    if first == second { fail :cut_takes_piece(lines[first].piece) }
+    lines[first].curve = lines[first].curve.joined_to(lines[second].curve)
+    lines[first].ends = ends
+    _ = lines.remove(second)
+  }
+
+  lines
+}
+
+// Finds a hemline whose end has met the start of a second, and returns the ends that they'd have.
+fn find_met(lines: [Hemline]) -> (Size, Size, Ends)? {
+  for first, line in lines {
+    for second, next in lines {
+      if line.ends is some(before)
+          and next.ends is some(after)
+          and before.end.has_met(after.start) {
+        return (first, second, Ends { start: before.start, end: after.end })
+      }
+    }
+  }
+
+  none
 }

@@ -45,7 +45,7 @@ pub fn recut(pattern: Pattern, hemlines: [Hemline]) -> Recut fails Problem {
   })
 
   hems = List.filled_by(hemlines.size, index => {
-    piece = hemlines[index].piece()
+    piece = hemlines[index].piece
     outlines[piece].hems[index].map(from => outlines[piece].edge(piece, from))
   })
 
@@ -60,10 +60,15 @@ pub fn recut(pattern: Pattern, hemlines: [Hemline]) -> Recut fails Problem {
 fn kept_spans(pattern: Pattern, hemlines: [Hemline]) -> List<List<Span>> {
   var spans = pattern.pieces.map(piece => List.filled(piece.outline.size, Span {}))
   for hemline in hemlines {
-    edit kept = spans[hemline.piece()]
-    (before, after) = (hemline.start.cut_edge().to, hemline.end.cut_edge().from)
-    kept[before].to = 1.0 - hemline.start.fraction
-    kept[after].from = hemline.end.fraction
+    edit kept = spans[hemline.piece]
+    ends = hemline.ends else {
+      kept.fill(nothing)
+      continue
+    }
+
+    (before, after) = (ends.start.cut_edge().to, ends.end.cut_edge().from)
+    kept[before].to = 1.0 - ends.start.fraction
+    kept[after].from = ends.end.fraction
     for i in 1..=(after - before - 1).floor_mod(kept.size) {
       kept[(before + i) % kept.size] = nothing
     }
@@ -129,18 +134,25 @@ fn outline_of(
   var outline = Outline {}
   for i, arc in edges_of(pattern.pieces[piece]) {
     outline.add_edge(pattern.pieces[piece].outline[i], arc, spans[i], is_fixed[i])
-    index = hemlines.find_where(line => line.piece() == piece and line.start.cut_edge().to == i)
-      else continue
-
-    (from, to) = (hemlines[index].start.spot(), hemlines[index].end.spot())
-    if (to - from).length() < finest_detail { fail :lengthened_edges_cross(piece) }
-
-    // A kinked line can't be cut. Hanging the garment shows whether a straight one will do.
-    corners = hemlines[index].curve.between(from, to).corners() else [Corner { at: from }]
-    outline.hems[index] = corners.map(corner => outline.add(corner))
+    for index, line in hemlines {
+      // One that has no ends could go anywhere, as none of the old edges are left.
+      follows = line.ends?.start.cut_edge().to else 0
+      if line.piece == piece and follows == i {
+        outline.hems[index] = corners_of(line).map(corner => outline.add(corner))
+      }
+    }
   }
 
   outline
+}
+
+fn corners_of(line: Hemline) -> List<Corner> fails Problem {
+  ends = line.ends else return line.curve.corners() else fail :stays_uneven
+  (from, to) = (ends.start.spot(), ends.end.spot())
+  if (to - from).length() < finest_detail { fail :lengthened_edges_cross(line.piece) }
+
+  // A kinked line can't be cut. Hanging the garment shows whether a straight one will do.
+  line.curve.between(from, to).corners() else [Corner { at: from }]
 }
 
 // `corner` is the one that the edge begins at.

@@ -1,5 +1,6 @@
 import vectors { vec2 }
 import ../inputs/samples { panel, side_seam }
+import ./hemline { Ends }
 import ./side { Side, match_seams }
 
 // Two panels that widen from 0.2 to 0.4 over a length of 0.5, with a seam between them.
@@ -23,7 +24,7 @@ fn raised(pattern: Pattern, rise: F64) -> Pattern {
   match_seams(edit sides)
   hemlines = List.filled_by(pattern.hem.size, i => {
     (start, end) = (sides[2 * i], sides[2 * i + 1])
-    Hemline(start, end, [start.spot(), end.spot()], is_counterclockwise: true)
+    Hemline(pattern.hem[i].piece, true, Ends { start, end }, [start.spot(), end.spot()])
   })
 
   recut(pattern, hemlines).pattern

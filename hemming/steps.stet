@@ -14,11 +14,14 @@ pub fn with_steps_in_hem(pattern: Pattern) -> Pattern {
       edge = Edge { piece, from: i, to: after }
       is_between_hems = pattern.is_hem(Edge { piece, from: before, to: i })
         and pattern.is_hem(Edge { piece, from: after, to: (after + 1) % arcs.size })
-      is_sewn = pattern.seams.any(seam => [seam.a, seam.b].any(own => own == edge or own == edge.reversed()))
+      is_sewn = pattern.seams.any(
+        seam => [seam.a, seam.b].any(own => own == edge or own == edge.reversed())
+      )
 
       // The outline turns one way onto a step, and back again. It goes on around any other edge.
       turns_back = arcs[before].heading(1.0).cross(arc.heading(0.0))
-        * arc.heading(1.0).cross(arcs[after].heading(0.0)) < 0.0
+          * arc.heading(1.0).cross(arcs[after].heading(0.0))
+        < 0.0
       if is_between_hems and turns_back and not is_sewn { hem.push(edge) }
     }
   }

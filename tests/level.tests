@@ -4,7 +4,8 @@ import vectors { vec2, vec3 }
 import ../body/capsule { Capsule }
 import ../cutting/arc { Arc }
 import ../drape { Garment, Leveled, level_hem }
-import ../inputs/pattern { Corner, Edge, Pattern, Piece, Pin }
+import ../inputs/pattern { Corner, Edge, Pattern, Piece, Pin, Placement }
+import ../inputs/samples { silk }
 import ./studio { Skirt, figure, hips, spacing }
 
 // Levels a pattern, and expects rules 14 and 15 to hold.
@@ -128,6 +129,26 @@ test "a slit is lengthened, shortened or cut away" {
   (height, sides) = each((0.6, 7), (0.72, 7), (0.8, 5))
   made = leveled(with_front_hem([(-0.01, -0.4), (0.0, -0.3), (0.01, -0.4)], [0, 3]), height).pattern
   expect made.edges(0).count(edge => not made.is_hem(edge)) == sides
+}
+
+test "a square veil, whose whole outline is hem, is leveled all the way around" {
+  set_time_limit(120s)
+  crown = vec3(0.0, 1.7, 0.0)
+  head = Capsule { from: vec3(0.0, 1.55, 0.0), to: vec3(0.0, 1.6, 0.0), radius: 0.1 }
+  (height, way) = each((1.4, 1.0), (1.28, -1.0), (1.15, 1.0))
+  outline = [(1.0, 1.0), (-1.0, 1.0), (-1.0, -1.0), (1.0, -1.0)].map(((x, y)) => {
+    Corner { at: vec2(x * way, y) * 0.4 }
+  })
+
+  placement = Placement { at: crown, across: vec3(1.0, 0.0, 0.0), up: vec3(0.0, 0.0, -1.0) }
+  var veil = Pattern {
+    pieces: [Piece { outline, fabric: silk, placement }],
+    pins: [Pin { piece: 0, at: vec2(0.0, 0.0), capsule: 0, to: crown }],
+  }
+
+  veil.hem = veil.edges(0)
+  made = leveled(veil, height, within: 0.025, body: [head]).pattern
+  expect made.hem == made.edges(0)
 }
 
 test "what can't be made can't be leveled" {
