@@ -39,6 +39,7 @@
 - A garment that's about a fifth of the size that it needs, or a skirt that's three tenths, can't be kept wholly outside the body. It's `snagged`, and is still reported as tight.
 - Lengths go up to 50 m, a call covers at most an hour, and a pattern has at most about 200,000 points. The spacing is from 5 mm to 10 cm.
 - Leveling takes a garment not to come to rest if it's still moving after 60 seconds.
+- If no cut comes within 1 cm, I get the one that came nearest. That may be my own pattern, if its hem has no corner sharper than 15 degrees.
 - A straight edge is lengthened by moving its corner. A curved one keeps its curve, and a new straight edge carries on from it, as one does from each edge that it's sewn to. Those get a new seam, after the pattern's own. An edge that's sewn to one that isn't lengthened also gets a new edge, which is left unsewn.
 - A slit or a dart that's wholly below the cut goes, and the hem then runs across where it was. So does a step in the hem, which is one unsewn edge that goes up from one hem edge to the next.
 - If a cut would take off a pin and also spoil a piece, the reason names the pin. A piece that would be taken off is named before one that would be entered.

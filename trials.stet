@@ -6,7 +6,8 @@ part of drape
 import ./cutting/mesh { vertices_along }
 import ./fitting/shape { ClothPoint }
 import ./hemming/chalk { chalk }
-import ./hemming/hemline { Hemline, matched }
+import ./hemming/curve { has_smooth_hem }
+import ./hemming/hemline { Hemline, match_ends }
 import ./hemming/recut { recut }
 import ./hemming/steps { with_steps_in_hem }
 import ./inputs/pattern { Edge }
@@ -50,12 +51,17 @@ fn Trial.best_recut(self, capsules: [Capsule], spacing: F64, height: F64) -> Tri
 
     // A cut that fails is no reason to refuse an earlier one that will do.
     trial = @try_cut(edit lines, capsules, spacing, height, share) catch problem {
-      return best else fail problem
+      if best is none { fail problem }
+      break
     }
 
     if trial.is_level_at(height) { return trial }
     if trial.error(height) <= (best?.error(height) else most_uneven) { best = trial }
   }
+
+  // The folds may have fallen better as it was, as they can on a skirt that was leveled before.
+  is_best = @error(height) <= (best?.error(height) else most_uneven)
+  if is_best and has_smooth_hem(@pattern) { return self }
 
   best else fail :stays_uneven
 }
@@ -69,7 +75,7 @@ fn Trial.try_cut(
   height: F64,
   share: F64,
 ) -> Trial fails Problem {
-  lines = matched(lines)
+  match_ends(edit lines)
   made = recut(@pattern, lines)
   garment = Garment(made.pattern, capsules, spacing) catch problem {
     fail blamed_on_cut(problem, lines)

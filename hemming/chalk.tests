@@ -2,7 +2,7 @@ import vectors { vec2, vec3 }
 import ../fitting/shape { ClothPoint }
 import ../inputs/pattern { Corner, Piece, Pin }
 import ../inputs/samples { panel, side_seam, upright, wool }
-import ./hemline { matched }
+import ./hemline { match_ends }
 
 // One piece with these corners, whose hem is the edges that begin at the corners in `hem`.
 fn piece_of(corners: [(F64, F64)], hem: [Int]) -> Pattern {
@@ -57,14 +57,17 @@ test "a slit parts the hem, unless it's wholly below the chalk" {
 
 // Corrects the lines as if they hung flat, at the height where they're drawn.
 fn corrected_to(lines: [Hemline], height: F64) -> List<Hemline> {
-  matched(lines.map(line => {
+  var moved = lines.map(line => {
     spots = [0.0, 0.5, 1.0].map(along => line.curve.at(along))
     line.corrected(
       spots.map(spot => ClothPoint { piece: 0, spot, at: upright.place(spot) }),
       height,
       1.0,
     )
-  }))
+  })
+
+  match_ends(edit moved)
+  moved
 }
 
 test "hemlines that are raised past a slit become one, and past the top take the piece" {

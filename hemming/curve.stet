@@ -1,8 +1,8 @@
 // Draws a line that can be cut, through marks that wander with the folds.
 
 import vectors { vec3 }
-import ../cutting/arc { Arc }
-import ../inputs/pattern { Corner }
+import ../cutting/arc { Arc, edges_of }
+import ../inputs/pattern { Corner, Edge, Pattern }
 import ../inputs/units { Flat, finest_detail, turn_between }
 
 // Spots that are about evenly spaced along a line.
@@ -18,7 +18,8 @@ const reach_around = 0.4
 const spot_gap = 0.01
 const edge_length = 0.1
 
-// In degrees. A hem may turn by 15 at a corner.
+// In degrees, the most that a hem may turn at a corner, and that a curve's edges are cut to.
+const sharpest_turn = 15.0
 const max_turn = 12.0
 
 // There has to be at least one mark.
@@ -144,4 +145,19 @@ pub fn Curve.corners(self) -> List<Corner>? {
     if turns.all(both => both.all(turn => turn.abs() <= max_turn.to_radians())) { return corners }
     count += 1 + count / 4
   }
+}
+
+// Whether a pattern's hem has no corner that's sharper than a leveled one may have.
+pub fn has_smooth_hem(pattern: Pattern) -> Bool {
+  for index, piece in pattern.pieces {
+    arcs = edges_of(piece)
+    for corner, arc in arcs {
+      (before, after) = ((corner + arcs.size - 1) % arcs.size, (corner + 1) % arcs.size)
+      is_in_hem = [before, after].all(to => pattern.is_hem(Edge { piece: index, from: corner, to }))
+      turn = turn_between(arcs[before].heading(1.0), arc.heading(0.0))
+      if is_in_hem and turn.abs() > sharpest_turn.to_radians() { return false }
+    }
+  }
+
+  true
 }

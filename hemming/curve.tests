@@ -1,5 +1,6 @@
 import math { tau }
 import vectors { vec2 }
+import ../inputs/samples { panel }
 import ../inputs/units { turned }
 
 // Marks along an arc about the origin, which wander in and out by `depth` every `fold` meters.
@@ -48,3 +49,12 @@ test "a curve can be taken to other ends" {
 
 expect Curve.through([vec2(0.1, 0.2)]).corners() is none
 expect Curve.through([vec2(0.0, 0.0), vec2(0.5, 0.0), vec2(0.0, 0.0)]).corners() is none
+
+test "a hem is smooth until it turns by more than 15 degrees" {
+  degrees = each(14.0, 16.0, -16.0)
+  var piece = panel(0.4, 0.4, 0.5)
+  piece.outline.insert(2, Corner { at: vec2(0.0, -0.5 - 0.2 * (degrees / 2.0).to_radians().tan()) })
+  hem = [Edge { piece: 0, from: 1, to: 2 }, Edge { piece: 0, from: 3, to: 2 }]
+  expect has_smooth_hem(Pattern { pieces: [piece], hem }) == (degrees == 14.0)
+  expect has_smooth_hem(Pattern { pieces: [piece], hem: [hem[0]] })
+}

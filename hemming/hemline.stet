@@ -50,7 +50,7 @@ fn Hemline.inward(self, way: Flat) -> Flat {
 
 // Makes the hemlines meet at the seams, and joins any two that have risen past the slit between
 // them.
-pub fn matched(take lines: List<Hemline>) -> List<Hemline> fails Problem {
+pub fn match_ends(edit lines: List<Hemline>) fails Problem {
   var sides = lines.filter_map(line => line.ends).flat_map(ends => [ends.start, ends.end])
   match_seams(edit sides)
   for edit line in lines {
@@ -65,8 +65,6 @@ pub fn matched(take lines: List<Hemline>) -> List<Hemline> fails Problem {
     lines[first].ends = ends
     _ = lines.remove(second)
   }
-
-  lines
 }
 
 // Finds a hemline whose end has met the start of a second, and returns the ends that they'd have.

@@ -139,6 +139,13 @@ void straight_cut_gores_are_rounded() {
   }
 }
 
+// It's short and full, so no smooth hem comes within 1 cm, and some cuts don't come within 2.5.
+void leveling_again_does_no_harm() {
+  Leveled once = checked(gathered_skirt(wool), 0.88, 0.025), twice = checked(once.pattern, 0.88, 0.025);
+  auto error = [](const Leveled &told) { return std::max(0.88 - told.lowest, told.highest - 0.88); };
+  CHECK(0.01 < error(once) && error(twice) <= error(once));
+}
+
 void gathered_skirt_keeps_its_band() {
   Pattern given = gathered_skirt(wool), made = checked(given, 0.45).pattern;
   CHECK(is_same(made.pieces[0].outline, given.pieces[0].outline) && is_same(made.seams[2].a, given.seams[2].a));
@@ -191,6 +198,7 @@ int main() {
       {"flared, with arms", [] { checked(flared_skirt(wool), 0.50, 0.025, with_arms(0.33)); }},
       {"on the floor", [] { checked(flared_skirt(wool, 0.5, 1.3), 0.05, 0.025); }},
       {"gathered", gathered_skirt_keeps_its_band},
+      {"leveled twice", leveling_again_does_no_harm},
       {"tapered", tapered_skirt_becomes_tight},
       {"too small", small_skirt_stays_tight},
       {"a low pin", low_pin_is_kept},
