@@ -16,3 +16,7 @@ dist/viewer dist/tried too-small-wool > dist/report.txt
 grep -q 'standing (settled): hem 5[0-4]' dist/report.txt
 grep -q 'piece 0 is tight .* near the hips' dist/report.txt
 grep -q PNG dist/tried/too-small-wool.png
+
+dist/viewer dist/tried leveled-wool > dist/report.txt
+grep -q 'leveled for 55 cm: hem 5[45]\.. to 55\.. cm' dist/report.txt
+grep -q PNG dist/tried/leveled-wool.png

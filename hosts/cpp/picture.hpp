@@ -1,4 +1,4 @@
-// Draws mannequins and cloth side by side, and saves them as a PNG file.
+// Draws mannequins, cloth and flat pieces side by side, and saves them as a PNG file.
 #pragma once
 
 #include <algorithm>
@@ -45,6 +45,18 @@ class Picture {
     }
   }
 
+  // Draws one edge of a flat piece, whose origin is near the top of the panel. It covers the edges
+  // that were drawn before it.
+  void draw_edge(int panel, const drape::Piece &piece, size_t from, Color color) {
+    const drape::Corner &corner = piece.outline[from];
+    drape::Flat end = piece.outline[(from + 1) % piece.outline.size()].at;
+    auto to_pixel = [&](drape::Flat spot) -> Point {
+      return {(panel + 0.5) * panel_width + spot.x * scale, floor_row - (1.3 + spot.y) * scale, 0};
+    };
+
+    draw_arc(to_pixel(corner.at), to_pixel(end), corner.bow * scale, color);
+  }
+
   // Each pixel that's saved is the mean of four that were drawn. The file isn't compressed.
   void save(const std::string &path) const {
     std::string zlib = "\x78\x01";
@@ -86,6 +98,23 @@ class Picture {
     double light = dot(normal, {-0.55, -0.45, 0.7}) / length(normal);
     depths[y * width + x] = depth;
     colors[y * width + x] = color * (0.3 + 0.8 * std::pow((light + 1) / 2, 2.5));
+  }
+
+  // Halves the arc until its parts are dots.
+  void draw_arc(Point from, Point to, double bow, Color color) {
+    double chord = length(to - from);
+    if (chord < 1) {
+      for (int y = std::max(int(from.y) - 2, 0); y < std::min(int(from.y) + 2, height); y++) {
+        for (int x = std::max(int(from.x) - 2, 0); x < std::min(int(from.x) + 2, width); x++) colors[y * width + x] = color;
+      }
+
+      return;
+    }
+
+    Point middle = (from + to) * 0.5 + cross({0, 0, 1}, to - from) * (bow / chord);
+    double half_bow = length(middle - from) / 2 * std::tan(std::atan(2 * bow / chord) / 2);
+    draw_arc(from, middle, half_bow, color);
+    draw_arc(middle, to, half_bow, color);
   }
 
   void draw_ball(Point center, double radius) {
