@@ -7,7 +7,7 @@ import ./cutting/mesh { vertices_along }
 import ./fitting/shape { ClothPoint }
 import ./hemming/chalk { chalk }
 import ./hemming/curve { has_smooth_hem }
-import ./hemming/hemline { Hemline, match_ends }
+import ./hemming/hemline { Hemline, match_ends, untucked_heights }
 import ./hemming/recut { recut }
 import ./hemming/steps { with_steps_in_hem }
 import ./inputs/pattern { Edge }
@@ -83,14 +83,17 @@ fn Trial.try_cut(
 
   trial = Trial(made.pattern, garment, is_recut: true)
 
-  // A smooth line follows the hem's mean, but it's the highest and lowest points that count.
-  mean = trial.hem.points.sum(point => point.at.y) / F64(trial.hem.points.size)
-  aim = height + mean - (trial.hem.lowest + trial.hem.highest) / 2.0
-  for i, edges in made.hems {
-    lines[i] = lines[i].corrected(trial.points_along(edges), aim, share)
-  }
-
+  hems = made.hems.map(edges => trial.points_along(edges))
+  aim = height - skew(hems.flat_map(untucked_heights))
+  for i, points in hems { lines[i] = lines[i].corrected(points, aim, share) }
   trial
+}
+
+// A smooth line follows a hem's mean, but it's the highest and lowest points that count. This
+// returns how far above the mean their middle is.
+fn skew(heights: [F64]) -> F64 {
+  sorted = heights.sorted_by(height => height)
+  (sorted[0] + sorted[sorted.size - 1]) / 2.0 - heights.sum() / F64(heights.size)
 }
 
 // The pattern was sound before it was cut along these lines, so this says what they did to it.

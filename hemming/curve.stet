@@ -121,10 +121,10 @@ pub fn Curve.between(self, from: Flat, to: Flat) -> Curve {
   }
 }
 
-// Divides it into curved edges, and returns the corner that each begins at. Returns none if it has
-// a kink that no edges can round off.
-pub fn Curve.corners(self) -> List<Corner>? {
-  var count = max(parts_in(@length(), edge_length), 1)
+// Divides it into curved edges, and returns the corner that each begins at. It has `extra` more
+// than usual. Returns none if it has a kink that no edges can round off.
+pub fn Curve.corners(self, extra: Size = 0) -> List<Corner>? {
+  var count = max(parts_in(@length(), edge_length), 1) + extra
   loop {
     spots = List.filled_by(2 * count + 1, i => @at(F64(i) / F64(2 * count)))
     chords = List.filled_by(count, i => spots[2 * i + 2] - spots[2 * i])

@@ -8,11 +8,23 @@ import ./side { Side, match_seams }
 
 // It runs the way that the outline does. One that has no ends goes all around its piece, as a
 // veil's does, and takes the place of the whole outline.
-pub data Hemline { piece: Size, is_counterclockwise: Bool, ends: Ends?, curve: Curve }
+pub data Hemline {
+  piece: Size,
+  is_counterclockwise: Bool,
+  ends: Ends?,
+  curve: Curve,
+
+  // How often it has hung with a corner tucked up. It's cut with one more edge for each, since
+  // that changes the triangles there.
+  tucks: Size = 0,
+}
 
 // `start` goes up against the outline, and `end` with it. All of the outline between the places
 // where the hemline meets those two is cut away.
 pub data Ends { start: Side, end: Side }
+
+// In meters.
+const least_tuck = 0.01
 
 // Draws it smoothly through the marks. Any ends should be near the first and the last.
 pub fn Hemline.new(piece: Size, is_counterclockwise: Bool, ends: Ends?, marks: [Flat]) -> Hemline {
@@ -34,12 +46,28 @@ pub fn Hemline.is_lengthened(self) -> Bool {
 // Draws it again, once it's been cut and hung. `points` runs along it, and each is moved by `share`
 // of its distance from the height.
 pub fn Hemline.corrected(self, points: [ClothPoint], height: F64, share: F64) -> Hemline {
+  heights = untucked_heights(points)
   marks = List.filled_by(points.size, i => {
     way = points[min(i + 1, points.size - 1)].spot - points[max(i - 1, 0)].spot
-    points[i].spot + @inward(way) * ((height - points[i].at.y) * share)
+    points[i].spot + @inward(way) * ((height - heights[i]) * share)
   })
 
-  Hemline(@piece, @is_counterclockwise, @ends, marks)
+  is_tucked = [0, points.size - 1].any(end => heights[end] != points[end].at.y)
+  Hemline { ..Hemline(@piece, @is_counterclockwise, @ends, marks), tucks: @tucks + Int(is_tucked) }
+}
+
+// The one node at the foot of a seam can flip up as the seam is closed, and stay there. That says
+// nothing about the length, so this gives an end that's out of line its neighbor's height.
+pub fn untucked_heights(points: [ClothPoint]) -> List<F64> {
+  var heights = points.map(point => point.at.y)
+  if heights.size < 3 { return heights }
+
+  for (end, way) in [(0, 1), (heights.size - 1, -1)] {
+    (next, beyond) = (heights[end + way], heights[end + 2 * way])
+    if heights[end] > next + (next - beyond).abs() + least_tuck { heights[end] = next }
+  }
+
+  heights
 }
 
 // Returns the unit vector that points into the piece, where the hem runs along `way`.

@@ -147,12 +147,12 @@ fn outline_of(
 }
 
 fn corners_of(line: Hemline) -> List<Corner> fails Problem {
-  ends = line.ends else return line.curve.corners() else fail :stays_uneven
+  ends = line.ends else return line.curve.corners(line.tucks) else fail :stays_uneven
   (from, to) = (ends.start.spot(), ends.end.spot())
   if (to - from).length() < finest_detail { fail :lengthened_edges_cross(line.piece) }
 
   // A kinked line can't be cut. Hanging the garment shows whether a straight one will do.
-  line.curve.between(from, to).corners() else [Corner { at: from }]
+  line.curve.between(from, to).corners(line.tucks) else [Corner { at: from }]
 }
 
 // `corner` is the one that the edge begins at.

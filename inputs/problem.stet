@@ -67,4 +67,6 @@ pub Problem is Shown {
   }
 }
 
-fn version(is_recut: Bool) -> Str { if is_recut { "as it's recut" } else { "as it's given" } }
+fn version(is_recut: Bool) -> Str {
+  if is_recut { "as it's recut" } else { "as it's given" }
+}

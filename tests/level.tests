@@ -5,7 +5,7 @@ import ../body/capsule { Capsule }
 import ../cutting/arc { Arc }
 import ../drape { Garment, Leveled, level_hem }
 import ../inputs/pattern { Corner, Edge, Pattern, Piece, Pin, Placement }
-import ../inputs/samples { silk }
+import ../inputs/samples { silk, wool }
 import ./studio { Skirt, figure, hips, spacing }
 
 // Levels a pattern, and expects rules 14 and 15 to hold.
@@ -16,6 +16,11 @@ pub fn leveled(
   body: [Capsule] = figure,
 ) -> Leveled {
   told = level_hem(pattern, body, spacing, height)
+  expect_as_told(pattern, told, body, height, within)
+  told
+}
+
+pub fn expect_as_told(pattern: Pattern, told: Leveled, body: [Capsule], height: F64, within: F64) {
   var garment = Garment(told.pattern, body, spacing)
   expect garment.settle(60.0) == :settled and garment.tight_places() == told.tight_places
 
@@ -23,7 +28,6 @@ pub fn leveled(
   expect hem.lowest == told.lowest and hem.highest == told.highest
   expect hem.points.all(point => point.at.y.is_near(height, within))
   if told.pattern != pattern { expect_only_a_new_hem(pattern, told.pattern) }
-  told
 }
 
 fn Pattern.arc(self, edge: Edge) -> Arc {
@@ -181,4 +185,30 @@ test "a pin that's below the cut is named" {
 test "a skirt that tapers can't be lengthened past where its sides meet" {
   tapered = Skirt { ..straight, hem: 0.85, length: 0.3 }.pattern()
   expect level_hem(tapered, figure, spacing, 0.05) fails :lengthened_edges_cross(0)
+}
+
+test "a corner that flips up in one cut doesn't spoil the next" {
+  var skirt = Skirt { hip: 1.1, hem: 1.42, length: 0.45, fabric: silk }.pattern()
+  skirt.pieces[0].outline[1].bow = -0.01
+  _ = leveled(skirt, 0.35)
+}
+
+type Hem = Int where 100 <= it <= 170  // These two are in centimeters.
+type Height = Int where 35 <= it <= 85
+type Few = Int where -3 <= it <= 3
+
+test "any plain skirt is leveled, with curved, gathered or open sides and a slanted hem" (
+  hem: Hem,
+  height: Height,
+  bow: Few,
+  slant: Few,
+  is_open: Bool,
+  is_wool: Bool,
+) {
+  fabric = if is_wool { wool } else { silk }
+  var skirt = Skirt { hip: 1.1, hem: 0.01 * F64(hem), length: 0.45, fabric }.pattern()
+  skirt.pieces[0].outline[1].bow = 0.005 * F64(bow)
+  skirt.pieces[1].outline[2].at.y += 0.01 * F64(slant)
+  if is_open { _ = skirt.seams.pop() }
+  _ = leveled(skirt, 0.01 * F64(height))
 }

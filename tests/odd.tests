@@ -5,9 +5,10 @@ import vectors { vec2, vec3 }
 import extra/space { Quat }
 import ../body/capsule { Capsule }
 import ../body/motion { Pose }
-import ../drape { Garment }
+import ../drape { Garment, level_hem }
 import ../inputs/pattern { Corner, Edge, Fabric, Pattern, Piece, Pin, Placement, Seam }
 import ../inputs/samples { panel, side_seam, silk, upright, wool }
+import ./level { expect_as_told }
 import ./studio { figure, is_outside, spacing, torso }
 
 test "a sleeve on a level arm is only tight if it's narrower than the arm" {
@@ -76,14 +77,7 @@ fn Scrap.piece(self) -> Piece {
   Piece { outline, fabric, placement: Placement { ..upright, curl: F64(@curl * @curl * @curl) } }
 }
 
-test "any pattern is either refused or stays in one finite piece" (
-  a: Scrap,
-  b: Scrap,
-  stitches: Stitches,
-  pricks: Pricks,
-  ball: Small,
-  turn: Small,
-) {
+fn sewn(a: Scrap, b: Scrap, stitches: Stitches, pricks: Pricks) -> Pattern {
   seams = stitches.map(((first, i, second, j, is_backward)) => {
     (from, to) = if is_backward { ((j + 1) % 4, j) } else { (j, (j + 1) % 4) }
     Seam {
@@ -101,15 +95,20 @@ test "any pattern is either refused or stays in one finite piece" (
     }
   })
 
+  Pattern { pieces: [a.piece(), b.piece()], seams, pins }
+}
+
+test "any pattern is either refused or stays in one finite piece" (
+  a: Scrap,
+  b: Scrap,
+  stitches: Stitches,
+  pricks: Pricks,
+  ball: Small,
+  turn: Small,
+) {
   center = vec3(0.0, 1.0, cm(ball))
   body = [Capsule { from: center, to: center, radius: 0.03 }]
-  var garment = Garment(
-    Pattern { pieces: [a.piece(), b.piece()], seams, pins },
-    body,
-    0.1,
-  ) catch _ {
-    return
-  }
+  var garment = Garment(sewn(a, b, stitches, pricks), body, 0.1) catch _ { return }
 
   spun = Pose {
     turn: Quat.from_rotation_vector(vec3(0.0, F64(turn), 0.0)),
@@ -119,4 +118,29 @@ test "any pattern is either refused or stays in one finite piece" (
   garment.step([spun], 0.2)
   expect garment.shape().points.all(point => (point.at - center).length() < 1.5)
   expect garment.tight_places().all(place => place.stretch.is_finite())
+}
+
+type Hems = List<(Bool, Few)> where 1 <= it.size <= 5
+
+test "any pattern is either refused or leveled, whichever edges are its hem" (
+  a: Scrap,
+  b: Scrap,
+  stitches: Stitches,
+  hems: Hems,
+  height: Small,
+) {
+  hem = hems.map(((piece, from)) => Edge { piece: Int(piece), from, to: (from + 1) % 4 })
+  var pattern = Pattern { ..sewn(a, b, stitches, []), hem }
+  for edit piece in pattern.pieces {
+    piece = Piece { outline: piece.outline, fabric: wool, placement: upright }
+  }
+
+  pattern.pins = [0, 3].map(corner => {
+    at = pattern.pieces[0].outline[corner].at
+    Pin { piece: 0, at, capsule: 0, to: upright.place(at) }
+  })
+
+  body = [Capsule { from: vec3(0.0, 1.0, -1.0), to: vec3(0.0, 1.0, -1.0), radius: 0.03 }]
+  told = level_hem(pattern, body, spacing, 0.85 + 2.0 * cm(height)) catch _ { return }
+  expect_as_told(pattern, told, body, 0.85 + 2.0 * cm(height), within: 0.025)
 }
