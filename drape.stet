@@ -15,6 +15,7 @@ import ./cutting/mesh { Mesh }
 import ./fitting/catching { is_caught }
 import ./fitting/shape { Hem, Shape, hem_of, shape_of }
 import ./fitting/tightness { TightPlace, are_ranked, eased_positions, tight_places }
+import ./hemming/recut { is_recut_from }
 import ./inputs/pattern { Pattern }
 import ./inputs/problem { Problem }
 import ./inputs/units { finest_detail, max_length }
@@ -249,6 +250,37 @@ pub data Leveled { pattern: Pattern, lowest: F64, highest: F64, tight_places: Li
 // within 1 cm, or 2.5 cm where folds are deep. It hangs the garment up to eight times.
 export fn level_hem(pattern: Pattern, capsules: [Capsule], spacing: F64, height: F64) -> Leveled
     fails Problem {
+  // Put on afresh, the pattern settles and shows just what the caller was told.
+  claim if succeeds {
+    Garment(result.pattern, capsules, spacing) returns fresh
+      and rested(fresh) returns worn
+      and worn.state() == :settled
+      and identical(worn.tight_places(), result.tight_places)
+      and worn.hem() is some(hem)
+      and identical(hem.lowest, result.lowest)
+      and identical(hem.highest, result.highest)
+  }
+
+  claim if succeeds {
+    height - result.lowest <= 0.025 and result.highest - height <= 0.025
+  }
+
+  claim if succeeds { is_recut_from(result.pattern, pattern) }
+  claim if succeeds { Garment(pattern, capsules, spacing) returns _ }
+  claim if succeeds { not pattern.hem.is_empty() and 0.01 <= height <= 50.0 }
+
+  // A pattern that's already level isn't refused or changed.
+  claim if 0.01 <= height <= 50.0
+      and not pattern.hem.is_empty()
+      and Garment(pattern, capsules, spacing) returns fresh
+      and rested(fresh) returns worn
+      and worn.state() == :settled
+      and worn.hem() is some(hem)
+      and height - hem.lowest <= 0.01
+      and hem.highest - height <= 0.01 {
+    succeeds and identical(result.pattern, pattern)
+  }
+
   garment = Garment(pattern, capsules, spacing)
   if pattern.hem.is_empty() { fail :no_hem }
   if not 0.01 <= height <= max_length { fail :bad_height }

@@ -28,13 +28,27 @@ const usual_cuts = 5
 
 // A pattern that has a hem, and has been put on and has settled.
 type Trial { pattern: Pattern, garment: Garment, hem: Hem }
+  claim @garment.state() == :settled and identical(@garment.hem(), some(@hem))
 
-fn Trial.new(pattern: Pattern, take garment: Garment, is_recut: Bool) -> Trial fails Problem {
-  match garment.settle(resting_time) {
+fn Trial.new(pattern: Pattern, take fresh: Garment, is_recut: Bool) -> Trial fails Problem {
+  garment = rested(fresh)
+  match garment.state() {
     :moving => fail :never_rests(is_recut)
     :snagged => fail :snags(is_recut)
     :settled => Trial { pattern, hem: garment.hem() else panic("the pattern has a hem"), garment }
   }
+}
+
+fn rested(take garment: Garment) -> Garment fails Problem {
+  _ = garment.settle(resting_time)
+  garment
+}
+
+// Whether it's what comes of putting its pattern on this mannequin.
+spec fn Trial.is_hung_on(self, capsules: [Capsule], spacing: F64) -> Bool {
+  Garment(@pattern, capsules, spacing) returns fresh
+    and rested(fresh) returns worn
+    and identical(worn, @garment)
 }
 
 // Returns how far the hem's worst point is from the height.
@@ -44,9 +58,20 @@ fn Trial.is_level_at(self, height: F64) -> Bool { @error(height) <= level_enough
 
 // Every cut is made in this trial's pattern, so a corner that one takes off is there for the next.
 fn Trial.best_recut(self, capsules: [Capsule], spacing: F64, height: F64) -> Trial fails Problem {
+  claim if succeeds and @is_hung_on(capsules, spacing) { result.is_hung_on(capsules, spacing) }
+  claim if succeeds {
+    is_recut_from(result.pattern, @pattern) and result.error(height) <= 0.025
+  }
+
   var lines = chalk(with_steps_in_hem(@pattern), @garment.mesh, @garment.cloth.positions, height)
   var best: Trial? = none
   for count, share in corrections {
+    invariant if best is some(trial) {
+      trial.is_hung_on(capsules, spacing)
+        and is_recut_from(trial.pattern, @pattern)
+        and trial.error(height) <= 0.025
+    }
+
     if count >= usual_cuts and best is not none { break }
 
     // A cut that fails is no reason to refuse an earlier one that will do.
@@ -75,6 +100,10 @@ fn Trial.try_cut(
   height: F64,
   share: F64,
 ) -> Trial fails Problem {
+  claim if succeeds {
+    result.is_hung_on(capsules, spacing) and is_recut_from(result.pattern, @pattern)
+  }
+
   match_ends(edit lines)
   made = recut(@pattern, lines)
   garment = Garment(made.pattern, capsules, spacing) catch problem {

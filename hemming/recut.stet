@@ -27,8 +27,21 @@ type Outline {
   hems: Map<Size, List<Size>> = Map(),
 }
 
+// Whether it has the same pins, and the same pieces but for the outlines of those that have a hem.
+pub spec fn is_recut_from(made: Pattern, given: Pattern) -> Bool {
+  identical(made.pins, given.pins)
+    and made.pieces.size == given.pieces.size
+    and every index, piece in given.pieces {
+      identical(made.pieces[index].fabric, piece.fabric)
+        and identical(made.pieces[index].placement, piece.placement)
+        and (identical(made.pieces[index], piece) or any edge in given.hem { edge.piece == index })
+    }
+}
+
 // The hemlines' sides have to have had their seams matched.
 pub fn recut(pattern: Pattern, hemlines: [Hemline]) -> Recut fails Problem {
+  claim if succeeds { is_recut_from(result.pattern, pattern) }
+
   spans = kept_spans(pattern, hemlines)
   check_seams(pattern, spans)
 
