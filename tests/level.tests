@@ -4,8 +4,8 @@ import vectors { vec2, vec3 }
 import ../body/capsule { Capsule }
 import ../cutting/arc { Arc }
 import ../drape { Garment, Leveled, level_hem }
-import ../inputs/pattern { Corner, Edge, Pattern, Piece, Pin, Placement }
-import ../inputs/samples { silk, wool }
+import ../inputs/pattern { Corner, Edge, Fabric, Pattern, Piece, Pin, Placement }
+import ../inputs/samples { panel, silk, wool }
 import ./studio { Skirt, figure, hips, spacing }
 
 // Levels a pattern, and expects rules 14 and 15 to hold.
@@ -185,6 +185,37 @@ test "a pin that's below the cut is named" {
 test "a skirt that tapers can't be lengthened past where its sides meet" {
   tapered = Skirt { ..straight, hem: 0.85, length: 0.3 }.pattern()
   expect level_hem(tapered, figure, spacing, 0.05) fails :lengthened_edges_cross(0)
+}
+
+test "a skirt can't be cut through a dart, or into a piece that has no hem" {
+  var darted = straight.pattern()
+  darted.pieces[0].outline += [(0.06, 0.0), (0.05, -0.2), (0.04, 0.0)].map(((x, y)) => {
+    Corner { at: vec2(x, y) }
+  })
+
+  expect level_hem(darted, figure, spacing, 0.95) fails :cut_divides_piece(0)
+
+  front_only = Pattern { ..straight.pattern(), hem: [straight.pattern().hem[0]] }
+  expect level_hem(front_only, figure, spacing, 0.8) fails :cut_enters_piece(1)
+  expect leveled(front_only, 0.55).pattern.pieces[1] == front_only.pieces[1]
+}
+
+test "cloth that's still falling after a minute can't be leveled" {
+  placement = Placement {
+    at: vec3(0.0, 50.0, 0.0),
+    across: vec3(1.0, 0.0, 0.0),
+    up: vec3(0.0, 0.0, 1.0),
+  }
+
+  scrap = Piece { ..panel(0.2, 0.2, 0.2, Fabric { ..silk, weight: 0.005 }), placement }
+  pattern = Pattern { pieces: [scrap], hem: [Edge { piece: 0, from: 1, to: 2 }] }
+  expect level_hem(pattern, [], 0.1, 0.5) fails :never_rests(false)
+}
+
+test "a stiff skirt whose few folds stand far out can't be leveled" {
+  set_time_limit(120s)
+  stiff = Skirt { hem: 3.0, length: 0.3, hip: 2.0, fabric: Fabric { ..wool, bending_length: 0.12 } }
+  expect level_hem(stiff.pattern(), figure, 0.1, 0.8) fails :stays_uneven
 }
 
 test "a corner that flips up in one cut doesn't spoil the next" {

@@ -259,6 +259,9 @@ test "trousers are lengthened on both legs, unless they snag" {
   told = leveled(roomy.pattern(), 0.1, body: with_thighs(0.07))
   expect told.tight_places.is_empty() and told.pattern.seams.size == 12
   expect level_hem(roomy.pattern(), with_thighs(0.08), spacing, 0.1) fails :snags(false)
+
+  // They go on as they are, but not once they reach the feet.
+  expect level_hem(roomy.pattern(), with_thighs(0.07), spacing, 0.05) fails :snags(true)
 }
 
 test "trousers that are cut above the crotch lose their inseams" {
