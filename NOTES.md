@@ -1,6 +1,7 @@
 # Notes
 
 ## Open questions about the spec
+- Should a hem follow a fold that's as wide as a whole gore? The ticket says that it doesn't follow single folds, and also that it hangs within 2.5 cm. The viewer's flared wool skirt falls in just four folds at a spacing of 5 cm, and is 6 cm uneven for that reason. Today narrow folds are smoothed over, and one that wide is followed by one gentle curve in each gore. More smoothing was tried, and left more skirts uneven or refused.
 - Does the cut enter a piece with no hem that only hangs below the height, such as a sash or a lining? Today it doesn't, unless cloth that's below the height joins it to the hem. It comes back as it was, and hangs below the new hem.
 - What should leveling do with a hem edge that's in a seam? Today the seam goes with the old hem if both of its edges do. If its other edge would stay, as a ruffle's does when the skirt above it is lengthened, the call is refused.
 
@@ -38,8 +39,10 @@
 - A pin within 1 mm of an edge, a corner or another pin is taken to be on it. Two pins on one spot are refused unless they name the same capsule and place.
 - A garment that's about a fifth of the size that it needs, or a skirt that's three tenths, can't be kept wholly outside the body. It's `snagged`, and is still reported as tight.
 - Lengths go up to 50 m, a call covers at most an hour, and a pattern has at most about 200,000 points. The spacing is from 5 mm to 10 cm.
+- A piece whose whole outline is hem, such as a veil, is leveled all the way around.
 - Leveling takes a garment not to come to rest if it's still moving after 60 seconds.
 - If no cut comes within 1 cm, I get the one that came nearest. That may be my own pattern, if its hem has no corner sharper than 15 degrees.
 - A straight edge is lengthened by moving its corner. A curved one keeps its curve, and a new straight edge carries on from it, as one does from each edge that it's sewn to. Those get a new seam, after the pattern's own. An edge that's sewn to one that isn't lengthened also gets a new edge, which is left unsewn.
+- A new hem that would pass within 2 mm of a corner, along a side, meets that corner.
 - A slit or a dart that's wholly below the cut goes, and the hem then runs across where it was. So does a step in the hem, which is one unsewn edge that goes up from one hem edge to the next.
 - If a cut would take off a pin and also spoil a piece, the reason names the pin. A piece that would be taken off is named before one that would be entered.

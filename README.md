@@ -1,12 +1,12 @@
 # Drape Before You Cut
-A cloth library for a costume viewer in C++. It sews flat pattern pieces together, hangs them on a mannequin made of capsules, and moves the cloth as the mannequin moves. It returns the draped shape, the hem's height and the places where the garment is too tight.
+A cloth library for a costume viewer in C++. It sews flat pattern pieces together, hangs them on a mannequin made of capsules, and moves the cloth as the mannequin moves. It returns the draped shape, the hem's height and the places where the garment is too tight. It can also recut the pattern so that its hem hangs level.
 
 ## Try it
     stet build --lib c drape.stet -o dist/c
     c++ -std=c++17 -O2 -iquote dist/c hosts/cpp/viewer.cpp dist/c/libdrape.a -pthread -o dist/viewer
     dist/viewer dist/pictures
 
-In about a minute, that tries on five skirts, among them one pattern in both heavy wool and light silk. For each it prints the hem and the tight places, and saves a picture of it standing, turning and with a leg lifted, with tight cloth in red. To try just one, add its name, such as `flared-silk`.
+In about a minute, that tries on five skirts, among them one pattern in both heavy wool and light silk. For each it prints the hem and the tight places, and saves a picture of it standing, turning and with a leg lifted, with tight cloth in red. It then levels an A-line skirt, `leveled-wool`, and saves its flat pieces with the old hem in blue and the new one in orange. To run just one, add its name, such as `flared-silk`.
 
 ## Call it
 hosts/cpp/drape.hpp wraps the C interface, and dist/c/drape.h documents every field. Lengths are in meters, y is up, and the floor is at y = 0. Build this as you did the viewer, adding `-iquote hosts/cpp`.
@@ -54,6 +54,25 @@ int main() {
 
 Cloth passes through itself, and a fabric has no grain. Use a garment from one thread at a time. hosts/cpp/wardrobe.hpp has more patterns, and a mannequin with poses.
 
+## Level a hem
+```cpp
+// The pattern, the mannequin, the spacing and the height. This throws drape::Refused too.
+drape::Leveled level = drape::level_hem(skirt, body, drape_usual_spacing, 0.6);
+std::printf("the hem is %.3f to %.3f m up\n", level.lowest, level.highest);
+std::printf("it's tight in %zu places\n", level.tight_places.size());
+drape::Garment recut(level.pattern, body);  // It's an ordinary pattern.
+```
+- **The hem hangs within 1 cm of the height,** on the mannequin as it's given and at that spacing. Where folds are deep it may be out by 2.5 cm. A pattern that's already within 1 cm comes back exactly as it was.
+- **Only the hem end of a piece changes.** Cloth that's too low is cut off, with any corners, edges and seams on it. Where it's too high, the sides carry straight on, so a tapered skirt gets narrower and may be tight. The new hem is a row of curved edges about 10 cm long, so **corners and seams are renumbered.** Pieces and pins aren't.
+- **The line is smoothed over about 30 cm,** a piece at a time. So it doesn't follow narrow folds, but one that's as wide as a gore gives that gore a gentle curve. A spacing of 5 cm makes folds that wide in flared wool, where that can come to 6 cm, so level a full skirt at the usual spacing before you cut it.
+- **It hangs the garment two to eight times.** A plain skirt usually takes two, and a full one six. A garment that's much longer once it's recut takes longer to hang each time.
+- **It's refused,** with a reason that names any pin or piece, if:
+  - the garment can't be made, the pattern names no hem, or the height isn't from 1 cm to 50 m
+  - the cut would take off a pin or a whole piece, divide a piece (as by crossing a dart from the waist), or enter a piece where it has no hem
+  - lengthening a piece would make its edges cross
+  - the garment is snagged, or is still moving after 60 seconds, as given or as recut
+  - no cut that was tried came within 2.5 cm. That's common for a full skirt that's stiff, or is cut shorter than about 30 cm, since its folds stand out. It's occasional for a longer one, and a height that's a few millimeters different may then succeed.
+
 ## How sure it is
 **Proved,** of the calls that the viewer makes, whenever they return:
 - Each pinned point of the shape is exactly where its capsule's pose takes the pin. No pin is dropped, though two on one spot may be merged if they agree to a millimeter. That the right point of the mesh was picked is only tested.
@@ -63,6 +82,8 @@ Cloth passes through itself, and a fabric has no grain. Use a garment from one t
 - A step is refused exactly when its time is out of range, its poses fail their check, or a pin would be buried, and it then changes nothing. A step that's accepted gives each capsule the pose that was asked for it. Which poses fail the check, and the way that the body takes to them, are only tested.
 - The hem's points are points of the shape, and if they're finite, its two heights are those of the lowest and the highest. That they're on the edges that were named is only tested.
 - The tight places hold every triangle that's stretched past its own fabric's give, and no other. Each has the stretch and the piece of its worst triangle, and the worst place is first. The stretch is taken against the flat pattern, on an eased copy of the cloth in which the pins still hold. If no triangle of the shape is past its give, there's no warning. **That the easing lets go of the right stretch, and no more, is only tested.** So are the formula for one triangle's stretch, and a place's position, heights and capsule.
+- A pattern that `level_hem` returns, put on that mannequin at that spacing, is `settled` after 60 seconds with exactly the hem heights and tight places that came with it. Those heights are within 2.5 cm of the one that was asked for. That holds because each cut is **hung and checked on every call.** That a cut is found, and that it comes within 1 cm, are only tested.
+- Leveling keeps every pin, the order of the pieces, and their fabrics and placements. A piece that has no edge in the hem is unchanged, and so is a pattern that settles within 1 cm of the height. **That the outline above the hem is kept, that seams still match and that the hem is smooth are only tested.** So is which reason a refusal gives.
 
 **Only tested:** all of the physics, and with it whether a verdict is right. So are cutting, sewing and the refusal of a bad pattern. The fabrics are made up, and nothing has been compared with real cloth.
 
@@ -77,17 +98,19 @@ Cloth passes through itself, and a fabric has no grain. Use a garment from one t
 | 11, slopes | Sleeves from roomy to 41% too small, at any slope |
 | 12, caught | Trousers on legs that overlap, touch or are up to 2 cm apart, a skirt between the hips and a limb, and a skirt with a needle through it. Trousers that are only too small or only heavy stay settled |
 | 13, arms | The viewer's skirts and a cape on hanging arms. Drawn skirts on straight and bent arms, against the same arms lowered by a pose. A skirt and a sleeve together |
+| 14 and 15, leveling | The viewer's skirts, also under arms and on the floor, and trousers. Slits, steps, a veil, and each refusal. Drawn skirts with curved, gathered or open sides, and drawn scraps with any edges as their hem. All at a spacing of 5 cm or more, but for the viewer's own skirt |
 
 The shirt is tried on one body. It turns and swings an arm, but never lifts one. The drawn skirts use a spacing of 5 cm.
 
 | Folder | What it has |
 |-|-|
-| drape.stet | The calls |
+| drape.stet | The calls. trials.stet is the part of it that cuts and hangs until a hem is level |
 | inputs/ | Patterns, fabrics and the reasons for a refusal |
 | cutting/ | From a pattern to a sewn mesh of triangles |
 | body/ | Capsules, poses and pins |
 | cloth/ | The simulation |
 | fitting/ | The shape, the hem, the tight places and whether cloth is caught |
+| hemming/ | From a hanging garment to a chalk line, and from that to a recut pattern |
 | tests/ | Tests of whole garments |
 | hosts/cpp/ | The C++ wrapper, the viewer and its tests, which test/hosts.sh builds and runs |
 | slow/ | holds.sh, which runs the C++ tests with every way of holding the pieces, every slope of the arm, every lean, every full skirt under hanging arms, two wide hems and finely traced waists. The gate leaves it out |
