@@ -139,10 +139,10 @@ void straight_cut_gores_are_rounded() {
   }
 }
 
-// It's short and full, so no smooth hem comes within 1 cm, and some cuts don't come within 2.5.
+// It's short and full, so no smooth hem comes within 1 cm, and a new cut may well be worse.
 void leveling_again_does_no_harm() {
-  Leveled once = checked(gathered_skirt(wool), 0.88, 0.025), twice = checked(once.pattern, 0.88, 0.025);
-  auto error = [](const Leveled &told) { return std::max(0.88 - told.lowest, told.highest - 0.88); };
+  Leveled once = checked(gathered_skirt(wool), 0.76, 0.025), twice = checked(once.pattern, 0.76, 0.025);
+  auto error = [](const Leveled &told) { return std::max(0.76 - told.lowest, told.highest - 0.76); };
   CHECK(0.01 < error(once) && error(twice) <= error(once));
 }
 
