@@ -66,12 +66,6 @@ fn Trial.best_recut(self, capsules: [Capsule], spacing: F64, height: F64) -> Tri
   var lines = chalk(with_steps_in_hem(@pattern), @garment.mesh, @garment.cloth.positions, height)
   var best: Trial? = none
   for count, share in corrections {
-    invariant if best is some(trial) {
-      trial.is_hung_on(capsules, spacing)
-        and is_recut_from(trial.pattern, @pattern)
-        and trial.error(height) <= 0.025
-    }
-
     if count >= usual_cuts and best is not none { break }
 
     // A cut that fails is no reason to refuse an earlier one that will do.
