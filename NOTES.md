@@ -1,9 +1,7 @@
 # Notes
 
 ## Open questions about the spec
-- Should a hem follow a fold that's as wide as a whole gore? The ticket says that it doesn't follow single folds, and also that it hangs within 2.5 cm. The viewer's flared wool skirt falls in just four folds at a spacing of 5 cm, and is 6 cm uneven for that reason. Today narrow folds are smoothed over, and one that wide is followed by one gentle curve in each gore. More smoothing was tried, and left more skirts uneven or refused.
-- Does the cut enter a piece with no hem that only hangs below the height, such as a sash or a lining? Today it doesn't, unless cloth that's below the height joins it to the hem. It comes back as it was, and hangs below the new hem.
-- What should leveling do with a hem edge that's in a seam? Today the seam goes with the old hem if both of its edges do. If its other edge would stay, as a ruffle's does when the skirt above it is lengthened, the call is refused.
+None.
 
 ## Rules that must always hold
 1. Once my garment has settled, it lies still until I move the mannequin.
@@ -21,6 +19,7 @@
 13. A skirt that has room goes on and draws no warning, with the mannequin's arms at its sides.
 14. When I put a recut pattern on the mannequin that it was leveled on, at the same spacing, it settles with exactly the hem heights and tight places that I was told. No point of its hem is more than 2.5 cm from the height that I asked for.
 15. Leveling only changes the hem end of a piece. Every pin is where it was, and seams that matched still match.
+16. If I ask for like pieces to be kept alike, pieces that were alike come back with exactly the same outline and hem edges.
 
 ## Other rules
 - Cloth is at rest once none of it has moved 0.1 mm in half a second. Any change of pose wakes it.
@@ -45,4 +44,9 @@
 - A straight edge is lengthened by moving its corner. A curved one keeps its curve, and a new straight edge carries on from it, as one does from each edge that it's sewn to. Those get a new seam, after the pattern's own. An edge that's sewn to one that isn't lengthened also gets a new edge, which is left unsewn.
 - A new hem that would pass within 2 mm of a corner, along a side, meets that corner.
 - A slit or a dart that's wholly below the cut goes, and the hem then runs across where it was. So does a step in the hem, which is one unsewn edge that goes up from one hem edge to the next.
+- A new hem is smoothed over narrow folds. A fold as wide as a gore may be followed by one gentle curve.
+- A sash or a lining with no hem that only hangs below the height is left alone.
+- A seam goes with the old hem if both of its edges do. If one would stay, the call is refused.
 - If a cut would take off a pin and also spoil a piece, the reason names the pin. A piece that would be taken off is named before one that would be entered.
+- Pieces are alike if, as I give them, their outlines are exactly the same, corner for corner and with the same bows, and the same edges of each are in the hem. Their fabrics, placements and pins don't count. Mirror images aren't alike.
+- Like pieces are only kept alike if I ask. Each set then gets one line that suits them all, so the hem needn't come within 1 cm. If no two pieces with a hem are alike, asking makes no difference.
