@@ -10,6 +10,7 @@ import ./hemming/curve { has_smooth_hem }
 import ./hemming/hemline { Hemline, match_ends, untucked_heights }
 import ./hemming/recut { recut }
 import ./hemming/steps { with_steps_in_hem }
+import ./hemming/templates { templates_of }
 import ./inputs/pattern { Edge }
 
 // In meters. A hem that's this near its height is level, and one that's further than this won't do.
@@ -99,7 +100,7 @@ fn Trial.try_cut(
   }
 
   match_ends(edit lines)
-  made = recut(@pattern, lines)
+  made = recut(@pattern, templates_of(@pattern, false), lines)
   garment = Garment(made.pattern, capsules, spacing) catch problem {
     fail blamed_on_cut(problem, lines)
   }

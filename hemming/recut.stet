@@ -1,13 +1,14 @@
 // Cuts a pattern along its new hemlines.
 
 import ../cutting/arc { Arc, edges_of }
-import ../cutting/stitches { directed, sewn_lines }
+import ../cutting/stitches { directed }
 import ../inputs/pattern { Corner, Edge, Pattern, Piece, Seam }
 import ../inputs/problem { Problem }
 import ../inputs/units { finest_detail }
 import ./hemline { Hemline }
+import ./templates { shared_lines }
 
-// `hems` has the edges that each hemline became, in order.
+// `hems` has the edges that each hemline became on its own piece, in order.
 pub data Recut { pattern: Pattern, hems: List<List<Edge>> }
 
 // What's kept of an edge, as fractions of its length. It goes past 0 or 1 where it's lengthened.
@@ -38,20 +39,24 @@ pub spec fn is_recut_from(made: Pattern, given: Pattern) -> Bool {
     }
 }
 
-// The hemlines' sides have to have had their seams matched.
-pub fn recut(pattern: Pattern, hemlines: [Hemline]) -> Recut fails Problem {
+// Each piece is cut along its template's hemlines, whose sides have to have had their seams
+// matched.
+pub fn recut(pattern: Pattern, templates: [Size], hemlines: [Hemline]) -> Recut fails Problem {
   claim if succeeds { is_recut_from(result.pattern, pattern) }
 
-  spans = kept_spans(pattern, hemlines)
+  kept = kept_spans(pattern, hemlines)
+  spans = templates.map(template => kept[template])
   check_seams(pattern, spans)
 
-  lines = sewn_lines(pattern)
+  lines = shared_lines(pattern, templates)
   fixed = fixed_lines(pattern, lines, spans)
-  outlines = List.filled_by(pattern.pieces.size, piece => {
+  drawn = List.filled_by(pattern.pieces.size, piece => {
+    if templates[piece] != piece { return Outline {} }
     is_fixed = List.filled_by(spans[piece].size, i => fixed.has(lines[piece][2 * i]))
     outline_of(pattern, piece, spans[piece], is_fixed, hemlines)
   })
 
+  outlines = templates.map(template => drawn[template])
   pieces = List.filled_by(pattern.pieces.size, piece => {
     if not pattern.hem.any(edge => edge.piece == piece) { return pattern.pieces[piece] }
     Piece { ..pattern.pieces[piece], outline: outlines[piece].corners }
@@ -62,11 +67,21 @@ pub fn recut(pattern: Pattern, hemlines: [Hemline]) -> Recut fails Problem {
     outlines[piece].hems[index].map(from => outlines[piece].edge(piece, from))
   })
 
+  hem = copied_to_pieces(hems.flat_map(edges => edges), templates)
   seams = resewn(pattern.seams, outlines)
-  Recut {
-    pattern: Pattern { pieces, seams, pins: pattern.pins, hem: hems.flat_map(hem => hem) },
-    hems,
+  Recut { pattern: Pattern { pieces, seams, pins: pattern.pins, hem }, hems }
+}
+
+// Returns the templates' edges as those of each piece that's cut from them.
+fn copied_to_pieces(edges: [Edge], templates: [Size]) -> List<Edge> {
+  var copies = List<Edge>()
+  for piece, template in templates {
+    for edge in edges {
+      if edge.piece == template { copies.push(Edge { ..edge, piece }) }
+    }
   }
+
+  copies
 }
 
 // Returns a span for each edge of each piece.

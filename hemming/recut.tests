@@ -2,6 +2,7 @@ import vectors { vec2 }
 import ../inputs/samples { panel, side_seam }
 import ./hemline { Ends }
 import ./side { Side, match_seams }
+import ./templates { templates_of }
 
 // Two panels that widen from 0.2 to 0.4 over a length of 0.5, with a seam between them.
 fn pair() -> Pattern {
@@ -13,21 +14,23 @@ fn pair() -> Pattern {
 }
 
 // Draws a straight hem that's `rise` up the sides from each edge of the old one.
-fn raised(pattern: Pattern, rise: F64) -> Pattern {
-  var sides = pattern.hem.flat_map(edge => {
+fn raised(pattern: Pattern, rise: F64, keeps_alike: Bool = false) -> Pattern {
+  templates = templates_of(pattern, keeps_alike)
+  hem = pattern.hem.filter(edge => templates[edge.piece] == edge.piece)
+  var sides = hem.flat_map(edge => {
     [Edge { ..edge, to: edge.from - 1 }, Edge { ..edge, from: edge.to, to: edge.to + 1 }].map(
-      first => Side(pattern, sewn_lines(pattern), first)
+      first => Side(pattern, shared_lines(pattern, templates), first)
     )
   })
 
   for edit side in sides { side.raise(rise) }
   match_seams(edit sides)
-  hemlines = List.filled_by(pattern.hem.size, i => {
+  hemlines = List.filled_by(hem.size, i => {
     (start, end) = (sides[2 * i], sides[2 * i + 1])
-    Hemline(pattern.hem[i].piece, true, Ends { start, end }, [start.spot(), end.spot()])
+    Hemline(hem[i].piece, true, Ends { start, end }, [start.spot(), end.spot()])
   })
 
-  recut(pattern, hemlines).pattern
+  recut(pattern, templates, hemlines).pattern
 }
 
 fn Pattern.arc(self, edge: Edge) -> Arc {
@@ -110,4 +113,35 @@ test "a piece with no hem isn't lengthened with its neighbor, and can't be cut w
   expect made.pieces[1] == given.pieces[1] and seam.b == given.seams[0].b
   expect made.arc(seam.a) == given.arc(given.seams[0].a)
   expect raised(given, 0.1) fails :cut_enters_piece(1)
+}
+
+fn Pattern.hem_corners(self, piece: Int) -> List<Int> {
+  @hem.filter(edge => edge.piece == piece).map(edge => edge.from)
+}
+
+test "like pieces are cut from one template, and are still sewn together" {
+  made = raised(pair(), each(0.2, -0.2), keeps_alike: true)
+  expect made.check() succeeds and made.pieces[0].outline == made.pieces[1].outline
+  expect made.hem_corners(0).size == made.pieces[0].outline.size - 3
+  expect made.hem_corners(0) == made.hem_corners(1)
+
+  [seam] = made.seams else panic("no seam is added")
+  expect made.arc(seam.a).at(0.0) == vec2(0.1, 0.0) and made.arc(seam.b).at(0.0) == vec2(-0.1, 0.0)
+  expect made.arc(seam.a).length().is_near(made.arc(seam.b).length(), 1e-9)
+}
+
+test "an edge that's added to one of two like pieces is added to the other, and to its partner" {
+  var given = pair()
+  given.pieces += [panel(0.3, 0.5, 0.5), panel(0.4, 0.6, 0.5)]
+  given.pieces[3].outline[0].bow = 0.02
+  given.seams = [side_seam(0, 2), side_seam(1, 3)]
+  given.hem += [2, 3].map(piece => Edge { piece, from: 1, to: 2 })
+  expect raised(given, -0.1).seams.size == 3
+
+  made = raised(given, -0.1, keeps_alike: true)
+  expect made.pieces[0].outline == made.pieces[1].outline and made.seams.size == 4
+  for i, seam in given.seams {
+    expect made.arc(made.seams[i].a) == given.arc(seam.a)
+    expect made.arc(made.seams[i].b) == given.arc(seam.b)
+  }
 }
