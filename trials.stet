@@ -64,7 +64,13 @@ fn Trial.best_recut(self, capsules: [Capsule], spacing: F64, height: F64) -> Tri
     is_recut_from(result.pattern, @pattern) and result.error(height) <= 0.025
   }
 
-  var lines = chalk(with_steps_in_hem(@pattern), @garment.mesh, @garment.cloth.positions, height)
+  var lines = chalk(
+    with_steps_in_hem(@pattern),
+    templates_of(@pattern, false),
+    @garment.mesh,
+    @garment.cloth.positions,
+    height,
+  )
   var best: Trial? = none
   for count, share in corrections {
     if count >= usual_cuts and best is not none { break }

@@ -3,18 +3,25 @@
 
 import math { tau }
 import ../cutting/mesh { Mesh }
-import ../cutting/stitches { sewn_lines }
 import ../inputs/pattern { Edge, Pattern }
 import ../inputs/problem { Problem }
 import ../inputs/units { Flat, Point, turn_between, turned }
 import ./curve { Curve, distances_along }
 import ./hemline { Ends, Hemline }
 import ./offcut { Offcut }
+import ./sharing { template_lines }
 import ./side { Side }
+import ./templates { shared_lines }
 
-// `positions` is by node. The hemlines are in the order of their pieces and outlines.
-pub fn chalk(pattern: Pattern, mesh: Mesh, positions: [Point], height: F64) -> List<Hemline>
-    fails Problem {
+// `positions` is by node. The hemlines are on the templates, in the order of their pieces and
+// outlines.
+pub fn chalk(
+  pattern: Pattern,
+  templates: [Size],
+  mesh: Mesh,
+  positions: [Point],
+  height: F64,
+) -> List<Hemline> fails Problem {
   offcut = Offcut.find(mesh, positions, height)
   var apexes = Map<(Size, Size), Size>()
   for triangle in mesh.triangles {
@@ -23,7 +30,7 @@ pub fn chalk(pattern: Pattern, mesh: Mesh, positions: [Point], height: F64) -> L
     }
   }
 
-  lines = sewn_lines(pattern)
+  lines = shared_lines(pattern, templates)
   var hemlines = List<Hemline>()
   for piece in 0..pattern.pieces.size {
     border = Border { pattern, mesh, positions, offcut, apexes, piece }
@@ -34,7 +41,7 @@ pub fn chalk(pattern: Pattern, mesh: Mesh, positions: [Point], height: F64) -> L
     }
   }
 
-  hemlines
+  template_lines(hemlines, templates)
 }
 
 // The vertices around one piece of the hanging garment.
@@ -130,7 +137,7 @@ fn Border.hemline_around(self) -> Hemline fails Problem {
   Hemline(@piece, @is_counterclockwise(), none, lengthened(marks, outward, outward))
 }
 
-// `lines` is from `sewn_lines`.
+// `lines` is from `shared_lines`.
 fn Border.hemline_from(self, first: Size, lines: [List<Size>]) -> Hemline fails Problem {
   (marks, passed) = @walk_from(first)
   hem = passed.filter(edge => @pattern.is_hem(edge))

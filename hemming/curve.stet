@@ -111,6 +111,26 @@ pub fn Curve.heading(self, fraction: F64) -> Flat {
 
 pub fn Curve.joined_to(self, next: Curve) -> Curve { Curve.through(@spots + next.spots) }
 
+pub fn Curve.closed(self) -> Curve { Curve.around(@spots) }
+
+// It's for a curve that comes back around to its first spot.
+pub fn Curve.begun_near(self, spot: Flat) -> Curve {
+  first = @spots.find_min_by(own => (own - spot).length()) else panic("a curve has spots")
+  Curve { spots: @spots[first..@spots.size - 1] + @spots[..first + 1] }
+}
+
+// Averages the spots that are the same fraction of the way along each. There has to be a curve.
+pub fn Curve.mean(curves: [Curve]) -> Curve {
+  count = curves.map(curve => curve.spots.size).max() else panic("there's a curve")
+  spots = List.filled_by(count, i => {
+    var total = Flat.zero()
+    for curve in curves { total += curve.at(F64(i) / F64(count - 1)) }
+    total / F64(curves.size)
+  })
+
+  Curve { spots }
+}
+
 // Moves its ends, and spreads each move over its whole length.
 pub fn Curve.between(self, from: Flat, to: Flat) -> Curve {
   (first, last) = (from - @at(0.0), to - @at(1.0))

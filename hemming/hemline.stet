@@ -43,6 +43,13 @@ pub fn Hemline.is_lengthened(self) -> Bool {
   @ends is some(ends) and (ends.start.rise() < 0.0 or ends.end.rise() < 0.0)
 }
 
+// Carries it on across the gap at its end, and along the hemline that starts there.
+pub fn Hemline.joined_to(self, next: Hemline) -> Hemline {
+  (some(before), some(after)) = (@ends, next.ends) else panic("a gap has an end on each side")
+  ends = Ends { start: before.start, end: after.end }
+  Hemline { ..self, ends, curve: @curve.joined_to(next.curve) }
+}
+
 // Draws it again, once it's been cut and hung. `points` runs along it, and each is moved by `share`
 // of its distance from the height.
 pub fn Hemline.corrected(self, points: [ClothPoint], height: F64, share: F64) -> Hemline {
@@ -87,22 +94,21 @@ pub fn match_ends(edit lines: List<Hemline>) fails Problem {
     }
   }
 
-  while find_met(lines) is some((first, second, ends)) {
+  while find_met(lines) is some((first, second)) {
     if first == second { fail :cut_takes_piece(lines[first].piece) }
-    lines[first].curve = lines[first].curve.joined_to(lines[second].curve)
-    lines[first].ends = ends
+    lines[first] = lines[first].joined_to(lines[second])
     _ = lines.remove(second)
   }
 }
 
-// Finds a hemline whose end has met the start of a second, and returns the ends that they'd have.
-fn find_met(lines: [Hemline]) -> (Size, Size, Ends)? {
+// Finds a hemline whose end has met the start of a second.
+fn find_met(lines: [Hemline]) -> (Size, Size)? {
   for first, line in lines {
     for second, next in lines {
       if line.ends is some(before)
           and next.ends is some(after)
           and before.end.has_met(after.start) {
-        return (first, second, Ends { start: before.start, end: after.end })
+        return (first, second)
       }
     }
   }

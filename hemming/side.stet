@@ -5,7 +5,7 @@ import ../cutting/stitches { directed }
 import ../inputs/pattern { Edge, Pattern }
 import ../inputs/units { Flat, finest_detail }
 
-// An edge, taken away from the hem. `line` is its number from `sewn_lines`.
+// An edge, taken away from the hem. `line` is its number from `shared_lines`.
 pub data Step { edge: Edge, arc: Arc, line: Size }
 
 pub type Side {
@@ -21,7 +21,7 @@ pub type Side {
 // A hem that would leave less of an edge than this, or add less, meets the corner instead.
 const shortest_edge = 2.0 * finest_detail
 
-// `first` runs up from a corner of the hem. `lines` is from `sewn_lines`.
+// `first` runs up from a corner of the hem. `lines` is from `shared_lines`.
 pub fn Side.new(pattern: Pattern, lines: [List<Size>], first: Edge) -> Side {
   arcs = edges_of(pattern.pieces[first.piece])
   var steps = List<Step>(), edge = first
@@ -33,6 +33,13 @@ pub fn Side.new(pattern: Pattern, lines: [List<Size>], first: Edge) -> Side {
   }
 
   Side { steps }
+}
+
+// These are the same side of like pieces. It returns the first, at their mean rise.
+pub fn Side.mean(sides: [Side]) -> Side {
+  var mean = sides[0]
+  mean.raise(sides.sum(side => side.rise()) / F64(sides.size) - mean.rise())
+  mean
 }
 
 // Returns the edge that runs up from the old hem, and the one that the new hem meets.
@@ -47,11 +54,14 @@ pub fn Side.upward(self) -> Flat { @steps[@step].arc.heading(max(@fraction, 0.0)
 // Returns how far up it the new hem is from the old one, in meters.
 pub fn Side.rise(self) -> F64 { @rise_to(@step, @fraction) }
 
-// Whether the other side comes along the same edges from their far end, and leaves nothing between.
+// Whether the other side comes along the same edges from their far end.
+pub fn Side.faces(self, other: Side) -> Bool {
+  @steps[@steps.size - 1].edge == other.first_edge().reversed()
+}
+
+// Whether it faces the other side, and leaves nothing between.
 pub fn Side.has_met(self, other: Side) -> Bool {
-  last = @steps.size - 1
-  @steps[last].edge == other.first_edge().reversed()
-    and @rise() + other.rise() > @rise_to(last, 1.0) - shortest_edge
+  @faces(other) and @rise() + other.rise() > @rise_to(@steps.size - 1, 1.0) - shortest_edge
 }
 
 pub fn Side.rise_to(self, step: Size, fraction: F64) -> F64 {
