@@ -16,6 +16,7 @@ import ./fitting/catching { is_caught }
 import ./fitting/shape { Hem, Shape, hem_of, shape_of }
 import ./fitting/tightness { TightPlace, are_ranked, eased_positions, tight_places }
 import ./hemming/recut { is_recut_from }
+import ./hemming/templates { templates_of }
 import ./inputs/pattern { Pattern }
 import ./inputs/problem { Problem }
 import ./inputs/units { finest_detail, max_length }
@@ -248,8 +249,16 @@ pub data Leveled { pattern: Pattern, lowest: F64, highest: F64, tight_places: Li
 
 // Recuts a pattern so that its hem hangs at `height` on the mannequin as it's given. That's to
 // within 1 cm, or 2.5 cm where folds are deep. It hangs the garment up to eight times.
-export fn level_hem(pattern: Pattern, capsules: [Capsule], spacing: F64, height: F64) -> Leveled
-    fails Problem {
+//
+// With `keeps_alike`, pieces that have the same outline and hem edges still do once they're recut.
+// The line that they share may leave the hem out by up to 2.5 cm.
+export fn level_hem(
+  pattern: Pattern,
+  capsules: [Capsule],
+  spacing: F64,
+  height: F64,
+  keeps_alike: Bool = false,
+) -> Leveled fails Problem {
   // Put on afresh, the pattern settles and shows just what the caller was told.
   claim if succeeds {
     Garment(result.pattern, capsules, spacing) returns fresh
@@ -286,7 +295,12 @@ export fn level_hem(pattern: Pattern, capsules: [Capsule], spacing: F64, height:
   if not 0.01 <= height <= max_length { fail :bad_height }
 
   given = Trial(pattern, garment, is_recut: false)
-  best = if given.is_level_at(height) { given } else { given.best_recut(capsules, spacing, height) }
+  best = if given.is_level_at(height) {
+    given
+  } else {
+    given.best_recut(templates_of(pattern, keeps_alike), capsules, spacing, height)
+  }
+
   Leveled {
     pattern: best.pattern,
     lowest: best.hem.lowest,

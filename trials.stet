@@ -9,8 +9,8 @@ import ./hemming/chalk { chalk }
 import ./hemming/curve { has_smooth_hem }
 import ./hemming/hemline { Hemline, match_ends, untucked_heights }
 import ./hemming/recut { recut }
+import ./hemming/sharing { mean_line }
 import ./hemming/steps { with_steps_in_hem }
-import ./hemming/templates { templates_of }
 import ./inputs/pattern { Edge }
 
 // In meters. A hem that's this near its height is level, and one that's further than this won't do.
@@ -58,25 +58,26 @@ fn Trial.error(self, height: F64) -> F64 { max(height - @hem.lowest, @hem.highes
 fn Trial.is_level_at(self, height: F64) -> Bool { @error(height) <= level_enough }
 
 // Every cut is made in this trial's pattern, so a corner that one takes off is there for the next.
-fn Trial.best_recut(self, capsules: [Capsule], spacing: F64, height: F64) -> Trial fails Problem {
+fn Trial.best_recut(
+  self,
+  templates: [Size],
+  capsules: [Capsule],
+  spacing: F64,
+  height: F64,
+) -> Trial fails Problem {
   claim if succeeds and @is_hung_on(capsules, spacing) { result.is_hung_on(capsules, spacing) }
   claim if succeeds {
     is_recut_from(result.pattern, @pattern) and result.error(height) <= 0.025
   }
 
-  var lines = chalk(
-    with_steps_in_hem(@pattern),
-    templates_of(@pattern, false),
-    @garment.mesh,
-    @garment.cloth.positions,
-    height,
-  )
+  stepped = with_steps_in_hem(@pattern)
+  var lines = chalk(stepped, templates, @garment.mesh, @garment.cloth.positions, height)
   var best: Trial? = none
   for count, share in corrections {
     if count >= usual_cuts and best is not none { break }
 
     // A cut that fails is no reason to refuse an earlier one that will do.
-    trial = @try_cut(edit lines, capsules, spacing, height, share) catch problem {
+    trial = @try_cut(templates, edit lines, capsules, spacing, height, share) catch problem {
       if best is none { fail problem }
       break
     }
@@ -95,6 +96,7 @@ fn Trial.best_recut(self, capsules: [Capsule], spacing: F64, height: F64) -> Tri
 // Cuts along the lines and hangs the result. It then moves them by `share` of how far it's out.
 fn Trial.try_cut(
   self,
+  templates: [Size],
   edit lines: List<Hemline>,
   capsules: [Capsule],
   spacing: F64,
@@ -106,16 +108,19 @@ fn Trial.try_cut(
   }
 
   match_ends(edit lines)
-  made = recut(@pattern, templates_of(@pattern, false), lines)
+  made = recut(@pattern, templates, lines)
   garment = Garment(made.pattern, capsules, spacing) catch problem {
-    fail blamed_on_cut(problem, lines)
+    fail blamed_on_cut(problem, templates, lines)
   }
 
   trial = Trial(made.pattern, garment, is_recut: true)
 
-  hems = made.hems.map(edges => trial.points_along(edges))
-  aim = height - skew(hems.flat_map(untucked_heights))
-  for i, points in hems { lines[i] = lines[i].corrected(points, aim, share) }
+  hems = made.hems.map(edges => trial.copies_of(edges, templates))
+  aim = height - skew(hems.flat_map(copies => copies.flat_map(untucked_heights)))
+  for i, copies in hems {
+    lines[i] = mean_line(copies.map(points => lines[i].corrected(points, aim, share)))
+  }
+
   trial
 }
 
@@ -127,14 +132,27 @@ fn skew(heights: [F64]) -> F64 {
 }
 
 // The pattern was sound before it was cut along these lines, so this says what they did to it.
-fn blamed_on_cut(problem: Problem, lines: [Hemline]) -> Problem {
+fn blamed_on_cut(problem: Problem, templates: [Size], lines: [Hemline]) -> Problem {
   match problem {
     :pin_off_piece(pin) => :cut_takes_pin(pin)
-    :crossed_outline(piece) if lines.any(line => line.piece == piece and line.is_lengthened()) =>
-      :lengthened_edges_cross(piece)
+    :crossed_outline(piece)
+      if lines.any(line => line.piece == templates[piece] and line.is_lengthened()) =>
+        :lengthened_edges_cross(piece)
     :crossed_outline(piece) => :cut_divides_piece(piece)
     else => problem
   }
+}
+
+// Returns the points along a template's edges, on each piece that's cut from it.
+fn Trial.copies_of(self, edges: [Edge], templates: [Size]) -> List<List<ClothPoint>> {
+  var copies = List<List<ClothPoint>>()
+  for piece, template in templates {
+    if template == edges[0].piece {
+      copies.push(@points_along(edges.map(edge => Edge { ..edge, piece })))
+    }
+  }
+
+  copies
 }
 
 // Each edge has to begin where the one before it ends.

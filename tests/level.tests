@@ -8,15 +8,17 @@ import ../inputs/pattern { Corner, Edge, Fabric, Pattern, Piece, Pin, Placement 
 import ../inputs/samples { panel, silk, wool }
 import ./studio { Skirt, figure, hips, spacing }
 
-// Levels a pattern, and expects rules 14 and 15 to hold.
+// Levels a pattern, and expects rules 14 to 16 to hold.
 pub fn leveled(
   pattern: Pattern,
   height: F64,
   within: F64 = 0.01,
   body: [Capsule] = figure,
+  keeps_alike: Bool = false,
 ) -> Leveled {
-  told = level_hem(pattern, body, spacing, height)
+  told = level_hem(pattern, body, spacing, height, keeps_alike)
   expect_as_told(pattern, told, body, height, within)
+  if keeps_alike { expect like_pairs(told.pattern).has_all(like_pairs(pattern)) }
   told
 }
 
@@ -40,6 +42,22 @@ fn Pattern.arc(self, edge: Edge) -> Arc {
 fn Pattern.edges(self, piece: Int) -> List<Edge> {
   count = @pieces[piece].outline.size
   List.filled_by(count, from => Edge { piece, from, to: (from + 1) % count })
+}
+
+// Returns each two pieces that have the same outline and hem edges, the earlier one first.
+pub fn like_pairs(pattern: Pattern) -> Set<(Int, Int)> {
+  shapes = List.filled_by(pattern.pieces.size, piece => {
+    (pattern.pieces[piece].outline, pattern.edges(piece).map(edge => pattern.is_hem(edge)))
+  })
+
+  var pairs = Set<(Int, Int)>()
+  for b, shape in shapes {
+    for a in 0..b {
+      if shapes[a] == shape { _ = pairs.add((a, b)) }
+    }
+  }
+
+  pairs
 }
 
 // Whether all of an edge is on an old one, or on the straight line from either of its ends, and

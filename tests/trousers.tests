@@ -6,7 +6,7 @@ import ../body/capsule { Capsule }
 import ../drape { Garment, usual_spacing, level_hem }
 import ../inputs/pattern { Corner, Edge, Fabric, Pattern, Piece, Pin, Placement, Seam }
 import ../inputs/samples { silk, upright, wool }
-import ./level { leveled }
+import ./level { leveled, like_pairs }
 import ./studio {
   figure, hips, is_outside, left_leg, pose, shown_stretch, spacing, torso, waist_height,
   waist_radius,
@@ -267,4 +267,10 @@ test "trousers are lengthened on both legs, unless they snag" {
 test "trousers that are cut above the crotch lose their inseams" {
   set_time_limit(120s)
   expect leveled(roomy.pattern(), 0.7, body: with_thighs(0.07)).pattern.seams.size == 8
+}
+
+test "trousers are cut from two templates, which are mirror images" {
+  set_time_limit(120s)
+  told = leveled(roomy.pattern(), 0.1, within: 0.015, body: with_thighs(0.07), keeps_alike: true)
+  expect like_pairs(told.pattern) == Set.of([(0, 3), (1, 2)])
 }

@@ -196,9 +196,10 @@ struct Leveled {
   std::vector<TightPlace> tight_places;
 };
 
-inline Leveled level_hem(const Pattern &pattern, const std::vector<Capsule> &body, double spacing, double height) {
+inline Leveled level_hem(const Pattern &pattern, const std::vector<Capsule> &body, double spacing, double height,
+                         bool keeps_alike = false) {
   auto made = detail::with_lent(pattern, [&](const drape_Pattern *lent) {
-    return drape_level_hem(lent, {body.data(), body.size()}, spacing, height);
+    return drape_level_hem(lent, {body.data(), body.size()}, spacing, height, keeps_alike);
   });
 
   if (made.kind == drape_LeveledOrProblem_failed) throw Refused(made.failed);

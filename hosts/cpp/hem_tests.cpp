@@ -63,8 +63,9 @@ int count_gathers(const Pattern &pattern) {
 }
 
 // Levels a skirt, and checks rules 14 and 15.
-Leveled checked(const Pattern &given, double height, double within = 0.01, const std::vector<Capsule> &body = mannequin) {
-  Leveled told = level_hem(given, body, spacing, height);
+Leveled checked(const Pattern &given, double height, double within = 0.01, const std::vector<Capsule> &body = mannequin,
+                bool keeps_alike = false) {
+  Leveled told = level_hem(given, body, spacing, height, keeps_alike);
   const Pattern &made = told.pattern;
   Garment garment(made, body, spacing);
   CHECK(garment.settle() == State::settled);
@@ -185,6 +186,63 @@ void mistakes_are_explained() {
   CHECK(refusal_for(skirt, 0.60) == "the pattern names no hem");
 }
 
+// Counts the different pieces, by their outlines and hems.
+size_t count_templates(const Pattern &pattern) {
+  size_t count = 0;
+  for (size_t a = 0; a < pattern.pieces.size(); a++) {
+    bool is_new = true;
+    for (size_t b = 0; b < a; b++) {
+      is_new &= !is_same(pattern.pieces[a].outline, pattern.pieces[b].outline) ||
+                !is_same(hem_of(pattern, a), hem_of(pattern, b));
+    }
+
+    count += is_new;
+  }
+
+  return count;
+}
+
+// Levels a skirt whose pieces are all alike, and checks rule 16 too.
+Leveled checked_alike(const Pattern &given, double height, double within) {
+  Leveled told = checked(given, height, within, mannequin, true);
+  CHECK(count_templates(given) == 1 && count_templates(told.pattern) == 1);
+  return told;
+}
+
+void silk_gores_are_kept_alike() {
+  CHECK(checked_alike(flared_skirt(silk), 0.60, 0.02).tight_places.empty());
+  CHECK(count_templates(level_hem(flared_skirt(silk), mannequin, spacing, 0.60).pattern) == 4);
+}
+
+void front_and_back_are_kept_alike() {
+  Pattern given = straight_skirt(wool, 0.73, 1.06, 1.06);
+  for (Point spot : hem_of(checked_alike(given, 0.30, 0.015).pattern, 0)) {
+    CHECK(0.21 <= -0.55 - spot.y && -0.55 - spot.y <= 0.24);
+  }
+
+  Pattern cut = checked_alike(given, 0.96, 0.015).pattern;
+  for (int corner : {1, 4}) CHECK(!has_corner(cut.pieces[0], given.pieces[0].outline[corner]));
+}
+
+void unlike_pieces_are_leveled_as_usual() {
+  Leveled off = level_hem(gathered_skirt(wool), mannequin, spacing, 0.45);
+  Leveled on = level_hem(gathered_skirt(wool), mannequin, spacing, 0.45, true);
+  CHECK(is_same(on.pattern, off.pattern) && on.lowest == off.lowest && on.highest == off.highest);
+  CHECK(on.tight_places.empty() && off.tight_places.empty());
+}
+
+void gores_that_differ_are_left_so() {
+  Pattern once = checked(flared_skirt(wool), 0.50).pattern;
+  CHECK(count_templates(once) == 4 && is_same(level_hem(once, mannequin, spacing, 0.50, true).pattern, once));
+}
+
+void keeping_alike_is_refused_as_usual() {
+  Pattern skirt = straight_skirt(wool, 0.73, 1.06, 1.06);
+  CHECK(refusal([&] { level_hem(skirt, mannequin, spacing, 0, true); }) == "the height has to be from 1 cm to 50 m");
+  skirt.hem.clear();
+  CHECK(refusal([&] { level_hem(skirt, mannequin, spacing, 0.60, true); }) == "the pattern names no hem");
+}
+
 }  // namespace
 
 int main() {
@@ -203,5 +261,11 @@ int main() {
       {"too small", small_skirt_stays_tight},
       {"a low pin", low_pin_is_kept},
       {"mistakes in leveling", mistakes_are_explained},
+      {"like gores in silk", silk_gores_are_kept_alike},
+      {"like gores in wool", [] { checked_alike(flared_skirt(wool, 0.5), 0.55, 0.02); }},
+      {"a like front and back", front_and_back_are_kept_alike},
+      {"no like pieces", unlike_pieces_are_leveled_as_usual},
+      {"gores that were leveled apart", gores_that_differ_are_left_so},
+      {"mistakes in keeping alike", keeping_alike_is_refused_as_usual},
   });
 }
