@@ -116,9 +116,12 @@ fn Trial.try_cut(
   trial = Trial(made.pattern, garment, is_recut: true)
 
   hems = made.hems.map(edges => trial.copies_of(edges, templates))
-  aim = height - skew(hems.flat_map(copies => copies.flat_map(untucked_heights)))
+  unshared = hems.filter(copies => copies.size == 1).flat_map(copies => untucked_heights(copies[0]))
+  unshared_skew = if unshared.is_empty() { 0.0 } else { skew(unshared) }
   for i, copies in hems {
-    lines[i] = mean_line(copies.map(points => lines[i].corrected(points, aim, share)))
+    // One piece of a set may hang apart from the rest, so a shared line is centered by itself.
+    offset = if copies.size == 1 { unshared_skew } else { skew(copies.flat_map(untucked_heights)) }
+    lines[i] = mean_line(copies.map(points => lines[i].corrected(points, height - offset, share)))
   }
 
   trial
