@@ -107,7 +107,7 @@ fn Trial.try_cut(
     result.is_hung_on(capsules, spacing) and is_recut_from(result.pattern, @pattern)
   }
 
-  match_ends(edit lines)
+  match_ends(edit lines, templates)
   made = recut(@pattern, templates, lines)
   garment = Garment(made.pattern, capsules, spacing) catch problem {
     fail blamed_on_cut(problem, templates, lines)

@@ -1,7 +1,7 @@
 import vectors { vec2 }
 import ../inputs/samples { panel, side_seam }
-import ./hemline { Ends }
-import ./side { Side, match_seams }
+import ./hemline { Ends, match_ends }
+import ./side { Side }
 import ./templates { templates_of }
 
 // Two panels that widen from 0.2 to 0.4 over a length of 0.5, with a seam between them.
@@ -24,12 +24,12 @@ fn raised(pattern: Pattern, rise: F64, keeps_alike: Bool = false) -> Pattern {
   })
 
   for edit side in sides { side.raise(rise) }
-  match_seams(edit sides)
-  hemlines = List.filled_by(hem.size, i => {
+  var hemlines = List.filled_by(hem.size, i => {
     (start, end) = (sides[2 * i], sides[2 * i + 1])
     Hemline(hem[i].piece, true, Ends { start, end }, [start.spot(), end.spot()])
   })
 
+  match_ends(edit hemlines, templates)
   recut(pattern, templates, hemlines).pattern
 }
 
@@ -143,5 +143,28 @@ test "an edge that's added to one of two like pieces is added to the other, and 
   for i, seam in given.seams {
     expect made.arc(made.seams[i].a) == given.arc(seam.a)
     expect made.arc(made.seams[i].b) == given.arc(seam.b)
+  }
+}
+
+test "edges that match to a millimeter still do, when like pieces tie them to other lengths" {
+  // These are the sides' lengths, in the order that the pieces are sewn into a row. Those
+  // that are as long are alike.
+  lengths = each([0.5, 0.5008, 0.5016, 0.5008, 0.5], [1.0, 1.0008, 1.0, 0.5, 0.5])
+  pieces = lengths.map(length => panel(0.2, 0.2, length))
+  given = Pattern {
+    pieces,
+    seams: List.filled_by(pieces.size - 1, i => side_seam(i, i + 1)),
+    hem: List.filled_by(pieces.size, piece => Edge { piece, from: 1, to: 2 }),
+  }
+
+  made = raised(given, -1.0, keeps_alike: true)
+  for i, seam in given.seams {
+    gap = given.arc(seam.a).length() - given.arc(seam.b).length()
+    (a, b) = (made.arc(made.seams[i].a).length(), made.arc(made.seams[i].b).length())
+    expect if gap.abs() < 0.001 {
+      a.is_near(b, 0.001)
+    } else {
+      max(a / b, b / a).is_near(2.0, 0.01)
+    }
   }
 }

@@ -120,6 +120,25 @@ pub fn match_seams(edit sides: [Side]) {
   }
 }
 
+// Like pieces can tie edges of many lengths into one line, and `match_seams` only has those gain
+// alike that all but match one of them. This does so for any two that all but match each other.
+pub fn match_gains(edit sides: [Side]) {
+  var lengthened = List<(Size, F64, Size)>()
+  for index, side in sides {
+    if side.fraction < 0.0 {
+      lengthened.push((side.steps[0].line, side.steps[0].arc.length(), index))
+    }
+  }
+
+  lengthened.sort_by(side => side)
+  for i in 1..lengthened.size {
+    ((line, length, shorter), (next_line, next_length, longer)) = (lengthened[i - 1], lengthened[i])
+    if line == next_line and length.is_near(next_length, finest_detail) {
+      sides[longer].move_to(0, sides[shorter].rise() / next_length)
+    }
+  }
+}
+
 // Returns each side that's sewn to this one where the new hem meets it, itself included, with its
 // step there. If this one is lengthened, those are the sides that come down to the same corner.
 fn sewn_to(side: Side, sides: [Side]) -> List<(Size, Size)> {
