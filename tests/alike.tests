@@ -1,11 +1,11 @@
 // Leveling with like pieces kept alike. The viewer's skirts are in hosts/cpp/hem_tests.cpp.
 
-import vectors { vec3 }
+import vectors { vec2, vec3 }
 import ../drape { level_hem }
-import ../inputs/pattern { Edge, Pattern, Piece, Pin, Placement }
-import ../inputs/samples { panel, upright }
-import ./level { leveled }
-import ./studio { figure, spacing, torso }
+import ../inputs/pattern { Corner, Edge, Pattern, Piece, Pin, Placement }
+import ../inputs/samples { jersey, panel, side_seam, silk, upright }
+import ./level { leveled, like_pairs }
+import ./studio { Skirt, figure, spacing, torso }
 
 // Panels that hang flat and clear of the body, each with its width and the height of its top.
 fn banners(sizes: [(F64, F64)]) -> Pattern {
@@ -49,4 +49,52 @@ test "a pin that the shared line would take off is named" {
   pair.pins.push(Pin { piece: 0, at, capsule: torso, to: pair.pieces[0].placement.place(at) })
   expect level_hem(pair, figure, spacing, 0.84) succeeds
   expect level_hem(pair, figure, spacing, 0.84, keeps_alike: true) fails :cut_takes_pin(4)
+}
+
+const straight = Skirt { hip: 1.1, hem: 1.2, length: 0.4 }
+
+test "a front and a back that hang differently are kept alike" {
+  set_time_limit(120s)
+  var skirt = straight.pattern()
+  match each(0..3) {
+    0 => skirt.pieces[1].fabric = jersey
+    1 => _ = skirt.seams.pop()
+    else => for edit pin in skirt.pins { pin.to.y += 0.15 * pin.to.z }
+  }
+
+  height = each(0.55, 0.75)
+  expect like_pairs(level_hem(skirt, figure, spacing, height).pattern).is_empty()
+  _ = leveled(skirt, height, within: 0.02, keeps_alike: true)
+}
+
+test "a slit goes from both pieces or from neither, though it's only below the cut in one" {
+  set_time_limit(120s)
+  var pair = banners([(0.3, 1.01), (0.3, 0.99)])
+  slit = [(-0.01, -0.3), (0.0, -0.2), (0.01, -0.3)].map(((x, y)) => Corner { at: vec2(x, y) })
+  for index, edit piece in pair.pieces {
+    piece.outline = piece.outline[..2] + slit + piece.outline[2..]
+    pair.hem.push(Edge { piece: index, from: 4, to: 5 })
+  }
+
+  (height, sides) = each((0.6, 5), (0.78, 5), (0.8, 3), (0.82, 3))
+  made = leveled(pair, height, within: 0.012, keeps_alike: true).pattern
+  expect made.pieces[1].outline.size - made.hem.count(edge => edge.piece == 1) == sides
+}
+
+test "like pieces that are sewn to unlike ones keep their seams, and a sash is left alone" {
+  set_time_limit(120s)
+  var row = banners([(0.2, 1.0), (0.3, 1.0), (0.2, 1.01), (0.25, 1.01), (0.2, 0.7)])
+  _ = row.hem.pop()
+  row.pieces[3].outline[0].bow = 0.01
+  row.pieces[3].fabric = silk
+  for left in [0, 2] {
+    row.seams.push(side_seam(left, left + 1))
+    (own, next) = (row.pieces[left], row.pieces[left + 1])
+    at = own.placement.place(own.outline[3].at - next.outline[0].at)
+    row.pieces[left + 1].placement.at = at
+  }
+
+  for edit pin in row.pins { pin.to = row.pieces[pin.piece].placement.place(pin.at) }
+  (height, seams) = each((0.6, 4), (0.8, 2))
+  expect leveled(row, height, within: 0.015, keeps_alike: true).pattern.seams.size == seams
 }

@@ -8,7 +8,7 @@ import ../body/motion { Pose }
 import ../drape { Garment, level_hem }
 import ../inputs/pattern { Corner, Edge, Fabric, Pattern, Piece, Pin, Placement, Seam }
 import ../inputs/samples { panel, side_seam, silk, upright, wool }
-import ./level { expect_as_told }
+import ./level { expect_as_told, like_pairs }
 import ./studio { figure, is_outside, spacing, torso }
 
 test "a sleeve on a level arm is only tight if it's narrower than the arm" {
@@ -143,4 +143,35 @@ test "any pattern is either refused or leveled, whichever edges are its hem" (
   body = [Capsule { from: vec3(0.0, 1.0, -1.0), to: vec3(0.0, 1.0, -1.0), radius: 0.03 }]
   told = level_hem(pattern, body, spacing, 0.85 + 2.0 * cm(height)) catch _ { return }
   expect_as_told(pattern, told, body, 0.85 + 2.0 * cm(height), within: 0.025)
+}
+
+test "any two like pieces are either refused or kept alike, however they're sewn and hung" (
+  scrap: Scrap,
+  stitches: Stitches,
+  hems: Hems,
+  height: Small,
+  drop: Small,
+) {
+  set_time_limit(120s)
+  hem = hems.flat_map(((_, from)) => [0, 1].map(piece => Edge { piece, from, to: (from + 1) % 4 }))
+  var pattern = Pattern { ..sewn(scrap, scrap, stitches, []), hem }
+  for index, edit piece in pattern.pieces {
+    at = upright.at + vec3(0.0, cm(drop) / 4.0, 0.05) * F64(index)
+    piece = Piece { outline: piece.outline, fabric: wool, placement: Placement { ..upright, at } }
+  }
+
+  // A piece that's sewn to the other hangs from that.
+  for index in 0..(if stitches.any(stitch => stitch.0 != stitch.2) { 1 } else { 2 }) {
+    piece = pattern.pieces[index]
+    pattern.pins += [0, 3].map(corner => {
+      at = piece.outline[corner].at
+      Pin { piece: index, at, capsule: 0, to: piece.placement.place(at) }
+    })
+  }
+
+  body = [Capsule { from: vec3(0.0, 1.0, -1.0), to: vec3(0.0, 1.0, -1.0), radius: 0.03 }]
+  level = 0.85 + 2.0 * cm(height)
+  told = level_hem(pattern, body, spacing, level, keeps_alike: true) catch _ { return }
+  expect_as_told(pattern, told, body, level, within: 0.025)
+  expect like_pairs(told.pattern).has((0, 1))
 }
