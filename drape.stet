@@ -15,8 +15,8 @@ import ./cutting/mesh { Mesh }
 import ./fitting/catching { is_caught }
 import ./fitting/shape { Hem, Shape, hem_of, shape_of }
 import ./fitting/tightness { TightPlace, are_ranked, eased_positions, tight_places }
-import ./hemming/recut { is_recut_from }
-import ./hemming/templates { templates_of }
+import ./hemming/recut { are_cut_alike, is_recut_from }
+import ./hemming/templates { are_alike, has_hem, templates_of }
 import ./inputs/pattern { Pattern }
 import ./inputs/problem { Problem }
 import ./inputs/units { finest_detail, max_length }
@@ -277,6 +277,15 @@ export fn level_hem(
   claim if succeeds { is_recut_from(result.pattern, pattern) }
   claim if succeeds { Garment(pattern, capsules, spacing) returns _ }
   claim if succeeds { not pattern.hem.is_empty() and 0.01 <= height <= 50.0 }
+
+  // Like pieces come back as they were, or are cut alike. One with no hem is never recut.
+  claim if succeeds and keeps_alike and not identical(result.pattern, pattern) {
+    every a in 0..pattern.pieces.size, b in 0..pattern.pieces.size {
+      if has_hem(pattern, a) and has_hem(pattern, b) and are_alike(pattern, a, b) {
+        are_cut_alike(result.pattern, a, b)
+      }
+    }
+  }
 
   // A pattern that's already level isn't refused or changed.
   claim if 0.01 <= height <= 50.0

@@ -8,7 +8,7 @@ import ./fitting/shape { ClothPoint }
 import ./hemming/chalk { chalk }
 import ./hemming/curve { has_smooth_hem }
 import ./hemming/hemline { Hemline, match_ends, untucked_heights }
-import ./hemming/recut { recut }
+import ./hemming/recut { follows_templates, recut }
 import ./hemming/sharing { mean_line }
 import ./hemming/steps { with_steps_in_hem }
 import ./inputs/pattern { Edge }
@@ -70,6 +70,10 @@ fn Trial.best_recut(
     is_recut_from(result.pattern, @pattern) and result.error(height) <= 0.025
   }
 
+  claim if succeeds and templates.size == @pattern.pieces.size {
+    identical(result.pattern, @pattern) or follows_templates(result.pattern, @pattern, templates)
+  }
+
   stepped = with_steps_in_hem(@pattern)
   var lines = chalk(stepped, templates, @garment.mesh, @garment.cloth.positions, height)
   var best: Trial? = none
@@ -105,6 +109,10 @@ fn Trial.try_cut(
 ) -> Trial fails Problem {
   claim if succeeds {
     result.is_hung_on(capsules, spacing) and is_recut_from(result.pattern, @pattern)
+  }
+
+  claim if succeeds and templates.size == @pattern.pieces.size {
+    follows_templates(result.pattern, @pattern, templates)
   }
 
   match_ends(edit lines, templates)

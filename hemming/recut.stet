@@ -6,7 +6,7 @@ import ../inputs/pattern { Corner, Edge, Pattern, Piece, Seam }
 import ../inputs/problem { Problem }
 import ../inputs/units { finest_detail }
 import ./hemline { Hemline }
-import ./templates { shared_lines }
+import ./templates { has_hem, shared_lines }
 
 // `hems` has the edges that each hemline became on its own piece, in order.
 pub data Recut { pattern: Pattern, hems: List<List<Edge>> }
@@ -39,10 +39,32 @@ pub spec fn is_recut_from(made: Pattern, given: Pattern) -> Bool {
     }
 }
 
+// Whether two pieces have the same outline, to the bit, and the same edges of each are in the hem.
+pub spec fn are_cut_alike(made: Pattern, a: Size, b: Size) -> Bool {
+  a < made.pieces.size
+    and b < made.pieces.size
+    and identical(made.pieces[a].outline, made.pieces[b].outline)
+    and every from: Int, to: Int {
+      made.hem.has(Edge { piece: a, from, to }) == made.hem.has(Edge { piece: b, from, to })
+    }
+}
+
+// Whether the pieces that had a hem and share a template are cut alike.
+pub spec fn follows_templates(made: Pattern, given: Pattern, templates: [Size]) -> Bool {
+  every a in 0..templates.size, b in 0..templates.size {
+    if templates[a] == templates[b] and has_hem(given, a) and has_hem(given, b) {
+      are_cut_alike(made, a, b)
+    }
+  }
+}
+
 // Each piece is cut along its template's hemlines, whose sides have to have had their seams
 // matched.
 pub fn recut(pattern: Pattern, templates: [Size], hemlines: [Hemline]) -> Recut fails Problem {
   claim if succeeds { is_recut_from(result.pattern, pattern) }
+  claim if succeeds and templates.size == pattern.pieces.size {
+    follows_templates(result.pattern, pattern, templates)
+  }
 
   kept = kept_spans(pattern, hemlines)
   spans = templates.map(template => kept[template])
@@ -74,6 +96,12 @@ pub fn recut(pattern: Pattern, templates: [Size], hemlines: [Hemline]) -> Recut 
 
 // Returns the templates' edges as those of each piece that's cut from them.
 fn copied_to_pieces(edges: [Edge], templates: [Size]) -> List<Edge> {
+  claim every edge: Edge {
+    result.has(edge)
+      == (0 <= edge.piece < templates.size
+        and edges.has(Edge { ..edge, piece: templates[edge.piece] }))
+  }
+
   var copies = List<Edge>()
   for piece, template in templates {
     for edge in edges {

@@ -6,20 +6,76 @@ import ../cutting/stitches { sewn_lines }
 import ../inputs/pattern { Edge, Pattern }
 import ../inputs/problem { Problem }
 
+// Whether two pieces have the same outline, and the same edges of each are in the hem.
+pub spec fn are_alike(pattern: Pattern, a: Size, b: Size) -> Bool {
+  count = pattern.pieces[a].outline.size
+  pattern.pieces[a].outline == pattern.pieces[b].outline and every from in 0..count {
+    pattern.is_hem(Edge { piece: a, from, to: (from + 1) % count })
+      == pattern.is_hem(Edge { piece: b, from, to: (from + 1) % count })
+  }
+}
+
+pub spec fn has_hem(pattern: Pattern, piece: Size) -> Bool {
+  any edge in pattern.hem { edge.piece == piece }
+}
+
 // A piece has a template of its own unless `keeps_alike` is set, and it has a hem.
 pub fn templates_of(pattern: Pattern, keeps_alike: Bool) -> List<Size> {
-  List.filled_by(pattern.pieces.size, piece => {
-    if keeps_alike and pattern.hem.any(edge => edge.piece == piece) {
-      for first in 0..piece {
-        if is_like(pattern, first, piece) { return first }
-      }
+  claim result.size == pattern.pieces.size
+  claim every a in 0..result.size, b in 0..result.size {
+    if keeps_alike and has_hem(pattern, a) and has_hem(pattern, b) and are_alike(pattern, a, b) {
+      result[a] == result[b]
     }
+  } by {
+    share_their_first(pattern, a, b, result[a], result[b])
+  }
 
-    piece
+  // No other pieces share one.
+  claim every piece, template in result {
+    template == piece or (keeps_alike and are_alike(pattern, template, piece))
+  }
+
+  List.filled_by(pattern.pieces.size, piece => {
+    is_shared = keeps_alike and pattern.hem.any(edge => edge.piece == piece)
+    if is_shared { first_like(pattern, piece) } else { piece }
   })
 }
 
+spec fn is_first_like(pattern: Pattern, first: Size, piece: Size) -> Bool {
+  first <= piece < pattern.pieces.size
+    and (first == piece or are_alike(pattern, first, piece))
+    and every earlier in 0..first { not are_alike(pattern, earlier, piece) }
+}
+
+proof fn share_their_first(pattern: Pattern, a: Size, b: Size, first_a: Size, first_b: Size) {
+  claim if is_first_like(pattern, first_a, a)
+      and is_first_like(pattern, first_b, b)
+      and are_alike(pattern, a, b) {
+    first_a == first_b
+  }
+
+  if is_first_like(pattern, first_a, a)
+      and is_first_like(pattern, first_b, b)
+      and are_alike(pattern, a, b) {
+    prove are_alike(pattern, b, a)
+    prove are_alike(pattern, first_a, b)
+    prove are_alike(pattern, first_b, a)
+  }
+}
+
+fn first_like(pattern: Pattern, piece: Size) -> Size {
+  claim if piece < pattern.pieces.size { is_first_like(pattern, result, piece) }
+
+  for first in 0..piece {
+    if is_like(pattern, first, piece) { return first }
+  }
+
+  piece
+}
+
 fn is_like(pattern: Pattern, a: Size, b: Size) -> Bool {
+  claim result == are_alike(pattern, a, b)
+
   outline = pattern.pieces[a].outline
   if outline != pattern.pieces[b].outline { return false }
 
