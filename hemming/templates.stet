@@ -26,8 +26,6 @@ pub fn templates_of(pattern: Pattern, keeps_alike: Bool) -> List<Size> {
     if keeps_alike and has_hem(pattern, a) and has_hem(pattern, b) and are_alike(pattern, a, b) {
       result[a] == result[b]
     }
-  } by {
-    share_their_first(pattern, a, b, result[a], result[b])
   }
 
   // No other pieces share one.
@@ -45,22 +43,6 @@ spec fn is_first_like(pattern: Pattern, first: Size, piece: Size) -> Bool {
   first <= piece < pattern.pieces.size
     and (first == piece or are_alike(pattern, first, piece))
     and every earlier in 0..first { not are_alike(pattern, earlier, piece) }
-}
-
-proof fn share_their_first(pattern: Pattern, a: Size, b: Size, first_a: Size, first_b: Size) {
-  claim if is_first_like(pattern, first_a, a)
-      and is_first_like(pattern, first_b, b)
-      and are_alike(pattern, a, b) {
-    first_a == first_b
-  }
-
-  if is_first_like(pattern, first_a, a)
-      and is_first_like(pattern, first_b, b)
-      and are_alike(pattern, a, b) {
-    prove are_alike(pattern, b, a)
-    prove are_alike(pattern, first_a, b)
-    prove are_alike(pattern, first_b, a)
-  }
 }
 
 fn first_like(pattern: Pattern, piece: Size) -> Size {
