@@ -50,3 +50,4 @@ None.
 - If a cut would take off a pin and also spoil a piece, the reason names the pin. A piece that would be taken off is named before one that would be entered.
 - Pieces are alike if, as I give them, their outlines are exactly the same, corner for corner and with the same bows, and the same edges of each are in the hem. Their fabrics, placements and pins don't count. Mirror images aren't alike.
 - Like pieces are only kept alike if I ask. Each set then gets one line that suits them all, so the hem needn't come within 1 cm. If no two pieces with a hem are alike, asking makes no difference.
+- If one of a set of like pieces would lose a slit, a dart or a step, they all do. If one would get a new edge to lengthen a side, they all do, and so do the edges that are sewn to it.

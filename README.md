@@ -73,6 +73,17 @@ drape::Garment recut(level.pattern, body);  // It's an ordinary pattern.
   - the garment is snagged, or is still moving after 60 seconds, as given or as recut
   - no cut that was tried came within 2.5 cm. That's common for a full skirt that's stiff, or is cut shorter than about 30 cm, since its folds stand out. It's occasional for a longer one, and a height that's a few millimeters different may then succeed.
 
+### Cut like pieces from one template
+Each piece usually gets its own line, so four gores that were alike come back different. A last argument keeps them alike:
+```cpp
+bool keeps_alike = true;
+drape::Leveled stacked = drape::level_hem(skirt, body, drape_usual_spacing, 0.6, keeps_alike);
+```
+- **Pieces are alike** if their outlines are exactly the same, corner for corner and with the same bows, and the same edges of each are in the hem. Their fabrics, placements and pins don't count. Mirror images aren't alike, and nor is a copy that's shifted on the table or begins at another corner.
+- **They come back with exactly the same outline and hem edges.** Each set gets one line, which is the mean of those that its pieces would have, centered between the highest cloth and the lowest. If no two pieces with a hem are alike, the option makes no difference.
+- **The hem may be a little less even,** so it needn't come within 1 cm. The flared wool skirt, leveled for 60 cm, is out by 2.1 cm where separate lines leave 1.9. It's still refused beyond 2.5 cm, as it is if like pieces hang more than 5 cm apart, and it's still hung at most eight times.
+- **Seams still match,** so pieces that are sewn to the same edge of like pieces are all cut at the same place along it.
+
 ## How sure it is
 **Proved,** of the calls that the viewer makes, whenever they return:
 - Each pinned point of the shape is exactly where its capsule's pose takes the pin. No pin is dropped, though two on one spot may be merged if they agree to a millimeter. That the right point of the mesh was picked is only tested.
@@ -84,6 +95,7 @@ drape::Garment recut(level.pattern, body);  // It's an ordinary pattern.
 - The tight places hold every triangle that's stretched past its own fabric's give, and no other. Each has the stretch and the piece of its worst triangle, and the worst place is first. The stretch is taken against the flat pattern, on an eased copy of the cloth in which the pins still hold. If no triangle of the shape is past its give, there's no warning. **That the easing lets go of the right stretch, and no more, is only tested.** So are the formula for one triangle's stretch, and a place's position, heights and capsule.
 - A pattern that `level_hem` returns, put on that mannequin at that spacing, is `settled` after 60 seconds with exactly the hem heights and tight places that came with it. Those heights are within 2.5 cm of the one that was asked for. That holds because each cut is **hung and checked on every call.** That a cut is found, and that it comes within 1 cm, are only tested.
 - Leveling keeps every pin, the order of the pieces, and their fabrics and placements. A piece that has no edge in the hem is unchanged, and so is a pattern that settles within 1 cm of the height. **That the outline above the hem is kept, that seams still match and that the hem is smooth are only tested.** So is which reason a refusal gives.
+- With `keeps_alike`, either the pattern comes back as it was, or any two pieces with a hem that were alike have exactly the same outline and hem edges. **That their line suits them all is only tested,** beyond the 2.5 cm above. So is that the option makes no difference where no two are alike.
 
 **Only tested:** all of the physics, and with it whether a verdict is right. So are cutting, sewing and the refusal of a bad pattern. The fabrics are made up, and nothing has been compared with real cloth.
 
@@ -99,6 +111,7 @@ drape::Garment recut(level.pattern, body);  // It's an ordinary pattern.
 | 12, caught | Trousers on legs that overlap, touch or are up to 2 cm apart, a skirt between the hips and a limb, and a skirt with a needle through it. Trousers that are only too small or only heavy stay settled |
 | 13, arms | The viewer's skirts and a cape on hanging arms. Drawn skirts on straight and bent arms, against the same arms lowered by a pose. A skirt and a sleeve together |
 | 14 and 15, leveling | The viewer's skirts, also under arms and on the floor, and trousers. Slits, steps, a veil, and each refusal. Drawn skirts with curved, gathered or open sides, and drawn scraps with any edges as their hem. All at a spacing of 5 cm or more, but for the viewer's own skirt |
+| 16, like pieces | The viewer's skirts, and trousers. Like pieces of different fabrics, at different heights, with slits, or sewn to unlike ones. Drawn pairs of scraps that are sewn any way, and drawn stars with any edges as their hem. All at a spacing of 5 cm, or with no simulation |
 
 The shirt is tried on one body. It turns and swings an arm, but never lifts one. The drawn skirts use a spacing of 5 cm.
 
