@@ -115,7 +115,7 @@ fn Trial.try_cut(
     follows_templates(result.pattern, @pattern, templates)
   }
 
-  match_ends(edit lines, templates)
+  match_ends(edit lines)
   made = recut(@pattern, templates, lines)
   garment = Garment(made.pattern, capsules, spacing) catch problem {
     fail blamed_on_cut(problem, templates, lines)

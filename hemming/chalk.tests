@@ -70,7 +70,7 @@ fn corrected_to(lines: [Hemline], height: F64) -> List<Hemline> {
     )
   })
 
-  match_ends(edit moved, [0])
+  match_ends(edit moved)
   moved
 }
 

@@ -4,7 +4,7 @@ import ../fitting/shape { ClothPoint }
 import ../inputs/problem { Problem }
 import ../inputs/units { Flat }
 import ./curve { Curve }
-import ./side { Side, match_gains, match_seams }
+import ./side { Side, match_seams }
 
 // It runs the way that the outline does. One that has no ends goes all around its piece, as a
 // veil's does, and takes the place of the whole outline.
@@ -85,13 +85,9 @@ fn Hemline.inward(self, way: Flat) -> Flat {
 
 // Makes the hemlines meet at the seams, and joins any two that have risen past the slit between
 // them.
-pub fn match_ends(edit lines: List<Hemline>, templates: [Size]) fails Problem {
+pub fn match_ends(edit lines: List<Hemline>) fails Problem {
   var sides = lines.filter_map(line => line.ends).flat_map(ends => [ends.start, ends.end])
   match_seams(edit sides)
-
-  // It's left out if no template is shared, since even its rounding changes how the folds fall.
-  if Set.of(templates).size < templates.size { match_gains(edit sides) }
-
   for edit line in lines {
     if line.ends is not none {
       line.ends = Ends { start: sides.remove(0), end: sides.remove(0) }

@@ -29,7 +29,7 @@ fn raised(pattern: Pattern, rise: F64, keeps_alike: Bool = false) -> Pattern {
     Hemline(hem[i].piece, true, Ends { start, end }, [start.spot(), end.spot()])
   })
 
-  match_ends(edit hemlines, templates)
+  match_ends(edit hemlines)
   recut(pattern, templates, hemlines).pattern
 }
 
@@ -167,4 +167,15 @@ test "edges that match to a millimeter still do, when like pieces tie them to ot
       max(a / b, b / a).is_near(2.0, 0.01)
     }
   }
+}
+
+test "three edges that are sewn into one line still match, however much they're lengthened" {
+  given = Pattern {
+    pieces: [0.5, 0.5008, 0.5016].map(length => panel(0.2, 0.2, length)),
+    seams: [side_seam(0, 1), side_seam(2, 1)],
+    hem: List.filled_by(3, piece => Edge { piece, from: 1, to: 2 }),
+  }
+
+  made = raised(given, -0.5)
+  expect made.seams.all(seam => made.arc(seam.a).length().is_near(made.arc(seam.b).length(), 0.001))
 }

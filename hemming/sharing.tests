@@ -51,7 +51,7 @@ test "like stars are refused or get one outline and hem, whichever slits and ste
   made = {
     var lines =
       chalk(with_steps_in_hem(pattern), templates, mesh, positions, 0.82 + 0.02 * F64(height))
-    match_ends(edit lines, templates)
+    match_ends(edit lines)
     recut(pattern, templates, lines).pattern
   } catch _ {
     return

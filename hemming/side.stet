@@ -118,11 +118,23 @@ pub fn match_seams(edit sides: [Side]) {
       sides[other].move_to(step, if gains_alike { fraction * length / own } else { fraction })
     }
   }
+
+  if sides.any(side => sides.any(other => side.has_drifted_from(other))) { match_gains(edit sides) }
 }
 
-// Like pieces can tie edges of many lengths into one line, and `match_seams` only has those gain
-// alike that all but match one of them. This does so for any two that all but match each other.
-pub fn match_gains(edit sides: [Side]) {
+// Whether two edges of a line all but matched, and don't now that they're lengthened. That takes a
+// third length on the line, as when like pieces tie several seams together.
+fn Side.has_drifted_from(self, other: Side) -> Bool {
+  if @fraction >= 0.0 or other.fraction >= 0.0 or @steps[0].line != other.steps[0].line {
+    return false
+  }
+
+  (gap, drift) = (@steps[0].arc.length() - other.steps[0].arc.length(), other.rise() - @rise())
+  gap.abs() <= finest_detail and drift.abs() > 1e-9 and (gap + drift).abs() > finest_detail
+}
+
+// Lengthens each edge by as much as the next shorter one on its line, if they all but match.
+fn match_gains(edit sides: [Side]) {
   var lengthened = List<(Size, F64, Size)>()
   for index, side in sides {
     if side.fraction < 0.0 {
