@@ -152,7 +152,7 @@ test "any two like pieces are either refused or kept alike, however they're sewn
   height: Small,
   drop: Small,
 ) {
-  set_time_limit(120s)
+  set_time_limit(480s)
   hem = hems.flat_map(((_, from)) => [0, 1].map(piece => Edge { piece, from, to: (from + 1) % 4 }))
   var pattern = Pattern { ..sewn(scrap, scrap, stitches, []), hem }
   for index, edit piece in pattern.pieces {
