@@ -85,17 +85,25 @@ drape::Leveled stacked = drape::level_hem(skirt, body, drape_usual_spacing, 0.6,
 - **Seams still match,** so pieces that are sewn to the same edge of like pieces are all cut at the same place along it.
 
 ## How sure it is
-**Proved,** of the calls that the viewer makes, whenever they return:
-- Each pinned point of the shape is exactly where its capsule's pose takes the pin. No pin is dropped, though two on one spot may be merged if they agree to a millimeter. That the right point of the mesh was picked is only tested.
-- Once the cloth is at rest, nothing about the garment changes for as long as the pose is held. Any change of pose makes the state `moving`, so the body never moves under cloth that's still called settled.
-- Cloth that's at rest is within 0.1 mm of where it was when its quiet began. That the quiet lasted half a second of real simulation, and that cloth comes to rest at all, are only tested.
-- Cloth at rest is `settled` exactly when no triangle of the shape is more than 1 mm inside a capsule of the posed body, and the check for caught cloth finds none in that shape and pose. It's otherwise `snagged`. That holds because it's **checked whenever the cloth is at rest.** Measuring a triangle's distance from a capsule is only tested. **So is that the check finds all caught cloth, and no other.** So is that garments don't snag, that they stay above the floor, and that a settled one is shown at the size that it was cut.
-- A step is refused exactly when its time is out of range, its poses fail their check, or a pin would be buried, and it then changes nothing. A step that's accepted gives each capsule the pose that was asked for it. Which poses fail the check, and the way that the body takes to them, are only tested.
-- The hem's points are points of the shape, and if they're finite, its two heights are those of the lowest and the highest. That they're on the edges that were named is only tested.
-- The tight places hold every triangle that's stretched past its own fabric's give, and no other. Each has the stretch and the piece of its worst triangle, and the worst place is first. The stretch is taken against the flat pattern, on an eased copy of the cloth in which the pins still hold. If no triangle of the shape is past its give, there's no warning. **That the easing lets go of the right stretch, and no more, is only tested.** So are the formula for one triangle's stretch, and a place's position, heights and capsule.
-- A pattern that `level_hem` returns, put on that mannequin at that spacing, is `settled` after 60 seconds with exactly the hem heights and tight places that came with it. Those heights are within 2.5 cm of the one that was asked for. That holds because each cut is **hung and checked on every call.** That a cut is found, and that it comes within 1 cm, are only tested.
-- Leveling keeps every pin, the order of the pieces, and their fabrics and placements. A piece that has no edge in the hem is unchanged, and so is a pattern that settles within 1 cm of the height. **That the outline above the hem is kept, that seams still match and that the hem is smooth are only tested.** So is which reason a refusal gives.
-- With `keeps_alike`, either the pattern comes back as it was, or any two pieces with a hem that were alike have exactly the same outline and hem edges. **That their line suits them all is only tested,** beyond the 2.5 cm above. So is that the option makes no difference where no two are alike.
+**Proved,** of the calls that the viewer makes, whenever they return. Each rule is followed by the part of it that's only tested.
+- **Pins hold.** Each pinned point of the shape is exactly where its capsule's pose takes the pin. No pin is dropped, though two on one spot may be merged if they agree to a millimeter.
+  - Only tested: that the pinned point is the spot of cloth that you chose.
+- **Cloth at rest lies still.** Nothing about the garment changes for as long as the pose is held, and any change of pose makes the state `moving`. Cloth only counts as at rest if it's within 0.1 mm of where it was when it went quiet.
+  - Only tested: that it was quiet for half a second, and that cloth comes to rest at all.
+- **Settled cloth is outside the body.** Cloth at rest is `settled` if no triangle of the shape is more than 1 mm inside a capsule, and the check for caught cloth finds none. Otherwise it's `snagged`. That holds because it's checked whenever the cloth is at rest.
+  - Only tested: measuring a triangle's distance from a capsule, and that the check finds all caught cloth and no other. Also that garments don't snag, that they go on straight and stay above the floor, and that a settled one is shown at the size that it was cut.
+- **A step that's refused changes nothing.** It's refused exactly when its time is out of range, its poses fail their check, or a pin would end up in the body or the floor. Otherwise each capsule gets the pose that was asked for it.
+  - Only tested: which poses fail the check, and the path that the body takes to them.
+- **The hem is the cloth that's shown.** Its points are points of the shape. If they're finite, its two heights are those of the lowest and the highest.
+  - Only tested: that those points cover the edges that you named, and no others.
+- **Tight places hold every triangle that's stretched past its fabric's give, and no other.** Stretch is measured against the flat pattern, on an *eased* copy of the cloth: one that has no weight, but is still pinned. Each place has the stretch and the piece of its worst triangle, and the worst place is first. If no triangle of the shape that's shown is past its give, there's no warning.
+  - Only tested: **that easing keeps the stretch of a bad cut and lets go of the rest, so that a garment that's too small is reported and a roomy one isn't.** Also the formula for one triangle's stretch, and a place's position, heights and capsule.
+- **A leveled pattern hangs as you were told.** Put on the same mannequin at the same spacing, it's `settled` after 60 seconds, with exactly the hem heights and tight places that came with it. Those heights are within 2.5 cm of the one that you asked for. That holds because each cut is hung and checked on every call.
+  - Only tested: **that the edges that the new pattern names as its hem are the whole of the new hem.** The heights only cover those edges. Also that a cut is found, that it comes within 1 cm, and which reason a refusal gives.
+- **Leveling keeps every pin, the order of the pieces, and their fabrics and placements.** A piece that has no edge in the hem is unchanged. So is a pattern whose hem already settles within 1 cm of the height. At a height of 1 cm, that includes a skirt whose hem lies flat on the floor, however long it is.
+  - Only tested: **that the outline above the hem is kept, that the seams are kept and still match, and that the hem is smooth.**
+- **With `keeps_alike`, like pieces stay alike.** Any two pieces with a hem that were alike come back with exactly the same outline and hem edges.
+  - Only tested: that their line suits them all, beyond the 2.5 cm above. Also that the option makes no difference where no two are alike.
 
 **Only tested:** all of the physics, and with it whether a verdict is right. So are cutting, sewing and the refusal of a bad pattern. The fabrics are made up, and nothing has been compared with real cloth.
 
