@@ -1,7 +1,8 @@
 // Fabrics and patterns for the tests.
 
 import vectors { vec2, vec3 }
-import ./pattern { Corner, Edge, Fabric, Piece, Placement, Seam }
+import ./pattern { Corner, Edge, Fabric, Pattern, Piece, Placement, Seam }
+import ./units { Flat }
 
 pub const wool = Fabric { weight: 0.45, bending_length: 0.03, give: 0.02, friction: 0.5 }
 pub const silk = Fabric { weight: 0.05, bending_length: 0.01, give: 0.02, friction: 0.3 }
@@ -29,4 +30,18 @@ pub fn panel(top: F64, bottom: F64, length: F64, fabric: Fabric = wool) -> Piece
 // Sews one panel's right edge to another's left edge.
 pub fn side_seam(left: Int, right: Int) -> Seam {
   Seam { a: Edge { piece: left, from: 3, to: 2 }, b: Edge { piece: right, from: 0, to: 1 } }
+}
+
+// Draws each piece elsewhere on the table, and holds and pins the cloth exactly where it was.
+pub fn redrawn(take pattern: Pattern, shifts: [Flat]) -> Pattern {
+  for edit pin in pattern.pins { pin.at += shifts[pin.piece] }
+  for index, edit piece in pattern.pieces {
+    (held, shift) = (piece.placement, shifts[index])
+    for edit corner in piece.outline { corner.at += shift }
+
+    (before, after) = (held.place(-shift - vec2(0.01, 0.0)), held.place(-shift + vec2(0.01, 0.0)))
+    piece.placement = Placement { ..held, at: held.place(-shift), across: after - before }
+  }
+
+  pattern
 }

@@ -5,7 +5,7 @@ import vectors { vec2, vec3 }
 import ../body/capsule { Capsule }
 import ../drape { Garment, usual_spacing, level_hem }
 import ../inputs/pattern { Corner, Edge, Fabric, Pattern, Piece, Pin, Placement, Seam }
-import ../inputs/samples { silk, upright, wool }
+import ../inputs/samples { redrawn, silk, upright, wool }
 import ./level { leveled, like_pairs }
 import ./studio {
   figure, hips, is_outside, left_leg, pose, shown_stretch, spacing, torso, waist_height,
@@ -226,6 +226,19 @@ test "trousers on thighs that are 5 mm apart are worn properly" {
   set_time_limit(120s)
   var garment = Garment(roomy.pattern(), with_thighs(0.0775), usual_spacing)
   expect garment.settle(60.0) == :settled and is_worn_properly(garment)
+}
+
+test "trousers are worn properly, with the same hem, if they're drawn across the table" {
+  set_time_limit(120s)
+  hems = [0.0, 0.6].map(x => {
+    pattern = redrawn(Trousers { ..roomy, curl: 12.0 }.pattern(), List.filled(4, vec2(x, 0.0)))
+    var garment = Garment(pattern, with_thighs(0.07), usual_spacing)
+    expect garment.settle(60.0) == :settled and is_worn_properly(garment)
+    garment.hem() else panic("the trousers have a hem")
+  })
+
+  expect hems[1].lowest.is_near(hems[0].lowest, 0.015)
+  expect hems[1].highest.is_near(hems[0].highest, 0.015)
 }
 
 type NarrowGap = Int where -2 <= it <= 20  // In millimeters.

@@ -27,6 +27,27 @@ inline std::vector<drape::Capsule> with_arms(double hands) {
   return body;
 }
 
+// Draws every piece elsewhere on the table, and holds and pins the cloth exactly where it was.
+inline drape::Pattern shifted(drape::Pattern pattern, double x, double y = 0) {
+  for (drape::Pin &pin : pattern.pins) pin.at = {pin.at.x + x, pin.at.y + y};
+  for (drape::Piece &piece : pattern.pieces) {
+    for (drape::Corner &corner : piece.outline) corner.at = {corner.at.x + x, corner.at.y + y};
+
+    drape::Placement &held = piece.placement;
+    double sine = std::sin(-x * held.curl), cosine = std::cos(-x * held.curl);
+    drape::Point facing = cross(held.across, held.up);
+    held.at = held.at + (held.across * sine + facing * (cosine - 1)) * (1 / held.curl) - held.up * y;
+    held.across = held.across * cosine - facing * sine;
+  }
+
+  return pattern;
+}
+
+inline drape::Pattern curled(drape::Pattern pattern, double curl) {
+  for (drape::Piece &piece : pattern.pieces) piece.placement.curl = curl;
+  return pattern;
+}
+
 using Tests = std::vector<std::pair<std::string, std::function<void()>>>;
 
 // Runs them side by side, and returns the program's exit code.

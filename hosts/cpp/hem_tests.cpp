@@ -243,6 +243,13 @@ void keeping_alike_is_refused_as_usual() {
   CHECK(refusal([&] { level_hem(skirt, mannequin, spacing, 0.60, true); }) == "the pattern names no hem");
 }
 
+void skirt_that_is_drawn_from_its_edge_is_cut_level(double curl) {
+  Pattern skirt = shifted(curled(straight_skirt(wool, 0.73, 1.10, 1.90), curl), 0.475);
+  Garment garment(shifted(level_hem(skirt, mannequin, spacing, 0.60).pattern, -0.475), mannequin, spacing);
+  CHECK(garment.settle() == State::settled);
+  CHECK(0.585 <= garment.hem()->lowest && garment.hem()->highest <= 0.615);
+}
+
 }  // namespace
 
 int main() {
@@ -260,6 +267,8 @@ int main() {
       {"tapered", tapered_skirt_becomes_tight},
       {"too small", small_skirt_stays_tight},
       {"a low pin", low_pin_is_kept},
+      {"drawn from the edge", [] { skirt_that_is_drawn_from_its_edge_is_cut_level(6.25); }},
+      {"drawn from the edge, and curled more", [] { skirt_that_is_drawn_from_its_edge_is_cut_level(8); }},
       {"mistakes in leveling", mistakes_are_explained},
       {"like gores in silk", silk_gores_are_kept_alike},
       {"like gores in wool", [] { checked_alike(flared_skirt(wool, 0.5), 0.55, 0.02); }},

@@ -135,6 +135,13 @@ struct Fit {
   }
 };
 
+void check_same_answer(const Fit &fit, const Fit &wanted, double hem_within = 0.015) {
+  CHECK(fit.worst_part() == wanted.worst_part());
+  CHECK(std::abs(fit.worst_stretch() - wanted.worst_stretch()) <= std::max(0.02, wanted.worst_stretch() / 4));
+  CHECK(std::abs(fit.hem.lowest - wanted.hem.lowest) <= hem_within);
+  CHECK(std::abs(fit.hem.highest - wanted.hem.highest) <= hem_within);
+}
+
 Fit fit_on(const std::vector<Capsule> &body, const Pattern &pattern) {
   Garment garment(pattern, body);
   CHECK(garment.settle() == State::settled && is_outside(garment) && pins_hold(garment, pattern, 0));
@@ -189,10 +196,7 @@ void holds_make_no_difference(const Cut &cut, Fabric fabric) {
   for (Hold hold : rough_holds) {
     Fit rough = fit_of(skirt, hold);
     cut.check(rough);
-    CHECK(rough.worst_part() == exact.worst_part());
-    CHECK(std::abs(rough.worst_stretch() - exact.worst_stretch()) <= std::max(0.02, exact.worst_stretch() / 4));
-    CHECK(std::abs(rough.hem.lowest - exact.hem.lowest) <= 0.015);
-    CHECK(std::abs(rough.hem.highest - exact.hem.highest) <= 0.015);
+    check_same_answer(rough, exact);
   }
 }
 
@@ -345,6 +349,30 @@ void lifted_leg_still_pulls_in_a_lean() {
   }
 }
 
+Fit fit_when_shifted(const Pattern &skirt, double x) {
+  Fit fit = fit_of(shifted(skirt, x));
+  check_same_answer(fit, fit_of(skirt));
+  return fit;
+}
+
+void a_line_may_be_drawn_from_its_edge(double curl) {
+  Fit fit = fit_when_shifted(curled(straight_skirt(wool, 0.73, 1.10, 1.90), curl), 0.475);
+  CHECK(fit.places.empty() && fit.has_hem_within(0.46, 0.53));
+}
+
+void small_skirt_may_be_drawn_from_its_edge() {
+  Fit fit = fit_when_shifted(curled(straight_skirt(wool, 0.73, 0.90, 1.90), 8), 0.475);
+  CHECK(fit.worst_part() == hips && 0.08 <= fit.worst_stretch() && fit.worst_stretch() <= 0.10);
+}
+
+void skirt_may_be_drawn_across_the_table() {
+  Pattern skirt = curled(straight_skirt(wool, 0.73, 1.10, 1.30), 6.25);
+  for (Flat shift : {Flat{1, 0}, Flat{-1, 0}, Flat{2.5, 1}}) {
+    Fit fit = fit_of(shifted(skirt, shift.x, shift.y));
+    CHECK(fit.places.empty() && fit.has_hem_within(0.51, 0.53));
+  }
+}
+
 void mistakes_are_explained() {
   Pattern skirt = straight_skirt(wool, 0.73, 1.06, 1.06), wrong = skirt;
   wrong.seams[3].b.piece = -1;
@@ -381,6 +409,10 @@ int main(int argc, char **argv) {
       {"a cape", cape_goes_over_the_arms},
       {"a slight lean forward", [] { lean_leaves_a_roomy_waist_unreported({1, 0, 0}, 3); }},
       {"a lean with a leg lifted", lifted_leg_still_pulls_in_a_lean},
+      {"drawn from the edge", [] { a_line_may_be_drawn_from_its_edge(6.25); }},
+      {"drawn from the edge, and curled more", [] { a_line_may_be_drawn_from_its_edge(8); }},
+      {"drawn from the edge, and too small", small_skirt_may_be_drawn_from_its_edge},
+      {"drawn across the table", skirt_may_be_drawn_across_the_table},
       {"mistakes", mistakes_are_explained},
   };
 
