@@ -1,6 +1,6 @@
-import vectors { vec3 }
-import ../inputs/pattern { Seam }
-import ../inputs/samples { panel, side_seam, upright }
+import vectors { vec2, vec3 }
+import ../inputs/pattern { Edge, Seam }
+import ../inputs/samples { panel, redrawn, side_seam, upright }
 
 // Panels that face evenly all the way around, and are each sewn to the next.
 fn ring(count: Int, width: F64, curl: F64) -> Pattern {
@@ -45,4 +45,26 @@ test "pieces that are rolled around different axes are left alone" {
   var pattern = ring(2, 1.2, 4.0)
   pattern.pieces[1].placement.up = vec3(0.0, 0.5, 1.0)
   expect unrolled(pattern).all(held => held.curl == 4.0)
+}
+
+type Shift = Int where -300 <= it <= 300  // In centimeters.
+
+test "every corner ends up in the same place, wherever its piece is drawn" (
+  count: Count,
+  centimeters: u8,
+  curl: i8,
+  flares: [u8; 8],
+  shifts: [(Shift, Shift); 8],
+) {
+  var pattern = ring(count, 0.01 * F64(centimeters) + 0.01, F64(curl) / 8.0)
+  for index, edit piece in pattern.pieces { piece.outline[2].at.x += 0.002 * F64(flares[index]) }
+  shifted = redrawn(pattern, shifts.map(((x, y)) => vec2(F64(x), F64(y)) * 0.01))
+
+  (wanted, held) = (unrolled(pattern), unrolled(shifted))
+  for index, piece in shifted.pieces {
+    for i, corner in piece.outline {
+      place = wanted[index].place(pattern.pieces[index].outline[i].at)
+      expect (held[index].place(corner.at) - place).length() < 1e-6
+    }
+  }
 }

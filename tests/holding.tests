@@ -12,10 +12,11 @@ import ./studio {
 }
 
 // What the designer is told. Both legs count as one part.
-data Verdict { part: Size?, stretch: F64, lowest: F64, highest: F64 }
+pub data Verdict { part: Size?, stretch: F64, lowest: F64, highest: F64 }
 
-fn verdict(pattern: Pattern) -> Verdict {
-  var garment = Garment(pattern, figure, spacing)
+pub fn verdict(pattern: Pattern) -> Verdict { verdict_at_rest(Garment(pattern, figure, spacing)) }
+
+pub fn verdict_at_rest(take garment: Garment) -> Verdict {
   expect garment.settle(60.0) == :settled and is_outside(garment)
 
   hem = garment.hem() else panic("the skirt has a hem")
@@ -28,10 +29,11 @@ fn verdict(pattern: Pattern) -> Verdict {
   }
 }
 
-fn expect_alike(rough: Verdict, exact: Verdict) {
+pub fn expect_alike(rough: Verdict, exact: Verdict, hem_within: F64 = 0.015) {
   expect rough.part == exact.part
   expect rough.stretch.is_near(exact.stretch, max(0.02, exact.stretch / 4.0))
-  expect rough.lowest.is_near(exact.lowest, 0.015) and rough.highest.is_near(exact.highest, 0.015)
+  expect rough.lowest.is_near(exact.lowest, hem_within)
+  expect rough.highest.is_near(exact.highest, hem_within)
 }
 
 fn raised(take pattern: Pattern, lifts: [F64]) -> Pattern {

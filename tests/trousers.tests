@@ -241,6 +241,13 @@ test "trousers are worn properly, with the same hem, if they're drawn across the
   expect hems[1].highest.is_near(hems[0].highest, 0.015)
 }
 
+test "legs that are too wide to be held flat keep enough of their curl to go on" {
+  trousers = Trousers { ..roomy, hip: 1.4, ankle: 1.0, curl: each(8.0, 12.0) }
+  pattern = redrawn(trousers.pattern(), List.filled(4, vec2(each(0.0, -0.3), 0.0)))
+  var garment = Garment(pattern, with_thighs(0.07), spacing)
+  expect garment.settle(60.0) == :settled and garment.tight_places().is_empty()
+}
+
 type NarrowGap = Int where -2 <= it <= 20  // In millimeters.
 
 test "trousers that have room are only called settled at the size that they were cut, on any legs" (
