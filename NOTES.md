@@ -20,11 +20,12 @@ None.
 14. When I put a recut pattern on the mannequin that it was leveled on, at the same spacing, it settles with exactly the hem heights and tight places that I was told. No point of its hem is more than 2.5 cm from the height that I asked for.
 15. Leveling only changes the hem end of a piece. Every pin is where it was, and seams that matched still match.
 16. If I ask for like pieces to be kept alike, pieces that were alike come back with exactly the same outline and hem edges.
+17. The same cloth, held and pinned in the same place, gets the same answer wherever I drew it on the table, give or take a fold.
 
 ## Other rules
 - Cloth is at rest once none of it has moved 0.1 mm in half a second. Any change of pose wakes it.
 - Cloth that has used three quarters of its give grips the body, whatever its friction, so a tight skirt stays where it was put on.
-- Pieces that are rolled past the edges that they're sewn to have their curl loosened until those edges face the same way. A piece that closes on itself is only loosened to one turn.
+- Pieces that are rolled past the edges that they're sewn to have their curl loosened until those edges face the same way. A piece that closes on itself is only loosened to one turn, and the center seam of a pair of trousers doesn't loosen its legs. A line down each piece stays where it's held. That's through the middle of its top, or nearer to a seam that needs less loosening.
 - A seam closes around each limb whose middle its pieces are held across, and stops short of the next one. So an inseam closes between the legs, and a side seam under the arm.
 - A limb that comes down past the top of a garment, and doesn't touch the part that the garment is worn on from there down, stays outside the garment. If the cloth is held across it, it's held out while the garment is put on, and is then lowered. So a skirt goes under the arms, and a cape, whose top is higher than they are, goes over them. Parts that aren't sewn together are each taken by themselves.
 - A garment hangs from the pins along its top, which are those within 5 cm of the topmost. A lower pin that's more than 5 cm out of line with them, such as one that hitches up the hem, has no say in the height that it's put on at. If there's just one pin at the top, which may be holding a corner down, the median of all its pins takes that one's place.
