@@ -2,7 +2,9 @@
 
 import math { pi }
 import vectors { vec2, vec3 }
+import extra/space { Quat }
 import ../body/capsule { Capsule }
+import ../body/motion { Pose }
 import ../drape { Garment, usual_spacing, level_hem }
 import ../inputs/pattern { Corner, Edge, Fabric, Pattern, Piece, Pin, Placement, Seam }
 import ../inputs/samples { redrawn, silk, upright, wool }
@@ -245,6 +247,24 @@ test "legs that are too wide to be held flat keep enough of their curl to go on"
   trousers = Trousers { ..roomy, hip: 1.4, ankle: 1.0, curl: each(8.0, 12.0) }
   pattern = redrawn(trousers.pattern(), List.filled(4, vec2(each(0.0, -0.3), 0.0)))
   var garment = Garment(pattern, with_thighs(0.07), spacing)
+  expect garment.settle(60.0) == :settled and garment.tight_places().is_empty()
+}
+
+test "trousers that have room draw no warning after a leg is lifted in a step backward" {
+  set_time_limit(120s)
+  body = with_thighs(0.07)
+  var garment = Garment(roomy.pattern(), body, usual_spacing)
+  expect garment.settle(60.0) == :settled
+
+  // The thigh swings about the hip, and the shin hangs from it.
+  (hip, knee) = (body[left_leg].from, body[left_leg].to)
+  turn = Quat.from_rotation_vector(vec3(-0.6, 0.0, 0.0))
+  var poses = body.map(_ => Pose.identity())
+  poses[left_leg] = Pose { turn, at: hip - turn.rotate(hip) }
+  poses[left_leg + 1].at = poses[left_leg].transform_point(knee) - knee
+
+  back = Pose { ..Pose.identity(), at: vec3(0.0, 0.0, each(-1.0, -2.0)) }
+  garment.step(poses.map(limb => back.times(limb)), 3.0)
   expect garment.settle(60.0) == :settled and garment.tight_places().is_empty()
 }
 

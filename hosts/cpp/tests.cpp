@@ -373,6 +373,30 @@ void skirt_may_be_drawn_across_the_table() {
   }
 }
 
+// Lifts a leg in one step, in which the whole body also turns, or goes `ahead` along z.
+Fit fit_after_stride(double turn, double ahead) {
+  Garment garment(straight_skirt(wool, 0.73, 1.06, 1.06), mannequin);
+  CHECK(garment.settle() == State::settled);
+
+  std::vector<Pose> poses = pose(turn, 1.0);
+  for (Pose &each : poses) each.at.z += ahead;
+  garment.step(poses, 3);
+  CHECK(garment.settle() == State::settled);
+  return {garment.tight_places(), garment.hem().value()};
+}
+
+void stride_gets_the_answer_of_a_lift() {
+  Fit lifted = fit_after_stride(0, 0);
+  CHECK(lifted.worst_part() == left_thigh && 0.066 <= lifted.worst_stretch() && lifted.worst_stretch() <= 0.086);
+  CHECK(lifted.has_hem_within(0.52, 0.715));
+
+  for (auto [turn, ahead] : {std::pair(0.0, 0.3), {0, 1}, {0, -1}, {-3, 0}}) {
+    Fit fit = fit_after_stride(turn, ahead);
+    check_same_answer(fit, lifted, 0.025);
+    CHECK(fit.places[0].capsule == left_thigh);
+  }
+}
+
 void mistakes_are_explained() {
   Pattern skirt = straight_skirt(wool, 0.73, 1.06, 1.06), wrong = skirt;
   wrong.seams[3].b.piece = -1;
@@ -413,6 +437,7 @@ int main(int argc, char **argv) {
       {"drawn from the edge, and curled more", [] { a_line_may_be_drawn_from_its_edge(8); }},
       {"drawn from the edge, and too small", small_skirt_may_be_drawn_from_its_edge},
       {"drawn across the table", skirt_may_be_drawn_across_the_table},
+      {"a stride in one step", stride_gets_the_answer_of_a_lift},
       {"mistakes", mistakes_are_explained},
   };
 
