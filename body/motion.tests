@@ -76,3 +76,35 @@ test "a pose has to be a rotation and a shift" {
   )
   expect checked_poses([rounded, bad], 2) fails :bad_pose(1)
 }
+
+// A body that bends at the hips, and is about as bulky above them as below.
+const body = [
+  Capsule { from: vec3(0.0, 0.95, 0.0), to: vec3(0.0, 1.45, 0.0), radius: 0.11 },
+  Capsule { from: vec3(-0.05, 0.9, 0.0), to: vec3(0.05, 0.9, 0.0), radius: 0.12 },
+  thigh,
+  Capsule { from: vec3(-0.1, 0.9, 0.0), to: vec3(-0.1, 0.05, 0.0), radius: 0.07 },
+]
+
+test "all through a move, the body carries a limb as it would carry one that was held still" (
+  bows: Bool,
+  swing: Swing,
+  turn: Swing,
+  shift: (i8, i8),
+  part: u8,
+) {
+  (limb, fraction) = (if bows { 0 } else { 2 }, F64(part) / 255.0)
+  at = vec3(F64(shift.0), 0.0, F64(shift.1)) / 64.0
+  stride = Pose { ..turned(vec3(0.0, 2.9, 0.0), turn), at }
+
+  standing = List.filled(body.size, Pose.identity())
+  var bent = copy standing
+  bent[limb] = lifted(F64(swing).to_radians())
+
+  swung = motions_between(standing, bent)
+  carried = motions_between(standing, standing.map(_ => stride))
+  for i, both in motions_between(standing, bent.map(pose => stride.times(pose))) {
+    wanted = posed(body[i], carried[i].at(fraction).times(swung[i].at(fraction)))
+    got = posed(body[i], both.at(fraction))
+    expect (got.from - wanted.from).length() < 1e-6 and (got.to - wanted.to).length() < 1e-6
+  }
+}
