@@ -21,6 +21,7 @@ None.
 15. Leveling only changes the hem end of a piece. Every pin is where it was, and seams that matched still match.
 16. If I ask for like pieces to be kept alike, pieces that were alike come back with exactly the same outline and hem edges.
 17. The same cloth, held and pinned in the same place, gets the same answer wherever I drew it on the table, give or take a fold.
+18. A limb's move gets the same answer whether or not the whole body shifts across the floor or turns in that step, give or take how the cloth swung.
 
 ## Other rules
 - Cloth is at rest once none of it has moved 0.1 mm in half a second. Any change of pose wakes it.
@@ -35,6 +36,7 @@ None.
 - A pin inside the body is refused, and so is a pose that would bury one.
 - Cloth lies on the floor, and a pin under the floor is refused.
 - Cloth floats about a millimeter off the body, and more beside a pin or at a coarse spacing. That gap doesn't count toward tightness.
+- In a step, the body as a whole goes as one of its capsules does: the one that leaves the least bulk to be moved by the limbs, with a preference for one that stays upright. Each other capsule takes a steady, shortest way on that.
 - A move that would take a capsule faster than 5 m/s is given longer than was asked.
 - A pin within 1 mm of an edge, a corner or another pin is taken to be on it. Two pins on one spot are refused unless they name the same capsule and place.
 - A garment that's about a fifth of the size that it needs, or a skirt that's three tenths, can't be kept wholly outside the body. It's `snagged`, and is still reported as tight.

@@ -44,7 +44,7 @@ int main() {
 - **A seam closes around the limbs that its pieces are held across,** and stops short of the next. So hold a trouser leg short of the middle of the other leg, and a shirt's side short of the middle of the arm. Flat pieces do for ordinary trousers, and for arms down to 45 degrees. Wider legs or lower arms need a curl, such as 8 for a leg and 4 for a shirt.
 - **If the state is `snagged`, don't trust the hem or the tight places.** The cloth is caught in the body or on it. Unless the garment is far too small, it usually means that a piece was held through the body, or across a limb that isn't its own, or that cloth is trapped between two limbs that touch or nearly do. Cloth that only lies over a limb, as it could in life, isn't caught.
 - **Arms may hang beside a skirt,** however full it is. A limb that comes down past a garment's top stays outside it, so a skirt or trousers go under the arms, and a cape goes over them. If the cloth is held across such a limb, the constructor takes longer, by about 60 frames for each part that is, and the cloth has mostly fallen when it returns. **The limit** is that the arm has to begin above all of the cloth that's sewn together, and from there down its capsules have to touch each other and not the body. So a full dress that reaches the shoulders, or a skirt under a hand that rests on the hip, may be `snagged`. For the dress, give the arms held out, and lower them with a pose.
-- **A pose** is a rigid move for each capsule, from where it was first given. Pins move with their capsule. In one step the body turns the shorter way, and its limbs go around with it. Half a turn may go either way.
+- **A pose** is a rigid move for each capsule, from where it was first given. Pins move with their capsule. In one step the body turns the shorter way, and carries its limbs as it turns and shifts, so a stride needn't be made in frames. Half a turn may go either way. A brisk move also swings the cloth, which can change a pull by a few points.
 - **Tight** means that the body or the pins stretch the cloth further than its fabric's `give`. Stretch from the cloth's own weight or swing is left out. The figure is the place's peak, which beside a pin, at a shaped waist or where a flare begins can be twice what the pattern lacks, or more. So a shaped waist may be reported once it lacks half of its give.
 - **A part that has room** isn't reported because another part is too small, so long as no capsule that the garment touches or is pinned to is tilted against the others. The whole body may lean. That covers a pull along the body or a limb, but not one across cloth that joins limbs which are far from parallel, such as a long skirt on a seated figure, or the chest of a shirt whose arms are held out. Pulling from a lifted leg, or between pins that are too far apart, is reported.
 - **A limb may be given at any slope.** A close-fitting sleeve or trouser leg settles at its cut length, and if it's too small it's tight by about what it lacks. The figure runs a little high, so one that's within a point or two of its give may be reported. Once it lacks more than half, the figure can be far too high. A loose sleeve slides down its arm, as it would in life.
@@ -122,6 +122,7 @@ drape::Leveled stacked = drape::level_hem(skirt, body, drape_usual_spacing, 0.6,
 | 14 and 15, leveling | The viewer's skirts, also under arms and on the floor, and trousers. Slits, steps, a veil, and each refusal. Drawn skirts with curved, gathered or open sides, and drawn scraps with any edges as their hem. All at a spacing of 5 cm or more, but for the viewer's own skirt |
 | 16, like pieces | The viewer's skirts, and trousers. Like pieces of different fabrics, at different heights, with slits, or sewn to unlike ones. Drawn pairs of scraps that are sewn any way, and drawn stars with any edges as their hem. All at a spacing of 5 cm, or with no simulation |
 | 17, the table | Skirts, panels that flare to one side, and trousers, up to 3 m from their origins. One skirt is leveled there. Drawn rings of pieces start out in the same place wherever they're drawn |
+| 18, strides | Skirts and trousers on a leg that's lifted as the body walks or turns, against the lift alone and against frames. Drawn kicks and bows, with no cloth |
 
 The shirt is tried on one body. It turns and swings an arm, but never lifts one. The drawn skirts use a spacing of 5 cm.
 

@@ -10,7 +10,7 @@ fn lifted(angle: F64) -> Pose {
 
 test "a leg swings steadily about its hip, even in one long move" (start: i8, swing: i8, part: u8) {
   (from, angle, fraction) = (F64(start) / 41.0, F64(swing) / 41.0, F64(part) / 255.0)
-  motion = motions_between([lifted(from)], [lifted(from + angle)])[0]
+  motion = motions_between([thigh], [lifted(from)], [lifted(from + angle)])[0]
 
   leg = posed(thigh, motion.at(fraction))
   expect (leg.from - hip).length() < 1e-9
@@ -44,7 +44,9 @@ test "a limb goes around with the body, however far that turns in one move" (
   var from = List.filled(3, start), to = List.filled(3, end)
   (from[index], to[index]) = (start.times(bent), end.times(turned(axis, swing)).times(bent))
 
-  motions = motions_between(from, to)
+  capsules =
+    List.filled_by(3, i => if i == index { thigh } else { Capsule { ..thigh, radius: 0.15 } })
+  motions = motions_between(capsules, from, to)
   for fraction in [0.25, 0.5, 0.75, 1.0 - 1e-12] {
     carried = motions[trunk].at(fraction).times(bent).turn
     strayed = motions[index].at(fraction).turn.times(carried.inverse()).to_rotation_vector()
@@ -52,7 +54,7 @@ test "a limb goes around with the body, however far that turns in one move" (
   }
 
   // The trunk takes the shorter way, and each capsule arrives without a jump.
-  expect motions[trunk].spin.length().is_near(F64(turn.abs()).to_radians(), 1e-6)
+  expect motions[trunk].spin_at(0.5).length().is_near(F64(turn.abs()).to_radians(), 1e-6)
   for i, motion in motions {
     expect (posed(thigh, motion.at(1.0 - 1e-12)).to - posed(thigh, to[i]).to).length() < 1e-6
   }
@@ -60,8 +62,9 @@ test "a limb goes around with the body, however far that turns in one move" (
 
 test "limbs that swing far in opposite ways each take the shorter one, if the body stays" {
   (out, still) = (turned(vec3(0.0, 0.0, 1.0), 170), Pose.identity())
-  motions = motions_between(List.filled(4, still), [out, out.inverse(), still, still])
-  expect motions.all(motion => motion.spin.length() < 3.0)
+  to = [out, out.inverse(), still, still]
+  motions = motions_between(List.filled(4, thigh), List.filled(4, still), to)
+  expect motions.all(motion => motion.spin_at(0.5).length() < 3.0)
 }
 
 test "a pose has to be a rotation and a shift" {
@@ -100,9 +103,9 @@ test "all through a move, the body carries a limb as it would carry one that was
   var bent = copy standing
   bent[limb] = lifted(F64(swing).to_radians())
 
-  swung = motions_between(standing, bent)
-  carried = motions_between(standing, standing.map(_ => stride))
-  for i, both in motions_between(standing, bent.map(pose => stride.times(pose))) {
+  swung = motions_between(body, standing, bent)
+  carried = motions_between(body, standing, standing.map(_ => stride))
+  for i, both in motions_between(body, standing, bent.map(pose => stride.times(pose))) {
     wanted = posed(body[i], carried[i].at(fraction).times(swung[i].at(fraction)))
     got = posed(body[i], both.at(fraction))
     expect (got.from - wanted.from).length() < 1e-6 and (got.to - wanted.to).length() < 1e-6

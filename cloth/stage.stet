@@ -27,7 +27,7 @@ pub fn Stage.advance(self, edit cloth: Cloth, from: [Pose], to: [Pose], seconds:
   claim @mannequin.holds(cloth.positions, to)
 
   capsules = @mannequin.capsules
-  motions = motions_between(from, to)
+  motions = motions_between(capsules, from, to)
   var travel = 0.0
   for i, motion in motions { travel = max(travel, motion.travel(capsules[i])) }
 
@@ -47,10 +47,11 @@ pub fn Stage.advance(self, edit cloth: Cloth, from: [Pose], to: [Pose], seconds:
 
     for done in first..min(first + ticks_between_searches, ticks) {
       for i, motion in motions {
-        poses[i] = motion.at(F64(done + 1) / F64(ticks))
+        fraction = F64(done + 1) / F64(ticks)
+        poses[i] = motion.at(fraction)
         capsule = posed(capsules[i], poses[i])
         velocity = (capsule.from - solids[i].capsule.from) / tick
-        solids[i] = Solid { capsule, velocity, spin: motion.spin / duration }
+        solids[i] = Solid { capsule, velocity, spin: motion.spin_at(fraction) / duration }
       }
 
       cloth.drift(@weave, air, tick)
