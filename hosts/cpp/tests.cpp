@@ -1,6 +1,7 @@
 // Checks the sample skirts from C++, at the usual spacing. The tests run side by side. To save time
 // they try only some of the ways to hold a skirt's pieces, one slope for an arm, one lean, one full
-// skirt under hanging arms, and no wide hem or traced waist, unless they're given --every-hold.
+// skirt under hanging arms, two counts of gores, and no wide hem or traced waist, unless they're
+// given --every-hold.
 #include <algorithm>
 
 #include "checks.hpp"
@@ -397,6 +398,29 @@ void stride_gets_the_answer_of_a_lift() {
   }
 }
 
+// It has a pin at the top of each seam, which is given for just one of the two gores.
+void gored_skirt_settles(int gores, double spacing) {
+  double top = 0.73 / 2 / gores, hip = 1.08 / 2 / gores, hem = 1.9 / 2 / gores;
+  std::vector<Corner> outline = {{{-top, 0}, 0},   {{-hip, -0.15}, 0}, {{-hem, -0.6}, 0},
+                                 {{hem, -0.6}, 0}, {{hip, -0.15}, 0},  {{top, 0}, 0}};
+
+  Pattern skirt;
+  for (int i = 0; i < gores; i++) {
+    double bearing = 2 * pi * i / gores;
+    Placement held = {turned({0, waist_height, 0.17}, bearing), turned({1, 0, 0}, bearing), {0, 1, 0}, 1 / 0.17};
+    skirt.pieces.push_back({outline, wool, held});
+    skirt.seams.push_back({{i, 5, 4}, {(i + 1) % gores, 0, 1}});
+    skirt.seams.push_back({{i, 4, 3}, {(i + 1) % gores, 1, 2}});
+    skirt.pins.push_back({i, outline[0].at, waist, on_waist(bearing - pi / gores)});
+    skirt.hem.push_back({i, 2, 3});
+  }
+
+  Garment garment(skirt, mannequin, spacing);
+  CHECK(garment.settle() == State::settled && is_outside(garment));
+  Fit fit = {garment.tight_places(), garment.hem().value()};
+  CHECK(fit.places.empty() && fit.has_hem_within(0.44, 0.50));
+}
+
 void mistakes_are_explained() {
   Pattern skirt = straight_skirt(wool, 0.73, 1.06, 1.06), wrong = skirt;
   wrong.seams[3].b.piece = -1;
@@ -458,6 +482,13 @@ int main(int argc, char **argv) {
     std::string sleeve = "a sleeve at " + std::to_string(slope) + " degrees";
     tests.emplace_back(sleeve + ", with a roomy skirt", [=] { sleeve_and_skirt_leave_each_other_alone(slope, false); });
     tests.emplace_back(sleeve + ", with a small skirt", [=] { sleeve_and_skirt_leave_each_other_alone(slope, true); });
+  }
+
+  for (int gores = 8; gores <= 24; gores++) {
+    std::string name = std::to_string(gores) + " gores";
+    tests.emplace_back(name + ", at 5 cm", [=] { gored_skirt_settles(gores, 0.05); });
+    if (gores != 20 && gores != 23 && !tries_every_hold) continue;
+    tests.emplace_back(name, [=] { gored_skirt_settles(gores, drape_usual_spacing); });
   }
 
   if (tries_every_hold) {
