@@ -82,3 +82,33 @@ test "a pattern in centimeters, or a spacing that's out of range, is refused" {
     each(0.0, 1.0, F64.nan()),
   ) fails :bad_spacing
 }
+
+// These are in centimeters, from a panel's left edge and from its top.
+type Across = Int where 0 <= it <= 6
+type Down = Int where 0 <= it <= 8
+
+type Which = Int where 0 <= it <= 2
+type Pricks = List<(Which, Across, Down)> where it.size <= 12
+
+// Two pins may be right on the body, and a straight side between them would then be inside it.
+test "no side of more than a centimeter joins two pins, whichever pieces they're given for" (
+  pricks: Pricks,
+  corners: [Bool; 3],
+  is_coarse: Bool,
+) {
+  var pins = pricks.map(((piece, x, y)) => pin_at(piece, 0.01 * F64(x) - 0.03, -0.01 * F64(y)))
+  for piece, is_pinned in corners {
+    if is_pinned { pins.push(pin_at(piece, -0.03, 0.0)) }
+  }
+
+  pieces = List.filled(3, panel(0.06, 0.06, 0.08))
+  seams = [side_seam(0, 1), side_seam(1, 2), side_seam(2, 0)]
+  mesh = Mesh(Pattern { pieces, seams, pins }, if is_coarse { 0.1 } else { 0.05 })
+  for triangle in mesh.triangles {
+    (nodes, spots) = (mesh.nodes_of(triangle), mesh.spots_of(triangle))
+    for (i, j) in [(0, 1), (1, 2), (2, 0)] {
+      is_between_pins = mesh.pin_nodes.has(nodes[i]) and mesh.pin_nodes.has(nodes[j])
+      expect not is_between_pins or (spots[i] - spots[j]).length() < 0.0101
+    }
+  }
+}
