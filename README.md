@@ -112,7 +112,7 @@ drape::Leveled stacked = drape::level_hem(skirt, body, drape_usual_spacing, 0.6,
 |-|-|
 | 1 to 3, and 6 | Skirts that settle, turn and kick stay wholly outside the body, keep their pins and have the hem that's shown. A strip droops as its bending length says. Finely traced outlines come to rest, and limbs go around with the body in a half turn |
 | 4, too small | Skirts from 3% too small to half their size, and the limit for flared ones. Darts, trousers and a shirt that are too small in one place each. Drawn skirts on drawn bodies, with waists from 57 to 101 cm, against a tape measure. What their coarse spacing misses is tried again at the usual one. Elbows anywhere along a sleeve, and hems that are hitched up |
-| 5 and 10, roomy | The same garments with room. Very heavy skirts, hems up to 3 m at any curl from 0 to 9, full sleeves, and trousers on legs from 5 mm to 6 cm apart |
+| 5 and 10, roomy | The same garments with room. Very heavy skirts, hems up to 3 m at any curl from 0 to 9, full sleeves, and trousers on legs from 5 mm to 6 cm apart. Skirts of 8 to 30 gores, with a pin on each seam |
 | 7, refusals | Each number out of range, and drawn patterns that nobody would mean |
 | 8, holding | Pinned skirts, sleeves, trousers and shirts that are held up to 10 cm high or low |
 | 9, other parts | A narrow hem, ankle or cuff draws no warning further up, and neither a sleeve nor a nod of the head makes a difference to a skirt. A narrow hem is judged alike in a lean of up to 10 degrees, in any direction |
@@ -137,4 +137,4 @@ The shirt is tried on one body. It turns and swings an arm, but never lifts one.
 | hemming/ | From a hanging garment to a chalk line, and from that to a recut pattern |
 | tests/ | Tests of whole garments |
 | hosts/cpp/ | The C++ wrapper, the viewer and its tests, which test/hosts.sh builds and runs |
-| slow/ | holds.sh, which runs the C++ tests with every way of holding the pieces, every slope of the arm, every lean, every full skirt under hanging arms, two wide hems and finely traced waists. The gate leaves it out |
+| slow/ | holds.sh, which runs the C++ tests with every way of holding the pieces, every slope of the arm, every lean, every full skirt under hanging arms, every count of gores, two wide hems and finely traced waists. The gate leaves it out |

@@ -11,30 +11,39 @@ import ./triangulation { Dot, Triangle, encloses, is_simple, triangulate }
 pub data Cut { spots: List<Flat>, triangles: List<Triangle> }
 
 // `outline` follows the piece's edges, and already has a spot for each pin that's on one.
-pub fn cut(pattern: Pattern, piece: Size, outline: [Flat], spacing: F64) -> Cut fails Problem {
+// `spacers` are spots inside it that get a corner too.
+pub fn cut(pattern: Pattern, piece: Size, outline: [Flat], spacers: [Flat], spacing: F64) -> Cut
+    fails Problem {
   border = outline.map(to_dot)
   if not is_simple(border) { fail :crossed_outline(piece) }
 
   edges = edges_of(pattern.pieces[piece])
-  var pinned = List<Flat>()
+  var fixed = List<Flat>()
   for index, pin in pattern.pins {
     if pin.piece != piece or edges.any(edge => edge.distance_to(pin.at) <= finest_detail) {
       continue
     }
 
     if not encloses(border, to_dot(pin.at)) { fail :pin_off_piece(index) }
-    if pinned.all(spot => (spot - pin.at).length() > finest_detail) { pinned.push(pin.at) }
+    if fixed.all(spot => (spot - pin.at).length() > finest_detail) { fixed.push(pin.at) }
+  }
+
+  for spacer in spacers {
+    is_apart = fixed.all(spot => (spot - spacer).length() > finest_detail / 2.0)
+    if is_apart and distance_to_outline(outline, spacer) > finest_detail / 2.0 {
+      fixed.push(spacer)
+    }
   }
 
   // A spot that's too near another would make a thin triangle.
   gap = 0.55 * spacing
   filling = lattice(outline, spacing).filter(spot => {
     encloses(border, to_dot(spot))
-      and pinned.all(pin => (pin - spot).length() > gap)
+      and fixed.all(other => (other - spot).length() > gap)
       and distance_to_outline(outline, spot) > gap
   })
 
-  made = triangulate(border, pinned.map(to_dot), filling.map(to_dot))
+  made = triangulate(border, fixed.map(to_dot), filling.map(to_dot))
   Cut { spots: made.dots.map(to_flat), triangles: made.triangles }
 }
 

@@ -11,7 +11,7 @@ fn cut_panel(pins: [Flat], top: F64 = 0.4) -> Cut fails Problem {
   outline = edges_of(pattern.pieces[0])
     .flat_map(edge => { List.filled_by(10, i => edge.at(F64(i) / 10.0)) })
 
-  cut(pattern, 0, outline, 0.05)
+  cut(pattern, 0, outline, [], 0.05)
 }
 
 test "the triangles are of an even size, and have the piece's area" {

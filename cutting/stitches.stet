@@ -10,6 +10,9 @@ import ./arc { Arc, edges_of }
 // The most that a curve may turn between two points, in radians.
 const max_turn = 0.35
 
+// A longer side between two pins would cut into the body that they're on.
+pub const max_between_pins = 10.0 * finest_detail
+
 // Edges that are sewn together, and so end up as one line in the garment.
 type Line {
   length: F64 = 0.0,       // Its longest edge's.
@@ -22,6 +25,7 @@ type Line {
 pub fn divide_edges(pattern: Pattern, spacing: F64) -> List<List<List<F64>>> fails Problem {
   (edges, leaders) = (pattern.pieces.map(edges_of), sewn_lines(pattern))
   var lines = List.filled(edges.sum(arcs => arcs.size), Line {})
+  is_pinned = pinned_corners(pattern, spacing)
   for piece, arcs in edges {
     pins = pattern.pins.filter(pin => pin.piece == piece)
     for i, arc in arcs {
@@ -37,6 +41,16 @@ pub fn divide_edges(pattern: Pattern, spacing: F64) -> List<List<List<F64>>> fai
     }
   }
 
+  // A corner may be held by a pin in another piece, which is on none of this line's edges.
+  for piece, corners in is_pinned {
+    for i in 0..corners.size {
+      leader = leaders[piece][2 * i]
+      for end in 0..2 {
+        if corners[(i + end) % corners.size] { lines[leader / 2].pin_end(F64(end ^ (leader % 2))) }
+      }
+    }
+  }
+
   List.filled_by(edges.size, piece => {
     List.filled_by(edges[piece].size, i => {
       leader = leaders[piece][2 * i]
@@ -48,6 +62,33 @@ pub fn divide_edges(pattern: Pattern, spacing: F64) -> List<List<List<F64>>> fai
       _ = fractions.pop()
       fractions
     })
+  })
+}
+
+// Returns, for each corner of each piece, whether a pin is on or beside it, or one that it's sewn
+// to.
+fn pinned_corners(pattern: Pattern, spacing: F64) -> List<List<Bool>> {
+  var firsts: List<Size> = [0]
+  for i, piece in pattern.pieces { firsts.push(firsts[i] + piece.outline.size) }
+
+  var sewn = UnionFind()
+  for seam in pattern.seams {
+    (a, b) = (firsts[seam.a.piece], firsts[seam.b.piece])
+    _ = sewn.union(a + seam.a.from, b + seam.b.from)
+    _ = sewn.union(a + seam.a.to, b + seam.b.to)
+  }
+
+  leaders = sewn.labels(firsts[pattern.pieces.size])
+  var pinned = Set<Size>()
+  for pin in pattern.pins {
+    for i, corner in pattern.pieces[pin.piece].outline {
+      is_beside = (corner.at - pin.at).length() <= spacing / 2.0
+      if is_beside { _ = pinned.add(leaders[firsts[pin.piece] + i]) }
+    }
+  }
+
+  List.filled_by(pattern.pieces.size, piece => {
+    leaders[firsts[piece]..firsts[piece + 1]].map(leader => pinned.has(leader))
   })
 }
 
@@ -76,6 +117,12 @@ pub fn directed(edge: Edge, corner_count: Size) -> Size {
   if edge.to == (edge.from + 1) % corner_count { 2 * edge.from } else { 2 * edge.to + 1 }
 }
 
+// `end` is 0 or 1.
+fn Line.pin_end(edit self, end: F64) {
+  is_known = @pinned.any(fraction => fraction.is_near(end, finest_detail / @length))
+  if not is_known { @pinned.push(end) }
+}
+
 // Returns fractions from 0 to 1, both included.
 fn Line.divide(self, spacing: F64) -> List<F64> {
   nearest = finest_detail / @length
@@ -91,8 +138,7 @@ fn Line.divide(self, spacing: F64) -> List<F64> {
     span = stops[i] - stops[i - 1]
     wanted = max((span * @length / spacing).round(), (span * @angle / max_turn).ceil())
 
-    // A straight side between two pins would cut into the body that they're on.
-    fewest = if @pinned.size > 1 and span * @length > 10.0 * finest_detail { 2 } else { 1 }
+    fewest = if @pinned.size > 1 and span * @length > max_between_pins { 2 } else { 1 }
     parts = max(wanted.to_int() else panic("the pattern's lengths were checked"), fewest)
     for part in 0..parts { fractions.push(stops[i - 1] + span * F64(part) / F64(parts)) }
   }
