@@ -421,6 +421,23 @@ void gored_skirt_settles(int gores, double spacing) {
   CHECK(fit.places.empty() && fit.has_hem_within(0.44, 0.50));
 }
 
+// It's flat and exactly upright, and is only pinned at its foot. Its free edge is the hem.
+void silk_bib_falls(bool has_apron) {
+  Placement held = {{0, 1.05, 0.14}, {1, 0, 0}, {0, 1, 0}, 0};
+  Pattern bib;
+  bib.pieces = {{{{{-0.1, 0}, 0}, {{0.1, 0}, 0}, {{0.1, 0.25}, 0}, {{-0.1, 0.25}, 0}}, silk, held}};
+  for (double x : {-0.1, 0.1}) bib.pins.push_back({0, {x, 0}, waist, {x, 1.05, 0.14}});
+  bib.hem = {{0, 2, 3}};
+  if (has_apron) {
+    bib.pieces.push_back({{{{-0.1, 0}, 0}, {{-0.1, -0.5}, 0}, {{0.1, -0.5}, 0}, {{0.1, 0}, 0}}, silk, held});
+    bib.seams = {{{0, 0, 1}, {1, 0, 3}}};
+  }
+
+  Garment first(bib, mannequin), second(bib, mannequin);
+  CHECK(first.settle() == State::settled && second.settle() == State::settled);
+  CHECK(first.hem()->highest < 1 && furthest_move(first.shape(), second.shape()) == 0);
+}
+
 void mistakes_are_explained() {
   Pattern skirt = straight_skirt(wool, 0.73, 1.06, 1.06), wrong = skirt;
   wrong.seams[3].b.piece = -1;
@@ -462,6 +479,8 @@ int main(int argc, char **argv) {
       {"drawn from the edge, and too small", small_skirt_may_be_drawn_from_its_edge},
       {"drawn across the table", skirt_may_be_drawn_across_the_table},
       {"a stride in one step", stride_gets_the_answer_of_a_lift},
+      {"a bib", [] { silk_bib_falls(false); }},
+      {"a bib on an apron", [] { silk_bib_falls(true); }},
       {"mistakes", mistakes_are_explained},
   };
 
