@@ -22,6 +22,7 @@ None.
 16. If I ask for like pieces to be kept alike, pieces that were alike come back with exactly the same outline and hem edges.
 17. The same cloth, held and pinned in the same place, gets the same answer wherever I drew it on the table, give or take a fold.
 18. A limb's move gets the same answer whether or not the whole body shifts across the floor or turns in that step, give or take how the cloth swung.
+19. Cloth that's too limp to stand falls, however exactly I hold it. It may fall either way, but the same input always gets the same answer.
 
 ## Other rules
 - Cloth is at rest once none of it has moved 0.1 mm in half a second. Any change of pose wakes it.
@@ -33,6 +34,7 @@ None.
 - If a piece's other pins disagree about its height, it starts at their median, or the lower of the middle two. If getting there would take it through a limb, it stops where it touches that limb.
 - A close-fitting part is smoothed along its length as it's put on, and is pulled down from its pins where it's within about 35 degrees of upright. Cloth that's above all of its pins isn't pulled, and a roomy part that's sewn to nothing close-fitting is left alone.
 - Cloth is caught, and so `snagged`, where it lies in a gap that's too narrow for its triangles, or has a capsule through it, and a side there is shown more than 15% longer than it was cut. That also has to be more than three times the stretch that the fit check finds there, so cloth that's only too small isn't caught.
+- A piece that's within 1 mm of flat and upright once it's on gets a slight push toward its right side.
 - A pin inside the body is refused, and so is a pose that would bury one.
 - Cloth lies on the floor, and a pin under the floor is refused.
 - Cloth floats about a millimeter off the body, and more beside a pin or at a coarse spacing. That gap doesn't count toward tightness.

@@ -123,6 +123,7 @@ drape::Leveled stacked = drape::level_hem(skirt, body, drape_usual_spacing, 0.6,
 | 16, like pieces | The viewer's skirts, and trousers. Like pieces of different fabrics, at different heights, with slits, or sewn to unlike ones. Drawn pairs of scraps that are sewn any way, and drawn stars with any edges as their hem. All at a spacing of 5 cm, or with no simulation |
 | 17, the table | Skirts, panels that flare to one side, and trousers, up to 3 m from their origins. One skirt is leveled there. Drawn rings of pieces start out in the same place wherever they're drawn |
 | 18, strides | Skirts and trousers on a leg that's lifted as the body walks or turns, against the lift alone and against frames. Drawn kicks and bows, with no cloth |
+| 19, falling | A silk bib, with and without an apron. Drawn pieces that are stood on pins or on the floor, exactly upright or nearly so |
 
 The shirt is tried on one body. It turns and swings an arm, but never lifts one. The drawn skirts use a spacing of 5 cm.
 

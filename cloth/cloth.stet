@@ -55,6 +55,8 @@ pub fn Cloth.put(edit self, node: Size, position: Point, velocity: Point) {
   @velocities[node] = velocity
 }
 
+pub fn Cloth.fling(edit self, node: Size, velocity: Point) { @velocities[node] = velocity }
+
 // Where a node has gone into something. `velocity` and `radius` are those of its surface.
 pub data Touch { outward: Point, depth: F64, velocity: Point, radius: F64 }
 

@@ -15,6 +15,7 @@ import ./lifting { lifts_by_part }
 import ./sewing { sew }
 import ./smoothing { close_fitting_nodes, smooth_down }
 import ./stage { Stage }
+import ./toppling { topple }
 import ./unrolling { unrolled }
 
 // Without weight, a piece stays on its own side of the body until it's been drawn in.
@@ -36,14 +37,14 @@ pub fn dress(stage: Stage, mesh: Mesh, pattern: Pattern, gives: [F64], poses: [P
 
   var cloth = Cloth(start.positions)
   if not stage.weave.parts.all(part => lifts.has(part)) {
-    cloth = start.put_on(stage, gives, poses)
+    cloth = start.put_on(stage, mesh, gives, poses)
   }
 
   // Each part is put on by itself, since a limb that's in one's way may be wearing another.
   for part, lift in lifts {
     lifted = List.filled_by(poses.size, i => lift.get(i)?.times(poses[i]) else poses[i])
     others = List.filled_by(body.size, i => Size(i)).filter(i => not lift.has(i)).map(i => body[i])
-    var under = Start.find(stage, mesh, held, others, lifted).put_on(stage, gives, lifted)
+    var under = Start.find(stage, mesh, held, others, lifted).put_on(stage, mesh, gives, lifted)
     stage.advance(edit under, lifted, poses, lowering_time, Air {})
     for node, position in under.positions {
       if stage.weave.parts[node] == part { cloth.put(node, position, Point.zero()) }
@@ -79,7 +80,7 @@ fn Start.find(
   Start { positions, widest_gap }
 }
 
-fn Start.put_on(self, stage: Stage, gives: [F64], poses: [Pose]) -> Cloth {
+fn Start.put_on(self, stage: Stage, mesh: Mesh, gives: [F64], poses: [Pose]) -> Cloth {
   claim stage.mannequin.holds(result.positions, poses)
 
   var cloth = Cloth(@positions)
@@ -93,5 +94,6 @@ fn Start.put_on(self, stage: Stage, gives: [F64], poses: [Pose]) -> Cloth {
   }
 
   cloth.stop()
+  topple(edit cloth, mesh)
   cloth
 }
