@@ -438,6 +438,51 @@ void silk_bib_falls(bool has_apron) {
   CHECK(first.hem()->highest < 1 && furthest_move(first.shape(), second.shape()) == 0);
 }
 
+// The gathered skirt with another waistband, and only its first few pins.
+Pattern banded_skirt(Fabric fabric, Fabric band, double around, size_t pins = 0) {
+  Pattern skirt = gathered_skirt(fabric);
+  skirt.pins.resize(pins);
+  for (Pin &pin : skirt.pins) pin.at.x *= around / 0.72;
+
+  Piece &piece = skirt.pieces[0];
+  for (Corner &corner : piece.outline) corner.at.x *= around / 0.72;
+  piece.fabric = band;
+  piece.placement.at.z = around / (2 * pi);
+  piece.placement.curl = 2 * pi / around;
+  return skirt;
+}
+
+void weight_draws_no_warning(const Pattern &pattern) { CHECK(fit_on(mannequin, pattern).places.empty()); }
+
+// A wool tube that hangs in front of the body, from a jersey strap on each side.
+Pattern tube_on_straps() {
+  double radius = 1.2 / (2 * pi);
+  std::vector<Corner> outline = {{{-0.6, 0}, 0}, {{-0.6, -0.6}, 0}, {{0.6, -0.6}, 0}};
+  for (double x : {0.6, 0.305, 0.295, -0.295, -0.305}) outline.push_back({{x, 0}, 0});
+
+  Pattern pattern;
+  pattern.pieces = {{outline, wool, {{0, 1.25, 0.6 + radius}, {1, 0, 0}, {0, 1, 0}, 1 / radius}}};
+  pattern.seams = {{{0, 0, 1}, {0, 3, 2}}};
+  pattern.hem = {{0, 1, 2}};
+  for (int strap : {1, 2}) {
+    double side = strap == 1 ? 1 : -1;
+    Point top = {side * radius, 1.5, 0.6};
+    pattern.pieces.push_back({{{{-0.005, 0}, 0}, {{-0.005, -0.25}, 0}, {{0.005, -0.25}, 0}, {{0.005, 0}, 0}},
+                              jersey,
+                              {top, {0, 0, -side}, {0, 1, 0}, 0}});
+    pattern.seams.push_back({{strap, 1, 2}, {0, 3 + 2 * strap, 2 + 2 * strap}});
+    pattern.pins.push_back({strap, {0, 0}, chest, top});
+  }
+
+  return pattern;
+}
+
+void is_tight_without_pins(Pattern skirt, Part part, double stretch) {
+  skirt.pins.clear();
+  Fit fit = fit_on(mannequin, skirt);
+  CHECK(fit.worst_part() == part && std::abs(fit.worst_stretch() - stretch) <= 0.01);
+}
+
 void mistakes_are_explained() {
   Pattern skirt = straight_skirt(wool, 0.73, 1.06, 1.06), wrong = skirt;
   wrong.seams[3].b.piece = -1;
@@ -481,6 +526,16 @@ int main(int argc, char **argv) {
       {"a stride in one step", stride_gets_the_answer_of_a_lift},
       {"a bib", [] { silk_bib_falls(false); }},
       {"a bib on an apron", [] { silk_bib_falls(true); }},
+      {"a wool band that slides", [] { weight_draws_no_warning(banded_skirt(wool, wool, 0.72)); }},
+      {"a wider wool band", [] { weight_draws_no_warning(banded_skirt(wool, wool, 0.76)); }},
+      {"a silk band that slides", [] { weight_draws_no_warning(banded_skirt(silk, silk, 0.72)); }},
+      {"a wider silk band", [] { weight_draws_no_warning(banded_skirt(silk, silk, 0.76)); }},
+      {"a jersey band", [] { weight_draws_no_warning(banded_skirt(wool, jersey, 0.72)); }},
+      {"a jersey band on one pin", [] { weight_draws_no_warning(banded_skirt(wool, jersey, 0.72, 1)); }},
+      {"jersey straps", [] { weight_draws_no_warning(tube_on_straps()); }},
+      {"a band of 62 cm", [] { is_tight_without_pins(banded_skirt(wool, wool, 0.62), waist, 0.12); }},
+      {"a band of 66 cm", [] { is_tight_without_pins(banded_skirt(wool, wool, 0.66), waist, 0.05); }},
+      {"hips of 90 cm", [] { is_tight_without_pins(straight_skirt(wool, 0.73, 0.90, 1.06), hips, 0.08); }},
       {"mistakes", mistakes_are_explained},
   };
 
