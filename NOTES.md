@@ -8,7 +8,7 @@ None.
 2. Settled cloth is outside the body.
 3. A pin holds the spot of cloth that I chose at the place that I chose, and goes where that part of the mannequin goes.
 4. If I cut a garment too small, by more than its fabric gives, I'm told that it's tight, and where. At the usual spacing or finer, only two things may go unreported, since they ride up: a flared skirt that lacks less than 3 points more than that, and a straight skirt's shaped top that lacks up to 2 points more. A coarser spacing isn't refused, and there any part may lack up to 3 points more again and go unreported.
-5. A roomy garment draws no warning, however heavy it is and however few pins it hangs from.
+5. A roomy garment settles and draws no warning, however heavy it is and however few pins it hangs from. Whether a part has room depends on where I placed or pinned it, and not on where its weight then drags it. A part that's too small there is still reported.
 6. The hem's height is the height of the cloth that I'm shown.
 7. A pattern or a pose that makes no sense is refused with a reason, and my garment stays as it was.
 8. If my garment is pinned, holding its pieces up to 10 cm high or low changes nothing that I'd act on: not whether it's tight, nor the part of the body that's worst. That place's stretch stays within 2 points or a quarter of itself, whichever is more, and the hem within 1.5 cm.
@@ -33,6 +33,7 @@ None.
 - A garment hangs from the pins along its top, which are those within 5 cm of the topmost. A lower pin that's more than 5 cm out of line with them, such as one that hitches up the hem, has no say in the height that it's put on at. If there's just one pin at the top, which may be holding a corner down, the median of all its pins takes that one's place.
 - If a piece's other pins disagree about its height, it starts at their median, or the lower of the middle two. If getting there would take it through a limb, it stops where it touches that limb.
 - A close-fitting part is smoothed along its length as it's put on, and is pulled down from its pins where it's within about 35 degrees of upright. Cloth that's above all of its pins isn't pulled, and a roomy part that's sewn to nothing close-fitting is left alone.
+- A part counts as dragged if stretched cloth in it is more than 1 cm lower on the body than it was placed. Its tight places are then those that it would have with no weight. Each names the capsule where it was placed, though its position and heights are those of the cloth that's shown. A lifted limb's pull is judged where the cloth hangs, dragged or not.
 - Cloth is caught, and so `snagged`, where it lies in a gap that's too narrow for its triangles, or has a capsule through it, and a side there is shown more than 15% longer than it was cut. That also has to be more than three times the stretch that the fit check finds there, so cloth that's only too small isn't caught.
 - A piece that's within 1 mm of flat and upright once it's on gets a slight push toward its right side.
 - A pin inside the body is refused, and so is a pose that would bury one.

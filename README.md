@@ -46,6 +46,7 @@ int main() {
 - **Arms may hang beside a skirt,** however full it is. A limb that comes down past a garment's top stays outside it, so a skirt or trousers go under the arms, and a cape goes over them. If the cloth is held across such a limb, the constructor takes longer, by about 60 frames for each part that is, and the cloth has mostly fallen when it returns. **The limit** is that the arm has to begin above all of the cloth that's sewn together, and from there down its capsules have to touch each other and not the body. So a full dress that reaches the shoulders, or a skirt under a hand that rests on the hip, may be `snagged`. For the dress, give the arms held out, and lower them with a pose.
 - **A pose** is a rigid move for each capsule, from where it was first given. Pins move with their capsule. In one step the body turns the shorter way, and carries its limbs as it turns and shifts, so a stride needn't be made in frames. Half a turn may go either way. A brisk move also swings the cloth, which can change a pull by a few points.
 - **Tight** means that the body or the pins stretch the cloth further than its fabric's `give`. Stretch from the cloth's own weight or swing is left out. The figure is the place's peak, which beside a pin, at a shaped waist or where a flare begins can be twice what the pattern lacks, or more. So a shaped waist may be reported once it lacks half of its give.
+- **A garment is judged where you placed or pinned it,** and not where its weight drags it. A roomy waistband that slides onto the hips draws no warning, and nor does a strap that stretches. One that's too small for the waist is reported at the waist's capsule, even if it's shown on the floor. A lifted leg's pull is judged where the cloth hangs. For a garment that has been dragged, `tight_places` takes a few times as long. A knit on one pin may be reported a point or so sooner than one that's pinned all around.
 - **A part that has room** isn't reported because another part is too small, so long as no capsule that the garment touches or is pinned to is tilted against the others. The whole body may lean. That covers a pull along the body or a limb, but not one across cloth that joins limbs which are far from parallel, such as a long skirt on a seated figure, or the chest of a shirt whose arms are held out. Pulling from a lifted leg, or between pins that are too far apart, is reported.
 - **A limb may be given at any slope.** A close-fitting sleeve or trouser leg settles at its cut length, and if it's too small it's tight by about what it lacks. The figure runs a little high, so one that's within a point or two of its give may be reported. Once it lacks more than half, the figure can be far too high. A loose sleeve slides down its arm, as it would in life.
 - **Parts that aren't sewn together,** such as a sleeve and a skirt in one pattern, are each put on and judged by their own fit and pins.
@@ -97,8 +98,8 @@ drape::Leveled stacked = drape::level_hem(skirt, body, drape_usual_spacing, 0.6,
   - Only tested: which poses fail the check, and the path that the body takes to them.
 - **The hem is the cloth that's shown.** Its points are points of the shape. If they're finite, its two heights are those of the lowest and the highest.
   - Only tested: that those points cover the edges that you named, and no others.
-- **Tight places hold every triangle that's stretched past its fabric's give, and no other.** Stretch is measured against the flat pattern, on an *eased* copy of the cloth: one that has no weight, but is still pinned. Each place has the stretch and the piece of its worst triangle, and the worst place is first. If no triangle of the shape that's shown is past its give, there's no warning.
-  - Only tested: **that easing keeps the stretch of a bad cut and lets go of the rest, so that a garment that's too small is reported and a roomy one isn't.** Also the formula for one triangle's stretch, and a place's position, heights and capsule.
+- **Tight places hold every triangle that's stretched past its fabric's give, and no other.** Each triangle's stretch is measured against the flat pattern, on one of two *eased* copies of the cloth, which have no weight but are still pinned. Each place has the stretch and the piece of its worst triangle, and the worst place is first. If no triangle is past its give, either in the shape that's shown or as the garment was put on, there's no warning.
+  - Only tested: **that easing keeps the stretch of a bad cut and lets go of the rest, so that a garment that's too small is reported and a roomy one isn't.** Also that cloth which its weight has dragged is measured on the copy that starts as it was put on, and the rest on the one that starts as it's shown. So are the formula for one triangle's stretch, and a place's position, heights and capsule.
 - **A leveled pattern hangs as you were told.** Put on the same mannequin at the same spacing, it's `settled` after 60 seconds, with exactly the hem heights and tight places that came with it. Those heights are within 2.5 cm of the one that you asked for. That holds because each cut is hung and checked on every call.
   - Only tested: **that the edges that the new pattern names as its hem are the whole of the new hem.** The heights only cover those edges. Also that a cut is found, that it comes within 1 cm, and which reason a refusal gives.
 - **Leveling keeps every pin, the order of the pieces, and their fabrics and placements.** A piece that has no edge in the hem is unchanged. So is a pattern whose hem already settles within 1 cm of the height. At a height of 1 cm, that includes a skirt whose hem lies flat on the floor, however long it is.
@@ -112,7 +113,7 @@ drape::Leveled stacked = drape::level_hem(skirt, body, drape_usual_spacing, 0.6,
 |-|-|
 | 1 to 3, and 6 | Skirts that settle, turn and kick stay wholly outside the body, keep their pins and have the hem that's shown. A strip droops as its bending length says. Finely traced outlines come to rest, and limbs go around with the body in a half turn |
 | 4, too small | Skirts from 3% too small to half their size, and the limit for flared ones. Darts, trousers and a shirt that are too small in one place each. Drawn skirts on drawn bodies, with waists from 57 to 101 cm, against a tape measure. What their coarse spacing misses is tried again at the usual one. Elbows anywhere along a sleeve, and hems that are hitched up |
-| 5 and 10, roomy | The same garments with room. Very heavy skirts, hems up to 3 m at any curl from 0 to 9, full sleeves, and trousers on legs from 5 mm to 6 cm apart. Skirts of 8 to 30 gores, with a pin on each seam |
+| 5 and 10, roomy | The same garments with room. Very heavy skirts, hems up to 3 m at any curl from 0 to 9, full sleeves, and trousers on legs from 5 mm to 6 cm apart. Skirts of 8 to 30 gores, with a pin on each seam. Drawn waistbands, roomy or too small, and drawn straps, under loads that drag them |
 | 7, refusals | Each number out of range, and drawn patterns that nobody would mean |
 | 8, holding | Pinned skirts, sleeves, trousers and shirts that are held up to 10 cm high or low |
 | 9, other parts | A narrow hem, ankle or cuff draws no warning further up, and neither a sleeve nor a nod of the head makes a difference to a skirt. A narrow hem is judged alike in a lean of up to 10 degrees, in any direction |

@@ -7,14 +7,15 @@ import ./body/capsule { Capsule }
 import ./body/mannequin { Mannequin }
 import ./body/motion { Pose, checked_poses }
 import ./cloth/cloth { Air, Cloth }
-import ./cloth/dressing { dress }
+import ./cloth/dressing { PutOn, dress }
 import ./cloth/stage { Stage }
 import ./cloth/stillness { Stillness, watch_interval }
 import ./cloth/weave { Weave }
 import ./cutting/mesh { Mesh }
 import ./fitting/catching { is_caught }
+import ./fitting/dragging { Fit }
 import ./fitting/shape { Hem, Shape, hem_of, shape_of }
-import ./fitting/tightness { TightPlace, are_ranked, eased_positions, tight_places }
+import ./fitting/tightness { TightPlace, are_ranked, tight_places }
 import ./hemming/recut { are_cut_alike, is_recut_from }
 import ./hemming/templates { are_alike, has_hem, templates_of }
 import ./inputs/pattern { Pattern }
@@ -34,6 +35,7 @@ pub type Garment {
   stage: Stage,
   poses: List<Pose>,
   cloth: Cloth,
+  put_on: List<PutOn>,
   stillness: Stillness = Stillness(),
   // It's found once, as the cloth comes to rest, since that can be slow.
   rests_caught: Bool = false,
@@ -102,8 +104,8 @@ export fn Garment.new(pattern: Pattern, capsules: [Capsule], spacing: F64) -> Ga
   fabrics = pattern.pieces.map(piece => piece.fabric)
   stage = Stage { weave: Weave(mesh, fabrics), mannequin }
   gives = mesh.triangles.map(triangle => fabrics[mesh.piece_of(triangle)].give)
-  cloth = dress(stage, mesh, pattern, gives, poses)
-  Garment { mesh, gives, stage, poses, cloth }
+  (cloth, put_on) = dress(stage, mesh, pattern, gives, poses)
+  Garment { mesh, gives, stage, poses, cloth, put_on }
 }
 
 // Moves the mannequin to `poses`, which has one for each capsule, while `seconds` pass. A move
@@ -212,24 +214,30 @@ export fn Garment.hem(self) -> Hem? {
 }
 
 // Returns the places where the body or the pins stretch the cloth further than it gives, worst
-// first. It can take as long as a step of a few tenths of a second.
+// first. It can take as long as a step of a few tenths of a second, or of a second or two if the
+// garment's weight has dragged it.
 export fn Garment.tight_places(self) -> List<TightPlace> {
-  // The stretch is measured on a copy of the cloth in which the pins still hold. Each triangle
+  // The stretch is measured on copies of the cloth in which the pins still hold. Each triangle
   // that's past its give there is reported, and no other.
-  claim if eased_positions(@stage, @cloth, @poses, @gives) returns eased
-      and @stage.weave.stretches(eased) returns measured {
-    @stage.mannequin.holds(eased, @poses)
+  claim if Fit.find(@stage, @cloth, @put_on, @poses, @gives) returns found
+      and found.stretches(@stage.weave) returns measured {
+    @stage.mannequin.holds(found.eased, @poses)
+      and @stage.mannequin.holds(found.weightless, @poses)
       and are_ranked(result, @mesh, measured)
       and every index, stretch in measured {
         (stretch > @gives[index]) == result.any(place => place.triangles.has(index))
       }
   }
 
-  // The fit check adds no stretch of its own to a garment that's shown within its give.
-  claim if @stage.weave.is_within(@gives, @cloth.positions) { result.is_empty() }
+  // The fit check adds no stretch of its own to a garment that's within its give, both as it's
+  // shown and as it was put on.
+  claim if @stage.weave.is_within(@gives, @cloth.positions)
+      and every start in @put_on { @stage.weave.is_within(@gives, start.positions) } {
+    result.is_empty()
+  }
 
-  stretches = @stage.weave.stretches(eased_positions(@stage, @cloth, @poses, @gives))
-  tight_places(@mesh, @gives, stretches, @cloth.positions, @body())
+  fit = Fit.find(@stage, @cloth, @put_on, @poses, @gives)
+  tight_places(@mesh, @gives, fit.stretches(@stage.weave), @cloth.positions, fit.worn, @body())
 }
 
 // Returns the capsules as they're posed now.

@@ -27,31 +27,56 @@ const time_per_meter = 2.0
 // The seconds in which limbs that were held out are lowered. The cloth falls ahead of them.
 const lowering_time = 1.0
 
-// `gives` has one for each triangle.
-pub fn dress(stage: Stage, mesh: Mesh, pattern: Pattern, gives: [F64], poses: [Pose]) -> Cloth {
-  claim stage.mannequin.holds(result.positions, poses)
+// Where some parts were placed, where they were once they'd been put on and before their weight had
+// moved them, and how the mannequin was posed for that. The other parts' nodes don't count.
+pub data PutOn { parts: Set<Size>, placed: List<Point>, positions: List<Point>, poses: List<Pose> }
+
+// Returns the cloth, and how each of its parts was put on. `gives` has one for each triangle.
+pub fn dress(
+  stage: Stage,
+  mesh: Mesh,
+  pattern: Pattern,
+  gives: [F64],
+  poses: [Pose],
+) -> (Cloth, List<PutOn>) {
+  claim stage.mannequin.holds(result.0.positions, poses)
 
   (held, body) = (unrolled(pattern), stage.mannequin.posed(poses))
   start = Start.find(stage, mesh, held, body, poses)
   lifts = lifts_by_part(stage, start.positions, body)
 
-  var cloth = Cloth(start.positions)
-  if not stage.weave.parts.all(part => lifts.has(part)) {
+  var cloth = Cloth(start.positions), put_on = List<PutOn>()
+  unhindered = Set.of(stage.weave.parts.filter(part => not lifts.has(part)))
+  if not unhindered.is_empty() {
     cloth = start.put_on(stage, mesh, gives, poses)
+    put_on.push(PutOn {
+      parts: unhindered,
+      placed: start.positions,
+      positions: cloth.positions,
+      poses,
+    })
   }
 
   // Each part is put on by itself, since a limb that's in one's way may be wearing another.
   for part, lift in lifts {
     lifted = List.filled_by(poses.size, i => lift.get(i)?.times(poses[i]) else poses[i])
     others = List.filled_by(body.size, i => Size(i)).filter(i => not lift.has(i)).map(i => body[i])
-    var under = Start.find(stage, mesh, held, others, lifted).put_on(stage, mesh, gives, lifted)
+    clear = Start.find(stage, mesh, held, others, lifted)
+    var under = clear.put_on(stage, mesh, gives, lifted)
+    put_on.push(PutOn {
+      parts: Set.of([part]),
+      placed: clear.positions,
+      positions: under.positions,
+      poses: lifted,
+    })
+
     stage.advance(edit under, lifted, poses, lowering_time, Air {})
     for node, position in under.positions {
       if stage.weave.parts[node] == part { cloth.put(node, position, Point.zero()) }
     }
   }
 
-  cloth
+  (cloth, put_on)
 }
 
 // Where the nodes start out, and the furthest that one is from where its piece is held.

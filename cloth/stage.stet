@@ -27,10 +27,7 @@ pub fn Stage.advance(self, edit cloth: Cloth, from: [Pose], to: [Pose], seconds:
   claim @mannequin.holds(cloth.positions, to)
 
   capsules = @mannequin.capsules
-  motions = motions_between(capsules, from, to)
-  var travel = 0.0
-  for i, motion in motions { travel = max(travel, motion.travel(capsules[i])) }
-
+  (motions, travel) = (motions_between(capsules, from, to), @travel(from, to))
   duration = max(max(seconds, @weave.tick), travel / max_body_speed)
   ticks = (duration / @weave.tick).ceil().to_int() else panic("the time and the poses were checked")
   tick = duration / F64(ticks)
@@ -62,6 +59,16 @@ pub fn Stage.advance(self, edit cloth: Cloth, from: [Pose], to: [Pose], seconds:
 
   // This way the pins don't depend on how the last tick's fraction was rounded.
   @hold_pins(edit cloth, to, solids)
+}
+
+// Returns how far the mannequin's fastest point goes between two poses, if it keeps its top speed.
+pub fn Stage.travel(self, from: [Pose], to: [Pose]) -> F64 {
+  var most = 0.0
+  for i, motion in motions_between(@mannequin.capsules, from, to) {
+    most = max(most, motion.travel(@mannequin.capsules[i]))
+  }
+
+  most
 }
 
 fn Stage.hold_pins(self, edit cloth: Cloth, poses: [Pose], solids: [Solid]) {

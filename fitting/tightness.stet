@@ -23,7 +23,8 @@ pub data TightPlace {
   stretch: F64,
 
   // Where that is, on the flat piece and in the room, and the capsule that's nearest, if the
-  // mannequin has any.
+  // mannequin has any. For cloth that its weight has dragged, that's the nearest to where it was
+  // worn.
   spot: Flat,
   at: Point,
   capsule: Size?,
@@ -121,15 +122,18 @@ fn standing_upwards(stage: Stage, cloth: Cloth, poses: [Pose]) -> List<Point?> {
   var upwards = List.filled(parts.size, List<Point>())
   for index, capsule in stage.mannequin.posed(poses) {
     upward = poses[index].turn.rotate(up)
-    for node, position in cloth.positions {
-      touches = capsule.clearance(position) < cloth.squared_standoffs[node].sqrt() + finest_detail
-      if touches or stage.mannequin.anchors.get(node)?.capsule == index {
-        upwards[parts[node]].push_unique(upward)
-      }
+    for node, part in parts {
+      if is_held_by(stage, cloth, node, index, capsule) { upwards[part].push_unique(upward) }
     }
   }
 
   parts.map(part => shared_way(upwards[part]))
+}
+
+// Whether a node touches a capsule, or is pinned to it. `posed` is where that capsule is now.
+pub fn is_held_by(stage: Stage, cloth: Cloth, node: Size, capsule: Size, posed: Capsule) -> Bool {
+  posed.clearance(cloth.positions[node]) < cloth.squared_standoffs[node].sqrt() + finest_detail
+    or stage.mannequin.anchors.get(node)?.capsule == capsule
 }
 
 // Returns the first of some unit vectors, if the rest are within a degree or so of it.
@@ -153,12 +157,14 @@ pub spec fn are_ranked(places: [TightPlace], mesh: Mesh, stretches: [F64]) -> Bo
     }
 }
 
-// `gives` and `stretches` have one for each triangle. The worst comes first.
+// `gives` and `stretches` have one for each triangle. The cloth is shown at `positions`, and its
+// capsules are those that are nearest to `worn`. The worst comes first.
 pub fn tight_places(
   mesh: Mesh,
   gives: [F64],
   stretches: [F64],
   positions: [Point],
+  worn: [Point],
   body: [Capsule],
 ) -> List<TightPlace> {
   require gives.size == mesh.triangles.size, stretches.size == mesh.triangles.size
@@ -172,7 +178,7 @@ pub fn tight_places(
   claim if every index, stretch in stretches { stretch <= gives[index] } { result.is_empty() }
 
   var places = tight_groups(mesh, gives, stretches)
-    .map(triangles => describe(triangles, mesh, stretches, positions, body))
+    .map(triangles => describe(triangles, mesh, stretches, positions, worn, body))
 
   places.sort_by(place => -place.stretch)
   places
@@ -206,6 +212,7 @@ fn describe(
   mesh: Mesh,
   stretches: [F64],
   positions: [Point],
+  worn: [Point],
   body: [Capsule],
 ) -> TightPlace {
   claim result.triangles == triangles
@@ -216,6 +223,7 @@ fn describe(
   worst = triangles.max_by(index => stretches[index]) else panic("no group is empty")
   (spots, nodes) = (mesh.spots_of(mesh.triangles[worst]), mesh.nodes_of(mesh.triangles[worst]))
   at = (positions[nodes[0]] + positions[nodes[1]] + positions[nodes[2]]) / 3.0
+  worn_at = (worn[nodes[0]] + worn[nodes[1]] + worn[nodes[2]]) / 3.0
 
   var lowest = F64.infinity(), highest = -F64.infinity()
   for index in triangles {
@@ -229,7 +237,7 @@ fn describe(
     stretch: stretches[worst],
     spot: (spots[0] + spots[1] + spots[2]) / 3.0,
     at,
-    capsule: body.find_min_by(capsule => capsule.clearance(at)),
+    capsule: body.find_min_by(capsule => capsule.clearance(worn_at)),
     lowest,
     highest,
     triangles,
