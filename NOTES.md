@@ -11,7 +11,7 @@ None.
 5. A roomy garment settles and draws no warning, however heavy it is and however few pins it hangs from. Whether a part has room depends on where I placed or pinned it, and not on where its weight then drags it. A part that's too small there is still reported.
 6. The hem's height is the height of the cloth that I'm shown.
 7. A pattern or a pose that makes no sense is refused with a reason, and my garment stays as it was.
-8. If my garment is pinned, holding its pieces up to 10 cm high or low changes nothing that I'd act on: not whether it's tight, nor the part of the body that's worst. That place's stretch stays within 2 points or a quarter of itself, whichever is more, and the hem within 1.5 cm.
+8. If my garment is pinned, holding its pieces up to 10 cm high or low changes nothing that I'd act on: not whether it's tight, nor the part of the body that's worst. That place's stretch stays within 2 points or a quarter of itself, whichever is more, and the hem within 1.5 cm. That doesn't cover a piece that's then held through the body, such as a cape through the shoulders, which may be snagged.
 9. While the limbs that my garment touches stand as they were given, even if the whole body turns, or leans by up to 10 degrees in any direction, a part that's too small doesn't get a separate part reported as tight, if that part has room both around and in length. A pull from a leg that's lifted is still reported.
 10. A garment that has room, or is within its fabric's give, settles outside the body and draws no warning, at whatever slope the limbs were given. There are two margins, because the figure is a peak. Near the give, wool that gives 2% may be reported once it lacks 1.1%, and jersey that gives 30% once it lacks 27.7%. The figure on an arm is about 0.7 points above what the sleeve lacks, up to 2 at a small elbow, and more for a knit. A shaped waist may be reported once it lacks half of its give.
 11. A sleeve that's too small is reported by about what it lacks, at any slope, until it lacks half.
@@ -44,6 +44,7 @@ None.
 - A pin within 1 mm of an edge, a corner or another pin is taken to be on it. Two pins on one spot are refused unless they name the same capsule and place.
 - A garment that's about a fifth of the size that it needs, or a skirt that's three tenths, can't be kept wholly outside the body. It's `snagged`, and is still reported as tight.
 - Lengths go up to 50 m, a call covers at most an hour, and a pattern has at most about 200,000 points. The spacing is from 5 mm to 10 cm.
+- A skirt whose whole hem lies on the floor is level at 1 cm, so it comes back uncut.
 - A piece whose whole outline is hem, such as a veil, is leveled all the way around.
 - Leveling takes a garment not to come to rest if it's still moving after 60 seconds.
 - If no cut comes within 1 cm, I get the one that came nearest. That may be my own pattern, if its hem has no corner sharper than 15 degrees.
@@ -54,6 +55,6 @@ None.
 - A sash or a lining with no hem that only hangs below the height is left alone.
 - A seam goes with the old hem if both of its edges do. If one would stay, the call is refused.
 - If a cut would take off a pin and also spoil a piece, the reason names the pin. A piece that would be taken off is named before one that would be entered.
-- Pieces are alike if, as I give them, their outlines are exactly the same, corner for corner and with the same bows, and the same edges of each are in the hem. Their fabrics, placements and pins don't count. Mirror images aren't alike.
+- Pieces are alike if, as I give them, their outlines are exactly the same, corner for corner and with the same bows, and the same edges of each are in the hem. Their fabrics, placements and pins don't count. Mirror images aren't alike, and nor is a copy that's shifted on the table.
 - Like pieces are only kept alike if I ask. Each set then gets one line that suits them all, so the hem needn't come within 1 cm. If no two pieces with a hem are alike, asking makes no difference.
 - If one of a set of like pieces would lose a slit, a dart or a step, they all do. If one would get a new edge to lengthen a side, they all do, and so do the edges that are sewn to it.

@@ -39,7 +39,7 @@ int main() {
 ```
 - **Pieces** have straight or curved edges and a fabric each. A placement holds a piece roughly on its own side of the body, and the seams and pins pull it in from there. A seam between edges of different lengths is gathered.
 - **A piece may be drawn anywhere on the table.** Only where its cloth is held counts, and not where its origin is.
-- **A placement may be 10 cm high or low** if its piece is pinned, or is joined by seams to a piece that is, because the pins along the garment's top decide its height. Pins that hitch up the hem don't count. It still has to be on its own side of the body, so a flat piece that's held over a level arm can't start under it. Nothing corrects it sideways. **A garment with no pins is worn where it's placed,** so hold that at the height where it belongs.
+- **A placement may be 10 cm high or low** if its piece is pinned, or is joined by seams to a piece that is, because the pins along the garment's top decide its height. Pins that hitch up the hem don't count. It still has to be on its own side of the body, so a flat piece that's held over a level arm can't start under it, and a cape that's held through the shoulders may be `snagged`. Nothing corrects it sideways. **A garment with no pins is worn where it's placed,** so hold that at the height where it belongs.
 - **A curl that's too tight is loosened,** so a wide hem or a full sleeve can be rolled as you would a narrow one. It's loosened until the edges of each seam face the same way. That may not be enough for a ring of pieces that all start out facing the same way.
 - **A seam closes around the limbs that its pieces are held across,** and stops short of the next. So hold a trouser leg short of the middle of the other leg, and a shirt's side short of the middle of the arm. Flat pieces do for ordinary trousers, and for arms down to 45 degrees. Wider legs or lower arms need a curl, such as 8 for a leg and 4 for a shirt.
 - **If the state is `snagged`, don't trust the hem or the tight places.** The cloth is caught in the body or on it. Unless the garment is far too small, it usually means that a piece was held through the body, or across a limb that isn't its own, or that cloth is trapped between two limbs that touch or nearly do. Cloth that only lies over a limb, as it could in life, isn't caught.
@@ -52,6 +52,7 @@ int main() {
 - **Parts that aren't sewn together,** such as a sleeve and a skirt in one pattern, are each put on and judged by their own fit and pins.
 - **A flared skirt** that lacks less than 3 percentage points beyond its give may ride up and draw no warning. With a give of 2%, that's one that lacks less than 5%, measured against the body at the height where that part of the pattern hangs. A straight skirt that narrows steeply from its hips to its waist can ride up there too, and hide up to 2 points.
 - **Spacing,** the constructor's last argument, is the side of a triangle, and is usually 2.5 cm. A knee-length flared skirt then has 2,600 points, and takes about 18 ms a frame at 60 frames a second, on one core. Half the spacing takes eight times as long. Mixing heavy and light fabrics is slower too. A coarse spacing makes tight cloth come out short: a hem that grips the knees is about 1 cm too high at 5 cm, and 4 cm at 10. It can also miss a part that lacks up to 3 points more than its give, so judge a close fit at the usual spacing.
+- **At a coarse spacing, pins just under an edge can draw a false warning.** At 5 cm, pins that are 1 to 2 mm under a roomy waist's edge get it reported by up to 11%. Put them on the edge, or use the usual spacing.
 - **Trousers need a gap between the legs,** of 5 mm at the usual spacing and 2 cm at a spacing of 5 cm. With less, they either go on properly or are `snagged`. Legs that are cut with no room to spare need a wider gap.
 
 Cloth passes through itself, and a fabric has no grain. Use a garment from one thread at a time. hosts/cpp/wardrobe.hpp has more patterns, and a mannequin with poses.
@@ -65,6 +66,7 @@ std::printf("it's tight in %zu places\n", level.tight_places.size());
 drape::Garment recut(level.pattern, body);  // It's an ordinary pattern.
 ```
 - **The hem hangs within 1 cm of the height,** on the mannequin as it's given and at that spacing. Where folds are deep it may be out by 2.5 cm. A pattern that's already within 1 cm comes back exactly as it was.
+- **To cut off a heap on the floor, ask for 1.5 cm.** A skirt whose whole hem lies on the floor is already level at 1 cm, however long it is.
 - **Only the hem end of a piece changes.** Cloth that's too low is cut off, with any corners, edges and seams on it. Where it's too high, the sides carry straight on, so a tapered skirt gets narrower and may be tight. The new hem is a row of curved edges about 10 cm long, so **corners and seams are renumbered.** Pieces and pins aren't.
 - **The line is smoothed over about 30 cm,** a piece at a time. So it doesn't follow narrow folds, but one that's as wide as a gore gives that gore a gentle curve. A spacing of 5 cm makes folds that wide in flared wool, where that can come to 6 cm, so level a full skirt at the usual spacing before you cut it.
 - **It hangs the garment two to eight times.** A plain skirt usually takes two, and a full one six. A garment that's much longer once it's recut takes longer to hang each time.
@@ -74,6 +76,7 @@ drape::Garment recut(level.pattern, body);  // It's an ordinary pattern.
   - lengthening a piece would make its edges cross
   - the garment is snagged, or is still moving after 60 seconds, as given or as recut
   - no cut that was tried came within 2.5 cm. That's common for a full skirt that's stiff, or is cut shorter than about 30 cm, since its folds stand out. It's occasional for a longer one, and a height that's a few millimeters different may then succeed.
+- **The reason can mislead if the hem runs up a side.** Such a piece may be refused as needing "three or more corners", though nothing is wrong with its corners. Name only its lower edges as the hem.
 
 ### Cut like pieces from one template
 Each piece usually gets its own line, so four gores that were alike come back different. A last argument keeps them alike:

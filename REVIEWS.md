@@ -1,4 +1,5 @@
 # Reviews
+Bugs 1, 3, 4 and 5 have been fixed. Bugs 2 and 6 stay, and README.md gives them as limits. The owner's answers to the three questions are in NOTES.md.
 
 ## 2027-01-07, at 72288eb
 Two bugs were found. The names below are from hosts/cpp/wardrobe.hpp, and the spacing is the usual one unless another is given.
