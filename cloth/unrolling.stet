@@ -24,6 +24,12 @@ type Meeting { a: End, b: End, turn: F64, room: F64 }
 // Pieces whose middles face within this angle of each other have a whole turn to make.
 const side_by_side = 0.3
 
+// An inseam is at least this angle further around than a center seam.
+const fork = 2.0
+
+// Lengths and angles that differ by less than this only do so from where they were drawn.
+const rounding = 1e-9
+
 // Returns each piece's placement, with no more curl than it takes for its seams to meet.
 pub fn unrolled(pattern: Pattern) -> List<Placement> {
   tops = pattern.pieces.map(top_of)
@@ -59,6 +65,11 @@ pub fn unrolled(pattern: Pattern) -> List<Placement> {
     loosened = Placement { ..with_origin_at(pivots[piece], held), curl: held.curl * kept[piece] }
     with_origin_at(-pivots[piece], loosened)
   })
+}
+
+fn End.new(piece: Int, drawn_at: F64, middle: F64, curl: F64) -> End {
+  x = if drawn_at.is_near(middle, rounding) { middle } else { drawn_at }
+  End { half: Half { piece, is_right: x > middle }, x, curl }
 }
 
 // Returns the angle that the corner is rolled through, from a line that `lines` has for each piece.
@@ -113,9 +124,7 @@ fn meetings_of(pattern: Pattern, middles: [F64]) -> List<Meeting> {
   }
 
   own + shared.filter(met => {
-    not [met.a, met.b].all(
-      end => furthest.get(end.half) is some(room) and room > met.room + pi / 2.0
-    )
+    not [met.a, met.b].all(end => furthest.get(end.half) is some(room) and room > met.room + fork)
   })
 }
 
@@ -126,16 +135,10 @@ fn meeting_of(pieces: [Piece], middles: [F64], a: Int, on_a: Int, b: Int, on_b: 
   if not are_roughly_parallel(held_a.axis(), held_b.axis()) { return none }
 
   along = held_a.axis().dot(held_b.axis()).sign()
-  (x_a, x_b) = (pieces[a].outline[on_a].at.x, pieces[b].outline[on_b].at.x)
-  end_a = End { half: Half { piece: a, is_right: x_a > middles[a] }, x: x_a, curl: held_a.curl }
-  end_b = End {
-    half: Half { piece: b, is_right: x_b > middles[b] },
-    x: x_b,
-    curl: held_b.curl * along,
-  }
-
+  end_a = End(a, pieces[a].outline[on_a].at.x, middles[a], held_a.curl)
+  end_b = End(b, pieces[b].outline[on_b].at.x, middles[b], held_b.curl * along)
   turn = end_a.roll(middles) - end_b.roll(middles)
-  if turn == 0.0 { return none }
+  if turn.abs() < rounding { return none }
 
   (from, to) = (outside(held_a), outside(held_b))
   angle = (from.cross(to).dot(held_a.axis()) * turn.sign()).atan2(from.dot(to))

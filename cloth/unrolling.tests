@@ -68,3 +68,18 @@ test "every corner ends up in the same place, wherever its piece is drawn" (
     }
   }
 }
+
+test "tiers whose corners are exactly in line are loosened alike, however their shifts round" (
+  shifts: [(Shift, Shift); 4],
+) {
+  // Each tier has a front and a back, and is open down one side.
+  tier =
+    ring(2, 1.2, 4.0).pieces.map(piece => Piece { ..piece, outline: panel(1.2, 1.2, 0.3).outline })
+  hung = [0, 1].map(piece => {
+    Seam { a: Edge { piece, from: 1, to: 2 }, b: Edge { piece: piece + 2, from: 0, to: 3 } }
+  })
+
+  pattern = Pattern { pieces: tier + tier, seams: hung + [side_seam(0, 1), side_seam(2, 3)] }
+  shifted = redrawn(pattern, shifts.map(((x, y)) => vec2(F64(x), F64(y)) * 0.01))
+  expect unrolled(shifted).all(held => held.curl.is_near(pi / 1.2, 1e-6))
+}
