@@ -102,7 +102,7 @@ drape::Leveled stacked = drape::level_hem(skirt, body, drape_usual_spacing, 0.6,
 - **The hem is the cloth that's shown.** Its points are points of the shape. If they're finite, its two heights are those of the lowest and the highest.
   - Only tested: that those points cover the edges that you named, and no others.
 - **Tight places hold every triangle that's stretched past its fabric's give, and no other.** Each triangle's stretch is measured against the flat pattern, on one of two *eased* copies of the cloth, which have no weight but are still pinned. Each place has the stretch and the piece of its worst triangle, and the worst place is first. If no triangle is past its give, either in the shape that's shown or as the garment was put on, there's no warning.
-  - Only tested: **that easing keeps the stretch of a bad cut and lets go of the rest, so that a garment that's too small is reported and a roomy one isn't.** Also that cloth which its weight has dragged is measured on the copy that starts as it was put on, and the rest on the one that starts as it's shown. So are the formula for one triangle's stretch, and a place's position, heights and capsule.
+  - Only tested: **that easing keeps the stretch of a bad cut and lets go of the rest, so that a garment that's too small is reported and a roomy one isn't.** Also that cloth which its weight has dragged is measured on the copy that starts as it was put on, and the rest on the one that starts as it's shown. Also the formula for one triangle's stretch, and a place's position, heights and capsule.
 - **A leveled pattern hangs as you were told.** Put on the same mannequin at the same spacing, it's `settled` after 60 seconds, with exactly the hem heights and tight places that came with it. Those heights are within 2.5 cm of the one that you asked for. That holds because each cut is hung and checked on every call.
   - Only tested: **that the edges that the new pattern names as its hem are the whole of the new hem.** The heights only cover those edges. Also that a cut is found, that it comes within 1 cm, and which reason a refusal gives.
 - **Leveling keeps every pin, the order of the pieces, and their fabrics and placements.** A piece that has no edge in the hem is unchanged. So is a pattern whose hem already settles within 1 cm of the height. At a height of 1 cm, that includes a skirt whose hem lies flat on the floor, however long it is.
