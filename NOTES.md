@@ -7,54 +7,55 @@ None.
 1. Once my garment has settled, it lies still until I move the mannequin.
 2. Settled cloth is outside the body.
 3. A pin holds the spot of cloth that I chose at the place that I chose, and goes where that part of the mannequin goes.
-4. If I cut a garment too small, by more than its fabric gives, I'm told that it's tight, and where. At the usual spacing or finer, only two things may go unreported, since they ride up: a flared skirt that lacks less than 3 points more than that, and a straight skirt's shaped top that lacks up to 2 points more. A coarser spacing isn't refused, and there any part may lack up to 3 points more again and go unreported.
-5. A roomy garment settles and draws no warning, however heavy it is and however few pins it hangs from. Whether a part has room depends on where I placed or pinned it, and not on where its weight then drags it. A part that's too small there is still reported.
+4. If I cut a part too small for where I placed or pinned it, by more than its fabric gives, I'm told that it's tight, and where. That holds even if its weight has dragged it to the floor.
+   - A sleeve is reported by about what it lacks, at any slope, until it lacks half.
+   - At the usual spacing or finer, only two things may go unreported, since they ride up: a flared skirt that lacks less than 3 points more than its give, and a straight skirt's shaped top that lacks up to 2 points more.
+   - A coarser spacing isn't refused, and there any part may lack up to 3 points more again and go unreported.
+5. A garment that has room where I placed or pinned it, or is within its fabric's give there, settles and draws no warning. That holds however heavy it is, wherever its weight drags it, however few pins it hangs from and at whatever slope the limbs were given. It holds for a skirt with the mannequin's arms at its sides too. The figure is a peak, so there are three margins.
+   - Near the give, wool that gives 2% may be reported once it lacks 1.1%, and jersey that gives 30% once it lacks 27.7%. The figure on an arm is about 0.7 points above what the sleeve lacks, up to 2 at a small elbow, and more for a knit.
+   - A knit on one pin may be reported a point or so sooner than that.
+   - A shaped waist may be reported once it lacks half of its give.
 6. The hem's height is the height of the cloth that I'm shown.
 7. A pattern or a pose that makes no sense is refused with a reason, and my garment stays as it was.
 8. If my garment is pinned, holding its pieces up to 10 cm high or low changes nothing that I'd act on: not whether it's tight, nor the part of the body that's worst. That place's stretch stays within 2 points or a quarter of itself, whichever is more, and the hem within 1.5 cm. That doesn't cover a piece that's then held through the body, such as a cape through the shoulders, which may be snagged.
 9. While the limbs that my garment touches stand as they were given, even if the whole body turns, or leans by up to 10 degrees in any direction, a part that's too small doesn't get a separate part reported as tight, if that part has room both around and in length. A pull from a leg that's lifted is still reported.
-10. A garment that has room, or is within its fabric's give, settles outside the body and draws no warning, at whatever slope the limbs were given. There are two margins, because the figure is a peak. Near the give, wool that gives 2% may be reported once it lacks 1.1%, and jersey that gives 30% once it lacks 27.7%. The figure on an arm is about 0.7 points above what the sleeve lacks, up to 2 at a small elbow, and more for a knit. A shaped waist may be reported once it lacks half of its give.
-11. A sleeve that's too small is reported by about what it lacks, at any slope, until it lacks half.
-12. If my garment is caught on the body, I'm told so. It's never called settled. A pose that presses one limb into another isn't refused, and cloth that's trapped between them is `snagged`.
-13. A skirt that has room goes on and draws no warning, with the mannequin's arms at its sides.
-14. When I put a recut pattern on the mannequin that it was leveled on, at the same spacing, it settles with exactly the hem heights and tight places that I was told. No point of its hem is more than 2.5 cm from the height that I asked for.
-15. Leveling only changes the hem end of a piece. Every pin is where it was, and seams that matched still match.
-16. If I ask for like pieces to be kept alike, pieces that were alike come back with exactly the same outline and hem edges.
-17. The same cloth, held and pinned in the same place, gets the same answer wherever I drew it on the table, give or take a fold.
-18. A limb's move gets the same answer whether or not the whole body shifts across the floor or turns in that step, give or take how the cloth swung.
-19. Cloth that's too limp to stand falls, however exactly I hold it. It may fall either way, but the same input always gets the same answer.
+10. If my garment is caught on the body, I'm told so. It's never called settled. A pose that presses one limb into another isn't refused, and cloth that's trapped between them is `snagged`.
+11. When I put a recut pattern on the mannequin that it was leveled on, at the same spacing, it settles with exactly the hem heights and tight places that I was told. No point of its hem is more than 2.5 cm from the height that I asked for.
+12. Leveling only changes the hem end of a piece. Every pin is where it was, and seams that matched still match.
+13. If I ask for like pieces to be kept alike, pieces that were alike come back with exactly the same outline and hem edges.
+14. The same cloth, held and pinned in the same place, gets the same answer wherever I drew it on the table, give or take a fold.
+15. A limb's move gets the same answer whether or not the whole body shifts across the floor or turns in that step, give or take how the cloth swung. In a brisk move, the swing may change a pull by a few points.
+16. Cloth that's too limp to stand falls, however exactly I hold it. It may fall either way, but the same input always gets the same answer.
 
 ## Other rules
-- Cloth is at rest once none of it has moved 0.1 mm in half a second. Any change of pose wakes it.
-- Cloth that has used three quarters of its give grips the body, whatever its friction, so a tight skirt stays where it was put on.
-- Pieces that are rolled past the edges that they're sewn to have their curl loosened until those edges face the same way. A piece that closes on itself is only loosened to one turn, and the center seam of a pair of trousers doesn't loosen its legs. A line down each piece stays where it's held. That's through the middle of its top, or nearer to a seam that needs less loosening.
-- A seam closes around each limb whose middle its pieces are held across, and stops short of the next one. So an inseam closes between the legs, and a side seam under the arm.
-- A limb that comes down past the top of a garment, and doesn't touch the part that the garment is worn on from there down, stays outside the garment. If the cloth is held across it, it's held out while the garment is put on, and is then lowered. So a skirt goes under the arms, and a cape, whose top is higher than they are, goes over them. Parts that aren't sewn together are each taken by themselves.
-- A garment hangs from the pins along its top, which are those within 5 cm of the topmost. A lower pin that's more than 5 cm out of line with them, such as one that hitches up the hem, has no say in the height that it's put on at. If there's just one pin at the top, which may be holding a corner down, the median of all its pins takes that one's place.
-- If a piece's other pins disagree about its height, it starts at their median, or the lower of the middle two. If getting there would take it through a limb, it stops where it touches that limb.
-- A close-fitting part is smoothed along its length as it's put on, and is pulled down from its pins where it's within about 35 degrees of upright. Cloth that's above all of its pins isn't pulled, and a roomy part that's sewn to nothing close-fitting is left alone.
-- A part counts as dragged if stretched cloth in it is more than 1 cm lower on the body than it was placed. Its tight places are then those that it would have with no weight. Each names the capsule where it was placed, though its position and heights are those of the cloth that's shown. A lifted limb's pull is judged where the cloth hangs, dragged or not.
-- Cloth is caught, and so `snagged`, where it lies in a gap that's too narrow for its triangles, or has a capsule through it, and a side there is shown more than 15% longer than it was cut. That also has to be more than three times the stretch that the fit check finds there, so cloth that's only too small isn't caught.
+
+### What's refused
+- Lengths go up to 50 m, a call covers at most an hour, and a pattern has at most about 200,000 points. The spacing is from 5 mm to 10 cm.
+- A pin that's inside the body or under the floor is refused.
+- A pin within 1 mm of an edge, a corner or another pin is taken to be on it. Two pins on one spot are refused unless they name the same capsule and place.
+
+### Putting a garment on
+- When a piece's curl is loosened, a line down it stays where it's held. That's through the middle of its top, or nearer to a seam that needs less loosening. A piece that closes on itself is only loosened to one turn, and the center seam of a pair of trousers doesn't loosen its legs.
+- The pins along a garment's top are those within 5 cm of the topmost. A lower pin only has a say in its height if it's within 5 cm of agreeing with them. If there's just one pin at the top, which may be holding a corner down, the median of all its pins takes that one's place.
+- If the pins that have a say disagree about a piece's height, it starts at their median, or the lower of the middle two. If getting there would take it through a limb, it stops where it touches that limb.
+- A close-fitting part is smoothed along its length, and is pulled down from its pins where it's within about 35 degrees of upright. Cloth that's above all of its pins isn't pulled, and a roomy part that's sewn to nothing close-fitting is left alone.
 - A piece that's within 1 mm of flat and upright once it's on gets a slight push toward its right side.
-- A pin inside the body is refused, and so is a pose that would bury one.
-- Cloth lies on the floor, and a pin under the floor is refused.
+
+### Wearing it
+- Cloth that has used three quarters of its give grips the body, whatever its friction, so a tight skirt stays where it was put on.
 - Cloth floats about a millimeter off the body, and more beside a pin or at a coarse spacing. That gap doesn't count toward tightness.
 - In a step, the body as a whole goes as one of its capsules does: the one that leaves the least bulk to be moved by the limbs, with a preference for one that stays upright. Each other capsule takes a steady, shortest way on that.
 - A move that would take a capsule faster than 5 m/s is given longer than was asked.
-- A pin within 1 mm of an edge, a corner or another pin is taken to be on it. Two pins on one spot are refused unless they name the same capsule and place.
+- Cloth is caught where it lies in a gap that's too narrow for its triangles, or has a capsule through it, and a side there is shown more than 15% longer than it was cut. That also has to be more than three times the stretch that the fit check finds there, so cloth that's only too small isn't caught.
 - A garment that's about a fifth of the size that it needs, or a skirt that's three tenths, can't be kept wholly outside the body. It's `snagged`, and is still reported as tight.
-- Lengths go up to 50 m, a call covers at most an hour, and a pattern has at most about 200,000 points. The spacing is from 5 mm to 10 cm.
-- A skirt whose whole hem lies on the floor is level at 1 cm, so it comes back uncut.
-- A piece whose whole outline is hem, such as a veil, is leveled all the way around.
-- Leveling takes a garment not to come to rest if it's still moving after 60 seconds.
+
+### Leveling its hem
 - If no cut comes within 1 cm, I get the one that came nearest. That may be my own pattern, if its hem has no corner sharper than 15 degrees.
+- A piece whose whole outline is hem, such as a veil, is leveled all the way around.
+- A sash or a lining with no hem that only hangs below the height is left alone.
 - A straight edge is lengthened by moving its corner. A curved one keeps its curve, and a new straight edge carries on from it, as one does from each edge that it's sewn to. Those get a new seam, after the pattern's own. An edge that's sewn to one that isn't lengthened also gets a new edge, which is left unsewn.
 - A new hem that would pass within 2 mm of a corner, along a side, meets that corner.
 - A slit or a dart that's wholly below the cut goes, and the hem then runs across where it was. So does a step in the hem, which is one unsewn edge that goes up from one hem edge to the next.
-- A new hem is smoothed over narrow folds. A fold as wide as a gore may be followed by one gentle curve.
-- A sash or a lining with no hem that only hangs below the height is left alone.
 - A seam goes with the old hem if both of its edges do. If one would stay, the call is refused.
 - If a cut would take off a pin and also spoil a piece, the reason names the pin. A piece that would be taken off is named before one that would be entered.
-- Pieces are alike if, as I give them, their outlines are exactly the same, corner for corner and with the same bows, and the same edges of each are in the hem. Their fabrics, placements and pins don't count. Mirror images aren't alike, and nor is a copy that's shifted on the table.
-- Like pieces are only kept alike if I ask. Each set then gets one line that suits them all, so the hem needn't come within 1 cm. If no two pieces with a hem are alike, asking makes no difference.
-- If one of a set of like pieces would lose a slit, a dart or a step, they all do. If one would get a new edge to lengthen a side, they all do, and so do the edges that are sewn to it.
+- Of pieces that are kept alike, if one would lose a slit, a dart or a step, they all do. If one would get a new edge to lengthen a side, they all do, and so do the edges that are sewn to it.

@@ -43,10 +43,10 @@ int main() {
 - **A curl that's too tight is loosened,** so a wide hem or a full sleeve can be rolled as you would a narrow one. It's loosened until the edges of each seam face the same way. That may not be enough for a ring of pieces that all start out facing the same way.
 - **A seam closes around the limbs that its pieces are held across,** and stops short of the next. So hold a trouser leg short of the middle of the other leg, and a shirt's side short of the middle of the arm. Flat pieces do for ordinary trousers, and for arms down to 45 degrees. Wider legs or lower arms need a curl, such as 8 for a leg and 4 for a shirt.
 - **If the state is `snagged`, don't trust the hem or the tight places.** The cloth is caught in the body or on it. Unless the garment is far too small, it usually means that a piece was held through the body, or across a limb that isn't its own, or that cloth is trapped between two limbs that touch or nearly do. Cloth that only lies over a limb, as it could in life, isn't caught.
-- **Arms may hang beside a skirt,** however full it is. A limb that comes down past a garment's top stays outside it, so a skirt or trousers go under the arms, and a cape goes over them. If the cloth is held across such a limb, the constructor takes longer, by about 60 frames for each part that is, and the cloth has mostly fallen when it returns. **The limit** is that the arm has to begin above all of the cloth that's sewn together, and from there down its capsules have to touch each other and not the body. So a full dress that reaches the shoulders, or a skirt under a hand that rests on the hip, may be `snagged`. For the dress, give the arms held out, and lower them with a pose.
+- **Arms may hang beside a skirt,** however full it is. A limb that comes down past a garment's top stays outside it, so a skirt or trousers go under the arms, and a cape goes over them. If the cloth is held across such a limb, the limb is held out while the garment is put on, and is then lowered. So the constructor takes longer, by about 60 frames for each part that is, and the cloth has mostly fallen when it returns. **The limit** is that the arm has to begin above all of the cloth that's sewn together, and from there down its capsules have to touch each other and not the body. So a full dress that reaches the shoulders, or a skirt under a hand that rests on the hip, may be `snagged`. For the dress, give the arms held out, and lower them with a pose.
 - **A pose** is a rigid move for each capsule, from where it was first given. Pins move with their capsule. In one step the body turns the shorter way, and carries its limbs as it turns and shifts, so a stride needn't be made in frames. Half a turn may go either way. A brisk move also swings the cloth, which can change a pull by a few points.
 - **Tight** means that the body or the pins stretch the cloth further than its fabric's `give`. Stretch from the cloth's own weight or swing is left out. The figure is the place's peak, which beside a pin, at a shaped waist or where a flare begins can be twice what the pattern lacks, or more. So a shaped waist may be reported once it lacks half of its give.
-- **A garment is judged where you placed or pinned it,** and not where its weight drags it. A roomy waistband that slides onto the hips draws no warning, and nor does a strap that stretches. One that's too small for the waist is reported at the waist's capsule, even if it's shown on the floor. A lifted leg's pull is judged where the cloth hangs. For a garment that has been dragged, `tight_places` takes a few times as long. A knit on one pin may be reported a point or so sooner than one that's pinned all around.
+- **A garment is judged where you placed or pinned it,** and not where its weight drags it. A roomy waistband that slides onto the hips draws no warning, and nor does a strap that stretches. One that's too small for the waist is reported at the waist's capsule, even if it's shown on the floor. A part counts as dragged if stretched cloth in it is more than 1 cm lower on the body than it was placed. Its tight places are then those that it would have with no weight, though their positions and heights are those of the cloth that's shown. A lifted leg's pull is judged where the cloth hangs. For a garment that has been dragged, `tight_places` takes a few times as long. A knit on one pin may be reported a point or so sooner than one that's pinned all around.
 - **A part that has room** isn't reported because another part is too small, so long as no capsule that the garment touches or is pinned to is tilted against the others. The whole body may lean. That covers a pull along the body or a limb, but not one across cloth that joins limbs which are far from parallel, such as a long skirt on a seated figure, or the chest of a shirt whose arms are held out. Pulling from a lifted leg, or between pins that are too far apart, is reported.
 - **A limb may be given at any slope.** A close-fitting sleeve or trouser leg settles at its cut length, and if it's too small it's tight by about what it lacks. The figure runs a little high, so one that's within a point or two of its give may be reported. Once it lacks more than half, the figure can be far too high. A loose sleeve slides down its arm, as it would in life.
 - **Parts that aren't sewn together,** such as a sleeve and a skirt in one pattern, are each put on and judged by their own fit and pins.
@@ -116,18 +116,18 @@ drape::Leveled stacked = drape::level_hem(skirt, body, drape_usual_spacing, 0.6,
 |-|-|
 | 1 to 3, and 6 | Skirts that settle, turn and kick stay wholly outside the body, keep their pins and have the hem that's shown. A strip droops as its bending length says. Finely traced outlines come to rest, and limbs go around with the body in a half turn |
 | 4, too small | Skirts from 3% too small to half their size, and the limit for flared ones. Darts, trousers and a shirt that are too small in one place each. Drawn skirts on drawn bodies, with waists from 57 to 101 cm, against a tape measure. What their coarse spacing misses is tried again at the usual one. Elbows anywhere along a sleeve, and hems that are hitched up |
-| 5 and 10, roomy | The same garments with room. Very heavy skirts, hems up to 3 m at any curl from 0 to 9, full sleeves, and trousers on legs from 5 mm to 6 cm apart. Skirts of 8 to 30 gores, with a pin on each seam. Drawn waistbands, roomy or too small, and drawn straps, under loads that drag them |
+| 5, roomy | The same garments with room. Very heavy skirts, hems up to 3 m at any curl from 0 to 9, full sleeves, and trousers on legs from 5 mm to 6 cm apart. Skirts of 8 to 30 gores, with a pin on each seam. Drawn waistbands, roomy or too small, and drawn straps, under loads that drag them |
 | 7, refusals | Each number out of range, and drawn patterns that nobody would mean |
 | 8, holding | Pinned skirts, sleeves, trousers and shirts that are held up to 10 cm high or low |
 | 9, other parts | A narrow hem, ankle or cuff draws no warning further up, and neither a sleeve nor a nod of the head makes a difference to a skirt. A narrow hem is judged alike in a lean of up to 10 degrees, in any direction |
-| 11, slopes | Sleeves from roomy to 41% too small, at any slope |
-| 12, caught | Trousers on legs that overlap, touch or are up to 2 cm apart, a skirt between the hips and a limb, and a skirt with a needle through it. Trousers that are only too small or only heavy stay settled |
-| 13, arms | The viewer's skirts and a cape on hanging arms. Drawn skirts on straight and bent arms, against the same arms lowered by a pose. A skirt and a sleeve together |
-| 14 and 15, leveling | The viewer's skirts, also under arms and on the floor, and trousers. Slits, steps, a veil, and each refusal. Drawn skirts with curved, gathered or open sides, and drawn scraps with any edges as their hem. All at a spacing of 5 cm or more, but for the viewer's own skirt |
-| 16, like pieces | The viewer's skirts, and trousers. Like pieces of different fabrics, at different heights, with slits, or sewn to unlike ones. Drawn pairs of scraps that are sewn any way, and drawn stars with any edges as their hem. All at a spacing of 5 cm, or with no simulation |
-| 17, the table | Skirts, panels that flare to one side, and trousers, up to 3 m from their origins. One skirt is leveled there. Drawn rings of pieces start out in the same place wherever they're drawn |
-| 18, strides | Skirts and trousers on a leg that's lifted as the body walks or turns, against the lift alone and against frames. Drawn kicks and bows, with no cloth |
-| 19, falling | A silk bib, with and without an apron. Drawn pieces that are stood on pins or on the floor, exactly upright or nearly so |
+| 4 and 5, slopes | Sleeves from roomy to 41% too small, at any slope |
+| 10, caught | Trousers on legs that overlap, touch or are up to 2 cm apart, a skirt between the hips and a limb, and a skirt with a needle through it. Trousers that are only too small or only heavy stay settled |
+| 5, arms | The viewer's skirts and a cape on hanging arms. Drawn skirts on straight and bent arms, against the same arms lowered by a pose. A skirt and a sleeve together |
+| 11 and 12, leveling | The viewer's skirts, also under arms and on the floor, and trousers. Slits, steps, a veil, and each refusal. Drawn skirts with curved, gathered or open sides, and drawn scraps with any edges as their hem. All at a spacing of 5 cm or more, but for the viewer's own skirt |
+| 13, like pieces | The viewer's skirts, and trousers. Like pieces of different fabrics, at different heights, with slits, or sewn to unlike ones. Drawn pairs of scraps that are sewn any way, and drawn stars with any edges as their hem. All at a spacing of 5 cm, or with no simulation |
+| 14, the table | Skirts, panels that flare to one side, and trousers, up to 3 m from their origins. One skirt is leveled there. Drawn rings of pieces start out in the same place wherever they're drawn |
+| 15, strides | Skirts and trousers on a leg that's lifted as the body walks or turns, against the lift alone and against frames. Drawn kicks and bows, with no cloth |
+| 16, falling | A silk bib, with and without an apron. Drawn pieces that are stood on pins or on the floor, exactly upright or nearly so |
 
 The shirt is tried on one body. It turns and swings an arm, but never lifts one. The drawn skirts use a spacing of 5 cm.
 

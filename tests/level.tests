@@ -8,7 +8,7 @@ import ../inputs/pattern { Corner, Edge, Fabric, Pattern, Piece, Pin, Placement 
 import ../inputs/samples { panel, silk, wool }
 import ./studio { Skirt, figure, hips, spacing }
 
-// Levels a pattern, and expects rules 14 to 16 to hold.
+// Levels a pattern, and expects rules 11 to 13 to hold.
 pub fn leveled(
   pattern: Pattern,
   height: F64,

@@ -162,7 +162,7 @@ fn expect_tape_to_agree(build: Build, cut: Cut, side: F64 = spacing, allowance: 
     expect may_ride_up or worst.is_reported_in(places_when_settled(skirt, body, usual_spacing))
   }
 
-  // Rules 5 and 10, with the margin that NOTES.md gives for a shaped edge.
+  // Rule 5, with its margin for a shaped waist.
   if taken.all(reading => reading.most_lack < give / 2.0) { expect places.is_empty() }
 
   // Rule 9.

@@ -62,7 +62,7 @@ int count_gathers(const Pattern &pattern) {
   });
 }
 
-// Levels a skirt, and checks rules 14 and 15.
+// Levels a skirt, and checks rules 11 and 12.
 Leveled checked(const Pattern &given, double height, double within = 0.01, const std::vector<Capsule> &body = mannequin,
                 bool keeps_alike = false) {
   Leveled told = level_hem(given, body, spacing, height, keeps_alike);
@@ -202,7 +202,7 @@ size_t count_templates(const Pattern &pattern) {
   return count;
 }
 
-// Levels a skirt whose pieces are all alike, and checks rule 16 too.
+// Levels a skirt whose pieces are all alike, and checks rule 13 too.
 Leveled checked_alike(const Pattern &given, double height, double within) {
   Leveled told = checked(given, height, within, mannequin, true);
   CHECK(count_templates(given) == 1 && count_templates(told.pattern) == 1);
