@@ -37,6 +37,11 @@ int main() {
   }
 }
 ```
+It prints:
+```text
+the hem is 0.55 m up
+stretched by 5% at 0.84 m
+```
 - **Pieces** have straight or curved edges and a fabric each. A placement holds a piece roughly on its own side of the body, and the seams and pins pull it in from there. A seam between edges of different lengths is gathered.
 - **A piece may be drawn anywhere on the table.** Only where its cloth is held counts, and not where its origin is.
 - **A placement may be 10 cm high or low** if its piece is pinned, or is joined by seams to a piece that is, because the pins along the garment's top decide its height. Pins that hitch up the hem don't count. It still has to be on its own side of the body, so a flat piece that's held over a level arm can't start under it, and a cape that's held through the shoulders may be `snagged`. Nothing corrects it sideways. **A garment with no pins is worn where it's placed,** so hold that at the height where it belongs.
@@ -62,8 +67,13 @@ Cloth passes through itself, and a fabric has no grain. Use a garment from one t
 // The pattern, the mannequin, the spacing and the height. This throws drape::Refused too.
 drape::Leveled level = drape::level_hem(skirt, body, drape_usual_spacing, 0.6);
 std::printf("the hem is %.3f to %.3f m up\n", level.lowest, level.highest);
-std::printf("it's tight in %zu places\n", level.tight_places.size());
+std::printf("tight places: %zu\n", level.tight_places.size());
 drape::Garment recut(level.pattern, body);  // It's an ordinary pattern.
+```
+With those lines at the end of `main`, it goes on to print:
+```text
+the hem is 0.600 to 0.601 m up
+tight places: 1
 ```
 - **The hem hangs within 1 cm of the height,** on the mannequin as it's given and at that spacing. Where folds are deep it may be out by 2.5 cm. A pattern that's already within 1 cm comes back exactly as it was.
 - **To cut off a heap on the floor, ask for 1.5 cm.** A skirt whose whole hem lies on the floor is already level at 1 cm, however long it is.
@@ -129,7 +139,7 @@ drape::Leveled stacked = drape::level_hem(skirt, body, drape_usual_spacing, 0.6,
 | 15, strides | Skirts and trousers on a leg that's lifted as the body walks or turns, against the lift alone and against frames. Drawn kicks and bows, with no cloth |
 | 16, falling | A silk bib, with and without an apron. Drawn pieces that are stood on pins or on the floor, exactly upright or nearly so |
 
-The shirt is tried on one body. It turns and swings an arm, but never lifts one. The drawn skirts use a spacing of 5 cm.
+The shirt is tried on one body. It turns, and swings and lifts an arm. The drawn skirts use a spacing of 5 cm.
 
 | Folder | What it has |
 |-|-|

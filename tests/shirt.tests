@@ -217,6 +217,29 @@ test "a shirt turns with the body, keeps its sleeves on and draws no warning" {
   }
 }
 
+test "a shirt keeps its sleeve on and its hem down when an arm is lifted, and draws no warning" {
+  set_time_limit(120s)
+  shirt = Shirt { slope: 45.0 }
+  var garment = shirt.settled()
+
+  lift = Quat.from_rotation_vector(vec3(0.0, 0.0, shirt.slope.to_radians()))
+  var poses = shirt.body().map(_ => Pose.identity())
+  poses[first_arm] = Pose { turn: lift, at: joint(1.0) - lift.rotate(joint(1.0)) }
+  garment.step(poses, 2.0)
+  expect garment.settle(60.0) == :settled and is_outside(garment)
+  expect garment.tight_places().is_empty()
+  expect garment.hem() is some(hem) and 0.95 <= hem.lowest and hem.highest <= 1.02
+
+  arm = garment.body()[first_arm]
+  expect arm.to.y.is_near(arm.from.y, 1e-9)
+
+  cuff = garment.shape().points.filter(point => {
+    point.piece == first_sleeve and point.spot.y.is_near(-sleeve_length, 1e-6)
+  })
+
+  expect not cuff.is_empty() and cuff.all(point => arm.clearance(point.at) < 0.04)
+}
+
 test "a shirt stays on when the body is turned to show its back, in one step" {
   set_time_limit(120s)
   shirt = Shirt { slope: 20.0 }

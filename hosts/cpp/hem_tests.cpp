@@ -128,6 +128,17 @@ void straight_skirt_is_cut_above_the_hips() {
   }
 }
 
+void heap_on_the_floor_is_cut_off() {
+  Pattern given = straight_skirt(silk, 0.73, 1.08, 1.60);
+  for (Piece &piece : given.pieces) piece.outline[2].at.y = piece.outline[3].at.y = -1.35;
+
+  Pattern made = checked(given, 0.015).pattern;
+  for (int piece : {0, 1}) {
+    CHECK(!hem_of(made, piece).empty());
+    for (Point spot : hem_of(made, piece)) CHECK(1.03 <= -spot.y && -spot.y <= 1.08);
+  }
+}
+
 void straight_cut_gores_are_rounded() {
   Pattern given = flared_skirt(wool);
   for (Piece &piece : given.pieces) piece.outline[1].bow = 0;
@@ -231,6 +242,38 @@ void unlike_pieces_are_leveled_as_usual() {
   CHECK(on.tight_places.empty() && off.tight_places.empty());
 }
 
+// Two like panels that hang flat and clear of the body. The second is 4 cm higher, and is drawn
+// `shift` further along the table.
+Pattern two_panels(double shift) {
+  Pattern pattern;
+  for (int i : {0, 1}) {
+    double x = shift * i;
+    Point top = {0, 1 + 0.04 * i, 0.3 + 0.1 * i};
+    Placement held = {top - Point{x, 0, 0}, {1, 0, 0}, {0, 1, 0}, 0};
+    std::vector<Corner> outline = {{{x - 0.1, 0}, 0}, {{x - 0.1, -0.3}, 0}, {{x + 0.1, -0.3}, 0}, {{x + 0.1, 0}, 0}};
+    pattern.pieces.push_back({outline, wool, held});
+    pattern.hem.push_back({i, 1, 2});
+    for (double side : {-0.1, 0.1}) pattern.pins.push_back({i, {x + side, 0}, waist, top + Point{side, 0, 0}});
+  }
+
+  return pattern;
+}
+
+void copy_that_is_shifted_on_the_table_is_not_alike() {
+  auto is_as_long_as = [](const Leveled &told, int piece, double wanted) {
+    auto hem = hem_of(told.pattern, piece);
+    return !hem.empty() &&
+           std::all_of(hem.begin(), hem.end(), [&](Point spot) { return std::abs(spot.y + wanted) <= 0.002; });
+  };
+
+  Leveled alike = checked_alike(two_panels(0), 0.60, 0.021);
+  CHECK(is_as_long_as(alike, 0, 0.42) && is_as_long_as(alike, 1, 0.42));
+
+  Leveled off = checked(two_panels(0.5), 0.60), on = checked(two_panels(0.5), 0.60, 0.01, mannequin, true);
+  CHECK(is_as_long_as(on, 0, 0.40) && is_as_long_as(on, 1, 0.44));
+  CHECK(is_same(on.pattern, off.pattern) && on.lowest == off.lowest && on.highest == off.highest);
+}
+
 void gores_that_differ_are_left_so() {
   Pattern once = checked(flared_skirt(wool), 0.50).pattern;
   CHECK(count_templates(once) == 4 && is_same(level_hem(once, mannequin, spacing, 0.50, true).pattern, once));
@@ -262,6 +305,7 @@ int main() {
       {"flared", [] { checked(flared_skirt(wool), 0.50, 0.025); }},
       {"flared, with arms", [] { checked(flared_skirt(wool), 0.50, 0.025, with_arms(0.33)); }},
       {"on the floor", [] { checked(flared_skirt(wool, 0.5, 1.3), 0.05, 0.025); }},
+      {"heaped on the floor", heap_on_the_floor_is_cut_off},
       {"gathered", gathered_skirt_keeps_its_band},
       {"leveled twice", leveling_again_does_no_harm},
       {"tapered", tapered_skirt_becomes_tight},
@@ -274,6 +318,7 @@ int main() {
       {"like gores in wool", [] { checked_alike(flared_skirt(wool, 0.5), 0.55, 0.02); }},
       {"a like front and back", front_and_back_are_kept_alike},
       {"no like pieces", unlike_pieces_are_leveled_as_usual},
+      {"a copy that's shifted on the table", copy_that_is_shifted_on_the_table_is_not_alike},
       {"gores that were leveled apart", gores_that_differ_are_left_so},
       {"mistakes in keeping alike", keeping_alike_is_refused_as_usual},
   });

@@ -483,6 +483,43 @@ void is_tight_without_pins(Pattern skirt, Part part, double stretch) {
   CHECK(fit.worst_part() == part && std::abs(fit.worst_stretch() - stretch) <= 0.01);
 }
 
+void lifted_leg_pulls_on_a_skirt_and_not_on_its_sagging_band() {
+  Pattern skirt = banded_skirt(wool, jersey, 0.72);
+  skirt.pieces[1] = tube(wool, 1.04, waist_height - 0.04, 0.5);
+  Garment garment(skirt, mannequin, 0.05);
+  CHECK(garment.settle() == State::settled && garment.tight_places().empty());
+
+  garment.step(pose(0, 1.0), 3);
+  CHECK(garment.settle() == State::settled);
+  Fit fit = {garment.tight_places(), garment.hem().value()};
+  CHECK(fit.worst_part() == left_thigh && 0.10 <= fit.worst_stretch() && fit.worst_stretch() <= 0.17);
+  for (const TightPlace &place : fit.places) CHECK(place.piece != 0);
+}
+
+void square_falls_to_the_floor_with_no_mannequin() {
+  Placement level = {{0, 0.5, 0}, {1, 0, 0}, {0, 0, -1}, 0};
+  Pattern square;
+  square.pieces = {{{{{0, 0}, 0}, {{0.3, 0}, 0}, {{0.3, 0.3}, 0}, {{0, 0.3}, 0}}, wool, level}};
+  square.hem = {{0, 0, 1}};
+
+  Garment garment(square, {});
+  garment.step({}, 0.1);
+  CHECK(garment.settle() == State::settled && garment.tight_places().empty());
+  CHECK(0 <= garment.hem()->lowest && garment.hem()->highest < 0.001);
+}
+
+void bad_pins_are_explained() {
+  auto refusal_for = [](Flat spot, Point place) {
+    Pattern skirt = straight_skirt(wool, 0.73, 1.06, 1.06);
+    skirt.pins.push_back({0, spot, waist, place});
+    return refusal([&] { Garment(skirt, mannequin, 0.05); });
+  };
+
+  CHECK(refusal_for({0, -0.1}, {0, 0.95, 0}) == "pin 8 would be inside the body or under the floor");
+  CHECK(refusal_for({0, 0.1}, {0, 1.15, 0.11}) == "pin 8 misses its piece");
+  CHECK(refusal_for({0, 0}, {0, 1.05, 0.12}) == "pin 8 and an earlier one hold the same spot in different places");
+}
+
 void mistakes_are_explained() {
   Pattern skirt = straight_skirt(wool, 0.73, 1.06, 1.06), wrong = skirt;
   wrong.seams[3].b.piece = -1;
@@ -536,6 +573,9 @@ int main(int argc, char **argv) {
       {"a band of 62 cm", [] { is_tight_without_pins(banded_skirt(wool, wool, 0.62), waist, 0.12); }},
       {"a band of 66 cm", [] { is_tight_without_pins(banded_skirt(wool, wool, 0.66), waist, 0.05); }},
       {"hips of 90 cm", [] { is_tight_without_pins(straight_skirt(wool, 0.73, 0.90, 1.06), hips, 0.08); }},
+      {"a leg lifted under a jersey band", lifted_leg_pulls_on_a_skirt_and_not_on_its_sagging_band},
+      {"no mannequin", square_falls_to_the_floor_with_no_mannequin},
+      {"bad pins", bad_pins_are_explained},
       {"mistakes", mistakes_are_explained},
   };
 

@@ -113,17 +113,18 @@ inline Pattern straight_skirt(Fabric fabric, double at_waist, double at_hips, do
   return skirt;
 }
 
-// A waistband, and a length of cloth that's gathered onto it. Each is rolled and sewn up the back.
-inline Pattern gathered_skirt(Fabric fabric, double length = 0.7) {
-  auto tube = [&](double around, double top, double height) -> Piece {
-    double radius = around / (2 * pi);
-    return {{{{-around / 2, 0}, 0}, {{-around / 2, -height}, 0}, {{around / 2, -height}, 0}, {{around / 2, 0}, 0}},
-            fabric,
-            {{0, top, radius}, {1, 0, 0}, {0, 1, 0}, 1 / radius}};
-  };
+// A rectangle that's rolled to its own size around the body, with its top edge at the height `top`.
+inline Piece tube(Fabric fabric, double around, double top, double length) {
+  double radius = around / (2 * pi);
+  return {{{{-around / 2, 0}, 0}, {{-around / 2, -length}, 0}, {{around / 2, -length}, 0}, {{around / 2, 0}, 0}},
+          fabric,
+          {{0, top, radius}, {1, 0, 0}, {0, 1, 0}, 1 / radius}};
+}
 
+// A waistband, and a length of cloth that's gathered onto it. Each is sewn up the back.
+inline Pattern gathered_skirt(Fabric fabric, double length = 0.7) {
   Pattern skirt;
-  skirt.pieces = {tube(0.72, waist_height, 0.04), tube(1.8, waist_height - 0.04, length)};
+  skirt.pieces = {tube(fabric, 0.72, waist_height, 0.04), tube(fabric, 1.8, waist_height - 0.04, length)};
   skirt.seams = {{{0, 0, 1}, {0, 3, 2}}, {{1, 0, 1}, {1, 3, 2}}, {{0, 1, 2}, {1, 0, 3}}};
   skirt.hem = {{1, 1, 2}};
   for (int i = -4; i < 4; i++) skirt.pins.push_back({0, {0.09 * i, 0}, waist, on_waist(i * pi / 4)});
