@@ -12,7 +12,7 @@ import ../cloth/stage { Stage }
 import ../cutting/mesh { Mesh }
 import ../cutting/triangulation { Triangle }
 import ../inputs/units { Point }
-import ./tightness { eased_positions }
+import ./easing { eased_positions }
 
 // Cloth that's shown with no more stretch than this isn't caught, wherever it is.
 const harmless_stretch = 0.15

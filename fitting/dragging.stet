@@ -12,7 +12,7 @@ import ../cloth/dressing { PutOn }
 import ../cloth/stage { Stage }
 import ../cloth/weave { Weave }
 import ../inputs/units { Point, up }
-import ./tightness { eased_positions, is_held_by }
+import ./easing { eased_positions, is_held_by }
 
 // Cloth or a limb has to be this many meters out of place to count as having moved.
 const least_move = 0.01
