@@ -13,7 +13,7 @@ import ./cloth/stillness { Stillness, watch_interval }
 import ./cloth/weave { Weave }
 import ./cutting/mesh { Mesh }
 import ./fitting/catching { is_caught }
-import ./fitting/dragging { Fit }
+import ./fitting/fit { Fit }
 import ./fitting/shape { Hem, Shape, hem_of, shape_of }
 import ./fitting/tightness { TightPlace, are_ranked, tight_places }
 import ./hemming/recut { are_cut_alike, is_recut_from }
@@ -222,7 +222,7 @@ export fn Garment.tight_places(self) -> List<TightPlace> {
   claim if Fit.find(@stage, @cloth, @put_on, @poses, @gives) returns found
       and found.stretches(@stage.weave) returns measured {
     @stage.mannequin.holds(found.eased, @poses)
-      and @stage.mannequin.holds(found.weightless, @poses)
+      and (every dragged in found.dragged { @stage.mannequin.holds(dragged.weightless, @poses) })
       and are_ranked(result, @mesh, measured)
       and every index, stretch in measured {
         (stretch > @gives[index]) == result.any(place => place.triangles.has(index))
@@ -237,7 +237,8 @@ export fn Garment.tight_places(self) -> List<TightPlace> {
   }
 
   fit = Fit.find(@stage, @cloth, @put_on, @poses, @gives)
-  tight_places(@mesh, @gives, fit.stretches(@stage.weave), @cloth.positions, fit.worn, @body())
+  shown = @cloth.positions
+  tight_places(@mesh, @gives, fit.stretches(@stage.weave), shown, fit.worn(shown), @body())
 }
 
 // Returns the capsules as they're posed now.

@@ -25,93 +25,91 @@ const posing_speed = 0.5
 const posing_time = 0.5
 const posing_air = Air { gravity: 0.0, extra_drag: 10.0 }
 
-// These are by node. `worn` is where it's shown, or if it's dragged, where it belongs. `weightless`
-// only counts for the nodes that are dragged.
-pub data Fit {
-  worn: List<Point>,
-  eased: List<Point>,
-  weightless: List<Point>,
-  is_dragged: List<Bool>,
+// Cloth that has been dragged, and the copy that it's judged on. `weightless` has a position for
+// every node, and `belongs_at` has just the nodes that were dragged.
+pub data Dragged { weightless: List<Point>, belongs_at: Map<Size, Point> }
+
+// Looks at the parts that were put on in `start`, and returns none if their weight makes no
+// difference to their fit. `eased` is from `eased_positions`.
+pub fn Dragged.find(
+  start: PutOn,
+  stage: Stage,
+  cloth: Cloth,
+  eased: [Point],
+  poses: [Pose],
+  gives: [F64],
+) -> Dragged? {
+  claim if result is some(dragged) { stage.mannequin.holds(dragged.weightless, poses) }
+  claim if stage.weave.is_within(gives, eased) and stage.weave.is_within(gives, start.positions) {
+    result is none
+  }
+
+  movers = movers_of(start, stage, cloth, eased, poses, gives)
+  gauge = Gauge { weave: stage.weave, gives, movers }
+  strained = gauge.parts_tight_from_weight(eased)
+
+  // The copy is slow to make, so the cloth as it was put on is tried first.
+  if strained.is_empty() and gauge.parts_that_slid_off(start.positions).is_empty() { return none }
+
+  weightless = eased_positions(stage, posed_copy(stage, start, poses), poses, gives)
+  parts = Set.of(strained + gauge.parts_that_slid_off(weightless))
+
+  var belongs_at = Map<Size, Point>()
+  for node, part in stage.weave.parts {
+    if not parts.has(part) or movers[node] == :limb { continue }
+
+    // Smoothing may have taken it a little lower than it was placed.
+    smoothed_by = max(0.0, start.placed[node].y - start.positions[node].y)
+    belongs_at[node] = weightless[node] + up * smoothed_by
+  }
+
+  Dragged { weightless, belongs_at }
 }
 
-// `gives` has one for each triangle.
-pub fn Fit.find(stage: Stage, cloth: Cloth, put_on: [PutOn], poses: [Pose], gives: [F64]) -> Fit {
-  claim if stage.mannequin.holds(cloth.positions, poses) {
-    stage.mannequin.holds(result.eased, poses) and stage.mannequin.holds(result.weightless, poses)
-  }
+// What has moved a node from where it was put on: a limb's pull, or else the cloth's weight.
+type Mover = limb | weight | nothing
 
-  claim if stage.weave.is_within(gives, cloth.positions)
-      and every start in put_on { stage.weave.is_within(gives, start.positions) } {
-    identical(result.eased, cloth.positions) and identical(result.weightless, cloth.positions)
-  }
-
-  (weave, eased) = (stage.weave, eased_positions(stage, cloth, poses, gives))
-  var fit = Fit {
-    worn: cloth.positions,
-    eased,
-    weightless: eased,
-    is_dragged: eased.map(_ => false),
-  }
-
-  for start in put_on {
-    drifts = drifts_from(start, stage, cloth, poses)
-    is_pulled = pulled_nodes(stage, cloth, eased, drifts, poses, gives)
-    hangs = List.filled_by(eased.size, node => drifts[node] == :dropped and not is_pulled[node])
-    tight = parts_past(weave, eased, gives, 1.0, is_pulled.map(pulled => not pulled))
-
-    // A part may be tight from bearing its weight, or may have slid off a place where it's tight.
-    strained = parts_past(weave, eased, gives, loaded, hangs).filter(part => tight.has(part))
-    if strained.is_empty() and parts_past(weave, start.positions, gives, 1.0, hangs).is_empty() {
-      continue
-    }
-
-    weightless = eased_positions(stage, posed_copy(stage, start, poses), poses, gives)
-    dragged = Set.of(strained + parts_past(weave, weightless, gives, 1.0, hangs))
-    for node, part in weave.parts {
-      if not dragged.has(part) { continue }
-
-      fit.weightless[node] = weightless[node]
-      if is_pulled[node] { continue }
-
-      // Smoothing may have taken it a little lower than it was placed.
-      smoothed_by = max(0.0, start.placed[node].y - start.positions[node].y)
-      fit.worn[node] = weightless[node] + up * smoothed_by
-      fit.is_dragged[node] = true
-    }
-  }
-
-  fit
-}
-
-// Returns how much each triangle is stretched where it's judged.
-pub fn Fit.stretches(self, weave: Weave) -> List<F64> {
-  claim result.size == weave.patches.size
-  claim every index, patch in weave.patches {
-    identical(result[index], patch.stretch(@eased))
-      or identical(result[index], patch.stretch(@weightless))
-  }
-
-  weave.patches.map(patch => {
-    is_dragged = patch.nodes.any(node => @is_dragged[node])
-    if is_dragged { patch.stretch(@weightless) } else { patch.stretch(@eased) }
+fn movers_of(
+  start: PutOn,
+  stage: Stage,
+  cloth: Cloth,
+  eased: [Point],
+  poses: [Pose],
+  gives: [F64],
+) -> List<Mover> {
+  drifts = drifts_from(start, stage, cloth, poses)
+  is_pulled = pulled_nodes(stage, cloth, eased, drifts, poses, gives)
+  List.filled_by(eased.size, node => {
+    if is_pulled[node] { :limb } else if drifts[node] == :dropped { :weight } else { :nothing }
   })
 }
 
-// Returns the parts in which a triangle with a chosen node has used more than `share` of its give.
-fn parts_past(
-  weave: Weave,
-  positions: [Point],
-  gives: [F64],
-  share: F64,
-  is_chosen: [Bool],
-) -> List<Size> {
-  claim if share == 1.0 and weave.is_within(gives, positions) { result.is_empty() }
+// Tells which parts have been dragged. `gives` is by triangle, and `movers` by node.
+type Gauge { weave: read Weave, gives: [F64], movers: [Mover] }
+
+// Returns the parts that are tight where no limb pulls them, and whose fallen cloth bears a load.
+fn Gauge.parts_tight_from_weight(self, eased: [Point]) -> List<Size> {
+  tight = @parts_past(1.0, eased, moved_by: [:weight, :nothing])
+  bearing_weight = @parts_past(loaded, eased, moved_by: [:weight])
+  bearing_weight.filter(part => tight.has(part))
+}
+
+// Returns the parts whose weight has taken them off a place where they're tight. `undragged` is the
+// cloth without that weight.
+fn Gauge.parts_that_slid_off(self, undragged: [Point]) -> List<Size> {
+  @parts_past(1.0, undragged, moved_by: [:weight])
+}
+
+// Returns the parts in which a triangle has used more than `share` of its give, and has a corner
+// with one of these movers.
+fn Gauge.parts_past(self, share: F64, positions: [Point], moved_by: [Mover]) -> List<Size> {
+  claim if share == 1.0 and @weave.is_within(@gives, positions) { result.is_empty() }
 
   var parts = List<Size>()
-  for index, patch in weave.patches {
-    if patch.stretch(positions) / gives[index] > share
-        and patch.nodes.any(node => is_chosen[node]) {
-      _ = parts.push_unique(weave.parts[patch.nodes[0]])
+  for index, patch in @weave.patches {
+    if patch.stretch(positions) / @gives[index] > share
+        and patch.nodes.any(node => moved_by.has(@movers[node])) {
+      _ = parts.push_unique(@weave.parts[patch.nodes[0]])
     }
   }
 
