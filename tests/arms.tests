@@ -9,6 +9,7 @@ import ../inputs/pattern { Pattern }
 import ../inputs/samples { silk, wool }
 import ../inputs/units { Point }
 import ./studio { Arm, Skirt, Sleeve, figure, is_outside, pose, shoulder, shown_stretch, spacing }
+import ./verdicts { settled, settled_outside }
 
 // These are in degrees.
 type Slope = Int where 40 <= it <= 86
@@ -73,8 +74,7 @@ test "a skirt on hanging arms is as it would be if they were given level, and th
   lowered = arms.lowered_on(pattern)
 
   for edit piece in pattern.pieces { piece.placement.at.y += 0.01 * F64(lift) }
-  var garment = Garment(pattern, lowered.body(), spacing)
-  expect garment.settle(60.0) == :settled and is_outside(garment)
+  garment = settled_outside(Garment(pattern, lowered.body(), spacing))
 
   // A wide hem may fall in other folds, which moves its corners by up to 2 cm.
   expect garment.hem() is some(shown)
@@ -88,8 +88,7 @@ test "a skirt on hanging arms is as it would be if they were given level, and th
 
     // Cloth that touches a posed limb is judged without gliding, which moves its peak a little. So
     // the figure is compared with that on a mannequin with no arms.
-    var armless = Garment(pattern, figure, spacing)
-    expect armless.settle(60.0) == :settled
+    armless = settled(Garment(pattern, figure, spacing))
     expect places[0].stretch.is_near(armless.tight_places()[0].stretch, 0.02)
   } else {
     expect places.is_empty() and shown_stretch(garment) < 0.15
@@ -102,8 +101,7 @@ test "a skirt goes on under an arm while a sleeve goes on that arm, with or with
   pattern = sleeve.added_to(skirt.pattern(), figure.size)
 
   body: List<Capsule> = figure + [sleeve.arm.capsule()]
-  var garment = Garment(pattern, body, spacing)
-  expect garment.settle(60.0) == :settled and is_outside(garment)
+  garment = settled_outside(Garment(pattern, body, spacing))
   expect garment.tight_places().is_empty()
 
   // The skirt passes inside the arm, and the sleeve goes all the way around it.

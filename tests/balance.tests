@@ -5,6 +5,7 @@ import ../drape { Garment }
 import ../inputs/pattern { Pattern, Piece, Pin, Placement }
 import ../inputs/samples { jersey, panel, silk, upright }
 import ./studio { figure, spacing, torso }
+import ./verdicts { settled }
 
 type Side = Int where 15 <= it <= 40  // In centimeters.
 type Heading = Int where 0 <= it <= 4
@@ -39,7 +40,6 @@ test "a limp piece that's stood on its edge falls over, whether that's pinned or
     pattern.pins.push(Pin { piece: 0, at, capsule: torso, to: placement.place(at) })
   }
 
-  var garment = Garment(pattern, figure, spacing)
-  expect garment.settle(60.0) == :settled
+  garment = settled(Garment(pattern, figure, spacing))
   expect garment.shape().points.all(point => point.at.y < foot + tall / 2.0)
 }

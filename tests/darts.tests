@@ -6,6 +6,7 @@ import ../inputs/pattern { Corner, Edge, Fabric, Pattern, Piece, Pin, Placement,
 import ../inputs/samples { silk, upright, wool }
 import ../inputs/units { Flat }
 import ./studio { figure, hips, is_outside, spacing, torso, waist_height, waist_radius }
+import ./verdicts { settled_outside }
 
 // Each of the four darts takes in this much.
 const intake = 0.04
@@ -14,7 +15,7 @@ const intake = 0.04
 // they're sewn.
 data Darted { waist: F64 = 0.73, hip: F64 = 1.06, fabric: Fabric = wool, curl: F64 = 0.0 }
 
-fn Darted.pattern(self, sews_darts: Bool = true) -> Pattern {
+fn Darted.worn(self, sews_darts: Bool = true) -> Garment {
   (dart, side) = (@waist / 8.0, @waist / 4.0 + intake)
   right: List<Flat> = [
     vec2(@hip / 4.0, -0.55),
@@ -50,17 +51,11 @@ fn Darted.pattern(self, sews_darts: Bool = true) -> Pattern {
     }
   }
 
-  pattern
-}
-
-fn settled(pattern: Pattern) -> Garment {
-  var garment = Garment(pattern, figure, spacing)
-  expect garment.settle(60.0) == :settled and is_outside(garment)
-  garment
+  Garment(pattern, figure, spacing)
 }
 
 test "a darted skirt that has room closes its darts, hangs at its length and draws no warning" {
-  garment = settled(Darted { fabric: each(wool, silk), curl: each(0.0, 4.0) }.pattern())
+  garment = settled_outside(Darted { fabric: each(wool, silk), curl: each(0.0, 4.0) }.worn())
   expect garment.tight_places().is_empty()
   expect garment.hem() is some(hem) and 0.5 <= hem.lowest and hem.highest <= 0.53
 
@@ -76,17 +71,17 @@ test "a darted skirt that has room closes its darts, hangs at its length and dra
 
 test "darts that take in too much are tight at the waist, though it has room with them open" {
   skirt = Darted { waist: 0.63, fabric: each(wool, silk), curl: each(0.0, 4.0) }
-  expect settled(skirt.pattern(sews_darts: false)).tight_places().is_empty()
+  expect settled_outside(skirt.worn(sews_darts: false)).tight_places().is_empty()
 
   // It lacks 10%.
-  places = settled(skirt.pattern()).tight_places()
+  places = settled_outside(skirt.worn()).tight_places()
   expect places[0].capsule == torso and 0.09 < places[0].stretch < 0.14
   expect places.all(place => place.lowest > 0.97)
 }
 
 test "a darted skirt that's too small at the hips is tight there, and not at its waist" {
   // It lacks 9%.
-  places = settled(Darted { hip: 0.9, fabric: each(wool, silk) }.pattern()).tight_places()
+  places = settled_outside(Darted { hip: 0.9, fabric: each(wool, silk) }.worn()).tight_places()
   expect places[0].capsule == hips and 0.08 < places[0].stretch < 0.13
   expect places.all(place => place.lowest > 0.7 and place.highest < 1.0)
 }

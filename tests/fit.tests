@@ -3,18 +3,14 @@ import ../fitting/tightness { TightPlace }
 import ../inputs/pattern { Fabric }
 import ../inputs/samples { silk, wool }
 import ./studio { Skirt, figure, hip_height, hips, is_outside, pose, spacing, torso, waist_height }
-
-fn fitted(skirt: Skirt) -> List<TightPlace> {
-  var garment = skirt.worn()
-  expect garment.settle(60.0) == :settled and is_outside(garment)
-  garment.tight_places()
-}
+import ./verdicts { settled, settled_outside }
 
 fn reaches(place: TightPlace, height: F64) -> Bool { place.lowest <= height <= place.highest }
 
 test "a skirt that's too small at the hips is tight there, by about what it lacks" {
   hip = each(0.94, 0.85, 0.7, 0.55)
-  places = fitted(Skirt { hip, hem: 1.1, fabric: each(wool, silk) })
+  skirt = Skirt { hip, hem: 1.1, fabric: each(wool, silk) }
+  places = settled_outside(skirt.worn()).tight_places()
 
   for piece in 0..2 {
     expect places.any(place => place.piece == piece and reaches(place, hip_height))
@@ -28,7 +24,8 @@ test "a skirt that's too small at the hips is tight there, by about what it lack
 }
 
 test "a skirt that's too small at the waist is tight there, and not at the hips" {
-  places = fitted(Skirt { waist: each(0.66, 0.55, 0.4), fabric: each(wool, silk) })
+  skirt = Skirt { waist: each(0.66, 0.55, 0.4), fabric: each(wool, silk) }
+  places = settled_outside(skirt.worn()).tight_places()
   expect places[0].capsule == torso and reaches(places[0], waist_height)
   expect places.all(place => place.lowest > hip_height + 0.03)
 }
@@ -40,25 +37,28 @@ test "a doll's skirt is still reported as tight" {
 }
 
 test "a slippery skirt that's too small doesn't get out of it by riding up" {
-  places = fitted(Skirt { hip: 0.85, hem: 1.4, fabric: Fabric { ..silk, friction: 0.0 } })
+  skirt = Skirt { hip: 0.85, hem: 1.4, fabric: Fabric { ..silk, friction: 0.0 } }
+  places = settled_outside(skirt.worn()).tight_places()
   expect places[0].capsule == hips
 }
 
 test "a knit is only tight once it has used up its give" {
   knit = Fabric { ..wool, give: 0.3 }
-  expect fitted(Skirt { hip: 0.85, hem: 0.9, fabric: knit }).is_empty()
-  expect fitted(Skirt { hip: 0.65, hem: 0.9, fabric: knit })[0].capsule == hips
+  skirt = Skirt { hip: 0.85, hem: 0.9, fabric: knit }
+  expect settled_outside(skirt.worn()).tight_places().is_empty()
+  expect settled_outside(Skirt { ..skirt, hip: 0.65 }.worn()).tight_places()[0].capsule == hips
 }
 
 test "a roomy skirt draws no warning, however heavy it is and however few pins it has" {
   set_time_limit(120s)
   fabric = each(silk, wool, Fabric { ..wool, weight: 5.0, give: 0.01 })
   skirt = Skirt { hip: 1.3, hem: 2.4, length: 0.95, fabric, pins_per_piece: each(0, 1, 4) }
-  expect fitted(skirt).is_empty()
+  expect settled_outside(skirt.worn()).tight_places().is_empty()
 }
 
 test "a skirt that only just fits draws no warning" {
-  expect fitted(Skirt { waist: 0.71, hip: 1.03, hem: 1.05, fabric: each(wool, silk) }).is_empty()
+  skirt = Skirt { waist: 0.71, hip: 1.03, hem: 1.05, fabric: each(wool, silk) }
+  expect settled_outside(skirt.worn()).tight_places().is_empty()
 }
 
 test "a roomy skirt draws no warning while it's swung" {
@@ -83,7 +83,6 @@ test "cloth is tight between pins that are too far apart for it" {
   var pattern = Skirt { waist: 1.0 }.pattern()
   pattern.pins[2].to.z = 0.35
 
-  var garment = Garment(pattern, figure, spacing)
-  expect garment.settle(60.0) == :settled
+  garment = settled(Garment(pattern, figure, spacing))
   expect garment.tight_places()[0].piece == 0 and garment.tight_places()[0].at.z > 0.12
 }

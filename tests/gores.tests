@@ -5,8 +5,8 @@ import vectors { vec2, vec3 }
 import ../inputs/pattern { Edge, Pattern, Piece, Pin, Placement }
 import ../inputs/samples { panel, side_seam, silk, upright, wool }
 import ../inputs/units { Point }
-import ./holding { verdict }
 import ./studio { torso, waist_height, waist_radius }
+import ./verdicts { verdict }
 
 // Returns the level unit vector that's this part of the way around the body from the front.
 fn outward(turns: F64) -> Point { vec3((tau * turns).sin(), 0.0, (tau * turns).cos()) }

@@ -1,16 +1,11 @@
 import ../drape { Garment }
 import ../inputs/pattern { Pattern }
 import ./studio { Skirt, figure, pose, spacing, waist_height }
-
-fn settled(skirt: Skirt) -> Garment {
-  var garment = skirt.worn()
-  expect garment.settle(60.0) == :settled
-  garment
-}
+import ./verdicts { settled }
 
 test "the hem is the skirt's length below the waist, less what the hips take up" {
   length = each(0.4, 0.8)
-  garment = settled(Skirt { length })
+  garment = settled(Skirt { length }.worn())
   hem = garment.hem() else panic("the skirt has a hem")
   expect waist_height - length - 0.01 < hem.lowest <= hem.highest < waist_height - length + 0.04
 
@@ -21,7 +16,7 @@ test "the hem is the skirt's length below the waist, less what the hips take up"
 }
 
 test "a lifted leg raises the hem in front" {
-  var garment = settled(Skirt { hem: 2.0 })
+  var garment = settled(Skirt { hem: 2.0 }.worn())
   before = garment.hem() else panic("the skirt has a hem")
 
   garment.step(pose(0.0, 60.0), 1.0)
@@ -32,7 +27,8 @@ test "a lifted leg raises the hem in front" {
 }
 
 test "a hem that's too long lies on the floor" {
-  expect settled(Skirt { length: 1.3, hem: 2.0 }).hem() is some(hem) and 0.0 <= hem.lowest < 0.001
+  garment = settled(Skirt { length: 1.3, hem: 2.0 }.worn())
+  expect garment.hem() is some(hem) and 0.0 <= hem.lowest < 0.001
 }
 
 expect Garment(Pattern { ..Skirt {}.pattern(), hem: [] }, figure, spacing).hem() is none

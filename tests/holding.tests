@@ -10,31 +10,7 @@ import ../inputs/samples { panel, side_seam, silk, upright, wool }
 import ./studio {
   Skirt, figure, hip_height, hips, is_outside, left_leg, spacing, torso, waist_height,
 }
-
-// What the designer is told. Both legs count as one part.
-pub data Verdict { part: Size?, stretch: F64, lowest: F64, highest: F64 }
-
-pub fn verdict(pattern: Pattern) -> Verdict { verdict_at_rest(Garment(pattern, figure, spacing)) }
-
-pub fn verdict_at_rest(take garment: Garment) -> Verdict {
-  expect garment.settle(60.0) == :settled and is_outside(garment)
-
-  hem = garment.hem() else panic("the skirt has a hem")
-  places = garment.tight_places()
-  Verdict {
-    part: places.first()?.capsule.map(capsule => min(capsule, left_leg)),
-    stretch: places.first()?.stretch else 0.0,
-    lowest: hem.lowest,
-    highest: hem.highest,
-  }
-}
-
-pub fn expect_alike(rough: Verdict, exact: Verdict, hem_within: F64 = 0.015) {
-  expect rough.part == exact.part
-  expect rough.stretch.is_near(exact.stretch, max(0.02, exact.stretch / 4.0))
-  expect rough.lowest.is_near(exact.lowest, hem_within)
-  expect rough.highest.is_near(exact.highest, hem_within)
-}
+import ./verdicts { expect_alike, settled, verdict }
 
 fn raised(take pattern: Pattern, lifts: [F64]) -> Pattern {
   for piece, lift in lifts { pattern.pieces[piece].placement.at.y += lift }
@@ -149,8 +125,8 @@ test "a tier whose only pin hitches up its hem isn't put on over the arms" {
   var pattern = banded_skirt(1.2)
   pattern.pins.push(Pin { piece: 1, at: vec2(0.0, -0.6), capsule: hips, to: vec3(0.0, 0.9, 0.15) })
 
-  var garment = Garment(pattern, figure + [arms_out], spacing)
-  expect garment.settle(60.0) == :settled and garment.tight_places().is_empty()
+  garment = settled(Garment(pattern, figure + [arms_out], spacing))
+  expect garment.tight_places().is_empty()
   expect garment.hem() is some(hem) and hem.lowest < 0.5
 }
 

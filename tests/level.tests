@@ -7,6 +7,7 @@ import ../drape { Garment, Leveled, level_hem }
 import ../inputs/pattern { Corner, Edge, Fabric, Pattern, Piece, Pin, Placement }
 import ../inputs/samples { panel, silk, wool }
 import ./studio { Skirt, figure, hips, spacing }
+import ./verdicts { settled }
 
 // Levels a pattern, and expects rules 11 to 13 to hold.
 pub fn leveled(
@@ -23,8 +24,8 @@ pub fn leveled(
 }
 
 pub fn expect_as_told(pattern: Pattern, told: Leveled, body: [Capsule], height: F64, within: F64) {
-  var garment = Garment(told.pattern, body, spacing)
-  expect garment.settle(60.0) == :settled and garment.tight_places() == told.tight_places
+  garment = settled(Garment(told.pattern, body, spacing))
+  expect garment.tight_places() == told.tight_places
 
   hem = garment.hem() else panic("the new hem is named")
   expect hem.lowest == told.lowest and hem.highest == told.highest

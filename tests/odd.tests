@@ -10,6 +10,7 @@ import ../inputs/pattern { Corner, Edge, Fabric, Pattern, Piece, Pin, Placement,
 import ../inputs/samples { panel, side_seam, silk, upright, wool }
 import ./level { expect_as_told, like_pairs }
 import ./studio { figure, is_outside, spacing, torso }
+import ./verdicts { settled, settled_outside }
 
 test "a sleeve on a level arm is only tight if it's narrower than the arm" {
   arm = Capsule { from: vec3(0.0, 1.3, 0.0), to: vec3(0.5, 1.3, 0.0), radius: 0.045 }
@@ -23,8 +24,7 @@ test "a sleeve on a level arm is only tight if it's narrower than the arm" {
   }
 
   pieces = [Piece { ..panel(around, around, 0.3), placement }]
-  var garment = Garment(Pattern { pieces, seams: [side_seam(0, 0)] }, [arm], 0.025)
-  expect garment.settle(60.0) == :settled and is_outside(garment)
+  garment = settled_outside(Garment(Pattern { pieces, seams: [side_seam(0, 0)] }, [arm], 0.025))
   expect garment.tight_places().is_empty() == (ease > 1.0)
 }
 
@@ -45,8 +45,8 @@ test "a wool flounce on a silk panel draws no warning, and hangs at its length" 
     hem: [Edge { piece: 1, from: 1, to: 2 }],
   }
 
-  var garment = Garment(pattern, figure, spacing)
-  expect garment.settle(60.0) == :settled and garment.tight_places().is_empty()
+  garment = settled(Garment(pattern, figure, spacing))
+  expect garment.tight_places().is_empty()
   expect garment.hem() is some(hem) and hem.lowest.is_near(0.4, 0.03)
 }
 

@@ -3,8 +3,8 @@
 import vectors { vec2, vec3 }
 import ../inputs/pattern { Corner, Edge, Pattern, Piece, Pin, Placement, Seam }
 import ../inputs/samples { redrawn, silk, upright, wool }
-import ./holding { expect_alike, verdict }
 import ./studio { Skirt, torso, waist_height, waist_radius }
+import ./verdicts { expect_alike, verdict }
 
 // cloth/unrolling.tests draws many more shifts, but doesn't hang them.
 test "a skirt gets the same answer wherever its front and its back are drawn" {

@@ -3,30 +3,23 @@
 import ../drape { Garment }
 import ../inputs/pattern { Pattern }
 import ./studio { Arm, Skirt, Sleeve, figure, spacing }
-
-// What the designer is told about the skirt.
-data Verdict { stretch: F64, tight_up_to: F64, hem: F64 }
+import ./verdicts { Verdict }
 
 const arm = Arm { slope: 20.0 }
 
-fn verdict(pattern: Pattern, sleeve: Sleeve) -> Verdict {
+// Leaves out any tight place in the sleeve, which may be snagged too.
+fn verdict_on_skirt(pattern: Pattern, sleeve: Sleeve) -> Verdict {
   var garment = Garment(pattern, figure + [sleeve.arm.capsule()], spacing)
   expect garment.settle(60.0) != :moving
-
-  places = garment.tight_places().filter(place => place.piece < 2)
-  Verdict {
-    stretch: places.first()?.stretch else 0.0,
-    tight_up_to: places.max_by(place => place.highest)?.highest else 0.0,
-    hem: garment.hem()?.lowest else panic("the skirt has a hem"),
-  }
+  Verdict(garment, garment.tight_places().filter(place => place.piece < 2))
 }
 
 fn expect_no_difference(skirt: Skirt, sleeve: Sleeve) {
-  alone = verdict(skirt.pattern(), sleeve)
-  together = verdict(sleeve.added_to(skirt.pattern(), figure.size), sleeve)
+  alone = verdict_on_skirt(skirt.pattern(), sleeve)
+  together = verdict_on_skirt(sleeve.added_to(skirt.pattern(), figure.size), sleeve)
   expect together.stretch.is_near(alone.stretch, 0.005)
   expect together.tight_up_to.is_near(alone.tight_up_to, 1.5 * spacing)
-  expect together.hem.is_near(alone.hem, 0.005)
+  expect together.lowest.is_near(alone.lowest, 0.005)
 }
 
 test "a sleeve's pins don't let an unpinned skirt be pulled down over the hips" {

@@ -4,6 +4,7 @@ import ../drape { Garment, usual_spacing }
 import ../inputs/pattern { Pattern }
 import ../inputs/samples { silk, wool }
 import ./studio { Arm, Skirt, Sleeve, is_around_both_legs, is_outside, pose }
+import ./verdicts { settled, settled_outside }
 
 fn expect_room(garment: Garment) {
   expect is_outside(garment) and is_around_both_legs(garment) and garment.tight_places().is_empty()
@@ -11,8 +12,7 @@ fn expect_room(garment: Garment) {
 
 test "a wide hem that's held past the sides of the body draws no warning" {
   (hem, curl) = each((2.4, 4.0), (2.0, 5.0))
-  var garment = Skirt { waist: 0.72, hip: 1.2, hem, curl }.worn()
-  expect garment.settle(60.0) == :settled
+  garment = settled(Skirt { waist: 0.72, hip: 1.2, hem, curl }.worn())
   expect_room(garment)
 }
 
@@ -38,9 +38,6 @@ test "a roomy skirt goes on with no warning, whatever its hem and its curl" (
 test "a full sleeve that's rolled close to the arm only goes around it once" {
   // The arm measures 0.28, and the roll 0.38.
   sleeve = Sleeve { arm: Arm { slope: each(0.0, 60.0) }, around: each(0.5, 0.55, 0.75) }
-  pattern = sleeve.added_to(Pattern { pieces: [] }, 0)
-
-  var garment = Garment(pattern, [sleeve.arm.capsule()], usual_spacing)
-  expect garment.settle(60.0) == :settled and is_outside(garment)
+  garment = settled_outside(sleeve.worn_on([sleeve.arm.capsule()]))
   expect garment.tight_places().is_empty()
 }

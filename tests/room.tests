@@ -9,6 +9,7 @@ import ../fitting/tightness { TightPlace }
 import ../inputs/pattern { Pattern, Piece, Pin, Placement }
 import ../inputs/samples { panel, side_seam, silk, upright, wool }
 import ./studio { Skirt, figure, hips, is_outside, pose, spacing, torso }
+import ./verdicts { settled, settled_outside }
 
 // The figure's legs measure 0.70 around both. These knees stand out from them, and measure 0.76.
 const knees = [0.08, -0.08].map(x => {
@@ -41,10 +42,8 @@ test "a skirt that's only too small at the hem is only tight on the legs" (
     pins_per_piece,
   }
 
-  var garment = Garment(skirt.pattern(), if has_knees { figure + knees } else { figure }, spacing)
-  expect garment.settle(60.0) == :settled and is_outside(garment)
-
-  places = garment.tight_places()
+  body: List<Capsule> = if has_knees { figure + knees } else { figure }
+  places = settled_outside(Garment(skirt.pattern(), body, spacing)).tight_places()
   expect not places.is_empty() and places.all(place => place.highest < 0.78)
 }
 
@@ -69,8 +68,7 @@ test "cloth that's too short for its pins is still tight along its length" {
     to: vec3(0.0, 0.45, 0.13),
   })
 
-  var garment = Garment(pattern, figure, spacing)
-  expect garment.settle(60.0) == :settled
+  garment = settled(Garment(pattern, figure, spacing))
   expect garment.tight_places().any(place => place.lowest < 0.5)
 }
 
@@ -82,16 +80,14 @@ test "a tight bodice that's pinned at its lower edge isn't pulled down" {
     pins: [Pin { piece: 0, at: vec2(0.0, -0.2), capsule: torso, to: vec3(0.0, 1.05, 0.11) }],
   }
 
-  var garment = Garment(pattern, figure, usual_spacing)
-  expect garment.settle(60.0) == :settled
+  garment = settled(Garment(pattern, figure, usual_spacing))
   top_edge = garment.shape().points.filter(point => point.spot.y == 0.0)
   expect top_edge.all(point => point.at.y.is_near(1.25, 0.005))
 }
 
 test "a narrow hem that starts under the knees doesn't pull on a skirt without pins" {
   skirt = Skirt { waist: 0.73, hip: 1.12, hem: 0.58, length: 0.53, fabric: silk, pins_per_piece: 0 }
-  var garment = Garment(skirt.pattern(), figure + knees, spacing)
-  expect garment.settle(60.0) == :settled
+  garment = settled(Garment(skirt.pattern(), figure + knees, spacing))
 
   places = garment.tight_places()
   expect not places.is_empty() and places.all(place => place.highest < 0.78)
@@ -106,8 +102,7 @@ fn around_a_nod(
   side: F64 = spacing,
 ) -> (List<TightPlace>, List<TightPlace>) {
   body = figure + knees + [head]
-  var garment = Garment(skirt.pattern(), body, side)
-  expect garment.settle(60.0) == :settled
+  var garment = settled(Garment(skirt.pattern(), body, side))
   before = garment.tight_places()
 
   var poses = List.filled(body.size, Pose.identity())
@@ -172,8 +167,7 @@ test "a skirt that's only too small at the hem is only tight there, however the 
   fabric = if is_wool { wool } else { silk }
   skirt = Skirt { hip: 1.12, hem: 0.01 * F64(hem), length: 0.01 * F64(length), fabric }
   body: List<Capsule> = if has_legs { figure + knees } else { dress_form }
-  var garment = Garment(skirt.pattern(), body, spacing)
-  expect garment.settle(60.0) == :settled
+  var garment = settled(Garment(skirt.pattern(), body, spacing))
   before = garment.tight_places()
 
   axis = vec3(F64(toward).to_radians().cos(), 0.0, F64(toward).to_radians().sin())

@@ -5,6 +5,7 @@ import ../drape { Garment, usual_spacing }
 import ../inputs/pattern { Corner, Piece }
 import ../inputs/samples { silk, wool }
 import ./studio { Skirt, figure, is_outside, pose, shown_stretch, spacing }
+import ./verdicts { settled, settled_outside }
 
 test "a skirt settles outside the body, and then lies still until the mannequin moves" {
   size = each(0.7, 1.0, 1.6)
@@ -12,9 +13,9 @@ test "a skirt settles outside the body, and then lies still until the mannequin 
   expect garment.settle(0.2) == :moving
   expect garment.settle(60.0) == :settled and is_outside(garment)
 
-  settled = garment.shape()
+  at_rest = garment.shape()
   garment.step(pose(), 3600.0)
-  expect garment.shape() == settled
+  expect garment.shape() == at_rest
 
   garment.step(pose(90.0, 25.0), 0.5)
   expect garment.state() == :moving
@@ -23,13 +24,13 @@ test "a skirt settles outside the body, and then lies still until the mannequin 
 
 test "settled cloth is really at rest, and not just left alone" {
   size = each(0.7, 1.0, 1.6)
-  var garment = Skirt { hip: 1.15 * size, hem: 1.5 * size, fabric: each(wool, silk) }.worn()
-  expect garment.settle(60.0) == :settled
-  settled = garment.shape().points
+  skirt = Skirt { hip: 1.15 * size, hem: 1.5 * size, fabric: each(wool, silk) }
+  var garment = settled(skirt.worn())
+  at_rest = garment.shape().points
 
   // A turn that's too small to matter keeps the cloth running for five more seconds.
   garment.step(pose(1e-9), 5.0)
-  for i, point in garment.shape().points { expect (point.at - settled[i].at).length() < 0.001 }
+  for i, point in garment.shape().points { expect (point.at - at_rest[i].at).length() < 0.001 }
 }
 
 test "cloth that can't get out of the body isn't called settled" {
@@ -78,7 +79,6 @@ test "a skirt whose waist has a corner every 2 mm comes to rest" {
   var pattern = Skirt { waist: 0.73, hip: 1.06, hem: 1.06, curl: 4.0, fabric: silk }.pattern()
   pattern.pieces = pattern.pieces.map(piece => traced(piece, 182))
 
-  var garment = Garment(pattern, figure, usual_spacing)
-  expect garment.settle(60.0) == :settled and is_outside(garment)
+  garment = settled_outside(Garment(pattern, figure, usual_spacing))
   expect garment.tight_places().is_empty()
 }

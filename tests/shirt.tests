@@ -10,6 +10,7 @@ import ../inputs/pattern { Corner, Edge, Fabric, Pattern, Piece, Pin, Placement,
 import ../inputs/samples { silk, upright, wool }
 import ../inputs/units { Point }
 import ./studio { arm_radius, figure, is_outside, torso }
+import ./verdicts { settled_outside, worst_stretch }
 
 const chest = 1
 const shoulders = 2
@@ -103,11 +104,7 @@ fn seam(a: (Int, Int, Int), b: (Int, Int, Int)) -> Seam {
   Seam { a: Edge { piece: a.0, from: a.1, to: a.2 }, b: Edge { piece: b.0, from: b.1, to: b.2 } }
 }
 
-fn Shirt.settled(self) -> Garment {
-  var garment = Garment(@pattern(), @body(), usual_spacing)
-  expect garment.settle(60.0) == :settled and is_outside(garment)
-  garment
-}
+fn Shirt.worn(self) -> Garment { Garment(@pattern(), @body(), usual_spacing) }
 
 // Whether each cuff is on its own arm, and the sleeve's length from the top of its cap, less the
 // little that its folds take up.
@@ -133,7 +130,7 @@ test "a shirt that has room hangs from the shoulders and draws no warning, at an
     Shirt { slope: 65.0, curl: 4.0 },
   )
 
-  garment = shirt.settled()
+  garment = settled_outside(shirt.worn())
   expect shirt.has_sleeves_down(garment) and garment.tight_places().is_empty()
   expect garment.hem() is some(hem) and 0.95 <= hem.lowest and hem.highest <= 1.02
 }
@@ -143,7 +140,7 @@ test "a shirt with narrow cuffs is tight on both arms, and nowhere else" {
 
   // They lack 13%, and the peak at a tapered edge is up to half as much again.
   shirt = Shirt { slope: each(0.0, 20.0, 45.0), cuff: 0.25 }
-  garment = shirt.settled()
+  garment = settled_outside(shirt.worn())
   places = garment.tight_places()
   expect shirt.has_sleeves_down(garment) and 0.12 < places[0].stretch < 0.2
   expect [first_arm, first_arm + 1].all(arm => places.any(place => place.capsule == arm))
@@ -154,7 +151,7 @@ test "a shirt that's too small at the chest is tight there, and not in its sleev
   set_time_limit(120s)
 
   // It lacks 12%.
-  places = Shirt { slope: each(0.0, 45.0), chest: 0.78 }.settled().tight_places()
+  places = settled_outside(Shirt { slope: each(0.0, 45.0), chest: 0.78 }.worn()).tight_places()
   expect places[0].capsule == chest and 0.1 < places[0].stretch < 0.18
   expect places.all(place => place.piece < first_sleeve)
 }
@@ -179,31 +176,26 @@ test "sleeves go on level arms, and are judged alike, when they're held high or 
   rough.pieces[first_sleeve].placement.at.y += 0.1
   rough.pieces[first_sleeve + 1].placement.at.y -= 0.1
 
-  var garment = Garment(rough, shirt.body(), usual_spacing)
-  expect garment.settle(60.0) == :settled and is_outside(garment)
+  garment = settled_outside(Garment(rough, shirt.body(), usual_spacing))
   expect shirt.has_sleeves_down(garment)
 
-  exact = shirt.settled()
+  exact = settled_outside(shirt.worn())
   expect garment.hem() is some(hem)
     and exact.hem() is some(wanted)
     and hem.lowest.is_near(wanted.lowest, 0.015)
     and hem.highest.is_near(wanted.highest, 0.015)
 
-  (places, exact_places) = (garment.tight_places(), exact.tight_places())
+  both_places = [garment.tight_places(), exact.tight_places()]
   for piece in 0..rough.pieces.size {
-    expect worst_stretch(places, piece).is_near(worst_stretch(exact_places, piece), 0.02)
+    worst = both_places.map(places => worst_stretch(places.filter(place => place.piece == piece)))
+    expect worst[0].is_near(worst[1], 0.02)
   }
-}
-
-// Returns 0 for a piece that isn't tight.
-fn worst_stretch(places: [TightPlace], piece: Int) -> F64 {
-  places.first_where(place => place.piece == piece)?.stretch else 0.0
 }
 
 test "a shirt turns with the body, keeps its sleeves on and draws no warning" {
   set_time_limit(120s)
   shirt = each(Shirt { slope: 45.0 }, Shirt { slope: 20.0, fabric: silk, is_pinned: false })
-  var garment = shirt.settled()
+  var garment = settled_outside(shirt.worn())
   turn = Quat.from_rotation_vector(vec3(0.0, F64(90).to_radians(), 0.0))
   garment.step(shirt.body().map(_ => Pose { turn, at: Point.zero() }), 1.0)
   expect garment.settle(60.0) == :settled and is_outside(garment)
@@ -220,7 +212,7 @@ test "a shirt turns with the body, keeps its sleeves on and draws no warning" {
 test "a shirt keeps its sleeve on and its hem down when an arm is lifted, and draws no warning" {
   set_time_limit(120s)
   shirt = Shirt { slope: 45.0 }
-  var garment = shirt.settled()
+  var garment = settled_outside(shirt.worn())
 
   lift = Quat.from_rotation_vector(vec3(0.0, 0.0, shirt.slope.to_radians()))
   var poses = shirt.body().map(_ => Pose.identity())

@@ -6,23 +6,15 @@ import ../drape { Garment, usual_spacing }
 import ../inputs/pattern { Fabric, Pattern }
 import ../inputs/samples { jersey, silk, wool }
 import ./studio { Arm, Sleeve, arm_radius, is_outside, shoulder }
+import ./verdicts { settled_outside, worst_stretch }
 
 const arms = [-30.0, 0.0, 10.0, 20.0, 30.0, 45.0, 60.0, 75.0, 90.0].map(slope => Arm { slope })
 
-fn settled(sleeve: Sleeve, body: [Capsule]) -> Garment {
-  var garment = Garment(sleeve.added_to(Pattern { pieces: [] }, 0), body, usual_spacing)
-  expect garment.settle(60.0) == :settled and is_outside(garment)
-  garment
-}
-
-// Returns the worst place's stretch, or 0 if there's no warning.
-fn worst_stretch(garment: Garment) -> F64 { garment.tight_places().first()?.stretch else 0.0 }
-
-// Does the same for a sleeve on a plain arm, which has to settle at its cut length.
+// Returns the worst stretch of a sleeve on a plain arm, where it has to settle at its cut length.
 fn tightness(sleeve: Sleeve) -> F64 {
-  garment = settled(sleeve, [sleeve.arm.capsule()])
+  garment = settled_outside(sleeve.worn_on([sleeve.arm.capsule()]))
   expect sleeve.has_cuff_within(garment, 0.385, 0.415)
-  worst_stretch(garment)
+  worst_stretch(garment.tight_places())
 }
 
 test "a fitted sleeve that has room draws no warning" {
@@ -80,9 +72,9 @@ test "a sleeve is tight by about what it lacks, or not at all, whichever way the
   arm = Arm { slope: F64(slope), heading: F64(heading) }
   (around, fabric) = (0.001 * F64(millimeters), fabrics[fabric_index])
   sleeve = Sleeve { arm, around, fabric, pins }
-  garment = settled(sleeve, [arm.capsule()])
+  garment = settled_outside(sleeve.worn_on([arm.capsule()]))
 
-  (lack, stretch) = (2.0 * pi * arm_radius / around - 1.0, worst_stretch(garment))
+  (lack, stretch) = (2.0 * pi * arm_radius / around - 1.0, worst_stretch(garment.tight_places()))
   if lack > fabric.give { expect stretch > 0.0 }
   if lack < 0.95 * fabric.give - 0.008 { expect stretch == 0.0 }
   if stretch > 0.0 { expect lack <= stretch <= 1.15 * lack + 0.02 }
@@ -107,7 +99,7 @@ test "a sleeve or a trouser leg draws a warning once it lacks its give, and hard
   around = 2.0 * pi * radius / (1.0 + lack)
   sleeve = Sleeve { arm, around, fabric: Fabric { ..wool, give }, radius }
 
-  garment = settled(sleeve, [Capsule { ..arm.capsule(), radius }])
+  garment = settled_outside(sleeve.worn_on([Capsule { ..arm.capsule(), radius }]))
   expect garment.tight_places().is_empty() == is_within_give
 }
 
@@ -144,7 +136,8 @@ test "cloth around a limb of several capsules is as tight at any slope as when i
 ) {
   stretches = [Arm { slope: 90.0 }, Arm { slope: F64(slope), heading: F64(heading) }].map(arm => {
     sleeve = Sleeve { arm, around: 0.001 * F64(millimeters), fabric: fabrics[fabric_index], pins }
-    max(worst_stretch(settled(sleeve, limb.capsules(arm))), sleeve.fabric.give)
+    garment = settled_outside(sleeve.worn_on(limb.capsules(arm)))
+    max(worst_stretch(garment.tight_places()), sleeve.fabric.give)
   })
 
   expect stretches[1].is_near(stretches[0], max(0.02, stretches[0] / 4.0))
@@ -152,8 +145,9 @@ test "cloth around a limb of several capsules is as tight at any slope as when i
 
 test "a sleeve without pins is as tight over a bulge whichever end of the arm is higher" {
   stretches = [90.0, each(0.0, -90.0)].map(slope => {
-    arm = Arm { slope }
-    worst_stretch(settled(Sleeve { arm, around: 0.282, pins: 0 }, Limb.with_bulge.capsules(arm)))
+    sleeve = Sleeve { arm: Arm { slope }, around: 0.282, pins: 0 }
+    garment = settled_outside(sleeve.worn_on(Limb.with_bulge.capsules(sleeve.arm)))
+    worst_stretch(garment.tight_places())
   })
 
   expect stretches[0] > 0.07 and stretches[1].is_near(stretches[0], 0.005)
@@ -162,16 +156,17 @@ test "a sleeve without pins is as tight over a bulge whichever end of the arm is
 // The figure varies with the slope if the stretch has only partly spread around the arm.
 test "a very tight sleeve over a bulge is tight by about what it lacks, at any slope" {
   // It lacks 27%.
-  arm = Arm { slope: each(90.0, 0.0, -90.0) }
-  garment = settled(Sleeve { arm, around: 0.239, pins: 2 }, Limb.with_bulge.capsules(arm))
-  expect 0.27 < worst_stretch(garment) < 0.32
+  sleeve = Sleeve { arm: Arm { slope: each(90.0, 0.0, -90.0) }, around: 0.239, pins: 2 }
+  garment = settled_outside(sleeve.worn_on(Limb.with_bulge.capsules(sleeve.arm)))
+  expect 0.27 < worst_stretch(garment.tight_places()) < 0.32
 }
 
 // A wool sleeve on a thin arm, with a ball for an elbow that's `along` it.
 fn tightness_at_elbow(arm: Arm, along: F64, radius: F64, lack: F64) -> F64 {
   elbow = Capsule { from: arm.at(along), to: arm.at(along), radius }
   sleeve = Sleeve { arm, around: 2.0 * pi * radius / (1.0 + lack), radius: radius - 0.007 }
-  worst_stretch(settled(sleeve, [Capsule { ..arm.capsule(), radius: sleeve.radius }, elbow]))
+  body = [Capsule { ..arm.capsule(), radius: sleeve.radius }, elbow]
+  worst_stretch(settled_outside(sleeve.worn_on(body)).tight_places())
 }
 
 test "a sleeve that lacks 3.5% at the elbow is tight, even between two rows of its triangles" {

@@ -3,15 +3,14 @@
 import vectors { vec3 }
 import ../body/motion { Pose }
 import ../inputs/units { Point }
-import ./holding { Verdict, expect_alike, verdict_at_rest }
 import ./studio { Skirt, pose }
+import ./verdicts { Verdict, expect_alike, settled, verdict_at_rest }
 
 // The whole body turns by `turn` degrees and goes to `to`, as a leg is lifted by `lift` degrees.
 data Stride { lift: F64, turn: F64 = 0.0, to: Point = Point.zero() }
 
 fn Stride.verdict(self, hem: F64, seconds: F64, steps: Int = 1) -> Verdict {
-  var garment = Skirt { hip: 1.1, hem }.worn()
-  expect garment.settle(60.0) == :settled
+  var garment = settled(Skirt { hip: 1.1, hem }.worn())
   for step in 1..=steps {
     part = F64(step) / F64(steps)
     poses = pose(@turn * part, @lift * part).map(limb => Pose { ..limb, at: limb.at + @to * part })

@@ -5,7 +5,7 @@ import vectors { vec2, vec3 }
 import extra/space { Quat }
 import ../body/capsule { Capsule }
 import ../body/motion { Pose }
-import ../drape { Garment }
+import ../drape { Garment, usual_spacing }
 import ../inputs/pattern { Corner, Edge, Fabric, Pattern, Piece, Pin, Placement, Seam }
 import ../inputs/samples { panel, side_seam, wool }
 import ../inputs/units { Point }
@@ -129,6 +129,11 @@ pub fn Sleeve.added_to(self, take pattern: Pattern, capsule: Int) -> Pattern {
   }
 
   pattern
+}
+
+// It's worn by itself, at the usual spacing, and is pinned to the first capsule.
+pub fn Sleeve.worn_on(self, body: [Capsule]) -> Garment {
+  Garment(@added_to(Pattern { pieces: [] }, 0), body, usual_spacing)
 }
 
 // Whether all of its cuff is this far along the arm from where its top edge was placed.

@@ -8,6 +8,7 @@ import ../fitting/tightness { TightPlace }
 import ../inputs/pattern { Fabric }
 import ../inputs/samples { silk, wool }
 import ./studio { Skirt, figure, hip_height, is_outside, spacing, waist_height }
+import ./verdicts { settled_outside }
 
 // These are in centimeters. The waist measures from 57 to 101, and the hips from 63 to 154.
 type WaistRadius = Int where 9 <= it <= 16
@@ -118,12 +119,6 @@ data Cut {
   curl: Curl,
 }
 
-fn places_when_settled(skirt: Skirt, body: [Capsule], side: F64) -> List<TightPlace> {
-  var garment = Garment(skirt.pattern(), body, side)
-  expect garment.settle(60.0) == :settled and is_outside(garment)
-  garment.tight_places()
-}
-
 fn Reading.is_reported_in(self, places: [TightPlace]) -> Bool {
   places.any(place => place.lowest - 0.03 <= @height <= place.highest + 0.03)
     and places[0].stretch > 0.6 * @least_lack
@@ -149,7 +144,8 @@ fn expect_tape_to_agree(build: Build, cut: Cut, side: F64 = spacing, allowance: 
     held_out: body[1].radius + 0.035,
   }
 
-  (places, taken) = (places_when_settled(skirt, body, side), readings(skirt, body))
+  places = settled_outside(Garment(skirt.pattern(), body, side)).tight_places()
+  taken = readings(skirt, body)
 
   // Rule 4, with its allowance for a flared skirt.
   worst = taken.max_by(reading => reading.least_lack) else panic("the skirt has a length")
@@ -159,7 +155,10 @@ fn expect_tape_to_agree(build: Build, cut: Cut, side: F64 = spacing, allowance: 
 
     // Rule 4 lets a shaped top ride up at any spacing.
     may_ride_up = worst.height > body[1].from.y + 0.02 and worst.least_lack < limit + 0.02
-    expect may_ride_up or worst.is_reported_in(places_when_settled(skirt, body, usual_spacing))
+    if not may_ride_up {
+      finer = settled_outside(Garment(skirt.pattern(), body, usual_spacing))
+      expect worst.is_reported_in(finer.tight_places())
+    }
   }
 
   // Rule 5, with its margin for a shaped waist.

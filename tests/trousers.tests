@@ -13,6 +13,7 @@ import ./studio {
   figure, hips, is_outside, left_leg, pose, shown_stretch, spacing, torso, waist_height,
   waist_radius,
 }
+import ./verdicts { settled, settled_outside }
 
 const length = 0.85
 const leg_x = 0.08
@@ -73,14 +74,12 @@ fn seam(a: Int, b: Int, from: Int) -> Seam {
   Seam { a: Edge { piece: a, from, to: from + 1 }, b: Edge { piece: b, from, to: from + 1 } }
 }
 
-fn Trousers.settled(self) -> Garment {
+fn Trousers.worn(self) -> Garment {
   legs = figure[left_leg..].map(leg => {
     Capsule { ..leg, to: leg.to + vec3(0.75 * @splay * leg.to.x.sign(), 0.0, 0.0) }
   })
 
-  var garment = Garment(@pattern(), figure[..left_leg] + legs, usual_spacing)
-  expect garment.settle(60.0) == :settled and is_outside(garment)
-  garment
+  Garment(@pattern(), figure[..left_leg] + legs, usual_spacing)
 }
 
 // Whether the hem of a front and a back passes on both sides of their own leg, and not the other.
@@ -101,7 +100,7 @@ test "trousers that have room go on a leg at a time, hang at their length and dr
   set_time_limit(120s)
   (fabric, curl, splay) =
     each((wool, 0.0, 0.0), (silk, 0.0, 0.14), (silk, 4.0, 0.0), (wool, 10.0, 0.14))
-  garment = Trousers { fabric, curl, splay }.settled()
+  garment = settled_outside(Trousers { fabric, curl, splay }.worn())
   expect has_a_leg_each(garment) and garment.tight_places().is_empty()
   expect garment.hem() is some(hem) and 0.2 <= hem.lowest and hem.highest <= 0.26
 }
@@ -111,7 +110,7 @@ test "trousers that are too small at the hips are tight there, and not down the 
   (fabric, curl) = each((wool, 0.0), (silk, 8.0))
 
   // They lack 12%.
-  places = Trousers { hip: 0.88, fabric, curl }.settled().tight_places()
+  places = settled_outside(Trousers { hip: 0.88, fabric, curl }.worn()).tight_places()
   expect places[0].capsule == hips and 0.09 < places[0].stretch < 0.18
   expect places.all(place => place.lowest > 0.6)
 }
@@ -121,7 +120,7 @@ test "trousers that are too narrow at the ankles are tight on both, and nowhere 
   (fabric, curl) = each((wool, 0.0), (silk, 8.0))
 
   // They lack 11%.
-  garment = Trousers { ankle: 0.34, fabric, curl }.settled()
+  garment = settled_outside(Trousers { ankle: 0.34, fabric, curl }.worn())
   places = garment.tight_places()
   expect has_a_leg_each(garment) and 0.09 < places[0].stretch < 0.16
   expect [left_leg, left_leg + 1].all(leg => places.any(place => place.capsule == leg))
@@ -130,13 +129,13 @@ test "trousers that are too narrow at the ankles are tight on both, and nowhere 
 
 test "trousers that are too short in the rise are tight at the crotch" {
   set_time_limit(120s)
-  places = Trousers { rise: 0.34, fabric: each(wool, silk) }.settled().tight_places()
+  places = settled_outside(Trousers { rise: 0.34, fabric: each(wool, silk) }.worn()).tight_places()
   expect places[0].capsule == hips and places[0].at.y < 0.82 and places[0].at.x.abs() < 0.06
 }
 
 test "a trouser leg goes up with its leg, and the other stays down" {
   set_time_limit(120s)
-  var garment = Trousers { fabric: each(wool, silk) }.settled()
+  var garment = settled_outside(Trousers { fabric: each(wool, silk) }.worn())
   garment.step(pose(0.0, 40.0), 1.0)
   expect garment.settle(60.0) == :settled and is_outside(garment)
 
@@ -163,8 +162,7 @@ fn with_legs_apart(gap: F64) -> List<Capsule> {
 test "an inseam closes between legs that are close together" {
   set_time_limit(120s)
   pattern = Trousers { ankle: 0.54 }.pattern()
-  var garment = Garment(pattern, with_legs_apart(each(0.02, 0.005)), usual_spacing)
-  expect garment.settle(60.0) == :settled and is_outside(garment)
+  garment = settled_outside(Garment(pattern, with_legs_apart(each(0.02, 0.005)), usual_spacing))
   expect shown_stretch(garment) < 0.05 and garment.tight_places().is_empty()
   expect garment.hem() is some(hem) and 0.2 <= hem.lowest and hem.highest <= 0.26
 }
@@ -226,16 +224,16 @@ test "trousers on thighs that meet, or nearly do, are worn properly or are snagg
 
 test "trousers on thighs that are 5 mm apart are worn properly" {
   set_time_limit(120s)
-  var garment = Garment(roomy.pattern(), with_thighs(0.0775), usual_spacing)
-  expect garment.settle(60.0) == :settled and is_worn_properly(garment)
+  garment = settled(Garment(roomy.pattern(), with_thighs(0.0775), usual_spacing))
+  expect is_worn_properly(garment)
 }
 
 test "trousers are worn properly, with the same hem, if they're drawn across the table" {
   set_time_limit(120s)
   hems = [0.0, 0.6].map(x => {
     pattern = redrawn(Trousers { ..roomy, curl: 12.0 }.pattern(), List.filled(4, vec2(x, 0.0)))
-    var garment = Garment(pattern, with_thighs(0.07), usual_spacing)
-    expect garment.settle(60.0) == :settled and is_worn_properly(garment)
+    garment = settled(Garment(pattern, with_thighs(0.07), usual_spacing))
+    expect is_worn_properly(garment)
     garment.hem() else panic("the trousers have a hem")
   })
 
@@ -246,15 +244,14 @@ test "trousers are worn properly, with the same hem, if they're drawn across the
 test "legs that are too wide to be held flat keep enough of their curl to go on" {
   trousers = Trousers { ..roomy, hip: 1.4, ankle: 1.0, curl: each(8.0, 12.0) }
   pattern = redrawn(trousers.pattern(), List.filled(4, vec2(each(0.0, -0.3), 0.0)))
-  var garment = Garment(pattern, with_thighs(0.07), spacing)
-  expect garment.settle(60.0) == :settled and garment.tight_places().is_empty()
+  garment = settled(Garment(pattern, with_thighs(0.07), spacing))
+  expect garment.tight_places().is_empty()
 }
 
 test "trousers that have room draw no warning after a leg is lifted in a step backward" {
   set_time_limit(120s)
   body = with_thighs(0.07)
-  var garment = Garment(roomy.pattern(), body, usual_spacing)
-  expect garment.settle(60.0) == :settled
+  var garment = settled(Garment(roomy.pattern(), body, usual_spacing))
 
   // The thigh swings about the hip, and the shin hangs from it.
   (hip, knee) = (body[left_leg].from, body[left_leg].to)
@@ -290,8 +287,8 @@ test "trousers that are only too small, or only heavy, aren't snagged on legs th
   set_time_limit(120s)
   heavy_knit = Fabric { ..wool, weight: 5.0, give: 1.0 }
   trousers = each(Trousers { ..roomy, ankle: 0.44 }, Trousers { ..roomy, fabric: heavy_knit })
-  var garment = Garment(trousers.pattern(), with_legs_apart(0.005), usual_spacing)
-  expect garment.settle(60.0) == :settled and shown_stretch(garment) > 0.15
+  garment = settled(Garment(trousers.pattern(), with_legs_apart(0.005), usual_spacing))
+  expect shown_stretch(garment) > 0.15
 }
 
 test "trousers are lengthened on both legs, unless they snag" {

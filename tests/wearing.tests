@@ -3,6 +3,7 @@ import ../body/capsule { Capsule }
 import ../drape { Garment }
 import ../inputs/samples { silk, wool }
 import ./studio { Skirt, figure, is_around_both_legs, is_outside, pose, spacing }
+import ./verdicts { settled_outside }
 
 test "a skirt of any size goes on around the outside of the body" {
   size = each(0.5, 0.8, 1.0, 2.0)
@@ -53,7 +54,8 @@ test "a skirt goes on inside arms that hang beside it" {
     Capsule { from: vec3(x / 2.0, 1.38, 0.0), to: vec3(x * 1.15, 0.72, 0.0), radius: 0.04 }
   })
 
-  var garment = Garment(Skirt { fabric: each(wool, silk) }.pattern(), figure + arms, spacing)
-  expect garment.settle(60.0) == :settled and is_outside(garment) and is_around_both_legs(garment)
+  skirt = Skirt { fabric: each(wool, silk) }
+  garment = settled_outside(Garment(skirt.pattern(), figure + arms, spacing))
+  expect is_around_both_legs(garment)
   expect garment.tight_places().is_empty()
 }

@@ -9,6 +9,7 @@ import ../fitting/tightness { TightPlace }
 import ../inputs/pattern { Edge, Fabric, Pattern, Piece, Pin, Placement, Seam }
 import ../inputs/samples { jersey, panel, side_seam, upright, wool }
 import ./studio { Skirt, figure, left_leg, pose, spacing, torso, waist_height, waist_radius }
+import ./verdicts { settled }
 
 type Give = Int where 2 <= it <= 60     // In percent.
 type Weight = Int where 1 <= it <= 20   // In quarters of a kilogram per square meter.
@@ -46,11 +47,6 @@ fn Banded.pattern(self, lack: F64) -> Pattern {
   }
 }
 
-fn places_at_rest(take garment: Garment) -> List<TightPlace> {
-  expect garment.settle(60.0) == :settled
-  garment.tight_places()
-}
-
 type Ease = Int where 3 <= it <= 25  // In percent of the band.
 
 test "a waistband is tight at the waist if it's too small, and not if it has room, whatever it bears" (
@@ -60,7 +56,7 @@ test "a waistband is tight at the waist if it's too small, and not if it has roo
 ) {
   set_time_limit(120s)
   lack = if is_too_small { 0.01 * F64(skirt.give) + 0.05 } else { -0.01 * F64(ease) }
-  places = places_at_rest(Garment(skirt.pattern(lack), figure, spacing))
+  places = settled(Garment(skirt.pattern(lack), figure, spacing)).tight_places()
   expect places.is_empty() != is_too_small
   if places.first() is some(worst) {
     expect worst.piece == 0 and worst.capsule == torso and worst.stretch > 0.8 * lack
@@ -73,7 +69,7 @@ test "a very stretchy waistband that's too small is tight by about what it lacks
   for corner in [1, 2] { pattern.pieces[0].outline[corner].at.y = -0.04 }
   pattern.pieces[1] = tube(1.8, 0.6, waist_height - 0.04, Fabric { ..wool, weight: 1.1 })
 
-  worst = places_at_rest(Garment(pattern, figure, spacing))[0]
+  worst = settled(Garment(pattern, figure, spacing)).tight_places()[0]
   expect worst.piece == 0 and worst.lowest > 0.9 and worst.stretch.is_near(0.62, 0.08)
 }
 
@@ -86,16 +82,16 @@ test "a waistband that's too small is reported, though its skirt has dragged it 
   pattern.pieces[0].outline[1].at.y = -0.01
   pattern.pieces[0].outline[2].at.y = -0.01
 
-  places = places_at_rest(Garment(pattern, figure, spacing))
+  places = settled(Garment(pattern, figure, spacing)).tight_places()
   expect places.first() is some(worst) and worst.capsule == torso and worst.at.y < 0.2
   expect places[0].stretch.is_near(0.35, 0.05)
 }
 
 test "a waistband that has sagged draws no warning after a turn and a kick" {
-  var garment = Garment(Banded { ..sagging, pins: each(0, 1) }.pattern(-0.04), figure, spacing)
-  expect garment.settle(60.0) == :settled
+  skirt = Banded { ..sagging, pins: each(0, 1) }
+  var garment = settled(Garment(skirt.pattern(-0.04), figure, spacing))
   garment.step(pose(120.0, 40.0), 2.0)
-  expect places_at_rest(garment).is_empty()
+  expect settled(garment).tight_places().is_empty()
 }
 
 test "a waistband that sags as the arms are lowered draws no warning" {
@@ -103,14 +99,14 @@ test "a waistband that sags as the arms are lowered draws no warning" {
     Capsule { from: vec3(0.18 * side, 1.38, 0.0), to: vec3(0.3 * side, 0.72, 0.0), radius: 0.04 }
   })
 
-  expect places_at_rest(Garment(sagging.pattern(-0.04), figure + arms, spacing)).is_empty()
+  expect settled(Garment(sagging.pattern(-0.04), figure + arms, spacing)).tight_places().is_empty()
 }
 
 test "a skirt that has slid onto the hips still pulls on a lifted leg" {
-  var garment = Skirt { waist: 0.8, hip: 1.1, hem: 1.06, pins_per_piece: 0 }.worn()
-  expect garment.settle(60.0) == :settled and garment.tight_places().is_empty()
+  var garment = settled(Skirt { waist: 0.8, hip: 1.1, hem: 1.06, pins_per_piece: 0 }.worn())
+  expect garment.tight_places().is_empty()
   garment.step(pose(0.0, 55.0), 2.0)
-  expect places_at_rest(garment).any(place => place.capsule == left_leg)
+  expect settled(garment).tight_places().any(place => place.capsule == left_leg)
 }
 
 type Length = Int where 3 <= it <= 40  // In centimeters.
@@ -132,5 +128,5 @@ test "a strap draws no warning, whatever hangs from it" (
     pins: [Pin { piece: 0, at: vec2(0.0, 0.0), capsule: torso, to: top }],
   }
 
-  expect places_at_rest(Garment(pattern, figure, spacing)).is_empty()
+  expect settled(Garment(pattern, figure, spacing)).tight_places().is_empty()
 }
