@@ -27,10 +27,16 @@ pub fn panel(top: F64, bottom: F64, length: F64, fabric: Fabric = wool) -> Piece
   Piece { outline: corners.map(at => Corner { at }), fabric, placement: upright }
 }
 
-// Sews one panel's right edge to another's left edge.
-pub fn side_seam(left: Int, right: Int) -> Seam {
-  Seam { a: Edge { piece: left, from: 3, to: 2 }, b: Edge { piece: right, from: 0, to: 1 } }
+// Each edge is a piece and two of its corners.
+pub fn seam(a: (Int, Int, Int), b: (Int, Int, Int)) -> Seam {
+  Seam { a: Edge { piece: a.0, from: a.1, to: a.2 }, b: Edge { piece: b.0, from: b.1, to: b.2 } }
 }
+
+// Sews one panel's right edge to another's left edge.
+pub fn side_seam(left: Int, right: Int) -> Seam { seam((left, 3, 2), (right, 0, 1)) }
+
+// Sews one panel's bottom edge to another's top edge.
+pub fn tier_seam(above: Int, below: Int) -> Seam { seam((above, 1, 2), (below, 0, 3)) }
 
 // Draws each piece elsewhere on the table, and holds and pins the cloth exactly where it was.
 pub fn redrawn(take pattern: Pattern, shifts: [Flat]) -> Pattern {

@@ -8,7 +8,7 @@ import ../drape { Garment }
 import ../inputs/pattern { Pattern }
 import ../inputs/samples { silk, wool }
 import ../inputs/units { Point }
-import ./studio { Arm, Skirt, Sleeve, figure, is_outside, pose, shoulder, shown_stretch, spacing }
+import ./studio { Arm, Skirt, Sleeve, cm, figure, pose, shoulder, shown_stretch, spacing }
 import ./verdicts { settled, settled_outside }
 
 // These are in degrees.
@@ -69,11 +69,10 @@ test "a skirt on hanging arms is as it would be if they were given level, and th
   lift: Lift,
 ) {
   fabric = if is_wool { wool } else { silk }
-  var pattern =
-    Skirt { hip: if is_small { 0.85 } else { 1.3 }, hem: 0.01 * F64(hem), fabric }.pattern()
+  var pattern = Skirt { hip: if is_small { 0.85 } else { 1.3 }, hem: cm(hem), fabric }.pattern()
   lowered = arms.lowered_on(pattern)
 
-  for edit piece in pattern.pieces { piece.placement.at.y += 0.01 * F64(lift) }
+  for edit piece in pattern.pieces { piece.placement.at.y += cm(lift) }
   garment = settled_outside(Garment(pattern, lowered.body(), spacing))
 
   // A wide hem may fall in other folds, which moves its corners by up to 2 cm.

@@ -4,7 +4,7 @@ import vectors { vec2, vec3 }
 import ../drape { Garment }
 import ../inputs/pattern { Pattern, Piece, Pin, Placement }
 import ../inputs/samples { jersey, panel, silk, upright }
-import ./studio { figure, spacing, torso }
+import ./studio { cm, figure, spacing, torso }
 import ./verdicts { settled }
 
 type Side = Int where 15 <= it <= 40  // In centimeters.
@@ -20,7 +20,7 @@ test "a limp piece that's stood on its edge falls over, whether that's pinned or
   pins: PinCount,
   is_silk: Bool,
 ) {
-  (wide, tall) = (0.01 * F64(width), 0.01 * F64(height))
+  (wide, tall) = (cm(width), cm(height))
   (x, z) = [(1.0, 0.0), (0.0, 1.0), (-1.0, 0.0), (0.0, -1.0), (1.0, 1.0)][heading]
   lean = [0.0, 1e-15, -1e-9, 1e-4, -0.003][tilt]
 

@@ -5,7 +5,7 @@ import ../drape { Garment }
 import ../inputs/pattern { Corner, Edge, Fabric, Pattern, Piece, Pin, Placement, Seam }
 import ../inputs/samples { silk, upright, wool }
 import ../inputs/units { Flat }
-import ./studio { figure, hips, is_outside, spacing, torso, waist_height, waist_radius }
+import ./studio { figure, hips, spacing, torso, waist_height, waist_radius }
 import ./verdicts { settled_outside }
 
 // Each of the four darts takes in this much.

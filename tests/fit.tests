@@ -2,7 +2,7 @@ import ../drape { Garment }
 import ../fitting/tightness { TightPlace }
 import ../inputs/pattern { Fabric }
 import ../inputs/samples { silk, wool }
-import ./studio { Skirt, figure, hip_height, hips, is_outside, pose, spacing, torso, waist_height }
+import ./studio { Skirt, figure, hip_height, hips, pose, spacing, torso, waist_height }
 import ./verdicts { settled, settled_outside }
 
 fn reaches(place: TightPlace, height: F64) -> Bool { place.lowest <= height <= place.highest }

@@ -5,10 +5,10 @@ import vectors { vec2, vec3 }
 import ../body/capsule { Capsule }
 import ../body/motion { Pose }
 import ../drape { Garment }
-import ../inputs/pattern { Edge, Pattern, Piece, Pin, Placement, Seam }
-import ../inputs/samples { panel, side_seam, silk, upright, wool }
+import ../inputs/pattern { Edge, Pattern, Piece, Pin, Placement }
+import ../inputs/samples { panel, side_seam, silk, tier_seam, wool }
 import ./studio {
-  Skirt, figure, hip_height, hips, is_outside, left_leg, spacing, torso, waist_height,
+  Skirt, cm, figure, hip_height, hips, is_outside, spacing, torso, tube, waist_height,
 }
 import ./verdicts { expect_alike, settled, verdict }
 
@@ -45,32 +45,29 @@ test "a pinned skirt goes on in the very same shape however high its pieces are 
   expect Garment(rough, figure, spacing).shape() == Garment(pattern, figure, spacing).shape()
 }
 
-fn cm(length: Int) -> F64 { 0.01 * F64(length) }
+// A pinned waistband, and tiers that each hang from the one above. A tier is given by how far
+// around it is, its length and the height of its top.
+fn tiered_skirt(tiers: [(F64, F64, F64)]) -> Pattern {
+  pieces = [tube(0.75, 0.05, waist_height, held_out: 0.19)]
+    + tiers.map(((around, length, top)) => tube(around, length, top, held_out: 0.19))
 
-// A tube that's rolled around the figure, with its top edge at `top`.
-fn tube(around: F64, length: F64, top: F64) -> Piece {
-  placement = Placement { ..upright, at: vec3(0.0, top, 0.19), curl: 1.0 / 0.19 }
-  Piece { ..panel(around, around, length), placement }
-}
-
-test "tiers that hang from a pinned waistband are worn where the seams put them" {
-  pattern = Pattern {
-    pieces: [tube(0.75, 0.05, waist_height), tube(0.9, 0.08, 1.0), tube(0.9, 0.3, 0.92)],
-    seams: [side_seam(0, 0), side_seam(1, 1), side_seam(2, 2), hung_from(0), hung_from(1)],
+  Pattern {
+    pieces,
+    seams: List.filled_by(pieces.size, piece => side_seam(piece, piece))
+      + List.filled_by(tiers.size, piece => tier_seam(piece, piece + 1)),
     pins: [
       Pin { piece: 0, at: vec2(0.0, 0.0), capsule: torso, to: vec3(0.0, waist_height, 0.11) },
       Pin { piece: 0, at: vec2(0.375, 0.0), capsule: torso, to: vec3(0.0, waist_height, -0.11) },
     ],
-    hem: [Edge { piece: 2, from: 1, to: 2 }],
+    hem: [Edge { piece: tiers.size, from: 1, to: 2 }],
   }
+}
 
+test "tiers that hang from a pinned waistband are worn where the seams put them" {
+  pattern = tiered_skirt([(0.9, 0.08, 1.0), (0.9, 0.3, 0.92)])
   exact = verdict(pattern)
   expect exact.part == hips
   expect_alike(verdict(raised(pattern, each([0.0, 0.1, 0.1], [0.1, -0.1, 0.1]))), exact)
-}
-
-fn hung_from(piece: Int) -> Seam {
-  Seam { a: Edge { piece, from: 1, to: 2 }, b: Edge { piece: piece + 1, from: 0, to: 3 } }
 }
 
 test "a skirt that's drawn sideways on the table is brought to its pins too" {
@@ -106,18 +103,7 @@ test "pins that hitch up the hem don't hide tight hips, even if they outnumber t
   expect verdict(pattern).part == hips
 }
 
-// A waistband, and a length of cloth that hangs from it. Only the waistband is pinned.
-fn banded_skirt(around: F64) -> Pattern {
-  Pattern {
-    pieces: [tube(0.75, 0.05, waist_height), tube(around, 0.6, 1.0)],
-    seams: [side_seam(0, 0), side_seam(1, 1), hung_from(0)],
-    pins: [
-      Pin { piece: 0, at: vec2(0.0, 0.0), capsule: torso, to: vec3(0.0, waist_height, 0.11) },
-      Pin { piece: 0, at: vec2(0.375, 0.0), capsule: torso, to: vec3(0.0, waist_height, -0.11) },
-    ],
-    hem: [Edge { piece: 1, from: 1, to: 2 }],
-  }
-}
+fn banded_skirt(around: F64) -> Pattern { tiered_skirt([(around, 0.6, 1.0)]) }
 
 const arms_out = Capsule { from: vec3(-0.7, 1.3, 0.0), to: vec3(0.7, 1.3, 0.0), radius: 0.045 }
 
@@ -183,7 +169,8 @@ test "a pin that holds one spot of a bodice's top edge down doesn't lower the wh
     Pin { piece: 0, at: vec2(0.0, 0.0), capsule: torso, to: vec3(0.0, 1.15, 0.12) },
   ]
 
-  pattern = Pattern { pieces: [tube(0.64, 0.2, 1.25)], seams: [side_seam(0, 0)], pins }
+  bodice = tube(0.64, 0.2, 1.25, held_out: 0.19)
+  pattern = Pattern { pieces: [bodice], seams: [side_seam(0, 0)], pins }
   expect top_of(Garment(pattern, figure, spacing)) > 1.18
 }
 

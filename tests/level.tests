@@ -6,7 +6,7 @@ import ../cutting/arc { Arc }
 import ../drape { Garment, Leveled, level_hem }
 import ../inputs/pattern { Corner, Edge, Fabric, Pattern, Piece, Pin, Placement }
 import ../inputs/samples { panel, silk, wool }
-import ./studio { Skirt, figure, hips, spacing }
+import ./studio { Skirt, cm, figure, hips, spacing }
 import ./verdicts { settled }
 
 // Levels a pattern, and expects rules 11 to 13 to hold.
@@ -256,9 +256,9 @@ test "any plain skirt is leveled, with curved, gathered or open sides and a slan
   is_wool: Bool,
 ) {
   fabric = if is_wool { wool } else { silk }
-  var skirt = Skirt { hip: 1.1, hem: 0.01 * F64(hem), length: 0.45, fabric }.pattern()
+  var skirt = Skirt { hip: 1.1, hem: cm(hem), length: 0.45, fabric }.pattern()
   skirt.pieces[0].outline[1].bow = 0.005 * F64(bow)
-  skirt.pieces[1].outline[2].at.y += 0.01 * F64(slant)
+  skirt.pieces[1].outline[2].at.y += cm(slant)
   if is_open { _ = skirt.seams.pop() }
-  _ = leveled(skirt, 0.01 * F64(height))
+  _ = leveled(skirt, cm(height))
 }

@@ -6,10 +6,10 @@ import extra/space { Quat }
 import ../body/capsule { Capsule }
 import ../body/motion { Pose }
 import ../drape { Garment, level_hem }
-import ../inputs/pattern { Corner, Edge, Fabric, Pattern, Piece, Pin, Placement, Seam }
-import ../inputs/samples { panel, side_seam, silk, upright, wool }
+import ../inputs/pattern { Corner, Edge, Fabric, Pattern, Piece, Pin, Placement }
+import ../inputs/samples { panel, seam, side_seam, silk, tier_seam, upright, wool }
 import ./level { expect_as_told, like_pairs }
-import ./studio { figure, is_outside, spacing, torso }
+import ./studio { figure, spacing, torso }
 import ./verdicts { settled, settled_outside }
 
 test "a sleeve on a level arm is only tight if it's narrower than the arm" {
@@ -38,7 +38,7 @@ test "a wool flounce on a silk panel draws no warning, and hangs at its length" 
         placement: Placement { ..held, at: vec3(0.0, 0.7, 0.3) },
       },
     ],
-    seams: [Seam { a: Edge { piece: 0, from: 1, to: 2 }, b: Edge { piece: 1, from: 0, to: 3 } }],
+    seams: [tier_seam(0, 1)],
     pins: [-0.14, 0.0, 0.14].map(x => {
       Pin { piece: 0, at: vec2(x, -0.01), capsule: torso, to: vec3(x, 0.99, 0.3) }
     }),
@@ -50,20 +50,20 @@ test "a wool flounce on a silk panel draws no warning, and hangs at its length" 
   expect garment.hem() is some(hem) and hem.lowest.is_near(0.4, 0.03)
 }
 
-// These are in steps of 2 cm, so that corners, pins and capsules often coincide.
+// These are on a grid of 2 cm, so that corners, pins and capsules often coincide.
 type Small = Int where -6 <= it <= 6
 type Few = Int where 0 <= it <= 3
 data Scrap { corners: [(Small, Small, Small); 4], weight: Few, stiffness: Few, curl: Small }
 type Stitches = List<(Bool, Few, Bool, Few, Bool)> where it.size <= 3
 type Pricks = List<(Bool, Small, Small, Small)> where it.size <= 3
 
-fn cm(steps: Small) -> F64 { 0.02 * F64(steps) }
+fn on_grid(steps: Small) -> F64 { 0.02 * F64(steps) }
 
 fn Scrap.piece(self) -> Piece {
   square = [vec2(-0.12, 0.12), vec2(-0.12, -0.12), vec2(0.12, -0.12), vec2(0.12, 0.12)]
   outline = List.filled_by(4, i => {
     (x, y, bow) = @corners[i]
-    Corner { at: square[i] + vec2(cm(x), cm(y)), bow: cm(bow) / 4.0 }
+    Corner { at: square[i] + vec2(on_grid(x), on_grid(y)), bow: on_grid(bow) / 4.0 }
   })
 
   weight = [0.005, 0.05, 0.5, 5.0][@weight]
@@ -80,18 +80,15 @@ fn Scrap.piece(self) -> Piece {
 fn sewn(a: Scrap, b: Scrap, stitches: Stitches, pricks: Pricks) -> Pattern {
   seams = stitches.map(((first, i, second, j, is_backward)) => {
     (from, to) = if is_backward { ((j + 1) % 4, j) } else { (j, (j + 1) % 4) }
-    Seam {
-      a: Edge { piece: Int(first), from: i, to: (i + 1) % 4 },
-      b: Edge { piece: Int(second), from, to },
-    }
+    seam((Int(first), i, (i + 1) % 4), (Int(second), from, to))
   })
 
   pins = pricks.map(((piece, x, y, z)) => {
     Pin {
       piece: Int(piece),
-      at: vec2(cm(x), cm(y)),
+      at: vec2(on_grid(x), on_grid(y)),
       capsule: 0,
-      to: vec3(cm(x), 1.0 + cm(y), cm(z)),
+      to: vec3(on_grid(x), 1.0 + on_grid(y), on_grid(z)),
     }
   })
 
@@ -106,7 +103,7 @@ test "any pattern is either refused or stays in one finite piece" (
   ball: Small,
   turn: Small,
 ) {
-  center = vec3(0.0, 1.0, cm(ball))
+  center = vec3(0.0, 1.0, on_grid(ball))
   body = [Capsule { from: center, to: center, radius: 0.03 }]
   var garment = Garment(sewn(a, b, stitches, pricks), body, 0.1) catch _ { return }
 
@@ -141,8 +138,8 @@ test "any pattern is either refused or leveled, whichever edges are its hem" (
   })
 
   body = [Capsule { from: vec3(0.0, 1.0, -1.0), to: vec3(0.0, 1.0, -1.0), radius: 0.03 }]
-  told = level_hem(pattern, body, spacing, 0.85 + 2.0 * cm(height)) catch _ { return }
-  expect_as_told(pattern, told, body, 0.85 + 2.0 * cm(height), within: 0.025)
+  told = level_hem(pattern, body, spacing, 0.85 + 2.0 * on_grid(height)) catch _ { return }
+  expect_as_told(pattern, told, body, 0.85 + 2.0 * on_grid(height), within: 0.025)
 }
 
 test "any two like pieces are either refused or kept alike, however they're sewn and hung" (
@@ -156,7 +153,7 @@ test "any two like pieces are either refused or kept alike, however they're sewn
   hem = hems.flat_map(((_, from)) => [0, 1].map(piece => Edge { piece, from, to: (from + 1) % 4 }))
   var pattern = Pattern { ..sewn(scrap, scrap, stitches, []), hem }
   for index, edit piece in pattern.pieces {
-    at = upright.at + vec3(0.0, cm(drop) / 4.0, 0.05) * F64(index)
+    at = upright.at + vec3(0.0, on_grid(drop) / 4.0, 0.05) * F64(index)
     piece = Piece { outline: piece.outline, fabric: wool, placement: Placement { ..upright, at } }
   }
 
@@ -170,7 +167,7 @@ test "any two like pieces are either refused or kept alike, however they're sewn
   }
 
   body = [Capsule { from: vec3(0.0, 1.0, -1.0), to: vec3(0.0, 1.0, -1.0), radius: 0.03 }]
-  level = 0.85 + 2.0 * cm(height)
+  level = 0.85 + 2.0 * on_grid(height)
   told = level_hem(pattern, body, spacing, level, keeps_alike: true) catch _ { return }
   expect_as_told(pattern, told, body, level, within: 0.025)
   expect like_pairs(told.pattern).has((0, 1))

@@ -1,8 +1,8 @@
 // Where a piece lies on the table makes no difference to how it hangs.
 
 import vectors { vec2, vec3 }
-import ../inputs/pattern { Corner, Edge, Pattern, Piece, Pin, Placement, Seam }
-import ../inputs/samples { redrawn, silk, upright, wool }
+import ../inputs/pattern { Corner, Edge, Pattern, Piece, Pin, Placement }
+import ../inputs/samples { redrawn, seam, silk, upright, wool }
 import ./studio { Skirt, torso, waist_height, waist_radius }
 import ./verdicts { expect_alike, verdict }
 
@@ -37,8 +37,7 @@ fn paneled_skirt(hem: F64, curl: F64) -> Pattern {
   }
 
   for (a, b, from) in [(0, 1, 0), (2, 3, 0), (0, 2, 2), (0, 2, 3), (1, 3, 2), (1, 3, 3)] {
-    edge = Edge { piece: a, from, to: from + 1 }
-    pattern.seams.push(Seam { a: edge, b: Edge { ..edge, piece: b } })
+    pattern.seams.push(seam((a, from, from + 1), (b, from, from + 1)))
   }
 
   pattern

@@ -2,7 +2,7 @@
 
 import ../drape { Garment }
 import ../inputs/pattern { Pattern }
-import ./studio { Arm, Skirt, Sleeve, figure, spacing }
+import ./studio { Arm, Skirt, Sleeve, cm, figure, spacing }
 import ./verdicts { Verdict }
 
 const arm = Arm { slope: 20.0 }
@@ -47,11 +47,7 @@ test "a sleeve makes no difference to a skirt, whichever of them is tight or pin
   is_sleeve_pinned: Bool,
 ) {
   expect_no_difference(
-    Skirt { hip: 0.01 * F64(hip), hem: 0.01 * F64(hem), pins_per_piece: 4 * Int(is_skirt_pinned) },
-    Sleeve {
-      arm: Arm { slope: F64(slope) },
-      around: 0.01 * F64(around),
-      pins: 4 * Int(is_sleeve_pinned),
-    },
+    Skirt { hip: cm(hip), hem: cm(hem), pins_per_piece: 4 * Int(is_skirt_pinned) },
+    Sleeve { arm: Arm { slope: F64(slope) }, around: cm(around), pins: 4 * Int(is_sleeve_pinned) },
   )
 }

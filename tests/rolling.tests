@@ -1,9 +1,8 @@
 // A roomy garment draws no warning, however tightly its pieces were rolled.
 
-import ../drape { Garment, usual_spacing }
-import ../inputs/pattern { Pattern }
+import ../drape { Garment }
 import ../inputs/samples { silk, wool }
-import ./studio { Arm, Skirt, Sleeve, is_around_both_legs, is_outside, pose }
+import ./studio { Arm, Skirt, Sleeve, cm, is_around_both_legs, is_outside, pose }
 import ./verdicts { settled, settled_outside }
 
 fn expect_room(garment: Garment) {
@@ -30,7 +29,7 @@ test "a roomy skirt goes on with no warning, whatever its hem and its curl" (
   is_wool: Bool,
 ) {
   fabric = if is_wool { wool } else { silk }
-  var garment = Skirt { hip: 0.01 * F64(hip), hem: 0.01 * F64(hem), fabric, curl: F64(curl) }.worn()
+  var garment = Skirt { hip: cm(hip), hem: cm(hem), fabric, curl: F64(curl) }.worn()
   garment.step(pose(), 0.2)
   expect_room(garment)
 }

@@ -8,7 +8,7 @@ import ../drape { Garment, usual_spacing }
 import ../fitting/tightness { TightPlace }
 import ../inputs/pattern { Pattern, Piece, Pin, Placement }
 import ../inputs/samples { panel, side_seam, silk, upright, wool }
-import ./studio { Skirt, figure, hips, is_outside, pose, spacing, torso }
+import ./studio { Skirt, cm, figure, hips, pose, spacing, torso }
 import ./verdicts { settled, settled_outside }
 
 // The figure's legs measure 0.70 around both. These knees stand out from them, and measure 0.76.
@@ -34,10 +34,10 @@ test "a skirt that's only too small at the hem is only tight on the legs" (
   has_knees: Bool,
 ) {
   skirt = Skirt {
-    waist: 0.01 * F64(waist),
-    hip: 0.01 * F64(hip),
-    hem: 0.01 * F64(hem),
-    length: 0.01 * F64(length),
+    waist: cm(waist),
+    hip: cm(hip),
+    hem: cm(hem),
+    length: cm(length),
     fabric: if is_wool { wool } else { silk },
     pins_per_piece,
   }
@@ -129,7 +129,7 @@ test "a skirt is judged alike however a part of the body that it doesn't touch i
   length: Length,
   nod: Nod,
 ) {
-  skirt = Skirt { hip: 0.01 * F64(hip), hem: 0.01 * F64(hem), length: 0.01 * F64(length) }
+  skirt = Skirt { hip: cm(hip), hem: cm(hem), length: cm(length) }
   (before, after) = around_a_nod(skirt, F64(nod))
 
   // Cloth that's woken may creep a little, so a place that's only just tight can come or go.
@@ -165,7 +165,7 @@ test "a skirt that's only too small at the hem is only tight there, however the 
   facing: Bearing,
 ) {
   fabric = if is_wool { wool } else { silk }
-  skirt = Skirt { hip: 1.12, hem: 0.01 * F64(hem), length: 0.01 * F64(length), fabric }
+  skirt = Skirt { hip: 1.12, hem: cm(hem), length: cm(length), fabric }
   body: List<Capsule> = if has_legs { figure + knees } else { dress_form }
   var garment = settled(Garment(skirt.pattern(), body, spacing))
   before = garment.tight_places()

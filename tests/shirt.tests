@@ -5,9 +5,8 @@ import extra/space { Quat }
 import ../body/capsule { Capsule }
 import ../body/motion { Pose }
 import ../drape { Garment, usual_spacing }
-import ../fitting/tightness { TightPlace }
-import ../inputs/pattern { Corner, Edge, Fabric, Pattern, Piece, Pin, Placement, Seam }
-import ../inputs/samples { silk, upright, wool }
+import ../inputs/pattern { Corner, Edge, Fabric, Pattern, Piece, Pin, Placement }
+import ../inputs/samples { seam, silk, upright, wool }
 import ../inputs/units { Point }
 import ./studio { arm_radius, figure, is_outside, torso }
 import ./verdicts { settled_outside, worst_stretch }
@@ -98,10 +97,6 @@ fn Shirt.pattern(self) -> Pattern {
 
 fn outline_of(corners: [(F64, F64)]) -> List<Corner> {
   corners.map(((x, y)) => Corner { at: vec2(x, y) })
-}
-
-fn seam(a: (Int, Int, Int), b: (Int, Int, Int)) -> Seam {
-  Seam { a: Edge { piece: a.0, from: a.1, to: a.2 }, b: Edge { piece: b.0, from: b.1, to: b.2 } }
 }
 
 fn Shirt.worn(self) -> Garment { Garment(@pattern(), @body(), usual_spacing) }

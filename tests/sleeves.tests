@@ -2,10 +2,9 @@
 
 import math { pi }
 import ../body/capsule { Capsule }
-import ../drape { Garment, usual_spacing }
-import ../inputs/pattern { Fabric, Pattern }
+import ../inputs/pattern { Fabric }
 import ../inputs/samples { jersey, silk, wool }
-import ./studio { Arm, Sleeve, arm_radius, is_outside, shoulder }
+import ./studio { Arm, Sleeve, arm_radius, percent, shoulder }
 import ./verdicts { settled_outside, worst_stretch }
 
 const arms = [-30.0, 0.0, 10.0, 20.0, 30.0, 45.0, 60.0, 75.0, 90.0].map(slope => Arm { slope })
@@ -91,10 +90,10 @@ type GiveInPercent = Int where 1 <= it <= 20
 test "a sleeve or a trouser leg draws a warning once it lacks its give, and hardly before" (
   slope: Slope,
   millimeters: RadiusInMillimeters,
-  percent: GiveInPercent,
+  share: GiveInPercent,
   is_within_give: Bool,
 ) {
-  (arm, radius, give) = (Arm { slope: F64(slope) }, 0.001 * F64(millimeters), 0.01 * F64(percent))
+  (arm, radius, give) = (Arm { slope: F64(slope) }, 0.001 * F64(millimeters), percent(share))
   lack = if is_within_give { 0.95 * give - 0.008 } else { give + 0.001 }
   around = 2.0 * pi * radius / (1.0 + lack)
   sleeve = Sleeve { arm, around, fabric: Fabric { ..wool, give }, radius }

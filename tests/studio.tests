@@ -1,17 +1,21 @@
 // A mannequin, and skirts and sleeves for it, for the tests of whole garments.
 
-import math { pi }
+import math { pi, tau }
 import vectors { vec2, vec3 }
 import extra/space { Quat }
 import ../body/capsule { Capsule }
 import ../body/motion { Pose }
 import ../drape { Garment, usual_spacing }
 import ../inputs/pattern { Corner, Edge, Fabric, Pattern, Piece, Pin, Placement, Seam }
-import ../inputs/samples { panel, side_seam, wool }
+import ../inputs/samples { panel, side_seam, upright, wool }
 import ../inputs/units { Point }
 
 // Coarser than the usual spacing, to keep these tests quick. The C++ tests use the usual one.
 pub const spacing = 0.05
+
+// A test draws whole numbers, which these turn into meters and fractions.
+pub fn cm(length: Int) -> F64 { 0.01 * F64(length) }
+pub fn percent(share: Int) -> F64 { 0.01 * F64(share) }
 
 pub const torso = 0
 pub const hips = 1
@@ -77,6 +81,20 @@ pub fn Skirt.pattern(self) -> Pattern {
 }
 
 pub fn Skirt.worn(self) -> Garment { Garment(@pattern(), figure, spacing) }
+
+// A panel that's rolled around the figure, with its top edge at `top`. Unless it's `held_out` from
+// the figure's axis, it's rolled to its own size, or to the waist's if that's larger.
+pub fn tube(
+  around: F64,
+  length: F64,
+  top: F64,
+  fabric: Fabric = wool,
+  held_out: F64? = none,
+) -> Piece {
+  radius = held_out else max(around / tau, waist_radius)
+  placement = Placement { ..upright, at: vec3(0.0, top, radius), curl: 1.0 / radius }
+  Piece { ..panel(around, around, length, fabric), placement }
+}
 
 pub const shoulder = vec3(0.3, 1.38, 0.0)
 pub const arm_radius = 0.045

@@ -7,7 +7,7 @@ import ../drape { Garment, usual_spacing }
 import ../fitting/tightness { TightPlace }
 import ../inputs/pattern { Fabric }
 import ../inputs/samples { silk, wool }
-import ./studio { Skirt, figure, hip_height, is_outside, spacing, waist_height }
+import ./studio { Skirt, cm, figure, hip_height, percent, spacing, waist_height }
 import ./verdicts { settled_outside }
 
 // These are in centimeters. The waist measures from 57 to 101, and the hips from 63 to 154.
@@ -23,8 +23,6 @@ data Build {
   drop: HipDrop,
   legs_within: Step,
 }
-
-fn cm(length: Int) -> F64 { 0.01 * F64(length) }
 
 fn Build.capsules(self) -> List<Capsule> {
   (radius, spread, y) = (cm(@waist + @hips_beyond), cm(@spread), waist_height - cm(@drop))
@@ -131,12 +129,12 @@ const coarse_allowance = 0.03
 // spacing.
 fn expect_tape_to_agree(build: Build, cut: Cut, side: F64 = spacing, allowance: F64 = 0.0) {
   body = build.capsules()
-  hip = girth(body, body[1].from.y) * cm(cut.hip)
-  give = cm(cut.give)
+  hip = girth(body, body[1].from.y) * percent(cut.hip)
+  give = percent(cut.give)
   skirt = Skirt {
-    waist: girth(body, waist_height) * cm(cut.waist),
+    waist: girth(body, waist_height) * percent(cut.waist),
     hip,
-    hem: hip * cm(cut.hem),
+    hem: hip * percent(cut.hem),
     length: cm(cut.length),
     fabric: Fabric { ..if cut.is_wool { wool } else { silk }, give },
     curl: F64(cut.curl),

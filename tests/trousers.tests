@@ -6,11 +6,11 @@ import extra/space { Quat }
 import ../body/capsule { Capsule }
 import ../body/motion { Pose }
 import ../drape { Garment, usual_spacing, level_hem }
-import ../inputs/pattern { Corner, Edge, Fabric, Pattern, Piece, Pin, Placement, Seam }
-import ../inputs/samples { redrawn, silk, upright, wool }
+import ../inputs/pattern { Corner, Edge, Fabric, Pattern, Piece, Pin, Placement }
+import ../inputs/samples { redrawn, seam, silk, upright, wool }
 import ./level { leveled, like_pairs }
 import ./studio {
-  figure, hips, is_outside, left_leg, pose, shown_stretch, spacing, torso, waist_height,
+  cm, figure, hips, is_outside, left_leg, pose, shown_stretch, spacing, torso, waist_height,
   waist_radius,
 }
 import ./verdicts { settled, settled_outside }
@@ -65,13 +65,15 @@ fn Trousers.pattern(self) -> Pattern {
     }
   }
 
-  for from in [0, 1] { pattern.seams += [seam(0, 1, from), seam(2, 3, from)] }
-  for from in [2, 4, 5, 6] { pattern.seams += [seam(0, 2, from), seam(1, 3, from)] }
-  pattern
-}
+  for from in [0, 1, 2, 4, 5, 6] {
+    // The center seam joins a left to a right, and the others join a front to a back.
+    pairs = if from < 2 { [(0, 1), (2, 3)] } else { [(0, 2), (1, 3)] }
+    for (a, b) in pairs {
+      pattern.seams.push(seam((a, from, from + 1), (b, from, from + 1)))
+    }
+  }
 
-fn seam(a: Int, b: Int, from: Int) -> Seam {
-  Seam { a: Edge { piece: a, from, to: from + 1 }, b: Edge { piece: b, from, to: from + 1 } }
+  pattern
 }
 
 fn Trousers.worn(self) -> Garment {
@@ -179,7 +181,7 @@ test "trousers that have room are shown at the size that they were cut, however 
   is_wool: Bool,
 ) {
   fabric = if is_wool { wool } else { silk }
-  trousers = Trousers { ankle: 0.01 * F64(ankle), fabric, curl: F64(curl) }
+  trousers = Trousers { ankle: cm(ankle), fabric, curl: F64(curl) }
   var garment = Garment(trousers.pattern(), with_legs_apart(0.001 * F64(gap)), spacing)
   garment.step(pose(), 0.5)
   expect is_outside(garment) and has_a_leg_each(garment) and garment.tight_places().is_empty()

@@ -5,10 +5,11 @@ import math { tau }
 import vectors { vec2, vec3 }
 import ../body/capsule { Capsule }
 import ../drape { Garment }
-import ../fitting/tightness { TightPlace }
-import ../inputs/pattern { Edge, Fabric, Pattern, Piece, Pin, Placement, Seam }
-import ../inputs/samples { jersey, panel, side_seam, upright, wool }
-import ./studio { Skirt, figure, left_leg, pose, spacing, torso, waist_height, waist_radius }
+import ../inputs/pattern { Fabric, Pattern, Piece, Pin, Placement }
+import ../inputs/samples { jersey, panel, side_seam, tier_seam, upright, wool }
+import ./studio {
+  Skirt, cm, figure, left_leg, percent, pose, spacing, torso, tube, waist_height, waist_radius,
+}
 import ./verdicts { settled }
 
 type Give = Int where 2 <= it <= 60     // In percent.
@@ -19,21 +20,10 @@ type PinCount = Int where 0 <= it <= 2
 // A gathered skirt on a waistband, which has the give and the friction.
 data Banded { give: Give, friction: Friction, weight: Weight, pins: PinCount }
 
-fn tube(around: F64, length: F64, top: F64, fabric: Fabric) -> Piece {
-  radius = max(around / tau, waist_radius)
-  placement = Placement { ..upright, at: vec3(0.0, top, radius), curl: 1.0 / radius }
-  Piece { ..panel(around, around, length, fabric), placement }
-}
-
-const hung_from_above = Seam {
-  a: Edge { piece: 0, from: 1, to: 2 },
-  b: Edge { piece: 1, from: 0, to: 3 },
-}
-
 // The waist measures `lack` more than the band, as a fraction of the band.
 fn Banded.pattern(self, lack: F64) -> Pattern {
   around = tau * waist_radius / (1.0 + lack)
-  band = Fabric { ..jersey, give: 0.01 * F64(@give), friction: 0.1 * F64(@friction) }
+  band = Fabric { ..jersey, give: percent(@give), friction: 0.1 * F64(@friction) }
   cloth = Fabric { ..wool, weight: 0.25 * F64(@weight) }
   pins = [(0.0, 1.0), (0.5, -1.0)][..@pins].map(((part, facing)) => {
     to = vec3(0.0, waist_height, waist_radius * facing)
@@ -42,7 +32,7 @@ fn Banded.pattern(self, lack: F64) -> Pattern {
 
   Pattern {
     pieces: [tube(around, 0.025, waist_height, band), tube(1.5, 0.45, waist_height - 0.025, cloth)],
-    seams: [side_seam(0, 0), side_seam(1, 1), hung_from_above],
+    seams: [side_seam(0, 0), side_seam(1, 1), tier_seam(0, 1)],
     pins,
   }
 }
@@ -55,7 +45,7 @@ test "a waistband is tight at the waist if it's too small, and not if it has roo
   is_too_small: Bool,
 ) {
   set_time_limit(120s)
-  lack = if is_too_small { 0.01 * F64(skirt.give) + 0.05 } else { -0.01 * F64(ease) }
+  lack = if is_too_small { percent(skirt.give) + 0.05 } else { -percent(ease) }
   places = settled(Garment(skirt.pattern(lack), figure, spacing)).tight_places()
   expect places.is_empty() != is_too_small
   if places.first() is some(worst) {
@@ -116,15 +106,15 @@ test "a strap draws no warning, whatever hangs from it" (
   weight: Weight,
   length: Length,
 ) {
-  (top, long) = (vec3(0.0, 1.8, 0.5), 0.01 * F64(length))
-  strap = panel(0.01, 0.01, long, Fabric { ..jersey, give: 0.01 * F64(give) })
+  (top, long) = (vec3(0.0, 1.8, 0.5), cm(length))
+  strap = panel(0.01, 0.01, long, Fabric { ..jersey, give: percent(give) })
   load = panel(0.01, 1.0, 0.8, Fabric { ..wool, weight: 0.25 * F64(weight) })
   pattern = Pattern {
     pieces: [
       Piece { ..strap, placement: Placement { ..upright, at: top } },
       Piece { ..load, placement: Placement { ..upright, at: top - vec3(0.0, long, 0.0) } },
     ],
-    seams: [hung_from_above],
+    seams: [tier_seam(0, 1)],
     pins: [Pin { piece: 0, at: vec2(0.0, 0.0), capsule: torso, to: top }],
   }
 
