@@ -119,6 +119,8 @@ struct Fit {
   std::vector<TightPlace> places;
   Hem hem;
 
+  explicit Fit(const Garment &garment) : places(garment.tight_places()), hem(garment.hem().value()) {}
+
   // Left and right count as the same part. It's -1 if nothing is tight.
   int64_t worst_part() const {
     int64_t part = places.empty() ? -1 : places[0].capsule.value();
@@ -143,16 +145,16 @@ void check_same_answer(const Fit &fit, const Fit &wanted, double hem_within = 0.
   CHECK(std::abs(fit.hem.highest - wanted.hem.highest) <= hem_within);
 }
 
-Fit fit_on(const std::vector<Capsule> &body, const Pattern &pattern) {
+Fit fit_of(const Pattern &pattern, const std::vector<Capsule> &body = mannequin) {
   Garment garment(pattern, body);
   CHECK(garment.settle() == State::settled && is_outside(garment) && pins_hold(garment, pattern, 0));
-  return {garment.tight_places(), garment.hem().value()};
+  return Fit(garment);
 }
 
-Fit fit_of(Pattern skirt, Hold hold = {0, 0}) {
+Pattern held(Pattern skirt, Hold hold) {
   skirt.pieces[0].placement.at.y += hold.front;
   skirt.pieces[1].placement.at.y += hold.back;
-  return fit_on(mannequin, skirt);
+  return skirt;
 }
 
 // A straight skirt's measurements, and what has to be true of it however it's held.
@@ -195,7 +197,7 @@ void holds_make_no_difference(const Cut &cut, Fabric fabric) {
   cut.check(exact);
 
   for (Hold hold : rough_holds) {
-    Fit rough = fit_of(skirt, hold);
+    Fit rough = fit_of(held(skirt, hold));
     cut.check(rough);
     check_same_answer(rough, exact);
   }
@@ -210,7 +212,7 @@ void small_skirt_without_pins_is_tight_at_the_hips(Fabric fabric) {
 // The skirt's hips are 15 cm below its waist, where the mannequin measures 96.2 cm.
 void flared_skirt_is_tight_if_it_lacks_3_points_beyond_its_give(Fabric fabric, double at_hem) {
   double at_hips = 0.962 / (1 + fabric.give + 0.03);
-  CHECK(fit_of(straight_skirt(fabric, 0.73, at_hips, at_hem), {0.1, 0.1}).worst_part() == hips);
+  CHECK(fit_of(held(straight_skirt(fabric, 0.73, at_hips, at_hem), {0.1, 0.1})).worst_part() == hips);
 }
 
 void straight_skirt_is_tight_if_it_only_just_lacks_its_give() {
@@ -219,9 +221,7 @@ void straight_skirt_is_tight_if_it_only_just_lacks_its_give() {
 
 // The curl holds the hem's corners past the sides of the body.
 void wide_hem_draws_no_warning(double at_hem, double curl) {
-  Pattern skirt = straight_skirt(wool, 0.72, 1.20, at_hem);
-  for (Piece &piece : skirt.pieces) piece.placement.curl = curl;
-  CHECK(fit_of(skirt).places.empty());
+  CHECK(fit_of(curled(straight_skirt(wool, 0.72, 1.20, at_hem), curl)).places.empty());
 }
 
 // Each piece's waist has this many edges, as if it had been traced from paper.
@@ -264,7 +264,7 @@ void sleeve_and_skirt_leave_each_other_alone(double slope, bool is_skirt_small) 
     if (point.piece == sleeve && point.spot.y < -0.399) CHECK(std::abs(dot(point.at - start, along) - 0.4) <= 0.015);
   }
 
-  Fit fit = {garment.tight_places(), garment.hem().value()};
+  Fit fit(garment);
   for (const TightPlace &place : fit.places) CHECK(place.piece != sleeve);
   if (is_skirt_small) {
     CHECK(fit.worst_part() == hips && 0.07 <= fit.worst_stretch() && fit.worst_stretch() <= 0.12);
@@ -276,15 +276,12 @@ void sleeve_and_skirt_leave_each_other_alone(double slope, bool is_skirt_small) 
 constexpr size_t first_arm = head + 1;
 
 void full_skirt_goes_on_under_the_arms(const Pattern &skirt, double hands, double low, double high) {
-  Fit fit = fit_on(with_arms(hands), skirt);
+  Fit fit = fit_of(skirt, with_arms(hands));
   CHECK(fit.places.empty() && fit.has_hem_within(low, high));
 }
 
 void small_skirt_is_tight_at_the_hips_and_not_the_arms() {
-  Pattern skirt = straight_skirt(wool, 0.73, 0.85, 1.70);
-  for (Piece &piece : skirt.pieces) piece.placement.curl = 0;
-
-  Fit fit = fit_on(with_arms(0.26), skirt);
+  Fit fit = fit_of(curled(straight_skirt(wool, 0.73, 0.85, 1.70), 0), with_arms(0.26));
   CHECK(fit.worst_part() == hips && 0.15 <= fit.worst_stretch() && fit.worst_stretch() <= 0.23);
   for (const TightPlace &place : fit.places) CHECK(place.capsule.value() < int64_t(first_arm));
 }
@@ -302,7 +299,7 @@ void cape_goes_over_the_arms() {
 
   std::vector<Capsule> body = with_arms(0.33);
   body.push_back({body[first_arm].from, body[first_arm + 1].from, 0.04});
-  Fit fit = fit_on(body, cape);
+  Fit fit = fit_of(cape, body);
   CHECK(fit.places.empty() && fit.has_hem_within(0.83, 1.00));
 
   // The arms are 0.24 out at the highest that the hem may be.
@@ -326,17 +323,17 @@ std::vector<Pose> leaned(std::vector<Pose> poses, Point axis, double degrees) {
   return poses;
 }
 
-Fit fit_in(Garment &garment, const std::vector<Pose> &poses) {
-  garment.step(poses, 1);
+Fit fit_after_step(Garment &garment, const std::vector<Pose> &poses, double seconds) {
+  garment.step(poses, seconds);
   CHECK(garment.settle() == State::settled);
-  return {garment.tight_places(), garment.hem().value()};
+  return Fit(garment);
 }
 
 void lean_leaves_a_roomy_waist_unreported(Point axis, double degrees) {
   Garment garment(straight_skirt(wool, 0.73, 1.06, 0.60), mannequin);
   CHECK(garment.settle() == State::settled);
 
-  Fit fit = fit_in(garment, leaned(pose(0, 0), axis, degrees));
+  Fit fit = fit_after_step(garment, leaned(pose(0, 0), axis, degrees), 1);
   CHECK(fit.worst_part() == left_thigh && 0.34 <= fit.worst_stretch() && fit.worst_stretch() <= 0.44);
   for (const TightPlace &place : fit.places) CHECK(place.capsule != waist);
 }
@@ -345,7 +342,7 @@ void lifted_leg_still_pulls_in_a_lean() {
   Garment garment(straight_skirt(wool, 0.73, 1.06, 0.95), mannequin);
   CHECK(garment.settle() == State::settled);
   for (double degrees : {0, 10}) {
-    Fit fit = fit_in(garment, leaned(pose(0, 1.2), {1, 0, 0}, degrees));
+    Fit fit = fit_after_step(garment, leaned(pose(0, 1.2), {1, 0, 0}, degrees), 1);
     CHECK(fit.worst_part() == left_thigh && fit.worst_stretch() > 0.25);
   }
 }
@@ -381,9 +378,7 @@ Fit fit_after_stride(double turn, double ahead) {
 
   std::vector<Pose> poses = pose(turn, 1.0);
   for (Pose &each : poses) each.at.z += ahead;
-  garment.step(poses, 3);
-  CHECK(garment.settle() == State::settled);
-  return {garment.tight_places(), garment.hem().value()};
+  return fit_after_step(garment, poses, 3);
 }
 
 void stride_gets_the_answer_of_a_lift() {
@@ -417,7 +412,7 @@ void gored_skirt_settles(int gores, double spacing) {
 
   Garment garment(skirt, mannequin, spacing);
   CHECK(garment.settle() == State::settled && is_outside(garment));
-  Fit fit = {garment.tight_places(), garment.hem().value()};
+  Fit fit(garment);
   CHECK(fit.places.empty() && fit.has_hem_within(0.44, 0.50));
 }
 
@@ -452,7 +447,7 @@ Pattern banded_skirt(Fabric fabric, Fabric band, double around, size_t pins = 0)
   return skirt;
 }
 
-void weight_draws_no_warning(const Pattern &pattern) { CHECK(fit_on(mannequin, pattern).places.empty()); }
+void weight_draws_no_warning(const Pattern &pattern) { CHECK(fit_of(pattern).places.empty()); }
 
 // A wool tube that hangs in front of the body, from a jersey strap on each side.
 Pattern tube_on_straps() {
@@ -479,7 +474,7 @@ Pattern tube_on_straps() {
 
 void is_tight_without_pins(Pattern skirt, Part part, double stretch) {
   skirt.pins.clear();
-  Fit fit = fit_on(mannequin, skirt);
+  Fit fit = fit_of(skirt);
   CHECK(fit.worst_part() == part && std::abs(fit.worst_stretch() - stretch) <= 0.01);
 }
 
@@ -489,9 +484,7 @@ void lifted_leg_pulls_on_a_skirt_and_not_on_its_sagging_band() {
   Garment garment(skirt, mannequin, 0.05);
   CHECK(garment.settle() == State::settled && garment.tight_places().empty());
 
-  garment.step(pose(0, 1.0), 3);
-  CHECK(garment.settle() == State::settled);
-  Fit fit = {garment.tight_places(), garment.hem().value()};
+  Fit fit = fit_after_step(garment, pose(0, 1.0), 3);
   CHECK(fit.worst_part() == left_thigh && 0.10 <= fit.worst_stretch() && fit.worst_stretch() <= 0.17);
   for (const TightPlace &place : fit.places) CHECK(place.piece != 0);
 }
@@ -586,7 +579,7 @@ int main(int argc, char **argv) {
       Hold hold = rough_holds[turn++ % std::size(rough_holds)];
       tests.emplace_back(std::string(name) + cut.name, [=, fabric = fabric] {
         if (tries_every_hold) return holds_make_no_difference(cut, fabric);
-        cut.check(fit_of(cut.in(fabric), hold));
+        cut.check(fit_of(held(cut.in(fabric), hold)));
       });
     }
   }
