@@ -151,5 +151,5 @@ The shirt is tried on one body. It turns, and swings and lifts an arm. The drawn
 | fitting/ | The shape, the hem, the tight places and whether cloth is caught |
 | hemming/ | From a hanging garment to a chalk line, and from that to a recut pattern |
 | tests/ | Tests of whole garments |
-| hosts/cpp/ | The C++ wrapper, the viewer and its tests, which test/hosts.sh builds and runs |
-| slow/ | holds.sh, which runs the C++ tests with every way of holding the pieces, every slope of the arm, every lean, every full skirt under hanging arms, every count of gores, two wide hems and finely traced waists. The gate leaves it out |
+| hosts/cpp/ | The C++ wrapper, the viewer and, in tests/, the C++ tests. The scripts in test/ build and run them |
+| slow/ | all_cpp_tests.sh, which also runs the C++ tests that are marked as slow. The gate leaves it out |

@@ -1,10 +1,8 @@
 // Levels the hems of the sample skirts from C++, at a spacing of 5 cm.
-#include <algorithm>
 #include <cstring>
 
 #include "checks.hpp"
-
-using namespace wardrobe;
+#include "variations.hpp"
 
 namespace {
 
@@ -295,8 +293,8 @@ void skirt_that_is_drawn_from_its_edge_is_cut_level(double curl) {
 
 }  // namespace
 
-int main() {
-  return run({
+Tests leveling_tests() {
+  return {
       {"an A-line in wool", [] { a_line_skirt_is_trimmed(wool); }},
       {"an A-line in silk", [] { a_line_skirt_is_trimmed(silk); }},
       {"lengthened", straight_skirt_is_lengthened},
@@ -321,5 +319,5 @@ int main() {
       {"a copy that's shifted on the table", copy_that_is_shifted_on_the_table_is_not_alike},
       {"gores that were leveled apart", gores_that_differ_are_left_so},
       {"mistakes in keeping alike", keeping_alike_is_refused_as_usual},
-  });
+  };
 }
