@@ -1,6 +1,6 @@
 // The edges of a piece, each of which is a straight line or part of a circle.
 
-import ../inputs/pattern { Piece }
+import ../inputs/pattern { Edge, Pattern, Piece }
 import ../inputs/units { Flat, turned }
 
 pub type Arc {
@@ -17,6 +17,14 @@ pub fn edges_of(piece: Piece) -> List<Arc> {
   List.filled_by(corners.size, i => {
     Arc.new(corners[i].at, corners[(i + 1) % corners.size].at, corners[i].bow)
   })
+}
+
+// Returns the arc from an edge's `from` to its `to`.
+pub fn arc_along(edge: Edge, pattern: Pattern) -> Arc {
+  corners = pattern.pieces[edge.piece].outline
+  (from, to) = (corners[edge.from], corners[edge.to])
+  if edge.is_forward(corners.size) { return Arc.new(from.at, to.at, from.bow) }
+  Arc.new(to.at, from.at, to.bow).reversed()
 }
 
 pub fn Arc.new(from: Flat, to: Flat, bow: F64) -> Arc {

@@ -7,7 +7,7 @@ import ../inputs/problem { Problem }
 import ../inputs/units { Flat }
 import ./arc { edges_of }
 import ./cut { bounds, cut }
-import ./stitches { directed, divide_edges, max_between_pins }
+import ./stitches { divide_edges, max_between_pins }
 import ./triangulation { Triangle }
 
 // About how many points a pattern may have, counting the whole rectangle around each piece. It
@@ -120,11 +120,11 @@ pub fn Mesh.piece_of(self, triangle: Triangle) -> Size { @vertices[triangle[0]].
 pub fn vertices_along(edge: Edge, corners: [List<Size>]) -> List<Size> {
   starts = corners[edge.piece]
   count = starts.size - 1
-  number = directed(edge, count) / 2
+  index = edge.index(count)
 
-  var along = List.filled_by(starts[number + 1] - starts[number], i => Size(starts[number] + i))
-  along.push(starts[(number + 1) % count])
-  if number != edge.from { along.reverse() }
+  var along = List.filled_by(starts[index + 1] - starts[index], i => Size(starts[index] + i))
+  along.push(starts[(index + 1) % count])
+  if not edge.is_forward(count) { along.reverse() }
   along
 }
 

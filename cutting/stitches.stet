@@ -2,10 +2,11 @@
 // fractions of their lengths, so that their points can be joined in pairs.
 
 import graph { UnionFind }
-import ../inputs/pattern { Edge, Pattern }
+import ../inputs/pattern { Pattern }
 import ../inputs/problem { Problem }
 import ../inputs/units { finest_detail }
-import ./arc { Arc, edges_of }
+import ./arc { arc_along }
+import ./lines { all_edges, courses_of, edges_around }
 
 // The most that a curve may turn between two points, in radians.
 const max_turn = 0.35
@@ -23,42 +24,36 @@ type Line {
 // Returns, for each edge of each piece, the fractions of its length where it has a point. They
 // rise from 0, and leave out the 1 where the next edge begins.
 pub fn divide_edges(pattern: Pattern, spacing: F64) -> List<List<List<F64>>> fails Problem {
-  (edges, leaders) = (pattern.pieces.map(edges_of), sewn_lines(pattern))
-  var lines = List.filled(edges.sum(arcs => arcs.size), Line {})
-  is_pinned = pinned_corners(pattern, spacing)
-  for piece, arcs in edges {
+  (edges, courses) = (all_edges(pattern), courses_of(pattern))
+  var lines = List.filled(edges.size, Line {})
+  for piece in 0..pattern.pieces.size {
     pins = pattern.pins.filter(pin => pin.piece == piece)
-    for i, arc in arcs {
-      leader = leaders[piece][2 * i]
-      edit line = lines[leader / 2]
+    for edge in edges_around(pattern, piece) {
+      (arc, course) = (arc_along(edge, pattern), courses[edge])
+      edit line = lines[course.line]
       line.length = max(line.length, arc.length())
       line.angle = max(line.angle, arc.angle())
       for pin in pins {
         if arc.distance_to(pin.at) > spacing / 2.0 { continue }
-        fraction = arc.nearest(pin.at)
-        line.pinned.push(if leader % 2 == 0 { fraction } else { 1.0 - fraction })
+        line.pinned.push(course.convert(arc.nearest(pin.at)))
       }
     }
   }
 
   // A corner may be held by a pin in another piece, which is on none of this line's edges.
-  for piece, corners in is_pinned {
-    for i in 0..corners.size {
-      leader = leaders[piece][2 * i]
-      for end in 0..2 {
-        if corners[(i + end) % corners.size] { lines[leader / 2].pin_end(F64(end ^ (leader % 2))) }
-      }
+  is_pinned = pinned_corners(pattern, spacing)
+  for edge in edges {
+    course = courses[edge]
+    for (corner, end) in [(edge.from, 0.0), (edge.to, 1.0)] {
+      if is_pinned[edge.piece][corner] { lines[course.line].pin_end(course.convert(end)) }
     }
   }
 
-  List.filled_by(edges.size, piece => {
-    List.filled_by(edges[piece].size, i => {
-      leader = leaders[piece][2 * i]
-      var fractions = lines[leader / 2].divide(spacing)
-      if leader % 2 == 1 {
-        fractions = fractions.reversed().map(fraction => 1.0 - fraction)
-      }
-
+  List.filled_by(pattern.pieces.size, piece => {
+    edges_around(pattern, piece).map(edge => {
+      course = courses[edge]
+      var fractions = lines[course.line].divide(spacing).map(fraction => course.convert(fraction))
+      if course.is_backward { fractions.reverse() }
       _ = fractions.pop()
       fractions
     })
@@ -90,31 +85,6 @@ fn pinned_corners(pattern: Pattern, spacing: F64) -> List<List<Bool>> {
   List.filled_by(pattern.pieces.size, piece => {
     leaders[firsts[piece]..firsts[piece + 1]].map(leader => pinned.has(leader))
   })
-}
-
-// Returns a number for each edge of each piece, taken each way, in the order that `directed` gives.
-// Those that are sewn together and run the same way share one. It's twice the position of the first
-// of them among all of the pattern's edges, plus 1 if they run against that one's outline.
-pub fn sewn_lines(pattern: Pattern) -> List<List<Size>> fails Problem {
-  var firsts: List<Size> = [0]
-  for i, piece in pattern.pieces { firsts.push(firsts[i] + 2 * piece.outline.size) }
-
-  var sewn = UnionFind()
-  for index, seam in pattern.seams {
-    a = firsts[seam.a.piece] + directed(seam.a, pattern.pieces[seam.a.piece].outline.size)
-    b = firsts[seam.b.piece] + directed(seam.b, pattern.pieces[seam.b.piece].outline.size)
-    _ = sewn.union(a, b)
-    _ = sewn.union(a ^ 1, b ^ 1)
-    if sewn.find(a) == sewn.find(a ^ 1) { fail :twisted_seam(index) }
-  }
-
-  leaders = sewn.labels(firsts[pattern.pieces.size])
-  List.filled_by(pattern.pieces.size, piece => copy leaders[firsts[piece]..firsts[piece + 1]])
-}
-
-// Returns twice the edge's number in its piece, plus 1 if it runs against the outline.
-pub fn directed(edge: Edge, corner_count: Size) -> Size {
-  if edge.to == (edge.from + 1) % corner_count { 2 * edge.from } else { 2 * edge.to + 1 }
 }
 
 // `end` is 0 or 1.

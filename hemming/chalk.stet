@@ -2,6 +2,7 @@
 // hem is above that height, the line is drawn as far beyond the piece.
 
 import math { tau }
+import ../cutting/lines { Courses }
 import ../cutting/mesh { Mesh }
 import ../inputs/pattern { Edge, Pattern }
 import ../inputs/problem { Problem }
@@ -11,7 +12,7 @@ import ./hemline { Ends, Hemline }
 import ./offcut { Offcut }
 import ./sharing { template_lines }
 import ./side { Side }
-import ./templates { shared_lines }
+import ./templates { shared_courses }
 
 // `positions` is by node. The hemlines are on the templates, in the order of their pieces and
 // outlines.
@@ -30,12 +31,12 @@ pub fn chalk(
     }
   }
 
-  lines = shared_lines(pattern, templates)
+  courses = shared_courses(pattern, templates)
   var hemlines = List<Hemline>()
   for piece in 0..pattern.pieces.size {
     border = Border { pattern, mesh, positions, offcut, apexes, piece }
     starts = border.vertices().filter(vertex => border.begins_hemline(vertex))
-    for vertex in starts { hemlines.push(border.hemline_from(vertex, lines)) }
+    for vertex in starts { hemlines.push(border.hemline_from(vertex, courses)) }
     if starts.is_empty() and pattern.hem.any(edge => edge.piece == piece) {
       hemlines.push(border.hemline_around())
     }
@@ -137,8 +138,8 @@ fn Border.hemline_around(self) -> Hemline fails Problem {
   Hemline(@piece, @is_counterclockwise(), none, lengthened(marks, outward, outward))
 }
 
-// `lines` is from `shared_lines`.
-fn Border.hemline_from(self, first: Size, lines: [List<Size>]) -> Hemline fails Problem {
+// `courses` is from `shared_courses`.
+fn Border.hemline_from(self, first: Size, courses: Courses) -> Hemline fails Problem {
   (marks, passed) = @walk_from(first)
   hem = passed.filter(edge => @pattern.is_hem(edge))
   if hem.is_empty() { fail :cut_enters_piece(@piece) }
@@ -146,8 +147,8 @@ fn Border.hemline_from(self, first: Size, lines: [List<Size>]) -> Hemline fails 
   count = @pattern.pieces[@piece].outline.size
   (left, right) = (hem[0].from, hem[hem.size - 1].to)
   var start =
-    Side(@pattern, lines, Edge { piece: @piece, from: left, to: (left + count - 1) % count })
-  var end = Side(@pattern, lines, Edge { piece: @piece, from: right, to: (right + 1) % count })
+    Side(@pattern, courses, Edge { piece: @piece, from: left, to: (left + count - 1) % count })
+  var end = Side(@pattern, courses, Edge { piece: @piece, from: right, to: (right + 1) % count })
   raise_to(edit start, marks[0], passed[0])
   raise_to(edit end, marks[marks.size - 1], passed[passed.size - 1])
   spots = lengthened(marks, -start.upward(), -end.upward())

@@ -1,12 +1,12 @@
 // Cuts a pattern along its new hemlines.
 
-import ../cutting/arc { Arc, edges_of }
-import ../cutting/stitches { directed }
+import ../cutting/arc { Arc, arc_along, edges_of }
+import ../cutting/lines { Courses, all_edges, edges_around }
 import ../inputs/pattern { Corner, Edge, Pattern, Piece, Seam }
 import ../inputs/problem { Problem }
 import ../inputs/units { finest_detail }
 import ./hemline { Hemline }
-import ./templates { has_hem, shared_lines }
+import ./templates { has_hem, shared_courses }
 
 // `hems` has the edges that each hemline became on its own piece, in order.
 pub data Recut { pattern: Pattern, hems: List<List<Edge>> }
@@ -70,11 +70,11 @@ pub fn recut(pattern: Pattern, templates: [Size], hemlines: [Hemline]) -> Recut 
   spans = templates.map(template => kept[template])
   check_seams(pattern, spans)
 
-  lines = shared_lines(pattern, templates)
-  fixed = fixed_lines(pattern, lines, spans)
+  courses = shared_courses(pattern, templates)
+  fixed = fixed_lines(pattern, courses, spans)
   drawn = List.filled_by(pattern.pieces.size, piece => {
     if templates[piece] != piece { return Outline {} }
-    is_fixed = List.filled_by(spans[piece].size, i => fixed.has(lines[piece][2 * i]))
+    is_fixed = edges_around(pattern, piece).map(edge => fixed.has(courses[edge].line))
     outline_of(pattern, piece, spans[piece], is_fixed, hemlines)
   })
 
@@ -135,9 +135,9 @@ fn kept_spans(pattern: Pattern, hemlines: [Hemline]) -> List<List<Span>> {
 
 // Returns an edge's span as it's seen from its `from`.
 fn span_along(edge: Edge, spans: [List<Span>]) -> Span {
-  number = directed(edge, spans[edge.piece].size)
-  span = spans[edge.piece][number / 2]
-  if number % 2 == 0 or span == nothing { return span }
+  count = spans[edge.piece].size
+  span = spans[edge.piece][edge.index(count)]
+  if edge.is_forward(count) or span == nothing { return span }
   Span { from: 1.0 - span.to, to: 1.0 - span.from }
 }
 
@@ -161,19 +161,16 @@ fn check_seams(pattern: Pattern, spans: [List<Span>]) fails Problem {
 
 // Returns the lines whose edges can't be lengthened by moving a corner, since one of them is curved
 // or they aren't all lengthened. A new edge is added to those.
-fn fixed_lines(pattern: Pattern, lines: [List<Size>], spans: [List<Span>]) -> Set<Size> {
+fn fixed_lines(pattern: Pattern, courses: Courses, spans: [List<Span>]) -> Set<Size> {
   var fixed = Set<Size>()
-  for index, piece in pattern.pieces {
-    for i, arc in edges_of(piece) {
-      if arc.angle() > 0.0 { fixed.extend(lines[index][2 * i..2 * i + 2]) }
-    }
+  for edge in all_edges(pattern) {
+    if arc_along(edge, pattern).angle() > 0.0 { _ = fixed.add(courses[edge].line) }
   }
 
   for seam in pattern.seams {
-    line = lines[seam.a.piece][directed(seam.a, spans[seam.a.piece].size)]
     (a, b) = (span_along(seam.a, spans), span_along(seam.b, spans))
     is_even = (a.from < 0.0, a.to > 1.0) == (b.from < 0.0, b.to > 1.0)
-    if not is_even { fixed.extend([line, line ^ 1]) }
+    if not is_even { _ = fixed.add(courses[seam.a].line) }
   }
 
   fixed
@@ -237,10 +234,10 @@ fn Outline.edge(self, piece: Int, from: Size) -> Edge {
 
 // Returns one of the three parts of an old edge, counting from its `from` and running its way.
 fn Outline.part_of(self, old_edge: Edge, part: Size) -> Edge? {
-  number = directed(old_edge, @parts.size)
-  if number % 2 == 0 { return @edge(old_edge.piece, try @parts[number / 2][part]) }
+  parts = @parts[old_edge.index(@parts.size)]
+  if old_edge.is_forward(@parts.size) { return @edge(old_edge.piece, try parts[part]) }
 
-  @edge(old_edge.piece, try @parts[number / 2][2 - part]).reversed()
+  @edge(old_edge.piece, try parts[2 - part]).reversed()
 }
 
 // Returns what's left of the seams, and then new ones for the edges that were added to them.

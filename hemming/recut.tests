@@ -19,7 +19,7 @@ fn raised(pattern: Pattern, rise: F64, keeps_alike: Bool = false) -> Pattern {
   hem = pattern.hem.filter(edge => templates[edge.piece] == edge.piece)
   var sides = hem.flat_map(edge => {
     [Edge { ..edge, to: edge.from - 1 }, Edge { ..edge, from: edge.to, to: edge.to + 1 }].map(
-      first => Side(pattern, shared_lines(pattern, templates), first)
+      first => Side(pattern, shared_courses(pattern, templates), first)
     )
   })
 
@@ -35,8 +35,7 @@ fn raised(pattern: Pattern, rise: F64, keeps_alike: Bool = false) -> Pattern {
 
 fn Pattern.arc(self, edge: Edge) -> Arc {
   arcs = edges_of(@pieces[edge.piece])
-  number = directed(edge, arcs.size)
-  if number % 2 == 0 { arcs[number / 2] } else { arcs[number / 2].reversed() }
+  if edge.to == (edge.from + 1) % arcs.size { arcs[edge.from] } else { arcs[edge.to].reversed() }
 }
 
 test "a straight side is shortened or lengthened by moving its corner" {

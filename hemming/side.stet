@@ -1,12 +1,12 @@
 // The edges that run up from each end of a hem, and where the new hem meets them.
 
-import ../cutting/arc { Arc, edges_of }
-import ../cutting/stitches { directed }
+import ../cutting/arc { Arc, arc_along }
+import ../cutting/lines { Course, Courses }
 import ../inputs/pattern { Edge, Pattern }
 import ../inputs/units { Flat, finest_detail }
 
-// An edge, taken away from the hem. `line` is its number from `shared_lines`.
-pub data Step { edge: Edge, arc: Arc, line: Size }
+// An edge, taken away from the hem.
+pub data Step { edge: Edge, arc: Arc, course: Course }
 
 pub type Side {
   // These go on around the outline, until it comes back to a hem.
@@ -21,15 +21,14 @@ pub type Side {
 // A hem that would leave less of an edge than this, or add less, meets the corner instead.
 const shortest_edge = 2.0 * finest_detail
 
-// `first` runs up from a corner of the hem. `lines` is from `shared_lines`.
-pub fn Side.new(pattern: Pattern, lines: [List<Size>], first: Edge) -> Side {
-  arcs = edges_of(pattern.pieces[first.piece])
+// `first` runs up from a corner of the hem. `courses` is from `shared_courses`.
+pub fn Side.new(pattern: Pattern, courses: Courses, first: Edge) -> Side {
+  count = pattern.pieces[first.piece].outline.size
   var steps = List<Step>(), edge = first
   while not pattern.is_hem(edge) {
-    number = directed(edge, arcs.size)
-    arc = if number % 2 == 0 { arcs[number / 2] } else { arcs[number / 2].reversed() }
-    steps.push(Step { edge, arc, line: lines[edge.piece][number] })
-    edge = Edge { ..edge, from: edge.to, to: (2 * edge.to - edge.from).floor_mod(arcs.size) }
+    steps.push(Step { edge, arc: arc_along(edge, pattern), course: courses[edge] })
+    next = if edge.is_forward(count) { edge.to + 1 } else { edge.to - 1 }
+    edge = Edge { ..edge, from: edge.to, to: next.floor_mod(count) }
   }
 
   Side { steps }
@@ -125,7 +124,7 @@ pub fn match_seams(edit sides: [Side]) {
 // Whether two edges of a line all but matched, and don't now that they're lengthened. That takes a
 // third length on the line, as when like pieces tie several seams together.
 fn Side.has_drifted_from(self, other: Side) -> Bool {
-  if @fraction >= 0.0 or other.fraction >= 0.0 or @steps[0].line != other.steps[0].line {
+  if @fraction >= 0.0 or other.fraction >= 0.0 or @steps[0].course != other.steps[0].course {
     return false
   }
 
@@ -135,10 +134,11 @@ fn Side.has_drifted_from(self, other: Side) -> Bool {
 
 // Lengthens each edge by as much as the next shorter one on its line, if they all but match.
 fn match_gains(edit sides: [Side]) {
-  var lengthened = List<(Size, F64, Size)>()
+  var lengthened = List<((Size, Bool), F64, Size)>()
   for index, side in sides {
     if side.fraction < 0.0 {
-      lengthened.push((side.steps[0].line, side.steps[0].arc.length(), index))
+      course = side.steps[0].course
+      lengthened.push(((course.line, course.is_backward), side.steps[0].arc.length(), index))
     }
   }
 
@@ -156,7 +156,7 @@ fn match_gains(edit sides: [Side]) {
 fn sewn_to(side: Side, sides: [Side]) -> List<(Size, Size)> {
   var partners = List<(Size, Size)>()
   for index, other in sides {
-    step = other.steps.find_where(step => step.line == side.steps[side.step].line) else continue
+    step = other.steps.find_where(step => step.course == side.steps[side.step].course) else continue
     if step == 0 or side.fraction >= 0.0 { partners.push((index, step)) }
   }
 

@@ -1,5 +1,5 @@
 import vectors { vec2 }
-import ../cutting/stitches { sewn_lines }
+import ../cutting/lines { courses_of }
 import ../inputs/pattern { Corner }
 import ../inputs/samples { panel, side_seam }
 
@@ -15,7 +15,7 @@ fn pair(left: F64, right: F64) -> Pattern {
 // Returns the sides that meet at the seam, once they've been raised this far and matched.
 fn matched(pattern: Pattern, left: F64, right: F64) -> List<Side> {
   firsts = [Edge { piece: 0, from: 2, to: 3 }, Edge { piece: 1, from: 1, to: 0 }]
-  var sides = firsts.map(first => Side(pattern, sewn_lines(pattern), first))
+  var sides = firsts.map(first => Side(pattern, courses_of(pattern), first))
   sides[0].raise(left)
   sides[1].raise(right)
   match_seams(edit sides)

@@ -1,8 +1,7 @@
 // Finds the pieces that are cut from one template. A list of templates has, for each piece, the
 // first piece that shares its template. Only that one is given hemlines, and the rest follow it.
 
-import graph { UnionFind }
-import ../cutting/stitches { sewn_lines }
+import ../cutting/lines { Courses, all_edges, courses_of }
 import ../inputs/pattern { Edge, Pattern }
 import ../inputs/problem { Problem }
 
@@ -69,16 +68,10 @@ fn is_like(pattern: Pattern, a: Size, b: Size) -> Bool {
   true
 }
 
-// Returns `sewn_lines`, but with one number for each edge of a template, whichever piece it's on.
-// Edges that share a number have to be cut at the same place, since they're sewn together, or are
-// cut together, or are joined by a chain of those.
-pub fn shared_lines(pattern: Pattern, templates: [Size]) -> List<List<Size>> fails Problem {
-  lines = sewn_lines(pattern)
-  var shared = UnionFind()
-  for piece, template in templates {
-    for i, line in lines[piece] { _ = shared.union(line, lines[template][i]) }
-  }
-
-  leaders = shared.labels(lines.sum(own => own.size))
-  lines.map(own => own.map(line => leaders[line]))
+// Puts an edge of a template on one line, whichever piece it's on. Edges that share a course have
+// to be cut at the same place, since they're sewn together, or are cut together, or are joined by a
+// chain of those.
+pub fn shared_courses(pattern: Pattern, templates: [Size]) -> Courses fails Problem {
+  ties = all_edges(pattern).map(edge => (edge, Edge { ..edge, piece: templates[edge.piece] }))
+  courses_of(pattern, ties)
 }

@@ -1,4 +1,5 @@
 import vectors { vec2, vec3 }
+import ../cutting/lines { edges_around }
 import ../inputs/pattern { Corner, Pin, Seam }
 import ../inputs/samples { panel, side_seam, silk }
 
@@ -45,14 +46,18 @@ expect templates_of(Pattern { ..panels([0.3, 0.3]), hem: [] }, true) == [0, 1]
 
 test "edges that are sewn to one edge of a template share its line" {
   pattern = Pattern { ..panels([0.3, 0.4, 0.3, 0.5]), seams: [side_seam(0, 1), side_seam(2, 3)] }
-  expect shared_lines(pattern, templates_of(pattern, false)) == sewn_lines(pattern)
+  expect shared_courses(pattern, templates_of(pattern, false)) == courses_of(pattern)
 
-  lines = shared_lines(pattern, templates_of(pattern, true))
+  courses = shared_courses(pattern, templates_of(pattern, true))
+  lines = List.filled_by(4, piece => {
+    edges_around(pattern, piece).flat_map(edge => [courses[edge], courses[edge.reversed()]])
+  })
+
   expect lines[0] == lines[2] and lines[1][..2] == lines[3][..2]
   expect lines[1][2..].all(line => not lines[3].has(line))
 }
 
 test "like pieces may be sewn back to back, as a tabard's shoulders are" {
   shoulders = Seam { a: Edge { piece: 0, from: 0, to: 3 }, b: Edge { piece: 1, from: 3, to: 0 } }
-  expect shared_lines(Pattern { ..panels([0.3, 0.3]), seams: [shoulders] }, [0, 0]) succeeds
+  expect shared_courses(Pattern { ..panels([0.3, 0.3]), seams: [shoulders] }, [0, 0]) succeeds
 }

@@ -88,6 +88,14 @@ pub fn Pattern.check(self) fails Problem {
 
 pub fn Edge.reversed(self) -> Edge { Edge { piece: @piece, from: @to, to: @from } }
 
+// Whether it runs the way that its piece's outline does.
+pub fn Edge.is_forward(self, corner_count: Size) -> Bool { @to == (@from + 1) % corner_count }
+
+// Returns its position among its piece's edges, where edge i is between corner i and the next.
+pub fn Edge.index(self, corner_count: Size) -> Size {
+  if @is_forward(corner_count) { @from } else { @to }
+}
+
 pub fn Pattern.is_hem(self, edge: Edge) -> Bool { @hem.has(edge) or @hem.has(edge.reversed()) }
 
 fn Pattern.has(self, edge: Edge) -> Bool {
