@@ -7,7 +7,8 @@ import ../inputs/problem { Problem }
 import ../inputs/units { Flat }
 import ./arc { edges_of }
 import ./cut { bounds, cut }
-import ./stitches { divide_edges, max_between_pins }
+import ./spacers { Spacer, spacers_across }
+import ./stitches { divide_edges }
 import ./triangulation { Triangle }
 
 // About how many points a pattern may have, counting the whole rectangle around each piece. It
@@ -35,30 +36,32 @@ pub fn Mesh.new(pattern: Pattern, spacing: F64) -> Mesh fails Problem {
   if not 0.005 <= spacing <= 0.1 { fail :bad_spacing }
   pattern.check()
 
-  // A side that runs across a piece from one pin to another is broken up by a point at its middle.
-  var spacers = List.filled(pattern.pieces.size, List<Flat>())
+  divisions = divide_edges(pattern, spacing)
+  var spacers = List<Spacer>()
   loop {
-    mesh = cut_and_sewn(pattern, spacing, spacers)
-    count = spacers.sum(spots => spots.size)
-    for (a, b) in mesh.sides_between_pins() {
-      (from, to) = (mesh.vertices[a], mesh.vertices[b])
-      _ = spacers[from.piece].push_unique((from.spot + to.spot) / 2.0)
-    }
+    mesh = cut_and_sewn(pattern, spacing, divisions, spacers)
+    missing = spacers_across(mesh).filter(spacer => not spacers.has(spacer))
+    if missing.is_empty() { return mesh }
 
-    if spacers.sum(spots => spots.size) == count { return mesh }
+    spacers += missing
   }
 }
 
-// `spacers` has, for each piece, the spots inside it that need a point though they have no pin.
-fn cut_and_sewn(pattern: Pattern, spacing: F64, spacers: [List<Flat>]) -> Mesh fails Problem {
+// `divisions` is from `divide_edges`.
+fn cut_and_sewn(
+  pattern: Pattern,
+  spacing: F64,
+  divisions: [List<List<F64>>],
+  spacers: [Spacer],
+) -> Mesh fails Problem {
   var vertices = List<Vertex>(), triangles = List<Triangle>()
   var corners = List<List<Size>>(), points = 0.0
-  for piece, divisions in divide_edges(pattern, spacing) {
+  for piece, fractions in divisions {
     first = vertices.size
     var outline = List<Flat>(), starts = List<Size>()
     for i, edge in edges_of(pattern.pieces[piece]) {
       starts.push(first + outline.size)
-      for fraction in divisions[i] { outline.push(edge.at(fraction)) }
+      for fraction in fractions[i] { outline.push(edge.at(fraction)) }
     }
 
     corners.push(starts + [first + outline.size])
@@ -67,7 +70,8 @@ fn cut_and_sewn(pattern: Pattern, spacing: F64, spacers: [List<Flat>]) -> Mesh f
     points += F64(outline.size) + (high.x - low.x) * (high.y - low.y) / (spacing * spacing)
     if points > F64(max_points) { fail :too_much_cloth }
 
-    made = cut(pattern, piece, outline, spacers[piece], spacing)
+    own_spacers = spacers.filter(spacer => spacer.piece == piece).map(spacer => spacer.spot)
+    made = cut(pattern, piece, outline, own_spacers, spacing)
     for spot in made.spots { vertices.push(Vertex { piece, spot, node: vertices.size }) }
     for t in made.triangles { triangles.push([first + t[0], first + t[1], first + t[2]]) }
   }
@@ -88,22 +92,6 @@ fn cut_and_sewn(pattern: Pattern, spacing: F64, spacers: [List<Flat>]) -> Mesh f
   hem = pattern.hem.flat_map(edge => vertices_along(edge, corners))
   pin_nodes = pattern.pins.map(pin => node_under(pin, vertices))
   Mesh { spacing, vertices, triangles, node_count, pin_nodes, hem, corners }
-}
-
-// Returns the vertices at the ends of each long side that joins two pins, and has a triangle of the
-// same piece on either hand. The sides along a piece's edges are seen to as those are divided.
-fn Mesh.sides_between_pins(self) -> List<(Size, Size)> {
-  pinned = Set.of(@pin_nodes)
-  var sides = Set<(Size, Size)>()
-  for triangle in @triangles {
-    for k in 0..3 {
-      (a, b) = (triangle[k], triangle[(k + 1) % 3])
-      is_long = (@vertices[a].spot - @vertices[b].spot).length() > max_between_pins
-      if is_long and [a, b].all(end => pinned.has(@vertices[end].node)) { _ = sides.add((a, b)) }
-    }
-  }
-
-  sides.keys().filter(((a, b)) => a < b and sides.has((b, a)))
 }
 
 pub fn Mesh.nodes_of(self, triangle: Triangle) -> Triangle {
