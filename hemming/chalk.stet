@@ -65,9 +65,9 @@ fn Border.vertices(self) -> List<Size> {
   List.filled_by(corners[corners.size - 1] - corners[0], i => Size(corners[0] + i))
 }
 
-fn Border.after(self, vertex: Size, steps: Int = 1) -> Size {
+fn Border.after(self, vertex: Size, places: Int = 1) -> Size {
   corners = @mesh.corners[@piece]
-  corners[0] + (vertex + steps - corners[0]).floor_mod(corners[corners.size - 1] - corners[0])
+  corners[0] + (vertex + places - corners[0]).floor_mod(corners[corners.size - 1] - corners[0])
 }
 
 // Returns the edge that goes on from a vertex.
@@ -182,8 +182,8 @@ fn Border.follow_chalk(self, first_kept: Size, first_cut: Size) -> (List<Mark>, 
 
 // The mark is on `edge`, which is either one of the side's or the hem's.
 fn raise_to(edit side: Side, mark: Mark, edge: Edge) {
-  found = side.steps.find_where(step => step.edge == edge or step.edge == edge.reversed())
-  rise = found.map(step => side.rise_to(step, side.steps[step].arc.nearest(mark.spot)))
+  found = side.segments.find_where(own => own.edge == edge or own.edge == edge.reversed())
+  rise = found.map(segment => side.rise_to(segment, side.segments[segment].arc.nearest(mark.spot)))
   side.raise(rise else -mark.lack)
 }
 

@@ -5,16 +5,16 @@ import ../cutting/lines { Course, Courses }
 import ../inputs/pattern { Edge, Pattern }
 import ../inputs/units { Flat, finest_detail }
 
-// An edge, taken away from the hem.
-pub data Step { edge: Edge, arc: Arc, course: Course }
+// An edge of a side, which runs away from the hem.
+pub data Segment { edge: Edge, arc: Arc, course: Course }
 
 pub type Side {
   // These go on around the outline, until it comes back to a hem.
-  pub readonly steps: List<Step>,
+  pub readonly segments: List<Segment>,
 
   // The new hem is this far along one of them. On the first, the fraction is negative if the side
   // is lengthened.
-  pub readonly step: Size = 0,
+  pub readonly segment: Size = 0,
   pub readonly fraction: F64 = 0.0,
 }
 
@@ -24,14 +24,14 @@ const shortest_edge = 2.0 * finest_detail
 // `first` runs up from a corner of the hem. `courses` is from `shared_courses`.
 pub fn Side.new(pattern: Pattern, courses: Courses, first: Edge) -> Side {
   count = pattern.pieces[first.piece].outline.size
-  var steps = List<Step>(), edge = first
+  var segments = List<Segment>(), edge = first
   while not pattern.is_hem(edge) {
-    steps.push(Step { edge, arc: arc_along(edge, pattern), course: courses[edge] })
+    segments.push(Segment { edge, arc: arc_along(edge, pattern), course: courses[edge] })
     next = if edge.is_forward(count) { edge.to + 1 } else { edge.to - 1 }
     edge = Edge { ..edge, from: edge.to, to: next.floor_mod(count) }
   }
 
-  Side { steps }
+  Side { segments }
 }
 
 // These are the same side of like pieces. It returns the first, at their mean rise.
@@ -42,40 +42,40 @@ pub fn Side.mean(sides: [Side]) -> Side {
 }
 
 // Returns the edge that runs up from the old hem, and the one that the new hem meets.
-pub fn Side.first_edge(self) -> Edge { @steps[0].edge }
-pub fn Side.cut_edge(self) -> Edge { @steps[@step].edge }
+pub fn Side.first_edge(self) -> Edge { @segments[0].edge }
+pub fn Side.cut_edge(self) -> Edge { @segments[@segment].edge }
 
-pub fn Side.spot(self) -> Flat { @steps[@step].arc.extended_to(@fraction) }
+pub fn Side.spot(self) -> Flat { @segments[@segment].arc.extended_to(@fraction) }
 
 // Returns the unit vector that it runs along there, away from the hem.
-pub fn Side.upward(self) -> Flat { @steps[@step].arc.heading(max(@fraction, 0.0)) }
+pub fn Side.upward(self) -> Flat { @segments[@segment].arc.heading(max(@fraction, 0.0)) }
 
 // Returns how far up it the new hem is from the old one, in meters.
-pub fn Side.rise(self) -> F64 { @rise_to(@step, @fraction) }
+pub fn Side.rise(self) -> F64 { @rise_to(@segment, @fraction) }
 
 // Whether the other side comes along the same edges from their far end.
 pub fn Side.faces(self, other: Side) -> Bool {
-  @steps[@steps.size - 1].edge == other.first_edge().reversed()
+  @segments[@segments.size - 1].edge == other.first_edge().reversed()
 }
 
 // Whether it faces the other side, and leaves nothing between.
 pub fn Side.has_met(self, other: Side) -> Bool {
-  @faces(other) and @rise() + other.rise() > @rise_to(@steps.size - 1, 1.0) - shortest_edge
+  @faces(other) and @rise() + other.rise() > @rise_to(@segments.size - 1, 1.0) - shortest_edge
 }
 
-pub fn Side.rise_to(self, step: Size, fraction: F64) -> F64 {
-  @steps[..step].sum(below => below.arc.length()) + fraction * @steps[step].arc.length()
+pub fn Side.rise_to(self, segment: Size, fraction: F64) -> F64 {
+  @segments[..segment].sum(below => below.arc.length()) + fraction * @segments[segment].arc.length()
 }
 
 // The new hem stops at the side's far end.
 pub fn Side.raise(edit self, distance: F64) {
-  var step = 0, left = @rise() + distance
-  while step + 1 < @steps.size and left >= @steps[step].arc.length() {
-    left -= @steps[step].arc.length()
-    step += 1
+  var segment = 0, left = @rise() + distance
+  while segment + 1 < @segments.size and left >= @segments[segment].arc.length() {
+    left -= @segments[segment].arc.length()
+    segment += 1
   }
 
-  @move_to(step, min(left / @steps[step].arc.length(), 1.0))
+  @move_to(segment, min(left / @segments[segment].arc.length(), 1.0))
 }
 
 // Moves the new hem to where the side crosses a line through `spot`. `inward` is a unit vector
@@ -87,34 +87,35 @@ pub fn Side.meet(edit self, spot: Flat, inward: Flat) {
   if (@spot() - spot).dot(inward) > gap / 2.0 { @raise(start - @rise()) }
 }
 
-fn Side.move_to(edit self, step: Size, fraction: F64) {
-  is_at_next = fraction == 1.0 and step + 1 < @steps.size
-  (@step, @fraction) = if is_at_next { (step + 1, 0.0) } else { (step, fraction) }
+fn Side.move_to(edit self, segment: Size, fraction: F64) {
+  is_at_next = fraction == 1.0 and segment + 1 < @segments.size
+  (@segment, @fraction) = if is_at_next { (segment + 1, 0.0) } else { (segment, fraction) }
 }
 
 // Moves the new hem to the same fraction of edges that are sewn together, midway between the
 // places where their sides had it. So seams that matched still do, and gathers keep their ratio.
 pub fn match_seams(edit sides: [Side]) {
   for i in 0..sides.size {
-    shifts = sewn_to(sides[i], sides).map(((other, step)) => {
-      ratio = sides[i].steps[sides[i].step].arc.length() / sides[other].steps[step].arc.length()
-      (sides[other].rise() - sides[other].rise_to(step, sides[i].fraction)) * ratio
+    shifts = sewn_to(sides[i], sides).map(((other, segment)) => {
+      ratio = sides[i].segments[sides[i].segment].arc.length()
+        / sides[other].segments[segment].arc.length()
+      (sides[other].rise() - sides[other].rise_to(segment, sides[i].fraction)) * ratio
     })
 
     sides[i].raise(shifts.sum() / F64(shifts.size))
 
     partners = sewn_to(sides[i], sides)
-    shortest = partners.map(((other, step)) => sides[other].steps[step].arc.length()).min()
+    shortest = partners.map(((other, segment)) => sides[other].segments[segment].arc.length()).min()
       else panic("a side is its own partner")
     corner = if sides[i].fraction < 0.5 { 0.0 } else { 1.0 }
     is_at_corner = (sides[i].fraction - corner).abs() * shortest < shortest_edge
     fraction = if is_at_corner { corner } else { sides[i].fraction }
-    length = sides[i].steps[sides[i].step].arc.length()
-    for (other, step) in partners {
+    length = sides[i].segments[sides[i].segment].arc.length()
+    for (other, segment) in partners {
       // Edges that all but match gain the same length, or what they differ by would grow with them.
-      own = sides[other].steps[step].arc.length()
+      own = sides[other].segments[segment].arc.length()
       gains_alike = fraction < 0.0 and own.is_near(length, finest_detail)
-      sides[other].move_to(step, if gains_alike { fraction * length / own } else { fraction })
+      sides[other].move_to(segment, if gains_alike { fraction * length / own } else { fraction })
     }
   }
 
@@ -124,11 +125,12 @@ pub fn match_seams(edit sides: [Side]) {
 // Whether two edges of a line all but matched, and don't now that they're lengthened. That takes a
 // third length on the line, as when like pieces tie several seams together.
 fn Side.has_drifted_from(self, other: Side) -> Bool {
-  if @fraction >= 0.0 or other.fraction >= 0.0 or @steps[0].course != other.steps[0].course {
+  if @fraction >= 0.0 or other.fraction >= 0.0 or @segments[0].course != other.segments[0].course {
     return false
   }
 
-  (gap, drift) = (@steps[0].arc.length() - other.steps[0].arc.length(), other.rise() - @rise())
+  (gap, drift) =
+    (@segments[0].arc.length() - other.segments[0].arc.length(), other.rise() - @rise())
   gap.abs() <= finest_detail and drift.abs() > 1e-9 and (gap + drift).abs() > finest_detail
 }
 
@@ -137,8 +139,8 @@ fn match_gains(edit sides: [Side]) {
   var lengthened = List<((Size, Bool), F64, Size)>()
   for index, side in sides {
     if side.fraction < 0.0 {
-      course = side.steps[0].course
-      lengthened.push(((course.line, course.is_backward), side.steps[0].arc.length(), index))
+      course = side.segments[0].course
+      lengthened.push(((course.line, course.is_backward), side.segments[0].arc.length(), index))
     }
   }
 
@@ -152,12 +154,14 @@ fn match_gains(edit sides: [Side]) {
 }
 
 // Returns each side that's sewn to this one where the new hem meets it, itself included, with its
-// step there. If this one is lengthened, those are the sides that come down to the same corner.
+// segment there. If this one is lengthened, those are the sides that come down to the same corner.
 fn sewn_to(side: Side, sides: [Side]) -> List<(Size, Size)> {
   var partners = List<(Size, Size)>()
   for index, other in sides {
-    step = other.steps.find_where(step => step.course == side.steps[side.step].course) else continue
-    if step == 0 or side.fraction >= 0.0 { partners.push((index, step)) }
+    segment = other.segments.find_where(
+      segment => segment.course == side.segments[side.segment].course
+    ) else continue
+    if segment == 0 or side.fraction >= 0.0 { partners.push((index, segment)) }
   }
 
   partners
