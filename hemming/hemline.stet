@@ -4,7 +4,8 @@ import ../fitting/shape { ClothPoint }
 import ../inputs/problem { Problem }
 import ../inputs/units { Flat }
 import ./curve { Curve }
-import ./side { Side, match_seams }
+import ./seams { match_seams }
+import ./side { Side }
 
 // It runs the way that the outline does. One that has no ends goes all around its piece, as a
 // veil's does, and takes the place of the whole outline.

@@ -19,7 +19,7 @@ pub type Side {
 }
 
 // A hem that would leave less of an edge than this, or add less, meets the corner instead.
-const shortest_edge = 2.0 * finest_detail
+pub const shortest_edge = 2.0 * finest_detail
 
 // `first` runs up from a corner of the hem. `courses` is from `shared_courses`.
 pub fn Side.new(pattern: Pattern, courses: Courses, first: Edge) -> Side {
@@ -87,82 +87,7 @@ pub fn Side.meet(edit self, spot: Flat, inward: Flat) {
   if (@spot() - spot).dot(inward) > gap / 2.0 { @raise(start - @rise()) }
 }
 
-fn Side.move_to(edit self, segment: Size, fraction: F64) {
+pub fn Side.move_to(edit self, segment: Size, fraction: F64) {
   is_at_next = fraction == 1.0 and segment + 1 < @segments.size
   (@segment, @fraction) = if is_at_next { (segment + 1, 0.0) } else { (segment, fraction) }
-}
-
-// Moves the new hem to the same fraction of edges that are sewn together, midway between the
-// places where their sides had it. So seams that matched still do, and gathers keep their ratio.
-pub fn match_seams(edit sides: [Side]) {
-  for i in 0..sides.size {
-    shifts = sewn_to(sides[i], sides).map(((other, segment)) => {
-      ratio = sides[i].segments[sides[i].segment].arc.length()
-        / sides[other].segments[segment].arc.length()
-      (sides[other].rise() - sides[other].rise_to(segment, sides[i].fraction)) * ratio
-    })
-
-    sides[i].raise(shifts.sum() / F64(shifts.size))
-
-    partners = sewn_to(sides[i], sides)
-    shortest = partners.map(((other, segment)) => sides[other].segments[segment].arc.length()).min()
-      else panic("a side is its own partner")
-    corner = if sides[i].fraction < 0.5 { 0.0 } else { 1.0 }
-    is_at_corner = (sides[i].fraction - corner).abs() * shortest < shortest_edge
-    fraction = if is_at_corner { corner } else { sides[i].fraction }
-    length = sides[i].segments[sides[i].segment].arc.length()
-    for (other, segment) in partners {
-      // Edges that all but match gain the same length, or what they differ by would grow with them.
-      own = sides[other].segments[segment].arc.length()
-      gains_alike = fraction < 0.0 and own.is_near(length, finest_detail)
-      sides[other].move_to(segment, if gains_alike { fraction * length / own } else { fraction })
-    }
-  }
-
-  if sides.any(side => sides.any(other => side.has_drifted_from(other))) { match_gains(edit sides) }
-}
-
-// Whether two edges of a line all but matched, and don't now that they're lengthened. That takes a
-// third length on the line, as when like pieces tie several seams together.
-fn Side.has_drifted_from(self, other: Side) -> Bool {
-  if @fraction >= 0.0 or other.fraction >= 0.0 or @segments[0].course != other.segments[0].course {
-    return false
-  }
-
-  (gap, drift) =
-    (@segments[0].arc.length() - other.segments[0].arc.length(), other.rise() - @rise())
-  gap.abs() <= finest_detail and drift.abs() > 1e-9 and (gap + drift).abs() > finest_detail
-}
-
-// Lengthens each edge by as much as the next shorter one on its line, if they all but match.
-fn match_gains(edit sides: [Side]) {
-  var lengthened = List<((Size, Bool), F64, Size)>()
-  for index, side in sides {
-    if side.fraction < 0.0 {
-      course = side.segments[0].course
-      lengthened.push(((course.line, course.is_backward), side.segments[0].arc.length(), index))
-    }
-  }
-
-  lengthened.sort_by(side => side)
-  for i in 1..lengthened.size {
-    ((line, length, shorter), (next_line, next_length, longer)) = (lengthened[i - 1], lengthened[i])
-    if line == next_line and length.is_near(next_length, finest_detail) {
-      sides[longer].move_to(0, sides[shorter].rise() / next_length)
-    }
-  }
-}
-
-// Returns each side that's sewn to this one where the new hem meets it, itself included, with its
-// segment there. If this one is lengthened, those are the sides that come down to the same corner.
-fn sewn_to(side: Side, sides: [Side]) -> List<(Size, Size)> {
-  var partners = List<(Size, Size)>()
-  for index, other in sides {
-    segment = other.segments.find_where(
-      segment => segment.course == side.segments[side.segment].course
-    ) else continue
-    if segment == 0 or side.fraction >= 0.0 { partners.push((index, segment)) }
-  }
-
-  partners
 }

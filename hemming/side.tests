@@ -2,6 +2,7 @@ import vectors { vec2 }
 import ../cutting/lines { courses_of }
 import ../inputs/pattern { Corner }
 import ../inputs/samples { panel, side_seam }
+import ./seams { match_seams }
 
 // Two rectangles of these lengths, with a seam between them.
 fn pair(left: F64, right: F64) -> Pattern {
