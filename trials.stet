@@ -6,10 +6,10 @@ part of drape
 import ./cutting/mesh { vertices_along }
 import ./fitting/shape { ClothPoint }
 import ./hemming/chalk { chalk }
+import ./hemming/correcting { Copies, correct }
 import ./hemming/curve { has_smooth_hem }
-import ./hemming/hemline { Hemline, match_ends, untucked_heights }
+import ./hemming/hemline { Hemline, match_ends }
 import ./hemming/recut { follows_templates, recut }
-import ./hemming/sharing { mean_line }
 import ./hemming/steps { with_steps_in_hem }
 import ./inputs/pattern { Edge }
 
@@ -81,12 +81,17 @@ fn Trial.best_recut(
     if count >= usual_cuts and best is not none { break }
 
     // A cut that fails is no reason to refuse an earlier one that will do.
-    trial = @try_cut(templates, edit lines, capsules, spacing, height, share) catch problem {
+    (trial, hems) = {
+      match_ends(edit lines)
+      @hang_cut(templates, lines, capsules, spacing)
+    } catch problem {
       if best is none { fail problem }
       break
     }
 
     if trial.is_level_at(height) { return trial }
+
+    correct(edit lines, hems.map(edges => trial.copies_of(edges, templates)), height, share)
     if trial.error(height) <= (best?.error(height) else most_uneven) { best = trial }
   }
 
@@ -97,49 +102,28 @@ fn Trial.best_recut(
   best else fail :stays_uneven
 }
 
-// Cuts along the lines and hangs the result. It then moves them by `share` of how far it's out.
-fn Trial.try_cut(
+// Cuts along the lines and hangs the result. Also returns the edges that each line became.
+fn Trial.hang_cut(
   self,
   templates: [Size],
-  edit lines: List<Hemline>,
+  lines: [Hemline],
   capsules: [Capsule],
   spacing: F64,
-  height: F64,
-  share: F64,
-) -> Trial fails Problem {
+) -> (Trial, List<List<Edge>>) fails Problem {
   claim if succeeds {
-    result.is_hung_on(capsules, spacing) and is_recut_from(result.pattern, @pattern)
+    result.0.is_hung_on(capsules, spacing) and is_recut_from(result.0.pattern, @pattern)
   }
 
   claim if succeeds and templates.size == @pattern.pieces.size {
-    follows_templates(result.pattern, @pattern, templates)
+    follows_templates(result.0.pattern, @pattern, templates)
   }
 
-  match_ends(edit lines)
   made = recut(@pattern, templates, lines)
   garment = Garment(made.pattern, capsules, spacing) catch problem {
     fail blamed_on_cut(problem, templates, lines)
   }
 
-  trial = Trial(made.pattern, garment, is_recut: true)
-
-  hems = made.hems.map(edges => trial.copies_of(edges, templates))
-  unshared = hems.filter(copies => copies.size == 1).flat_map(copies => untucked_heights(copies[0]))
-  unshared_skew = if unshared.is_empty() { 0.0 } else { skew(unshared) }
-  for i, copies in hems {
-    // One piece of a set may hang apart from the rest, so a shared line is centered by itself.
-    offset = if copies.size == 1 { unshared_skew } else { skew(copies.flat_map(untucked_heights)) }
-    lines[i] = mean_line(copies.map(points => lines[i].corrected(points, height - offset, share)))
-  }
-
-  trial
-}
-
-// A smooth line follows a hem's mean, but it's the highest and lowest points that count. This
-// returns how far above the mean their middle is.
-fn skew(heights: [F64]) -> F64 {
-  sorted = heights.sorted_by(height => height)
-  (sorted[0] + sorted[sorted.size - 1]) / 2.0 - heights.sum() / F64(heights.size)
+  (Trial(made.pattern, garment, is_recut: true), made.hems)
 }
 
 // The pattern was sound before it was cut along these lines, so this says what they did to it.
@@ -155,7 +139,7 @@ fn blamed_on_cut(problem: Problem, templates: [Size], lines: [Hemline]) -> Probl
 }
 
 // Returns the points along a template's edges, on each piece that's cut from it.
-fn Trial.copies_of(self, edges: [Edge], templates: [Size]) -> List<List<ClothPoint>> {
+fn Trial.copies_of(self, edges: [Edge], templates: [Size]) -> Copies {
   var copies = List<List<ClothPoint>>()
   for piece, template in templates {
     if template == edges[0].piece {
