@@ -7,7 +7,7 @@ import ./body/capsule { Capsule }
 import ./body/mannequin { Mannequin }
 import ./body/motion { Pose, checked_poses }
 import ./cloth/cloth { Air, Cloth }
-import ./cloth/dressing { PutOn, dress }
+import ./cloth/dressing { Dressing, dress }
 import ./cloth/stage { Stage }
 import ./cloth/stillness { Stillness, watch_interval }
 import ./cloth/weave { Weave }
@@ -35,7 +35,7 @@ pub type Garment {
   stage: Stage,
   poses: List<Pose>,
   cloth: Cloth,
-  put_on: List<PutOn>,
+  dressings: List<Dressing>,
   stillness: Stillness = Stillness(),
   // It's found once, as the cloth comes to rest, since that can be slow.
   rests_caught: Bool = false,
@@ -104,8 +104,8 @@ export fn Garment.new(pattern: Pattern, capsules: [Capsule], spacing: F64) -> Ga
   fabrics = pattern.pieces.map(piece => piece.fabric)
   stage = Stage { weave: Weave(mesh, fabrics), mannequin }
   gives = mesh.triangles.map(triangle => fabrics[mesh.piece_of(triangle)].give)
-  (cloth, put_on) = dress(stage, mesh, pattern, gives, poses)
-  Garment { mesh, gives, stage, poses, cloth, put_on }
+  (cloth, dressings) = dress(stage, mesh, pattern, gives, poses)
+  Garment { mesh, gives, stage, poses, cloth, dressings }
 }
 
 // Moves the mannequin to `poses`, which has one for each capsule, while `seconds` pass. A move
@@ -219,7 +219,7 @@ export fn Garment.hem(self) -> Hem? {
 export fn Garment.tight_places(self) -> List<TightPlace> {
   // The stretch is measured on copies of the cloth in which the pins still hold. Each triangle
   // that's past its give there is reported, and no other.
-  claim if Fit.find(@stage, @cloth, @put_on, @poses, @gives) returns found
+  claim if Fit.find(@stage, @cloth, @dressings, @poses, @gives) returns found
       and found.stretches(@stage.weave) returns measured {
     @stage.mannequin.holds(found.eased, @poses)
       and (every dragged in found.dragged { @stage.mannequin.holds(dragged.weightless, @poses) })
@@ -232,11 +232,11 @@ export fn Garment.tight_places(self) -> List<TightPlace> {
   // The fit check adds no stretch of its own to a garment that's within its give, both as it's
   // shown and as it was put on.
   claim if @stage.weave.is_within(@gives, @cloth.positions)
-      and every start in @put_on { @stage.weave.is_within(@gives, start.positions) } {
+      and every dressing in @dressings { @stage.weave.is_within(@gives, dressing.positions) } {
     result.is_empty()
   }
 
-  fit = Fit.find(@stage, @cloth, @put_on, @poses, @gives)
+  fit = Fit.find(@stage, @cloth, @dressings, @poses, @gives)
   shown = @cloth.positions
   tight_places(@mesh, @gives, fit.stretches(@stage.weave), shown, fit.worn(shown), @body())
 }

@@ -1,8 +1,8 @@
 // Puts a garment on. It starts out sewn and pinned, with the cloth beside each seam and pin
 // stretched across whatever gap the placements left, and is then let shrink slowly onto the body.
 // So even a garment that's far too small closes around the outside. Before that, its pieces are
-// unrolled if they overlap, and leveled with its pins. Any close-fitting part is smoothed down
-// last. A limb that's in the way is held out for all of that, and is then lowered.
+// unrolled if they overlap, and brought to the height of its pins. Any close-fitting part is
+// smoothed down last. A limb that's in the way is held out for all of that, and is then lowered.
 
 import ../body/capsule { Capsule }
 import ../body/motion { Pose }
@@ -10,7 +10,7 @@ import ../cutting/mesh { Mesh }
 import ../inputs/pattern { Pattern, Placement }
 import ../inputs/units { Point }
 import ./cloth { Air, Cloth }
-import ./leveling { leveled }
+import ./heights { brought_to_pins }
 import ./lifting { lifts_by_part }
 import ./sewing { sew }
 import ./smoothing { close_fitting_nodes, smooth_down }
@@ -29,7 +29,12 @@ const lowering_time = 1.0
 
 // Where some parts were placed, where they were once they'd been put on and before their weight had
 // moved them, and how the mannequin was posed for that. The other parts' nodes don't count.
-pub data PutOn { parts: Set<Size>, placed: List<Point>, positions: List<Point>, poses: List<Pose> }
+pub data Dressing {
+  parts: Set<Size>,
+  placed: List<Point>,
+  positions: List<Point>,
+  poses: List<Pose>,
+}
 
 // Returns the cloth, and how each of its parts was put on. `gives` has one for each triangle.
 pub fn dress(
@@ -38,18 +43,18 @@ pub fn dress(
   pattern: Pattern,
   gives: [F64],
   poses: [Pose],
-) -> (Cloth, List<PutOn>) {
+) -> (Cloth, List<Dressing>) {
   claim stage.mannequin.holds(result.0.positions, poses)
 
   (held, body) = (unrolled(pattern), stage.mannequin.posed(poses))
   start = Start.find(stage, mesh, held, body, poses)
   lifts = lifts_by_part(stage, start.positions, body)
 
-  var cloth = Cloth(start.positions), put_on = List<PutOn>()
+  var cloth = Cloth(start.positions), dressings = List<Dressing>()
   unhindered = Set.of(stage.weave.parts.filter(part => not lifts.has(part)))
   if not unhindered.is_empty() {
     cloth = start.put_on(stage, mesh, gives, poses)
-    put_on.push(PutOn {
+    dressings.push(Dressing {
       parts: unhindered,
       placed: start.positions,
       positions: cloth.positions,
@@ -63,7 +68,7 @@ pub fn dress(
     others = List.filled_by(body.size, i => Size(i)).filter(i => not lift.has(i)).map(i => body[i])
     clear = Start.find(stage, mesh, held, others, lifted)
     var under = clear.put_on(stage, mesh, gives, lifted)
-    put_on.push(PutOn {
+    dressings.push(Dressing {
       parts: Set.of([part]),
       placed: clear.positions,
       positions: under.positions,
@@ -76,7 +81,7 @@ pub fn dress(
     }
   }
 
-  (cloth, put_on)
+  (cloth, dressings)
 }
 
 // Where the nodes start out, and the furthest that one is from where its piece is held.
@@ -92,7 +97,7 @@ fn Start.find(
 ) -> Start {
   claim stage.mannequin.holds(result.positions, poses)
 
-  placements = leveled(held, mesh, stage.mannequin, stage.weave.parts, body)
+  placements = brought_to_pins(held, mesh, stage.mannequin, stage.weave.parts, body)
   placed = mesh.vertices.map(vertex => placements[vertex.piece].place(vertex.spot))
   var positions = sew(mesh, placements, placed, body)
   for node, anchor in stage.mannequin.anchors { positions[node] = anchor.posed(poses) }

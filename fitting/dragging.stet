@@ -8,7 +8,7 @@
 import graph { UnionFind }
 import ../body/motion { Pose, body_move }
 import ../cloth/cloth { Air, Cloth }
-import ../cloth/dressing { PutOn }
+import ../cloth/dressing { Dressing }
 import ../cloth/stage { Stage }
 import ../cloth/weave { Weave }
 import ../inputs/units { Point, up }
@@ -29,10 +29,10 @@ const posing_air = Air { gravity: 0.0, extra_drag: 10.0 }
 // every node, and `belongs_at` has just the nodes that were dragged.
 pub data Dragged { weightless: List<Point>, belongs_at: Map<Size, Point> }
 
-// Looks at the parts that were put on in `start`, and returns none if their weight makes no
+// Looks at the parts that were put on in `dressing`, and returns none if their weight makes no
 // difference to their fit. `eased` is from `eased_positions`.
 pub fn Dragged.find(
-  start: PutOn,
+  dressing: Dressing,
   stage: Stage,
   cloth: Cloth,
   eased: [Point],
@@ -40,18 +40,21 @@ pub fn Dragged.find(
   gives: [F64],
 ) -> Dragged? {
   claim if result is some(dragged) { stage.mannequin.holds(dragged.weightless, poses) }
-  claim if stage.weave.is_within(gives, eased) and stage.weave.is_within(gives, start.positions) {
+  claim if stage.weave.is_within(gives, eased)
+      and stage.weave.is_within(gives, dressing.positions) {
     result is none
   }
 
-  movers = movers_of(start, stage, cloth, eased, poses, gives)
+  movers = movers_of(dressing, stage, cloth, eased, poses, gives)
   gauge = Gauge { weave: stage.weave, gives, movers }
   strained = gauge.parts_tight_from_weight(eased)
 
   // The copy is slow to make, so the cloth as it was put on is tried first.
-  if strained.is_empty() and gauge.parts_that_slid_off(start.positions).is_empty() { return none }
+  if strained.is_empty() and gauge.parts_that_slid_off(dressing.positions).is_empty() {
+    return none
+  }
 
-  weightless = eased_positions(stage, posed_copy(stage, start, poses), poses, gives)
+  weightless = eased_positions(stage, posed_copy(stage, dressing, poses), poses, gives)
   parts = Set.of(strained + gauge.parts_that_slid_off(weightless))
 
   var belongs_at = Map<Size, Point>()
@@ -59,7 +62,7 @@ pub fn Dragged.find(
     if not parts.has(part) or movers[node] == :limb { continue }
 
     // Smoothing may have taken it a little lower than it was placed.
-    smoothed_by = max(0.0, start.placed[node].y - start.positions[node].y)
+    smoothed_by = max(0.0, dressing.placed[node].y - dressing.positions[node].y)
     belongs_at[node] = weightless[node] + up * smoothed_by
   }
 
@@ -70,14 +73,14 @@ pub fn Dragged.find(
 type Mover = limb | weight | nothing
 
 fn movers_of(
-  start: PutOn,
+  dressing: Dressing,
   stage: Stage,
   cloth: Cloth,
   eased: [Point],
   poses: [Pose],
   gives: [F64],
 ) -> List<Mover> {
-  drifts = drifts_from(start, stage, cloth, poses)
+  drifts = drifts_from(dressing, stage, cloth, poses)
   is_pulled = pulled_nodes(stage, cloth, eased, drifts, poses, gives)
   List.filled_by(eased.size, node => {
     if is_pulled[node] { :limb } else if drifts[node] == :dropped { :weight } else { :nothing }
@@ -121,18 +124,18 @@ type Drift = dropped | stayed | raised
 
 // To have dropped, a node has to be lower than it was placed too, and lower than the capsule that
 // it was nearest to has taken it. The nodes of other parts count as having stayed.
-fn drifts_from(start: PutOn, stage: Stage, cloth: Cloth, poses: [Pose]) -> List<Drift> {
-  body = stage.mannequin.posed(start.poses)
-  carry = body_move(stage.mannequin.capsules, start.poses, poses)
-  List.filled_by(start.positions.size, node => {
-    if not start.parts.has(stage.weave.parts[node]) { return :stayed }
+fn drifts_from(dressing: Dressing, stage: Stage, cloth: Cloth, poses: [Pose]) -> List<Drift> {
+  body = stage.mannequin.posed(dressing.poses)
+  carry = body_move(stage.mannequin.capsules, dressing.poses, poses)
+  List.filled_by(dressing.positions.size, node => {
+    if not dressing.parts.has(stage.weave.parts[node]) { return :stayed }
 
-    (was, height) = (start.positions[node], cloth.positions[node].y)
+    (was, height) = (dressing.positions[node], cloth.positions[node].y)
     if height > carry.transform_point(was).y + least_move { return :raised }
 
-    low = Point { ..was, y: min(was.y, start.placed[node].y) }
+    low = Point { ..was, y: min(was.y, dressing.placed[node].y) }
     nearest = body.find_min_by(capsule => capsule.clearance(was))
-    swing = nearest.map(i => poses[i].times(start.poses[i].inverse())) else carry
+    swing = nearest.map(i => poses[i].times(dressing.poses[i].inverse())) else carry
     lowest = min(carry.transform_point(low).y, swing.transform_point(low).y)
     if height < lowest - least_move { :dropped } else { :stayed }
   })
@@ -175,12 +178,12 @@ fn pulled_nodes(
 }
 
 // Returns the cloth as it was put on, once the body has carried it and the limbs have moved it.
-fn posed_copy(stage: Stage, start: PutOn, poses: [Pose]) -> Cloth {
+fn posed_copy(stage: Stage, dressing: Dressing, poses: [Pose]) -> Cloth {
   claim stage.mannequin.holds(result.positions, poses)
 
-  carry = body_move(stage.mannequin.capsules, start.poses, poses)
-  var cloth = Cloth(start.positions.map(position => carry.transform_point(position)))
-  from = start.poses.map(pose => carry.times(pose))
+  carry = body_move(stage.mannequin.capsules, dressing.poses, poses)
+  var cloth = Cloth(dressing.positions.map(position => carry.transform_point(position)))
+  from = dressing.poses.map(pose => carry.times(pose))
   seconds = stage.travel(from, poses) / posing_speed + posing_time
   stage.advance(edit cloth, from, poses, seconds, posing_air)
   cloth

@@ -6,7 +6,7 @@
 
 import ../body/motion { Pose }
 import ../cloth/cloth { Cloth }
-import ../cloth/dressing { PutOn }
+import ../cloth/dressing { Dressing }
 import ../cloth/stage { Stage }
 import ../cloth/weave { Weave }
 import ../inputs/units { Point }
@@ -17,19 +17,26 @@ import ./easing { eased_positions }
 pub data Fit { eased: List<Point>, dragged: List<Dragged> }
 
 // `gives` has one for each triangle.
-pub fn Fit.find(stage: Stage, cloth: Cloth, put_on: [PutOn], poses: [Pose], gives: [F64]) -> Fit {
+pub fn Fit.find(
+  stage: Stage,
+  cloth: Cloth,
+  dressings: [Dressing],
+  poses: [Pose],
+  gives: [F64],
+) -> Fit {
   claim if stage.mannequin.holds(cloth.positions, poses) {
     stage.mannequin.holds(result.eased, poses)
   }
 
   claim every dragged in result.dragged { stage.mannequin.holds(dragged.weightless, poses) }
   claim if stage.weave.is_within(gives, cloth.positions)
-      and every start in put_on { stage.weave.is_within(gives, start.positions) } {
+      and every dressing in dressings { stage.weave.is_within(gives, dressing.positions) } {
     identical(result.eased, cloth.positions) and result.dragged.is_empty()
   }
 
   eased = eased_positions(stage, cloth, poses, gives)
-  dragged = put_on.filter_map(start => Dragged.find(start, stage, cloth, eased, poses, gives))
+  dragged =
+    dressings.filter_map(dressing => Dragged.find(dressing, stage, cloth, eased, poses, gives))
   Fit { eased, dragged }
 }
 

@@ -10,7 +10,7 @@ import ../inputs/units { Flat, Point, finest_detail }
 
 // `held` has a placement for each piece. A piece stays as it's held if no seams lead from it to a
 // pin, and stops short if one of the `obstacles` is in its way. `parts` is by node, as in a Weave.
-pub fn leveled(
+pub fn brought_to_pins(
   held: [Placement],
   mesh: Mesh,
   mannequin: Mannequin,
