@@ -11,7 +11,7 @@ import ../inputs/pattern { Pattern, Placement }
 import ../inputs/units { Point }
 import ./cloth { Air, Cloth }
 import ./heights { brought_to_pins }
-import ./lifting { lifts_by_part }
+import ./lifting { Lift, lifts_by_part }
 import ./sewing { sew }
 import ./smoothing { close_fitting_nodes, smooth_down }
 import ./stage { Stage }
@@ -46,56 +46,57 @@ pub fn dress(
 ) -> (Cloth, List<Dressing>) {
   claim stage.mannequin.holds(result.0.positions, poses)
 
-  (held, body) = (unrolled(pattern), stage.mannequin.posed(poses))
-  start = Start.find(stage, mesh, held, body, poses)
-  lifts = lifts_by_part(stage, start.positions, body)
+  held = unrolled(pattern)
+  unlifted = Start.find(stage, mesh, held, poses, Lift())
+  lifts = lifts_by_part(stage, unlifted.positions, stage.mannequin.posed(poses))
 
-  var cloth = Cloth(start.positions), dressings = List<Dressing>()
-  unhindered = Set.of(stage.weave.parts.filter(part => not lifts.has(part)))
-  if not unhindered.is_empty() {
-    cloth = start.put_on(stage, mesh, gives, poses)
+  var cloth = Cloth(unlifted.positions), dressings = List<Dressing>()
+  for (parts, lift) in batches(stage.weave.parts, lifts) {
+    start = if lift.is_empty() { copy unlifted } else { Start.find(stage, mesh, held, poses, lift) }
+    var worn = start.put_on(stage, mesh, gives)
     dressings.push(Dressing {
-      parts: unhindered,
+      parts,
       placed: start.positions,
-      positions: cloth.positions,
-      poses,
-    })
-  }
-
-  // Each part is put on by itself, since a limb that's in one's way may be wearing another.
-  for part, lift in lifts {
-    lifted = List.filled_by(poses.size, i => lift.get(i)?.times(poses[i]) else poses[i])
-    others = List.filled_by(body.size, i => Size(i)).filter(i => not lift.has(i)).map(i => body[i])
-    clear = Start.find(stage, mesh, held, others, lifted)
-    var under = clear.put_on(stage, mesh, gives, lifted)
-    dressings.push(Dressing {
-      parts: Set.of([part]),
-      placed: clear.positions,
-      positions: under.positions,
-      poses: lifted,
+      positions: worn.positions,
+      poses: start.poses,
     })
 
-    stage.advance(edit under, lifted, poses, lowering_time, Air {})
-    for node, position in under.positions {
-      if stage.weave.parts[node] == part { cloth.put(node, position, Point.zero()) }
+    if lift.is_empty() {
+      cloth = worn
+    } else {
+      stage.advance(edit worn, start.poses, poses, lowering_time, Air {})
+      for node, position in worn.positions {
+        if parts.has(stage.weave.parts[node]) { cloth.put(node, position, Point.zero()) }
+      }
     }
   }
 
   (cloth, dressings)
 }
 
-// Where the nodes start out, and the furthest that one is from where its piece is held.
-type Start { positions: List<Point>, widest_gap: F64 }
+// Returns the parts that are put on together, with the limbs to hold out for them. Any that need no
+// lift come first. The rest go one at a time, since a limb that's in one's way may wear another.
+fn batches(parts: [Size], lifts: Map<Size, Lift>) -> List<(Set<Size>, Lift)> {
+  unhindered = Set.of(parts.filter(part => not lifts.has(part)))
+  var all = lifts.map((part, lift) => (Set.of([part]), lift))
+  if not unhindered.is_empty() { all.insert(0, (unhindered, Lift())) }
+  all
+}
 
-// The pieces and the seams stop short of the capsules in `body`.
-fn Start.find(
-  stage: Stage,
-  mesh: Mesh,
-  held: [Placement],
-  body: [Capsule],
-  poses: [Pose],
-) -> Start {
-  claim stage.mannequin.holds(result.positions, poses)
+// Where the nodes start out, how the mannequin is posed for that, and the furthest that a node is
+// from where its piece is held.
+type Start { positions: List<Point>, poses: List<Pose>, widest_gap: F64 }
+
+// The pieces and the seams stop short of the capsules that aren't lifted.
+fn Start.find(stage: Stage, mesh: Mesh, held: [Placement], given: [Pose], lift: Lift) -> Start {
+  claim stage.mannequin.holds(result.positions, result.poses)
+  claim if lift.is_empty() { identical(result.poses, given) }
+
+  poses = List.filled_by(given.size, i => lift.get(i)?.times(given[i]) else given[i])
+  var body = List<Capsule>()
+  for i, capsule in stage.mannequin.posed(given) {
+    if not lift.has(i) { body.push(capsule) }
+  }
 
   placements = brought_to_pins(held, mesh, stage.mannequin, stage.weave.parts, body)
   placed = mesh.vertices.map(vertex => placements[vertex.piece].place(vertex.spot))
@@ -107,20 +108,20 @@ fn Start.find(
     widest_gap = max(widest_gap, (positions[vertex.node] - placed[i]).length())
   }
 
-  Start { positions, widest_gap }
+  Start { positions, poses, widest_gap }
 }
 
-fn Start.put_on(self, stage: Stage, mesh: Mesh, gives: [F64], poses: [Pose]) -> Cloth {
-  claim stage.mannequin.holds(result.positions, poses)
+fn Start.put_on(self, stage: Stage, mesh: Mesh, gives: [F64]) -> Cloth {
+  claim stage.mannequin.holds(result.positions, @poses)
 
   var cloth = Cloth(@positions)
   drawing_in = Stage { ..stage, standoff: :dressing }
-  drawing_in.advance(edit cloth, poses, poses, time_per_meter * @widest_gap + 0.1, dressing_air)
+  drawing_in.advance(edit cloth, @poses, @poses, time_per_meter * @widest_gap + 0.1, dressing_air)
   is_close_fitting = close_fitting_nodes(stage, cloth, gives)
   if is_close_fitting.has(true) {
-    smooth_down(edit cloth, stage, is_close_fitting, poses)
+    smooth_down(edit cloth, stage, is_close_fitting, @poses)
   } else {
-    stage.advance(edit cloth, poses, poses, 0.1, dressing_air)
+    stage.advance(edit cloth, @poses, @poses, 0.1, dressing_air)
   }
 
   cloth.stop()

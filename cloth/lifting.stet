@@ -13,14 +13,13 @@ import ../body/motion { Pose }
 import ../inputs/units { Point, up }
 import ./stage { Stage }
 
+// How to move each capsule of the limbs that are held out.
+pub type Lift = Map<Size, Pose>
+
 // Returns, for each part whose cloth is across such limbs, how to move their capsules out of its
 // way. `positions` has where each node starts out.
-pub fn lifts_by_part(
-  stage: Stage,
-  positions: [Point],
-  body: [Capsule],
-) -> Map<Size, Map<Size, Pose>> {
-  var by_part = Map<Size, Map<Size, Pose>>()
+pub fn lifts_by_part(stage: Stage, positions: [Point], body: [Capsule]) -> Map<Size, Lift> {
+  var by_part = Map<Size, Lift>()
   for part, patches in stage.weave.patches.group_by(patch => stage.weave.parts[patch.nodes[0]]) {
     triangles = patches.map(patch => patch.nodes.map(node => positions[node]))
     corners = triangles.flat_map(triangle => triangle)
