@@ -1,4 +1,4 @@
-// Leveling with like pieces kept alike. The viewer's skirts are in hosts/cpp/hem_tests.cpp.
+// Leveling with like pieces kept alike. The viewer's skirts are in hosts/cpp/tests/leveling.cpp.
 
 import vectors { vec2, vec3 }
 import ../drape { level_hem }

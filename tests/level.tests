@@ -1,4 +1,4 @@
-// Leveling a hem. The viewer's skirts are tried from C++, in hosts/cpp/hem_tests.cpp.
+// Leveling a hem. The viewer's skirts are tried from C++, in hosts/cpp/tests/leveling.cpp.
 
 import vectors { vec2, vec3 }
 import ../body/capsule { Capsule }
